@@ -1,0 +1,3 @@
+# scripture
+
+Finds scripture references in parish notices, and rewrites them in one consistent style.

@@ -1,0 +1,1 @@
+// Finds scripture references in parish notices, and rewrites them in one consistent style.
