@@ -1,0 +1,24 @@
+// The smallest pieces of a notice. Each function looks at the start of the text that's left.
+
+import unicode
+
+// An accent that was typed as a character of its own belongs to its word.
+pub fn is_letter(c: Char) -> Bool {
+  unicode.is_letter(c) or unicode.category(c) is :nonspacing_mark | :spacing_mark
+}
+
+// A no-break or thin space counts. A tab or a line break doesn't, since it sets two things apart.
+pub fn is_space(c: Char) -> Bool { unicode.category(c) is :space_separator }
+
+pub fn starts_with_letter(text: Str) -> Bool { first_char(text) is some(c) and is_letter(c) }
+
+pub fn starts_with_digit(text: Str) -> Bool { text.get(0) is some(byte) and byte.is_digit() }
+
+pub fn first_char(text: Str) -> Char? { (try text.bytes.decode_char(0)).0 }
+
+// Returns the letters at the start of the text, if there are any, and what follows them.
+pub fn split_word(text: Str) -> (Str, Str) { unicode.split_prefix_where(text, is_letter) }
+
+pub fn split_digits(text: Str) -> (Str, Str) { unicode.split_prefix_where(text, c => c.is_digit()) }
+
+pub fn skip_spaces(text: Str) -> Str { unicode.split_prefix_where(text, is_space).1 }

@@ -1,0 +1,71 @@
+// Reads words that may be a book's name, and reduces the ways of typing one name to one key.
+
+import unicode
+import ./lexing { skip_spaces, split_digits, split_word, starts_with_letter }
+
+pub data Name {
+  // This is the 1 of 1 John, however it was typed.
+  number: Int?,
+  // The number is followed by a full stop, as the number of an item in a list would be.
+  is_number_dotted: Bool,
+  words: List<Str>,
+  // What follows the last word.
+  rest: Str,
+}
+
+// Reads a number, if there is one, and all the words after it. Returns none if there are no words
+// or too many.
+pub fn read_name(text: Str, max_words: Int) -> Name? {
+  var name = Name { number: none, is_number_dotted: false, words: [], rest: text }
+  if read_ordinal(text) is some((number, after)) {
+    first_word = skip_spaces(after.trim_prefix("."))
+    if starts_with_letter(first_word) {
+      name.number = number
+      name.is_number_dotted = after.starts_with(".")
+      name.rest = first_word
+    }
+  }
+
+  var next = name.rest
+  while starts_with_letter(next) {
+    if name.words.size >= max_words { return none }
+    (word, after) = split_word(next)
+    name.words.push(word)
+    name.rest = after
+    next = skip_gap(after)
+  }
+
+  if name.words.is_empty() { none } else { name }
+}
+
+// Case, dots and spacing don't count, so "1Cor", "I COR" and "1st cor" all give "1 cor".
+pub fn Name.key(self) -> Text {
+  if @number is some(number) { "{number} {@key_without_number()}" } else { @key_without_number() }
+}
+
+pub fn Name.key_without_number(self) -> Text { unicode.name_key(@words.join(" ")) }
+
+fn read_ordinal(text: Str) -> (Int, Str)? {
+  (digits, after_digits) = split_digits(text)
+  (word, after_word) = split_word(after_digits)
+  if digits.is_empty() { return (try ordinal_value(word.lower_ascii()), after_word) }
+  (try digits.to_int(), if is_ordinal_suffix(word) { after_word } else { after_digits })
+}
+
+table ordinal_value(word: Str) -> Int? {
+  "i" or "first"   => 1
+  "ii" or "second" => 2
+  "iii" or "third" => 3
+  "iv" or "fourth" => 4
+  else             => none
+}
+
+pub fn is_ordinal_suffix(word: Str) -> Bool { word.lower_ascii() is "st" | "nd" | "rd" | "th" }
+
+// Skips what may stand between two words of one name.
+fn skip_gap(text: Str) -> Str {
+  text.strip_prefix("-")
+    else text.strip_prefix("'")
+    else text.strip_prefix("’")
+    else skip_spaces(text.trim_prefix("."))
+}
