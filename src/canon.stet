@@ -1,0 +1,100 @@
+// The site's table of books, and which of them a typed name fits.
+
+import ./names { Name, read_name }
+
+pub data Book {
+  // The name that citations use, such as "1 Corinthians" or "1 Cor".
+  name: Text,
+  // Other names and abbreviations that mean this book.
+  aliases: List<Text>,
+  // The number of verses in each chapter, starting with chapter 1.
+  chapter_lengths: List<Int>,
+}
+
+// Each case holds the name or the alias at fault.
+pub type TableError = unreadable_name(Text) | shared_name(Text) | no_verses(Text)
+
+TableError is Shown {
+  fn text(self) -> Text {
+    match self {
+      :unreadable_name(name) => "\"{name}\" can't be read as a book's name"
+      :shared_name(name) => "\"{name}\" is one book's name, and is listed for another too"
+      :no_verses(name) => "\"{name}\" has no chapters, or a chapter with no verses"
+    }
+  }
+}
+
+pub type Canon {
+  pub readonly books: List<Book>,
+  // One for each name and alias.
+  pub readonly spellings: List<Spelling>,
+  // The most words in any of them.
+  pub readonly max_words: Int,
+}
+  claim every spelling in @spellings { spelling.book < @books.size }
+
+pub data Spelling { book: Size, key: Text, key_without_number: Text, is_number_dotted: Bool }
+
+pub fn Canon.new(books: [Book]) -> Canon fails TableError {
+  claim if succeeds { result.books == books }
+
+  var spellings = List<Spelling>(), max_words = 0
+  for index, book in books {
+    if book.chapter_lengths.is_empty() or book.chapter_lengths.any(length => length < 1) {
+      fail :no_verses(book.name)
+    }
+
+    for text in [book.name] + book.aliases {
+      name = listed_name(text)
+      max_words = max(max_words, name.words.size)
+      spellings.push(Spelling {
+        book: index,
+        key: name.key(),
+        key_without_number: name.key_without_number(),
+        is_number_dotted: name.is_number_dotted,
+      })
+    }
+  }
+
+  canon = Canon { books, spellings, max_words }
+
+  // Two books may share an alias. But a citation with a shared name couldn't be read back.
+  for book in books {
+    if canon.books_listed_as(listed_name(book.name).key()).size > 1 { fail :shared_name(book.name) }
+  }
+
+  canon
+}
+
+fn listed_name(text: Str) -> Name fails TableError {
+  if read_name(text, text.size) is some(name) and name.rest is "" | "." { return name }
+  fail :unreadable_name(text)
+}
+
+// Returns the books that a name's key fits, by their places in the table.
+pub fn Canon.books_fitting(self, key: Str) -> List<Size> {
+  listed = @books_listed_as(key)
+  if not listed.is_empty() { return listed }
+
+  // A single letter is too often an initial or a word.
+  if key.char_count() < 2 { return [] }
+  shortened = @books_where(spelling => spelling.key.starts_with(key))
+  if not shortened.is_empty() { return shortened }
+
+  // A name that lacks its number, such as Cor, is only ever flagged, so it has to fit two books.
+  numbered = @books_where(spelling => spelling.key_without_number.starts_with(key))
+  if numbered.size > 1 { numbered } else { [] }
+}
+
+pub fn Canon.books_listed_as(self, key: Str) -> List<Size> {
+  @books_where(spelling => spelling.key == key)
+}
+
+fn Canon.books_where(self, fits: fn(Spelling) -> Bool) -> List<Size> {
+  var books = List<Size>()
+  for spelling in @spellings {
+    if fits(spelling) { books.push_unique(spelling.book) }
+  }
+
+  books
+}
