@@ -5,6 +5,7 @@ pub type Problem =
   // This holds the chapter and the verse.
   | no_such_verse(Int, Int)
   | backwards
+  | unreadable
 
 Problem is Shown {
   fn text(self) -> Text {
@@ -12,6 +13,7 @@ Problem is Shown {
       :no_such_chapter(chapter) => "the book has no chapter {chapter}"
       :no_such_verse(chapter, verse) => "chapter {chapter} has no verse {verse}"
       :backwards => "a range ends before it starts"
+      :unreadable => "the numbers can't be read as chapters and verses"
     }
   }
 }

@@ -1,6 +1,7 @@
-// Some books of an English Bible, for the other tests to share.
+// Some books of an English Bible, and helpers for the other tests to share.
 
 import ./canon { Book }
+import ./verses { Range, Verse }
 
 pub const books: List<Book> = [
   Book {
@@ -99,3 +100,10 @@ pub const books: List<Book> = [
   Book { name: "2 John", aliases: ["2 Jn"], chapter_lengths: [13] },
   Book { name: "Jude", aliases: [], chapter_lengths: [25] },
 ]
+
+// Spells out both ends of each range, so that a test needn't trust the code that writes citations.
+pub fn spelled_out(ranges: [Range]) -> Text {
+  ranges.map(range => "{spelled(range.first)}-{spelled(range.last)}").join(" ")
+}
+
+fn spelled(verse: Verse) -> Text { "{verse.chapter}:{verse.number}{verse.parts}" }

@@ -1,0 +1,83 @@
+// Turns the items of a shorthand list, as in 5:1-3, 7, 9b-6:2, into ranges that name their
+// chapters in full.
+
+import ./problem { Problem }
+import ./verses { Range, Verse, chapter_length, check_range, has_range }
+
+// A number as it was typed. With no chapter before it, it may be a chapter itself.
+pub data Point { chapter: Int?, number: Int, parts: Text = "" }
+
+// How far an item reaches from its start.
+pub type Extent =
+  | alone
+  | to(Point)
+  // 3a-c
+  | to_parts(Text)
+  // 29-end, or with a chapter, 29-2:end
+  | to_end(Int?)
+  // 3f
+  | to_next
+
+pub data Item { start: Point, extent: Extent = :alone }
+
+// Returns a range for each item. `chapter` is the one that's carried into the list. While there's
+// none, a bare number is a whole chapter.
+pub fn resolve(items: [Item], chapter: Int?, lengths: [Int]) -> List<Range> fails Problem {
+  claim if succeeds { result.size == items.size }
+  claim if succeeds {
+    every range in result { has_range(lengths, range) }
+  }
+
+  var ranges = List<Range>(), carried = chapter
+  for item in items {
+    range = resolve_item(item, carried, lengths)
+    check_range(lengths, range)
+    if carried is not none or item.names_a_chapter() { carried = range.last.chapter }
+    ranges.push(range)
+  }
+
+  ranges
+}
+
+// Whether the item has a chapter and a verse, at either end.
+pub fn Item.names_a_chapter(self) -> Bool {
+  match @extent {
+    :to(Point { chapter: some(_), .. }) | :to_end(some(_)) => true
+    else => @start.chapter is not none
+  }
+}
+
+fn resolve_item(item: Item, carried: Int?, lengths: [Int]) -> Range fails Problem {
+  chapter = item.start.chapter else carried else return from_chapter(item, lengths)
+  first = item.start.verse_in(chapter)
+  last = match item.extent {
+    :alone => first
+    :to(point) => point.verse_in(point.chapter else chapter)
+    :to_parts(parts) => Verse { ..first, parts }
+    :to_end(other) => last_verse(other else chapter, lengths)
+    :to_next => Verse { chapter, number: first.number.checked_add(1) else fail :unreadable }
+  }
+
+  Range { first, last }
+}
+
+// Resolves an item that starts with a whole chapter. A chapter has no lettered parts.
+fn from_chapter(item: Item, lengths: [Int]) -> Range fails Problem {
+  if not item.start.parts.is_empty() { fail :unreadable }
+  last = match item.extent {
+    :alone => last_verse(item.start.number, lengths)
+    :to(point) if point.chapter is some(chapter) => point.verse_in(chapter)
+    :to(point) if point.parts.is_empty() => last_verse(point.number, lengths)
+    :to_end(some(chapter)) => last_verse(chapter, lengths)
+    :to_next => last_verse(item.start.number.checked_add(1) else fail :unreadable, lengths)
+    :to(_) | :to_parts(_) | :to_end(none) => fail :unreadable
+  }
+
+  Range { first: Verse { chapter: item.start.number, number: 1 }, last }
+}
+
+fn Point.verse_in(self, chapter: Int) -> Verse { Verse { chapter, number: @number, parts: @parts } }
+
+fn last_verse(chapter: Int, lengths: [Int]) -> Verse fails Problem {
+  Verse { chapter, number: chapter_length(lengths, chapter) }
+}
