@@ -1,0 +1,57 @@
+// Writes ranges in the one uniform style, as in Matthew 5:1-3a, 7; 6:30-7:2.
+
+import ./canon { Book }
+import ./shorthand { Item, Point }
+import ./verses { Range, Verse }
+
+pub fn cite(book: Book, ranges: [Range]) -> Text {
+  // Bare chapters aren't mixed with verses, where they might be taken for verses. Nor are they used
+  // for a book of one chapter, where Jude 1 is a verse.
+  lengths = book.chapter_lengths
+  if lengths.size > 1 and ranges.all(range => range.is_whole_chapters(lengths)) {
+    return "{book.name} {ranges.map(chapters_text).join("; ")}"
+  }
+
+  var citation = "{book.name} "
+  for index, item in shorten(ranges) {
+    if index > 0 {
+      citation.add(if item.start.chapter is none { ", " } else { "; " })
+    }
+
+    citation.add(point_text(item.start))
+    if item.extent is :to(point) { citation.add("-{point_text(point)}") }
+  }
+
+  citation
+}
+
+// Leaves out each chapter that a reader will carry over from the verse before.
+pub fn shorten(ranges: [Range]) -> List<Item> {
+  var items = List<Item>(), carried: Int? = none
+  for range in ranges {
+    var item = Item { start: point_after(carried, range.first) }
+    if range.last != range.first {
+      item.extent = :to(point_after(range.first.chapter, range.last))
+    }
+
+    items.push(item)
+    carried = range.last.chapter
+  }
+
+  items
+}
+
+fn point_after(carried: Int?, verse: Verse) -> Point {
+  chapter: Int? = if carried == verse.chapter { none } else { verse.chapter }
+  Point { chapter, number: verse.number, parts: verse.parts }
+}
+
+fn point_text(point: Point) -> Text {
+  verse = "{point.number}{point.parts}"
+  if point.chapter is some(chapter) { "{chapter}:{verse}" } else { verse }
+}
+
+fn chapters_text(range: Range) -> Text {
+  (first, last) = (range.first.chapter, range.last.chapter)
+  if first == last { "{first}" } else { "{first}-{last}" }
+}
