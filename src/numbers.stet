@@ -1,0 +1,116 @@
+// Reads the numbers and punctuation that follow a book's name. It decides where a reference ends,
+// but not what its numbers mean.
+
+import unicode
+import ./lexing { first_char, skip_spaces, split_digits, split_word, starts_with_digit }
+
+// What joins a number to the one before it.
+pub type Joint = start | colon | dot | comma | semicolon | conjunction | dash
+
+pub data Step {
+  joint: Joint,
+  // Whether the joint has a space in it, as in "5, 1".
+  is_spaced: Bool,
+  // This is empty for a step that's only letters, as in 3a-c or 29-end.
+  digits: Str,
+  // In lower case.
+  letters: Text,
+}
+
+pub data Run { steps: List<Step>, rest: Str }
+
+// Reads as many steps as belong to one reference, and returns none if there's no number.
+pub fn read_run(text: Str) -> Run? {
+  if not starts_with_digit(text) { return none }
+  (first, after_first) = read_step(:start, false, text)
+  var steps: List<Step> = [first], rest = after_first
+  while read_joint(rest) is some((joint, is_spaced, next)) {
+    (step, after) = read_step(joint, is_spaced, next)
+    if not continues(steps[steps.size - 1], step) { break }
+    steps.push(step)
+    rest = after
+  }
+
+  Run { steps, rest }
+}
+
+fn continues(previous: Step, step: Step) -> Bool {
+  if not step.digits.is_empty() { return true }
+  if step.letters == "end" {
+    return step.joint is :dash or (step.joint is :colon | :dot and not step.is_spaced)
+  }
+
+  not step.is_spaced and is_parts(previous.letters) and is_parts(step.letters)
+}
+
+// Parts are lettered in order, as in 4bcd. They start early in the alphabet, since f means "and the
+// following verse".
+pub fn is_parts(letters: Str) -> Bool {
+  letters.get(0) is some('a'..='e')
+    and letters != "am"
+    and every i in 1..letters.size { letters[i - 1] < letters[i] }
+}
+
+fn read_step(joint: Joint, is_spaced: Bool, text: Str) -> (Step, Str) {
+  (digits, after_digits) = split_digits(text)
+  (letters, rest) = split_suffix(after_digits)
+  (Step { joint, is_spaced, digits, letters: letters.lower_ascii() }, rest)
+}
+
+// Splits off the letters that belong to a number.
+fn split_suffix(text: Str) -> (Str, Str) {
+  (word, after_word) = split_word(skip_spaces(text))
+  if word == "ff" { return (word, after_word) }
+  if read_joint(text) is some((:colon, _, next)) and starts_with_digit(next) { return ("", text) }
+  unicode.split_prefix_where(text, c => c is 'a'..='z' | 'A'..='Z')
+}
+
+// Returns the joint, whether it's spaced, and what follows it.
+fn read_joint(text: Str) -> (Joint, Bool, Str)? {
+  at_mark = skip_spaces(text)
+  (mark, after_mark) = split_mark(at_mark)
+  var next = skip_spaces(after_mark)
+
+  // A list may wrap onto the next line, if its last mark shows that there's more.
+  is_dangling =
+    mark is some(:comma | :semicolon) or (mark is some(:dash) and at_mark.size == text.size)
+  if is_dangling {
+    next = skip_spaces(next.strip_prefix("\r\n") else next.trim_prefix("\n"))
+  }
+
+  (word, after_word) = split_word(next)
+  match worded_joint(mark, word.lower_ascii()) {
+    some(:colon) => (:colon, false, skip_spaces(after_word.trim_prefix(".")))
+    some(joint) => (joint, true, skip_spaces(after_word))
+    none => (try mark, at_mark.size < text.size or next.size < after_mark.size, next)
+  }
+}
+
+fn split_mark(text: Str) -> (Joint?, Str) {
+  if text.strip_prefix("--") is some(rest) { return (:dash, rest) }
+  if first_char(text) is some(c) and marked_joint(c) is some(joint) {
+    return (joint, text[c.utf8_size()..])
+  }
+
+  (none, text)
+}
+
+table marked_joint(mark: Char) -> Joint? {
+  ':'        => :colon
+  '.'        => :dot
+  ','        => :comma
+  ';'        => :semicolon
+  '&' or '+' => :conjunction
+  '-' or '\u{2010}'..='\u{2015}' or '\u{2212}' => :dash
+  else       => none
+}
+
+fn worded_joint(mark: Joint?, word: Str) -> Joint? {
+  match (mark, word) {
+    (none | some(:comma | :colon), "v" | "vv" | "vs" | "verse" | "verses") => :colon
+    (none | some(:comma), "and") => :conjunction
+    (some(:semicolon), "and") => :semicolon
+    (none, "to") => :dash
+    else => none
+  }
+}
