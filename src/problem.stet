@@ -6,6 +6,10 @@ pub type Problem =
   | no_such_verse(Int, Int)
   | backwards
   | unreadable
+  // As in Gen 1, 2, which may be two chapters or one verse.
+  | ambiguous_numbers
+  // As in 5:3ff.
+  | open_ended
 
 Problem is Shown {
   fn text(self) -> Text {
@@ -14,6 +18,8 @@ Problem is Shown {
       :no_such_verse(chapter, verse) => "chapter {chapter} has no verse {verse}"
       :backwards => "a range ends before it starts"
       :unreadable => "the numbers can't be read as chapters and verses"
+      :ambiguous_numbers => "the numbers can be read in more than one way"
+      :open_ended => "\"ff\" doesn't say where the passage ends"
     }
   }
 }

@@ -1,0 +1,188 @@
+// Decides what the punctuation of a reference means. A comma or a dot may divide a chapter from its
+// verse or separate two verses, so some references can be read in more than one way.
+
+import ./numbers { Joint, Step, is_parts }
+import ./problem { Problem }
+import ./shorthand { Extent, Item, Point, resolve }
+import ./verses { Range, Verse, has_range }
+
+// Which commas divide a chapter from its verse. The others separate items.
+type DividingCommas = no_commas | all_commas | first_and_unspaced
+
+// One way to read a segment, which is the steps between two semicolons.
+data Reading {
+  commas: DividingCommas = :no_commas,
+  do_dots_divide: Bool = false,
+  // The chapter that bare numbers are verses of. With none, they're chapters.
+  chapter: Int? = none,
+}
+
+// What the earlier segments of a reference leave to the next one.
+data Context {
+  last: Verse? = none,
+  // This is none if they ended with a whole chapter.
+  chapter: Int? = none,
+  is_comma_style: Bool = false,
+}
+
+data Segment { ranges: List<Range>, context: Context }
+
+pub fn read_ranges(steps: [Step], lengths: [Int]) -> List<Range> fails Problem {
+  claim if succeeds {
+    every range in result { has_range(lengths, range) }
+  }
+
+  var ranges = List<Range>(), context = Context {}
+  for segment_steps in split_before(steps, :semicolon) {
+    segment = read_segment(segment_steps, context, lengths)
+    ranges.extend(segment.ranges)
+    context = segment.context
+  }
+
+  ranges
+}
+
+// Takes the only reading that exists. An unusual reading counts only if it keeps moving forwards
+// through the book, or almost any list could be read in two ways.
+fn read_segment(steps: [Step], context: Context, lengths: [Int]) -> Segment fails Problem {
+  (usual, others) = readings(steps, context, lengths.size == 1)
+  var found = List<Segment>()
+  for reading in others {
+    segment = read_as(reading, steps, lengths) catch _ { continue }
+    if moves_forwards(context.last, segment.ranges) { found.push(segment) }
+  }
+
+  chosen = read_as(usual, steps, lengths) catch problem { found.first() else fail problem }
+  if found.any(other => other.ranges != chosen.ranges) { fail :ambiguous_numbers }
+  chosen
+}
+
+// Returns the usual reading of a segment, and the others that its writer might have meant.
+fn readings(steps: [Step], context: Context, has_one_chapter: Bool) -> (Reading, List<Reading>) {
+  // These two read each comma as a separator.
+  plain = Reading { chapter: if has_one_chapter { 1 } else { none } }
+  carried = Reading { chapter: context.chapter else plain.chapter }
+
+  at = steps[1..].find_where(step => step.joint is not :dash) else return (plain, [carried])
+  mark = steps[at + 1]
+  is_after_range = at > 0
+  if mark.joint is :colon { return (plain, [Reading { ..plain, do_dots_divide: true }]) }
+  if has_one_chapter and (is_after_range or steps[0].digits != "1") { return (plain, []) }
+  if mark.joint is :dot { return (Reading { do_dots_divide: true }, []) }
+  if mark.joint is not :comma or (is_after_range and mark.is_spaced) { return (plain, [carried]) }
+
+  var others: List<Reading> = [Reading { commas: :first_and_unspaced }]
+  if is_after_range {
+    others = [plain]
+  } else if mark.is_spaced and not context.is_comma_style {
+    could_be_list = has_one_chapter or context.chapter is not none or is_next(steps[0], mark)
+    if could_be_list { others.extend([plain, carried]) }
+  }
+
+  (Reading { commas: :all_commas }, others)
+}
+
+fn is_next(step: Step, next: Step) -> Bool {
+  step.digits.to_int() is some(number) and next.digits.to_int() == number.checked_add(1)
+}
+
+fn moves_forwards(previous: Verse?, ranges: [Range]) -> Bool {
+  var last = previous
+  for range in ranges {
+    if last is some(verse) and not verse.is_before(range.first) { return false }
+    last = range.last
+  }
+
+  true
+}
+
+fn read_as(reading: Reading, steps: [Step], lengths: [Int]) -> Segment fails Problem {
+  var uniform = List<Step>()
+  for index, step in steps {
+    uniform.push(Step { ..step, joint: reading.meaning(index, step) })
+  }
+
+  var items = List<Item>()
+  for item_steps in split_before(uniform, :comma) { items.push(read_item(item_steps)) }
+
+  ranges = resolve(items, reading.chapter, lengths)
+  last = ranges[ranges.size - 1].last
+  has_verses = reading.chapter is not none or items.any(item => item.names_a_chapter())
+  context = Context {
+    last,
+    chapter: if has_verses { last.chapter } else { none },
+    is_comma_style: reading.commas is not :no_commas,
+  }
+
+  Segment { ranges, context }
+}
+
+// Returns the joint that would mean the same in the uniform style: a colon, a comma or a dash.
+fn Reading.meaning(self, index: Int, step: Step) -> Joint {
+  divides = match step.joint {
+    :dash => return :dash
+    :colon => true
+    :dot => @do_dots_divide
+    :comma => match @commas {
+      :no_commas => false
+      :all_commas => true
+      :first_and_unspaced => index == 1 or not step.is_spaced
+    }
+    :start | :semicolon | :conjunction => false
+  }
+
+  if divides { :colon } else { :comma }
+}
+
+fn read_item(steps: [Step]) -> Item fails Problem {
+  if steps.any(step => step.letters == "ff") { fail :open_ended }
+  match split_before(steps, :dash) {
+    [start] if start[start.size - 1].letters == "f" => Item {
+      start: read_point(start, ""),
+      extent: :to_next,
+    }
+    [start] => Item { start: read_point(start, start[start.size - 1].letters) }
+    [start, end] => Item {
+      start: read_point(start, start[start.size - 1].letters),
+      extent: read_extent(end),
+    }
+    else => fail :unreadable
+  }
+}
+
+fn read_extent(steps: [Step]) -> Extent fails Problem {
+  last = steps[steps.size - 1]
+  if not last.digits.is_empty() { return :to(read_point(steps, last.letters)) }
+  if last.letters == "end" { return :to_end(read_chapter(steps)) }
+  if steps.size > 1 or not is_parts(last.letters) { fail :unreadable }
+  :to_parts(last.letters)
+}
+
+fn read_point(steps: [Step], parts: Str) -> Point fails Problem {
+  if not parts.is_empty() and not is_parts(parts) { fail :unreadable }
+  number = steps[steps.size - 1].digits.to_int() else fail :unreadable
+  Point { chapter: read_chapter(steps), number, parts }
+}
+
+// Returns the chapter that stands before a point's last step, if there's one.
+fn read_chapter(steps: [Step]) -> Int? fails Problem {
+  match steps {
+    [_] => none
+    [chapter, _] if chapter.letters.is_empty() =>
+      some(chapter.digits.to_int() else fail :unreadable)
+    else => fail :unreadable
+  }
+}
+
+// Starts a new group at each step that has this joint. No group is empty.
+fn split_before(steps: [Step], joint: Joint) -> List<[Step]> {
+  var groups = List<[Step]>(), start = 0
+  for end in 1..=steps.size {
+    if end == steps.size or steps[end].joint == joint {
+      groups.push(steps[start..end])
+      start = end
+    }
+  }
+
+  groups
+}
