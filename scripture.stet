@@ -1,1 +1,36 @@
 // Finds scripture references in parish notices, and rewrites them in one consistent style.
+
+import ./src/canon { Book, Canon, TableError }
+import ./src/citation { cite }
+import ./src/mention { Selection }
+import ./src/problem { Problem }
+import ./src/references { Reference, read_citation }
+import ./src/verses { Range, Verse }
+
+// Reads references to the books of one table. It never changes, so threads may share it.
+pub type Reader { canon: Canon }
+
+export fn Reader.new(books: [Book]) -> Reader fails TableError {
+  canon = Canon.new(books)
+  for index, book in books {
+    if not can_be_cited(canon, index) { fail :unreadable_name(book.name) }
+  }
+
+  Reader { canon }
+}
+
+// Returns the references in the order that they stand in the text.
+export fn Reader.find(self, text: Str) -> List<Reference> { references.find(@canon, text) }
+
+// Says why a reference was flagged, in words for the webmaster.
+export fn problem_message(problem: Problem) -> Text { "{problem}" }
+
+export fn table_error_message(error: TableError) -> Text { "{error}" }
+
+// Whether a citation with this book's name would be read as that book. It tries a whole chapter,
+// since a name with no verse after it has the most to prove.
+fn can_be_cited(canon: Canon, book: Size) -> Bool {
+  last = Verse { chapter: 1, number: canon.books[book].chapter_lengths[0] }
+  selection = Selection { book, ranges: [Range { first: Verse { chapter: 1, number: 1 }, last }] }
+  read_citation(canon, cite(canon.books[book], selection.ranges)) == selection
+}

@@ -20,12 +20,14 @@ pub data Step {
 pub data Run { steps: List<Step>, rest: Str }
 
 // Reads as many steps as belong to one reference, and returns none if there's no number.
-pub fn read_run(text: Str) -> Run? {
-  if not starts_with_digit(text) { return none }
+// `starts_reference` says whether some text starts with a book's name, as 2 Cor 5 does.
+pub fn read_run(text: Str, starts_reference: fn(Str) -> Bool) -> Run? {
+  if not starts_with_digit(text) or starts_reference(text) { return none }
   (first, after_first) = read_step(:start, false, text)
   var steps: List<Step> = [first], rest = after_first
   while read_joint(rest) is some((joint, is_spaced, next)) {
     (step, after) = read_step(joint, is_spaced, next)
+    if may_stand_apart(steps, step) and starts_reference(next) { break }
     if not continues(steps[steps.size - 1], step) { break }
     steps.push(step)
     rest = after
@@ -33,6 +35,19 @@ pub fn read_run(text: Str) -> Run? {
 
   Run { steps, rest }
 }
+
+// Whether a step's number might belong to what follows the reference. The 1 of 5:1 or 5,1 can't.
+fn may_stand_apart(steps: [Step], step: Step) -> Bool {
+  match step.joint {
+    :start | :colon => false
+    :dot | :dash => step.is_spaced
+    :comma => step.is_spaced or first_mark(steps) is some(:colon | :dot)
+    :semicolon | :conjunction => true
+  }
+}
+
+// The joint after a reference's first number, which shows its style.
+fn first_mark(steps: [Step]) -> Joint? { steps.get(1)?.joint }
 
 fn continues(previous: Step, step: Step) -> Bool {
   if not step.digits.is_empty() { return true }

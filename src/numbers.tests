@@ -10,7 +10,7 @@ table symbol(joint: Joint) -> Str {
 
 // Shows the steps, with _ for a spaced joint, and then | and the text that's left.
 fn shown(text: Str) -> Text {
-  run = read_run(text) else return "none"
+  run = read_run(text, next => next.starts_with("2 Cor")) else return "none"
   steps = run.steps.map(step => {
     space = if step.is_spaced { "_" } else { "" }
     "{symbol(step.joint)}{space}{step.digits}{step.letters}"
@@ -46,4 +46,15 @@ test "a list wraps onto the next line only after a dangling mark" {
   expect shown("5:1,\r\n  7-\n9") == "5:1,_7-_9|"
   rest = each("\n7", ".\n7", ",\n\n7", " -\n7", "\n- 7")
   expect shown("5:1{rest}") == "5:1|{rest}"
+}
+
+test "the next book keeps its number" {
+  joint = each(", ", ",", "; ", ";", " and ", " - ", ". ")
+  expect shown("5:1{joint}2 Cor 3") == "5:1|{joint}2 Cor 3"
+  expect shown("2 Cor 3") == "none"
+}
+
+test "a verse isn't taken for the next book's number" {
+  joint = each(":", ",", ".", "-")
+  expect shown("5{joint}2 Cor 3") == "5{joint}2| Cor 3"
 }

@@ -1,6 +1,8 @@
 // Why a reference is flagged and left as it was typed.
 
 pub type Problem =
+  // This holds the names of the books that the abbreviation fits.
+  | ambiguous_book(List<Text>)
   | no_such_chapter(Int)
   // This holds the chapter and the verse.
   | no_such_verse(Int, Int)
@@ -14,6 +16,7 @@ pub type Problem =
 Problem is Shown {
   fn text(self) -> Text {
     match self {
+      :ambiguous_book(names) => "the book could be {names.join(" or ")}"
       :no_such_chapter(chapter) => "the book has no chapter {chapter}"
       :no_such_verse(chapter, verse) => "chapter {chapter} has no verse {verse}"
       :backwards => "a range ends before it starts"

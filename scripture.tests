@@ -1,0 +1,56 @@
+import ./src/sample
+
+const reader = Reader.new(sample.books) catch _ { panic("the sample table is refused") }
+
+// Shows each reference as it was typed, with its citation or its flag.
+fn found(text: Str) -> List<Text> {
+  reader.find(text).map(reference => {
+    typed = text[reference.start..reference.end]
+    match reference.outcome {
+      :passage(passage) => "{typed} = {passage.citation}"
+      :flagged(problem) => "{typed} ! {problem}"
+    }
+  })
+}
+
+test "a week's readings are found in their order" {
+  notice = "Readings: Is 42,1-4.6-7; Ps. 29:1-2, 3ac-4; 1Cor 1.3-9, 2 Cor 5:20–6:2 (Mt 3, 13-17)."
+  expect found(notice) == [
+    "Is 42,1-4.6-7 = Isaiah 42:1-4, 6-7",
+    "Ps. 29:1-2, 3ac-4 = Psalm 29:1-2, 3ac-4",
+    "1Cor 1.3-9 = 1 Corinthians 1:3-9",
+    "2 Cor 5:20–6:2 = 2 Corinthians 5:20-6:2",
+    "Mt 3, 13-17 = Matthew 3:13-17",
+  ]
+}
+
+test "a passage has its book, its verses and its position in bytes" {
+  [Reference { start: 11, end: 24, outcome: :passage(passage) }] =
+    reader.find("Évangile: Mk 1:9-11a, 4.") else panic("not one passage")
+  expect sample.books[passage.book].name == "Mark"
+  expect sample.spelled_out(passage.ranges) == "1:9-1:11a 1:4-1:4"
+}
+
+test "the longest name wins" {
+  expect found("First John 3:1") == ["First John 3:1 = 1 John 3:1"]
+  expect found("The Gospel of St John 3:1") == ["John 3:1 = John 3:1"]
+  expect found("21 John 3:1") == ["John 3:1 = John 3:1"]
+  expect found("Song of Solomon 2:8") == ["Song of Solomon 2:8 = Song of Songs 2:8"]
+  expect found("Read by Mark 1 Cor 13") == ["1 Cor 13 = 1 Corinthians 13"]
+}
+
+expect found("Luke chapter 2, verses 1 to 14") == ["Luke chapter 2, verses 1 to 14 = Luke 2:1-14"]
+expect found("") == [] and found("John and Mark read. Room 3:16. LittleJohn 3:16") == []
+
+test "a reference that can't be trusted is flagged, and its neighbors are still read" {
+  expect found("Phil 2:5-11; Mk 17:1; Mk 16:21; Mk 16:20") == [
+    "Phil 2:5-11 ! the book could be Philippians or Philemon",
+    "Mk 17:1 ! the book has no chapter 17",
+    "Mk 16:21 ! chapter 16 has no verse 21",
+    "Mk 16:20 = Mark 16:20",
+  ]
+}
+
+test "an abbreviation isn't settled by which book has the verse" {
+  expect found("Jud 20:1") == ["Jud 20:1 ! the book could be Judges or Jude"]
+}

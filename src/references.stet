@@ -1,0 +1,63 @@
+// Finds every reference in a notice.
+
+import unicode
+import ./canon { Canon }
+import ./citation { cite }
+import ./lexing { first_char, is_letter }
+import ./mention { Mention, Selection, read_mention }
+import ./problem { Problem }
+import ./verses { Range }
+
+pub data Passage {
+  // The book's place in the table, from 0.
+  book: Size,
+  // In the order that they're to be read.
+  ranges: List<Range>,
+  citation: Text,
+}
+
+pub type Outcome = passage(Passage) | flagged(Problem)
+
+// The reference is the bytes of the text from `start` up to `end`.
+pub data Reference { start: Size, end: Size, outcome: Outcome }
+
+pub fn find(canon: Canon, text: Str) -> List<Reference> {
+  var references = List<Reference>(), rest = text
+  while not rest.is_empty() {
+    mention = read_mention(canon, rest) else {
+      rest = skip_token(rest)
+      continue
+    }
+
+    start = text.size - rest.size
+    rest = mention.run.rest
+    references.push(Reference {
+      start,
+      end: text.size - rest.size,
+      outcome: outcome(canon, mention),
+    })
+  }
+
+  references
+}
+
+// Reads a text that's one reference and nothing else.
+pub fn read_citation(canon: Canon, citation: Str) -> Selection? {
+  mention = try read_mention(canon, citation)
+  if not mention.run.rest.is_empty() { return none }
+  mention.selection(canon) catch _ { return none }
+}
+
+fn outcome(canon: Canon, mention: Mention) -> Outcome {
+  selection = mention.selection(canon) catch problem { return :flagged(problem) }
+  citation = cite(canon.books[selection.book], selection.ranges)
+  if read_citation(canon, citation) != selection { panic("a citation doesn't read back") }
+  :passage(Passage { book: selection.book, ranges: selection.ranges, citation })
+}
+
+// Skips a whole word or number, so that no name is found in the middle of one, or else skips one
+// character.
+fn skip_token(text: Str) -> Str {
+  (token, rest) = unicode.split_prefix_where(text, c => is_letter(c) or c.is_digit())
+  if token.is_empty() and first_char(text) is some(c) { text[c.utf8_size()..] } else { rest }
+}
