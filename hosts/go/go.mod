@@ -1,0 +1,3 @@
+module parish/scripture
+
+go 1.24

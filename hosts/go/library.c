@@ -1,0 +1,2 @@
+#include "lib/scripture_rt.c"
+#include "lib/scripture_try.c"

@@ -1,0 +1,119 @@
+package scripture
+
+import (
+	"encoding/json"
+	"errors"
+	"os"
+	"reflect"
+	"strings"
+	"sync"
+	"testing"
+)
+
+func sampleReader(t *testing.T) (*Reader, []Book) {
+	t.Helper()
+	table, err := os.ReadFile("sample_books.json")
+	must(t, err)
+	var books []Book
+	must(t, json.Unmarshal(table, &books))
+	reader, err := NewReader(books)
+	must(t, err)
+	t.Cleanup(reader.Close)
+	return reader, books
+}
+
+func must(t *testing.T, err error) {
+	t.Helper()
+	if err != nil {
+		t.Fatal(err)
+	}
+}
+
+func equal(t *testing.T, got, want any) {
+	t.Helper()
+	if !reflect.DeepEqual(got, want) {
+		t.Errorf("got %+v, want %+v", got, want)
+	}
+}
+
+func TestAPassageCrossesIntoGo(t *testing.T) {
+	reader, books := sampleReader(t)
+	text := "Première lecture : Gn 1,26–2,4a.1bc."
+	references, err := reader.Find(text)
+	must(t, err)
+	equal(t, len(references), 1)
+	equal(t, text[references[0].Start:references[0].End], "Gn 1,26–2,4a.1bc")
+
+	passage := references[0].Passage
+	equal(t, books[passage.Book].Name, "Genesis")
+	equal(t, passage.Citation, "Genesis 1:26-2:4a, 1bc")
+	equal(t, passage.Ranges, []Range{
+		{Verse{1, 26, ""}, Verse{2, 4, "a"}},
+		{Verse{2, 1, "bc"}, Verse{2, 1, "bc"}},
+	})
+}
+
+func TestEachFlagCrossesIntoGo(t *testing.T) {
+	reader, _ := sampleReader(t)
+	for text, want := range map[string]Flag{
+		"Jud 1:3":   {AmbiguousBook, "the book could be Judges or Jude", []string{"Judges", "Jude"}},
+		"Gen 1, 2":  {AmbiguousNumbers, "the numbers can be read in more than one way", nil},
+		"Mk 17:1":   {NoSuchChapter, "the book has no chapter 17", nil},
+		"Mk 16:21":  {NoSuchVerse, "chapter 16 has no verse 21", nil},
+		"Mk 1:9-3":  {Backwards, "a range ends before it starts", nil},
+		"Mk 1:9ff":  {OpenEnded, `"ff" doesn't say where the passage ends`, nil},
+		"Mk 1:2-3x": {Unreadable, "the numbers can't be read as chapters and verses", nil},
+	} {
+		references, err := reader.Find(text)
+		must(t, err)
+		equal(t, references, []Reference{{Start: 0, End: len(text), Flag: &want}})
+	}
+}
+
+func TestOddTextIsHandled(t *testing.T) {
+	reader, _ := sampleReader(t)
+	_, err := reader.Find("Mk 1:1 \xff")
+	equal(t, err, ErrNotUTF8)
+
+	for text, count := range map[string]int{"": 0, "\x00Mk 1:1\x00Mk 2": 2} {
+		references, err := reader.Find(text)
+		must(t, err)
+		equal(t, len(references), count)
+	}
+}
+
+func TestABadTableIsRefused(t *testing.T) {
+	for _, book := range []Book{{}, {Name: "Ruth"}, {Name: "Ruth\xff", ChapterLengths: []int{22}}} {
+		_, err := NewReader([]Book{book})
+		equal(t, errors.Is(err, ErrBadTable), true)
+	}
+	_, err := NewReader([]Book{{Name: "Ruth"}})
+	equal(t, strings.Contains(err.Error(), `"Ruth" has no chapters`), true)
+}
+
+func TestGoroutinesShareAReaderUntilItCloses(t *testing.T) {
+	reader, _ := sampleReader(t)
+	text := strings.Repeat("Mt 5,1-3a.7; Phil 2:1; ", 20)
+	want, err := reader.Find(text)
+	must(t, err)
+
+	var group sync.WaitGroup
+	for worker := range 8 {
+		group.Add(1)
+		go func() {
+			defer group.Done()
+			for round := range 200 {
+				if worker == 0 && round == 100 {
+					reader.Close()
+				}
+				if got, err := reader.Find(text); err != ErrClosed {
+					equal(t, err, nil)
+					equal(t, got, want)
+				}
+			}
+		}()
+	}
+	group.Wait()
+	_, err = reader.Find(text)
+	equal(t, err, ErrClosed)
+}

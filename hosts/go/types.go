@@ -1,0 +1,58 @@
+package scripture
+
+// A Book is one row of the site's table.
+type Book struct {
+	// Name is what citations use, such as "1 Corinthians" or "1 Cor".
+	Name string `json:"name"`
+	// Aliases are other names and abbreviations that mean this book.
+	Aliases []string `json:"aliases"`
+	// ChapterLengths has the number of verses in each chapter, starting with chapter 1.
+	ChapterLengths []int `json:"chapterLengths"`
+}
+
+// A Reference is text[Start:End]. It has either a Passage or a Flag.
+type Reference struct {
+	Start, End int
+	Passage    *Passage
+	Flag       *Flag
+}
+
+// A Passage is verses that exist, in one book.
+type Passage struct {
+	// Book is an index into the table.
+	Book int
+	// Ranges are in the order that they're to be read.
+	Ranges   []Range
+	Citation string
+}
+
+// A Range is everything from First to Last, inclusive. They're equal for a single verse.
+type Range struct{ First, Last Verse }
+
+// A Verse is a whole verse, or the parts of it that Parts names, as in 12a or 4bc.
+type Verse struct {
+	Chapter, Number int
+	Parts           string
+}
+
+// A Flag says why a reference has to be left as it was typed.
+type Flag struct {
+	Reason Reason
+	// Message is a sentence for the webmaster.
+	Message string
+	// Books has the names that an ambiguous abbreviation fits.
+	Books []string
+}
+
+// A Reason is a kind of Flag. README.md has an example of each.
+type Reason string
+
+const (
+	AmbiguousBook    Reason = "ambiguous_book"
+	AmbiguousNumbers Reason = "ambiguous_numbers"
+	NoSuchChapter    Reason = "no_such_chapter"
+	NoSuchVerse      Reason = "no_such_verse"
+	Backwards        Reason = "backwards"
+	OpenEnded        Reason = "open_ended"
+	Unreadable       Reason = "unreadable"
+)
