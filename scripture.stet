@@ -5,6 +5,7 @@ import ./src/citation { cite }
 import ./src/mention { Selection }
 import ./src/problem { Problem }
 import ./src/references { Reference, read_citation }
+import ./src/rewriting { Rewritten }
 import ./src/verses { Range, Verse }
 
 // Reads references to the books of one table. It never changes, so threads may share it.
@@ -21,6 +22,9 @@ export fn Reader.new(books: [Book]) -> Reader fails TableError {
 
 // Returns the references in the order that they stand in the text.
 export fn Reader.find(self, text: Str) -> List<Reference> { references.find(@canon, text) }
+
+// Puts each passage's citation in place of what was typed, and leaves the rest of the text alone.
+export fn Reader.rewrite(self, text: Str) -> Rewritten { rewriting.rewrite(@canon, text) }
 
 // Says why a reference was flagged, in words for the webmaster.
 export fn problem_message(problem: Problem) -> Text { "{problem}" }

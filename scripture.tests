@@ -54,3 +54,17 @@ test "a reference that can't be trusted is flagged, and its neighbors are still 
 test "an abbreviation isn't settled by which book has the verse" {
   expect found("Jud 20:1") == ["Jud 20:1 ! the book could be Judges or Jude"]
 }
+
+test "a notice is rewritten, apart from its flagged references" {
+  rewritten = reader.rewrite("Évangile — Mt 5,1-3a.7; Phil 2,5–11\r\nPs. 23 (sung), Mk 16,21.")
+  expect rewritten.text == "Évangile — Matthew 5:1-3a, 7; Phil 2,5–11\r\nPsalm 23 (sung), Mk 16,21."
+  expect rewritten.references.map(reference => reference.start) == [14, 27, 42, 57]
+}
+
+expect reader.rewrite("").text == "" and reader.rewrite("Coffee at 11.").text == "Coffee at 11."
+
+test "a citation that would run into the text after it is left as typed" {
+  rewritten = reader.rewrite("Mk 1,1 / Ps 23:1-6. 4 / Lk 2,1")
+  expect rewritten.text == "Mark 1:1 / Ps 23:1-6. 4 / Luke 2:1"
+  expect rewritten.references[1].outcome == :flagged(:unsafe_to_rewrite)
+}

@@ -27,6 +27,7 @@ pub fn read_run(text: Str, starts_reference: fn(Str) -> Bool) -> Run? {
   var steps: List<Step> = [first], rest = after_first
   while read_joint(rest) is some((joint, is_spaced, next)) {
     (step, after) = read_step(joint, is_spaced, next)
+    if ends_sentence(steps, step) { break }
     if may_stand_apart(steps, step) and starts_reference(next) { break }
     if not continues(steps[steps.size - 1], step) { break }
     steps.push(step)
@@ -44,6 +45,13 @@ fn may_stand_apart(steps: [Step], step: Step) -> Bool {
     :comma => step.is_spaced or first_mark(steps) is some(:colon | :dot)
     :semicolon | :conjunction => true
   }
+}
+
+// Only a style that spaces its dots, as 5, 1. 3 and 5. 1 do, carries on after a full stop.
+fn ends_sentence(steps: [Step], step: Step) -> Bool {
+  if step.joint is not :dot or not step.is_spaced { return false }
+  mark = steps.get(1) else return false
+  mark.joint is :colon or (mark.joint is :dot and not mark.is_spaced)
 }
 
 // The joint after a reference's first number, which shows its style.

@@ -58,3 +58,8 @@ test "a verse isn't taken for the next book's number" {
   joint = each(":", ",", ".", "-")
   expect shown("5{joint}2 Cor 3") == "5{joint}2| Cor 3"
 }
+
+test "a full stop ends a reference, unless its style spaces its dots" {
+  expect shown("5:1. 3") == "5:1|. 3" and shown("5.1. 3") == "5.1|. 3"
+  expect shown("5,1. 3") == "5,1._3|" and shown("5. 1-6. 2") == "5._1-6._2|"
+}

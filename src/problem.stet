@@ -12,6 +12,8 @@ pub type Problem =
   | ambiguous_numbers
   // As in 5:3ff.
   | open_ended
+  // Only a rewrite gives this.
+  | unsafe_to_rewrite
 
 Problem is Shown {
   fn text(self) -> Text {
@@ -23,6 +25,7 @@ Problem is Shown {
       :unreadable => "the numbers can't be read as chapters and verses"
       :ambiguous_numbers => "the numbers can be read in more than one way"
       :open_ended => "\"ff\" doesn't say where the passage ends"
+      :unsafe_to_rewrite => "rewriting it here would change how the notice reads"
     }
   }
 }

@@ -81,6 +81,21 @@ func (r *Reader) Find(text string) (references []Reference, err error) {
 	return references, err
 }
 
+// Rewrite puts each passage's citation in place of what was typed, and leaves the rest alone. The
+// references' positions are in the text that was given.
+func (r *Reader) Rewrite(text string) (rewritten string, references []Reference, err error) {
+	err = r.read(text, func(heap *C.scripture_Heap, handle *C.scripture_Reader, text C.scripture_Str) error {
+		var result C.scripture_Rewritten
+		err := try(func() C.scripture_TryStatus { return C.scripture_try_Reader_rewrite(heap, handle, text, &result) })
+		if err == nil {
+			rewritten = copyText(&result.text)
+			references, err = copyReferences(heap, &result.references)
+		}
+		return err
+	})
+	return rewritten, references, err
+}
+
 // read gives a call a heap of its own, so that one that stops takes nothing of the Reader's with it.
 // The call has to copy its result before it returns.
 func (r *Reader) read(text string, call func(*C.scripture_Heap, *C.scripture_Reader, C.scripture_Str) error) error {
@@ -129,6 +144,7 @@ var reasons = map[C.uint8_t]Reason{
 	C.scripture_Problem_backwards:         Backwards,
 	C.scripture_Problem_open_ended:        OpenEnded,
 	C.scripture_Problem_unreadable:        Unreadable,
+	C.scripture_Problem_unsafe_to_rewrite: UnsafeToRewrite,
 }
 
 func lendBooks(pinner *runtime.Pinner, books []Book) C.scripture_BookSlice {

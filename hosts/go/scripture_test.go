@@ -70,6 +70,15 @@ func TestEachFlagCrossesIntoGo(t *testing.T) {
 	}
 }
 
+func TestARewriteCrossesIntoGo(t *testing.T) {
+	reader, _ := sampleReader(t)
+	rewritten, references, err := reader.Rewrite("Mk 1,1.4 / Ps 23:1-6. 4")
+	must(t, err)
+	equal(t, rewritten, "Mark 1:1, 4 / Ps 23:1-6. 4")
+	equal(t, references[1].Start, 11)
+	equal(t, references[1].Flag.Reason, UnsafeToRewrite)
+}
+
 func TestOddTextIsHandled(t *testing.T) {
 	reader, _ := sampleReader(t)
 	_, err := reader.Find("Mk 1:1 \xff")

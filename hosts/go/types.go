@@ -55,4 +55,5 @@ const (
 	Backwards        Reason = "backwards"
 	OpenEnded        Reason = "open_ended"
 	Unreadable       Reason = "unreadable"
+	UnsafeToRewrite  Reason = "unsafe_to_rewrite"
 )
