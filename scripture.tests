@@ -68,3 +68,46 @@ test "a citation that would run into the text after it is left as typed" {
   expect rewritten.text == "Mark 1:1 / Ps 23:1-6. 4 / Luke 2:1"
   expect rewritten.references[1].outcome == :flagged(:unsafe_to_rewrite)
 }
+
+test "a time, a date or a count after a reference isn't one of its verses" {
+  joint = each(", ", "; ", " - ", " and ", ". ", ": ")
+  prose = each(
+    "10am",
+    "9.30 a.m. Mass",
+    "7-8:30 PM",
+    "12 noon",
+    "7 January 2027",
+    "7 Jan 10am",
+    "3rd Sunday",
+  )
+  expect reader.rewrite("Mt 5,1-3.20{joint}{prose}").text == "Matthew 5:1-3, 20{joint}{prose}"
+  expect reader.rewrite("Mt 5:20{joint}{prose}").text == "Matthew 5:20{joint}{prose}"
+  expect found("Mt 5:20{joint}{prose}") == ["Mt 5:20 = Matthew 5:20"]
+}
+
+test "a count is told from a verse by its joint and its size" {
+  expect found("Ps 23{each(" and ", "; ", ". ", " - ")}2 hymns") == ["Ps 23 = Psalm 23"]
+  expect found("Mt 5:1: 9 lessons") == ["Mt 5:1 = Matthew 5:1"]
+  expect found("Jn 3: 16 says") == ["Jn 3: 16 = John 3:16"]
+  expect found("Ps 23 and 24 are sung") == ["Ps 23 and 24 = Psalm 23; 24"]
+  expect found("Jn 3:16, 18 tells us") == ["Jn 3:16, 18 = John 3:16, 18"]
+  expect found("Mt 5, 1. 3 and 7") == ["Mt 5, 1. 3 and 7 = Matthew 5:1, 3, 7"]
+}
+
+test "a time after a name isn't a reference" {
+  expect found(each("Is 10:30 am too early?", "St Mark 9.15am", "Luke 7-8 pm", "John 23rd")) == []
+}
+
+test "a verse isn't dropped for what follows it" {
+  expect found("Ps 23:1, 4 January 10") == ["Ps 23:1, 4 = Psalm 23:1, 4"]
+  expect found("Jn 3,16 am Sonntag") == ["Jn 3,16 = John 3:16"]
+  expect found("Ps 23:1, 4 Am 5:14") == ["Ps 23:1, 4 = Psalm 23:1, 4", "Am 5:14 = Amos 5:14"]
+}
+
+test "a choice of verses is flagged whole, so that none of it is dropped" {
+  typed = each("Ps 22(23):1-3", "Ps 22/23", "Lk 2:1-14 [15-20]", "Lk 2:1-7, (8-14), 20")
+  expect found("{typed}.") == ["{typed} ! a bracket or a slash offers a choice of verses"]
+}
+
+expect reader.rewrite("Ps 23 (R. 1)/Mk 1,1/1 Cor 2 (2 Cor 3)").text
+  == "Psalm 23 (R. 1)/Mark 1:1/1 Corinthians 2 (2 Corinthians 3)"

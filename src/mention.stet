@@ -25,6 +25,7 @@ pub fn read_mention(canon: Canon, text: Str) -> Mention? {
 
 pub fn Mention.selection(self, canon: Canon) -> Selection fails Problem {
   [book] = @books else fail Problem.ambiguous_book(@books.map(book => canon.books[book].name))
+  if @run.has_choice { fail :choice_of_verses }
   Selection { book, ranges: read_ranges(@run.steps, canon.books[book].chapter_lengths) }
 }
 

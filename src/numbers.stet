@@ -3,6 +3,7 @@
 
 import unicode
 import ./lexing { first_char, skip_spaces, split_digits, split_word, starts_with_digit }
+import ./prose
 
 // What joins a number to the one before it.
 pub type Joint = start | colon | dot | comma | semicolon | conjunction | dash
@@ -17,31 +18,79 @@ pub data Step {
   letters: Text,
 }
 
-pub data Run { steps: List<Step>, rest: Str }
+pub data Run {
+  steps: List<Step>,
+  // The run takes in a bracket or a slash, as in Psalm 22(23) or 22/23. Those offer a choice.
+  has_choice: Bool,
+  rest: Str,
+}
 
 // Reads as many steps as belong to one reference, and returns none if there's no number.
 // `starts_reference` says whether some text starts with a book's name, as 2 Cor 5 does.
 pub fn read_run(text: Str, starts_reference: fn(Str) -> Bool) -> Run? {
-  if not starts_with_digit(text) or starts_reference(text) { return none }
-  (first, after_first) = read_step(:start, false, text)
-  var steps: List<Step> = [first], rest = after_first
-  while read_joint(rest) is some((joint, is_spaced, next)) {
-    (step, after) = read_step(joint, is_spaced, next)
-    if ends_sentence(steps, step) { break }
-    if may_stand_apart(steps, step) and starts_reference(next) { break }
-    if not continues(steps[steps.size - 1], step) { break }
-    steps.push(step)
-    rest = after
+  if not starts_with_digit(text) or starts_reference(text) or is_time_or_ordinal(text) {
+    return none
   }
 
-  Run { steps, rest }
+  (first, after_first) = read_step(:start, false, text)
+  var run = Run { steps: [first], has_choice: false, rest: after_first }
+  loop {
+    if skip_choice(run.rest, starts_reference) is some(after_choice) {
+      run.has_choice = true
+      run.rest = after_choice
+      continue
+    }
+
+    (joint, is_spaced, next) = read_joint(run.rest) else return run
+    (step, after) = read_step(joint, is_spaced, next)
+    if not continues(run.steps[run.steps.size - 1], step) or ends_sentence(run.steps, step) {
+      return run
+    }
+
+    if may_stand_apart(run.steps, step)
+        and (starts_reference(next) or is_prose(run.steps, step, next)) {
+      return run
+    }
+
+    run.steps.push(step)
+    run.rest = after
+  }
+}
+
+fn skip_choice(text: Str, starts_reference: fn(Str) -> Bool) -> Str? {
+  if text.strip_prefix("/") is some(next)
+      and starts_with_digit(next)
+      and not starts_reference(next) {
+    return read_step(:start, false, next).1
+  }
+
+  prose.skip_bracketed_numbers(skip_spaces(text.strip_prefix(",") else text.trim_prefix(";")))
+}
+
+fn is_time_or_ordinal(text: Str) -> Bool {
+  prose.starts_with_time(text) or prose.starts_with_ordinal(text)
+}
+
+// Whether a step's number, which `text` starts with, is a time, a date or a count.
+fn is_prose(steps: [Step], step: Step, text: Str) -> Bool {
+  if is_time_or_ordinal(text) or prose.starts_with_date(text) { return true }
+  if not prose.starts_with_count(text) { return false }
+  match step.joint {
+    :dot => true
+    :colon => steps.size > 1 and not (steps[1].joint is :colon and steps[1].is_spaced)
+    :start | :comma => false
+    // This tells "23 and 2 hymns" from "23 and 24 are sung".
+    :semicolon | :conjunction | :dash => step.digits.to_int() is some(number)
+      and steps[steps.size - 1].digits.to_int() is some(previous)
+      and number <= previous
+  }
 }
 
 // Whether a step's number might belong to what follows the reference. The 1 of 5:1 or 5,1 can't.
 fn may_stand_apart(steps: [Step], step: Step) -> Bool {
   match step.joint {
-    :start | :colon => false
-    :dot | :dash => step.is_spaced
+    :start => false
+    :colon | :dot | :dash => step.is_spaced
     :comma => step.is_spaced or first_mark(steps) is some(:colon | :dot)
     :semicolon | :conjunction => true
   }

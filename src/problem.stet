@@ -12,6 +12,8 @@ pub type Problem =
   | ambiguous_numbers
   // As in 5:3ff.
   | open_ended
+  // As in Psalm 22(23), or Luke 2:1-14 [15-20].
+  | choice_of_verses
   // Only a rewrite gives this.
   | unsafe_to_rewrite
 
@@ -25,6 +27,7 @@ Problem is Shown {
       :unreadable => "the numbers can't be read as chapters and verses"
       :ambiguous_numbers => "the numbers can be read in more than one way"
       :open_ended => "\"ff\" doesn't say where the passage ends"
+      :choice_of_verses => "a bracket or a slash offers a choice of verses"
       :unsafe_to_rewrite => "rewriting it here would change how the notice reads"
     }
   }

@@ -143,6 +143,7 @@ var reasons = map[C.uint8_t]Reason{
 	C.scripture_Problem_no_such_verse:     NoSuchVerse,
 	C.scripture_Problem_backwards:         Backwards,
 	C.scripture_Problem_open_ended:        OpenEnded,
+	C.scripture_Problem_choice_of_verses:  ChoiceOfVerses,
 	C.scripture_Problem_unreadable:        Unreadable,
 	C.scripture_Problem_unsafe_to_rewrite: UnsafeToRewrite,
 }

@@ -62,6 +62,7 @@ func TestEachFlagCrossesIntoGo(t *testing.T) {
 		"Mk 16:21":  {NoSuchVerse, "chapter 16 has no verse 21", nil},
 		"Mk 1:9-3":  {Backwards, "a range ends before it starts", nil},
 		"Mk 1:9ff":  {OpenEnded, `"ff" doesn't say where the passage ends`, nil},
+		"Ps 22(23)": {ChoiceOfVerses, "a bracket or a slash offers a choice of verses", nil},
 		"Mk 1:2-3x": {Unreadable, "the numbers can't be read as chapters and verses", nil},
 	} {
 		references, err := reader.Find(text)

@@ -54,6 +54,7 @@ const (
 	NoSuchVerse      Reason = "no_such_verse"
 	Backwards        Reason = "backwards"
 	OpenEnded        Reason = "open_ended"
+	ChoiceOfVerses   Reason = "choice_of_verses"
 	Unreadable       Reason = "unreadable"
 	UnsafeToRewrite  Reason = "unsafe_to_rewrite"
 )

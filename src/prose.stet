@@ -1,0 +1,71 @@
+// Recognizes the other numbers that a parish notice is full of: times, dates and counts.
+
+import unicode
+import ./lexing { first_char, skip_spaces, split_digits, split_word, starts_with_digit }
+import ./names { is_ordinal_suffix }
+
+// As in 10am, 9.30 a.m. or 7-8:30 pm. A bare 10:30 can't be told from a verse.
+pub fn starts_with_time(text: Str) -> Bool {
+  var rest = skip_clock(text) else return false
+  if (rest.strip_prefix("-") else rest.strip_prefix("–")) is some(after_dash) {
+    rest = skip_clock(after_dash) else return false
+  }
+
+  // Am isn't here, since it's Amos.
+  unit = skip_spaces(rest)
+  split_word(unit).0 is "am" | "pm" | "AM" | "PM" | "noon"
+    or ["a.m", "p.m", "A.M", "P.M", "o'clock", "o’clock"].any(start => unit.starts_with(start))
+}
+
+fn skip_clock(text: Str) -> Str? {
+  (hour, rest) = split_digits(text)
+  if try hour.to_int() > 12 { return none }
+  (minutes, after_minutes) =
+    split_digits(rest.strip_prefix(":") else rest.strip_prefix(".") else "")
+  if minutes.size == 2 { after_minutes } else { rest }
+}
+
+// As in 3rd, which is no verse whatever follows it.
+pub fn starts_with_ordinal(text: Str) -> Bool {
+  is_ordinal_suffix(split_word(split_digits(text).1).0)
+}
+
+// As in 7 January. In "7 January 10", the month has a day of its own.
+pub fn starts_with_date(text: Str) -> Bool {
+  (month, rest) = split_word(skip_spaces(split_digits(text).1))
+  after_month = skip_spaces(rest.trim_prefix("."))
+  has_own_day = split_digits(after_month).0.size is 1 | 2 and not starts_with_time(after_month)
+  is_month(month) and not has_own_day
+}
+
+const months: List<Text> = [
+  "January", "February", "March", "April", "May", "June", "July", "August", "September", "October",
+  "November", "December",
+]
+
+pub fn is_month(word: Str) -> Bool {
+  word.size >= 3
+    and months.any(month => month.starts_with(word) or month.upper_ascii().starts_with(word))
+}
+
+// As in 2 hymns.
+pub fn starts_with_count(text: Str) -> Bool {
+  after_number = split_digits(text).1
+  at_word = skip_spaces(after_number)
+  at_word.size < after_number.size
+    and first_char(at_word) is some(c)
+    and unicode.is_lower(c)
+    and split_word(at_word).0 is not "and" | "to" | "or" | "ff" | "v" | "vv" | "verse" | "verses"
+}
+
+// Skips a bracket that holds only numbers, such as the other number of Psalm 22(23), or the
+// optional verses of Luke 2:1-14 [15-20].
+pub fn skip_bracketed_numbers(text: Str) -> Str? {
+  inside = try (text.strip_prefix("(") else text.strip_prefix("["))
+  if not starts_with_digit(inside) { return none }
+  rest = unicode.split_prefix_where(
+    inside,
+    c => c is '0'..='9' | 'a'..='e' | ':' | '.' | ',' | ';' | ' ' | '-' | '–',
+  ).1
+  rest.strip_prefix(")") else rest.strip_prefix("]")
+}
