@@ -71,19 +71,46 @@ fn listed_name(text: Str) -> Name fails TableError {
   fail :unreadable_name(text)
 }
 
-// Returns the books that a name's key fits, by their places in the table.
-pub fn Canon.books_fitting(self, key: Str) -> List<Size> {
+// Returns every book that a typed name could mean, by their places in the table.
+pub fn Canon.books_fitting(self, name: Name) -> List<Size> {
+  var books = @books_named(name.key())
+  if name.number is none and books.is_empty() { return @books_lacking_number(name.key()) }
+  for book in @rival_books(name, books.is_empty()) { books.push_unique(book) }
+  books
+}
+
+// What the table lists comes first. Failing that, a key may be the start of any name or alias.
+pub fn Canon.books_named(self, key: Str) -> List<Size> {
   listed = @books_listed_as(key)
-  if not listed.is_empty() { return listed }
 
   // A single letter is too often an initial or a word.
-  if key.char_count() < 2 { return [] }
-  shortened = @books_where(spelling => spelling.key.starts_with(key))
-  if not shortened.is_empty() { return shortened }
+  if not listed.is_empty() or key.char_count() < 2 { return listed }
+  @books_where(spelling => spelling.key.starts_with(key))
+}
 
-  // A name that lacks its number, such as Cor, is only ever flagged, so it has to fit two books.
-  numbered = @books_where(spelling => spelling.key_without_number.starts_with(key))
-  if numbered.size > 1 { numbered } else { [] }
+// A name that lacks its number, such as Cor, is only ever flagged, so it has to fit two books.
+fn Canon.books_lacking_number(self, key: Str) -> List<Size> {
+  books = @books_where(spelling => spelling.key_without_number.starts_with(key))
+  if books.size > 1 and key.char_count() > 1 { books } else { [] }
+}
+
+// Returns the other books that a name could mean, where its number may or may not belong to it.
+fn Canon.rival_books(self, name: Name, is_unknown: Bool) -> List<Size> {
+  number = name.number else return []
+
+  // 1. John may be the first item of a list, unless the table writes its own numbers that way.
+  could_be_item = name.is_number_dotted and not @spellings.any(each => each.is_number_dotted)
+  if not is_unknown {
+    return if could_be_item { @books_named(name.key_without_number()) } else { [] }
+  }
+
+  // 1 Jhn may be 1 John, though the table only lists Jhn for John.
+  unnumbered = @books_named(name.key_without_number())
+  numbered = @spellings
+    .filter(spelling => unnumbered.has(spelling.book))
+    .flat_map(spelling => @books_listed_as("{number} {spelling.key}"))
+
+  if numbered.is_empty() { [] } else { numbered + unnumbered }
 }
 
 pub fn Canon.books_listed_as(self, key: Str) -> List<Size> {

@@ -1,8 +1,8 @@
 import ./sample
 
-fn fitting(key: Str) -> List<Text> {
-  canon = Canon.new(sample.books)
-  canon.books_fitting(key).map(book => canon.books[book].name)
+fn fitting(typed: Str, books: [Book] = sample.books) -> List<Text> {
+  canon = Canon.new(books)
+  canon.books_fitting(listed_name(typed)).map(book => canon.books[book].name)
 }
 
 fn book(name: Str, aliases: [Text] = [], chapter_lengths: [Int] = [9]) -> Book {
@@ -19,15 +19,20 @@ expect fitting("john") == ["John"]
 expect fitting("room") == [] and fitting("g") == []
 
 test "the table settles an abbreviation by listing it for one book" {
-  expect Canon.new([book("Philippians", ["Phil"]), book("Philemon")]).books_fitting("phil") == [0]
+  expect fitting("phil", [book("Philippians", ["Phil"]), book("Philemon")]) == ["Philippians"]
 }
 
 test "an abbreviation that's listed for two books fits both" {
-  expect Canon.new([book("John", ["Jn"]), book("Jonah", ["Jn."])]).books_fitting("jn") == [0, 1]
+  expect fitting("jn", [book("John", ["Jn"]), book("Jonah", ["Jn."])]) == ["John", "Jonah"]
 }
 
-test "a missing number is never filled in" {
-  expect Canon.new([book("1 Corinthians")]).books_fitting("cor") == []
+test "a missing number is never filled in" { expect fitting("cor", [book("1 Corinthians")]) == [] }
+
+test "a number that may not belong to the name makes it fit two books" {
+  expect fitting(each("1. John", "1 Jhn")) == ["1 John", "John"]
+  expect fitting("1. Cor") == ["1 Corinthians"]
+  expect fitting("1. Joh", [book("Johannes"), book("1. Johannes")]) == ["1. Johannes"]
+  expect fitting("1 Mt") == []
 }
 
 test "a table that can't be used is refused" {

@@ -36,12 +36,12 @@ fn read_heading(canon: Canon, text: Str) -> Heading? {
   if not starts_with_digit(numbers) { return none }
 
   // The whole name is tried first, since 1 Ch is a book.
-  var books = canon.books_fitting(name.key())
+  var books = canon.books_fitting(name)
   if books.is_empty()
       and name.words.pop() is some(last)
       and is_chapter_word(last)
       and not name.words.is_empty() {
-    books = canon.books_fitting(name.key())
+    books = canon.books_fitting(name)
   }
 
   if books.is_empty() { none } else { Heading { name, books, numbers } }

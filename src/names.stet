@@ -49,7 +49,10 @@ fn read_ordinal(text: Str) -> (Int, Str)? {
   (digits, after_digits) = split_digits(text)
   (word, after_word) = split_word(after_digits)
   if digits.is_empty() { return (try ordinal_value(word.lower_ascii()), after_word) }
-  (try digits.to_int(), if is_ordinal_suffix(word) { after_word } else { after_digits })
+
+  // The suffix has to suit the number, since 1Th is a book.
+  has_suffix = "{digits}{word.lower_ascii()}" is "1st" | "2nd" | "3rd" | "4th"
+  (try digits.to_int(), if has_suffix { after_word } else { after_digits })
 }
 
 table ordinal_value(word: Str) -> Int? {
@@ -59,8 +62,6 @@ table ordinal_value(word: Str) -> Int? {
   "iv" or "fourth" => 4
   else             => none
 }
-
-pub fn is_ordinal_suffix(word: Str) -> Bool { word.lower_ascii() is "st" | "nd" | "rd" | "th" }
 
 // Skips what may stand between two words of one name.
 fn skip_gap(text: Str) -> Str {

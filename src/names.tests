@@ -7,6 +7,7 @@ test "a book's number may be typed in many ways" {
 
 expect key_of("III John") == "3 john"
 expect key_of("1Thess") == "1 thess"
+expect key_of("1Th") == "1 th"
 expect key_of("Is") == "is"
 expect key_of("I") == "i"
 expect key_of("Song  of Sol.") == "song of sol"

@@ -2,7 +2,6 @@
 
 import unicode
 import ./lexing { first_char, skip_spaces, split_digits, split_word, starts_with_digit }
-import ./names { is_ordinal_suffix }
 
 // As in 10am, 9.30 a.m. or 7-8:30 pm. A bare 10:30 can't be told from a verse.
 pub fn starts_with_time(text: Str) -> Bool {
@@ -27,7 +26,7 @@ fn skip_clock(text: Str) -> Str? {
 
 // As in 3rd, which is no verse whatever follows it.
 pub fn starts_with_ordinal(text: Str) -> Bool {
-  is_ordinal_suffix(split_word(split_digits(text).1).0)
+  split_word(split_digits(text).1).0.lower_ascii() is "st" | "nd" | "rd" | "th"
 }
 
 // As in 7 January. In "7 January 10", the month has a day of its own.
