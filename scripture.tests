@@ -111,3 +111,44 @@ test "a choice of verses is flagged whole, so that none of it is dropped" {
 
 expect reader.rewrite("Ps 23 (R. 1)/Mk 1,1/1 Cor 2 (2 Cor 3)").text
   == "Psalm 23 (R. 1)/Mark 1:1/1 Corinthians 2 (2 Corinthians 3)"
+
+test "ordinary words, dates and addresses aren't references" {
+  text = each(
+    "The service is 10:30.",
+    "Please mark 3 dates.",
+    "Mar 5, 12 and 19",
+    "https://example.org/Mt5.1?q=John+3",
+    "www.example.org/Ps23",
+    "Mark2@example.org",
+    "office@John3.example",
+  )
+  expect found(text) == []
+}
+
+test "a colon makes up for a weak name" {
+  expect found("john 3:16") == ["john 3:16 = John 3:16"]
+  expect found("Mar 5:1") == ["Mar 5:1 = Mark 5:1"]
+  expect found("John. 3:16") == ["John. 3:16 = John 3:16"]
+}
+
+test "a weak name with only a chapter is flagged" {
+  expect found("Act 2 begins") == ["Act 2 ! it may not be a reference to scripture"]
+  expect found("Thanks to John. 12 came") == ["John. 12 ! it may not be a reference to scripture"]
+  expect found("Gen. 12") == ["Gen. 12 = Genesis 12"]
+}
+
+expect found(each("7/1 John 3:16", "10:01 John 3:16")) == ["John 3:16 = John 3:16"]
+
+test "a table is refused if its own citations wouldn't be found" {
+  expect Reader.new([
+    Book { name: "ruth", aliases: [], chapter_lengths: [22, 23] },
+  ]) fails :unreadable_name("ruth")
+}
+
+test "a table may be in another language, and cite by abbreviations" {
+  german = Reader.new([
+    Book { name: "Joh.", aliases: ["Johannes"], chapter_lengths: [51, 25, 36] },
+    Book { name: "1. Kön", aliases: ["1. Könige"], chapter_lengths: [53, 46, 28] },
+  ])
+  expect german.rewrite("1. KÖNIGE 3,5.7-12; Johannes 2").text == "1. Kön 3:5, 7-12; Joh. 2"
+}

@@ -1,14 +1,21 @@
 // Reads one mention of scripture: a name that fits some book, and the numbers after it.
 
+import unicode
 import ./canon { Canon }
-import ./lexing { skip_spaces, starts_with_digit }
+import ./lexing { first_char, skip_spaces, starts_with_digit }
 import ./names { Name, read_name }
 import ./notation { read_ranges }
 import ./numbers { Run, read_run }
 import ./problem { Problem }
+import ./prose
 import ./verses { Range }
 
-pub data Mention { books: List<Size>, run: Run }
+pub data Mention {
+  books: List<Size>,
+  run: Run,
+  // It's too slight to be sure that it's scripture at all, as in "Number 5".
+  is_doubtful: Bool = false,
+}
 
 // What a mention means: a book, by its place in the table, and its verses in reading order.
 pub data Selection { book: Size, ranges: List<Range> }
@@ -20,11 +27,39 @@ data Heading { name: Name, books: List<Size>, numbers: Str }
 pub fn read_mention(canon: Canon, text: Str) -> Mention? {
   heading = try read_heading(canon, text)
   run = try read_run(heading.numbers, next => read_heading(canon, next) is not none)
-  Mention { books: heading.books, run }
+  if run.rest.starts_with("@") { return none }  // It's the start of an e-mail address.
+
+  is_listed = not canon.books_listed_as(heading.name.key()).is_empty()
+  if is_ordinary_word(heading.name, is_listed, run) { return none }
+
+  has_verse_mark = run.steps.any(step => step.joint is :colon | :dot | :comma)
+  is_doubtful = not has_verse_mark and (not is_listed or may_end_sentence(canon, heading))
+  Mention { books: heading.books, run, is_doubtful }
+}
+
+// As in "the service is 10:30" or "Mar 5, 12 and 19". A longer name that's listed needs no capital
+// if a colon follows its chapter.
+fn is_ordinary_word(name: Name, is_listed: Bool, run: Run) -> Bool {
+  if name.number is not none { return false }
+  word = name.words[0]
+  has_colon = run.steps.get(1) is some(step) and step.joint is :colon
+  if first_char(word) is some(c) and unicode.is_lower(c) {
+    return not (is_listed and has_colon and word.char_count() > 3)
+  }
+
+  prose.is_month(word) and not is_listed and not has_colon
+}
+
+// As in "Thanks to John. 12 came". A dot after the name that citations use marks no abbreviation.
+fn may_end_sentence(canon: Canon, heading: Heading) -> Bool {
+  typed = heading.name.words[heading.name.words.size - 1]
+  heading.name.rest.starts_with(".")
+    and heading.books.any(book => canon.books[book].name.ends_with(typed))
 }
 
 pub fn Mention.selection(self, canon: Canon) -> Selection fails Problem {
   [book] = @books else fail Problem.ambiguous_book(@books.map(book => canon.books[book].name))
+  if @is_doubtful { fail :doubtful }
   if @run.has_choice { fail :choice_of_verses }
   Selection { book, ranges: read_ranges(@run.steps, canon.books[book].chapter_lengths) }
 }

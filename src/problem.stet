@@ -3,6 +3,8 @@
 pub type Problem =
   // This holds the names of the books that the abbreviation fits.
   | ambiguous_book(List<Text>)
+  // As in Number 5, which may not be scripture.
+  | doubtful
   | no_such_chapter(Int)
   // This holds the chapter and the verse.
   | no_such_verse(Int, Int)
@@ -21,6 +23,7 @@ Problem is Shown {
   fn text(self) -> Text {
     match self {
       :ambiguous_book(names) => "the book could be {names.join(" or ")}"
+      :doubtful => "it may not be a reference to scripture"
       :no_such_chapter(chapter) => "the book has no chapter {chapter}"
       :no_such_verse(chapter, verse) => "chapter {chapter} has no verse {verse}"
       :backwards => "a range ends before it starts"

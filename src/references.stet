@@ -3,7 +3,7 @@
 import unicode
 import ./canon { Canon }
 import ./citation { cite }
-import ./lexing { first_char, is_letter }
+import ./lexing { first_char, is_letter, is_space, split_digits, starts_with_digit }
 import ./mention { Mention, Selection, read_mention }
 import ./problem { Problem }
 import ./verses { Range }
@@ -55,9 +55,17 @@ fn outcome(canon: Canon, mention: Mention) -> Outcome {
   :passage(Passage { book: selection.book, ranges: selection.ranges, citation })
 }
 
-// Skips a whole word or number, so that no name is found in the middle of one, or else skips one
-// character.
+// Skips what no name can be found in the middle of: an address, a word, or a number such as the
+// 7/1 of "7/1 John 3". Failing those, it skips one character.
 fn skip_token(text: Str) -> Str {
+  if ["://", "www.", "@"].any(start => text.starts_with(start)) {
+    return unicode.split_prefix_where(text, c => not c.is_space() and not is_space(c)).1
+  }
+
   (token, rest) = unicode.split_prefix_where(text, c => is_letter(c) or c.is_digit())
-  if token.is_empty() and first_char(text) is some(c) { text[c.utf8_size()..] } else { rest }
+  if token.is_empty() and first_char(text) is some(c) { return text[c.utf8_size()..] }
+  has_more_digits = starts_with_digit(token)
+    and rest.get(0) is some(':' | '.' | '/')
+    and starts_with_digit(rest[1..])
+  if has_more_digits { split_digits(rest[1..]).1 } else { rest }
 }

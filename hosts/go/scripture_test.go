@@ -58,6 +58,7 @@ func TestEachFlagCrossesIntoGo(t *testing.T) {
 	for text, want := range map[string]Flag{
 		"Jud 1:3":   {AmbiguousBook, "the book could be Judges or Jude", []string{"Judges", "Jude"}},
 		"Gen 1, 2":  {AmbiguousNumbers, "the numbers can be read in more than one way", nil},
+		"Judge 5":   {Doubtful, "it may not be a reference to scripture", nil},
 		"Mk 17:1":   {NoSuchChapter, "the book has no chapter 17", nil},
 		"Mk 16:21":  {NoSuchVerse, "chapter 16 has no verse 21", nil},
 		"Mk 1:9-3":  {Backwards, "a range ends before it starts", nil},

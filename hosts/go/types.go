@@ -50,6 +50,7 @@ type Reason string
 const (
 	AmbiguousBook    Reason = "ambiguous_book"
 	AmbiguousNumbers Reason = "ambiguous_numbers"
+	Doubtful         Reason = "doubtful"
 	NoSuchChapter    Reason = "no_such_chapter"
 	NoSuchVerse      Reason = "no_such_verse"
 	Backwards        Reason = "backwards"
