@@ -152,3 +152,12 @@ test "a table may be in another language, and cite by abbreviations" {
   ])
   expect german.rewrite("1. KÖNIGE 3,5.7-12; Johannes 2").text == "1. Kön 3:5, 7-12; Joh. 2"
 }
+
+test "the book is carried into a shorter form, which is a passage of its own" {
+  expect found("Jn 1,1-18 or 1,1-5.9-14")
+    == ["Jn 1,1-18 = John 1:1-18", "1,1-5.9-14 = John 1:1-5, 9-14"]
+  expect reader.rewrite("Lk 2:22-40 (or 2:22-32)").text == "Luke 2:22-40 (or Luke 2:22-32)"
+  expect found("Phil 2:6-11 or 2:6-8")[1] == "2:6-8 ! the book could be Philippians or Philemon"
+  expect found("Ps 23 or {each("2 hymns", "10:30 am", "a hymn")}") == ["Ps 23 = Psalm 23"]
+  expect found("Ps 23 or 1 Cor 13") == ["Ps 23 = Psalm 23", "1 Cor 13 = 1 Corinthians 13"]
+}

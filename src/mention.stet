@@ -11,6 +11,8 @@ import ./prose
 import ./verses { Range }
 
 pub data Mention {
+  // The text from its start.
+  text: Str,
   books: List<Size>,
   run: Run,
   // It's too slight to be sure that it's scripture at all, as in "Number 5".
@@ -26,7 +28,7 @@ data Heading { name: Name, books: List<Size>, numbers: Str }
 // Reads the mention that the text starts with.
 pub fn read_mention(canon: Canon, text: Str) -> Mention? {
   heading = try read_heading(canon, text)
-  run = try read_run(heading.numbers, next => read_heading(canon, next) is not none)
+  run = try read_numbers(canon, heading.numbers)
   if run.rest.starts_with("@") { return none }  // It's the start of an e-mail address.
 
   is_listed = not canon.books_listed_as(heading.name.key()).is_empty()
@@ -34,7 +36,23 @@ pub fn read_mention(canon: Canon, text: Str) -> Mention? {
 
   has_verse_mark = run.steps.any(step => step.joint is :colon | :dot | :comma)
   is_doubtful = not has_verse_mark and (not is_listed or may_end_sentence(canon, heading))
-  Mention { books: heading.books, run, is_doubtful }
+  Mention { text, books: heading.books, run, is_doubtful }
+}
+
+// Reads the shorter form that may follow, as in "Jn 1:1-18 or 1:1-5". It's a mention of its own,
+// since the two aren't read one after the other. It has to give its own chapter and verse.
+pub fn read_alternative(canon: Canon, previous: Mention, after: Str) -> Mention? {
+  from after, canon
+
+  at_word = skip_spaces(after.trim_prefix(",")).trim_prefix("(")
+  text = skip_spaces(try at_word.strip_prefix("or"))
+  run = try read_numbers(canon, text)
+  if (try run.steps.get(1)).joint is not :colon | :dot | :comma { return none }
+  Mention { text, books: previous.books, run, is_doubtful: previous.is_doubtful }
+}
+
+fn read_numbers(canon: Canon, text: Str) -> Run? {
+  read_run(text, next => read_heading(canon, next) is not none)
 }
 
 // As in "the service is 10:30" or "Mar 5, 12 and 19". A longer name that's listed needs no capital

@@ -4,7 +4,7 @@ import unicode
 import ./canon { Canon }
 import ./citation { cite }
 import ./lexing { first_char, is_letter, is_space, split_digits, starts_with_digit }
-import ./mention { Mention, Selection, read_mention }
+import ./mention { Mention, Selection, read_alternative, read_mention }
 import ./problem { Problem }
 import ./verses { Range }
 
@@ -22,23 +22,25 @@ pub type Outcome = passage(Passage) | flagged(Problem)
 pub data Reference { start: Size, end: Size, outcome: Outcome }
 
 pub fn find(canon: Canon, text: Str) -> List<Reference> {
-  var references = List<Reference>(), rest = text
-  while not rest.is_empty() {
-    mention = read_mention(canon, rest) else {
-      rest = skip_token(rest)
-      continue
-    }
-
-    start = text.size - rest.size
-    rest = mention.run.rest
-    references.push(Reference {
-      start,
-      end: text.size - rest.size,
-      outcome: outcome(canon, mention),
-    })
+  var references = List<Reference>(), next = next_mention(canon, text)
+  while next is some(mention) {
+    start = text.size - mention.text.size
+    end = text.size - mention.run.rest.size
+    references.push(Reference { start, end, outcome: outcome(canon, mention) })
+    next = read_alternative(canon, mention, text[end..]) else next_mention(canon, text[end..])
   }
 
   references
+}
+
+fn next_mention(canon: Canon, text: Str) -> Mention? {
+  var rest = text
+  while not rest.is_empty() {
+    if read_mention(canon, rest) is some(mention) { return mention }
+    rest = skip_token(rest)
+  }
+
+  none
 }
 
 // Reads a text that's one reference and nothing else.
