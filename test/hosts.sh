@@ -5,4 +5,4 @@ set -e
 stet build --lib c scripture.stet -o hosts/go/lib
 cd hosts/go
 go vet ./...
-go test -count=1 ./...
+go test -count=1 -timeout=2m ./...
