@@ -161,3 +161,19 @@ test "the book is carried into a shorter form, which is a passage of its own" {
   expect found("Ps 23 or {each("2 hymns", "10:30 am", "a hymn")}") == ["Ps 23 = Psalm 23"]
   expect found("Ps 23 or 1 Cor 13") == ["Ps 23 = Psalm 23", "1 Cor 13 = 1 Corinthians 13"]
 }
+
+test "a book that isn't in the table keeps its number" {
+  rest = each("; 1 Peter 2", "; 2 Pet. 2,4", ", 2 Kings 2:4")
+  expect found("Ps 23:1{rest}") == ["Ps 23:1 = Psalm 23:1"]
+  expect found("Ps 23:1, 4 Hymn 450") == ["Ps 23:1, 4 = Psalm 23:1, 4"]
+}
+
+test "a service's time needs no am or pm" {
+  expect found("Lk 2:1-14, 10:30 Mass") == ["Lk 2:1-14 = Luke 2:1-14"]
+  expect found("Jn 3:16 Mass") == ["Jn 3:16 = John 3:16"]
+}
+
+test "a passage isn't cut short by an invisible mark or a word" {
+  typed = each("Mt 5:1\u{2060}-\u{200b}12", "Mt 5:1 through 12", "Mt 5; vv. 1-12")
+  expect found(typed) == ["{typed} = Matthew 5:1-12"]
+}

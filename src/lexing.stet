@@ -7,8 +7,9 @@ pub fn is_letter(c: Char) -> Bool {
   unicode.is_letter(c) or unicode.category(c) is :nonspacing_mark | :spacing_mark
 }
 
-// A no-break or thin space counts. A tab or a line break doesn't, since it sets two things apart.
-pub fn is_space(c: Char) -> Bool { unicode.category(c) is :space_separator }
+// A no-break or thin space counts, and so do the invisible marks that word processors leave. A tab
+// or a line break doesn't, since it sets two things apart.
+pub fn is_space(c: Char) -> Bool { unicode.category(c) is :space_separator | :format }
 
 pub fn starts_with_letter(text: Str) -> Bool { first_char(text) is some(c) and is_letter(c) }
 

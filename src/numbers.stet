@@ -48,7 +48,9 @@ pub fn read_run(text: Str, starts_reference: fn(Str) -> Bool) -> Run? {
     }
 
     if may_stand_apart(run.steps, step)
-        and (starts_reference(next) or is_prose(run.steps, step, next)) {
+        and (starts_reference(next)
+          or is_prose(run.steps, step, next)
+          or starts_unknown_book(step, next, starts_reference)) {
       return run
     }
 
@@ -84,6 +86,20 @@ fn is_prose(steps: [Step], step: Step, text: Str) -> Bool {
       and steps[steps.size - 1].digits.to_int() is some(previous)
       and number <= previous
   }
+}
+
+// As in "; 1 Peter 2", where the table has no Peter or the name is mistyped. After a comma, it
+// takes a chapter and a verse to tell that from ", 4 Hymn 450".
+fn starts_unknown_book(step: Step, text: Str, starts_reference: fn(Str) -> Bool) -> Bool {
+  at_word = skip_spaces(split_digits(text).1)
+  (chapter, rest) = split_digits(skip_spaces(split_word(at_word).1.trim_prefix(".")))
+  has_verse = rest.get(0) is some(':' | '.' | ',') and starts_with_digit(rest[1..])
+  step.digits is "1" | "2" | "3" | "4"
+    and first_char(at_word) is some(c)
+    and unicode.is_upper(c)
+    and not chapter.is_empty()
+    and (has_verse or step.joint is :semicolon)
+    and not starts_reference(at_word)
 }
 
 // Whether a step's number might belong to what follows the reference. The 1 of 5:1 or 5,1 can't.
@@ -179,10 +195,10 @@ table marked_joint(mark: Char) -> Joint? {
 
 fn worded_joint(mark: Joint?, word: Str) -> Joint? {
   match (mark, word) {
-    (none | some(:comma | :colon), "v" | "vv" | "vs" | "verse" | "verses") => :colon
+    (none | some(:comma | :colon | :semicolon), "v" | "vv" | "vs" | "verse" | "verses") => :colon
     (none | some(:comma), "and") => :conjunction
     (some(:semicolon), "and") => :semicolon
-    (none, "to") => :dash
+    (none, "to" | "through") => :dash
     else => none
   }
 }

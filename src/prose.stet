@@ -3,15 +3,20 @@
 import unicode
 import ./lexing { first_char, skip_spaces, split_digits, split_word, starts_with_digit }
 
-// As in 10am, 9.30 a.m. or 7-8:30 pm. A bare 10:30 can't be told from a verse.
+// As in 10am, 9.30 a.m., 7-8:30 pm or 10:30 Mass. A bare 10:30 can't be told from a verse.
 pub fn starts_with_time(text: Str) -> Bool {
   var rest = skip_clock(text) else return false
   if (rest.strip_prefix("-") else rest.strip_prefix("–")) is some(after_dash) {
     rest = skip_clock(after_dash) else return false
   }
 
-  // Am isn't here, since it's Amos.
   unit = skip_spaces(rest)
+  if split_word(unit).0.lower_ascii() is "mass" | "service" | "eucharist" {
+    return text[..text.size - rest.size].last_bytes(3) is ":00" | ".00" | ":15" | ".15" | ":30"
+      | ".30" | ":45" | ".45"
+  }
+
+  // Am isn't here, since it's Amos.
   split_word(unit).0 is "am" | "pm" | "AM" | "PM" | "noon"
     or ["a.m", "p.m", "A.M", "P.M", "o'clock", "o’clock"].any(start => unit.starts_with(start))
 }
@@ -54,7 +59,8 @@ pub fn starts_with_count(text: Str) -> Bool {
   at_word.size < after_number.size
     and first_char(at_word) is some(c)
     and unicode.is_lower(c)
-    and split_word(at_word).0 is not "and" | "to" | "or" | "ff" | "v" | "vv" | "verse" | "verses"
+    and split_word(at_word).0 is not "and" | "to" | "through" | "or" | "ff" | "v" | "vv" | "verse"
+      | "verses"
 }
 
 // Skips a bracket that holds only numbers, such as the other number of Psalm 22(23), or the
