@@ -177,3 +177,9 @@ test "a passage isn't cut short by an invisible mark or a word" {
   typed = each("Mt 5:1\u{2060}-\u{200b}12", "Mt 5:1 through 12", "Mt 5; vv. 1-12")
   expect found(typed) == ["{typed} = Matthew 5:1-12"]
 }
+
+test "a range may name its book at both ends" {
+  expect found("Gen 1:1–Gn 2:3") == ["Gen 1:1–Gn 2:3 = Genesis 1:1-2:3"]
+  expect found("Ps 23 - Ps 100") == ["Ps 23 = Psalm 23", "Ps 100 = Psalm 100"]
+  expect found("Ps 23-Jn 10") == ["Ps 23 = Psalm 23", "Jn 10 = John 10"]
+}

@@ -5,7 +5,7 @@ import ./canon { Canon }
 import ./lexing { first_char, skip_spaces, starts_with_digit }
 import ./names { Name, read_name }
 import ./notation { read_ranges }
-import ./numbers { Run, read_run }
+import ./numbers { Run, read_run, skip_dash }
 import ./problem { Problem }
 import ./prose
 import ./verses { Range }
@@ -28,7 +28,7 @@ data Heading { name: Name, books: List<Size>, numbers: Str }
 // Reads the mention that the text starts with.
 pub fn read_mention(canon: Canon, text: Str) -> Mention? {
   heading = try read_heading(canon, text)
-  run = try read_numbers(canon, heading.numbers)
+  run = extend_range(canon, heading.books, try read_numbers(canon, heading.numbers))
   if run.rest.starts_with("@") { return none }  // It's the start of an e-mail address.
 
   is_listed = not canon.books_listed_as(heading.name.key()).is_empty()
@@ -49,6 +49,16 @@ pub fn read_alternative(canon: Canon, previous: Mention, after: Str) -> Mention?
   run = try read_numbers(canon, text)
   if (try run.steps.get(1)).joint is not :colon | :dot | :comma { return none }
   Mention { text, books: previous.books, run, is_doubtful: previous.is_doubtful }
+}
+
+// A range may name its book again, as in Gen 1:1-Gen 2:3. Read as two references, it would lose
+// the verses between them. A dash with spaces around it is more often a list's.
+fn extend_range(canon: Canon, books: [Size], take run: Run) -> Run {
+  heading = read_heading(canon, skip_dash(run.rest) else return run) else return run
+  if heading.books != books { return run }
+  var end = read_numbers(canon, heading.numbers) else return run
+  end.steps[0].joint = :dash
+  Run { steps: run.steps + end.steps, has_choice: run.has_choice or end.has_choice, rest: end.rest }
 }
 
 fn read_numbers(canon: Canon, text: Str) -> Run? {

@@ -174,6 +174,11 @@ fn read_joint(text: Str) -> (Joint, Bool, Str)? {
   }
 }
 
+pub fn skip_dash(text: Str) -> Str? {
+  (mark, rest) = split_mark(text)
+  if mark is some(:dash) { rest } else { none }
+}
+
 fn split_mark(text: Str) -> (Joint?, Str) {
   if text.strip_prefix("--") is some(rest) { return (:dash, rest) }
   if first_char(text) is some(c) and marked_joint(c) is some(joint) {
