@@ -1,6 +1,7 @@
 // The site's table of books, and which of them a typed name fits.
 
 import ./names { Name, read_name }
+import ./verses { Range, has_range }
 
 pub data Book {
   // The name that citations use, such as "1 Corinthians" or "1 Cor".
@@ -32,6 +33,10 @@ pub type Canon {
   pub readonly max_words: Int,
 }
   claim every spelling in @spellings { spelling.book < @books.size }
+
+pub spec fn Canon.has_verses(self, book: Size, ranges: [Range]) -> Bool {
+  book < @books.size and every range in ranges { has_range(@books[book].chapter_lengths, range) }
+}
 
 pub data Spelling { book: Size, key: Text, key_without_number: Text, is_number_dotted: Bool }
 
@@ -73,6 +78,8 @@ fn listed_name(text: Str) -> Name fails TableError {
 
 // Returns every book that a typed name could mean, by their places in the table.
 pub fn Canon.books_fitting(self, name: Name) -> List<Size> {
+  claim every book in @books_named(name.key()) { result.has(book) }
+
   var books = @books_named(name.key())
   if name.number is none and books.is_empty() { return @books_lacking_number(name.key()) }
   for book in @rival_books(name, books.is_empty()) { books.push_unique(book) }
@@ -81,6 +88,23 @@ pub fn Canon.books_fitting(self, name: Name) -> List<Size> {
 
 // What the table lists comes first. Failing that, a key may be the start of any name or alias.
 pub fn Canon.books_named(self, key: Str) -> List<Size> {
+  // No book that the key fits is left out, so none is picked over another.
+  spec is_listed = any spelling in @spellings { spelling.key == key }
+
+  claim every spelling in @spellings {
+    if spelling.key == key { result.has(spelling.book) }
+  }
+
+  claim if not is_listed and key.char_count() >= 2 {
+    every spelling in @spellings {
+      if spelling.key.starts_with(key) { result.has(spelling.book) }
+    }
+  }
+
+  claim every book in result {
+    any spelling in @spellings { spelling.book == book and spelling.key.starts_with(key) }
+  }
+
   listed = @books_listed_as(key)
 
   // A single letter is too often an initial or a word.

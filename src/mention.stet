@@ -86,6 +86,12 @@ fn may_end_sentence(canon: Canon, heading: Heading) -> Bool {
 }
 
 pub fn Mention.selection(self, canon: Canon) -> Selection fails Problem {
+  claim if succeeds {
+    every book in @books { book == result.book }
+  }
+
+  claim if succeeds { canon.has_verses(result.book, result.ranges) }
+
   [book] = @books else fail Problem.ambiguous_book(@books.map(book => canon.books[book].name))
   if @is_doubtful { fail :doubtful }
   if @run.has_choice { fail :choice_of_verses }

@@ -22,6 +22,10 @@ pub type Outcome = passage(Passage) | flagged(Problem)
 pub data Reference { start: Size, end: Size, outcome: Outcome }
 
 pub fn find(canon: Canon, text: Str) -> List<Reference> {
+  claim every reference in result {
+    if reference.outcome is :passage(passage) { canon.has_verses(passage.book, passage.ranges) }
+  }
+
   var references = List<Reference>(), next = next_mention(canon, text)
   while next is some(mention) {
     start = text.size - mention.text.size
@@ -51,6 +55,21 @@ pub fn read_citation(canon: Canon, citation: Str) -> Selection? {
 }
 
 fn outcome(canon: Canon, mention: Mention) -> Outcome {
+  claim if any a in mention.books {
+    any b in mention.books { a != b }
+  } {
+    result is :flagged(_)
+  }
+
+  claim if result is :passage(passage) { canon.has_verses(passage.book, passage.ranges) }
+
+  // This holds because it's checked below.
+  claim if result is :passage(passage) {
+    read_citation(canon, passage.citation) is some(reread)
+      and reread.book == passage.book
+      and reread.ranges == passage.ranges
+  }
+
   selection = mention.selection(canon) catch problem { return :flagged(problem) }
   citation = cite(canon.books[selection.book], selection.ranges)
   if read_citation(canon, citation) != selection { panic("a citation doesn't read back") }

@@ -14,6 +14,10 @@ pub data Rewritten {
 // change are left as typed. If that isn't enough, so are more and more of their neighbors, which
 // ends at worst with the notice as it was.
 pub fn rewrite(canon: Canon, text: Str) -> Rewritten {
+  claim every reference in result.references {
+    if reference.outcome is :passage(passage) { canon.has_verses(passage.book, passage.ranges) }
+  }
+
   found = find(canon, text)
   var references = copy found, reach = 0
   loop {

@@ -28,8 +28,18 @@ pub fn resolve(items: [Item], chapter: Int?, lengths: [Int]) -> List<Range> fail
     every range in result { has_range(lengths, range) }
   }
 
+  // In a list of verses, each range is what its item says, in the chapter that was last named.
+  spec is_verses = chapter is not none or (items.size > 0 and items[0].start.chapter is not none)
+
+  claim if succeeds and is_verses { are_as_typed(items, chapter, result, lengths) }
+
   var ranges = List<Range>(), carried = chapter
-  for item in items {
+  for done, item in items {
+    invariant ranges.size == done
+    invariant if is_verses {
+      carried == carried_to(done, chapter, ranges) and are_as_typed(items, chapter, ranges, lengths)
+    }
+
     range = resolve_item(item, carried, lengths)
     check_range(lengths, range)
     if carried is not none or item.names_a_chapter() { carried = range.last.chapter }
@@ -37,6 +47,37 @@ pub fn resolve(items: [Item], chapter: Int?, lengths: [Int]) -> List<Range> fail
   }
 
   ranges
+}
+
+pub spec fn are_as_typed(items: [Item], chapter: Int?, ranges: [Range], lengths: [Int]) -> Bool {
+  ranges.size <= items.size and every at in 0..ranges.size {
+    is_as_typed(items[at], carried_to(at, chapter, ranges), ranges[at], lengths)
+  }
+}
+
+pub spec fn carried_to(at: Int, chapter: Int?, ranges: [Range]) -> Int? {
+  if 0 < at <= ranges.size { ranges[at - 1].last.chapter } else { chapter }
+}
+
+pub spec fn is_as_typed(item: Item, carried: Int?, range: Range, lengths: [Int]) -> Bool {
+  (first, last) = (range.first, range.last)
+  is_at(item.start, carried, first) and match item.extent {
+    :alone => last == first
+    :to(point) => is_at(point, first.chapter, last)
+    :to_parts(parts) =>
+      last.chapter == first.chapter and last.number == first.number and last.parts == parts
+    :to_end(chapter) => last.chapter == (chapter else first.chapter)
+      and lengths.get(last.chapter - 1) == last.number
+      and last.parts == ""
+    :to_next =>
+      last.chapter == first.chapter and last.number == first.number + 1 and last.parts == ""
+  }
+}
+
+pub spec fn is_at(point: Point, carried: Int?, verse: Verse) -> Bool {
+  (point.chapter else carried) == verse.chapter
+    and point.number == verse.number
+    and point.parts == verse.parts
 }
 
 // Whether the item has a chapter and a verse, at either end.
