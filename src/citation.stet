@@ -1,7 +1,7 @@
 // Writes ranges in the one uniform style, as in Matthew 5:1-3a, 7; 6:30-7:2.
 
 import ./canon { Book }
-import ./shorthand { Item, Point }
+import ./shorthand { Item, Point, carried_to, is_as_typed, resolve }
 import ./verses { Range, Verse }
 
 pub fn cite(book: Book, ranges: [Range]) -> Text {
@@ -27,8 +27,14 @@ pub fn cite(book: Book, ranges: [Range]) -> Text {
 
 // Leaves out each chapter that a reader will carry over from the verse before.
 pub fn shorten(ranges: [Range]) -> List<Item> {
+  claim result.size == ranges.size
+  claim every at in 0..ranges.size { is_short_for(result[at], ranges, at) }
+
   var items = List<Item>(), carried: Int? = none
-  for range in ranges {
+  for done, range in ranges {
+    invariant items.size == done and carried == carried_to(done, none, ranges)
+    invariant every at in 0..done { is_short_for(items[at], ranges, at) }
+
     var item = Item { start: point_after(carried, range.first) }
     if range.last != range.first {
       item.extent = :to(point_after(range.first.chapter, range.last))
@@ -39,6 +45,20 @@ pub fn shorten(ranges: [Range]) -> List<Item> {
   }
 
   items
+}
+
+spec fn is_short_for(item: Item, ranges: [Range], at: Int) -> Bool {
+  0 <= at < ranges.size
+    and item.extent is :alone | :to(_)
+    and is_as_typed(item, carried_to(at, none, ranges), ranges[at], [])
+}
+
+// Carrying the chapters back in never gives other verses or half verses than were shortened.
+pub fn shorthand_reads_back(ranges: [Range], lengths: [Int]) -> Bool {
+  claim result
+
+  reread = resolve(shorten(ranges), none, lengths) catch _ { return true }
+  reread == ranges
 }
 
 fn point_after(carried: Int?, verse: Verse) -> Point {

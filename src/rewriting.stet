@@ -18,6 +18,12 @@ pub fn rewrite(canon: Canon, text: Str) -> Rewritten {
     if reference.outcome is :passage(passage) { canon.has_verses(passage.book, passage.ranges) }
   }
 
+  // Only the passages are replaced.
+  claim result.text.bytes == spliced(text.bytes, result.references, text.size)
+
+  // This holds because it's checked below.
+  claim have_same_outcomes(find(canon, result.text), find(canon, text))
+
   found = find(canon, text)
   var references = copy found, reach = 0
   loop {
@@ -39,15 +45,32 @@ pub fn rewrite(canon: Canon, text: Str) -> Rewritten {
   }
 }
 
-fn splice(text: Str, references: [Reference]) -> Text {
-  var draft = "", done = 0
-  for reference in references {
-    draft.add(text[done..reference.start])
-    draft.add(match reference.outcome {
-      :passage(passage) => passage.citation
-      :flagged(_) => text[reference.start..reference.end]
-    })
+spec fn have_same_outcomes(a: [Reference], b: [Reference]) -> Bool {
+  a.size == b.size and every at in 0..a.size { a[at].outcome == b[at].outcome }
+}
 
+// The text up to `end`, with a citation in place of each passage. A flagged reference counts as any
+// other text does.
+spec fn spliced(text: [u8], references: [Reference], end: Int) -> [u8] {
+  last = references.last() else return text.slice(0, end) else []
+  earlier = references[..references.size - 1]
+  :passage(passage) = last.outcome else return spliced(text, earlier, end)
+  spliced(text, earlier, last.start) + passage.citation.bytes + (text.slice(last.end, end) else [])
+}
+
+fn splice(text: Str, references: [Reference]) -> Text {
+  claim result.bytes == spliced(text.bytes, references, text.size)
+
+  var draft = "", done = 0
+  for at, reference in references {
+    invariant 0 <= done
+    invariant every end in done..text.size + 1 {
+      spliced(text.bytes, references[..at], end) == draft.bytes + text.bytes[done..end]
+    }
+
+    :passage(passage) = reference.outcome else continue
+    draft.add(text[done..reference.start])
+    draft.add(passage.citation)
     done = reference.end
   }
 
@@ -57,6 +80,8 @@ fn splice(text: Str, references: [Reference]) -> Text {
 
 // Returns what was found, at the positions that it has once `written` is spliced into the text.
 fn moved(found: [Reference], written: [Reference]) -> List<Reference> {
+  claim have_same_outcomes(result, found)
+
   var references = List<Reference>(), shift = 0
   for index, reference in found {
     start = reference.start + shift
