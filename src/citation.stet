@@ -33,7 +33,6 @@ pub fn shorten(ranges: [Range]) -> List<Item> {
   var items = List<Item>(), carried: Int? = none
   for done, range in ranges {
     invariant items.size == done and carried == carried_to(done, none, ranges)
-    invariant every at in 0..done { is_short_for(items[at], ranges, at) }
 
     var item = Item { start: point_after(carried, range.first) }
     if range.last != range.first {

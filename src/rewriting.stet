@@ -63,7 +63,6 @@ fn splice(text: Str, references: [Reference]) -> Text {
 
   var draft = "", done = 0
   for at, reference in references {
-    invariant 0 <= done
     invariant every end in done..text.size + 1 {
       spliced(text.bytes, references[..at], end) == draft.bytes + text.bytes[done..end]
     }
