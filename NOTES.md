@@ -14,3 +14,40 @@
 4. A rewritten citation reads back as exactly the same verses and half verses, both by itself and
    where it stands in my notice.
 5. Nothing in my notice changes except the references, and each position points at its reference.
+
+## Other rules
+**Names**
+- A name has to be on the same line as its chapter. One that isn't in the table isn't reported.
+- A name needs a capital, unless it has a number, or is listed, has four letters or more and is
+  followed by a chapter and a colon. A table whose `Name` couldn't be found that way is refused.
+- A table is also refused for a name that isn't words after an optional number, a `Name` that's
+  listed for another book too, or an empty book or chapter. Two books may share an alias.
+- Which book has the verse never settles an abbreviation.
+- `1. John` is flagged, since the 1 may number a list, unless the table writes its numbers that way.
+  So is `1 Jhn`, if the table only lists `Jhn` for John.
+- Bare chapters are doubtful after an abbreviation that isn't listed, or after a `Name` and a dot.
+- An unlisted abbreviation that's also a month, such as `Mar`, needs a colon after its chapter.
+- Web and e-mail addresses are passed over.
+
+**Numbers**
+- The first mark after the chapter divides it from the verse, whether it's a colon, a dot or a
+  comma. A colon always divides.
+- Numbers after a semicolon are chapters, unless they only exist as later verses of the same chapter.
+- A second way to read some numbers counts only if it exists and moves forwards through the book.
+- In a book of one chapter, bare numbers are verses, but `Jude 1,3` is 1:3.
+- Half verses are letters in alphabetical order, starting from a to e. They're kept as typed, in
+  lower case, and aren't checked against the table. A lone `f` adds the next verse.
+- A list goes on to the next line only after a comma, a semicolon or a dash with no space before it.
+  Rewriting it joins those lines.
+- A time (`10am`, `10:30 Mass`), a date (`7 January`), an ordinal or a count (`and 2 hymns`) ends a
+  reference. After a comma, a count can't be told from a verse, and is taken for one.
+- `Gen 1:1-Gen 2:3` is one range, but with spaces around the dash it's two references.
+- After `or`, the book is only carried to numbers that give their own chapter and verse.
+- Words such as `and`, `to`, `verse`, `end` and the months are only known in English.
+
+**Citations**
+- Ranges are never merged, even if they touch or repeat.
+- A passage of only whole chapters is cited without verses, so `Ps 23:1-6` becomes `Psalm 23`.
+  Beside other verses, or in a book of one chapter, its verses are written out.
+- If leaving one reference as typed isn't enough to keep a notice's meaning, its neighbors are
+  left and flagged too.
