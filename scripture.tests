@@ -253,3 +253,12 @@ test "a verse isn't dropped for a church's name" {
   expect found("Ps 23:1, 2 {each("St John 10:30 Mass", "st john 3 times", "St John's")}")
     == ["Ps 23:1, 2 = Psalm 23:1, 2"]
 }
+
+test "a title is still seen where the table lists a name with its saint" {
+  saintly = Reader.new([
+    Book { name: "John", aliases: ["St John"], chapter_lengths: [51] },
+    Book { name: "1 John", aliases: [], chapter_lengths: [10] },
+  ])
+  (text, start) = each(("letter of St John 1:1", 10), ("letter of st John 1:1", 13))
+  expect saintly.find(text) == [Reference { start, end: 21, outcome: :flagged(:ambiguous_title) }]
+}

@@ -137,6 +137,16 @@ fn Canon.rival_books(self, name: Name, is_unknown: Bool) -> List<Size> {
   if numbered.is_empty() { [] } else { numbered + unnumbered }
 }
 
+pub fn Canon.lists(self, name: Name) -> Bool { not @books_listed_as(name.key()).is_empty() }
+
+// Whether the table also lists one of a book's names with a number before it.
+pub fn Canon.has_numbered_namesake(self, book: Size) -> Bool {
+  @spellings.any(
+    own => own.book == book
+      and @spellings.any(other => other.key_without_number == own.key and other.key != own.key)
+  )
+}
+
 pub fn Canon.books_listed_as(self, key: Str) -> List<Size> {
   @books_where(spelling => spelling.key == key)
 }

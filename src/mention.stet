@@ -8,6 +8,7 @@ import ./notation { read_ranges }
 import ./numbers { Run, read_run, skip_dash }
 import ./problem { Problem }
 import ./prose
+import ./titles { read_title }
 import ./verses { Range }
 
 pub data Mention {
@@ -17,26 +18,46 @@ pub data Mention {
   run: Run,
   // It's too slight to be sure that it's scripture at all, as in "Number 5".
   is_doubtful: Bool = false,
+  // Its name ends a title that may mean another book.
+  is_titled: Bool = false,
 }
 
 // What a mention means: a book, by its place in the table, and its verses in reading order.
 pub data Selection { book: Size, ranges: List<Range> }
 
-// A name that fits some books, and the text from the number that follows it.
-data Heading { name: Name, books: List<Size>, numbers: Str }
+// A name that fits some books, the text from its start, and the text from the number after it.
+data Heading { name: Name, books: List<Size>, text: Str, numbers: Str, is_titled: Bool = false }
 
 // Reads the mention that the text starts with.
 pub fn read_mention(canon: Canon, text: Str) -> Mention? {
-  heading = try read_heading(canon, text)
+  complete(canon, try read_heading(canon, text))
+}
+
+// Reads the mention that ends the title that the text starts with, if that may mean another book.
+pub fn read_titled_mention(canon: Canon, text: Str) -> Mention? {
+  for heading in take titled_headings(canon, text) {
+    if complete(canon, heading) is some(mention) { return mention }
+  }
+
+  none
+}
+
+fn complete(canon: Canon, take heading: Heading) -> Mention? {
   run = extend_range(canon, heading.books, try read_numbers(canon, heading.numbers))
   if run.rest.starts_with("@") { return none }  // It's the start of an e-mail address.
 
-  is_listed = not canon.books_listed_as(heading.name.key()).is_empty()
+  is_listed = canon.lists(heading.name)
   if is_ordinary_word(heading.name, is_listed, run) { return none }
 
   has_verse_mark = run.steps.any(step => step.joint is :colon | :dot | :comma)
   is_doubtful = not has_verse_mark and (not is_listed or may_end_sentence(canon, heading))
-  Mention { text, books: heading.books, run, is_doubtful }
+  Mention {
+    text: heading.text,
+    books: heading.books,
+    run,
+    is_doubtful,
+    is_titled: heading.is_titled,
+  }
 }
 
 // Reads the shorter form that may follow, as in "Jn 1:1-18 or 1:1-5". It's a mention of its own,
@@ -48,7 +69,28 @@ pub fn read_alternative(canon: Canon, previous: Mention, after: Str) -> Mention?
   text = skip_spaces(try at_word.strip_prefix("or"))
   run = try read_numbers(canon, text)
   if (try run.steps.get(1)).joint is not :colon | :dot | :comma { return none }
-  Mention { text, books: previous.books, run, is_doubtful: previous.is_doubtful }
+  Mention {
+    text,
+    books: previous.books,
+    run,
+    is_doubtful: previous.is_doubtful,
+    is_titled: previous.is_titled,
+  }
+}
+
+// Reads a title whose number the mention before it has taken. That keeps its only number, as in
+// "Psalm 1 St John 3:1", and one that can't end its range, as in "Ps 23—1 St John 3:1". `end` is
+// where it ends in the text.
+pub fn read_overlapping_title(canon: Canon, previous: Mention, text: Str, end: Size) -> Mention? {
+  from text, canon
+
+  steps = previous.run.steps
+  last = steps[steps.size - 1]
+  number = try last.digits.to_int()
+  may_start_title = last.joint is :start
+    or (last.joint is :dash and number <= try steps[steps.size - 2].digits.to_int())
+  if not may_start_title or not text[..end].ends_with(last.digits) { return none }
+  read_titled_mention(canon, text[end - last.digits.size..])
 }
 
 // A range may name its book again, as in Gen 1:1-Gen 2:3. Read as two references, it would lose
@@ -62,7 +104,20 @@ fn extend_range(canon: Canon, books: [Size], take run: Run) -> Run {
 }
 
 fn read_numbers(canon: Canon, text: Str) -> Run? {
-  read_run(text, next => read_heading(canon, next) is not none)
+  // A title doesn't take the first number, or the name before it would go unreported.
+  read_run(
+    text,
+    next => read_heading(canon, next) is not none
+      or (next.size < text.size and starts_titled_mention(canon, next)),
+  )
+}
+
+// This doesn't ask what follows the mention, or a list of them would be read over and over.
+fn starts_titled_mention(canon: Canon, text: Str) -> Bool {
+  titled_headings(canon, text).any(
+    heading => read_run(heading.numbers, _ => false) is some(run)
+      and not is_ordinary_word(heading.name, canon.lists(heading.name), run)
+  )
 }
 
 // As in "the service is 10:30" or "Mar 5, 12 and 19". A longer name that's listed needs no capital
@@ -92,6 +147,7 @@ pub fn Mention.selection(self, canon: Canon) -> Selection fails Problem {
 
   claim if succeeds { canon.has_verses(result.book, result.ranges) }
 
+  if @is_titled { fail :ambiguous_title }
   [book] = @books else fail Problem.ambiguous_book(@books.map(book => canon.books[book].name))
   if @is_doubtful { fail :doubtful }
   if @run.has_choice { fail :choice_of_verses }
@@ -113,7 +169,23 @@ fn read_heading(canon: Canon, text: Str) -> Heading? {
     books = canon.books_fitting(name)
   }
 
-  if books.is_empty() { none } else { Heading { name, books, numbers } }
+  if books.is_empty() { none } else { Heading { name, books, text, numbers } }
+}
+
+// Returns each way to read the name after a title, where the title may mean another book.
+fn titled_headings(canon: Canon, text: Str) -> List<Heading> {
+  var headings = List<Heading>()
+  title = read_title(text) else return headings
+  for at_name in title.names {
+    heading = read_heading(canon, at_name) else continue
+    could_be_numbered =
+      heading.name.number is none and heading.books.any(book => canon.has_numbered_namesake(book))
+    if could_be_numbered or not title.means_numbered_book {
+      headings.push(Heading { ..heading, is_titled: true })
+    }
+  }
+
+  headings
 }
 
 fn is_chapter_word(word: Str) -> Bool {

@@ -45,7 +45,8 @@ pub fn Name.key(self) -> Text {
 
 pub fn Name.key_without_number(self) -> Text { unicode.name_key(@words.join(" ")) }
 
-fn read_ordinal(text: Str) -> (Int, Str)? {
+// Reads a number in any of the ways that a book's is typed, and returns what follows it too.
+pub fn read_ordinal(text: Str) -> (Int, Str)? {
   (digits, after_digits) = split_digits(text)
   (word, after_word) = split_word(after_digits)
   if digits.is_empty() { return (try ordinal_value(word.lower_ascii()), after_word) }

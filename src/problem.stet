@@ -18,6 +18,8 @@ pub type Problem =
   | choice_of_verses
   // Only a rewrite gives this.
   | unsafe_to_rewrite
+  // As in "the first letter of John 3:1", where John isn't the Gospel.
+  | ambiguous_title
 
 Problem is Shown {
   fn text(self) -> Text {
@@ -32,6 +34,7 @@ Problem is Shown {
       :open_ended => "\"ff\" doesn't say where the passage ends"
       :choice_of_verses => "a bracket or a slash offers a choice of verses"
       :unsafe_to_rewrite => "rewriting it here would change how the notice reads"
+      :ambiguous_title => "the title may mean another book"
     }
   }
 }

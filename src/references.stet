@@ -4,7 +4,9 @@ import unicode
 import ./canon { Canon }
 import ./citation { cite }
 import ./lexing { first_char, is_letter, is_space, split_digits, starts_with_digit }
-import ./mention { Mention, Selection, read_alternative, read_mention }
+import ./mention {
+  Mention, Selection, read_alternative, read_mention, read_overlapping_title, read_titled_mention,
+}
 import ./problem { Problem }
 import ./verses { Range }
 
@@ -31,7 +33,9 @@ pub fn find(canon: Canon, text: Str) -> List<Reference> {
     start = text.size - mention.text.size
     end = text.size - mention.run.rest.size
     references.push(Reference { start, end, outcome: outcome(canon, mention) })
-    next = read_alternative(canon, mention, text[end..]) else next_mention(canon, text[end..])
+    next = read_alternative(canon, mention, text[end..])
+      else read_overlapping_title(canon, mention, text, end)
+      else next_mention(canon, text[end..])
   }
 
   references
@@ -40,7 +44,11 @@ pub fn find(canon: Canon, text: Str) -> List<Reference> {
 fn next_mention(canon: Canon, text: Str) -> Mention? {
   var rest = text
   while not rest.is_empty() {
-    if read_mention(canon, rest) is some(mention) { return mention }
+    // A name comes first, since the table may list a whole title.
+    if (read_mention(canon, rest) else read_titled_mention(canon, rest)) is some(mention) {
+      return mention
+    }
+
     rest = skip_token(rest)
   }
 
@@ -61,6 +69,7 @@ fn outcome(canon: Canon, mention: Mention) -> Outcome {
     result is :flagged(_)
   }
 
+  claim if mention.is_titled { result == :flagged(:ambiguous_title) }
   claim if result is :passage(passage) { canon.has_verses(passage.book, passage.ranges) }
 
   // This holds because it's checked below.

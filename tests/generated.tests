@@ -115,6 +115,7 @@ const numbers: List<Text> = ["1", "2", "3", "6", "12", "23", "23:1-6", "1:1", "1
 const scraps: List<Text> = names + numbers + [
   "I ", "a", "b", "f", "end", "am", ":", ": ", ",", ", ", ".", ". ", ";", "; ", "-",
   " – ", " and ", " or ", " ", "\n", "(", ")", "/", "é", " May ", " hymns", "v", "@",
+  " St", " letter of", " Revelation to",
 ]
 
 fn expect_safe_rewrite(notice: Str) {

@@ -66,27 +66,24 @@ test "a reading is never given as a book that its title doesn't mean" (draw: Dra
   reader = Reader.new(books)
   before = pick(befores, draw.before)
   reading = typed_reading(heading, draw)
-  rewritten = reader.rewrite("{before}{reading}")
+  notice = "{before}{reading}"
+  found = reader.find(notice)
 
   // What stands before the reading means what it would by itself.
   earlier = reader.find(before)
-  expect rewritten.references.first_items(earlier.size) == earlier
-  references = rewritten.references[earlier.size..]
+  expect found.first_items(earlier.size) == earlier
+  references = found[earlier.size..]
 
   // The name by itself shows whether the table knows it, and which book it would be taken for.
   bare = reader.find("{heading.name} {pick(verses, draw.verses)}")
   expect references.size == bare.size
   for index, reference in references {
-    :passage(passage) = bare[index].outcome else {
-      expect reference.outcome is :flagged(_)
-      continue
-    }
-
+    :passage(passage) = bare[index].outcome else panic("the name alone is flagged")
     if books[passage.book].name == heading.means {
       expect reference.outcome == :passage(passage)
     } else {
       expect reference.outcome is :flagged(_)
-      expect rewritten.text.ends_with(reading)
+      expect reader.rewrite(notice).text.ends_with(reading)
     }
   }
 }

@@ -139,6 +139,7 @@ func freeHeap(heap *C.scripture_Heap) {
 var reasons = map[C.uint8_t]Reason{
 	C.scripture_Problem_ambiguous_book:    AmbiguousBook,
 	C.scripture_Problem_ambiguous_numbers: AmbiguousNumbers,
+	C.scripture_Problem_ambiguous_title:   AmbiguousTitle,
 	C.scripture_Problem_doubtful:          Doubtful,
 	C.scripture_Problem_no_such_chapter:   NoSuchChapter,
 	C.scripture_Problem_no_such_verse:     NoSuchVerse,

@@ -72,6 +72,16 @@ func TestEachFlagCrossesIntoGo(t *testing.T) {
 	}
 }
 
+func TestATitlesFlagCrossesIntoGo(t *testing.T) {
+	reader, _ := sampleReader(t)
+	text := "The first letter of Saint John 3,1-3"
+	rewritten, references, err := reader.Rewrite(text)
+	must(t, err)
+	equal(t, rewritten, text)
+	want := Flag{AmbiguousTitle, "the title may mean another book", nil}
+	equal(t, references, []Reference{{Start: 26, End: len(text), Flag: &want}})
+}
+
 func TestARewriteCrossesIntoGo(t *testing.T) {
 	reader, _ := sampleReader(t)
 	rewritten, references, err := reader.Rewrite("Mk 1,1.4 / Ps 23:1-6. 4")

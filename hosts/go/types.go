@@ -50,6 +50,7 @@ type Reason string
 const (
 	AmbiguousBook    Reason = "ambiguous_book"
 	AmbiguousNumbers Reason = "ambiguous_numbers"
+	AmbiguousTitle   Reason = "ambiguous_title"
 	Doubtful         Reason = "doubtful"
 	NoSuchChapter    Reason = "no_such_chapter"
 	NoSuchVerse      Reason = "no_such_verse"

@@ -49,6 +49,7 @@ func TestLargeNotices(t *testing.T) {
 		{"Mt 5,1", ".2", "Matthew 5:1", ", 2"},
 		{"Mt 5,1", "; 6,2; 5,1", "Matthew 5:1", "; 6:2; 5:1"},
 		{"", "Song of ", "", "Song of "},
+		{"", "1 letter of St ", "", "1 letter of St "},
 		{"", "a", "", "a"},
 		{"", "1.", "", "1."},
 		{"Mt 5", " ", "Matthew 5", " "},
@@ -57,4 +58,12 @@ func TestLargeNotices(t *testing.T) {
 		notice := c.start + strings.Repeat(c.typed, count)
 		expectRun(t, []string{table}, notice, 0, c.wantStart+strings.Repeat(c.want, count), "")
 	}
+}
+
+func TestALargeListOfTitles(t *testing.T) {
+	const typed = "1 St John 3:1; "
+	count := 1 << 20 / len(typed)
+	notice := strings.Repeat(typed, count)
+	flags := strings.Repeat("line 1: \"John 3:1\": the title may mean another book\n", count)
+	expectRun(t, []string{table}, notice, 1, notice, flags)
 }
