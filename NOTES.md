@@ -1,11 +1,7 @@
 # Notes
 
 ## Open questions about the spec
-- **Can a comma also separate chapters?** The spec gives it two jobs, and that isn't one of them.
-  So `Jn 3, 16` is John 3:16, and `Ps 4, 8` is Psalm 4:8. Only consecutive numbers, as in
-  `Ps 42, 43`, may be chapters. If they could be a verse too, as in `Gen 1, 2`, they're flagged.
-- **Which style is the uniform one?** The spec doesn't say. It's the table's name for the book, a
-  colon after the chapter, commas between verses and semicolons between chapters.
+None.
 
 ## Rules that must always hold
 1. A passage that I'm given exists: its chapters and verses are in my tables.
@@ -14,6 +10,9 @@
 4. A rewritten citation reads back as exactly the same verses and half verses, both by itself and
    where it stands in my notice.
 5. Nothing in my notice changes except the references, and each position points at its reference.
+6. A reading under one of the titles that README.md lists is never given to me as a passage of the
+   wrong book.
+7. A flagged reference stays exactly as I typed it.
 
 ## Other rules
 **Names**
@@ -29,9 +28,20 @@
 - An unlisted abbreviation that's also a month, such as `Mar`, needs a colon after its chapter.
 - Web and e-mail addresses are passed over.
 
+**Titles**
+- The number of `1 St John` is from 1 to 4, with or without a dot. So `December 27 St John 20:2` is
+  the Gospel. A tab sets that number apart, but doesn't break up the rest of a title.
+- After another reference, that number is the title's wherever the 1 of `1 John` would be the book's.
+  So `Is 42:1; 1 St John 3:1` has no Isaiah 1, and `Ps 23:1 St John 3:16` is the Gospel.
+- In `Psalm 1 St John 3:1`, the psalm keeps its only number, and John is flagged too.
+- A title's flag is given in place of any other. A word that wouldn't be a name without the title,
+  as in `a revelation to mark 50 years`, still isn't reported.
+
 **Numbers**
 - The first mark after the chapter divides it from the verse, whether it's a colon, a dot or a
   comma. A colon always divides.
+- Only consecutive numbers after a comma, as in `Ps 42, 43`, may be chapters. If they could be a
+  verse too, as in `Gen 1, 2`, they're flagged.
 - Numbers after a semicolon are chapters, unless they only exist as later verses of the same chapter.
 - A second way to read some numbers counts only if it exists and moves forwards through the book.
 - In a book of one chapter, bare numbers are verses, but `Jude 1,3` is 1:3.
@@ -46,6 +56,8 @@
 - Words such as `and`, `to`, `verse`, `end` and the months are only known in English.
 
 **Citations**
+- A citation has the table's name for the book, a colon after the chapter, commas between verses
+  and semicolons between chapters.
 - Ranges are never merged, even if they touch or repeat.
 - A passage of only whole chapters is cited without verses, so `Ps 23:1-6` becomes `Psalm 23`.
   Beside other verses, or in a book of one chapter, its verses are written out.

@@ -14,6 +14,9 @@ rewrites them in one consistent style. Your site supplies the books' names and c
 | `Ps 42, 43` | `Psalm 42; 43` |
 | `Jn 1,1-18 or 1,1-5` | `John 1:1-18 or John 1:1-5` |
 
+A comma after a chapter divides it from the verse, so `Psalms 4, 8` is Psalm 4:8. Two psalms need a
+semicolon or "and", as in `Psalms 4; 8` or `Psalms 4 and 8`.
+
 ## Try it
 You need Go 1.24 or later, and a C compiler for cgo.
 
@@ -78,6 +81,7 @@ A flagged reference is left as it was typed.
 |-|-|-|
 | `AmbiguousBook` | `Phil 1:6`, `Cor 13:1` | It fits two books. |
 | `AmbiguousNumbers` | `Gen 1, 2`, `Is 40:1-5; 9-11` | The last numbers could be chapters or verses. |
+| `AmbiguousTitle` | `letter of John 3:1` | The title may mean another book. |
 | `Doubtful` | `Act 2` | It may not be scripture. |
 | `NoSuchChapter`, `NoSuchVerse` | `Mk 17:1`, `Mk 16:21` | It isn't in your table. |
 | `Backwards` | `Mk 1:9-3` | A range ends before it starts. |
@@ -85,6 +89,19 @@ A flagged reference is left as it was typed.
 | `ChoiceOfVerses` | `Ps 22(23)`, `Lk 2:1-14 [15-20]` | One citation can't hold both choices. |
 | `Unreadable` | `Mk 1:2:3` | The numbers make no sense. |
 | `UnsafeToRewrite` | `Ps 23:1-6. 4` | Its citation would run into the text beside it. |
+
+A name gets `AmbiguousTitle` when it directly follows one of these on the same line, in any case of
+letters, and whether or not it's abbreviated:
+1. "letter of" or "epistle of", if your table also has that book's name with a number before it, as
+   it may have 1 John beside John.
+2. A book's number (1, I, 1st, First and so on) and then "St", "St." or "Saint", on the same
+   condition.
+3. "Revelation", "Apocalypse" or "Lamentations", and then "of" or "to", whatever your table has.
+
+In 1 and 3, "St", "St." or "Saint" may stand before the name. The flag covers the name and its
+numbers, and a shorter form after "or" is flagged too. A whole title that your table lists, such as
+the alias `Revelation of John`, is read as its book. **Other titles are read by the name that they
+end with,** so `the first letter of the apostle John 3:1` gives the Gospel.
 
 Some prose can't be told from a reference. "Is 10:30 too early?" is read as Isaiah if your table
 lists `Is`, so look over a rewrite before you publish it. NOTES.md has the finer rules.
@@ -99,6 +116,8 @@ lists `Is`, so look over a rewrite before you publish it. NOTES.md has the finer
 - Looking up a name leaves out no book that lists it, or if none does, no book with a name or alias
   that its two or more characters start. A name that's found to fit two books is flagged. Ignoring
   case, dots and the way that a book's number is typed is only tested.
+- A reference that's found to be under one of the titles above is flagged. Recognizing the title,
+  and carrying it past "or", are only tested.
 - A rewrite is the notice with a citation at each passage's position, and every other byte as it
   was, including the flagged references.
 - Leaving out repeated chapters, as a citation does, never reads back as different verses.
@@ -111,5 +130,5 @@ lists `Is`, so look over a rewrite before you publish it. NOTES.md has the finer
 **Only tested**
 - Finding the references and their positions, what their punctuation means, telling them from
   times and dates, and that good ones aren't flagged. Generated readings in six styles are compared
-  with a plain list of verses.
+  with a plain list of verses, and generated titles with the books that they mean.
 - The Go package, including shared use and notices of a megabyte.

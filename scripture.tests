@@ -184,6 +184,13 @@ test "a range may name its book at both ends" {
   expect found("Ps 23-Jn 10") == ["Ps 23 = Psalm 23", "Jn 10 = John 10"]
 }
 
+test "two psalms need a semicolon or an and" {
+  expect reader.rewrite("Psalms 4, 8").text == "Psalm 4:8"
+  expect reader.rewrite("Psalms 4{each("; ", " and ")}8").text == "Psalm 4; 8"
+}
+
+expect found("a revelation to mark 50 years") == []
+
 const title_flag = "! the title may mean another book"
 
 test "a name under a title that may mean another book is flagged, and left as typed" {
@@ -224,6 +231,7 @@ test "a whole title that the table lists is read as its book" {
 test "any other title is read by the name that it ends with" {
   (title, typed, citation) = each(
     ("A reading from the holy Gospel according to St ", "John 3,1-3", "John 3:1-3"),
+    ("The first letter of the apostle ", "John 3,1", "John 3:1"),
     ("First reading: ", "John 3,1-3", "John 3:1-3"),
     ("A reading from the letter of St ", "Jude 17, 20-25", "Jude 1:17, 20-25"),
     ("Reading 1 St ", "Luke 2,1", "Luke 2:1"),
