@@ -17,12 +17,19 @@ pub spec fn has_verse(lengths: [Int], verse: Verse) -> Bool {
   1 <= verse.chapter <= lengths.size and 1 <= verse.number <= lengths[verse.chapter - 1]
 }
 
-// Both ends are in the book, and the last isn't an earlier verse than the first.
+// Both ends are in the book, and unless they're the same, the first is read before the last.
 pub spec fn has_range(lengths: [Int], range: Range) -> Bool {
   has_verse(lengths, range.first)
     and has_verse(lengths, range.last)
-    and range.first.chapter <= range.last.chapter
-    and (range.first.chapter < range.last.chapter or range.first.number <= range.last.number)
+    and (range.first == range.last or precedes(range.first, range.last))
+}
+
+// Inside one verse, one half has to end before the other starts. So 16a precedes 16b, but neither
+// 16ab nor the whole of 16 does.
+spec fn precedes(first: Verse, last: Verse) -> Bool {
+  if first.chapter != last.chapter { return first.chapter < last.chapter }
+  if first.number != last.number { return first.number < last.number }
+  first.parts != "" and last.parts != "" and first.parts[first.parts.size - 1] < last.parts[0]
 }
 
 pub fn chapter_length(lengths: [Int], chapter: Int) -> Int fails Problem {
@@ -34,14 +41,7 @@ pub fn chapter_length(lengths: [Int], chapter: Int) -> Int fails Problem {
 }
 
 pub fn check_range(lengths: [Int], range: Range) fails Problem {
-  claim if succeeds { has_range(lengths, range) }
-
-  // A range that exists is only refused if it runs backwards through the parts of one verse.
-  claim if fails and has_range(lengths, range) {
-    range.first.chapter == range.last.chapter
-      and range.first.number == range.last.number
-      and range.first.parts != range.last.parts
-  }
+  claim succeeds == has_range(lengths, range)
 
   check_verse(lengths, range.first)
   check_verse(lengths, range.last)

@@ -28,4 +28,6 @@ test "a range has to run forwards, even inside one verse" {
   expect check((1, 3, "b"), (1, 3, "a")) fails :backwards
   expect check((1, 3, "ac"), (1, 3, "b")) fails :backwards
   expect check((1, 3, "b"), (1, 3, "")) fails :backwards
+  expect check((1, 3, ""), (1, 3, "b")) fails :backwards
+  expect check((1, 3, "ab"), (1, 3, "b")) fails :backwards
 }
