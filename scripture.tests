@@ -184,6 +184,24 @@ test "a range may name its book at both ends" {
   expect found("Ps 23-Jn 10") == ["Ps 23 = Psalm 23", "Jn 10 = John 10"]
 }
 
+test "a range may name a numbered book at both ends" {
+  (typed, citation) = each(
+    ("1 John 1:1-1 John 2:3", "1 John 1:1-2:3"),
+    ("1 Jn 1,5–1 Jn 2,2", "1 John 1:5-2:2"),
+    ("2 Cor 5:1-2 Cor 6:2", "2 Corinthians 5:1-6:2"),
+    ("2 John 1-2 John 6", "2 John 1:1-6"),
+  )
+  expect found(typed) == ["{typed} = {citation}"]
+}
+
+expect found("1 John 3:1-2 John 4:7") == ["1 John 3:1-2 = 1 John 3:1-2", "John 4:7 = John 4:7"]
+
+test "each range of a list may name its book at both ends" {
+  typed = "Gen 1:1-Gen 2:3; 3:1-Gen 4:2"
+  expect found(typed) == ["{typed} = Genesis 1:1-2:3; 3:1-4:2"]
+  expect found("Gen 1:1 or 1:26-Gen 2:3")[1] == "1:26-Gen 2:3 = Genesis 1:26-2:3"
+}
+
 test "two psalms need a semicolon or an and" {
   expect reader.rewrite("Psalms 4, 8").text == "Psalm 4:8"
   expect reader.rewrite("Psalms 4{each("; ", " and ")}8").text == "Psalm 4; 8"

@@ -43,7 +43,7 @@ pub fn read_titled_mention(canon: Canon, text: Str) -> Mention? {
 }
 
 fn complete(canon: Canon, take heading: Heading) -> Mention? {
-  run = extend_range(canon, heading.books, try read_numbers(canon, heading.numbers))
+  run = try read_whole_run(canon, heading.books, heading.numbers)
   if run.rest.starts_with("@") { return none }  // It's the start of an e-mail address.
 
   is_listed = canon.lists(heading.name)
@@ -67,7 +67,7 @@ pub fn read_alternative(canon: Canon, previous: Mention, after: Str) -> Mention?
 
   at_word = skip_spaces(after.trim_prefix(",")).trim_prefix("(")
   text = skip_spaces(try at_word.strip_prefix("or"))
-  run = try read_numbers(canon, text)
+  run = try read_whole_run(canon, previous.books, text)
   if (try run.steps.get(1)).joint is not :colon | :dot | :comma { return none }
   Mention {
     text,
@@ -95,27 +95,44 @@ pub fn read_overlapping_title(canon: Canon, previous: Mention, text: Str, end: S
 
 // A range may name its book again, as in Gen 1:1-Gen 2:3. Read as two references, it would lose
 // the verses between them. A dash with spaces around it is more often a list's.
-fn extend_range(canon: Canon, books: [Size], take run: Run) -> Run {
-  heading = read_heading(canon, skip_dash(run.rest) else return run) else return run
-  if heading.books != books { return run }
-  var end = read_numbers(canon, heading.numbers) else return run
-  end.steps[0].joint = :dash
-  Run { steps: run.steps + end.steps, has_choice: run.has_choice or end.has_choice, rest: end.rest }
+fn read_whole_run(canon: Canon, books: [Size], text: Str) -> Run? {
+  from text, canon
+
+  var run = try read_numbers(canon, books, text)
+  loop {
+    numbers = skip_name_of(canon, books, skip_dash(run.rest) else return run) else return run
+    var end = read_numbers(canon, books, numbers) else return run
+    end.steps[0].joint = :dash
+    run.steps.extend(end.steps)
+    run.has_choice = run.has_choice or end.has_choice
+    run.rest = end.rest
+  }
 }
 
-fn read_numbers(canon: Canon, text: Str) -> Run? {
+// Skips a name that fits just these books, up to the number after it.
+fn skip_name_of(canon: Canon, books: [Size], text: Str) -> Str? {
+  from text, canon
+
+  heading = try read_heading(canon, text)
+  if heading.books == books { heading.numbers } else { none }
+}
+
+fn read_numbers(canon: Canon, books: [Size], text: Str) -> Run? {
+  from text
+
   // A title doesn't take the first number, or the name before it would go unreported.
   read_run(
     text,
     next => read_heading(canon, next) is not none
       or (next.size < text.size and starts_titled_mention(canon, next)),
+    next => skip_name_of(canon, books, next) is not none,
   )
 }
 
 // This doesn't ask what follows the mention, or a list of them would be read over and over.
 fn starts_titled_mention(canon: Canon, text: Str) -> Bool {
   titled_headings(canon, text).any(
-    heading => read_run(heading.numbers, _ => false) is some(run)
+    heading => read_run(heading.numbers, _ => false, _ => false) is some(run)
       and not is_ordinary_word(heading.name, canon.lists(heading.name), run)
   )
 }

@@ -27,7 +27,12 @@ pub data Run {
 
 // Reads as many steps as belong to one reference, and returns none if there's no number.
 // `starts_reference` says whether some text starts with a book's name, as 2 Cor 5 does.
-pub fn read_run(text: Str, starts_reference: fn(Str) -> Bool) -> Run? {
+// `repeats_book` says whether that's the book that these numbers are of.
+pub fn read_run(
+  text: Str,
+  starts_reference: fn(Str) -> Bool,
+  repeats_book: fn(Str) -> Bool,
+) -> Run? {
   if not starts_with_digit(text) or starts_reference(text) or is_time_or_ordinal(text) {
     return none
   }
@@ -46,6 +51,9 @@ pub fn read_run(text: Str, starts_reference: fn(Str) -> Bool) -> Run? {
     if not continues(run.steps[run.steps.size - 1], step) or ends_sentence(run.steps, step) {
       return run
     }
+
+    // In 1 John 1:1-1 John 2:3, the number after the dash is the book's.
+    if joint is :dash and repeats_book(next) { return run }
 
     if may_stand_apart(run.steps, step)
         and (starts_reference(next)

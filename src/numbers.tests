@@ -10,7 +10,7 @@ table symbol(joint: Joint) -> Str {
 
 // Shows the steps, with _ for a spaced joint, and then | and the text that's left.
 fn shown(text: Str) -> Text {
-  run = read_run(text, next => next.starts_with("2 Cor")) else return "none"
+  run = read_run(text, next => next.starts_with("2 Cor"), _ => false) else return "none"
   steps = run.steps.map(step => {
     space = if step.is_spaced { "_" } else { "" }
     "{symbol(step.joint)}{space}{step.digits}{step.letters}"

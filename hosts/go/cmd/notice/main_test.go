@@ -48,6 +48,7 @@ func TestLargeNotices(t *testing.T) {
 		{"", "Gospel: Mt 5,1-3a.7\n", "", "Gospel: Matthew 5:1-3a, 7\n"},
 		{"Mt 5,1", ".2", "Matthew 5:1", ", 2"},
 		{"Mt 5,1", "; 6,2; 5,1", "Matthew 5:1", "; 6:2; 5:1"},
+		{"1 Jn 5,1", "; 1,1-1 Jn 2,3", "1 John 5:1", "; 1:1-2:3"},
 		{"", "Song of ", "", "Song of "},
 		{"", "1 letter of St ", "", "1 letter of St "},
 		{"", "a", "", "a"},
