@@ -202,6 +202,17 @@ test "each range of a list may name its book at both ends" {
   expect found("Gen 1:1 or 1:26-Gen 2:3")[1] == "1:26-Gen 2:3 = Genesis 1:26-2:3"
 }
 
+test "the number after a repeated name is a chapter, however the range starts" {
+  (typed, citation) = each(
+    ("Ps 1:3-Ps 2", "Psalm 1:3-2:12"),
+    ("Ps 1,1-Ps 2; 8", "Psalm 1-2; 8"),
+    ("Gen 1:1-Gen 2,3", "Genesis 1:1-2:3"),
+    ("Ps 1-Ps 2 and 8", "Psalm 1-2; 8"),
+    ("Jude 1:3-Jude 5", "Jude 1:3-5"),
+  )
+  expect found(typed) == ["{typed} = {citation}"]
+}
+
 test "two psalms need a semicolon or an and" {
   expect reader.rewrite("Psalms 4, 8").text == "Psalm 4:8"
   expect reader.rewrite("Psalms 4{each("; ", " and ")}8").text == "Psalm 4; 8"

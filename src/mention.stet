@@ -49,8 +49,7 @@ fn complete(canon: Canon, take heading: Heading) -> Mention? {
   is_listed = canon.lists(heading.name)
   if is_ordinary_word(heading.name, is_listed, run) { return none }
 
-  has_verse_mark = run.steps.any(step => step.joint is :colon | :dot | :comma)
-  is_doubtful = not has_verse_mark and (not is_listed or may_end_sentence(canon, heading))
+  is_doubtful = not run.has_verse_mark() and (not is_listed or may_end_sentence(canon, heading))
   Mention {
     text: heading.text,
     books: heading.books,
@@ -99,9 +98,15 @@ fn read_whole_run(canon: Canon, books: [Size], text: Str) -> Run? {
   from text, canon
 
   var run = try read_numbers(canon, books, text)
+  var has_verses = run.has_verse_mark()
   loop {
     numbers = skip_name_of(canon, books, skip_dash(run.rest) else return run) else return run
     var end = read_numbers(canon, books, numbers) else return run
+    if has_verses and books.any(book => canon.books[book].chapter_lengths.size > 1) {
+      end.start_with_chapter()
+    }
+
+    has_verses = has_verses or end.has_verse_mark()
     end.steps[0].joint = :dash
     run.steps.extend(end.steps)
     run.has_choice = run.has_choice or end.has_choice

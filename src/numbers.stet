@@ -25,6 +25,17 @@ pub data Run {
   rest: Str,
 }
 
+pub fn Run.has_verse_mark(self) -> Bool { @steps.any(step => step.joint is :colon | :dot | :comma) }
+
+// Makes the first number a chapter whatever stands before it, so that 2,3 is 2:3, and 2 is 2:end.
+pub fn Run.start_with_chapter(edit self) {
+  if first_mark(@steps) is some(:colon | :dot | :comma) {
+    @steps[1].joint = :colon
+  } else {
+    @steps.insert(1, Step { joint: :colon, is_spaced: false, digits: "", letters: "end" })
+  }
+}
+
 // Reads as many steps as belong to one reference, and returns none if there's no number.
 // `starts_reference` says whether some text starts with a book's name, as 2 Cor 5 does.
 // `repeats_book` says whether that's the book that these numbers are of.
