@@ -39,7 +39,7 @@ None.
 
 **Numbers**
 - The first mark after the chapter divides it from the verse, whether it's a colon, a dot or a
-  comma. A colon always divides.
+  comma. A colon always divides. A dot and a space end a reference that starts like `5:1` or `5.1`.
 - Only consecutive numbers after a comma, as in `Ps 42, 43`, may be chapters. If they could be a
   verse too, as in `Gen 1, 2`, they're flagged.
 - Numbers after a semicolon are chapters, unless they only exist as later verses of the same chapter.
