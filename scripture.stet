@@ -4,7 +4,7 @@ import ./src/canon { Book, Canon, TableError }
 import ./src/citation { cite }
 import ./src/mention { Selection }
 import ./src/problem { Problem }
-import ./src/references { Reference, read_citation }
+import ./src/references { Reference, are_in_place, read_citation }
 import ./src/rewriting { Rewritten }
 import ./src/verses { Range, Verse }
 
@@ -21,7 +21,11 @@ export fn Reader.new(books: [Book]) -> Reader fails TableError {
 }
 
 // Returns the references in the order that they stand in the text.
-export fn Reader.find(self, text: Str) -> List<Reference> { references.find(@canon, text) }
+export fn Reader.find(self, text: Str) -> List<Reference> {
+  claim are_in_place(result, text)
+
+  references.find(@canon, text)
+}
 
 // Puts each passage's citation in place of what was typed, and leaves the rest of the text alone.
 export fn Reader.rewrite(self, text: Str) -> Rewritten { rewriting.rewrite(@canon, text) }

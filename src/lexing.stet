@@ -2,6 +2,14 @@
 
 import unicode
 
+// Whether `rest` is what's left of a text, once some or none of it has been read.
+pub spec fn is_rest(rest: [u8], text: [u8]) -> Bool {
+  rest.size <= text.size and text[text.size - rest.size..] == rest
+}
+
+// Whether `rest` has none of the digits that the text starts with.
+pub fn is_past_number(rest: Str, text: Str) -> Bool { rest.size <= split_digits(text).1.size }
+
 // An accent that was typed as a character of its own belongs to its word.
 pub fn is_letter(c: Char) -> Bool {
   unicode.is_letter(c) or unicode.category(c) is :nonspacing_mark | :spacing_mark
@@ -18,8 +26,21 @@ pub fn starts_with_digit(text: Str) -> Bool { text.get(0) is some(byte) and byte
 pub fn first_char(text: Str) -> Char? { (try text.bytes.decode_char(0)).0 }
 
 // Returns the letters at the start of the text, if there are any, and what follows them.
-pub fn split_word(text: Str) -> (Str, Str) { unicode.split_prefix_where(text, is_letter) }
+pub fn split_word(text: Str) -> (Str, Str) {
+  claim is_rest(result.1, text)
 
-pub fn split_digits(text: Str) -> (Str, Str) { unicode.split_prefix_where(text, c => c.is_digit()) }
+  unicode.split_prefix_where(text, is_letter)
+}
 
-pub fn skip_spaces(text: Str) -> Str { unicode.split_prefix_where(text, is_space).1 }
+pub fn split_digits(text: Str) -> (Str, Str) {
+  claim is_rest(result.1, text) and result.0.size + result.1.size == text.size
+  claim if starts_with_digit(text) { result.1.size < text.size }
+
+  unicode.split_prefix_where(text, c => c.is_digit())
+}
+
+pub fn skip_spaces(text: Str) -> Str {
+  claim is_rest(result, text)
+
+  unicode.split_prefix_where(text, is_space).1
+}

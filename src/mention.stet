@@ -2,7 +2,9 @@
 
 import unicode
 import ./canon { Canon }
-import ./lexing { first_char, skip_spaces, starts_with_digit }
+import ./lexing {
+  first_char, is_past_number, is_rest, skip_spaces, split_digits, starts_with_digit,
+}
 import ./names { Name, read_name }
 import ./notation { read_ranges }
 import ./numbers { Run, read_run, skip_dash }
@@ -22,6 +24,11 @@ pub data Mention {
   is_titled: Bool = false,
 }
 
+// The mention is some of the text's bytes, and not none.
+pub spec fn Mention.is_in(self, text: [u8]) -> Bool {
+  is_rest(@text, text) and @run.rest.size < @text.size
+}
+
 // What a mention means: a book, by its place in the table, and its verses in reading order.
 pub data Selection { book: Size, ranges: List<Range> }
 
@@ -30,11 +37,15 @@ data Heading { name: Name, books: List<Size>, text: Str, numbers: Str, is_titled
 
 // Reads the mention that the text starts with.
 pub fn read_mention(canon: Canon, text: Str) -> Mention? {
+  claim if result is some(mention) { mention.is_in(text) and mention.text == text }
+
   complete(canon, try read_heading(canon, text))
 }
 
 // Reads the mention that ends the title that the text starts with, if that may mean another book.
 pub fn read_titled_mention(canon: Canon, text: Str) -> Mention? {
+  claim if result is some(mention) { mention.is_in(text) and is_past_number(mention.text, text) }
+
   for heading in take titled_headings(canon, text) {
     if complete(canon, heading) is some(mention) { return mention }
   }
@@ -63,6 +74,7 @@ fn complete(canon: Canon, take heading: Heading) -> Mention? {
 // since the two aren't read one after the other. It has to give its own chapter and verse.
 pub fn read_alternative(canon: Canon, previous: Mention, after: Str) -> Mention? {
   from after, canon
+  claim if result is some(mention) { mention.is_in(after) }
 
   at_word = skip_spaces(after.trim_prefix(",")).trim_prefix("(")
   text = skip_spaces(try at_word.strip_prefix("or"))
@@ -82,20 +94,23 @@ pub fn read_alternative(canon: Canon, previous: Mention, after: Str) -> Mention?
 // where it ends in the text.
 pub fn read_overlapping_title(canon: Canon, previous: Mention, text: Str, end: Size) -> Mention? {
   from text, canon
+  claim if result is some(mention) { mention.is_in(text) and mention.text.size <= text.size - end }
 
   steps = previous.run.steps
   last = steps[steps.size - 1]
   number = try last.digits.to_int()
   may_start_title = last.joint is :start
     or (last.joint is :dash and number <= try steps[steps.size - 2].digits.to_int())
-  if not may_start_title or not text[..end].ends_with(last.digits) { return none }
-  read_titled_mention(canon, text[end - last.digits.size..])
+  at_number = try text.slice(end - last.digits.size, text.size)
+  if not may_start_title or split_digits(at_number).0 != last.digits { return none }
+  read_titled_mention(canon, at_number)
 }
 
 // A range may name its book again, as in Gen 1:1-Gen 2:3. Read as two references, it would lose
 // the verses between them. A dash with spaces around it is more often a list's.
 fn read_whole_run(canon: Canon, books: [Size], text: Str) -> Run? {
   from text, canon
+  claim if result is some(run) { run.rest.size < text.size }
 
   var run = try read_numbers(canon, books, text)
   var has_verses = run.has_verse_mark()
@@ -177,6 +192,8 @@ pub fn Mention.selection(self, canon: Canon) -> Selection fails Problem {
 }
 
 fn read_heading(canon: Canon, text: Str) -> Heading? {
+  claim if result is some(heading) { heading.text == text and heading.numbers.size <= text.size }
+
   // There's room for one more word, which may be "chapter".
   var name = try read_name(text, canon.max_words + 1)
   numbers = skip_spaces(name.rest.trim_prefix("."))
@@ -196,6 +213,12 @@ fn read_heading(canon: Canon, text: Str) -> Heading? {
 
 // Returns each way to read the name after a title, where the title may mean another book.
 fn titled_headings(canon: Canon, text: Str) -> List<Heading> {
+  claim every heading in result {
+    is_rest(heading.text, text)
+      and is_past_number(heading.text, text)
+      and heading.numbers.size <= heading.text.size
+  }
+
   var headings = List<Heading>()
   title = read_title(text) else return headings
   for at_name in title.names {

@@ -1,7 +1,9 @@
 // Reads words that may be a book's name, and reduces the ways of typing one name to one key.
 
 import unicode
-import ./lexing { skip_spaces, split_digits, split_word, starts_with_letter }
+import ./lexing {
+  is_past_number, is_rest, skip_spaces, split_digits, split_word, starts_with_letter,
+}
 
 pub data Name {
   // This is the 1 of 1 John, however it was typed.
@@ -16,6 +18,8 @@ pub data Name {
 // Reads a number, if there is one, and all the words after it. Returns none if there are no words
 // or too many.
 pub fn read_name(text: Str, max_words: Int) -> Name? {
+  claim if result is some(name) { name.rest.size <= text.size }
+
   var name = Name { number: none, is_number_dotted: false, words: [], rest: text }
   if read_ordinal(text) is some((number, after)) {
     first_word = skip_spaces(after.trim_prefix("."))
@@ -47,6 +51,8 @@ pub fn Name.key_without_number(self) -> Text { unicode.name_key(@words.join(" ")
 
 // Reads a number in any of the ways that a book's is typed, and returns what follows it too.
 pub fn read_ordinal(text: Str) -> (Int, Str)? {
+  claim if result is some((_, rest)) { is_rest(rest, text) and is_past_number(rest, text) }
+
   (digits, after_digits) = split_digits(text)
   (word, after_word) = split_word(after_digits)
   if digits.is_empty() { return (try ordinal_value(word.lower_ascii()), after_word) }

@@ -44,6 +44,8 @@ pub fn read_run(
   starts_reference: fn(Str) -> Bool,
   repeats_book: fn(Str) -> Bool,
 ) -> Run? {
+  claim if result is some(run) { run.rest.size < text.size }
+
   if not starts_with_digit(text) or starts_reference(text) or is_time_or_ordinal(text) {
     return none
   }
@@ -79,6 +81,8 @@ pub fn read_run(
 }
 
 fn skip_choice(text: Str, starts_reference: fn(Str) -> Bool) -> Str? {
+  claim if result is some(rest) { rest.size <= text.size }
+
   if text.strip_prefix("/") is some(next)
       and starts_with_digit(next)
       and not starts_reference(next) {
@@ -159,6 +163,9 @@ pub fn is_parts(letters: Str) -> Bool {
 }
 
 fn read_step(joint: Joint, is_spaced: Bool, text: Str) -> (Step, Str) {
+  claim result.1.size <= text.size
+  claim if starts_with_digit(text) { result.1.size < text.size }
+
   (digits, after_digits) = split_digits(text)
   (letters, rest) = split_suffix(after_digits)
   (Step { joint, is_spaced, digits, letters: letters.lower_ascii() }, rest)
@@ -174,6 +181,8 @@ fn split_suffix(text: Str) -> (Str, Str) {
 
 // Returns the joint, whether it's spaced, and what follows it.
 fn read_joint(text: Str) -> (Joint, Bool, Str)? {
+  claim if result is some((_, _, rest)) { rest.size <= text.size }
+
   at_mark = skip_spaces(text)
   (mark, after_mark) = split_mark(at_mark)
   var next = skip_spaces(after_mark)

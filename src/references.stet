@@ -3,7 +3,7 @@
 import unicode
 import ./canon { Canon }
 import ./citation { cite }
-import ./lexing { first_char, is_letter, is_space, split_digits, starts_with_digit }
+import ./lexing { first_char, is_letter, is_rest, is_space, split_digits, starts_with_digit }
 import ./mention {
   Mention, Selection, read_alternative, read_mention, read_overlapping_title, read_titled_mention,
 }
@@ -23,15 +23,37 @@ pub type Outcome = passage(Passage) | flagged(Problem)
 // The reference is the bytes of the text from `start` up to `end`.
 pub data Reference { start: Size, end: Size, outcome: Outcome }
 
+// The references are inside the text and in order, and they don't overlap. None is empty, or starts
+// or ends in the middle of a character.
+pub spec fn are_in_place(references: [Reference], text: [u8]) -> Bool {
+  every at, reference in references {
+    end_before(references, at) <= reference.start < reference.end <= text.size
+      and text.is_boundary(reference.start)
+      and text.is_boundary(reference.end)
+  }
+}
+
+// Where the reference before this one ends, or 0 for the first.
+pub spec fn end_before(references: [Reference], at: Int) -> Int {
+  if 0 < at <= references.size { references[at - 1].end } else { 0 }
+}
+
 pub fn find(canon: Canon, text: Str) -> List<Reference> {
+  claim are_in_place(result, text)
   claim every reference in result {
     if reference.outcome is :passage(passage) { canon.has_verses(passage.book, passage.ranges) }
   }
 
   var references = List<Reference>(), next = next_mention(canon, text)
   while next is some(mention) {
+    invariant are_in_place(references, text)
+    invariant if next is some(coming) {
+      coming.is_in(text) and end_before(references, references.size) <= text.size - coming.text.size
+    }
+
     start = text.size - mention.text.size
     end = text.size - mention.run.rest.size
+    prove text.is_boundary(start) by { prove text[start] == mention.text[0] }
     references.push(Reference { start, end, outcome: outcome(canon, mention) })
     next = read_alternative(canon, mention, text[end..])
       else read_overlapping_title(canon, mention, text, end)
@@ -42,8 +64,12 @@ pub fn find(canon: Canon, text: Str) -> List<Reference> {
 }
 
 fn next_mention(canon: Canon, text: Str) -> Mention? {
+  claim if result is some(mention) { mention.is_in(text) }
+
   var rest = text
   while not rest.is_empty() {
+    invariant is_rest(rest, text)
+
     // A name comes first, since the table may list a whole title.
     if (read_mention(canon, rest) else read_titled_mention(canon, rest)) is some(mention) {
       return mention
@@ -88,6 +114,8 @@ fn outcome(canon: Canon, mention: Mention) -> Outcome {
 // Skips what no name can be found in the middle of: an address, a word, or a number such as the
 // 7/1 of "7/1 John 3". Failing those, it skips one character.
 fn skip_token(text: Str) -> Str {
+  claim is_rest(result, text)
+
   if ["://", "www.", "@"].any(start => text.starts_with(start)) {
     return unicode.split_prefix_where(text, c => not c.is_space() and not is_space(c)).1
   }

@@ -2,7 +2,7 @@
 // Saint John" does.
 
 import unicode
-import ./lexing { is_space, skip_spaces, split_word }
+import ./lexing { is_past_number, is_rest, is_space, skip_spaces, split_word }
 import ./names { read_ordinal }
 
 pub data Title {
@@ -17,6 +17,10 @@ const first_bytes = ascii_set("1234IiFfSsTtLlEeRrAa")
 
 // Reads the title that the text starts with, up to its name.
 pub fn read_title(text: Str) -> Title? {
+  claim if result is some(title) {
+    every name in title.names { is_rest(name, text) and is_past_number(name, text) }
+  }
+
   // This is asked at every token of a notice, so most are turned away by their first byte.
   if not first_bytes.has(try text.get(0)) { return none }
 
