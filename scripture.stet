@@ -5,7 +5,7 @@ import ./src/citation { cite }
 import ./src/mention { Selection }
 import ./src/problem { Problem }
 import ./src/references { Reference, are_in_place, read_citation }
-import ./src/rewriting { Rewritten }
+import ./src/rewriting { Rewritten, are_kept_or_held_back, have_same_outcomes, is_spliced }
 import ./src/verses { Range, Verse }
 
 // Reads references to the books of one table. It never changes, so threads may share it.
@@ -28,7 +28,15 @@ export fn Reader.find(self, text: Str) -> List<Reference> {
 }
 
 // Puts each passage's citation in place of what was typed, and leaves the rest of the text alone.
-export fn Reader.rewrite(self, text: Str) -> Rewritten { rewriting.rewrite(@canon, text) }
+export fn Reader.rewrite(self, text: Str) -> Rewritten {
+  claim is_spliced(result, text)
+  claim are_kept_or_held_back(result.references, @find(text))
+
+  // This holds because it's checked on every call.
+  claim have_same_outcomes(@find(result.text), @find(text))
+
+  rewriting.rewrite(@canon, text)
+}
 
 // Says why a reference was flagged, in words for the webmaster.
 export fn problem_message(problem: Problem) -> Text { "{problem}" }

@@ -1,7 +1,7 @@
 // Puts each passage's citation in place of what was typed.
 
 import ./canon { Canon }
-import ./references { Reference, find }
+import ./references { Reference, are_in_place, end_before, find }
 
 pub data Rewritten {
   text: Text,
@@ -18,8 +18,8 @@ pub fn rewrite(canon: Canon, text: Str) -> Rewritten {
     if reference.outcome is :passage(passage) { canon.has_verses(passage.book, passage.ranges) }
   }
 
-  // Only the passages are replaced.
-  claim result.text.bytes == spliced(text.bytes, result.references, text.size)
+  claim are_kept_or_held_back(result.references, find(canon, text))
+  claim is_spliced(result, text)
 
   // This holds because it's checked below.
   claim have_same_outcomes(find(canon, result.text), find(canon, text))
@@ -27,6 +27,8 @@ pub fn rewrite(canon: Canon, text: Str) -> Rewritten {
   found = find(canon, text)
   var references = copy found, reach = 0
   loop {
+    invariant are_kept_or_held_back(references, found)
+
     draft = splice(text, references)
     expected = moved(found, references)
     reread = find(canon, draft)
@@ -45,27 +47,53 @@ pub fn rewrite(canon: Canon, text: Str) -> Rewritten {
   }
 }
 
-spec fn have_same_outcomes(a: [Reference], b: [Reference]) -> Bool {
+pub spec fn have_same_outcomes(a: [Reference], b: [Reference]) -> Bool {
   a.size == b.size and every at in 0..a.size { a[at].outcome == b[at].outcome }
 }
 
-// The text up to `end`, with a citation in place of each passage. A flagged reference counts as any
-// other text does.
-spec fn spliced(text: [u8], references: [Reference], end: Int) -> [u8] {
-  last = references.last() else return text.slice(0, end) else []
-  earlier = references[..references.size - 1]
-  :passage(passage) = last.outcome else return spliced(text, earlier, end)
-  spliced(text, earlier, last.start) + passage.citation.bytes + (text.slice(last.end, end) else [])
+// Each reference is as it was found, except that a passage may be flagged as unsafe to rewrite.
+pub spec fn are_kept_or_held_back(references: [Reference], found: [Reference]) -> Bool {
+  references.size == found.size and every at, reference in references {
+    reference.start == found[at].start
+      and reference.end == found[at].end
+      and (reference.outcome == found[at].outcome
+        or (found[at].outcome is :passage(_) and reference.outcome == :flagged(:unsafe_to_rewrite)))
+  }
+}
+
+// Only the passages are replaced.
+pub spec fn is_spliced(rewritten: Rewritten, text: [u8]) -> Bool {
+  references = rewritten.references
+  are_in_place(references, text)
+    and rewritten.text.bytes
+      == spliced(text, references, references.size)
+        + text[end_before(references, references.size)..]
+}
+
+// The text to the end of its first `count` references, with a citation in place of each passage.
+spec fn spliced(text: [u8], references: [Reference], count: Int) -> [u8] {
+  require are_in_place(references, text) and 0 <= count <= references.size
+
+  if count == 0 { return [] }
+  last = references[count - 1]
+  before =
+    spliced(text, references, count - 1) + text[end_before(references, count - 1)..last.start]
+  match last.outcome {
+    :passage(passage) => before + passage.citation.bytes
+    :flagged(_) => before + text[last.start..last.end]
+  }
 }
 
 fn splice(text: Str, references: [Reference]) -> Text {
-  claim result.bytes == spliced(text.bytes, references, text.size)
+  proved require are_in_place(references, text)
+  claim result.bytes
+    == spliced(text, references, references.size) + text[end_before(references, references.size)..]
 
   var draft = "", done = 0
   for at, reference in references {
-    invariant every end in done..text.size + 1 {
-      spliced(text.bytes, references[..at], end) == draft.bytes + text.bytes[done..end]
-    }
+    invariant done <= end_before(references, at)
+    invariant spliced(text, references, at)
+      == draft.bytes + text.bytes[done..end_before(references, at)]
 
     :passage(passage) = reference.outcome else continue
     draft.add(text[done..reference.start])
