@@ -28,17 +28,12 @@ pub fn resolve(items: [Item], chapter: Int?, lengths: [Int]) -> List<Range> fail
     every range in result { has_range(lengths, range) }
   }
 
-  // In a list of verses, each range is what its item says, in the chapter that was last named.
-  spec is_verses = chapter is not none or (items.size > 0 and items[0].start.chapter is not none)
-
-  claim if succeeds and is_verses { are_as_typed(items, chapter, result, lengths) }
+  claim if succeeds { are_as_typed(items, chapter, result, lengths) }
 
   var ranges = List<Range>(), carried = chapter
   for done, item in items {
-    invariant ranges.size == done
-    invariant if is_verses {
-      carried == carried_to(done, chapter, ranges) and are_as_typed(items, chapter, ranges, lengths)
-    }
+    invariant ranges.size == done and carried == carried_into(items, done, chapter, ranges)
+    invariant are_as_typed(items, chapter, ranges, lengths)
 
     range = resolve_item(item, carried, lengths)
     check_range(lengths, range)
@@ -49,10 +44,18 @@ pub fn resolve(items: [Item], chapter: Int?, lengths: [Int]) -> List<Range> fail
   ranges
 }
 
+// Each range is what its item says, in the chapter that was last named.
 pub spec fn are_as_typed(items: [Item], chapter: Int?, ranges: [Range], lengths: [Int]) -> Bool {
   ranges.size <= items.size and every at in 0..ranges.size {
-    is_as_typed(items[at], carried_to(at, chapter, ranges), ranges[at], lengths)
+    is_as_typed(items[at], carried_into(items, at, chapter, ranges), ranges[at], lengths)
   }
+}
+
+// No chapter is carried while a list has had only whole chapters.
+pub spec fn carried_into(items: [Item], at: Int, chapter: Int?, ranges: [Range]) -> Int? {
+  has_verses = chapter is not none
+    or any index, item in items { index < at and item.names_a_chapter() }
+  if has_verses { carried_to(at, chapter, ranges) } else { none }
 }
 
 pub spec fn carried_to(at: Int, chapter: Int?, ranges: [Range]) -> Int? {
@@ -60,18 +63,34 @@ pub spec fn carried_to(at: Int, chapter: Int?, ranges: [Range]) -> Int? {
 }
 
 pub spec fn is_as_typed(item: Item, carried: Int?, range: Range, lengths: [Int]) -> Bool {
+  if (item.start.chapter else carried) is none { return is_from_chapter(item, range, lengths) }
   (first, last) = (range.first, range.last)
   is_at(item.start, carried, first) and match item.extent {
     :alone => last == first
     :to(point) => is_at(point, first.chapter, last)
     :to_parts(parts) =>
       last.chapter == first.chapter and last.number == first.number and last.parts == parts
-    :to_end(chapter) => last.chapter == (chapter else first.chapter)
-      and lengths.get(last.chapter - 1) == last.number
-      and last.parts == ""
+    :to_end(chapter) => ends_chapter(chapter else first.chapter, last, lengths)
     :to_next =>
       last.chapter == first.chapter and last.number == first.number + 1 and last.parts == ""
   }
+}
+
+spec fn is_from_chapter(item: Item, range: Range, lengths: [Int]) -> Bool {
+  (chapter, first, last) = (item.start.number, range.first, range.last)
+  is_at_start = first.chapter == chapter and first.number == 1 and first.parts == ""
+  is_at_start and item.start.parts == "" and match item.extent {
+    :alone => ends_chapter(chapter, last, lengths)
+    :to(point) if point.chapter is not none => is_at(point, none, last)
+    :to(point) => point.parts == "" and ends_chapter(point.number, last, lengths)
+    :to_end(some(other)) => ends_chapter(other, last, lengths)
+    :to_next => ends_chapter(chapter + 1, last, lengths)
+    :to_parts(_) | :to_end(none) => false
+  }
+}
+
+pub spec fn ends_chapter(chapter: Int, verse: Verse, lengths: [Int]) -> Bool {
+  verse.chapter == chapter and lengths.get(chapter - 1) == verse.number and verse.parts == ""
 }
 
 pub spec fn is_at(point: Point, carried: Int?, verse: Verse) -> Bool {

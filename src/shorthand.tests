@@ -29,6 +29,7 @@ test "a range may end without a number" {
   expect resolved([item(at(1, 4), :to_end(none))]) == "1:4-1:10"
   expect resolved([item(at(1, 4), :to_end(3))]) == "1:4-3:5"
   expect resolved([item(at(1, 4), :to_next)]) == "1:4-1:5"
+  expect resolved([item(bare(2), :to_end(3))]) == "2:1-3:5"
   expect resolved([item(bare(1), :to_next)]) == "1:1-2:20"
   expect resolved([item(at(1, 4, "a"), :to_parts("c"))]) == "1:4a-1:4c"
 }
@@ -38,5 +39,8 @@ test "one bad item refuses the list" {
   expect resolved([item(at(1, 10), :to_next)]) fails :no_such_verse(1, 11)
   expect resolved([item(bare(2), :to(bare(4)))]) fails :no_such_chapter(4)
   expect resolved([item(bare(2, "a"))]) fails :unreadable
+  expect resolved([
+    item(bare(2), each(:to(bare(3, "a")), :to_parts("b"), :to_end(none))),
+  ]) fails :unreadable
   expect resolved([item(at(1, Int.max_value()), :to_next)]) fails :unreadable
 }
