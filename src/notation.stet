@@ -4,6 +4,7 @@
 import ./numbers { Joint, Step, is_parts }
 import ./problem { Problem }
 import ./shorthand { Extent, Item, Point, resolve }
+import ./typed { offset, spell_item, spell_number, spell_point, spell_word }
 import ./verses { Range, Verse, has_range }
 
 // Which commas divide a chapter from its verse. The others separate items.
@@ -134,7 +135,17 @@ fn Reading.meaning(self, index: Int, step: Step) -> Joint {
   if divides { :colon } else { :comma }
 }
 
+spec fn is_one_item(steps: [Step]) -> Bool {
+  every at in 1..steps.size { steps[at].joint is :colon | :dash }
+}
+
+spec fn is_one_point(steps: [Step]) -> Bool {
+  every at in 1..steps.size { steps[at].joint is :colon }
+}
+
 fn read_item(steps: [Step]) -> Item fails Problem {
+  claim if succeeds and is_one_item(steps) { spell_item(steps, result) }
+
   if steps.any(step => step.letters == "ff") { fail :open_ended }
   match split_before(steps, :dash) {
     [start] if start[start.size - 1].letters == "f" => Item {
@@ -151,6 +162,15 @@ fn read_item(steps: [Step]) -> Item fails Problem {
 }
 
 fn read_extent(steps: [Step]) -> Extent fails Problem {
+  claim if succeeds and is_one_point(steps) {
+    match result {
+      :to(point) => spell_point(steps, point)
+      :to_parts(parts) => spell_word(steps, none, parts)
+      :to_end(chapter) => spell_word(steps, chapter, "end")
+      :alone | :to_next => false
+    }
+  }
+
   last = steps[steps.size - 1]
   if not last.digits.is_empty() { return :to(read_point(steps, last.letters)) }
   if last.letters == "end" { return :to_end(read_chapter(steps)) }
@@ -159,6 +179,10 @@ fn read_extent(steps: [Step]) -> Extent fails Problem {
 }
 
 fn read_point(steps: [Step], parts: Str) -> Point fails Problem {
+  claim if succeeds and is_one_point(steps) {
+    result.parts == parts and spell_number(steps, result, steps[steps.size - 1].letters)
+  }
+
   if not parts.is_empty() and not is_parts(parts) { fail :unreadable }
   number = steps[steps.size - 1].digits.to_int() else fail :unreadable
   Point { chapter: read_chapter(steps), number, parts }
@@ -174,10 +198,29 @@ fn read_chapter(steps: [Step]) -> Int? fails Problem {
   }
 }
 
-// Starts a new group at each step that has this joint. No group is empty.
+// Each group is the next few steps, and only its first may have the joint. That one has it, unless
+// it's the first of all.
+spec fn are_split_before(groups: [[Step]], steps: [Step], joint: Joint) -> Bool {
+  every at, group in groups {
+    start = offset(groups, at)
+    0 <= start < start + group.size <= steps.size
+      and group == steps[start..start + group.size]
+      and (at == 0 or steps[start].joint == joint)
+      and every inside in 1..group.size { group[inside].joint != joint }
+  }
+}
+
 fn split_before(steps: [Step], joint: Joint) -> List<[Step]> {
+  claim are_split_before(result, steps, joint) and offset(result, result.size) == steps.size
+
   var groups = List<[Step]>(), start = 0
-  for end in 1..=steps.size {
+  for last in 0..steps.size {
+    invariant are_split_before(groups, steps, joint) and offset(groups, groups.size) == start
+    invariant 0 <= start <= last and (last < steps.size or start == last)
+    invariant groups.is_empty() or start == steps.size or steps[start].joint == joint
+    invariant every inside in start + 1..min(last + 1, steps.size) { steps[inside].joint != joint }
+
+    end = last + 1
     if end == steps.size or steps[end].joint == joint {
       groups.push(steps[start..end])
       start = end

@@ -1,0 +1,57 @@
+// Says, for claims, what it means for ranges to be the numbers that were typed. It leaves open
+// whether a comma or a dot divides a chapter from its verse, which notation.stet decides.
+
+import ./numbers { Step }
+import ./shorthand { Item, Point }
+
+// The steps are this item's numbers and letters, and no others. Only a dash or an f makes it reach
+// past its start.
+pub spec fn spell_item(steps: [Step], item: Item) -> Bool {
+  dash = if item.start.chapter is none { 1 } else { 2 }
+  if steps.size < dash { return false }
+  (start, end) = (steps[..dash], steps[dash..])
+  has_dash = spell_point(start, item.start) and end.size > 0 and end[0].joint is :dash
+  match item.extent {
+    :alone => spell_point(steps, item.start)
+    :to(point) => has_dash and spell_point(end, point)
+    :to_parts(parts) => has_dash and spell_word(end, none, parts)
+    :to_end(chapter) => has_dash and spell_word(end, chapter, "end")
+    :to_next => item.start.parts == "" and spell_number(steps, item.start, "f")
+  }
+}
+
+pub spec fn spell_point(steps: [Step], point: Point) -> Bool {
+  spell_number(steps, point, point.parts)
+}
+
+pub spec fn spell_number(steps: [Step], point: Point, letters: [u8]) -> Bool {
+  spell_chapter(steps, point.chapter)
+    and is_number(steps[steps.size - 1], point.number)
+    and steps[steps.size - 1].letters == letters
+}
+
+pub spec fn spell_word(steps: [Step], chapter: Int?, letters: [u8]) -> Bool {
+  spell_chapter(steps, chapter)
+    and steps[steps.size - 1].digits == ""
+    and steps[steps.size - 1].letters == letters
+}
+
+// There's one step, with a step before it if there's a chapter.
+pub spec fn spell_chapter(steps: [Step], chapter: Int?) -> Bool {
+  number = chapter else return steps.size == 1
+  steps.size == 2
+    and is_number(steps[0], number)
+    and steps[0].letters == ""
+    and steps[1].joint is :colon | :dot | :comma
+}
+
+spec fn is_number(step: Step, number: Int) -> Bool {
+  parsed_int(step.digits) is some(value) and value == number
+}
+
+// Where a group starts, if the groups are laid end to end.
+pub spec fn offset(groups: [[Step]], at: Int) -> Int {
+  require 0 <= at <= groups.size
+
+  groups[..at].sum(group => group.size)
+}
