@@ -1,10 +1,15 @@
 // Decides what the punctuation of a reference means. A comma or a dot may divide a chapter from its
 // verse or separate two verses, so some references can be read in more than one way.
 
+part proofs/notation
+
 import ./numbers { Joint, Step, is_parts }
 import ./problem { Problem }
-import ./shorthand { Extent, Item, Point, resolve }
-import ./typed { offset, spell_item, spell_number, spell_point, spell_word }
+import ./shorthand { Extent, Item, Point, are_as_typed, carried_into, carried_to, resolve }
+import ./typed {
+  is_whole, item_spells_range, may_mean, offset, one_more_range, segments_join, spell_ranges,
+  spell_item, spell_number, spell_point, spell_word,
+}
 import ./verses { Range, Verse, has_range }
 
 // Which commas divide a chapter from its verse. The others separate items.
@@ -28,14 +33,45 @@ data Context {
 
 data Segment { ranges: List<Range>, context: Context }
 
+spec fn Context.last_chapter(self) -> Int? { @last?.chapter }
+
+spec fn Context.follows(self, ranges: [Range]) -> Bool {
+  @last_chapter() == carried_to(ranges.size, none, ranges)
+    and (@chapter is none or @chapter == @last_chapter())
+}
+
+// The segment is one of the things that the steps may mean, after a verse of this chapter.
+spec fn Segment.is_typed(self, steps: [Step], chapter: Int?, lengths: [Int]) -> Bool {
+  not @ranges.is_empty()
+    and spell_ranges(steps, @ranges, chapter, lengths)
+    and @context.follows(@ranges)
+    and every range in @ranges { has_range(lengths, range) }
+}
+
+// The reading carries in no chapter but this one, or the book's only one.
+spec fn Reading.may_follow(self, chapter: Int?, has_one_chapter: Bool) -> Bool {
+  @chapter is none or @chapter == chapter or (has_one_chapter and @chapter == 1)
+}
+
 pub fn read_ranges(steps: [Step], lengths: [Int]) -> List<Range> fails Problem {
   claim if succeeds {
     every range in result { has_range(lengths, range) }
   }
 
+  claim if succeeds { spell_ranges(steps, result, none, lengths) }
+
   var ranges = List<Range>(), context = Context {}
-  for segment_steps in split_before(steps, :semicolon) {
+  segments = split_before(steps, :semicolon)
+  for at, segment_steps in segments {
+    spec done = steps[..offset(segments, at)]
+
+    invariant 0 <= offset(segments, at) <= steps.size and (at > 0 or ranges.is_empty())
+    invariant spell_ranges(done, ranges, none, lengths) and context.follows(ranges)
+    invariant every range in ranges { has_range(lengths, range) }
+
     segment = read_segment(segment_steps, context, lengths)
+    proof segments_join(done, ranges, segment_steps, segment.ranges, lengths)
+    prove done + segment_steps == steps[..offset(segments, at + 1)]
     ranges.extend(segment.ranges)
     context = segment.context
   }
@@ -46,9 +82,14 @@ pub fn read_ranges(steps: [Step], lengths: [Int]) -> List<Range> fails Problem {
 // Takes the only reading that exists. An unusual reading counts only if it keeps moving forwards
 // through the book, or almost any list could be read in two ways.
 fn read_segment(steps: [Step], context: Context, lengths: [Int]) -> Segment fails Problem {
+  proved require context.chapter is none or context.chapter == context.last_chapter()
+  claim if succeeds { result.is_typed(steps, context.last_chapter(), lengths) }
+
   (usual, others) = readings(steps, context, lengths.size == 1)
   var found = List<Segment>()
   for reading in others {
+    invariant every segment in found { segment.is_typed(steps, context.last_chapter(), lengths) }
+
     segment = read_as(reading, steps, lengths) catch _ { continue }
     if moves_forwards(context.last, segment.ranges) { found.push(segment) }
   }
@@ -60,6 +101,9 @@ fn read_segment(steps: [Step], context: Context, lengths: [Int]) -> Segment fail
 
 // Returns the usual reading of a segment, and the others that its writer might have meant.
 fn readings(steps: [Step], context: Context, has_one_chapter: Bool) -> (Reading, List<Reading>) {
+  claim result.0.may_follow(context.chapter, has_one_chapter)
+  claim every other in result.1 { other.may_follow(context.chapter, has_one_chapter) }
+
   // These two read each comma as a separator.
   plain = Reading { chapter: if has_one_chapter { 1 } else { none } }
   carried = Reading { chapter: context.chapter else plain.chapter }
@@ -98,15 +142,38 @@ fn moves_forwards(previous: Verse?, ranges: [Range]) -> Bool {
 }
 
 fn read_as(reading: Reading, steps: [Step], lengths: [Int]) -> Segment fails Problem {
+  claim every chapter: Int? {
+    if succeeds and reading.may_follow(chapter, lengths.size == 1) {
+      result.is_typed(steps, chapter, lengths)
+    }
+  }
+
   var uniform = List<Step>()
   for index, step in steps {
+    invariant uniform.size == index and are_uniform_for(uniform, steps)
+
     uniform.push(Step { ..step, joint: reading.meaning(index, step) })
   }
 
   var items = List<Item>()
-  for item_steps in split_before(uniform, :comma) { items.push(read_item(item_steps)) }
+  groups = split_before(uniform, :comma)
+  for at, item_steps in groups {
+    invariant items.size == at and are_read_from(items, groups)
+
+    items.push(read_item(item_steps))
+  }
 
   ranges = resolve(items, reading.chapter, lengths)
+  prove every chapter: Int? {
+    if reading.may_follow(chapter, lengths.size == 1) {
+      spell_ranges(steps, ranges, chapter, lengths)
+    }
+  } by {
+    items_spell_ranges(
+      steps, uniform, groups, items, ranges, reading.chapter, chapter, lengths, ranges.size,
+    )
+  }
+
   last = ranges[ranges.size - 1].last
   has_verses = reading.chapter is not none or items.any(item => item.names_a_chapter())
   context = Context {

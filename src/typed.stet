@@ -1,8 +1,62 @@
 // Says, for claims, what it means for ranges to be the numbers that were typed. It leaves open
 // whether a comma or a dot divides a chapter from its verse, which notation.stet decides.
 
-import ./numbers { Step }
-import ./shorthand { Item, Point }
+part proofs/typed
+
+import ./numbers { Joint, Step }
+import ./shorthand { Item, Point, carried_to, ends_chapter, is_as_typed }
+import ./verses { Range }
+
+// The steps fall into one group for each range, in the same order and with none left over. So
+// nothing is sorted, merged, dropped or filled in. `chapter` was the last one before these steps.
+pub spec fn spell_ranges(steps: [Step], ranges: [Range], chapter: Int?, lengths: [Int]) -> Bool {
+  last = ranges.last() else return steps.is_empty()
+  earlier = ranges[..ranges.size - 1]
+  any start in 0..steps.size {
+    spell_ranges(steps[..start], earlier, chapter, lengths)
+      and spell_next_range(steps[start..], last, earlier, chapter, lengths)
+  }
+}
+
+// A colon or a dash never separates two ranges.
+pub spec fn spell_next_range(
+  steps: [Step],
+  range: Range,
+  earlier: [Range],
+  chapter: Int?,
+  lengths: [Int],
+) -> Bool {
+  opaque
+
+  if steps.is_empty() { return false }
+  joint = steps[0].joint
+  (earlier.is_empty() or joint is not :colon | :dash) and any item: Item {
+    spell_item(steps, item) and may_mean(item, joint, range, earlier, chapter, lengths)
+  }
+}
+
+// A bare number is a verse of the chapter that was last named, or of a book's only chapter. It may
+// only be a chapter at the start, after a semicolon or after other whole chapters.
+pub spec fn may_mean(
+  item: Item,
+  joint: Joint,
+  range: Range,
+  earlier: [Range],
+  chapter: Int?,
+  lengths: [Int],
+) -> Bool {
+  may_be_chapter =
+    joint is :semicolon or earlier.is_empty() or is_whole(earlier[earlier.size - 1], lengths)
+  is_as_typed(item, carried_to(earlier.size, chapter, earlier), range, lengths)
+    or (lengths.size == 1 and is_as_typed(item, 1, range, lengths))
+    or (may_be_chapter and is_as_typed(item, none, range, lengths))
+}
+
+pub spec fn is_whole(range: Range, lengths: [Int]) -> Bool {
+  range.first.number == 1
+    and range.first.parts == ""
+    and ends_chapter(range.last.chapter, range.last, lengths)
+}
 
 // The steps are this item's numbers and letters, and no others. Only a dash or an f makes it reach
 // past its start.
