@@ -23,6 +23,7 @@ export fn Reader.new(books: [Book]) -> Reader fails TableError {
 // Returns the references in the order that they stand in the text.
 export fn Reader.find(self, text: Str) -> List<Reference> {
   claim are_in_place(result, text)
+  claim every reference in result { reference.is_faithful(@canon, text) }
 
   references.find(@canon, text)
 }
@@ -30,6 +31,7 @@ export fn Reader.find(self, text: Str) -> List<Reference> {
 // Puts each passage's citation in place of what was typed, and leaves the rest of the text alone.
 export fn Reader.rewrite(self, text: Str) -> Rewritten {
   claim is_spliced(result, text)
+  claim every reference in result.references { reference.is_faithful(@canon, text) }
   claim are_kept_or_held_back(result.references, @find(text))
 
   // This holds because it's checked on every call.

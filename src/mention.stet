@@ -11,6 +11,7 @@ import ./numbers { Run, read_run, skip_dash }
 import ./problem { Problem }
 import ./prose
 import ./titles { read_title }
+import ./typed { spell_ranges }
 import ./verses { Range }
 
 pub data Mention {
@@ -29,6 +30,18 @@ pub spec fn Mention.is_in(self, text: [u8]) -> Bool {
   is_rest(@text, text) and @run.rest.size < @text.size
 }
 
+// Its numbers are the ones that its text has.
+pub spec fn Mention.has_own_numbers(self, canon: Canon) -> Bool {
+  read_typed_run(canon, @books, @text) is some(run) and run == @run
+}
+
+// Reads the numbers that a text starts with, after its name if it has one. This is for claims.
+pub fn read_typed_run(canon: Canon, books: [Size], text: Str) -> Run? {
+  from text, canon
+
+  read_whole_run(canon, books, read_heading(canon, text)?.numbers else text)
+}
+
 // What a mention means: a book, by its place in the table, and its verses in reading order.
 pub data Selection { book: Size, ranges: List<Range> }
 
@@ -38,6 +51,7 @@ data Heading { name: Name, books: List<Size>, text: Str, numbers: Str, is_titled
 // Reads the mention that the text starts with.
 pub fn read_mention(canon: Canon, text: Str) -> Mention? {
   claim if result is some(mention) { mention.is_in(text) and mention.text == text }
+  claim if result is some(mention) { mention.has_own_numbers(canon) }
 
   complete(canon, try read_heading(canon, text))
 }
@@ -45,6 +59,7 @@ pub fn read_mention(canon: Canon, text: Str) -> Mention? {
 // Reads the mention that ends the title that the text starts with, if that may mean another book.
 pub fn read_titled_mention(canon: Canon, text: Str) -> Mention? {
   claim if result is some(mention) { mention.is_in(text) and is_past_number(mention.text, text) }
+  claim if result is some(mention) { mention.is_titled }
 
   for heading in take titled_headings(canon, text) {
     if complete(canon, heading) is some(mention) { return mention }
@@ -74,7 +89,7 @@ fn complete(canon: Canon, take heading: Heading) -> Mention? {
 // since the two aren't read one after the other. It has to give its own chapter and verse.
 pub fn read_alternative(canon: Canon, previous: Mention, after: Str) -> Mention? {
   from after, canon
-  claim if result is some(mention) { mention.is_in(after) }
+  claim if result is some(mention) { mention.is_in(after) and mention.has_own_numbers(canon) }
 
   at_word = skip_spaces(after.trim_prefix(",")).trim_prefix("(")
   text = skip_spaces(try at_word.strip_prefix("or"))
@@ -95,6 +110,7 @@ pub fn read_alternative(canon: Canon, previous: Mention, after: Str) -> Mention?
 pub fn read_overlapping_title(canon: Canon, previous: Mention, text: Str, end: Size) -> Mention? {
   from text, canon
   claim if result is some(mention) { mention.is_in(text) and mention.text.size <= text.size - end }
+  claim if result is some(mention) { mention.is_titled }
 
   steps = previous.run.steps
   last = steps[steps.size - 1]
@@ -179,10 +195,13 @@ fn may_end_sentence(canon: Canon, heading: Heading) -> Bool {
 
 pub fn Mention.selection(self, canon: Canon) -> Selection fails Problem {
   claim if succeeds {
-    every book in @books { book == result.book }
+    @books == [result.book] and not @is_titled and not @run.has_choice
   }
 
   claim if succeeds { canon.has_verses(result.book, result.ranges) }
+  claim if succeeds {
+    spell_ranges(@run.steps, result.ranges, none, canon.books[result.book].chapter_lengths)
+  }
 
   if @is_titled { fail :ambiguous_title }
   [book] = @books else fail Problem.ambiguous_book(@books.map(book => canon.books[book].name))
@@ -214,7 +233,8 @@ fn read_heading(canon: Canon, text: Str) -> Heading? {
 // Returns each way to read the name after a title, where the title may mean another book.
 fn titled_headings(canon: Canon, text: Str) -> List<Heading> {
   claim every heading in result {
-    is_rest(heading.text, text)
+    heading.is_titled
+      and is_rest(heading.text, text)
       and is_past_number(heading.text, text)
       and heading.numbers.size <= heading.text.size
   }

@@ -6,8 +6,10 @@ import ./citation { cite }
 import ./lexing { first_char, is_letter, is_rest, is_space, split_digits, starts_with_digit }
 import ./mention {
   Mention, Selection, read_alternative, read_mention, read_overlapping_title, read_titled_mention,
+  read_typed_run,
 }
 import ./problem { Problem }
+import ./typed { spell_ranges }
 import ./verses { Range }
 
 pub data Passage {
@@ -38,15 +40,40 @@ pub spec fn end_before(references: [Reference], at: Int) -> Int {
   if 0 < at <= references.size { references[at - 1].end } else { 0 }
 }
 
+// A passage exists, is what was typed at its position, and has a citation that reads back.
+pub spec fn Reference.is_faithful(self, canon: Canon, text: Str) -> Bool {
+  :passage(passage) = @outcome else return true
+  typed = text.slice(@start, text.size) else return false
+  canon.has_verses(passage.book, passage.ranges)
+    and passage.is_typed(canon, typed, @end - @start)
+    and passage.reads_back(canon)
+}
+
+// Its ranges are the numbers of the reference that the text starts with, which has this size.
+spec fn Passage.is_typed(self, canon: Canon, text: Str, size: Int) -> Bool {
+  run = read_typed_run(canon, [@book], text) else return false
+  run.rest.size == text.size - size
+    and not run.has_choice
+    and @book < canon.books.size
+    and spell_ranges(run.steps, @ranges, none, canon.books[@book].chapter_lengths)
+}
+
+// This holds because it's checked on every call.
+spec fn Passage.reads_back(self, canon: Canon) -> Bool {
+  read_citation(canon, @citation) is some(reread)
+    and reread.book == @book
+    and reread.ranges == @ranges
+}
+
 pub fn find(canon: Canon, text: Str) -> List<Reference> {
   claim are_in_place(result, text)
-  claim every reference in result {
-    if reference.outcome is :passage(passage) { canon.has_verses(passage.book, passage.ranges) }
-  }
+  claim every reference in result { reference.is_faithful(canon, text) }
 
   var references = List<Reference>(), next = next_mention(canon, text)
   while next is some(mention) {
     invariant are_in_place(references, text)
+    invariant every reference in references { reference.is_faithful(canon, text) }
+    invariant if next is some(coming) { coming.is_titled or coming.has_own_numbers(canon) }
     invariant if next is some(coming) {
       coming.is_in(text) and end_before(references, references.size) <= text.size - coming.text.size
     }
@@ -65,6 +92,7 @@ pub fn find(canon: Canon, text: Str) -> List<Reference> {
 
 fn next_mention(canon: Canon, text: Str) -> Mention? {
   claim if result is some(mention) { mention.is_in(text) }
+  claim if result is some(mention) { mention.is_titled or mention.has_own_numbers(canon) }
 
   var rest = text
   while not rest.is_empty() {
@@ -97,12 +125,9 @@ fn outcome(canon: Canon, mention: Mention) -> Outcome {
 
   claim if mention.is_titled { result == :flagged(:ambiguous_title) }
   claim if result is :passage(passage) { canon.has_verses(passage.book, passage.ranges) }
-
-  // This holds because it's checked below.
-  claim if result is :passage(passage) {
-    read_citation(canon, passage.citation) is some(reread)
-      and reread.book == passage.book
-      and reread.ranges == passage.ranges
+  claim if result is :passage(passage) { passage.reads_back(canon) }
+  claim if result is :passage(passage) and mention.has_own_numbers(canon) {
+    passage.is_typed(canon, mention.text, mention.text.size - mention.run.rest.size)
   }
 
   selection = mention.selection(canon) catch problem { return :flagged(problem) }

@@ -14,10 +14,7 @@ pub data Rewritten {
 // change are left as typed. If that isn't enough, so are more and more of their neighbors, which
 // ends at worst with the notice as it was.
 pub fn rewrite(canon: Canon, text: Str) -> Rewritten {
-  claim every reference in result.references {
-    if reference.outcome is :passage(passage) { canon.has_verses(passage.book, passage.ranges) }
-  }
-
+  claim every reference in result.references { reference.is_faithful(canon, text) }
   claim are_kept_or_held_back(result.references, find(canon, text))
   claim is_spliced(result, text)
 
