@@ -4,7 +4,7 @@ import ./src/canon { Book, Canon, TableError }
 import ./src/citation { cite }
 import ./src/mention { Selection }
 import ./src/problem { Problem }
-import ./src/references { Reference, are_in_place, read_citation }
+import ./src/references { Reference, are_in_place, has_no_guessed_book, read_citation }
 import ./src/rewriting { Rewritten, are_kept_or_held_back, have_same_outcomes, is_spliced }
 import ./src/verses { Range, Verse }
 
@@ -12,6 +12,8 @@ import ./src/verses { Range, Verse }
 pub type Reader { canon: Canon }
 
 export fn Reader.new(books: [Book]) -> Reader fails TableError {
+  claim if succeeds { result.canon.is_made_of(books) }
+
   canon = Canon.new(books)
   for index, book in books {
     if not can_be_cited(canon, index) { fail :unreadable_name(book.name) }
@@ -23,6 +25,7 @@ export fn Reader.new(books: [Book]) -> Reader fails TableError {
 // Returns the references in the order that they stand in the text.
 export fn Reader.find(self, text: Str) -> List<Reference> {
   claim are_in_place(result, text)
+  claim has_no_guessed_book(result, @canon, text)
   claim every reference in result { reference.is_faithful(@canon, text) }
 
   references.find(@canon, text)

@@ -180,6 +180,7 @@ test "a passage isn't cut short by an invisible mark or a word" {
 
 test "a range may name its book at both ends" {
   expect found("Gen 1:1–Gn 2:3") == ["Gen 1:1–Gn 2:3 = Genesis 1:1-2:3"]
+  expect found("Php 1:6-Phil 2:1")[1] == "Phil 2:1 ! the book could be Philippians or Philemon"
   expect found("Ps 23 - Ps 100") == ["Ps 23 = Psalm 23", "Ps 100 = Psalm 100"]
   expect found("Ps 23-Jn 10") == ["Ps 23 = Psalm 23", "Jn 10 = John 10"]
 }

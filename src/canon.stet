@@ -38,26 +38,77 @@ pub spec fn Canon.has_verses(self, book: Size, ranges: [Range]) -> Bool {
   book < @books.size and every range in ranges { has_range(@books[book].chapter_lengths, range) }
 }
 
-pub data Spelling { book: Size, key: Text, key_without_number: Text, is_number_dotted: Bool }
+// A key fits the books that list it. If none does, two or more characters fit each book that has a
+// name or an alias which starts with them.
+pub spec fn Canon.fits(self, key: Str, book: Size) -> Bool {
+  is_listed = any spelling in @spellings { spelling.key == key }
+  any spelling in @spellings {
+    spelling.book == book
+      and if is_listed {
+        spelling.key == key
+      } else {
+        key.char_count() >= 2 and spelling.key.starts_with(key)
+      }
+  }
+}
+
+pub spec fn Canon.fits_only(self, key: Str, books: [Size]) -> Bool {
+  every book: Size {
+    if @fits(key, book) { books.has(book) }
+  }
+}
+
+// The canon has these books, and is searched by their names and aliases and no others.
+pub spec fn Canon.is_made_of(self, books: [Book]) -> Bool {
+  @books == books and are_spelled(books, books.size, @spellings) and are_from(books, @spellings)
+}
+
+spec fn are_spelled(books: [Book], count: Size, spellings: [Spelling]) -> Bool {
+  every index, book in books {
+    if index < count { are_listed(index, [book.name] + book.aliases, spellings) }
+  }
+}
+
+spec fn are_listed(book: Size, names: [Text], spellings: [Spelling]) -> Bool {
+  every name in names {
+    read_spelling(book, name) is some(spelling) and spellings.has(spelling)
+  }
+}
+
+spec fn are_from(books: [Book], spellings: [Spelling]) -> Bool {
+  every spelling in spellings {
+    books.get(spelling.book) is some(book)
+      and any name in [book.name] + book.aliases { read_spelling(spelling.book, name) == spelling }
+  }
+}
+
+pub data Spelling {
+  book: Size,
+  key: Text,
+  key_without_number: Text,
+  is_number_dotted: Bool,
+  word_count: Size,
+}
 
 pub fn Canon.new(books: [Book]) -> Canon fails TableError {
-  claim if succeeds { result.books == books }
+  claim if succeeds { result.is_made_of(books) }
 
   var spellings = List<Spelling>(), max_words = 0
   for index, book in books {
+    invariant are_spelled(books, index, spellings) and are_from(books, spellings)
+
     if book.chapter_lengths.is_empty() or book.chapter_lengths.any(length => length < 1) {
       fail :no_verses(book.name)
     }
 
-    for text in [book.name] + book.aliases {
-      name = listed_name(text)
-      max_words = max(max_words, name.words.size)
-      spellings.push(Spelling {
-        book: index,
-        key: name.key(),
-        key_without_number: name.key_without_number(),
-        is_number_dotted: name.is_number_dotted,
-      })
+    names = [book.name] + book.aliases
+    for at, text in names {
+      invariant are_spelled(books, index, spellings) and are_from(books, spellings)
+      invariant are_listed(index, names[..at], spellings)
+
+      spelling = read_spelling(index, text) else fail :unreadable_name(text)
+      max_words = max(max_words, spelling.word_count)
+      spellings.push(spelling)
     }
   }
 
@@ -71,6 +122,17 @@ pub fn Canon.new(books: [Book]) -> Canon fails TableError {
   canon
 }
 
+fn read_spelling(book: Size, text: Str) -> Spelling? {
+  name = listed_name(text) catch _ { return none }
+  Spelling {
+    book,
+    key: name.key(),
+    key_without_number: name.key_without_number(),
+    is_number_dotted: name.is_number_dotted,
+    word_count: name.words.size,
+  }
+}
+
 fn listed_name(text: Str) -> Name fails TableError {
   if read_name(text, text.size) is some(name) and name.rest is "" | "." { return name }
   fail :unreadable_name(text)
@@ -78,7 +140,7 @@ fn listed_name(text: Str) -> Name fails TableError {
 
 // Returns every book that a typed name could mean, by their places in the table.
 pub fn Canon.books_fitting(self, name: Name) -> List<Size> {
-  claim every book in @books_named(name.key()) { result.has(book) }
+  claim @fits_only(name.key(), result)
 
   var books = @books_named(name.key())
   if name.number is none and books.is_empty() { return @books_lacking_number(name.key()) }
@@ -89,21 +151,8 @@ pub fn Canon.books_fitting(self, name: Name) -> List<Size> {
 // What the table lists comes first. Failing that, a key may be the start of any name or alias.
 pub fn Canon.books_named(self, key: Str) -> List<Size> {
   // No book that the key fits is left out, so none is picked over another.
-  spec is_listed = any spelling in @spellings { spelling.key == key }
-
-  claim every spelling in @spellings {
-    if spelling.key == key { result.has(spelling.book) }
-  }
-
-  claim if not is_listed and key.char_count() >= 2 {
-    every spelling in @spellings {
-      if spelling.key.starts_with(key) { result.has(spelling.book) }
-    }
-  }
-
-  claim every book in result {
-    any spelling in @spellings { spelling.book == book and spelling.key.starts_with(key) }
-  }
+  claim @fits_only(key, result)
+  claim every book in result { @fits(key, book) }
 
   listed = @books_listed_as(key)
 
@@ -137,7 +186,7 @@ fn Canon.rival_books(self, name: Name, is_unknown: Bool) -> List<Size> {
   if numbered.is_empty() { [] } else { numbered + unnumbered }
 }
 
-pub fn Canon.lists(self, name: Name) -> Bool { not @books_listed_as(name.key()).is_empty() }
+pub fn Canon.lists(self, key: Str) -> Bool { not @books_listed_as(key).is_empty() }
 
 // Whether the table also lists one of a book's names with a number before it.
 pub fn Canon.has_numbered_namesake(self, book: Size) -> Bool {
@@ -152,6 +201,14 @@ pub fn Canon.books_listed_as(self, key: Str) -> List<Size> {
 }
 
 fn Canon.books_where(self, fits: fn(Spelling) -> Bool) -> List<Size> {
+  claim every spelling in @spellings {
+    if fits(spelling) { result.has(spelling.book) }
+  }
+
+  claim every book in result {
+    any spelling in @spellings { spelling.book == book and fits(spelling) }
+  }
+
   var books = List<Size>()
   for spelling in @spellings {
     if fits(spelling) { books.push_unique(spelling.book) }

@@ -42,16 +42,33 @@ pub fn read_typed_run(canon: Canon, books: [Size], text: Str) -> Run? {
   read_whole_run(canon, books, read_heading(canon, text)?.numbers else text)
 }
 
+// The key of the name that a text starts with, if that fits a book and has a number after it.
+pub spec fn typed_key(canon: Canon, text: Str) -> Text? { read_heading(canon, text)?.key }
+
+// It has a name, which fits no book that it lacks.
+pub spec fn Mention.has_own_books(self, canon: Canon) -> Bool {
+  typed_key(canon, @text) is some(key) and canon.fits_only(key, @books)
+}
+
 // What a mention means: a book, by its place in the table, and its verses in reading order.
 pub data Selection { book: Size, ranges: List<Range> }
 
 // A name that fits some books, the text from its start, and the text from the number after it.
-data Heading { name: Name, books: List<Size>, text: Str, numbers: Str, is_titled: Bool = false }
+data Heading {
+  name: Name,
+  key: Text,
+  books: List<Size>,
+  text: Str,
+  numbers: Str,
+  is_titled: Bool = false,
+}
 
 // Reads the mention that the text starts with.
 pub fn read_mention(canon: Canon, text: Str) -> Mention? {
   claim if result is some(mention) { mention.is_in(text) and mention.text == text }
-  claim if result is some(mention) { mention.has_own_numbers(canon) }
+  claim if result is some(mention) {
+    mention.has_own_numbers(canon) and mention.has_own_books(canon)
+  }
 
   complete(canon, try read_heading(canon, text))
 }
@@ -59,7 +76,7 @@ pub fn read_mention(canon: Canon, text: Str) -> Mention? {
 // Reads the mention that ends the title that the text starts with, if that may mean another book.
 pub fn read_titled_mention(canon: Canon, text: Str) -> Mention? {
   claim if result is some(mention) { mention.is_in(text) and is_past_number(mention.text, text) }
-  claim if result is some(mention) { mention.is_titled }
+  claim if result is some(mention) { mention.is_titled and mention.has_own_books(canon) }
 
   for heading in take titled_headings(canon, text) {
     if complete(canon, heading) is some(mention) { return mention }
@@ -72,7 +89,7 @@ fn complete(canon: Canon, take heading: Heading) -> Mention? {
   run = try read_whole_run(canon, heading.books, heading.numbers)
   if run.rest.starts_with("@") { return none }  // It's the start of an e-mail address.
 
-  is_listed = canon.lists(heading.name)
+  is_listed = canon.lists(heading.key)
   if is_ordinary_word(heading.name, is_listed, run) { return none }
 
   is_doubtful = not run.has_verse_mark() and (not is_listed or may_end_sentence(canon, heading))
@@ -90,6 +107,9 @@ fn complete(canon: Canon, take heading: Heading) -> Mention? {
 pub fn read_alternative(canon: Canon, previous: Mention, after: Str) -> Mention? {
   from after, canon
   claim if result is some(mention) { mention.is_in(after) and mention.has_own_numbers(canon) }
+  claim if result is some(mention) {
+    typed_key(canon, mention.text) is none and mention.books == previous.books
+  }
 
   at_word = skip_spaces(after.trim_prefix(",")).trim_prefix("(")
   text = skip_spaces(try at_word.strip_prefix("or"))
@@ -110,7 +130,7 @@ pub fn read_alternative(canon: Canon, previous: Mention, after: Str) -> Mention?
 pub fn read_overlapping_title(canon: Canon, previous: Mention, text: Str, end: Size) -> Mention? {
   from text, canon
   claim if result is some(mention) { mention.is_in(text) and mention.text.size <= text.size - end }
-  claim if result is some(mention) { mention.is_titled }
+  claim if result is some(mention) { mention.is_titled and mention.has_own_books(canon) }
 
   steps = previous.run.steps
   last = steps[steps.size - 1]
@@ -169,7 +189,7 @@ fn read_numbers(canon: Canon, books: [Size], text: Str) -> Run? {
 fn starts_titled_mention(canon: Canon, text: Str) -> Bool {
   titled_headings(canon, text).any(
     heading => read_run(heading.numbers, _ => false, _ => false) is some(run)
-      and not is_ordinary_word(heading.name, canon.lists(heading.name), run)
+      and not is_ordinary_word(heading.name, canon.lists(heading.key), run)
   )
 }
 
@@ -212,6 +232,7 @@ pub fn Mention.selection(self, canon: Canon) -> Selection fails Problem {
 
 fn read_heading(canon: Canon, text: Str) -> Heading? {
   claim if result is some(heading) { heading.text == text and heading.numbers.size <= text.size }
+  claim if result is some(heading) { canon.fits_only(heading.key, heading.books) }
 
   // There's room for one more word, which may be "chapter".
   var name = try read_name(text, canon.max_words + 1)
@@ -227,7 +248,7 @@ fn read_heading(canon: Canon, text: Str) -> Heading? {
     books = canon.books_fitting(name)
   }
 
-  if books.is_empty() { none } else { Heading { name, books, text, numbers } }
+  if books.is_empty() { none } else { Heading { name, key: name.key(), books, text, numbers } }
 }
 
 // Returns each way to read the name after a title, where the title may mean another book.
@@ -237,6 +258,12 @@ fn titled_headings(canon: Canon, text: Str) -> List<Heading> {
       and is_rest(heading.text, text)
       and is_past_number(heading.text, text)
       and heading.numbers.size <= heading.text.size
+  }
+
+  claim every heading in result {
+    read_heading(canon, heading.text) is some(plain)
+      and plain.key == heading.key
+      and plain.books == heading.books
   }
 
   var headings = List<Heading>()

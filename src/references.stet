@@ -6,7 +6,7 @@ import ./citation { cite }
 import ./lexing { first_char, is_letter, is_rest, is_space, split_digits, starts_with_digit }
 import ./mention {
   Mention, Selection, read_alternative, read_mention, read_overlapping_title, read_titled_mention,
-  read_typed_run,
+  typed_key, read_typed_run,
 }
 import ./problem { Problem }
 import ./typed { spell_ranges }
@@ -65,13 +65,39 @@ spec fn Passage.reads_back(self, canon: Canon) -> Bool {
     and reread.ranges == @ranges
 }
 
+// Every reference has a name, and none is a passage if that fits another book too.
+pub spec fn has_no_guessed_book(references: [Reference], canon: Canon, text: Str) -> Bool {
+  every at, reference in references {
+    last_key(references[..at + 1], canon, text) is some(key)
+      and if reference.outcome is :passage(passage) { canon.fits_only(key, [passage.book]) }
+  }
+}
+
+// The name that the last reference starts with. A shorter form after "or" has the one before it.
+spec fn last_key(references: [Reference], canon: Canon, text: Str) -> Text? {
+  last = references.last() else return none
+  key_at(canon, text, last.start) else last_key(references[..references.size - 1], canon, text)
+}
+
+spec fn key_at(canon: Canon, text: Str, at: Int) -> Text? {
+  rest = text.slice(at, text.size) else return none
+  typed_key(canon, rest)
+}
+
 pub fn find(canon: Canon, text: Str) -> List<Reference> {
   claim are_in_place(result, text)
+  claim has_no_guessed_book(result, canon, text)
   claim every reference in result { reference.is_faithful(canon, text) }
 
   var references = List<Reference>(), next = next_mention(canon, text)
   while next is some(mention) {
     invariant are_in_place(references, text)
+    invariant has_no_guessed_book(references, canon, text)
+    invariant if next is some(coming) {
+      (typed_key(canon, coming.text) else last_key(references, canon, text)) is some(key)
+        and canon.fits_only(key, coming.books)
+    }
+
     invariant every reference in references { reference.is_faithful(canon, text) }
     invariant if next is some(coming) { coming.is_titled or coming.has_own_numbers(canon) }
     invariant if next is some(coming) {
@@ -81,7 +107,13 @@ pub fn find(canon: Canon, text: Str) -> List<Reference> {
     start = text.size - mention.text.size
     end = text.size - mention.run.rest.size
     prove text.is_boundary(start) by { prove text[start] == mention.text[0] }
+    prove text.slice(start, text.size) == mention.text
+    prove key_at(canon, text, start) == typed_key(canon, mention.text)
+    spec earlier = references
     references.push(Reference { start, end, outcome: outcome(canon, mention) })
+    prove references[..earlier.size] == earlier
+    prove every at in 0..earlier.size { references[..at + 1] == earlier[..at + 1] }
+    prove last_key(references, canon, text) is some(key) and canon.fits_only(key, mention.books)
     next = read_alternative(canon, mention, text[end..])
       else read_overlapping_title(canon, mention, text, end)
       else next_mention(canon, text[end..])
@@ -91,7 +123,7 @@ pub fn find(canon: Canon, text: Str) -> List<Reference> {
 }
 
 fn next_mention(canon: Canon, text: Str) -> Mention? {
-  claim if result is some(mention) { mention.is_in(text) }
+  claim if result is some(mention) { mention.is_in(text) and mention.has_own_books(canon) }
   claim if result is some(mention) { mention.is_titled or mention.has_own_numbers(canon) }
 
   var rest = text
@@ -117,12 +149,7 @@ pub fn read_citation(canon: Canon, citation: Str) -> Selection? {
 }
 
 fn outcome(canon: Canon, mention: Mention) -> Outcome {
-  claim if any a in mention.books {
-    any b in mention.books { a != b }
-  } {
-    result is :flagged(_)
-  }
-
+  claim if result is :passage(passage) { mention.books == [passage.book] }
   claim if mention.is_titled { result == :flagged(:ambiguous_title) }
   claim if result is :passage(passage) { canon.has_verses(passage.book, passage.ranges) }
   claim if result is :passage(passage) { passage.reads_back(canon) }
