@@ -4,7 +4,9 @@ import ./src/canon { Book, Canon, TableError }
 import ./src/citation { cite }
 import ./src/mention { Selection }
 import ./src/problem { Problem }
-import ./src/references { Reference, are_in_place, has_no_guessed_book, read_citation }
+import ./src/references {
+  Reference, are_in_place, end_before, has_no_guessed_book, heed_titles, is_plain, read_citation,
+}
 import ./src/rewriting { Rewritten, are_kept_or_held_back, have_same_outcomes, is_spliced }
 import ./src/verses { Range, Verse }
 
@@ -26,6 +28,8 @@ export fn Reader.new(books: [Book]) -> Reader fails TableError {
 export fn Reader.find(self, text: Str) -> List<Reference> {
   claim are_in_place(result, text)
   claim has_no_guessed_book(result, @canon, text)
+  claim heed_titles(result, @canon, text)
+  claim is_plain(@canon, text, end_before(result, result.size), text.size)
   claim every reference in result { reference.is_faithful(@canon, text) }
 
   references.find(@canon, text)

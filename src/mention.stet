@@ -108,7 +108,9 @@ pub fn read_alternative(canon: Canon, previous: Mention, after: Str) -> Mention?
   from after, canon
   claim if result is some(mention) { mention.is_in(after) and mention.has_own_numbers(canon) }
   claim if result is some(mention) {
-    typed_key(canon, mention.text) is none and mention.books == previous.books
+    typed_key(canon, mention.text) is none
+      and mention.books == previous.books
+      and mention.is_titled == previous.is_titled
   }
 
   at_word = skip_spaces(after.trim_prefix(",")).trim_prefix("(")
@@ -218,6 +220,7 @@ pub fn Mention.selection(self, canon: Canon) -> Selection fails Problem {
     @books == [result.book] and not @is_titled and not @run.has_choice
   }
 
+  claim if fails problem { (problem is :ambiguous_title) == @is_titled }
   claim if succeeds { canon.has_verses(result.book, result.ranges) }
   claim if succeeds {
     spell_ranges(@run.steps, result.ranges, none, canon.books[result.book].chapter_lengths)

@@ -59,6 +59,7 @@ pub fn read_ranges(steps: [Step], lengths: [Int]) -> List<Range> fails Problem {
   }
 
   claim if succeeds { spell_ranges(steps, result, none, lengths) }
+  claim if fails problem { problem is not :ambiguous_title }
 
   var ranges = List<Range>(), context = Context {}
   segments = split_before(steps, :semicolon)
@@ -84,6 +85,7 @@ pub fn read_ranges(steps: [Step], lengths: [Int]) -> List<Range> fails Problem {
 fn read_segment(steps: [Step], context: Context, lengths: [Int]) -> Segment fails Problem {
   proved require context.chapter is none or context.chapter == context.last_chapter()
   claim if succeeds { result.is_typed(steps, context.last_chapter(), lengths) }
+  claim if fails problem { problem is not :ambiguous_title }
 
   (usual, others) = readings(steps, context, lengths.size == 1)
   var found = List<Segment>()
@@ -142,6 +144,7 @@ fn moves_forwards(previous: Verse?, ranges: [Range]) -> Bool {
 }
 
 fn read_as(reading: Reading, steps: [Step], lengths: [Int]) -> Segment fails Problem {
+  claim if fails problem { problem is not :ambiguous_title }
   claim every chapter: Int? {
     if succeeds and reading.may_follow(chapter, lengths.size == 1) {
       result.is_typed(steps, chapter, lengths)
@@ -212,6 +215,7 @@ spec fn is_one_point(steps: [Step]) -> Bool {
 
 fn read_item(steps: [Step]) -> Item fails Problem {
   claim if succeeds and is_one_item(steps) { spell_item(steps, result) }
+  claim if fails problem { problem is not :ambiguous_title }
 
   if steps.any(step => step.letters == "ff") { fail :open_ended }
   match split_before(steps, :dash) {

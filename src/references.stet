@@ -84,24 +84,50 @@ spec fn key_at(canon: Canon, text: Str, at: Int) -> Text? {
   typed_key(canon, rest)
 }
 
+// A reference is flagged for a title if any word between it and the one before starts a title, or
+// another reference. So is a shorter form after one that's flagged for a title.
+pub spec fn heed_titles(references: [Reference], canon: Canon, text: Str) -> Bool {
+  every at, reference in references {
+    reference.is_titled()
+      or if key_at(canon, text, reference.start) is none {
+        at > 0 and not references[at - 1].is_titled()
+      } else {
+        is_plain(canon, text, end_before(references, at), reference.start)
+      }
+  }
+}
+
+spec fn Reference.is_titled(self) -> Bool { @outcome == :flagged(:ambiguous_title) }
+
+// No word between these positions starts a reference, or a title that ends in one.
+pub spec fn is_plain(canon: Canon, text: Str, start: Int, end: Int) -> Bool {
+  every at in start..end {
+    if at == 0 or is_blank_at(text, at - 1) { not starts_mention(canon, text, at) }
+  }
+}
+
+spec fn is_blank_at(text: [u8], at: Int) -> Bool { text.get(at) is some(' ' | '\t' | '\r' | '\n') }
+
+spec fn starts_mention(canon: Canon, text: Str, at: Int) -> Bool {
+  rest = text.slice(at, text.size) else return false
+  read_mention(canon, rest) is not none or read_titled_mention(canon, rest) is not none
+}
+
 pub fn find(canon: Canon, text: Str) -> List<Reference> {
   claim are_in_place(result, text)
   claim has_no_guessed_book(result, canon, text)
+  claim heed_titles(result, canon, text)
+  claim is_plain(canon, text, end_before(result, result.size), text.size)
   claim every reference in result { reference.is_faithful(canon, text) }
 
-  var references = List<Reference>(), next = next_mention(canon, text)
+  var references = List<Reference>(), next = next_mention(canon, text, 0)
   while next is some(mention) {
     invariant are_in_place(references, text)
-    invariant has_no_guessed_book(references, canon, text)
-    invariant if next is some(coming) {
-      (typed_key(canon, coming.text) else last_key(references, canon, text)) is some(key)
-        and canon.fits_only(key, coming.books)
-    }
-
+    invariant has_no_guessed_book(references, canon, text) and heed_titles(references, canon, text)
     invariant every reference in references { reference.is_faithful(canon, text) }
-    invariant if next is some(coming) { coming.is_titled or coming.has_own_numbers(canon) }
-    invariant if next is some(coming) {
-      coming.is_in(text) and end_before(references, references.size) <= text.size - coming.text.size
+    invariant match next {
+      some(coming) => may_follow(coming, references, canon, text)
+      none => is_plain(canon, text, end_before(references, references.size), text.size)
     }
 
     start = text.size - mention.text.size
@@ -116,25 +142,51 @@ pub fn find(canon: Canon, text: Str) -> List<Reference> {
     prove last_key(references, canon, text) is some(key) and canon.fits_only(key, mention.books)
     next = read_alternative(canon, mention, text[end..])
       else read_overlapping_title(canon, mention, text, end)
-      else next_mention(canon, text[end..])
+      else next_mention(canon, text, end)
   }
 
   references
 }
 
-fn next_mention(canon: Canon, text: Str) -> Mention? {
-  claim if result is some(mention) { mention.is_in(text) and mention.has_own_books(canon) }
-  claim if result is some(mention) { mention.is_titled or mention.has_own_numbers(canon) }
+// What has to be true of a mention, for the claims on `find` to hold once it's added.
+spec fn may_follow(mention: Mention, references: [Reference], canon: Canon, text: Str) -> Bool {
+  (done, start) = (end_before(references, references.size), text.size - mention.text.size)
+  own_key = typed_key(canon, mention.text)
+  key = (own_key else last_key(references, canon, text)) else return false
+  has_no_title = if own_key is none {
+    references.last() is some(previous) and not previous.is_titled()
+  } else {
+    is_plain(canon, text, done, start)
+  }
 
-  var rest = text
+  mention.is_in(text)
+    and done <= start
+    and canon.fits_only(key, mention.books)
+    and (mention.is_titled or (has_no_title and mention.has_own_numbers(canon)))
+}
+
+fn next_mention(canon: Canon, text: Str, start: Size) -> Mention? {
+  claim if result is none { is_plain(canon, text, start, text.size) }
+  claim if result is some(mention) {
+    mention.is_in(text) and start <= text.size - mention.text.size and mention.has_own_books(canon)
+  }
+
+  claim if result is some(mention) and not mention.is_titled {
+    mention.has_own_numbers(canon) and is_plain(canon, text, start, text.size - mention.text.size)
+  }
+
+  var rest = text[start..]
   while not rest.is_empty() {
-    invariant is_rest(rest, text)
+    spec at = text.size - rest.size
+
+    invariant is_rest(rest, text) and start <= at and is_plain(canon, text, start, at)
 
     // A name comes first, since the table may list a whole title.
     if (read_mention(canon, rest) else read_titled_mention(canon, rest)) is some(mention) {
       return mention
     }
 
+    prove not starts_mention(canon, text, at)
     rest = skip_token(rest)
   }
 
@@ -150,7 +202,7 @@ pub fn read_citation(canon: Canon, citation: Str) -> Selection? {
 
 fn outcome(canon: Canon, mention: Mention) -> Outcome {
   claim if result is :passage(passage) { mention.books == [passage.book] }
-  claim if mention.is_titled { result == :flagged(:ambiguous_title) }
+  claim mention.is_titled == (result == :flagged(:ambiguous_title))
   claim if result is :passage(passage) { canon.has_verses(passage.book, passage.ranges) }
   claim if result is :passage(passage) { passage.reads_back(canon) }
   claim if result is :passage(passage) and mention.has_own_numbers(canon) {
@@ -167,6 +219,9 @@ fn outcome(canon: Canon, mention: Mention) -> Outcome {
 // 7/1 of "7/1 John 3". Failing those, it skips one character.
 fn skip_token(text: Str) -> Str {
   claim is_rest(result, text)
+
+  // It never skips the start of a word.
+  claim every at in 1..text.size - result.size { not is_blank_at(text, at - 1) }
 
   if ["://", "www.", "@"].any(start => text.starts_with(start)) {
     return unicode.split_prefix_where(text, c => not c.is_space() and not is_space(c)).1
