@@ -26,6 +26,7 @@ export fn Reader.new(books: [Book]) -> Reader fails TableError {
 
 // Returns the references in the order that they stand in the text.
 export fn Reader.find(self, text: Str) -> List<Reference> {
+  claim terminates
   claim are_in_place(result, text)
   claim has_no_guessed_book(result, @canon, text)
   claim heed_titles(result, @canon, text)

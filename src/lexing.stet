@@ -27,7 +27,7 @@ pub fn first_char(text: Str) -> Char? { (try text.bytes.decode_char(0)).0 }
 
 // Returns the letters at the start of the text, if there are any, and what follows them.
 pub fn split_word(text: Str) -> (Str, Str) {
-  claim is_rest(result.1, text)
+  claim is_rest(result.1, text) and result.0.size + result.1.size == text.size
 
   unicode.split_prefix_where(text, is_letter)
 }

@@ -53,6 +53,8 @@ pub fn read_run(
   (first, after_first) = read_step(:start, false, text)
   var run = Run { steps: [first], has_choice: false, rest: after_first }
   loop {
+    decreases run.rest.size
+
     if skip_choice(run.rest, starts_reference) is some(after_choice) {
       run.has_choice = true
       run.rest = after_choice
@@ -81,7 +83,7 @@ pub fn read_run(
 }
 
 fn skip_choice(text: Str, starts_reference: fn(Str) -> Bool) -> Str? {
-  claim if result is some(rest) { rest.size <= text.size }
+  claim if result is some(rest) { rest.size < text.size }
 
   if text.strip_prefix("/") is some(next)
       and starts_with_digit(next)
@@ -181,7 +183,7 @@ fn split_suffix(text: Str) -> (Str, Str) {
 
 // Returns the joint, whether it's spaced, and what follows it.
 fn read_joint(text: Str) -> (Joint, Bool, Str)? {
-  claim if result is some((_, _, rest)) { rest.size <= text.size }
+  claim if result is some((_, _, rest)) { rest.size < text.size }
 
   at_mark = skip_spaces(text)
   (mark, after_mark) = split_mark(at_mark)

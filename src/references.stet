@@ -28,6 +28,7 @@ pub type Outcome = passage(Passage) | flagged(Problem)
 pub data Reference { start: Size, end: Size, outcome: Outcome }
 
 pub fn find(canon: Canon, text: Str) -> List<Reference> {
+  claim terminates
   claim are_in_place(result, text)
   claim has_no_guessed_book(result, canon, text)
   claim heed_titles(result, canon, text)
@@ -36,6 +37,7 @@ pub fn find(canon: Canon, text: Str) -> List<Reference> {
 
   var references = List<Reference>(), next = next_mention(canon, text, 0)
   while next is some(mention) {
+    decreases text.size - end_before(references, references.size)
     invariant are_in_place(references, text)
     invariant has_no_guessed_book(references, canon, text) and heed_titles(references, canon, text)
     invariant every reference in references { reference.is_faithful(canon, text) }
@@ -115,7 +117,7 @@ fn outcome(canon: Canon, mention: Mention) -> Outcome {
 // Skips what no name can be found in the middle of: an address, a word, or a number such as the
 // 7/1 of "7/1 John 3". Failing those, it skips one character.
 fn skip_token(text: Str) -> Str {
-  claim is_rest(result, text)
+  claim is_rest(result, text) and (text.is_empty() or result.size < text.size)
 
   // It never skips the start of a word.
   claim every at in 1..text.size - result.size { not is_blank_at(text, at - 1) }

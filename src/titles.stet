@@ -50,6 +50,8 @@ pub fn read_title(text: Str) -> Title? {
 }
 
 fn skip_saint(text: Str) -> Str? {
+  claim if result is some(rest) { is_rest(rest, text) }
+
   (word, rest) = split_word(text)
   match word.lower_ascii() {
     "st" => skip_blanks(rest.trim_prefix("."))
@@ -60,5 +62,7 @@ fn skip_saint(text: Str) -> Str? {
 
 // A title's words are unfinished without the name, so even a tab doesn't set them apart from it.
 fn skip_blanks(text: Str) -> Str {
+  claim is_rest(result, text)
+
   unicode.split_prefix_where(text, c => is_space(c) or c == '\t').1
 }
