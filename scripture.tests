@@ -87,6 +87,7 @@ test "a time, a date or a count after a reference isn't one of its verses" {
 
 test "a count is told from a verse by its joint and its size" {
   expect found("Ps 23{each(" and ", "; ", ". ", " - ")}2 hymns") == ["Ps 23 = Psalm 23"]
+  expect found("Ps 2 and 2 hymns") == ["Ps 2 = Psalm 2"]
   expect found("Mt 5:1: 9 lessons") == ["Mt 5:1 = Matthew 5:1"]
   expect found("Jn 3: 16 says") == ["Jn 3: 16 = John 3:16"]
   expect found("Ps 23 and 24 are sung") == ["Ps 23 and 24 = Psalm 23; 24"]
@@ -100,14 +101,25 @@ test "a time after a name isn't a reference" {
 
 test "a verse isn't dropped for what follows it" {
   expect found("Ps 23:1, 4 January 10") == ["Ps 23:1, 4 = Psalm 23:1, 4"]
+  expect found("Jn 3:1, 13 am Sonntag") == ["Jn 3:1, 13 = John 3:1, 13"]
+  expect found("Ps 23:1, 2 John reads") == ["Ps 23:1, 2 = Psalm 23:1, 2"]
   expect found("Jn 3,16 am Sonntag") == ["Jn 3,16 = John 3:16"]
   expect found("Ps 23:1, 4 Am 5:14") == ["Ps 23:1, 4 = Psalm 23:1, 4", "Am 5:14 = Amos 5:14"]
 }
 
 test "a choice of verses is flagged whole, so that none of it is dropped" {
-  typed = each("Ps 22(23):1-3", "Ps 22/23", "Lk 2:1-14 [15-20]", "Lk 2:1-7, (8-14), 20")
+  typed = each(
+    "Ps 22(23):1-3",
+    "Ps 22/23",
+    "Lk 2:1-14 [15-20]",
+    "Lk 2:1-7, (8-14), 20",
+    "Ps 20-Ps 22(23)",
+    "Ps 20(21)-Ps 23",
+  )
   expect found("{typed}.") == ["{typed} ! a bracket or a slash offers a choice of verses"]
 }
+
+expect found("Ps 23 (a)") == ["Ps 23 = Psalm 23"]
 
 expect reader.rewrite("Ps 23 (R. 1)/Mk 1,1/1 Cor 2 (2 Cor 3)").text
   == "Psalm 23 (R. 1)/Mark 1:1/1 Corinthians 2 (2 Corinthians 3)"
@@ -123,6 +135,15 @@ test "ordinary words, dates and addresses aren't references" {
     "office@John3.example",
   )
   expect found(text) == []
+}
+
+test "an address ends at a space of any kind" {
+  expect found("www.example.org{each(" ", "\n", "\t", "\u{a0}")}Mk 1,1") == ["Mk 1,1 = Mark 1:1"]
+}
+
+test "a name needs a capital, unless it has a number or four letters" {
+  expect found("1 cor 13") == ["1 cor 13 = 1 Corinthians 13"]
+  expect found(each("gen 1:1", "john 3,16", "matth 5:1")) == []
 }
 
 test "a colon makes up for a weak name" {
@@ -158,7 +179,7 @@ test "the book is carried into a shorter form, which is a passage of its own" {
     == ["Jn 1,1-18 = John 1:1-18", "1,1-5.9-14 = John 1:1-5, 9-14"]
   expect reader.rewrite("Lk 2:22-40 (or 2:22-32)").text == "Luke 2:22-40 (or Luke 2:22-32)"
   expect found("Phil 2:6-11 or 2:6-8")[1] == "2:6-8 ! the book could be Philippians or Philemon"
-  expect found("Ps 23 or {each("2 hymns", "10:30 am", "a hymn")}") == ["Ps 23 = Psalm 23"]
+  expect found("Ps 23 or {each("2 hymns", "10:30 am", "a hymn", "2-3")}") == ["Ps 23 = Psalm 23"]
   expect found("Ps 23 or 1 Cor 13") == ["Ps 23 = Psalm 23", "1 Cor 13 = 1 Corinthians 13"]
 }
 
@@ -209,6 +230,7 @@ test "the number after a repeated name is a chapter, however the range starts" {
     ("Ps 1,1-Ps 2; 8", "Psalm 1-2; 8"),
     ("Gen 1:1-Gen 2,3", "Genesis 1:1-2:3"),
     ("Ps 1-Ps 2 and 8", "Psalm 1-2; 8"),
+    ("Ps 1-Ps 2:3, 5-Ps 6", "Psalm 1:1-2:3, 5-6:10"),
     ("Jude 1:3-Jude 5", "Jude 1:3-5"),
   )
   expect found(typed) == ["{typed} = {citation}"]
@@ -278,6 +300,7 @@ test "a title's number isn't a chapter or a verse of the reference before it" {
 
 test "a number that the reference before can't do without may still be a title's" {
   expect found("Psalm 1 St John 3:1") == ["Psalm 1 = Psalm 1", "John 3:1 {title_flag}"]
+  expect found("Ps 1—1 St John 3:1")[1] == "John 3:1 {title_flag}"
   expect found("Ps 23—1 St John 3:1")
     == ["Ps 23—1 ! a range ends before it starts", "John 3:1 {title_flag}"]
 }

@@ -16,7 +16,7 @@ expect fitting("phil") == ["Philippians", "Philemon"]
 expect fitting("jud") == ["Judges", "Jude"]
 expect fitting("cor") == ["1 Corinthians", "2 Corinthians"]
 expect fitting("john") == ["John"]
-expect fitting("room") == [] and fitting("g") == []
+expect fitting("room") == [] and fitting("g") == [] and fitting("c") == []
 
 test "the table settles an abbreviation by listing it for one book" {
   expect fitting("phil", [book("Philippians", ["Phil"]), book("Philemon")]) == ["Philippians"]
@@ -43,3 +43,5 @@ test "a table that can't be used is refused" {
   expect Canon.new([book("Jude", [], [])]) fails :no_verses("Jude")
   expect Canon.new([book("Ruth", [], [22, 0])]) fails :no_verses("Ruth")
 }
+
+expect Canon.new([book("Ruth", [], [1])]) succeeds

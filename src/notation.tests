@@ -35,6 +35,7 @@ expect read("John", "3:16,18") == "3:16-3:16 3:18-3:18"
 expect read("John", "3:16, 4:2, 5") == "3:16-3:16 4:2-4:2 4:5-4:5"
 expect read("John", "3:16; 1,2") == "3:16-3:16 1:2-1:2"
 expect read("John", "3, 16; 4, 5") == "3:16-3:16 4:5-4:5"
+expect read("Psalm", "3; 4, 8") == "3:1-3:8 4:8-4:8"
 expect read("Psalm", "104:24ac, 1ab-2, 3a-c") == "104:24ac-104:24ac 104:1ab-104:2 104:3a-104:3c"
 
 test "bare numbers are chapters" {
@@ -53,6 +54,7 @@ test "in a book of one chapter, bare numbers are verses" {
 
 test "a semicolon separates verses if they can't be chapters" {
   expect read("Luke", "2:1-14; 25-30") == "2:1-2:14 2:25-2:30"
+  expect read("Luke", "2:1; 25; 30") == "2:1-2:1 2:25-2:25 2:30-2:30"
   expect read("Psalm", "23:1-3a; 3b-4") == "23:1-23:3a 23:3b-23:4"
 }
 
@@ -71,8 +73,18 @@ test "a verse that doesn't exist isn't taken for a chapter" {
 }
 
 test "numbers that make no sense are refused" {
-  typed =
-    each("5:1:2", "5:1-2-3", "5a:1", "5:1x", "5:1ba", "5:1a,c", "5:1f-4", "5:99999999999999999999")
+  typed = each(
+    "5:1:2",
+    "5:1-2-3",
+    "5a:1",
+    "5:1x",
+    "5:1ba",
+    "5:1aa",
+    "5:1a-2a:c",
+    "5:1a,c",
+    "5:1f-4",
+    "5:99999999999999999999",
+  )
   expect read("Matthew", typed) fails :unreadable
   expect read("Matthew", "5:3ff") fails :open_ended
   expect read("Matthew", "5:12-3") fails :backwards

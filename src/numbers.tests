@@ -34,6 +34,8 @@ test "a step may be only letters" {
   expect shown("1:3a-c") == "1:3a-c|"
   expect shown("1:3 ff.") == "1:3ff|."
   expect shown("1:3a, a psalm") == "1:3a|, a psalm"
+  expect shown("1:3,end of Mass") == "1:3|,end of Mass"
+  expect shown("1,3. End of Mass") == "1,3|. End of Mass"
   expect shown("1:3, end of Mass") == "1:3|, end of Mass"
 }
 
