@@ -2,13 +2,14 @@
 
 import random
 import /scripture { Reader }
+import /src/canon { Book }
 import /src/references { Passage, Reference }
 import /src/sample
 import ./readings { Draw, Style, typed_reading, verses_read }
 
-const reader = Reader.new(sample.books) catch _ { panic("the sample table is refused") }
+const sample_reader = Reader.new(sample.books) catch _ { panic("the sample table is refused") }
 
-fn only_passage(text: Str) -> Passage {
+fn only_passage(reader: Reader, text: Str) -> Passage {
   [Reference { outcome: :passage(passage), .. }] =
     reader.find(text) else panic("not one passage: {text}")
   passage
@@ -25,26 +26,26 @@ test "a reading in any style gives its verses in order, and so does its citation
   name = sample.books[book].aliases.last() else sample.books[book].name
   notice = "Today: {name} {typed}. Amen."
 
-  passage = only_passage(notice)
+  passage = only_passage(sample_reader, notice)
   expect passage.book == book
   expect verses_read(passage) == to_read
-  expect reader.rewrite(notice).text == "Today: {passage.citation}. Amen."
-  expect only_passage(passage.citation) == passage
+  expect sample_reader.rewrite(notice).text == "Today: {passage.citation}. Amen."
+  expect only_passage(sample_reader, passage.citation) == passage
 }
 
 const names: List<Text> = [
-  "Mt ", "Ps ", "Jude ", "Jn", "John ", "Jhn ", "Cor ", "Phil ", "AM ", "Am ", "Gen. ",
+  "Mt ", "Ps ", "Jude ", "Jn", "John ", "Jhn ", "Cor ", "Phil ", "AM ", "Am ", "Gen. ", "1 Jn ",
 ]
 
 const numbers: List<Text> = ["1", "2", "3", "6", "12", "23", "23:1-6", "1:1", "1,2"]
 
-const scraps: List<Text> = names + numbers + [
+const scraps: List<Text> = numbers + [
   "I ", "a", "b", "f", "end", "am", ":", ": ", ",", ", ", ".", ". ", ";", "; ", "-",
   " – ", " and ", " or ", " ", "\n", "(", ")", "/", "é", " May ", " hymns", "v", "@",
   " St", " letter of", " Revelation to",
 ]
 
-fn expect_safe_rewrite(notice: Str) {
+fn expect_safe_rewrite(reader: Reader, notice: Str) {
   found = reader.find(notice)
   rewritten = reader.rewrite(notice)
   expect reader.find(rewritten.text).map(each => each.outcome) == found.map(each => each.outcome)
@@ -53,24 +54,56 @@ fn expect_safe_rewrite(notice: Str) {
   var expected: Text = notice
   for reference in reverse rewritten.references {
     :passage(passage) = reference.outcome else continue
-    expect only_passage(passage.citation) == passage
+    expect only_passage(reader, passage.citation) == passage
     expected = "{expected[..reference.start]}{passage.citation}{expected[reference.end..]}"
   }
 
   expect rewritten.text == expected
 }
 
-test "a jumble of scraps reads the same once it's rewritten" (seed: u64) {
-  var rng = random.new(seed), notice = ""
+fn jumble(edit rng: random.Rng, book_names: [Text]) -> Text {
+  all_scraps = book_names + scraps
+  var notice = ""
   for _ in 0..60 {
-    if rng.below(5) == 0 { notice.add(" {try rng.choice(names)}") }
-    if rng.below(2) == 0 { notice.add(try rng.choice(numbers)) }
-    notice.add(try rng.choice(scraps))
+    if rng.below(5) == 0 { notice.add(" {pick_from(edit rng, book_names)}") }
+    if rng.below(2) == 0 { notice.add(pick_from(edit rng, numbers)) }
+    notice.add(pick_from(edit rng, all_scraps))
   }
 
-  expect_safe_rewrite(notice)
+  notice
+}
+
+fn pick_from(edit rng: random.Rng, choices: [Text]) -> Text { choices[rng.below(choices.size)] }
+
+test "a jumble of scraps reads the same once it's rewritten" (seed: u64) {
+  var rng = random.new(seed)
+  expect_safe_rewrite(sample_reader, jumble(edit rng, names))
+}
+
+// Each of these could be taken for something else that a notice or a citation has in it.
+const awkward_names: List<Text> = [
+  "A", "Ab", "1 A", "2 B", "1 Ab", "Am", "And", "Ch", "1 Ch", "End", "F", "I", "1 I", "V", "Mar",
+  "May", "Mass", "Or", "St", "1 St", "John", "St John", "1. John", "2 John", "Letter of John", "To",
+  "1 Th",
+]
+
+test "a jumble reads the same with any table that's accepted" (seed: u64) {
+  var rng = random.new(seed), books = List<Book>()
+  for _ in 0..4 {
+    book = Book {
+      name: pick_from(edit rng, awkward_names),
+      aliases: [pick_from(edit rng, awkward_names)],
+      chapter_lengths: List.filled(1 + 11 * rng.below(3), 1 + 11 * rng.below(3)),
+    }
+
+    _ = Reader.new(books + [book]) catch _ { continue }
+    books.push(book)
+  }
+
+  typed_names = books.flat_map(book => [book.name] + book.aliases).map(name => "{name} ")
+  expect_safe_rewrite(Reader.new(books), jumble(edit rng, typed_names + ["John "]))
 }
 
 test "any text reads the same once it's rewritten" (before: Text, after: Text) {
-  expect_safe_rewrite("{before} Mt 5,1{after}")
+  expect_safe_rewrite(sample_reader, "{before} Mt 5,1{after}")
 }
