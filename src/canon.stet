@@ -95,8 +95,6 @@ pub fn Canon.new(books: [Book]) -> Canon fails TableError {
 
   var spellings = List<Spelling>(), max_words = 0
   for index, book in books {
-    invariant are_spelled(books, index, spellings) and are_from(books, spellings)
-
     if book.chapter_lengths.is_empty() or book.chapter_lengths.any(length => length < 1) {
       fail :no_verses(book.name)
     }

@@ -5,10 +5,9 @@ part proofs/notation
 
 import ./numbers { Joint, Step, is_parts }
 import ./problem { Problem }
-import ./shorthand { Extent, Item, Point, are_as_typed, carried_into, carried_to, resolve }
+import ./shorthand { Extent, Item, Point, are_as_typed, carried_to, resolve }
 import ./typed {
-  is_whole, item_spells_range, may_mean, offset, one_more_range, segments_join, spell_ranges,
-  spell_item, spell_number, spell_point, spell_word,
+  offset, segments_join, spell_item, spell_number, spell_point, spell_ranges, spell_word,
 }
 import ./verses { Range, Verse, has_range }
 
@@ -66,13 +65,10 @@ pub fn read_ranges(steps: [Step], lengths: [Int]) -> List<Range> fails Problem {
   for at, segment_steps in segments {
     spec done = steps[..offset(segments, at)]
 
-    invariant 0 <= offset(segments, at) <= steps.size and (at > 0 or ranges.is_empty())
     invariant spell_ranges(done, ranges, none, lengths) and context.follows(ranges)
-    invariant every range in ranges { has_range(lengths, range) }
 
     segment = read_segment(segment_steps, context, lengths)
     proof segments_join(done, ranges, segment_steps, segment.ranges, lengths)
-    prove done + segment_steps == steps[..offset(segments, at + 1)]
     ranges.extend(segment.ranges)
     context = segment.context
   }
@@ -90,8 +86,6 @@ fn read_segment(steps: [Step], context: Context, lengths: [Int]) -> Segment fail
   (usual, others) = readings(steps, context, lengths.size == 1)
   var found = List<Segment>()
   for reading in others {
-    invariant every segment in found { segment.is_typed(steps, context.last_chapter(), lengths) }
-
     segment = read_as(reading, steps, lengths) catch _ { continue }
     if moves_forwards(context.last, segment.ranges) { found.push(segment) }
   }
@@ -153,18 +147,12 @@ fn read_as(reading: Reading, steps: [Step], lengths: [Int]) -> Segment fails Pro
 
   var uniform = List<Step>()
   for index, step in steps {
-    invariant uniform.size == index and are_uniform_for(uniform, steps)
-
     uniform.push(Step { ..step, joint: reading.meaning(index, step) })
   }
 
   var items = List<Item>()
   groups = split_before(uniform, :comma)
-  for at, item_steps in groups {
-    invariant items.size == at and are_read_from(items, groups)
-
-    items.push(read_item(item_steps))
-  }
+  for item_steps in groups { items.push(read_item(item_steps)) }
 
   ranges = resolve(items, reading.chapter, lengths)
   prove every chapter: Int? {

@@ -85,7 +85,6 @@ fn next_mention(canon: Canon, text: Str, start: Size) -> Mention? {
       return mention
     }
 
-    prove not starts_mention(canon, text, at)
     rest = skip_token(rest)
   }
 

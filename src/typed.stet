@@ -19,7 +19,7 @@ pub spec fn spell_ranges(steps: [Step], ranges: [Range], chapter: Int?, lengths:
 }
 
 // A colon or a dash never separates two ranges.
-pub spec fn spell_next_range(
+spec fn spell_next_range(
   steps: [Step],
   range: Range,
   earlier: [Range],
@@ -37,7 +37,7 @@ pub spec fn spell_next_range(
 
 // A bare number is a verse of the chapter that was last named, or of a book's only chapter. It may
 // only be a chapter at the start, after a semicolon or after other whole chapters.
-pub spec fn may_mean(
+spec fn may_mean(
   item: Item,
   joint: Joint,
   range: Range,
@@ -52,7 +52,7 @@ pub spec fn may_mean(
     or (may_be_chapter and is_as_typed(item, none, range, lengths))
 }
 
-pub spec fn is_whole(range: Range, lengths: [Int]) -> Bool {
+spec fn is_whole(range: Range, lengths: [Int]) -> Bool {
   range.first.number == 1
     and range.first.parts == ""
     and ends_chapter(range.last.chapter, range.last, lengths)
@@ -91,7 +91,7 @@ pub spec fn spell_word(steps: [Step], chapter: Int?, letters: [u8]) -> Bool {
 }
 
 // There's one step, with a step before it if there's a chapter.
-pub spec fn spell_chapter(steps: [Step], chapter: Int?) -> Bool {
+spec fn spell_chapter(steps: [Step], chapter: Int?) -> Bool {
   number = chapter else return steps.size == 1
   steps.size == 2
     and is_number(steps[0], number)

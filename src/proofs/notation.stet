@@ -25,25 +25,6 @@ proof fn item_is_typed(uniform: [Step], steps: [Step], item: Item) {
   claim spell_item(steps, item)
 }
 
-proof fn item_may_mean(
-  items: [Item],
-  ranges: [Range],
-  at: Int,
-  joint: Joint,
-  carried: Int?,
-  chapter: Int?,
-  lengths: [Int],
-) {
-  require 0 <= at < ranges.size and are_as_typed(items, carried, ranges, lengths)
-  require carried is none or carried == chapter or (lengths.size == 1 and carried == 1)
-
-  claim may_mean(items[at], joint, ranges[at], ranges[..at], chapter, lengths)
-
-  prove if at > 0 and carried_into(items, at, carried, ranges) is none {
-    is_whole(ranges[at - 1], lengths)
-  }
-}
-
 proof fn items_spell_ranges(
   steps: [Step],
   uniform: [Step],
@@ -67,11 +48,7 @@ proof fn items_spell_ranges(
   if count > 0 {
     at = count - 1
     start = offset(groups, at)
-    prove end == start + groups[at].size
     items_spell_ranges(steps, uniform, groups, items, ranges, carried, chapter, lengths, at)
     item_is_typed(groups[at], steps[start..end], items[at])
-    item_may_mean(items, ranges, at, steps[start].joint, carried, chapter, lengths)
-    item_spells_range(steps[start..end], items[at], ranges[at], ranges[..at], chapter, lengths)
-    one_more_range(steps[..end], start, ranges[..count], chapter, lengths)
   }
 }

@@ -1,38 +1,6 @@
-// How spell_ranges is built up, a range or a segment at a time.
+// How spell_ranges is built up, a segment at a time.
 
 part of typed
-
-pub proof fn one_more_range(
-  steps: [Step],
-  start: Int,
-  ranges: [Range],
-  chapter: Int?,
-  lengths: [Int],
-) {
-  require 0 <= start < steps.size and ranges.size > 0
-
-  spec earlier = ranges[..ranges.size - 1]
-
-  require spell_ranges(steps[..start], earlier, chapter, lengths)
-  require spell_next_range(steps[start..], ranges[ranges.size - 1], earlier, chapter, lengths)
-
-  claim spell_ranges(steps, ranges, chapter, lengths)
-}
-
-pub proof fn item_spells_range(
-  steps: [Step],
-  item: Item,
-  range: Range,
-  earlier: [Range],
-  chapter: Int?,
-  lengths: [Int],
-) {
-  require steps.size > 0 and (earlier.is_empty() or steps[0].joint is not :colon | :dash)
-  require spell_item(steps, item)
-  require may_mean(item, steps[0].joint, range, earlier, chapter, lengths)
-
-  claim spell_next_range(steps, range, earlier, chapter, lengths)
-}
 
 // A segment's ranges may follow the ones before its semicolon.
 pub proof fn segments_join(
@@ -60,34 +28,6 @@ pub proof fn segments_join(
       }
     } by {
       segments_join(head, head_ranges, tail[..start], earlier, lengths)
-      prove earlier.is_empty() == (start == 0)
-      range_follows(tail[start..], last, head_ranges, earlier, lengths)
-      prove (head + tail)[..head.size + start] == head + tail[..start]
-      prove (head + tail)[head.size + start..] == tail[start..]
-      prove (head_ranges + tail_ranges)[..head_ranges.size + earlier.size] == head_ranges + earlier
-      one_more_range(head + tail, head.size + start, head_ranges + tail_ranges, none, lengths)
-    }
-  }
-}
-
-proof fn range_follows(
-  steps: [Step],
-  range: Range,
-  head: [Range],
-  earlier: [Range],
-  lengths: [Int],
-) {
-  spec chapter = carried_to(head.size, none, head)
-
-  require steps.size > 0 and spell_next_range(steps, range, earlier, chapter, lengths)
-  require head.is_empty() or not earlier.is_empty() or steps[0].joint is :semicolon
-
-  claim spell_next_range(steps, range, head + earlier, none, lengths)
-
-  prove every item: Item {
-    if spell_item(steps, item)
-        and may_mean(item, steps[0].joint, range, earlier, chapter, lengths) {
-      may_mean(item, steps[0].joint, range, head + earlier, none, lengths)
     }
   }
 }
