@@ -107,20 +107,31 @@ Some prose can't be told from a reference. "Is 10:30 too early?" is read as Isai
 lists `Is`, so look over a rewrite before you publish it. NOTES.md has the finer rules.
 
 ## What's proved, and what isn't
-**Proved**
-- Every passage is in a book of your table. Both ends of each range exist, and it doesn't end on an
-  earlier verse than it starts.
-- Once a list of verses has been split into items, each item gives one range, in the same order,
-  with the typed verses and half verses and the chapter that was last named. Nothing is sorted,
-  merged or filled in. Splitting it, whole chapters and joining across semicolons are only tested.
-- Looking up a name leaves out no book that lists it, or if none does, no book with a name or alias
-  that its two or more characters start. A name that's found to fit two books is flagged. Ignoring
-  case, dots and the way that a book's number is typed is only tested.
-- A reference that's found to be under one of the titles above is flagged. Recognizing the title,
-  and carrying it past "or", are only tested.
+**Proved,** of the functions that Go calls, for any table and any text
+- Every passage is in a book of your table. Both ends of each range exist, and it doesn't run
+  backwards, even from one half of a verse to another, as 16b-16a would.
+- References are in order and inside the text. None is empty, overlaps another or splits a character.
+- A passage's ranges are the numbers and half verses that were read at its position, in the same
+  order. Nothing is sorted, merged or dropped, and only a dash, an `f` or a whole chapter takes in
+  more than one verse. Reading those numbers and marks from the text is only tested. So is choosing
+  where two meanings are possible: whether a comma or a dot divides a chapter from its verse, and
+  whether a bare number is a chapter at the start, after a semicolon or after a whole chapter.
+- No passage has a name that fits another book of your table, and nor does a shorter form after
+  "or". A name fits the books that list it, or if none does, those with a name or alias that its two
+  or more characters start. Reading the name, whatever its case, dots and number, is only tested,
+  and so is a second name inside a range.
+- If a title is recognized at the start of a word, the next name is flagged, and so is each shorter
+  form after it. No reference that's recognized at the start of a word is passed over, except on the
+  way to a title's name or a shorter form. A word here is outside any reference, and starts the text
+  or follows a plain space, a tab or a line break. Recognizing a title or a reference is only
+  tested, and so is a title that starts anywhere else, such as after a bracket.
 - A rewrite is the notice with a citation at each passage's position, and every other byte as it
-  was, including the flagged references.
-- Leaving out repeated chapters, as a citation does, never reads back as different verses.
+  was, including the flagged references. It returns the references that `Find` does, except that a
+  passage may be flagged as `UnsafeToRewrite`.
+- `Find` always ends. That it ends without an error is only tested, and so is that `Rewrite` ends.
+
+It's also proved that leaving out repeated chapters, as a citation does, never reads back as
+different verses.
 
 **Checked on every call**
 - Each citation is parsed again, and has to give the same book, verses and half verses. If it
@@ -128,7 +139,10 @@ lists `Is`, so look over a rewrite before you publish it. NOTES.md has the finer
 - Each rewritten notice is read again, and has to give the same passages and flags as the original.
 
 **Only tested**
-- Finding the references and their positions, what their punctuation means, telling them from
-  times and dates, and that good ones aren't flagged. Generated readings in six styles are compared
-  with a plain list of verses, and generated titles with the books that they mean.
+- That a good table is accepted, and that a good reference isn't flagged or held back.
+- Exactly where a reference starts and ends, and telling it from times and dates.
+- Generated notices are compared with the positions, verses and flags that they were built from.
+  They have seven styles, whole chapters, missing verses, and names that are cut short or fit two
+  books. Generated titles are compared with the books that they mean.
+- Forms that may mean two things, such as `5, 1-3`, are tried with every number of a small book.
 - The Go package, including shared use and notices of a megabyte.
