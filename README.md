@@ -110,7 +110,8 @@ lists `Is`, so look over a rewrite before you publish it. NOTES.md has the finer
 **Proved,** of the functions that Go calls, for any table and any text
 - Every passage is in a book of your table. Both ends of each range exist, and it doesn't run
   backwards, even from one half of a verse to another, as 16b-16a would.
-- References are in order and inside the text. None is empty, overlaps another or splits a character.
+- References are in order and inside the text. None is empty, overlaps another or splits a
+  character.
 - A passage's ranges are the numbers and half verses that were read at its position, in the same
   order. Nothing is sorted, merged or dropped, and only a dash, an `f` or a whole chapter takes in
   more than one verse. Reading those numbers and marks from the text is only tested. So is choosing
