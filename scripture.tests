@@ -183,6 +183,14 @@ test "the book is carried into a shorter form, which is a passage of its own" {
   expect found("Ps 23 or 1 Cor 13") == ["Ps 23 = Psalm 23", "1 Cor 13 = 1 Corinthians 13"]
 }
 
+const numbers_flag = "! the numbers can be read in more than one way"
+
+test "a shorter form's first verse isn't taken for a chapter" {
+  (long, short) = each(("Lk 2:22-40", "22, 39-40"), ("Lk 2,22-40", "22.39-40"))
+  expect found("{long} or {short}") == ["{long} = Luke 2:22-40", "{short} {numbers_flag}"]
+  expect reader.rewrite("{long} or {short}").text == "Luke 2:22-40 or {short}"
+}
+
 test "a book that isn't in the table keeps its number" {
   rest = each("; 1 Peter 2", "; 2 Pet. 2,4", ", 2 Kings 2:4")
   expect found("Ps 23:1{rest}") == ["Ps 23:1 = Psalm 23:1"]
