@@ -54,6 +54,8 @@ None.
 - `Gen 1:1-Gen 2:3` is one range, but with spaces around the dash it's two references.
   The number after the second name is a chapter, so `Ps 1:3-Ps 2` runs to the end of Psalm 2.
 - After `or`, the book is only carried to numbers that give their own chapter and verse.
+  They're flagged if they start with a comma or a dot that the longer form doesn't put after its
+  chapter, as in `Lk 2:22-40 or 22, 39-40`.
 - Words such as `and`, `to`, `verse`, `end` and the months are only known in English.
 
 **Citations**

@@ -186,6 +186,11 @@ fn Canon.rival_books(self, name: Name, is_unknown: Bool) -> List<Size> {
 
 pub fn Canon.lists(self, key: Str) -> Bool { not @books_listed_as(key).is_empty() }
 
+// Whether any of these books has more than one chapter.
+pub fn Canon.has_chapters(self, books: [Size]) -> Bool {
+  books.any(book => @books[book].chapter_lengths.size > 1)
+}
+
 // Whether the table also lists one of a book's names with a number before it.
 pub fn Canon.has_numbered_namesake(self, book: Size) -> Bool {
   @spellings.any(

@@ -21,6 +21,8 @@ pub data Mention {
   run: Run,
   // It's too slight to be sure that it's scripture at all, as in "Number 5".
   is_doubtful: Bool = false,
+  // The words before its numbers suggest another way to read them.
+  is_unclear: Bool = false,
   // Its name ends a title that may mean another book.
   is_titled: Bool = false,
 }
@@ -116,12 +118,17 @@ pub fn read_alternative(canon: Canon, previous: Mention, after: Str) -> Mention?
   at_word = skip_spaces(after.trim_prefix(",")).trim_prefix("(")
   text = skip_spaces(try at_word.strip_prefix("or"))
   run = try read_whole_run(canon, previous.books, text)
-  if (try run.steps.get(1)).joint is not :colon | :dot | :comma { return none }
+  mark = (try run.steps.get(1)).joint
+  if mark is not :colon | :dot | :comma { return none }
+
+  // In "Lk 2:22-40 or 22, 39-40", the comma isn't what this writer puts after a chapter.
+  is_other_mark = previous.is_unclear or (previous.run.verse_mark() else mark) != mark
   Mention {
     text,
     books: previous.books,
     run,
     is_doubtful: previous.is_doubtful,
+    is_unclear: is_other_mark and mark is not :colon and canon.has_chapters(previous.books),
     is_titled: previous.is_titled,
   }
 }
@@ -155,9 +162,7 @@ fn read_whole_run(canon: Canon, books: [Size], text: Str) -> Run? {
   loop {
     numbers = skip_name_of(canon, books, skip_dash(run.rest) else return run) else return run
     var end = read_numbers(canon, books, numbers) else return run
-    if has_verses and books.any(book => canon.books[book].chapter_lengths.size > 1) {
-      end.start_with_chapter()
-    }
+    if has_verses and canon.has_chapters(books) { end.start_with_chapter() }
 
     has_verses = has_verses or end.has_verse_mark()
     end.steps[0].joint = :dash
@@ -230,7 +235,9 @@ pub fn Mention.selection(self, canon: Canon) -> Selection fails Problem {
   [book] = @books else fail Problem.ambiguous_book(@books.map(book => canon.books[book].name))
   if @is_doubtful { fail :doubtful }
   if @run.has_choice { fail :choice_of_verses }
-  Selection { book, ranges: read_ranges(@run.steps, canon.books[book].chapter_lengths) }
+  ranges = read_ranges(@run.steps, canon.books[book].chapter_lengths)
+  if @is_unclear { fail :ambiguous_numbers }
+  Selection { book, ranges }
 }
 
 fn read_heading(canon: Canon, text: Str) -> Heading? {

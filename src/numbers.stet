@@ -25,7 +25,12 @@ pub data Run {
   rest: Str,
 }
 
-pub fn Run.has_verse_mark(self) -> Bool { @steps.any(step => step.joint is :colon | :dot | :comma) }
+// The first joint that could divide a chapter from its verse.
+pub fn Run.verse_mark(self) -> Joint? {
+  @steps.first_where(step => step.joint is :colon | :dot | :comma)?.joint
+}
+
+pub fn Run.has_verse_mark(self) -> Bool { @verse_mark() is not none }
 
 // Makes the first number a chapter whatever stands before it, so that 2,3 is 2:3, and 2 is 2:end.
 pub fn Run.start_with_chapter(edit self) {

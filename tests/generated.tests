@@ -54,9 +54,10 @@ test "a shorter form stays in its chapter, whether or not it repeats it" (
 
   // Without its chapter, it may be flagged or passed over. In a book of one chapter, 1,3 is 1:3.
   if sample.books[book].chapter_lengths.size == 1 { return }
-  for reference in sample_reader.find("{lead}{short}")[1..] {
-    if reference.outcome is :passage(given) { expect verses_read(given) == meant }
-  }
+  expect sample_reader.find("{lead}{short}")[1..].all(reference => match reference.outcome {
+    :passage(given) => verses_read(given) == meant
+    :flagged(_) => true
+  })
 }
 
 const names: List<Text> = [
