@@ -197,6 +197,18 @@ test "a book that isn't in the table keeps its number" {
   expect found("Ps 23:1, 4 Hymn 450") == ["Ps 23:1, 4 = Psalm 23:1, 4"]
 }
 
+test "a half verse isn't taken for a numbered book" {
+  (typed, citation) = each(
+    ("Ps 104, 1a. 2c. 3. 5", "Psalm 104:1a, 2c, 3, 5"),
+    ("Ps 23, 1c. 3", "Psalm 23:1c, 3"),
+    ("2 Cor 5,1-2c.7", "2 Corinthians 5:1-2c, 7"),
+  )
+  expect found(typed) == ["{typed} = {citation}"]
+  expect found("Ps 104:1, 2c. 10am Mass") == ["Ps 104:1, 2c = Psalm 104:1, 2c"]
+}
+
+expect found("Ps 23:1; {each("2C", "2 c", "2co")} 5:1")[1].ends_with("= 2 Corinthians 5:1")
+
 test "a service's time needs no am or pm" {
   expect found("Lk 2:1-14, 10:30 Mass") == ["Lk 2:1-14 = Luke 2:1-14"]
   expect found("Jn 3:16 Mass") == ["Jn 3:16 = John 3:16"]
