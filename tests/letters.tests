@@ -1,0 +1,38 @@
+// Tries the letters that may follow a verse's number, in the middle of a list of each style.
+
+import /scripture { Reader }
+import /src/canon { Book }
+import /src/references { Reference }
+import /src/sample
+import ./readings { Style }
+
+// With its number, the start of each of these could be a half verse.
+const books: List<Book> = ["1 Abdias", "2 Baruch", "2 Corinthians", "1 Deeds", "1 Esdras"].map(
+  name => Book { name, aliases: [], chapter_lengths: [9, 9, 9] }
+)
+
+const reader = Reader.new(books) catch _ { panic("the table is refused") }
+
+fn expect_ranges(text: Str, ranges: Str) {
+  [Reference { start: 0, end, outcome: :passage(passage) }] =
+    reader.find(text) else panic("not one passage: {text}")
+  expect end == text.size
+  expect sample.spelled_out(passage.ranges) == ranges
+}
+
+test "every half verse is kept, and so is the list after it" {
+  (style, number, bits) = (each(Style.all), each(1..4), each(1..32))
+  var half = "{number}"
+  for index, letter in "abcde".char_list() {
+    if bits & (1 << index) != 0 { half.push_char(letter) }
+  }
+
+  start = "2 Corinthians 3{style.divider}1"
+  expect_ranges(
+    "{start}{style.separator}{half}{style.separator}7",
+    "3:1-3:1 3:{half}-3:{half} 3:7-3:7",
+  )
+  if number > 1 {
+    expect_ranges("{start}{style.dash}{half}{style.separator}7", "3:1-3:{half} 3:7-3:7")
+  }
+}
