@@ -26,6 +26,7 @@ None.
   So is `1 Jhn`, if the table only lists `Jhn` for John.
 - Bare chapters are doubtful after an abbreviation that isn't listed, or after a `Name` and a dot.
 - An unlisted abbreviation that's also a month, such as `Mar`, needs a colon after its chapter.
+- A number that's joined to small letters from a to f, as in `2c`, is no name unless it's listed.
 - Web and e-mail addresses are passed over.
 
 **Titles**

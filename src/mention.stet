@@ -248,6 +248,7 @@ fn read_heading(canon: Canon, text: Str) -> Heading? {
   var name = try read_name(text, canon.max_words + 1)
   numbers = skip_spaces(name.rest.trim_prefix("."))
   if not starts_with_digit(numbers) { return none }
+  if is_lettered_verse(name, text) and not canon.lists(name.key()) { return none }
 
   // The whole name is tried first, since 1 Ch is a book.
   var books = canon.books_fitting(name)
@@ -259,6 +260,12 @@ fn read_heading(canon: Canon, text: Str) -> Heading? {
   }
 
   if books.is_empty() { none } else { Heading { name, key: name.key(), books, text, numbers } }
+}
+
+// As in 2c, which would otherwise be the start of 2 Corinthians. `text` starts with the name.
+fn is_lettered_verse(name: Name, text: Str) -> Bool {
+  (digits, letters) = split_digits(text[..text.size - name.rest.size])
+  not digits.is_empty() and letters.bytes.all(letter => letter is 'a'..='f')
 }
 
 // Returns each way to read the name after a title, where the title may mean another book.
