@@ -219,6 +219,18 @@ test "a passage isn't cut short by an invisible mark or a word" {
   expect found(typed) == ["{typed} = Matthew 5:1-12"]
 }
 
+test "an f is read with its space and its dot" {
+  (typed, citation) = each(
+    ("Mt 5,3f.; 6,1", "Matthew 5:3-4; 6:1"),
+    ("Mt 5:3f., 7", "Matthew 5:3-4, 7"),
+    ("Mt 5,3 f", "Matthew 5:3-4"),
+  )
+  expect found("{typed}.") == ["{typed} = {citation}"]
+  expect found("Mt 5:3 FF.") == ["Mt 5:3 FF ! \"ff\" doesn't say where the passage ends"]
+}
+
+expect found("Mt 5:3 {each("F. Smith", "for all", "f\u{e9}te")}") == ["Mt 5:3 = Matthew 5:3"]
+
 test "a range may name its book at both ends" {
   expect found("Gen 1:1–Gn 2:3") == ["Gen 1:1–Gn 2:3 = Genesis 1:1-2:3"]
   expect found("Php 1:6-Phil 2:1")[1] == "Phil 2:1 ! the book could be Philippians or Philemon"
