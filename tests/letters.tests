@@ -36,3 +36,16 @@ test "every half verse is kept, and so is the list after it" {
     expect_ranges("{start}{style.dash}{half}{style.separator}7", "3:1-3:{half} 3:7-3:7")
   }
 }
+
+test "an f adds the next verse and an ff is flagged, however they're spaced and dotted" {
+  (style, space, dot) = (each(Style.all), each("", " ", "\u{a0}"), each("", "."))
+  (rest, last) = each(("{style.separator}7", "3:7-3:7"), ("; 1{style.divider}2", "1:2-1:2"))
+  before = "1 Esdras 3{style.divider}5{style.separator}2{space}"
+
+  // One dot serves for both the f and the list.
+  after = if rest.starts_with(".") { rest } else { "{dot}{rest}" }
+  expect_ranges("{before}f{after}", "3:5-3:5 3:2-3:3 {last}")
+  open = "{before}ff{after}"
+  expect reader.find(open)
+    == [Reference { start: 0, end: open.size, outcome: :flagged(:open_ended) }]
+}
