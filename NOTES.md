@@ -47,7 +47,8 @@ None.
 - A second way to read some numbers counts only if it exists and moves forwards through the book.
 - In a book of one chapter, bare numbers are verses, but `Jude 1,3` is 1:3.
 - Half verses are letters in alphabetical order, starting from a to e. They're kept as typed, in
-  lower case, and aren't checked against the table. A lone `f` adds the next verse.
+  lower case, and aren't checked against the table. A lone `f` adds the next verse, and may be
+  typed as in `3 f.`
 - A list goes on to the next line only after a comma, a semicolon or a dash with no space before it.
   Rewriting it joins those lines.
 - A time (`10am`, `10:30 Mass`), a date (`7 January`), an ordinal or a count (`and 2 hymns`) ends a

@@ -181,7 +181,13 @@ fn read_step(joint: Joint, is_spaced: Bool, text: Str) -> (Step, Str) {
 // Splits off the letters that belong to a number.
 fn split_suffix(text: Str) -> (Str, Str) {
   (word, after_word) = split_word(skip_spaces(text))
-  if word == "ff" { return (word, after_word) }
+
+  // A capital F by itself is more often an initial.
+  if word is "f" | "ff" | "FF" {
+    has_own_dot = [".,", ".;", ". and ", ". &", ". or "].any(start => after_word.starts_with(start))
+    return (word, if has_own_dot { after_word.trim_prefix(".") } else { after_word })
+  }
+
   if read_joint(text) is some((:colon, _, next)) and starts_with_digit(next) { return ("", text) }
   unicode.split_prefix_where(text, c => c is 'a'..='z' | 'A'..='Z')
 }

@@ -59,8 +59,8 @@ pub fn starts_with_count(text: Str) -> Bool {
   at_word.size < after_number.size
     and first_char(at_word) is some(c)
     and unicode.is_lower(c)
-    and split_word(at_word).0 is not "and" | "to" | "through" | "or" | "ff" | "v" | "vv" | "verse"
-      | "verses"
+    and split_word(at_word).0 is not "and" | "to" | "through" | "or" | "f" | "ff" | "v" | "vv"
+      | "verse" | "verses"
 }
 
 // Skips a bracket that holds only numbers, such as the other number of Psalm 22(23), or the
