@@ -119,6 +119,24 @@ test "a choice of verses is flagged whole, so that none of it is dropped" {
   expect found("{typed}.") == ["{typed} ! a bracket or a slash offers a choice of verses"]
 }
 
+test "optional verses are flagged wherever their bracket stands, and however it's filled" {
+  typed = each(
+    "John 1:(1-9), 10-18",
+    "Lk 2.[1-7], 8-20",
+    "Mk 1.1-8 [9-end]",
+    "Lk 2:1-14[, 15—20]",
+    "Mt 5 (vv. 1-12)",
+  )
+  expect found("{typed}.") == ["{typed} ! a bracket or a slash offers a choice of verses"]
+}
+
+test "a bracket of prose offers no choice" {
+  prose = each("10am", "7 January", "2nd reading", "see 4", "1 Cor", "page 12", "2 verses")
+  expect found("Mt 5:1{each(" ", ". ")}({prose})") == ["Mt 5:1 = Matthew 5:1"]
+}
+
+expect found("Mt 5:1. (2) Hymn") == ["Mt 5:1 = Matthew 5:1"]
+
 expect found("Ps 23 (a)") == ["Ps 23 = Psalm 23"]
 
 expect reader.rewrite("Ps 23 (R. 1)/Mk 1,1/1 Cor 2 (2 Cor 3)").text
