@@ -60,6 +60,24 @@ test "a shorter form stays in its chapter, whether or not it repeats it" (
   })
 }
 
+test "a reading with any of its verses in a bracket is flagged" {
+  (style, (open, close)) = (each(Style.all), each(("(", ")"), ("[", "]")))
+  (at, gap, dash) = ("2{style.divider}", style.separator, style.dash)
+  optional =
+    each("8", "8b{dash}14", "8{dash}end", "8f", "8{gap}10{dash}14", "8{dash}3{style.divider}1")
+  typed = each(
+    "{at}{open}{optional}{close}{gap}20",
+    "{at}1{gap}{open}{optional}{close}",
+    "{at}1 {open}{optional}{close}",
+    "{at}1{open}{gap}{optional}{close}",
+    "{at}1{gap}{open}{optional}{gap.trim_prefix(" and ")}{close}",
+    "2 {open}vv. {optional}{close}",
+  )
+  text = "Luke {typed}"
+  expect sample_reader.find("{text}. Amen.")
+    == [Reference { start: 0, end: text.size, outcome: :flagged(:choice_of_verses) }]
+}
+
 const names: List<Text> = [
   "Mt ", "Ps ", "Jude ", "Jn", "John ", "Jhn ", "Cor ", "Phil ", "AM ", "Am ", "Gen. ", "1 Jn ",
 ]
