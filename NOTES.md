@@ -53,6 +53,8 @@ None.
   Rewriting it joins those lines.
 - A time (`10am`, `10:30 Mass`), a date (`7 January`), an ordinal or a count (`and 2 hymns`) ends a
   reference. After a comma, a count can't be told from a verse, and is taken for one.
+- A bracket of nothing but numbers and what may join them offers a choice, wherever it stands in a
+  reference. So `John 1:(1-9), 10-18` and `Mt 5 (vv. 1-12)` are flagged.
 - `Gen 1:1-Gen 2:3` is one range, but with spaces around the dash it's two references.
   The number after the second name is a chapter, so `Ps 1:3-Ps 2` runs to the end of Psalm 2.
 - After `or`, the book is only carried to numbers that give their own chapter and verse.

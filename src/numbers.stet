@@ -60,7 +60,7 @@ pub fn read_run(
   loop {
     decreases run.rest.size
 
-    if skip_choice(run.rest, starts_reference) is some(after_choice) {
+    if skip_choice(run.steps, run.rest, starts_reference) is some(after_choice) {
       run.has_choice = true
       run.rest = after_choice
       continue
@@ -68,7 +68,8 @@ pub fn read_run(
 
     (joint, is_spaced, next) = read_joint(run.rest) else return run
     (step, after) = read_step(joint, is_spaced, next)
-    if not continues(run.steps[run.steps.size - 1], step) or ends_sentence(run.steps, step) {
+    if not continues(run.steps[run.steps.size - 1], step)
+        or ends_sentence(run.steps, joint, is_spaced) {
       return run
     }
 
@@ -87,7 +88,8 @@ pub fn read_run(
   }
 }
 
-fn skip_choice(text: Str, starts_reference: fn(Str) -> Bool) -> Str? {
+fn skip_choice(steps: [Step], text: Str, starts_reference: fn(Str) -> Bool) -> Str? {
+  from text
   claim if result is some(rest) { rest.size < text.size }
 
   if text.strip_prefix("/") is some(next)
@@ -96,7 +98,33 @@ fn skip_choice(text: Str, starts_reference: fn(Str) -> Bool) -> Str? {
     return read_step(:start, false, next).1
   }
 
-  prose.skip_bracketed_numbers(skip_spaces(text.strip_prefix(",") else text.trim_prefix(";")))
+  (joint, is_spaced, after_joint) = read_joint(text) else return skip_bracket(skip_spaces(text))
+  if ends_sentence(steps, joint, is_spaced) { none } else { skip_bracket(after_joint) }
+}
+
+// Skips a bracket that holds only steps, such as the other number of Psalm 22(23), or the optional
+// verses of Luke 2:1-14 [15-20]. The marks that join it to its list may be inside it.
+fn skip_bracket(text: Str) -> Str? {
+  claim if result is some(rest) { rest.size < text.size }
+
+  inside = try (text.strip_prefix("(") else text.strip_prefix("["))
+  var rest = read_joint(inside)?.2 else skip_spaces(inside)
+  if not starts_with_digit(rest) { return none }
+  loop {
+    decreases rest.size
+
+    (step, after) = read_step(:start, false, rest)
+    is_step = match step.letters[..] {
+      "" => not step.digits.is_empty()
+      "f" | "ff" | "end" => true
+      else => is_parts(step.letters)
+    }
+
+    if not is_step { return none }
+    at_end = skip_spaces(split_mark(skip_spaces(after)).1)
+    if (at_end.strip_prefix(")") else at_end.strip_prefix("]")) is some(end) { return end }
+    rest = (try read_joint(after)).2
+  }
 }
 
 fn is_time_or_ordinal(text: Str) -> Bool {
@@ -143,8 +171,8 @@ fn may_stand_apart(steps: [Step], step: Step) -> Bool {
 }
 
 // Only a style that spaces its dots, as 5, 1. 3 and 5. 1 do, carries on after a full stop.
-fn ends_sentence(steps: [Step], step: Step) -> Bool {
-  if step.joint is not :dot or not step.is_spaced { return false }
+fn ends_sentence(steps: [Step], joint: Joint, is_spaced: Bool) -> Bool {
+  if joint is not :dot or not is_spaced { return false }
   mark = steps.get(1) else return false
   mark.joint is :colon or (mark.joint is :dot and not mark.is_spaced)
 }

@@ -62,15 +62,3 @@ pub fn starts_with_count(text: Str) -> Bool {
     and split_word(at_word).0 is not "and" | "to" | "through" | "or" | "f" | "ff" | "v" | "vv"
       | "verse" | "verses"
 }
-
-// Skips a bracket that holds only numbers, such as the other number of Psalm 22(23), or the
-// optional verses of Luke 2:1-14 [15-20].
-pub fn skip_bracketed_numbers(text: Str) -> Str? {
-  inside = try (text.strip_prefix("(") else text.strip_prefix("["))
-  if not starts_with_digit(inside) { return none }
-  rest = unicode.split_prefix_where(
-    inside,
-    c => c is '0'..='9' | 'a'..='e' | ':' | '.' | ',' | ';' | ' ' | '-' | '–',
-  ).1
-  rest.strip_prefix(")") else rest.strip_prefix("]")
-}
