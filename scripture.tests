@@ -13,6 +13,8 @@ fn found(text: Str) -> List<Text> {
   })
 }
 
+const numbers_flag = "! the numbers can be read in more than one way"
+
 test "a week's readings are found in their order" {
   notice = "Readings: Is 42,1-4.6-7; Ps. 29:1-2, 3ac-4; 1Cor 1.3-9, 2 Cor 5:20–6:2 (Mt 3, 13-17)."
   expect found(notice) == [
@@ -83,6 +85,45 @@ test "a time, a date or a count after a reference isn't one of its verses" {
   expect reader.rewrite("Mt 5,1-3.20{joint}{prose}").text == "Matthew 5:1-3, 20{joint}{prose}"
   expect reader.rewrite("Mt 5:20{joint}{prose}").text == "Matthew 5:20{joint}{prose}"
   expect found("Mt 5:20{joint}{prose}") == ["Mt 5:20 = Matthew 5:20"]
+}
+
+test "the word end isn't taken from the words after a reference" {
+  (typed, prose) = each(
+    ("Mt 5:3 - End", " of Mass"),
+    ("Jn 3:16 to end", " the service"),
+    ("Jn 3:16—end", " of term"),
+  )
+  expect found("{typed}{prose}") == ["{typed} {numbers_flag}"]
+  expect reader.rewrite("{typed}{prose}").text == "{typed}{prose}"
+}
+
+test "a range may still run to the end" {
+  expect found("Mk 1.29-end is read by Ann") == ["Mk 1.29-end = Mark 1:29-45"]
+  rest = each(".", "\nHymn", " (Ann)", " Ps 23", " and Ps 23", " or 1:1-8")
+  expect found("Mk 1:29 to end{rest}")[0] == "Mk 1:29 to end = Mark 1:29-45"
+}
+
+test "the number of a list's next item isn't added to a reading" {
+  (typed, item) = each(("Is 42:1-4;\n2", ". Psalm 23"), ("Is 42:1-4,\r\n  2", ") Psalm 23"))
+  expect found("{typed}{item}") == ["{typed} {numbers_flag}", "Psalm 23 = Psalm 23"]
+  expect reader.rewrite("1. {typed}{item}").text == "1. {typed}{item}"
+}
+
+test "a list of verses may still wrap" {
+  expect found("Mt 5:1,\n7{each(".", ".\nThen", " is read", ")")}")
+    == ["Mt 5:1,\n7 = Matthew 5:1, 7"]
+  expect found("Mt 5:1;\n6.1-3. Then") == ["Mt 5:1;\n6.1-3 = Matthew 5:1; 6:1-3"]
+  expect found("Mt 5:1-\n7. Then") == ["Mt 5:1-\n7 = Matthew 5:1-7"]
+}
+
+test "the first of several times or days isn't added to a reading" {
+  (typed, prose) = each(
+    ("Mk 1; 9", " and 11am"),
+    ("Jn 3:16, 9", " to 11 am"),
+    ("Mk 1, 7-14", " January"),
+    ("Jn 3:16, 7", " January 10:30"),
+  )
+  expect found("{typed}{prose}") == ["{typed} {numbers_flag}"]
 }
 
 test "a count is told from a verse by its joint and its size" {
@@ -201,8 +242,6 @@ test "the book is carried into a shorter form, which is a passage of its own" {
   expect found("Ps 23 or 1 Cor 13") == ["Ps 23 = Psalm 23", "1 Cor 13 = 1 Corinthians 13"]
 }
 
-const numbers_flag = "! the numbers can be read in more than one way"
-
 test "a shorter form's first verse isn't taken for a chapter" {
   (long, short) = each(("Lk 2:22-40", "22, 39-40"), ("Lk 2,22-40", "22.39-40"))
   expect found("{long} or {short}") == ["{long} = Luke 2:22-40", "{short} {numbers_flag}"]
@@ -230,6 +269,11 @@ expect found("Ps 23:1; {each("2C", "2 c", "2co")} 5:1")[1].ends_with("= 2 Corint
 test "a service's time needs no am or pm" {
   expect found("Lk 2:1-14, 10:30 Mass") == ["Lk 2:1-14 = Luke 2:1-14"]
   expect found("Jn 3:16 Mass") == ["Jn 3:16 = John 3:16"]
+}
+
+test "a time after a reference may be on the 24-hour clock" {
+  expect found("Jn 3:16, {each("18:30 Mass", "18:30 pm")}") == ["Jn 3:16 = John 3:16"]
+  expect found("Lk 22:15 Eucharist") == ["Lk 22:15 = Luke 22:15"]
 }
 
 test "a passage isn't cut short by an invisible mark or a word" {
