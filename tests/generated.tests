@@ -78,6 +78,53 @@ test "a reading with any of its verses in a bracket is flagged" {
     == [Reference { start: 0, end: text.size, outcome: :flagged(:choice_of_verses) }]
 }
 
+const joints: List<Text> = [", ", "; ", ". ", " - ", " and ", " to ", ",\n", ";\r\n  "]
+
+// What a notice may go on with.
+const sequels: List<Text> = [
+  "10am",
+  "9 and 11 am",
+  "8, 9.30 & 11am",
+  "9 to 11am",
+  "9—11am",
+  "17:00 - 18:30 Mass",
+  "18:30 Mass",
+  "7 January",
+  "7-14 January",
+  "7 and 14 Feb",
+  "7 January 10:30",
+  "7 January 18:30 Mass",
+  "End of Mass",
+  "end the service",
+  "End-Times study",
+]
+
+const items: List<Text> = ["2. Psalm 23", "3) the peace", "4.\t“Abide”", "2. 1 John 3", "5 Creed"]
+
+test "a reading gains nothing from the words after it, and a rewrite leaves them alone" (
+  pick: u8,
+  first: Draw,
+  others: List<Draw>,
+  style: Style,
+  seed: u64,
+) {
+  var rng = random.new(seed)
+  joint = pick_from(edit rng, joints)
+  sequel = pick_from(edit rng, if joint.has('\n') { sequels + items } else { sequels })
+  book = Int(pick) % sample.books.size
+  (typed, to_read) = typed_reading(book, [first] + others.first_items(2), style)
+  reading = "{sample.books[book].name} {typed}"
+  notice = "{reading}{joint}{sequel}"
+
+  reference = sample_reader.find(notice)[0]
+  expect reference.start == 0
+  if reference.outcome is :passage(passage) {
+    expect reference.end == reading.size and verses_read(passage) == to_read
+  }
+
+  expect sample_reader.rewrite(notice).text.ends_with("{joint}{sequel}")
+}
+
 const names: List<Text> = [
   "Mt ", "Ps ", "Jude ", "Jn", "John ", "Jhn ", "Cor ", "Phil ", "AM ", "Am ", "Gen. ", "1 Jn ",
 ]
