@@ -52,7 +52,12 @@ None.
 - A list goes on to the next line only after a comma, a semicolon or a dash with no space before it.
   Rewriting it joins those lines.
 - A time (`10am`, `10:30 Mass`), a date (`7 January`), an ordinal or a count (`and 2 hymns`) ends a
-  reference. After a comma, a count can't be told from a verse, and is taken for one.
+  reference. A time like `18:30 Mass` does too, except straight after the name. A count is taken for
+  a verse or a chapter after a comma, or if it's larger than the number before it.
+- A reference is flagged if its end may belong to the words after it. That's so for the first of two
+  times or days (`9 and 11 am`, `7-14 January`), a day before a bare time (`7 January 10:30`), a
+  number that starts a line as a list's would (`2. Psalm 23`), and an `end` that starts a phrase
+  (`- End of Mass`).
 - A bracket of nothing but numbers and what may join them offers a choice, wherever it stands in a
   reference. So `John 1:(1-9), 10-18` and `Mt 5 (vv. 1-12)` are flagged.
 - `Gen 1:1-Gen 2:3` is one range, but with spaces around the dash it's two references.

@@ -44,3 +44,10 @@ pub fn skip_spaces(text: Str) -> Str {
 
   unicode.split_prefix_where(text, is_space).1
 }
+
+// Skips tabs too.
+pub fn skip_blanks(text: Str) -> Str {
+  claim is_rest(result, text)
+
+  unicode.split_prefix_where(text, c => is_space(c) or c == '\t').1
+}

@@ -168,6 +168,7 @@ fn read_whole_run(canon: Canon, books: [Size], text: Str) -> Run? {
     end.steps[0].joint = :dash
     run.steps.extend(end.steps)
     run.has_choice = run.has_choice or end.has_choice
+    run.may_hold_prose = run.may_hold_prose or end.may_hold_prose
     run.rest = end.rest
   }
 }
@@ -236,7 +237,7 @@ pub fn Mention.selection(self, canon: Canon) -> Selection fails Problem {
   if @is_doubtful { fail :doubtful }
   if @run.has_choice { fail :choice_of_verses }
   ranges = read_ranges(@run.steps, canon.books[book].chapter_lengths)
-  if @is_unclear { fail :ambiguous_numbers }
+  if @is_unclear or @run.may_hold_prose { fail :ambiguous_numbers }
   Selection { book, ranges }
 }
 

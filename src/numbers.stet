@@ -2,7 +2,9 @@
 // but not what its numbers mean.
 
 import unicode
-import ./lexing { first_char, skip_spaces, split_digits, split_word, starts_with_digit }
+import ./lexing {
+  first_char, skip_blanks, skip_spaces, split_digits, split_word, starts_with_digit,
+}
 import ./prose
 
 // What joins a number to the one before it.
@@ -22,6 +24,8 @@ pub data Run {
   steps: List<Step>,
   // The run takes in a bracket or a slash, as in Psalm 22(23) or 22/23. Those offer a choice.
   has_choice: Bool,
+  // One of its steps may belong to the words after it, as in "5:3 - End of Mass".
+  may_hold_prose: Bool = false,
   rest: Str,
 }
 
@@ -51,7 +55,10 @@ pub fn read_run(
 ) -> Run? {
   claim if result is some(run) { run.rest.size < text.size }
 
-  if not starts_with_digit(text) or starts_reference(text) or is_time_or_ordinal(text) {
+  // Straight after a name, the 22:15 of "Luke 22:15 Eucharist" is more likely a verse than a time.
+  if not starts_with_digit(text)
+      or starts_reference(text)
+      or is_time_or_ordinal(text, :twelve_hour) {
     return none
   }
 
@@ -76,11 +83,19 @@ pub fn read_run(
     // In 1 John 1:1-1 John 2:3, the number after the dash is the book's.
     if joint is :dash and repeats_book(next) { return run }
 
-    if may_stand_apart(run.steps, step)
+    is_apart = may_stand_apart(run.steps, step)
+    if is_apart
         and (starts_reference(next)
           or is_prose(run.steps, step, next)
           or starts_unknown_book(step, next, starts_reference)) {
       return run
+    }
+
+    starts_line = run.rest[..run.rest.size - next.size].has('\n')
+    if (is_apart and may_start_times_or_days(next))
+        or (starts_line and may_number_item(step, after, starts_reference))
+        or may_start_phrase(step, after, starts_reference) {
+      run.may_hold_prose = true
     }
 
     run.steps.push(step)
@@ -127,13 +142,13 @@ fn skip_bracket(text: Str) -> Str? {
   }
 }
 
-fn is_time_or_ordinal(text: Str) -> Bool {
-  prose.starts_with_time(text) or prose.starts_with_ordinal(text)
+fn is_time_or_ordinal(text: Str, dial: prose.Dial) -> Bool {
+  prose.starts_with_time(text, dial) or prose.starts_with_ordinal(text)
 }
 
 // Whether a step's number, which `text` starts with, is a time, a date or a count.
 fn is_prose(steps: [Step], step: Step, text: Str) -> Bool {
-  if is_time_or_ordinal(text) or prose.starts_with_date(text) { return true }
+  if is_time_or_ordinal(text, :twenty_four_hour) or prose.starts_with_date(text) { return true }
   if not prose.starts_with_count(text) { return false }
   match step.joint {
     :dot => true
@@ -143,6 +158,52 @@ fn is_prose(steps: [Step], step: Step, text: Str) -> Bool {
     :semicolon | :conjunction | :dash => step.digits.to_int() is some(number)
       and steps[steps.size - 1].digits.to_int() is some(previous)
       and number <= previous
+  }
+}
+
+// As in "9 and 11 am" or "7-14 January", where the first number could be a verse too.
+fn may_start_times_or_days(text: Str) -> Bool {
+  if prose.may_start_date(text) { return true }
+  if prose.skip_clock(text, :twenty_four_hour) is some(after_time)
+      and skip_link(after_time) is some(later)
+      and prose.starts_with_time(later, :twenty_four_hour) {
+    return true
+  }
+
+  (day, after_day) = split_digits(text)
+  next = skip_link(after_day) else return false
+  prose.may_start_date(next)
+    and day.to_int() is some(first)
+    and split_digits(next).0.to_int() is some(second)
+    and first < second
+}
+
+fn skip_link(text: Str) -> Str? {
+  (joint, _, rest) = try read_joint(text)
+  if joint is :dash | :conjunction { rest } else { none }
+}
+
+// Whether a step that starts a line may number a list's item, as in "2. Psalm 23" or "5 Creed".
+fn may_number_item(step: Step, after: Str, starts_reference: fn(Str) -> Bool) -> Bool {
+  if step.joint is :dash or not step.letters.is_empty() { return false }
+  after_mark = after.strip_prefix(".") else after.trim_prefix(")")
+  has_mark = after_mark.size < after.size
+  item = skip_blanks(after_mark)
+  c = first_char(item) else return false
+  unicode.is_upper(c)
+    or (has_mark and unicode.is_letter(c))
+    or c is '"' | '“' | '‘'
+    or (item.size < after_mark.size and starts_reference(item))
+}
+
+// Whether a step is a word "end" that may start a phrase, as in "5:3 to end the service".
+fn may_start_phrase(step: Step, after: Str, starts_reference: fn(Str) -> Bool) -> Bool {
+  if step.letters != "end" { return false }
+  at_word = skip_spaces(after.trim_prefix("-"))
+  match split_word(at_word).0.lower_ascii() {
+    "of" => true
+    "" | "and" | "or" => false
+    else => step.is_spaced and not starts_reference(at_word)
   }
 }
 

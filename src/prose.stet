@@ -3,11 +3,17 @@
 import unicode
 import ./lexing { first_char, skip_spaces, split_digits, split_word, starts_with_digit }
 
+// Only a time with minutes can be past 12.
+pub table Dial     | last_hour: Int {
+  twelve_hour      | 12
+  twenty_four_hour | 23
+}
+
 // As in 10am, 9.30 a.m., 7-8:30 pm or 10:30 Mass. A bare 10:30 can't be told from a verse.
-pub fn starts_with_time(text: Str) -> Bool {
-  var rest = skip_clock(text) else return false
+pub fn starts_with_time(text: Str, dial: Dial) -> Bool {
+  var rest = skip_clock(text, dial) else return false
   if (rest.strip_prefix("-") else rest.strip_prefix("–")) is some(after_dash) {
-    rest = skip_clock(after_dash) else return false
+    rest = skip_clock(after_dash, dial) else return false
   }
 
   unit = skip_spaces(rest)
@@ -21,12 +27,18 @@ pub fn starts_with_time(text: Str) -> Bool {
     or ["a.m", "p.m", "A.M", "P.M", "o'clock", "o’clock"].any(start => unit.starts_with(start))
 }
 
-fn skip_clock(text: Str) -> Str? {
-  (hour, rest) = split_digits(text)
-  if try hour.to_int() > 12 { return none }
-  (minutes, after_minutes) =
-    split_digits(rest.strip_prefix(":") else rest.strip_prefix(".") else "")
-  if minutes.size == 2 { after_minutes } else { rest }
+pub fn skip_clock(text: Str, dial: Dial) -> Str? {
+  from text
+
+  (digits, rest) = split_digits(text)
+  hour = try digits.to_int()
+  if hour <= dial.last_hour and skip_minutes(rest) is some(after_minutes) { return after_minutes }
+  if hour <= 12 { rest } else { none }
+}
+
+fn skip_minutes(text: Str) -> Str? {
+  (minutes, rest) = split_digits(try (text.strip_prefix(":") else text.strip_prefix(".")))
+  if minutes.size == 2 { rest } else { none }
 }
 
 // As in 3rd, which is no verse whatever follows it.
@@ -36,10 +48,19 @@ pub fn starts_with_ordinal(text: Str) -> Bool {
 
 // As in 7 January. In "7 January 10", the month has a day of its own.
 pub fn starts_with_date(text: Str) -> Bool {
+  after_month = skip_day_and_month(text) else return false
+  split_digits(after_month).0.size is not 1 | 2 or starts_with_time(after_month, :twenty_four_hour)
+}
+
+// This also takes in "7 January 10:30", which can't be told from the "7 Mar 10:30" of Mark.
+pub fn may_start_date(text: Str) -> Bool {
+  after_month = skip_day_and_month(text) else return false
+  starts_with_date(text) or skip_minutes(split_digits(after_month).1) is not none
+}
+
+fn skip_day_and_month(text: Str) -> Str? {
   (month, rest) = split_word(skip_spaces(split_digits(text).1))
-  after_month = skip_spaces(rest.trim_prefix("."))
-  has_own_day = split_digits(after_month).0.size is 1 | 2 and not starts_with_time(after_month)
-  is_month(month) and not has_own_day
+  if is_month(month) { skip_spaces(rest.trim_prefix(".")) } else { none }
 }
 
 const months: List<Text> = [

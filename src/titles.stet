@@ -1,8 +1,7 @@
 // Recognizes the titles that end in one book's name and may mean another, as "the first letter of
 // Saint John" does.
 
-import unicode
-import ./lexing { is_past_number, is_rest, is_space, skip_spaces, split_word }
+import ./lexing { is_past_number, is_rest, skip_blanks, skip_spaces, split_word }
 import ./names { read_ordinal }
 
 pub data Title {
@@ -15,7 +14,8 @@ pub data Title {
 // What the numbers and the nouns below can start with.
 const first_bytes = ascii_set("1234IiFfSsTtLlEeRrAa")
 
-// Reads the title that the text starts with, up to its name.
+// Reads the title that the text starts with, up to its name. Its words are unfinished without the
+// name, so even a tab doesn't set them apart from it.
 pub fn read_title(text: Str) -> Title? {
   claim if result is some(title) {
     every name in title.names { is_rest(name, text) and is_past_number(name, text) }
@@ -58,11 +58,4 @@ fn skip_saint(text: Str) -> Str? {
     "saint" => skip_blanks(rest)
     else => none
   }
-}
-
-// A title's words are unfinished without the name, so even a tab doesn't set them apart from it.
-fn skip_blanks(text: Str) -> Str {
-  claim is_rest(result, text)
-
-  unicode.split_prefix_where(text, c => is_space(c) or c == '\t').1
 }
