@@ -312,6 +312,18 @@ test "a range may name a numbered book at both ends" {
 
 expect found("1 John 3:1-2 John 4:7") == ["1 John 3:1-2 = 1 John 3:1-2", "John 4:7 = John 4:7"]
 
+test "a letter of John isn't given as the Gospel when the reference before takes its number" {
+  before = each("Ps 23—1", "Is 42:1-4—1", "Phil 2:6–1", "Is 42,1-4,1", "Is 42:1-4.1")
+  flag = "! the book could be 1 John or John"
+  expect found("{before} John 3:1 or 3:2")[1..] == ["John 3:1 {flag}", "3:2 {flag}"]
+}
+
+test "a number that has its place in a reference doesn't flag the next name" {
+  before = each("Ps 23:1", "Ps 23,1", "Ps 23.1", "Ps 23:1-2", "Is 52,13-53,1", "Is 52.13-53.1")
+  expect found("{before} John 3:16")[1] == "John 3:16 = John 3:16"
+  expect found("Ps 23—1 Mark 3:1")[1] == "Mark 3:1 = Mark 3:1"
+}
+
 test "each range of a list may name its book at both ends" {
   typed = "Gen 1:1-Gen 2:3; 3:1-Gen 4:2"
   expect found(typed) == ["{typed} = Genesis 1:1-2:3; 3:1-4:2"]
