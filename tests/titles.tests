@@ -4,6 +4,7 @@
 import /scripture { Reader }
 import /src/canon { Book }
 import /src/sample
+import ./readings { Style }
 
 // Some sites list more books than the sample does, and some list a saint's name with its "St".
 const tables: List<List<Book>> = [
@@ -86,4 +87,26 @@ test "a reading is never given as a book that its title doesn't mean" (draw: Dra
       expect reader.rewrite(notice).text.ends_with(reading)
     }
   }
+}
+
+const sample_reader = Reader.new(sample.books) catch _ { panic("the sample table is refused") }
+
+test "a letter isn't given as the Gospel, however tightly it follows a later verse" (
+  pick: u8,
+  first: readings.Draw,
+  others: List<readings.Draw>,
+  style: Style,
+) {
+  earlier = Int(pick) % sample.books.size
+  (typed, to_read) = readings.typed_reading(earlier, [first] + others.first_items(2), style)
+  joint = each("-", "—", style.separator)
+  (title, number) = each(("1", 1), ("2", 2), ("1st", 1), ("1 St", 1), ("2nd Saint", 2))
+
+  // Then the number could be the reading's next verse.
+  if to_read[to_read.size - 1].1 < number { return }
+
+  notice = "{sample.books[earlier].name} {typed}{joint}{title} John 1:3"
+  [_, letter] = sample_reader.find(notice) else panic("not two references: {notice}")
+  expect letter.end == notice.size
+  if letter.outcome is :passage(passage) { expect passage.citation == "{number} John 1:3" }
 }
