@@ -24,6 +24,8 @@ None.
 - Which book has the verse never settles an abbreviation.
 - `1. John` is flagged, since the 1 may number a list, unless the table writes its numbers that way.
   So is `1 Jhn`, if the table only lists `Jhn` for John.
+- In `Ps 23—1 John 3:1` or `Is 42:1-4.1 John 3:1`, the first reference keeps the 1, since no space
+  sets it apart. But it's out of place there, so John is flagged, as it is after `1 St`.
 - Bare chapters are doubtful after an abbreviation that isn't listed, or after a `Name` and a dot.
 - An unlisted abbreviation that's also a month, such as `Mar`, needs a colon after its chapter.
 - A number that's joined to small letters from a to f, as in `2c`, is no name unless it's listed.

@@ -6,7 +6,7 @@ import ./lexing {
   first_char, is_past_number, is_rest, skip_spaces, split_digits, starts_with_digit,
 }
 import ./names { Name, read_name }
-import ./notation { read_ranges }
+import ./notation { has_stray_end, read_ranges }
 import ./numbers { Run, read_run, skip_dash }
 import ./problem { Problem }
 import ./prose
@@ -19,6 +19,8 @@ pub data Mention {
   text: Str,
   books: List<Size>,
   run: Run,
+  // The books that it means if the mention before it has taken their number.
+  rivals: List<Size> = [],
   // It's too slight to be sure that it's scripture at all, as in "Number 5".
   is_doubtful: Bool = false,
   // The words before its numbers suggest another way to read them.
@@ -126,6 +128,7 @@ pub fn read_alternative(canon: Canon, previous: Mention, after: Str) -> Mention?
   Mention {
     text,
     books: previous.books,
+    rivals: previous.rivals,
     run,
     is_doubtful: previous.is_doubtful,
     is_unclear: is_other_mark and mark is not :colon and canon.has_chapters(previous.books),
@@ -134,21 +137,48 @@ pub fn read_alternative(canon: Canon, previous: Mention, after: Str) -> Mention?
 }
 
 // Reads a title whose number the mention before it has taken. That keeps its only number, as in
-// "Psalm 1 St John 3:1", and one that can't end its range, as in "Ps 23—1 St John 3:1". `end` is
+// "Psalm 1 St John 3:1", and one that's out of place, as in "Ps 23—1 St John 3:1". `end` is
 // where it ends in the text.
 pub fn read_overlapping_title(canon: Canon, previous: Mention, text: Str, end: Size) -> Mention? {
   from text, canon
   claim if result is some(mention) { mention.is_in(text) and mention.text.size <= text.size - end }
   claim if result is some(mention) { mention.is_titled and mention.has_own_books(canon) }
 
-  steps = previous.run.steps
-  last = steps[steps.size - 1]
-  number = try last.digits.to_int()
-  may_start_title = last.joint is :start
-    or (last.joint is :dash and number <= try steps[steps.size - 2].digits.to_int())
-  at_number = try text.slice(end - last.digits.size, text.size)
-  if not may_start_title or split_digits(at_number).0 != last.digits { return none }
-  read_titled_mention(canon, at_number)
+  mention = try read_titled_mention(canon, try previous.last_number(text, end))
+  may_start_title = previous.run.steps.size == 1 or previous.has_stray_number(canon)
+  if may_start_title and mention.text.size <= text.size - end { mention } else { none }
+}
+
+// Returns the other books that the next mention may mean, where this one has taken a number that it
+// has no use for, as in "Ps 23—1 John 3:1". `end` is where this one ends in the text.
+pub fn Mention.rivals_of(self, canon: Canon, next: Mention, text: Str, end: Size) -> List<Size> {
+  numbered = read_heading(canon, @last_number(text, end) else return []) else return []
+  if numbered.numbers.size >= next.text.size or not @has_stray_number(canon) { return [] }
+  numbered.books.filter(book => not next.books.has(book))
+}
+
+// The text from the mention's last number, if it ends with that or its letters.
+fn Mention.last_number(self, text: Str, end: Size) -> Str? {
+  from text
+  claim if result is some(rest) { is_rest(rest, text) }
+
+  last = @run.steps[@run.steps.size - 1]
+  rest = try text.slice(end - last.digits.size - last.letters.size, text.size)
+  if starts_with_digit(rest) and split_digits(rest).0 == last.digits { rest } else { none }
+}
+
+// Whether its last number is out of place. One after a colon is always a verse.
+fn Mention.has_stray_number(self, canon: Canon) -> Bool {
+  [.., before, last] = @run.steps else return false
+  if last.joint is :colon { return false }
+  if last.joint is :dash
+      and last.digits.to_int() is some(number)
+      and before.digits.to_int() is some(previous)
+      and number <= previous {
+    return true
+  }
+
+  @books.any(book => has_stray_end(@run.steps, canon.books[book].chapter_lengths))
 }
 
 // A range may name its book again, as in Gen 1:1-Gen 2:3. Read as two references, it would lose
@@ -233,7 +263,11 @@ pub fn Mention.selection(self, canon: Canon) -> Selection fails Problem {
   }
 
   if @is_titled { fail :ambiguous_title }
-  [book] = @books else fail Problem.ambiguous_book(@books.map(book => canon.books[book].name))
+  if @books.size != 1 or not @rivals.is_empty() {
+    fail Problem.ambiguous_book((@rivals + @books).map(book => canon.books[book].name))
+  }
+
+  book = @books[0]
   if @is_doubtful { fail :doubtful }
   if @run.has_choice { fail :choice_of_verses }
   ranges = read_ranges(@run.steps, canon.books[book].chapter_lengths)

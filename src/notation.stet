@@ -76,6 +76,13 @@ pub fn read_ranges(steps: [Step], lengths: [Int]) -> List<Range> fails Problem {
   ranges
 }
 
+// Whether the last step spoils steps that can be read without it, or goes back to an earlier verse.
+pub fn has_stray_end(steps: [Step], lengths: [Int]) -> Bool {
+  before = read_ranges(steps[..steps.size - 1], lengths) catch _ { return false }
+  ranges = read_ranges(steps, lengths) catch _ { return true }
+  ranges.size > before.size and not moves_forwards(before.last()?.last, ranges[before.size..])
+}
+
 // Takes the only reading that exists. An unusual reading counts only if it keeps moving forwards
 // through the book, or almost any list could be read in two ways.
 fn read_segment(steps: [Step], context: Context, lengths: [Int]) -> Segment fails Problem {

@@ -59,6 +59,7 @@ pub fn find(canon: Canon, text: Str) -> List<Reference> {
     next = read_alternative(canon, mention, text[end..])
       else read_overlapping_title(canon, mention, text, end)
       else next_mention(canon, text, end)
+        .map(coming => Mention { ..coming, rivals: mention.rivals_of(canon, coming, text, end) })
   }
 
   references

@@ -106,7 +106,12 @@ test "a letter isn't given as the Gospel, however tightly it follows a later ver
   if to_read[to_read.size - 1].1 < number { return }
 
   notice = "{sample.books[earlier].name} {typed}{joint}{title} John 1:3"
-  [_, letter] = sample_reader.find(notice) else panic("not two references: {notice}")
-  expect letter.end == notice.size
+  found = sample_reader.find(notice)
+  expect found[found.size - 1].end == notice.size
+
+  // A dash and the same book again make one range.
+  if found.size == 1 and sample.books[earlier].name == "{number} John" { return }
+
+  [_, letter] = found else panic("not two references: {notice}")
   if letter.outcome is :passage(passage) { expect passage.citation == "{number} John 1:3" }
 }
