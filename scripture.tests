@@ -42,6 +42,12 @@ test "the longest name wins" {
 }
 
 expect found("Luke chapter 2, verses 1 to 14") == ["Luke chapter 2, verses 1 to 14 = Luke 2:1-14"]
+
+test "numbers that are called chapters aren't given as verses" {
+  typed = each("Luke chapters 1, 3 and 5", "Luke Chapters 2, 4-6", "Jude chapter 1")
+  expect found(typed) == ["{typed} {numbers_flag}"]
+}
+
 expect found("") == [] and found("John and Mark read. Room 3:16. LittleJohn 3:16") == []
 
 test "a reference that can't be trusted is flagged, and its neighbors are still read" {
