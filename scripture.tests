@@ -48,6 +48,7 @@ test "numbers that are called chapters aren't given as verses" {
   expect found(typed) == ["{typed} {numbers_flag}"]
 }
 
+expect found("Genesis Ch. 1") == ["Genesis Ch. 1 = Genesis 1"]
 expect found("") == [] and found("John and Mark read. Room 3:16. LittleJohn 3:16") == []
 
 test "a reference that can't be trusted is flagged, and its neighbors are still read" {

@@ -5,7 +5,7 @@ import /scripture { Reader }
 import /src/canon { Book }
 import /src/references { Passage, Reference }
 import /src/sample
-import ./readings { Draw, Place, Style, typed_reading, verses_read }
+import ./readings { Draw, Place, Style, every_verse, typed_reading, verses_read }
 
 const sample_reader = Reader.new(sample.books) catch _ { panic("the sample table is refused") }
 
@@ -76,6 +76,27 @@ test "a reading with any of its verses in a bracket is flagged" {
   text = "Luke {typed}"
   expect sample_reader.find("{text}. Amen.")
     == [Reference { start: 0, end: text.size, outcome: :flagged(:choice_of_verses) }]
+}
+
+test "a list of chapters is given as just those chapters, or is flagged" (
+  pick: u8,
+  first: u8,
+  others: List<u8>,
+) {
+  book = Int(pick) % sample.books.size
+  count = sample.books[book].chapter_lengths.size
+  chapters = ([first] + others.first_items(min(3, count - 1))).map(each => 1 + Int(each) % count)
+  word = if chapters.size > 1 { "chapters" } else { each("chapter", "Ch.") }
+  joint = each(", ", ",", "; ", " and ")
+  text = "{sample.books[book].name} {word} {chapters.map(each => "{each}").join(joint)}"
+
+  [Reference { outcome, .. }] = sample_reader.find(text) else panic("not one reference: {text}")
+  if outcome is :passage(passage) {
+    expect verses_read(passage)
+      == chapters.flat_map(chapter => every_verse(book).filter(place => place.0 == chapter))
+  } else {
+    expect count == 1 or (chapters.size > 1 and joint.starts_with(","))
+  }
 }
 
 const joints: List<Text> = [", ", "; ", ". ", " - ", " and ", " to ", ",\n", ";\r\n  "]
