@@ -48,6 +48,7 @@ None.
 - Numbers after a semicolon are chapters, unless they only exist as later verses of the same chapter.
 - A second way to read some numbers counts only if it exists and moves forwards through the book.
 - In a book of one chapter, bare numbers are verses, but `Jude 1,3` is 1:3.
+- `Luke chapters 1, 3` and `Jude chapter 1` are flagged, since the word disagrees with those rules.
 - Half verses are letters in alphabetical order, starting from a to e. They're kept as typed, in
   lower case, and aren't checked against the table. A lone `f` adds the next verse, and may be
   typed as in `3 f.`

@@ -64,8 +64,12 @@ data Heading {
   books: List<Size>,
   text: Str,
   numbers: Str,
+  chapter_word: ChapterWord?,
   is_titled: Bool = false,
 }
+
+// The word that may stand between a name and its numbers.
+type ChapterWord = singular | plural
 
 // Reads the mention that the text starts with.
 pub fn read_mention(canon: Canon, text: Str) -> Mention? {
@@ -102,6 +106,7 @@ fn complete(canon: Canon, take heading: Heading) -> Mention? {
     books: heading.books,
     run,
     is_doubtful,
+    is_unclear: may_take_chapters_for_verses(canon, heading, run),
     is_titled: heading.is_titled,
   }
 }
@@ -244,10 +249,18 @@ fn is_ordinary_word(name: Name, is_listed: Bool, run: Run) -> Bool {
   prose.is_month(word) and not is_listed and not has_colon
 }
 
+// As in "Luke chapters 1, 3" or "Jude chapter 1", which without the word would be verses.
+fn may_take_chapters_for_verses(canon: Canon, heading: Heading, run: Run) -> Bool {
+  word = heading.chapter_word else return false
+  mark = run.verse_mark() else return not canon.has_chapters(heading.books)
+  word is :plural and mark is :comma
+}
+
 // As in "Thanks to John. 12 came". A dot after the name that citations use marks no abbreviation.
 fn may_end_sentence(canon: Canon, heading: Heading) -> Bool {
   typed = heading.name.words[heading.name.words.size - 1]
-  heading.name.rest.starts_with(".")
+  heading.chapter_word is none
+    and heading.name.rest.starts_with(".")
     and heading.books.any(book => canon.books[book].name.ends_with(typed))
 }
 
@@ -286,15 +299,14 @@ fn read_heading(canon: Canon, text: Str) -> Heading? {
   if is_lettered_verse(name, text) and not canon.lists(name.key()) { return none }
 
   // The whole name is tried first, since 1 Ch is a book.
-  var books = canon.books_fitting(name)
-  if books.is_empty()
-      and name.words.pop() is some(last)
-      and is_chapter_word(last)
-      and not name.words.is_empty() {
+  var books = canon.books_fitting(name), chapter_word: ChapterWord? = none
+  if books.is_empty() and name.words.pop() is some(last) and not name.words.is_empty() {
+    chapter_word = try read_chapter_word(last.lower_ascii())
     books = canon.books_fitting(name)
   }
 
-  if books.is_empty() { none } else { Heading { name, key: name.key(), books, text, numbers } }
+  if books.is_empty() { return none }
+  Heading { name, key: name.key(), books, text, numbers, chapter_word }
 }
 
 // As in 2c, which would otherwise be the start of 2 Corinthians. `text` starts with the name.
@@ -332,6 +344,8 @@ fn titled_headings(canon: Canon, text: Str) -> List<Heading> {
   headings
 }
 
-fn is_chapter_word(word: Str) -> Bool {
-  word.lower_ascii() is "ch" | "chap" | "chapter" | "chapters"
+table read_chapter_word(word: Str) -> ChapterWord? {
+  "ch" or "chap" or "chapter" => :singular
+  "chapters"                  => :plural
+  else                        => none
 }
