@@ -307,6 +307,11 @@ test "a range may name its book at both ends" {
   expect found("Ps 23-Jn 10") == ["Ps 23 = Psalm 23", "Jn 10 = John 10"]
 }
 
+test "a range that names its book twice may wrap after its dash" {
+  expect found("Gen 1:1-\nGen 2:3") == ["Gen 1:1-\nGen 2:3 = Genesis 1:1-2:3"]
+  expect found("Ps 23-\n\nPs 100") == ["Ps 23 = Psalm 23", "Ps 100 = Psalm 100"]
+}
+
 test "a range may name a numbered book at both ends" {
   (typed, citation) = each(
     ("1 John 1:1-1 John 2:3", "1 John 1:1-2:3"),
