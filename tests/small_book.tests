@@ -77,3 +77,12 @@ test "a range that names its book twice has one meaning" {
   expect_only_meaning("{a}{mark}{b}-1 Esdras {c}", [[((a, b), end_of(c))]])
   expect_only_meaning("{a}-1 Esdras {c}", [[chapters(a, c)]])
 }
+
+test "a line break after a dash never changes a range" {
+  (first, last) = (each("1", "1:2", "1,2", "1.2a"), each("2", "2:3", "2,3", "2.3", "3:9"))
+  (dash, name) = (each("-", "–", "--"), each("", "1 Esdras ", "I Esd. "))
+  line_break = each("\n", "\r\n", " \n  ")
+  whole = reader.find("1 Esdras {first}{dash}{name}{last}")
+  wrapped = reader.find("1 Esdras {first}{dash}{line_break}{name}{last}")
+  expect wrapped.map(each => each.outcome) == whole.map(each => each.outcome)
+}
