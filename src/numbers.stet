@@ -292,9 +292,7 @@ fn read_joint(text: Str) -> (Joint, Bool, Str)? {
   // A list may wrap onto the next line, if its last mark shows that there's more.
   is_dangling =
     mark is some(:comma | :semicolon) or (mark is some(:dash) and at_mark.size == text.size)
-  if is_dangling {
-    next = skip_spaces(next.strip_prefix("\r\n") else next.trim_prefix("\n"))
-  }
+  if is_dangling { next = skip_line_break(next) else next }
 
   (word, after_word) = split_word(next)
   match worded_joint(mark, word.lower_ascii()) {
@@ -304,9 +302,15 @@ fn read_joint(text: Str) -> (Joint, Bool, Str)? {
   }
 }
 
+// Skips a dash, and the line break after it if there's one.
 pub fn skip_dash(text: Str) -> Str? {
   (mark, rest) = split_mark(text)
-  if mark is some(:dash) { rest } else { none }
+  if mark is some(:dash) { skip_line_break(skip_spaces(rest)) else rest } else { none }
+}
+
+// Skips the next line's indent too.
+fn skip_line_break(text: Str) -> Str? {
+  skip_spaces(try (text.strip_prefix("\r\n") else text.strip_prefix("\n")))
 }
 
 fn split_mark(text: Str) -> (Joint?, Str) {
