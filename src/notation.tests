@@ -44,6 +44,13 @@ test "bare numbers are chapters" {
   expect read("John", "3:16; 4") == "3:16-3:16 4:1-4:54"
 }
 
+test "a chapter's verses may follow a whole chapter" {
+  expect read("Psalm", "42 and 43{each(":", ".", ",", ", ")}1-4") == "42:1-42:11 43:1-43:4"
+  expect read("Psalm", "1-3, 5{each(":", ".", ",")}1-4") == "1:1-3:8 5:1-5:4"
+}
+
+expect read("Psalm", "1 and 3-4, 6, 5") == "1:1-1:6 3:1-4:8 6:1-6:10 5:1-5:12"
+
 test "in a book of one chapter, bare numbers are verses" {
   expect read("Jude", each("17, 20b-25", "17,20b-25", "17.20b-25", "1:17, 20b-25", "1,17.20b-25"))
     == "1:17-1:17 1:20b-1:25"
