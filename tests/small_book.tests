@@ -70,6 +70,19 @@ test "a number after a semicolon is a chapter, or a later verse" {
   expect_only_meaning("{a}:{b}; {c}", meanings)
 }
 
+test "whole chapters before a chapter's verses don't make those chapters too" {
+  (a, b, c, d) = (each(1..5), each(1..6), each(1..6), each(1..6))
+  (lead, span) = each(("{a} and", chapters(a, a)), ("1-{a},", chapters(1, a)))
+  var meanings: List<List<Span>> = [[span, ((b, c), (b, d))]]
+  expect_only_meaning("{lead} {b}{each(":", ".")}{c}-{d}", meanings)
+
+  // A comma could also go on with the list of chapters, if they're in order.
+  if lead.ends_with("and") {
+    if a < b < c { meanings.push([span, chapters(b, b), chapters(c, d)]) }
+    expect_only_meaning("{lead} {b}{each(",", ", ")}{c}-{d}", meanings)
+  }
+}
+
 test "a range that names its book twice has one meaning" {
   (a, b, c, d) = (each(1..5), each(1..4), each(1..6), each(1..4))
   mark = each(":", ".", ",")
