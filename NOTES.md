@@ -45,6 +45,7 @@ None.
   comma. A colon always divides. A dot and a space end a reference that starts like `5:1` or `5.1`.
 - Only consecutive numbers after a comma, as in `Ps 42, 43`, may be chapters. If they could be a
   verse too, as in `Gen 1, 2`, they're flagged.
+- A chapter's verses may follow whole chapters, as in `Ps 42 and 43.1-4` or `Ps 42 and 43, 1-4`.
 - Numbers after a semicolon are chapters, unless they only exist as later verses of the same chapter.
 - A second way to read some numbers counts only if it exists and moves forwards through the book.
 - In a book of one chapter, bare numbers are verses, but `Jude 1,3` is 1:3.

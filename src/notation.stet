@@ -117,9 +117,18 @@ fn readings(steps: [Step], context: Context, has_one_chapter: Bool) -> (Reading,
   if mark.joint is :colon { return (plain, [Reading { ..plain, do_dots_divide: true }]) }
   if has_one_chapter and (is_after_range or steps[0].digits != "1") { return (plain, []) }
   if mark.joint is :dot { return (Reading { do_dots_divide: true }, []) }
-  if mark.joint is not :comma or (is_after_range and mark.is_spaced) { return (plain, [carried]) }
 
   var others: List<Reading> = [Reading { commas: :first_and_unspaced }]
+  if mark.joint is not :comma or (is_after_range and mark.is_spaced) {
+    // It starts with a list, but a later chapter may have verses, as in "42 and 43.1-4".
+    return match if has_one_chapter { none } else { later_mark(steps[at + 1..]) } {
+      some(:dot) =>
+        (Reading { do_dots_divide: true }, if context.chapter is none { [] } else { [carried] })
+      some(:comma) => (Reading { commas: :all_commas }, others + [plain, carried])
+      else => (plain, [carried])
+    }
+  }
+
   if is_after_range {
     others = [plain]
   } else if mark.is_spaced and not context.is_comma_style {
@@ -128,6 +137,19 @@ fn readings(steps: [Step], context: Context, has_one_chapter: Bool) -> (Reading,
   }
 
   (Reading { commas: :all_commas }, others)
+}
+
+// Returns the first joint after the first step that could divide a chapter from its verse. A comma
+// and a space go on with a list, unless "and" has just ended it.
+fn later_mark(steps: [Step]) -> Joint? {
+  for at in 1..steps.size {
+    step = steps[at]
+    is_list_comma =
+      step.joint is :comma and step.is_spaced and steps[at - 1].joint is not :conjunction
+    if step.joint is :colon | :dot | :comma and not is_list_comma { return step.joint }
+  }
+
+  none
 }
 
 fn is_next(step: Step, next: Step) -> Bool {
