@@ -1,7 +1,20 @@
 # Notes
 
 ## Open questions about the spec
-None.
+Each of these gives no flag today. Flagging it would also flag some good references. Should it?
+1. **Whose is the number before John?** `Reading 1 John 3:16`, `Psalm 1 John 3:16` and
+   `January 1 John 1:1` are all read as 1 John. The Gospel is given where a line breaks after the 1,
+   and for `3 John 1:4` if the table has no 3 John.
+2. **A form that isn't known ends the passage early.** `Mt 5:3 to verse 7` and `Mt 5:3 to the end`
+   give only 5:3, and `Mt 5:3a and b` only 5:3a. `Gen 1:1 to Gen 2:3` is two verses, as it should be
+   in "changed from Gen 1:1 to Gen 2:3". A line break straight after `Mt 5:` gives all of chapter 5.
+3. **A number of the next words joins the passage,** and a rewrite may change it. That's so in
+   `1. Is 42:1-4; 2. Rom 1:1` on one line, `Ps 23 and 50 people`, `Jn 3:16 - 20 Church Street` and
+   `Jn 3:16, 6:30 Evensong`.
+4. **A verse is taken for a time or a date.** `Luke 4:15 Eucharist` isn't reported, and
+   `Jn 3, 16 May God bless you` gives all of chapter 3.
+5. **A shorter form may have left out its chapter.** Where commas follow both chapters and verses,
+   as in `Lk 2, 22-40 or 22, 39-40`, it's read as Luke 22.
 
 ## Rules that must always hold
 1. A passage that I'm given exists: its chapters and verses are in my tables.

@@ -81,6 +81,7 @@ A flagged reference is left as it was typed.
 |-|-|-|
 | `AmbiguousBook` | `Phil 1:6`, `Cor 13:1` | It fits two books. |
 | `AmbiguousNumbers` | `Gen 1, 2`, `Is 40:1-5; 9-11` | The last numbers could be chapters or verses. |
+| | `Mk 1, 7-14 January`, `Mt 5:3 - End of Mass` | Its end could belong to the words after it. |
 | `AmbiguousTitle` | `letter of John 3:1` | The title may mean another book. |
 | `Doubtful` | `Act 2` | It may not be scripture. |
 | `NoSuchChapter`, `NoSuchVerse` | `Mk 17:1`, `Mk 16:21` | It isn't in your table. |
@@ -104,7 +105,8 @@ the alias `Revelation of John`, is read as its book. **Other titles are read by 
 end with,** so `the first letter of the apostle John 3:1` gives the Gospel.
 
 Some prose can't be told from a reference. "Is 10:30 too early?" is read as Isaiah if your table
-lists `Is`, so look over a rewrite before you publish it. NOTES.md has the finer rules.
+lists `Is`, so look over a rewrite before you publish it. NOTES.md has the finer rules, and
+starts with the forms that are known to be misread without a flag.
 
 ## What's proved, and what isn't
 **Proved,** of the functions that Go calls, for any table and any text
@@ -141,7 +143,9 @@ different verses.
 
 **Only tested**
 - That a good table is accepted, and that a good reference isn't flagged or held back.
-- Exactly where a reference starts and ends, and telling it from times and dates.
+- Exactly where a reference starts and ends, and telling it from times, dates and a list's numbers.
+- Noticing a bracket of optional verses, a shorter form that may lack its chapter, or a book's number
+  that the reference before it has taken.
 - Generated notices are compared with the positions, verses and flags that they were built from.
   They have seven styles, whole chapters, missing verses, and names that are cut short or fit two
   books. Generated titles are compared with the books that they mean.
