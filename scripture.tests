@@ -441,3 +441,16 @@ test "a title is still seen where the table lists a name with its saint" {
   (text, start) = each(("letter of St John 1:1", 10), ("letter of st John 1:1", 13))
   expect saintly.find(text) == [Reference { start, end: 21, outcome: :flagged(:ambiguous_title) }]
 }
+
+test "a range may run to the end in words" {
+  typed = "Mk 1:29 to the end{each("", " of the chapter")}"
+  expect found(typed) == ["{typed} = Mark 1:29-45"]
+  expect reader.rewrite(typed).text == "Mark 1:29-45"
+}
+
+test "the end of anything but the chapter is flagged" {
+  rest = each("of Mass", "of chapter 2", "of the chapter 2", "of the chapters")
+  expect found("Mk 1:29 to the end {rest}") == ["Mk 1:29 to the end {numbers_flag}"]
+}
+
+expect found("Mk 1:29 to the {each("ends of the earth", "choir")}") == ["Mk 1:29 = Mark 1:29"]
