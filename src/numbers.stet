@@ -6,6 +6,7 @@ import ./lexing {
   first_char, skip_blanks, skip_spaces, split_digits, split_word, starts_with_digit,
 }
 import ./prose
+import ./wording { skip_the_end }
 
 // What joins a number to the one before it.
 pub type Joint = start | colon | dot | comma | semicolon | conjunction | dash
@@ -263,6 +264,10 @@ fn read_step(joint: Joint, is_spaced: Bool, text: Str) -> (Step, Str) {
   claim if starts_with_digit(text) { result.1.size < text.size }
 
   (digits, after_digits) = split_digits(text)
+  if digits.is_empty() and skip_the_end(text) is some(rest) {
+    return (Step { joint, is_spaced, digits, letters: "end" }, rest)
+  }
+
   (letters, rest) = split_suffix(after_digits)
   (Step { joint, is_spaced, digits, letters: letters.lower_ascii() }, rest)
 }
