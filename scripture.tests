@@ -454,3 +454,38 @@ test "the end of anything but the chapter is flagged" {
 }
 
 expect found("Mk 1:29 to the {each("ends of the earth", "choir")}") == ["Mk 1:29 = Mark 1:29"]
+
+test "a later number may be called a verse or a chapter" {
+  (typed, citation) = each(
+    ("Mt 5:3 to verse 7", "Matthew 5:3-7"),
+    ("Mk 1:29 to verse 39", "Mark 1:29-39"),
+    ("Mt 5:3 and v. 7", "Matthew 5:3, 7"),
+    ("Mark chapter 1 verse 40 to chapter 2 verse 12", "Mark 1:40-2:12"),
+    ("Mark chapter 1 to chapter 2", "Mark 1-2"),
+    ("Mk 1:40 to chapter 2", "Mark 1:40-2:28"),
+    ("Mk 1:1; and ch. 3", "Mark 1:1; 3:1-35"),
+    ("Mk 1:1 and chapters 3, 5", "Mark 1:1; 3:1-35; 5:1-43"),
+    ("Jude 3-v7", "Jude 1:3-7"),
+  )
+  expect found(typed) == ["{typed} = {citation}"]
+  expect reader.rewrite(typed).text == citation
+}
+
+test "a number that can't be what it's called is flagged" {
+  typed = each(
+    "Mt 5 to verse 7",
+    "Ps 23 and verse 4",
+    "Mk 1:3 to verse 2:12",
+    "Mk 1 and chapters 3, 5",
+    "Jude 3 and chapter 1",
+  )
+  expect found(typed) == ["{typed} {numbers_flag}"]
+}
+
+test "a verse or a chapter of something else is flagged" {
+  typed = "Mt 5:3 and {each("verse", "chapter")} 2"
+  expect found("{typed} of the handout") == ["{typed} {numbers_flag}"]
+}
+
+expect found("Mt 5:3 and {each("verses of a hymn", "chapter meeting", "v.")}")
+  == ["Mt 5:3 = Matthew 5:3"]
