@@ -8,6 +8,10 @@ import ./readings { Style }
 
 const lengths: List<Int> = [4, 5, 3, 5]
 
+const verse_words: List<Text> = ["verse ", "Verses ", "v. ", "vv.", "vs ", "v"]
+const chapter_words: List<Text> = ["chapter ", "CHAPTER ", "Ch. ", "chap "]
+const range_words: List<Text> = [" to ", " through ", "-", " – "]
+
 const reader = Reader.new([
   Book { name: "Esdras", aliases: [], chapter_lengths: lengths },
 ]) catch _ {
@@ -23,6 +27,8 @@ fn expect_ranges(text: Str, ranges: Str) {
   expect reader.rewrite(text).text == passage.citation
 }
 
+fn whole(chapter: Int) -> Text { "{chapter}:1-{chapter}:{lengths[chapter - 1]}" }
+
 test "a range runs to its chapter's last verse, however the end is worded" {
   (style, chapter) = (each(Style.all), each(1..=4))
   end = each("end", "the end", "The End", "the\u{a0}end", "the end of the chapter")
@@ -36,4 +42,41 @@ test "optional verses that run to the end are flagged" {
   text = "Esdras 2:1 [3 to {each("end", "the end", "the end of the chapter")}]"
   expect reader.find(text)
     == [Reference { start: 0, end: text.size, outcome: :flagged(:choice_of_verses) }]
+}
+
+test "a number that's called a verse is one of the chapter before it" {
+  (at, to, word) = (each("2:", "2.", "2,", "2 verse "), each(range_words), each(verse_words))
+  (first, last) = each((1, 2), (1, 3), (3, 4), (4, 5))
+  expect_ranges("Esdras {at}{first}{to}{word}{last}", "2:{first}-2:{last}")
+  expect_ranges("Esdras {at}{last} and {word}{first}", "2:{last}-2:{last} 2:{first}-2:{first}")
+  expect_ranges("Esdras {at}1, and {word}{first}{to}{last}", "2:1-2:1 2:{first}-2:{last}")
+}
+
+test "a number that's called a chapter is taken whole, unless it has a verse" {
+  (to, word, chapter) = (each(range_words), each(chapter_words), each(2..=3))
+  (start, first, last) = each(("1", 1, 4), ("chapter 1", 1, 4), ("1:1", 1, 1), ("1,3", 3, 3))
+  range = "Esdras {start}{to}{word}{chapter}"
+  ranges = "1:{first}-{chapter}:{lengths[chapter - 1]}"
+  expect_ranges(range, ranges)
+  expect_ranges("{range} and 4", "{ranges} {whole(4)}")
+  expect_ranges("{range} verse 2", "1:{first}-{chapter}:2")
+  expect_ranges("{range}:2 and 3", "1:{first}-{chapter}:2 {chapter}:3-{chapter}:3")
+
+  list = "Esdras {start} and {word}{chapter}"
+  expect_ranges(list, "1:{first}-1:{last} {whole(chapter)}")
+  expect_ranges("{list}, verse 2", "1:{first}-1:{last} {chapter}:2-{chapter}:2")
+}
+
+test "a word settles what the punctuation leaves open" {
+  expect_ranges("Esdras 1, 2 and verse 4", "1:2-1:2 1:4-1:4")
+  expect_ranges("Esdras 1, 1 to verse 2, 4", "1:1-1:2 1:4-1:4")
+  expect_ranges("Esdras 1, 1 to chapter 2, 4", "1:1-2:4")
+  expect_ranges("Esdras 1:1; 3 to verse 4", "1:1-1:1 1:3-1:4")
+}
+
+test "a number that's called a verse or a chapter is never taken for anything else" {
+  (typed, citation) = each(("1:1 to verse 2", "1:1-2"), ("1:3 to chapter 2", "1:3-2:5"))
+  words = each("is read", "May God bless you", "am Sonntag", "Hymn 4:1", "and 3 pm")
+  rewritten = reader.rewrite("Esdras {typed} {words}")
+  expect rewritten.text == "Esdras {citation} {words}"
 }
