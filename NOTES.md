@@ -5,8 +5,8 @@ Each of these gives no flag today. Flagging it would also flag some good referen
 1. **Whose is the number before John?** `Reading 1 John 3:16`, `Psalm 1 John 3:16` and
    `January 1 John 1:1` are all read as 1 John. The Gospel is given where a line breaks after the 1,
    and for `3 John 1:4` if the table has no 3 John.
-2. **A form that isn't known ends the passage early.** `Mt 5:3 to verse 7`
-   gives only 5:3, and `Mt 5:3a and b` only 5:3a. `Gen 1:1 to Gen 2:3` is two verses, as it should be
+2. **A form that isn't known ends the passage early.** `Mt 5:3a and b` gives only 5:3a.
+   `Gen 1:1 to Gen 2:3` is two verses, as it should be
    in "changed from Gen 1:1 to Gen 2:3". A line break straight after `Mt 5:` gives all of chapter 5.
 3. **A number of the next words joins the passage,** and a rewrite may change it. That's so in
    `1. Is 42:1-4; 2. Rom 1:1` on one line, `Ps 23 and 50 people`, `Jn 3:16 - 20 Church Street` and
@@ -67,6 +67,9 @@ Each of these gives no flag today. Flagging it would also flag some good referen
   lower case, and aren't checked against the table. A lone `f` adds the next verse, and may be
   typed as in `3 f.`
 - `the end` and `the end of the chapter` are read as `end`.
+- After a dash, `to`, `through` or `and`, a number may have a word for verse or chapter before it.
+  It's then never a time, a date or a book's number. `Mk 1:40 to chapter 2` takes in all of chapter 2.
+  It's flagged if it can't be what it's called (`Mt 5 to verse 7`), or if `of` follows it.
 - A list goes on to the next line only after a comma, a semicolon or a dash with no space before it.
   Rewriting it joins those lines.
 - A time (`10am`, `10:30 Mass`), a date (`7 January`), an ordinal or a count (`and 2 hymns`) ends a

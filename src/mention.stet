@@ -13,6 +13,7 @@ import ./prose
 import ./titles { read_title }
 import ./typed { spell_ranges }
 import ./verses { Range }
+import ./wording { Label, read_label }
 
 pub data Mention {
   // The text from its start.
@@ -64,12 +65,10 @@ data Heading {
   books: List<Size>,
   text: Str,
   numbers: Str,
-  chapter_word: ChapterWord?,
+  // The word that may stand between a name and its numbers.
+  chapter_word: Label?,
   is_titled: Bool = false,
 }
-
-// The word that may stand between a name and its numbers.
-type ChapterWord = singular | plural
 
 // Reads the mention that the text starts with.
 pub fn read_mention(canon: Canon, text: Str) -> Mention? {
@@ -253,7 +252,7 @@ fn is_ordinary_word(name: Name, is_listed: Bool, run: Run) -> Bool {
 fn may_take_chapters_for_verses(canon: Canon, heading: Heading, run: Run) -> Bool {
   word = heading.chapter_word else return false
   mark = run.verse_mark() else return not canon.has_chapters(heading.books)
-  word is :plural and mark is :comma
+  word is :chapters and mark is :comma
 }
 
 // As in "Thanks to John. 12 came". A dot after the name that citations use marks no abbreviation.
@@ -299,9 +298,10 @@ fn read_heading(canon: Canon, text: Str) -> Heading? {
   if is_lettered_verse(name, text) and not canon.lists(name.key()) { return none }
 
   // The whole name is tried first, since 1 Ch is a book.
-  var books = canon.books_fitting(name), chapter_word: ChapterWord? = none
+  var books = canon.books_fitting(name), chapter_word: Label? = none
   if books.is_empty() and name.words.pop() is some(last) and not name.words.is_empty() {
-    chapter_word = try read_chapter_word(last.lower_ascii())
+    chapter_word = read_label(last.lower_ascii())
+    if chapter_word is none | some(:verse) { return none }
     books = canon.books_fitting(name)
   }
 
@@ -342,10 +342,4 @@ fn titled_headings(canon: Canon, text: Str) -> List<Heading> {
   }
 
   headings
-}
-
-table read_chapter_word(word: Str) -> ChapterWord? {
-  "ch" or "chap" or "chapter" => :singular
-  "chapters"                  => :plural
-  else                        => none
 }

@@ -183,6 +183,8 @@ fn read_as(reading: Reading, steps: [Step], lengths: [Int]) -> Segment fails Pro
   groups = split_before(uniform, :comma)
   for item_steps in groups { items.push(read_item(item_steps)) }
 
+  if not heeds_labels(steps, uniform, reading.chapter) { fail :ambiguous_numbers }
+
   ranges = resolve(items, reading.chapter, lengths)
   prove every chapter: Int? {
     if reading.may_follow(chapter, lengths.size == 1) {
@@ -220,6 +222,28 @@ fn Reading.meaning(self, index: Int, step: Step) -> Joint {
   }
 
   if divides { :colon } else { :comma }
+}
+
+// Whether each number is read as what it's called. `uniform` has the joints that the steps are read
+// with, and `chapter` is the one that's carried into them.
+fn heeds_labels(steps: [Step], uniform: [Step], chapter: Int?) -> Bool {
+  var has_verses = chapter is not none
+  for at, step in uniform {
+    has_verses = has_verses or step.joint is :colon
+    has_own_verse = uniform.get(at + 1)?.joint is some(:colon)
+    is_chapter = has_own_verse or not has_verses
+    is_heeded = match step.label {
+      none => true
+      some(:verse) => not is_chapter
+      some(:chapter) => is_chapter
+      // "Chapters 3, 5" is two of them.
+      some(:chapters) => is_chapter and not (has_own_verse and steps[at + 1].joint is :comma)
+    }
+
+    if not is_heeded { return false }
+  }
+
+  true
 }
 
 spec fn is_one_item(steps: [Step]) -> Bool {

@@ -6,7 +6,7 @@ import ./lexing {
   first_char, skip_blanks, skip_spaces, split_digits, split_word, starts_with_digit,
 }
 import ./prose
-import ./wording { skip_the_end }
+import ./wording { Label, read_label, skip_the_end, split_label }
 
 // What joins a number to the one before it.
 pub type Joint = start | colon | dot | comma | semicolon | conjunction | dash
@@ -15,11 +15,18 @@ pub data Step {
   joint: Joint,
   // Whether the joint has a space in it, as in "5, 1".
   is_spaced: Bool,
+  label: Label? = none,
   // This is empty for a step that's only letters, as in 3a-c or 29-end.
   digits: Str,
   // In lower case.
   letters: Text,
 }
+
+// What follows a number that's called a chapter, to take in all of it.
+const chapter_end = Step { joint: :colon, is_spaced: false, digits: "", letters: "end" }
+
+// All that stands between one step's number and the next, and the text from the next.
+data Link { joint: Joint = :start, is_spaced: Bool = false, label: Label? = none, rest: Str }
 
 pub data Run {
   steps: List<Step>,
@@ -42,7 +49,7 @@ pub fn Run.start_with_chapter(edit self) {
   if first_mark(@steps) is some(:colon | :dot | :comma) {
     @steps[1].joint = :colon
   } else {
-    @steps.insert(1, Step { joint: :colon, is_spaced: false, digits: "", letters: "end" })
+    @steps.insert(1, chapter_end)
   }
 }
 
@@ -63,7 +70,7 @@ pub fn read_run(
     return none
   }
 
-  (first, after_first) = read_step(:start, false, text)
+  (first, after_first) = read_step(Link { rest: text })
   var run = Run { steps: [first], has_choice: false, rest: after_first }
   loop {
     decreases run.rest.size
@@ -74,22 +81,22 @@ pub fn read_run(
       continue
     }
 
-    (joint, is_spaced, next) = read_joint(run.rest) else return run
-    (step, after) = read_step(joint, is_spaced, next)
-    if not continues(run.steps[run.steps.size - 1], step)
-        or ends_sentence(run.steps, joint, is_spaced) {
-      return run
+    link = read_link(run.rest) else break
+    next = link.rest
+    (step, after) = read_step(link)
+    if not continues(run.steps[run.steps.size - 1], step) or ends_sentence(run.steps, link) {
+      break
     }
 
     // In 1 John 1:1-1 John 2:3, the number after the dash is the book's.
-    if joint is :dash and repeats_book(next) { return run }
+    if step.joint is :dash and step.label is none and repeats_book(next) { break }
 
     is_apart = may_stand_apart(run.steps, step)
     if is_apart
         and (starts_reference(next)
           or is_prose(run.steps, step, next)
           or starts_unknown_book(step, next, starts_reference)) {
-      return run
+      break
     }
 
     starts_line = run.rest[..run.rest.size - next.size].has('\n')
@@ -102,6 +109,27 @@ pub fn read_run(
     run.steps.push(step)
     run.rest = after
   }
+
+  if run.steps.any(step => step.is_called_chapter()) { run.mark_chapters() }
+  run
+}
+
+fn Step.is_called_chapter(self) -> Bool { @label is some(:chapter | :chapters) }
+
+// Puts the marks that say the same as the word "chapter". So "1:40 to chapter 2 and 4" becomes
+// 1:40-2:end; 4, and "1:1 and chapter 3" becomes 1:1; 3.
+fn Run.mark_chapters(edit self) {
+  var marked = List<Step>(), follows_end = false
+  for at, step in @steps {
+    starts_afresh = step.joint is :conjunction and (step.is_called_chapter() or follows_end)
+    marked.push(if starts_afresh { Step { ..step, joint: :semicolon } } else { step })
+
+    may_have_verse = @steps.get(at + 1)?.joint is some(:colon | :dot | :comma)
+    follows_end = step.joint is :dash and step.is_called_chapter() and not may_have_verse
+    if follows_end { marked.push(chapter_end) }
+  }
+
+  @steps = marked
 }
 
 fn skip_choice(steps: [Step], text: Str, starts_reference: fn(Str) -> Bool) -> Str? {
@@ -111,11 +139,11 @@ fn skip_choice(steps: [Step], text: Str, starts_reference: fn(Str) -> Bool) -> S
   if text.strip_prefix("/") is some(next)
       and starts_with_digit(next)
       and not starts_reference(next) {
-    return read_step(:start, false, next).1
+    return read_step(Link { rest: next }).1
   }
 
-  (joint, is_spaced, after_joint) = read_joint(text) else return skip_bracket(skip_spaces(text))
-  if ends_sentence(steps, joint, is_spaced) { none } else { skip_bracket(after_joint) }
+  link = read_link(text) else return skip_bracket(skip_spaces(text))
+  if ends_sentence(steps, link) { none } else { skip_bracket(link.rest) }
 }
 
 // Skips a bracket that holds only steps, such as the other number of Psalm 22(23), or the optional
@@ -124,12 +152,12 @@ fn skip_bracket(text: Str) -> Str? {
   claim if result is some(rest) { rest.size < text.size }
 
   inside = try (text.strip_prefix("(") else text.strip_prefix("["))
-  var rest = read_joint(inside)?.2 else skip_spaces(inside)
+  var rest = read_link(inside)?.rest else skip_spaces(inside)
   if not starts_with_digit(rest) { return none }
   loop {
     decreases rest.size
 
-    (step, after) = read_step(:start, false, rest)
+    (step, after) = read_step(Link { rest })
     is_step = match step.letters[..] {
       "" => not step.digits.is_empty()
       "f" | "ff" | "end" => true
@@ -139,7 +167,7 @@ fn skip_bracket(text: Str) -> Str? {
     if not is_step { return none }
     at_end = skip_spaces(split_mark(skip_spaces(after)).1)
     if (at_end.strip_prefix(")") else at_end.strip_prefix("]")) is some(end) { return end }
-    rest = (try read_joint(after)).2
+    rest = (try read_link(after)).rest
   }
 }
 
@@ -180,8 +208,8 @@ fn may_start_times_or_days(text: Str) -> Bool {
 }
 
 fn skip_link(text: Str) -> Str? {
-  (joint, _, rest) = try read_joint(text)
-  if joint is :dash | :conjunction { rest } else { none }
+  link = try read_link(text)
+  if link.joint is :dash | :conjunction { link.rest } else { none }
 }
 
 // Whether a step that starts a line may number a list's item, as in "2. Psalm 23" or "5 Creed".
@@ -197,14 +225,16 @@ fn may_number_item(step: Step, after: Str, starts_reference: fn(Str) -> Bool) ->
     or (item.size < after_mark.size and starts_reference(item))
 }
 
-// Whether a step is a word "end" that may start a phrase, as in "5:3 to end the service".
+// Whether a step's word may start a phrase, as in "5:3 to end the service" or "5:3 and verse 2 of
+// the hymn".
 fn may_start_phrase(step: Step, after: Str, starts_reference: fn(Str) -> Bool) -> Bool {
-  if step.letters != "end" { return false }
+  is_end = step.letters == "end"
+  if not is_end and (step.label is none or step.joint is :colon) { return false }
   at_word = skip_spaces(after.trim_prefix("-"))
   match split_word(at_word).0.lower_ascii() {
     "of" => true
     "" | "and" | "or" => false
-    else => step.is_spaced and not starts_reference(at_word)
+    else => is_end and step.is_spaced and not starts_reference(at_word)
   }
 }
 
@@ -222,9 +252,10 @@ fn starts_unknown_book(step: Step, text: Str, starts_reference: fn(Str) -> Bool)
     and not starts_reference(at_word)
 }
 
-// Whether a step's number might belong to what follows the reference. The 1 of 5:1 or 5,1 can't.
+// Whether a step's number might belong to what follows the reference. The 1 of 5:1, 5,1 or
+// "verse 1" can't.
 fn may_stand_apart(steps: [Step], step: Step) -> Bool {
-  match step.joint {
+  step.label is none and match step.joint {
     :start => false
     :colon | :dot | :dash => step.is_spaced
     :comma => step.is_spaced or first_mark(steps) is some(:colon | :dot)
@@ -233,8 +264,8 @@ fn may_stand_apart(steps: [Step], step: Step) -> Bool {
 }
 
 // Only a style that spaces its dots, as 5, 1. 3 and 5. 1 do, carries on after a full stop.
-fn ends_sentence(steps: [Step], joint: Joint, is_spaced: Bool) -> Bool {
-  if joint is not :dot or not is_spaced { return false }
+fn ends_sentence(steps: [Step], link: Link) -> Bool {
+  if link.joint is not :dot or not link.is_spaced { return false }
   mark = steps.get(1) else return false
   mark.joint is :colon or (mark.joint is :dot and not mark.is_spaced)
 }
@@ -259,17 +290,18 @@ pub fn is_parts(letters: Str) -> Bool {
     and every i in 1..letters.size { letters[i - 1] < letters[i] }
 }
 
-fn read_step(joint: Joint, is_spaced: Bool, text: Str) -> (Step, Str) {
-  claim result.1.size <= text.size
-  claim if starts_with_digit(text) { result.1.size < text.size }
+fn read_step(link: Link) -> (Step, Str) {
+  claim result.1.size <= link.rest.size
+  claim if starts_with_digit(link.rest) { result.1.size < link.rest.size }
 
+  Link { joint, is_spaced, label, rest: text } = link
   (digits, after_digits) = split_digits(text)
   if digits.is_empty() and skip_the_end(text) is some(rest) {
     return (Step { joint, is_spaced, digits, letters: "end" }, rest)
   }
 
   (letters, rest) = split_suffix(after_digits)
-  (Step { joint, is_spaced, digits, letters: letters.lower_ascii() }, rest)
+  (Step { joint, is_spaced, label, digits, letters: letters.lower_ascii() }, rest)
 }
 
 // Splits off the letters that belong to a number.
@@ -282,13 +314,15 @@ fn split_suffix(text: Str) -> (Str, Str) {
     return (word, if has_own_dot { after_word.trim_prefix(".") } else { after_word })
   }
 
-  if read_joint(text) is some((:colon, _, next)) and starts_with_digit(next) { return ("", text) }
+  if read_link(text) is some(link) and link.joint is :colon and starts_with_digit(link.rest) {
+    return ("", text)
+  }
+
   unicode.split_prefix_where(text, c => c is 'a'..='z' | 'A'..='Z')
 }
 
-// Returns the joint, whether it's spaced, and what follows it.
-fn read_joint(text: Str) -> (Joint, Bool, Str)? {
-  claim if result is some((_, _, rest)) { rest.size < text.size }
+fn read_link(text: Str) -> Link? {
+  claim if result is some(link) { link.rest.size < text.size }
 
   at_mark = skip_spaces(text)
   (mark, after_mark) = split_mark(at_mark)
@@ -301,9 +335,25 @@ fn read_joint(text: Str) -> (Joint, Bool, Str)? {
 
   (word, after_word) = split_word(next)
   match worded_joint(mark, word.lower_ascii()) {
-    some(:colon) => (:colon, false, skip_spaces(after_word.trim_prefix(".")))
-    some(joint) => (joint, true, skip_spaces(after_word))
-    none => (try mark, at_mark.size < text.size or next.size < after_mark.size, next)
+    some(:colon) => Link {
+      joint: :colon,
+      label: :verse,
+      rest: skip_spaces(after_word.trim_prefix(".")),
+    }
+    some(joint) => {
+      (label, rest) = split_label(skip_spaces(after_word))
+      Link { joint, is_spaced: true, label, rest }
+    }
+    none => {
+      joint = try mark
+      (label, rest) = if joint is :dash | :conjunction { split_label(next) } else { (none, next) }
+      Link {
+        joint,
+        is_spaced: at_mark.size < text.size or next.size < after_mark.size,
+        label,
+        rest,
+      }
+    }
   }
 }
 
@@ -339,7 +389,7 @@ table marked_joint(mark: Char) -> Joint? {
 
 fn worded_joint(mark: Joint?, word: Str) -> Joint? {
   match (mark, word) {
-    (none | some(:comma | :colon | :semicolon), "v" | "vv" | "vs" | "verse" | "verses") => :colon
+    (none | some(:comma | :colon | :semicolon), _) if read_label(word) is some(:verse) => :colon
     (none | some(:comma), "and") => :conjunction
     (some(:semicolon), "and") => :semicolon
     (none, "to" | "through") => :dash

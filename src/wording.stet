@@ -2,6 +2,26 @@
 
 import ./lexing { skip_spaces, split_word, starts_with_digit }
 
+// What the word before a number calls it.
+pub type Label = verse | chapter | chapters
+
+pub table read_label(word: Str) -> Label? {
+  "v" or "vv" or "vs" or "verse" or "verses" => :verse
+  "ch" or "chap" or "chapter"                => :chapter
+  "chapters"                                 => :chapters
+  else                                       => none
+}
+
+// Splits off a label, if the text starts with one and it has a number after it.
+pub fn split_label(text: Str) -> (Label?, Str) {
+  claim result.1.size <= text.size
+
+  (word, after_word) = split_word(text)
+  number = skip_spaces(after_word.trim_prefix("."))
+  label = read_label(word.lower_ascii())
+  if label is not none and starts_with_digit(number) { (label, number) } else { (none, text) }
+}
+
 // Skips "the end" or "the end of the chapter".
 pub fn skip_the_end(text: Str) -> Str? {
   claim if result is some(rest) { rest.size <= text.size }
