@@ -489,3 +489,39 @@ test "a verse or a chapter of something else is flagged" {
 
 expect found("Mt 5:3 and {each("verses of a hymn", "chapter meeting", "v.")}")
   == ["Mt 5:3 = Matthew 5:3"]
+
+const unreadable_flag = "! the numbers can't be read as chapters and verses"
+
+test "a range in words that can't be followed to its end is flagged" {
+  (typed, rest) = each(
+    ("Mk 1:29", " to\nthe end"),
+    ("Mk 1:29", "\r\nto verse 39"),
+    ("Mark chapter 1, verse 40", ", to chapter 2, verse 12"),
+    ("Mark chapter 1", " from verse 29 to 39"),
+    ("Mk 1:29", " through to the end"),
+    ("Mk 1:29", " to the last verse"),
+    ("Mk 1:29", " to verse thirty"),
+    ("Mk 1:29", " (to the end)"),
+    ("Mk 1:4 to 12", " of chapter 2"),
+  )
+  expect found("{typed}{rest}") == ["{typed} {unreadable_flag}"]
+  expect reader.rewrite("{typed}{rest}").text == "{typed}{rest}"
+}
+
+expect found("Mk 1:1-8 or 1:4 to\nthe end")[1] == "1:4 {unreadable_flag}"
+
+test "words that spell out no range don't flag a reading" {
+  rest = each(
+    " to be read",
+    ", to end the service",
+    ". To the end of term",
+    "\nTo the end of the earth",
+    "\n\nto the end",
+    "\nVerse 1 is sung",
+    "\n9 to 11 am",
+  )
+  typed = each("Mt 5:3-4", "Matthew chapter 5, verses 3-4")
+  expect found("{typed}{rest}") == ["{typed} = Matthew 5:3-4"]
+}
+
+expect found("Mt 5:3, up to 50 people") == ["Mt 5:3 = Matthew 5:3"]
