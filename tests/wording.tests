@@ -80,3 +80,35 @@ test "a number that's called a verse or a chapter is never taken for anything el
   rewritten = reader.rewrite("Esdras {typed} {words}")
   expect rewritten.text == "Esdras {citation} {words}"
 }
+
+// Each TO is a way to say "to".
+table Spelled     | typed: Str                                  | ranges: Str {
+  end             | "1:2 TO the end"                            | "1:2-1:4"
+  chapter_end     | "1.2 TO the end of the chapter"             | "1:2-1:4"
+  later_end       | "1:2 TO the end of chapter 3"               | "1:2-3:3"
+  verse           | "2, 2 TO verse 4"                           | "2:2-2:4"
+  last_verse      | "2:2 TO the last verse"                     | "2:2-2:5"
+  verses          | "2 verses 1a TO 3"                          | "2:1a-2:3"
+  from_verse      | "2 from v. 2 TO the end"                    | "2:2-2:5"
+  listed          | "2:1 and 3 TO verse 4"                      | "2:1-2:1 2:3-2:4"
+  chapter         | "1:2 TO chapter 3"                          | "1:2-3:3"
+  chapters        | "chapters 1 TO 3"                           | "1:1-3:3"
+  later_verse     | "1:1 TO 2 verse 3"                          | "1:1-2:3"
+  verse_of_later  | "1:1 TO verse 3 of chapter 2"               | "1:1-2:3"
+  in_full         | "chapter 1 verse 2 TO chapter 2 verse 3"    | "1:2-2:3"
+  with_its_commas | "chapter 1, verse 2, TO chapter 2, verse 3" | "1:2-2:3"
+}
+
+test "a range in words is given whole or flagged, wherever its line breaks" {
+  spelled = each(Spelled.all)
+  to = each("to", "through", "through to", "up to", "- to")
+  words = spelled.typed.replace("TO", to).split_text(" ").map(word => "{word}")
+
+  // A name has to be on the same line as its chapter.
+  name_size = if words[0].starts_with("chapter") { 2 } else { 1 }
+  (at, gap) = (each(name_size..words.size), each(" ", "\n", " \r\n  "))
+  text = "Esdras {words[..at].join(" ")}{gap}{words[at..].join(" ")}"
+
+  [Reference { outcome, .. }] = reader.find(text) else panic("not one reference: {text}")
+  if outcome is :passage(_) { expect_ranges(text, spelled.ranges) }
+}
