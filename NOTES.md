@@ -26,6 +26,8 @@ Each of these gives no flag today. Flagging it would also flag some good referen
 6. A reading under one of the titles that README.md lists is never given to me as a passage of the
    wrong book.
 7. A flagged reference stays exactly as I typed it.
+8. A range that I spell out with "to" and "verse", "chapter" or "the end" is given whole or flagged,
+   and never cut short.
 
 ## Other rules
 **Names**
@@ -70,6 +72,9 @@ Each of these gives no flag today. Flagging it would also flag some good referen
 - After a dash, `to`, `through` or `and`, a number may have a word for verse or chapter before it.
   It's then never a time, a date or a book's number. `Mk 1:40 to chapter 2` takes in all of chapter 2.
   It's flagged if it can't be what it's called (`Mt 5 to verse 7`), or if `of` follows it.
+- A range in words is flagged as unreadable if a line break, a comma or an unusual wording stops it,
+  as in `Mk 1:29, to the end` or `Mk 1:29 to the last verse`. The flag covers the part that was read.
+  A full stop, an empty line or a line that starts with `To` begins something new.
 - A list goes on to the next line only after a comma, a semicolon or a dash with no space before it.
   Rewriting it joins those lines.
 - A time (`10am`, `10:30 Mass`), a date (`7 January`), an ordinal or a count (`and 2 hymns`) ends a

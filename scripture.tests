@@ -513,7 +513,6 @@ expect found("Mk 1:1-8 or 1:4 to\nthe end")[1] == "1:4 {unreadable_flag}"
 test "words that spell out no range don't flag a reading" {
   rest = each(
     " to be read",
-    ", to end the service",
     ". To the end of term",
     "\nTo the end of the earth",
     "\n\nto the end",
@@ -524,4 +523,5 @@ test "words that spell out no range don't flag a reading" {
   expect found("{typed}{rest}") == ["{typed} = Matthew 5:3-4"]
 }
 
-expect found("Mt 5:3, up to 50 people") == ["Mt 5:3 = Matthew 5:3"]
+expect found("Mt 5:3, {each("up to 50 people", "to end the service")}") == ["Mt 5:3 = Matthew 5:3"]
+expect found("Mt 5:3 to 4 in the Chapter House") == ["Mt 5:3 to 4 = Matthew 5:3-4"]

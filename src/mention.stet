@@ -2,6 +2,7 @@
 
 import unicode
 import ./canon { Canon }
+import ./leftovers { stops_short }
 import ./lexing {
   first_char, is_past_number, is_rest, skip_spaces, split_digits, starts_with_digit,
 }
@@ -26,6 +27,8 @@ pub data Mention {
   is_doubtful: Bool = false,
   // The words before its numbers suggest another way to read them.
   is_unclear: Bool = false,
+  // The words after it go on with its range.
+  is_cut_short: Bool = false,
   // Its name ends a title that may mean another book.
   is_titled: Bool = false,
 }
@@ -106,6 +109,7 @@ fn complete(canon: Canon, take heading: Heading) -> Mention? {
     run,
     is_doubtful,
     is_unclear: may_take_chapters_for_verses(canon, heading, run),
+    is_cut_short: stops_short(run, heading.chapter_word is not none),
     is_titled: heading.is_titled,
   }
 }
@@ -136,6 +140,7 @@ pub fn read_alternative(canon: Canon, previous: Mention, after: Str) -> Mention?
     run,
     is_doubtful: previous.is_doubtful,
     is_unclear: is_other_mark and mark is not :colon and canon.has_chapters(previous.books),
+    is_cut_short: stops_short(run, has_chapter_word: false),
     is_titled: previous.is_titled,
   }
 }
@@ -284,6 +289,7 @@ pub fn Mention.selection(self, canon: Canon) -> Selection fails Problem {
   if @run.has_choice { fail :choice_of_verses }
   ranges = read_ranges(@run.steps, canon.books[book].chapter_lengths)
   if @is_unclear or @run.may_hold_prose { fail :ambiguous_numbers }
+  if @is_cut_short { fail :unreadable }
   Selection { book, ranges }
 }
 

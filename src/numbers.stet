@@ -44,6 +44,13 @@ pub fn Run.verse_mark(self) -> Joint? {
 
 pub fn Run.has_verse_mark(self) -> Bool { @verse_mark() is not none }
 
+// Whether its last number ends a range that may be spelled out, as "to 12" and "-verse 12" are.
+pub fn Run.ends_worded_range(self) -> Bool {
+  @steps.last_where(step => step != chapter_end) is some(last)
+    and last.joint is :dash
+    and (last.is_spaced or last.label is not none)
+}
+
 // Makes the first number a chapter whatever stands before it, so that 2,3 is 2:3, and 2 is 2:end.
 pub fn Run.start_with_chapter(edit self) {
   if first_mark(@steps) is some(:colon | :dot | :comma) {

@@ -34,7 +34,7 @@ pub fn skip_the_end(text: Str) -> Str? {
 }
 
 // Skips these words, in any case of letters.
-fn skip_words(text: Str, words: Str) -> Str? {
+pub fn skip_words(text: Str, words: Str) -> Str? {
   from text
   claim if result is some(rest) { rest.size <= text.size }
 
