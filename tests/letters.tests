@@ -49,3 +49,17 @@ test "an f adds the next verse and an ff is flagged, however they're spaced and 
   expect reader.find(open)
     == [Reference { start: 0, end: open.size, outcome: :flagged(:open_ended) }]
 }
+
+test "a later half without its number is never dropped" {
+  (first, later) = each(("a", "b"), ("a", "cd"), ("ab", "c"), ("c", "e"))
+  joint = each(" and ", ", and ", " & ", ", ", " to ", " - ")
+  typed = "1 Esdras 3{each(Style.all).divider}5{first}{joint}{later}"
+  expect reader.find("{typed}{each("", ".", " is read")}")
+    == [Reference { start: 0, end: typed.size, outcome: :flagged(:unreadable) }]
+}
+
+test "a word after a half verse isn't taken for another half" {
+  words = each("a hymn", "be glad", "below", "do come", "Ben", "d\u{e9}but", "chips")
+  rest = "{each(" and ", ", ", " to ", " - ")}{words}"
+  expect reader.rewrite("1 Esd 3:5a{rest}").text == "1 Esdras 3:5a{rest}"
+}
