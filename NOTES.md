@@ -5,7 +5,7 @@ Each of these gives no flag today. Flagging it would also flag some good referen
 1. **Whose is the number before John?** `Reading 1 John 3:16`, `Psalm 1 John 3:16` and
    `January 1 John 1:1` are all read as 1 John. The Gospel is given where a line breaks after the 1,
    and for `3 John 1:4` if the table has no 3 John.
-2. **A form that isn't known ends the passage early.** `Mt 5:3a and b` gives only 5:3a.
+2. **A form that isn't known ends the passage early.**
    `Gen 1:1 to Gen 2:3` is two verses, as it should be
    in "changed from Gen 1:1 to Gen 2:3". A line break straight after `Mt 5:` gives all of chapter 5.
 3. **A number of the next words joins the passage,** and a rewrite may change it. That's so in
@@ -68,6 +68,7 @@ Each of these gives no flag today. Flagging it would also flag some good referen
 - Half verses are letters in alphabetical order, starting from a to e. They're kept as typed, in
   lower case, and aren't checked against the table. A lone `f` adds the next verse, and may be
   typed as in `3 f.`
+- A later half without its number, as in `3a and b` or `3a, c`, is flagged as unreadable.
 - `the end` and `the end of the chapter` are read as `end`.
 - After a dash, `to`, `through` or `and`, a number may have a word for verse or chapter before it.
   It's then never a time, a date or a book's number. `Mk 1:40 to chapter 2` takes in all of chapter 2.

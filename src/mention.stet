@@ -208,6 +208,7 @@ fn read_whole_run(canon: Canon, books: [Size], text: Str) -> Run? {
     run.steps.extend(end.steps)
     run.has_choice = run.has_choice or end.has_choice
     run.may_hold_prose = run.may_hold_prose or end.may_hold_prose
+    run.is_loose = run.is_loose or end.is_loose
     run.rest = end.rest
   }
 }
@@ -287,6 +288,7 @@ pub fn Mention.selection(self, canon: Canon) -> Selection fails Problem {
   book = @books[0]
   if @is_doubtful { fail :doubtful }
   if @run.has_choice { fail :choice_of_verses }
+  if @run.is_loose { fail :unreadable }
   ranges = read_ranges(@run.steps, canon.books[book].chapter_lengths)
   if @is_unclear or @run.may_hold_prose { fail :ambiguous_numbers }
   if @is_cut_short { fail :unreadable }

@@ -34,6 +34,8 @@ pub data Run {
   has_choice: Bool,
   // One of its steps may belong to the words after it, as in "5:3 - End of Mass".
   may_hold_prose: Bool = false,
+  // One of its steps is joined on too loosely to be trusted, as in "3a and b".
+  is_loose: Bool = false,
   rest: Str,
 }
 
@@ -91,9 +93,9 @@ pub fn read_run(
     link = read_link(run.rest) else break
     next = link.rest
     (step, after) = read_step(link)
-    if not continues(run.steps[run.steps.size - 1], step) or ends_sentence(run.steps, link) {
-      break
-    }
+    previous = run.steps[run.steps.size - 1]
+    is_loose = is_lone_half(previous, step, next)
+    if not (is_loose or continues(previous, step)) or ends_sentence(run.steps, link) { break }
 
     // In 1 John 1:1-1 John 2:3, the number after the dash is the book's.
     if step.joint is :dash and step.label is none and repeats_book(next) { break }
@@ -113,6 +115,7 @@ pub fn read_run(
       run.may_hold_prose = true
     }
 
+    run.is_loose = run.is_loose or is_loose
     run.steps.push(step)
     run.rest = after
   }
@@ -287,6 +290,24 @@ fn continues(previous: Step, step: Step) -> Bool {
   }
 
   not step.is_spaced and is_parts(previous.letters) and is_parts(step.letters)
+}
+
+// Whether a step, which `text` starts with, is a later half of the verse before, as in "3a and b".
+fn is_lone_half(previous: Step, step: Step, text: Str) -> Bool {
+  if not step.digits.is_empty() or not step.is_spaced { return false }
+
+  // A capital is more often an initial, as in "3a, B. Smith".
+  word = split_word(text).0
+  half = match step.joint {
+    :conjunction => word.lower_ascii()
+    :comma | :dash => "{word}"
+    else => return false
+  }
+
+  is_parts(previous.letters)
+    and is_parts(half)
+    and half != "be"
+    and half.bytes.all(letter => previous.letters[previous.letters.size - 1] < letter <= 'e')
 }
 
 // Parts are lettered in order, as in 4bcd. They start early in the alphabet, since f means "and the
