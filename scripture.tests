@@ -530,3 +530,17 @@ test "a half verse without its number is flagged" {
   expect found("Mt 5:3a and b") == ["Mt 5:3a and b {unreadable_flag}"]
   expect found("Mt 5:3a and a hymn") == ["Mt 5:3a = Matthew 5:3a"]
 }
+
+test "a chapter whose verses start the next line is flagged" {
+  expect found("Mt 5:\n3-12") == ["Mt 5:\n3-12 {unreadable_flag}"]
+  expect found("Mt 5:\nThe Beatitudes") == ["Mt 5 = Matthew 5"]
+}
+
+test "a colon may still introduce a next line that has no verses" {
+  line =
+    each("10:30 Mass", "7 January", "3rd Sunday", "1 Cor 13", "1 Peter 2:4", "Chapter 6", "\n3")
+  expect found("Mt 5:\n{line}")[0] == "Mt 5 = Matthew 5"
+  expect found("Mt 5:1-12:\n{each("1. Who is blessed?", "3 questions")}")
+    == ["Mt 5:1-12 = Matthew 5:1-12"]
+  expect found("Mt 5:3:\n4") == ["Mt 5:3 = Matthew 5:3"]
+}
