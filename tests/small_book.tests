@@ -99,3 +99,11 @@ test "a line break after a dash never changes a range" {
   wrapped = reader.find("1 Esdras {first}{dash}{line_break}{name}{last}")
   expect wrapped.map(each => each.outcome) == whole.map(each => each.outcome)
 }
+
+test "a line break after a chapter's colon is flagged, wherever the chapter stands" {
+  before = each("2", "chapter 2", "1:1; 2", "1:1, 2", "1:1-2", "1 and 2", "1:1-1 Esdras 2")
+  line_break = each("\n", "\r\n", " \n  ", "\n\t")
+  typed = "1 Esdras {before}:{line_break}{each("3", "3-4", "3a, 5", "vv. 3-4")}"
+  expect reader.find("{typed}.")
+    == [Reference { start: 0, end: typed.size, outcome: :flagged(:unreadable) }]
+}
