@@ -5,9 +5,8 @@ Each of these gives no flag today. Flagging it would also flag some good referen
 1. **Whose is the number before John?** `Reading 1 John 3:16`, `Psalm 1 John 3:16` and
    `January 1 John 1:1` are all read as 1 John. The Gospel is given where a line breaks after the 1,
    and for `3 John 1:4` if the table has no 3 John.
-2. **A form that isn't known ends the passage early.**
-   `Gen 1:1 to Gen 2:3` is two verses, as it should be
-   in "changed from Gen 1:1 to Gen 2:3". A line break straight after `Mt 5:` gives all of chapter 5.
+2. **A form that isn't known ends the passage early.** `Gen 1:1 to Gen 2:3` is two verses, as it
+   should be in "changed from Gen 1:1 to Gen 2:3".
 3. **A number of the next words joins the passage,** and a rewrite may change it. That's so in
    `1. Is 42:1-4; 2. Rom 1:1` on one line, `Ps 23 and 50 people`, `Jn 3:16 - 20 Church Street` and
    `Jn 3:16, 6:30 Evensong`.
@@ -78,6 +77,8 @@ Each of these gives no flag today. Flagging it would also flag some good referen
   A full stop, an empty line or a line that starts with `To` begins something new.
 - A list goes on to the next line only after a comma, a semicolon or a dash with no space before it.
   Rewriting it joins those lines.
+- `Mt 5:` is flagged as unreadable if the next line starts with a number that's no time, date or
+  book's. So is `Mt 5:1-6:`, unless that number looks like a count or a list's.
 - A time (`10am`, `10:30 Mass`), a date (`7 January`), an ordinal or a count (`and 2 hymns`) ends a
   reference. A time like `18:30 Mass` does too, except straight after the name. A count is taken for
   a verse or a chapter after a comma, or if it's larger than the number before it.

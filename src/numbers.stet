@@ -34,7 +34,8 @@ pub data Run {
   has_choice: Bool,
   // One of its steps may belong to the words after it, as in "5:3 - End of Mass".
   may_hold_prose: Bool = false,
-  // One of its steps is joined on too loosely to be trusted, as in "3a and b".
+  // One of its steps is joined on too loosely to be trusted, as in "3a and b", or verses that start
+  // the line after their chapter's colon.
   is_loose: Bool = false,
   rest: Str,
 }
@@ -90,11 +91,12 @@ pub fn read_run(
       continue
     }
 
-    link = read_link(run.rest) else break
+    previous = run.steps[run.steps.size - 1]
+    wrapped = read_wrapped_colon(previous, run.rest, starts_reference)
+    link = wrapped else read_link(run.rest) else break
     next = link.rest
     (step, after) = read_step(link)
-    previous = run.steps[run.steps.size - 1]
-    is_loose = is_lone_half(previous, step, next)
+    is_loose = wrapped is not none or is_lone_half(previous, step, next)
     if not (is_loose or continues(previous, step)) or ends_sentence(run.steps, link) { break }
 
     // In 1 John 1:1-1 John 2:3, the number after the dash is the book's.
@@ -383,6 +385,30 @@ fn read_link(text: Str) -> Link? {
       }
     }
   }
+}
+
+// Reads a colon that ends its line, if the next line may start with the verses of `previous`.
+fn read_wrapped_colon(previous: Step, text: Str, starts_reference: fn(Str) -> Bool) -> Link? {
+  from text
+  claim if result is some(link) { link.rest.size < text.size }
+
+  if previous.joint is :colon or not previous.letters.is_empty() { return none }
+  after_colon = try skip_spaces(text).strip_prefix(":")
+  (label, line) = split_label(skip_blanks(try skip_line_break(skip_blanks(after_colon))))
+  if not starts_with_digit(line) or label is some(:chapter | :chapters) { return none }
+
+  link = Link { joint: :colon, label, rest: line }
+  (step, after) = read_step(link)
+
+  // After "5:1-12", the colon more likely introduces a list.
+  may_be_verse = previous.joint is not :start | :semicolon
+  is_apart = starts_reference(line)
+    or starts_unknown_book(step, line, starts_reference)
+    or is_time_or_ordinal(line, :twenty_four_hour)
+    or prose.starts_with_date(line)
+    or (may_be_verse
+      and (prose.starts_with_count(line) or may_number_item(step, after, starts_reference)))
+  if is_apart { none } else { link }
 }
 
 // Skips a dash, and the line break after it if there's one.
