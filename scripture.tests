@@ -544,3 +544,32 @@ test "a colon may still introduce a next line that has no verses" {
     == ["Mt 5:1-12 = Matthew 5:1-12"]
   expect found("Mt 5:3:\n4") == ["Mt 5:3 = Matthew 5:3"]
 }
+
+test "a service's time isn't added to a reading, whatever the service is called" {
+  typed = each("Lk 2:1-14, 10:30", "Lk 2:14 – 10.30", "Jn 3:16, 6:30", "Mk 1:1,\n18:30")
+  expect found("{typed} Sung Mass") == ["{typed} {numbers_flag}"]
+  expect reader.rewrite("{typed} Sung Mass").text == "{typed} Sung Mass"
+}
+
+expect found("Lk 2:1-14 or 10:30 Sung Mass") == ["Lk 2:1-14 = Luke 2:1-14", "10:30 {numbers_flag}"]
+
+test "a chapter and a verse that don't stand as a time would are still read" {
+  (typed, rest, citation) = each(
+    ("Lk 2:1-14; 10:30", "", "Luke 2:1-14; 10:30"),
+    ("Lk 2:1-14; 10:30", "\nSung Mass", "Luke 2:1-14; 10:30"),
+    ("Lk 2:1-14; 10:30", ". Then", "Luke 2:1-14; 10:30"),
+    ("Lk 2:1-14; 10:27", " is read by Anne", "Luke 2:1-14; 10:27"),
+    ("Lk 2:1; 10:30 and 33", " is read by Anne", "Luke 2:1; 10:30, 33"),
+    ("Lk 9:51-10:15", " is read by Anne", "Luke 9:51-10:15"),
+    ("Lk 9:51-\n10:15", " is read by Anne", "Luke 9:51-10:15"),
+    ("Lk 9:51 to chapter 10:15", " is read by Anne", "Luke 9:51-10:15"),
+    ("Lk 10:30", " is read by Anne", "Luke 10:30"),
+  )
+  expect found("{typed}{rest}") == ["{typed} = {citation}"]
+}
+
+test "a citation that would look like a time is left as typed" {
+  rewritten = reader.rewrite("Lk 2,1;10,30 is read")
+  expect rewritten.text == "Lk 2,1;10,30 is read"
+  expect rewritten.references[0].outcome == :flagged(:unsafe_to_rewrite)
+}
