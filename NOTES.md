@@ -8,8 +8,7 @@ Each of these gives no flag today. Flagging it would also flag some good referen
 2. **A form that isn't known ends the passage early.** `Gen 1:1 to Gen 2:3` is two verses, as it
    should be in "changed from Gen 1:1 to Gen 2:3".
 3. **A number of the next words joins the passage,** and a rewrite may change it. That's so in
-   `1. Is 42:1-4; 2. Rom 1:1` on one line, `Ps 23 and 50 people`, `Jn 3:16 - 20 Church Street` and
-   `Jn 3:16, 6:30 Evensong`.
+   `1. Is 42:1-4; 2. Rom 1:1` on one line, `Ps 23 and 50 people` and `Jn 3:16 - 20 Church Street`.
 4. **A verse is taken for a time or a date.** `Luke 4:15 Eucharist` isn't reported, and
    `Jn 3, 16 May God bless you` gives all of chapter 3.
 5. **A shorter form may have left out its chapter.** Where commas follow both chapters and verses,
@@ -86,6 +85,10 @@ Each of these gives no flag today. Flagging it would also flag some good referen
   times or days (`9 and 11 am`, `7-14 January`), a day before a bare time (`7 January 10:30`), a
   number that starts a line as a list's would (`2. Psalm 23`), and an `end` that starts a phrase
   (`- End of Mass`).
+- It's flagged too if it would end in a further chapter and verse that could be a quarter hour (up to
+  23, a colon or a dot, then 15, 30 or 45), with a space before it and a word straight after it on
+  that line. That takes in a shorter form (`or 10:30 Sung Mass`), and a line that starts with the
+  time after a comma or a semicolon. A number straight after a name or `chapter` isn't a time.
 - A bracket of nothing but numbers and what may join them offers a choice, wherever it stands in a
   reference. So `John 1:(1-9), 10-18` and `Mt 5 (vv. 1-12)` are flagged.
 - `Gen 1:1-Gen 2:3` is one range, but with spaces around the dash it's two references.

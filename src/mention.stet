@@ -27,6 +27,9 @@ pub data Mention {
   is_doubtful: Bool = false,
   // The words before its numbers suggest another way to read them.
   is_unclear: Bool = false,
+  // One of its numbers may not be the chapter or the verse that it seems, whether or not that
+  // exists.
+  has_suspect_number: Bool = false,
   // The words after it go on with its range.
   is_cut_short: Bool = false,
   // Its name ends a title that may mean another book.
@@ -109,6 +112,7 @@ fn complete(canon: Canon, take heading: Heading) -> Mention? {
     run,
     is_doubtful,
     is_unclear: may_take_chapters_for_verses(canon, heading, run),
+    has_suspect_number: run.may_end_in_time,
     is_cut_short: stops_short(run, heading.chapter_word is not none),
     is_titled: heading.is_titled,
   }
@@ -133,6 +137,7 @@ pub fn read_alternative(canon: Canon, previous: Mention, after: Str) -> Mention?
 
   // In "Lk 2:22-40 or 22, 39-40", the comma isn't what this writer puts after a chapter.
   is_other_mark = previous.is_unclear or (previous.run.verse_mark() else mark) != mark
+  may_end_in_time = run.may_end_in_time or prose.skip_quarter_hour(text)?.size == run.rest.size
   Mention {
     text,
     books: previous.books,
@@ -140,6 +145,7 @@ pub fn read_alternative(canon: Canon, previous: Mention, after: Str) -> Mention?
     run,
     is_doubtful: previous.is_doubtful,
     is_unclear: is_other_mark and mark is not :colon and canon.has_chapters(previous.books),
+    has_suspect_number: may_end_in_time,
     is_cut_short: stops_short(run, has_chapter_word: false),
     is_titled: previous.is_titled,
   }
@@ -209,6 +215,7 @@ fn read_whole_run(canon: Canon, books: [Size], text: Str) -> Run? {
     run.has_choice = run.has_choice or end.has_choice
     run.may_hold_prose = run.may_hold_prose or end.may_hold_prose
     run.is_loose = run.is_loose or end.is_loose
+    run.may_end_in_time = end.may_end_in_time
     run.rest = end.rest
   }
 }
@@ -289,6 +296,7 @@ pub fn Mention.selection(self, canon: Canon) -> Selection fails Problem {
   if @is_doubtful { fail :doubtful }
   if @run.has_choice { fail :choice_of_verses }
   if @run.is_loose { fail :unreadable }
+  if @has_suspect_number { fail :ambiguous_numbers }
   ranges = read_ranges(@run.steps, canon.books[book].chapter_lengths)
   if @is_unclear or @run.may_hold_prose { fail :ambiguous_numbers }
   if @is_cut_short { fail :unreadable }

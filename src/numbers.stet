@@ -37,6 +37,8 @@ pub data Run {
   // One of its steps is joined on too loosely to be trusted, as in "3a and b", or verses that start
   // the line after their chapter's colon.
   is_loose: Bool = false,
+  // Its last two steps could be a time, as in "2:1-14, 10:30 Sung Mass".
+  may_end_in_time: Bool = false,
   rest: Str,
 }
 
@@ -82,6 +84,7 @@ pub fn read_run(
 
   (first, after_first) = read_step(Link { rest: text })
   var run = Run { steps: [first], has_choice: false, rest: after_first }
+  var after_time: Int? = none
   loop {
     decreases run.rest.size
 
@@ -117,11 +120,16 @@ pub fn read_run(
       run.may_hold_prose = true
     }
 
+    // A range that wraps after its dash has no space in it.
+    is_spaced = is_apart and step.is_spaced and not (starts_line and step.joint is :dash)
+    if is_spaced { after_time = prose.skip_quarter_hour(next)?.size }
+
     run.is_loose = run.is_loose or is_loose
     run.steps.push(step)
     run.rest = after
   }
 
+  run.may_end_in_time = after_time == run.rest.size
   if run.steps.any(step => step.is_called_chapter()) { run.mark_chapters() }
   run
 }

@@ -1,7 +1,10 @@
 // Recognizes the other numbers that a parish notice is full of: times, dates and counts.
 
 import unicode
-import ./lexing { first_char, skip_spaces, split_digits, split_word, starts_with_digit }
+import ./lexing {
+  first_char, skip_blanks, skip_spaces, split_digits, split_word, starts_with_digit,
+  starts_with_letter,
+}
 
 // Only a time with minutes can be past 12.
 pub table Dial     | last_hour: Int {
@@ -34,6 +37,14 @@ pub fn skip_clock(text: Str, dial: Dial) -> Str? {
   hour = try digits.to_int()
   if hour <= dial.last_hour and skip_minutes(rest) is some(after_minutes) { return after_minutes }
   if hour <= 12 { rest } else { none }
+}
+
+// Skips what could be a service's time, which is a quarter hour with a word after it.
+pub fn skip_quarter_hour(text: Str) -> Str? {
+  rest = try skip_clock(text, :twenty_four_hour)
+  is_quarter =
+    text[..text.size - rest.size].last_bytes(3) is ":15" | ".15" | ":30" | ".30" | ":45" | ".45"
+  if is_quarter and starts_with_letter(skip_blanks(rest)) { rest } else { none }
 }
 
 fn skip_minutes(text: Str) -> Str? {

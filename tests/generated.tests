@@ -110,6 +110,8 @@ const sequels: List<Text> = [
   "9—11am",
   "17:00 - 18:30 Mass",
   "18:30 Mass",
+  "10:30 Sung Mass",
+  "6.15 Evensong",
   "7 January",
   "7-14 January",
   "7 and 14 Feb",

@@ -5,6 +5,7 @@ import random
 import /scripture { Reader }
 import /src/canon { Book }
 import /src/problem { Problem }
+import /src/references { Reference }
 import /src/sample
 import ./readings { Draw, Place, Style, every_verse, typed_reading, verses_read }
 
@@ -190,6 +191,26 @@ fn typed(book: Int, reading: Reading) -> (Text, Meaning) {
 
 const digits = ascii_set("0123456789")
 
+// Whether a reading ends in a further chapter and verse that the next word could make a time of.
+fn could_end_in_time(reading: Str, rest: Str) -> Bool {
+  [.., before, last] = reading.split_text(" ") else return false
+  (hour, minutes) = last.cut_in(ascii_set(":."))
+  (before.ends_with(";") or before.ends_with(","))
+    and hour.to_int() is some(0..=23)
+    and minutes is some("15" | "30" | "45")
+    and rest.trim_start_chars(ascii_set(" \t")).get(0) is some('A'..='Z' | 'a'..='z')
+}
+
+// Flags each reading that the text beside it casts doubt on, unless its name is already in doubt.
+fn heed_neighbors(edit expected: List<Expected>, notice: Str) {
+  for edit each in expected {
+    if each.meaning is :flagged(:ambiguous_book(_) | :doubtful) { continue }
+    if could_end_in_time(notice[each.start..each.end], notice[each.end..]) {
+      each.meaning = :flagged(:ambiguous_numbers)
+    }
+  }
+}
+
 test "each reading of a notice is found where it stands, and is read or flagged" (
   seed: u64,
   readings: List<Reading>,
@@ -205,6 +226,7 @@ test "each reading of a notice is found where it stands, and is read or flagged"
     notice.add("{text}{try rng.choice(gaps)}")
   }
 
+  heed_neighbors(edit expected, notice)
   references = reader.find(notice)
   found = references.map(reference => {
     meaning: Meaning = match reference.outcome {
@@ -217,9 +239,16 @@ test "each reading of a notice is found where it stands, and is read or flagged"
 
   expect found == expected
 
-  // None of these gaps runs into a citation, so no passage may be held back.
+  // None of these gaps runs into a citation, so one is only held back if it would look like a time.
   rewritten = reader.rewrite(notice)
-  expect rewritten.references == references
+  expect rewritten.references == references.map(each => match each.outcome {
+    :passage(passage) if could_end_in_time(passage.citation, notice[each.end..]) => Reference {
+      ..each,
+      outcome: :flagged(:unsafe_to_rewrite),
+    }
+    else => each
+  })
+
   expect reader.find(rewritten.text).map(each => each.outcome)
     == references.map(each => each.outcome)
 }
