@@ -524,6 +524,7 @@ test "words that spell out no range don't flag a reading" {
 }
 
 expect found("Mt 5:3, {each("up to 50 people", "to end the service")}") == ["Mt 5:3 = Matthew 5:3"]
+expect found("Mt 5:3\n1Cor 1 vv. 1 to 3")[0] == "Mt 5:3 = Matthew 5:3"
 expect found("Mt 5:3 to 4 in the Chapter House") == ["Mt 5:3 to 4 = Matthew 5:3-4"]
 
 test "a half verse without its number is flagged" {

@@ -53,11 +53,16 @@ fn range_words(text: Str) -> List<Word> {
         words.push(:label)
         rest = after.trim_prefix(".")
       }
-      else => if starts_with_digit(word) { words.push(:number) } else { break }
+      else => if is_number(word) { words.push(:number) } else { break }
     }
   }
 
   words
+}
+
+// As in 12, 3a or 2:12, but not 1Cor.
+fn is_number(word: Str) -> Bool {
+  starts_with_digit(word) and word.bytes.all(byte => byte is '0'..='9' | ':' | 'a'..='f')
 }
 
 fn is_gap(c: Char) -> Bool {
