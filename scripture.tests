@@ -574,3 +574,19 @@ test "a citation that would look like a time is left as typed" {
   expect rewritten.text == "Lk 2,1;10,30 is read"
   expect rewritten.references[0].outcome == :flagged(:unsafe_to_rewrite)
 }
+
+test "the number of a list's next item isn't added to a reading on the same line" {
+  (mark, joint) = each((".", ";"), (")", ","))
+  notice = "1{mark} Is 42:1-4{joint} 2{mark} Mk 1:1"
+  expect found(notice) == ["Is 42:1-4{joint} 2 {numbers_flag}", "Mk 1:1 = Mark 1:1"]
+  expect reader.rewrite(notice).text == "1{mark} Is 42:1-4{joint} 2{mark} Mark 1:1"
+}
+
+test "a last verse is kept if no list on its line has reached it" {
+  before = each("", "1. ", "5) ", "5.\n", "Ps 5. ", "Mt 4:5. ", "At 10.05. ", "Room A5. ", "15. ")
+  expect found("{before}Is 42:1-4, 6. Mk 1:1").last_items(2)
+    == ["Is 42:1-4, 6 = Isaiah 42:1-4, 6", "Mk 1:1 = Mark 1:1"]
+}
+
+expect found("5. Is 42:1-4,\n5, 6. Amen") == ["Is 42:1-4,\n5, 6 = Isaiah 42:1-4, 5, 6"]
+expect found("1. Is 42:1-2. Amen") == ["Is 42:1-2 = Isaiah 42:1-2"]
