@@ -51,3 +51,27 @@ pub fn skip_blanks(text: Str) -> Str {
 
   unicode.split_prefix_where(text, c => is_space(c) or c == '\t').1
 }
+
+// Skips what no name can be found in the middle of: an address, a word, or a number such as the
+// 7/1 of "7/1 John 3". Failing those, it skips one character.
+pub fn skip_token(text: Str) -> Str {
+  claim is_rest(result, text) and (text.is_empty() or result.size < text.size)
+
+  // It never skips the start of a word.
+  claim every at in 1..text.size - result.size { not is_blank_at(text, at - 1) }
+
+  if ["://", "www.", "@"].any(start => text.starts_with(start)) {
+    return unicode.split_prefix_where(text, c => not c.is_space() and not is_space(c)).1
+  }
+
+  (token, rest) = unicode.split_prefix_where(text, c => is_letter(c) or c.is_digit())
+  if token.is_empty() and first_char(text) is some(c) { return text[c.utf8_size()..] }
+  has_more_digits = starts_with_digit(token)
+    and rest.get(0) is some(':' | '.' | '/')
+    and starts_with_digit(rest[1..])
+  if has_more_digits { split_digits(rest[1..]).1 } else { rest }
+}
+
+pub spec fn is_blank_at(text: [u8], at: Int) -> Bool {
+  text.get(at) is some(' ' | '\t' | '\r' | '\n')
+}

@@ -83,8 +83,6 @@ pub spec fn is_plain(canon: Canon, text: Str, start: Int, end: Int) -> Bool {
   }
 }
 
-spec fn is_blank_at(text: [u8], at: Int) -> Bool { text.get(at) is some(' ' | '\t' | '\r' | '\n') }
-
 spec fn starts_mention(canon: Canon, text: Str, at: Int) -> Bool {
   rest = text.slice(at, text.size) else return false
   read_mention(canon, rest) is not none or read_titled_mention(canon, rest) is not none

@@ -2,10 +2,9 @@
 
 part promises
 
-import unicode
 import ./canon { Canon }
 import ./citation { cite }
-import ./lexing { first_char, is_letter, is_rest, is_space, split_digits, starts_with_digit }
+import ./lexing { is_blank_at, is_rest, skip_token }
 import ./mention {
   Mention, Selection, read_alternative, read_mention, read_overlapping_title, read_titled_mention,
   typed_key, read_typed_run,
@@ -112,24 +111,4 @@ fn outcome(canon: Canon, mention: Mention) -> Outcome {
   citation = cite(canon.books[selection.book], selection.ranges)
   if read_citation(canon, citation) != selection { panic("a citation doesn't read back") }
   :passage(Passage { book: selection.book, ranges: selection.ranges, citation })
-}
-
-// Skips what no name can be found in the middle of: an address, a word, or a number such as the
-// 7/1 of "7/1 John 3". Failing those, it skips one character.
-fn skip_token(text: Str) -> Str {
-  claim is_rest(result, text) and (text.is_empty() or result.size < text.size)
-
-  // It never skips the start of a word.
-  claim every at in 1..text.size - result.size { not is_blank_at(text, at - 1) }
-
-  if ["://", "www.", "@"].any(start => text.starts_with(start)) {
-    return unicode.split_prefix_where(text, c => not c.is_space() and not is_space(c)).1
-  }
-
-  (token, rest) = unicode.split_prefix_where(text, c => is_letter(c) or c.is_digit())
-  if token.is_empty() and first_char(text) is some(c) { return text[c.utf8_size()..] }
-  has_more_digits = starts_with_digit(token)
-    and rest.get(0) is some(':' | '.' | '/')
-    and starts_with_digit(rest[1..])
-  if has_more_digits { split_digits(rest[1..]).1 } else { rest }
 }
