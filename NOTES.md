@@ -8,7 +8,7 @@ Each of these gives no flag today. Flagging it would also flag some good referen
 2. **A form that isn't known ends the passage early.** `Gen 1:1 to Gen 2:3` is two verses, as it
    should be in "changed from Gen 1:1 to Gen 2:3".
 3. **A number of the next words joins the passage,** and a rewrite may change it. That's so in
-   `1. Is 42:1-4; 2. Rom 1:1` on one line, `Ps 23 and 50 people` and `Jn 3:16 - 20 Church Street`.
+   `Ps 23 and 50 people` and `Jn 3:16 - 20 Church Street`.
 4. **A verse is taken for a time or a date.** `Luke 4:15 Eucharist` isn't reported, and
    `Jn 3, 16 May God bless you` gives all of chapter 3.
 5. **A shorter form may have left out its chapter.** Where commas follow both chapters and verses,
@@ -89,6 +89,9 @@ Each of these gives no flag today. Flagging it would also flag some good referen
   23, a colon or a dot, then 15, 30 or 45), with a space before it and a word straight after it on
   that line. That takes in a shorter form (`or 10:30 Sung Mass`), and a line that starts with the
   time after a comma or a semicolon. A number straight after a name or `chapter` isn't a time.
+- It's flagged too if its last number has a space before it and `.` or `)` after it, and the number
+  one lower stands earlier on that line, outside any reference, with the same mark. A number that's
+  flagged in this way counts as the list's, so the item after it is checked too.
 - A bracket of nothing but numbers and what may join them offers a choice, wherever it stands in a
   reference. So `John 1:(1-9), 10-18` and `Mt 5 (vv. 1-12)` are flagged.
 - `Gen 1:1-Gen 2:3` is one range, but with spaces around the dash it's two references.

@@ -5,6 +5,7 @@ part promises
 import ./canon { Canon }
 import ./citation { cite }
 import ./lexing { is_blank_at, is_rest, skip_token }
+import ./lists { ListNumbers }
 import ./mention {
   Mention, Selection, read_alternative, read_mention, read_overlapping_title, read_titled_mention,
   typed_key, read_typed_run,
@@ -34,8 +35,8 @@ pub fn find(canon: Canon, text: Str) -> List<Reference> {
   claim is_plain(canon, text, end_before(result, result.size), text.size)
   claim every reference in result { reference.is_faithful(canon, text) }
 
-  var references = List<Reference>(), next = next_mention(canon, text, 0)
-  while next is some(mention) {
+  var references = List<Reference>(), list = ListNumbers(), next = next_mention(canon, text, 0)
+  while next is some(bare) {
     decreases text.size - end_before(references, references.size)
     invariant are_in_place(references, text)
     invariant has_no_guessed_book(references, canon, text) and heed_titles(references, canon, text)
@@ -45,8 +46,9 @@ pub fn find(canon: Canon, text: Str) -> List<Reference> {
       none => is_plain(canon, text, end_before(references, references.size), text.size)
     }
 
-    start = text.size - mention.text.size
-    end = text.size - mention.run.rest.size
+    start = text.size - bare.text.size
+    end = text.size - bare.run.rest.size
+    mention = in_context(bare, text[(references.last()?.end else 0)..start], edit list)
     prove text.is_boundary(start) by { prove text[start] == mention.text[0] }
     prove text.slice(start, text.size) == mention.text
     prove key_at(canon, text, start) == typed_key(canon, mention.text)
@@ -62,6 +64,18 @@ pub fn find(canon: Canon, text: Str) -> List<Reference> {
   }
 
   references
+}
+
+// Adds the doubts that come from earlier in the notice. `gap` is the text since the last reference.
+fn in_context(take mention: Mention, gap: Str, edit list: ListNumbers) -> Mention {
+  from mention
+
+  list.pass_prose(gap)
+  if list.pass_reference(mention.text, mention.text.size - mention.run.rest.size) {
+    mention.has_suspect_number = true
+  }
+
+  mention
 }
 
 fn next_mention(canon: Canon, text: Str, start: Size) -> Mention? {
