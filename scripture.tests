@@ -590,3 +590,21 @@ test "a last verse is kept if no list on its line has reached it" {
 
 expect found("5. Is 42:1-4,\n5, 6. Amen") == ["Is 42:1-4,\n5, 6 = Isaiah 42:1-4, 5, 6"]
 expect found("1. Is 42:1-2. Amen") == ["Is 42:1-2 = Isaiah 42:1-2"]
+
+test "a letter isn't given as the Gospel when its line breaks after its number" {
+  notice = "Second reading: 1\nJohn 3:1-3 or 3:1"
+  flag = "! the book could be 1 John or John"
+  expect found(notice) == ["John 3:1-3 {flag}", "3:1 {flag}"]
+  expect reader.rewrite(notice).text == notice
+}
+
+expect found("Easter 2\nJohn 20:19-31") == ["John 20:19-31 = John 20:19-31"]
+expect found("Psalm 1\nJohn 3:16") == ["Psalm 1 = Psalm 1", "John 3:16 = John 3:16"]
+
+test "only a book's number, at the end of the line before, casts doubt on a name" {
+  before = each("21\n", "7/1\n", "10:01\n", "Room A1\n", "3\n", "1\n\n", "1 only\n", "1\nRead ")
+  expect found("{before}John 3:16") == ["John 3:16 = John 3:16"]
+}
+
+expect found("1\n1 John 3:16") == ["1 John 3:16 = 1 John 3:16"]
+expect found("1\nCor 13:1") == ["Cor 13:1 ! the book could be 1 Corinthians or 2 Corinthians"]
