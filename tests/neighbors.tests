@@ -6,9 +6,12 @@ import /src/canon { Book }
 import /src/problem { Problem }
 import /src/references { Reference }
 
-// Every time of day is a verse of this book.
+// Every time of day is a verse of the first book.
 const reader = Reader.new([
   Book { name: "Esdras", aliases: [], chapter_lengths: List.filled(30, 60) },
+  Book { name: "Clement", aliases: [], chapter_lengths: List.filled(9, 4) },
+  Book { name: "1 Clement", aliases: [], chapter_lengths: [3, 4] },
+  Book { name: "2 Clement", aliases: [], chapter_lengths: [4] },
 ]) catch _ {
   panic("the table is refused")
 }
@@ -62,4 +65,24 @@ test "no number of a list is added to a reading, or changed by a rewrite" {
 
   rewritten = reader.rewrite(notice).text
   for number in first..first + items.size { expect rewritten.contains("{number}{mark} ") }
+}
+
+test "a name that's wrapped after its number is flagged just if that book has the passage" {
+  (number, letter) = each(
+    ("1", "1 Clement"),
+    ("I", "1 Clement"),
+    ("First", "1 Clement"),
+    ("2", "2 Clement"),
+    ("2nd", "2 Clement"),
+    ("2.", "2 Clement"),
+  )
+  (before, line_break) = (each("", "Reading: ", "(", "Clement 9:1\n"), each("\n", " \r\n\t"))
+  typed = "{each("Clement", "CLEM.")} {each("1:3", "1:4", "2:1-4", "2:1-5", "3:1", "1:1; 2:4")}"
+
+  last = reader.find("{before}{number}{line_break}{typed}").last() else panic("no reference")
+  if reader.find("{letter[..2]}{typed}")[0].outcome is :passage(_) {
+    expect flag(last) == Problem.ambiguous_book([letter, "Clement"])
+  } else {
+    expect last.outcome == reader.find(typed)[0].outcome
+  }
 }
