@@ -3,8 +3,8 @@
 ## Open questions about the spec
 Each of these gives no flag today. Flagging it would also flag some good references. Should it?
 1. **Whose is the number before John?** `Reading 1 John 3:16`, `Psalm 1 John 3:16` and
-   `January 1 John 1:1` are all read as 1 John. The Gospel is given where a line breaks after the 1,
-   and for `3 John 1:4` if the table has no 3 John.
+   `January 1 John 1:1` are all read as 1 John. The Gospel is given
+   for `3 John 1:4` if the table has no 3 John.
 2. **A form that isn't known ends the passage early.** `Gen 1:1 to Gen 2:3` is two verses, as it
    should be in "changed from Gen 1:1 to Gen 2:3".
 3. **A number of the next words joins the passage,** and a rewrite may change it. That's so in
@@ -39,6 +39,9 @@ Each of these gives no flag today. Flagging it would also flag some good referen
   So is `1 Jhn`, if the table only lists `Jhn` for John.
 - In `Ps 23—1 John 3:1` or `Is 42:1-4.1 John 3:1`, the first reference keeps the 1, since no space
   sets it apart. But it's out of place there, so John is flagged, as it is after `1 St`.
+- A name that starts a line is flagged as an ambiguous book if the line before ends in a book's
+  number (1, 1., I, First and so on) that belongs to no reference, and the passage exists in the
+  table's book of that number and name. So is a shorter form after it.
 - Bare chapters are doubtful after an abbreviation that isn't listed, or after a `Name` and a dot.
 - An unlisted abbreviation that's also a month, such as `Mar`, needs a colon after its chapter.
 - A number that's joined to small letters from a to f, as in `2c`, is no name unless it's listed.

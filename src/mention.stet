@@ -6,8 +6,8 @@ import ./leftovers { stops_short }
 import ./lexing {
   first_char, is_past_number, is_rest, skip_spaces, split_digits, starts_with_digit,
 }
-import ./names { Name, read_name }
-import ./notation { has_stray_end, read_ranges }
+import ./names { Name, read_name, read_wrapped_ordinal }
+import ./notation { has_stray_end, may_exist, read_ranges }
 import ./numbers { Run, read_run, skip_dash }
 import ./problem { Problem }
 import ./prose
@@ -21,7 +21,7 @@ pub data Mention {
   text: Str,
   books: List<Size>,
   run: Run,
-  // The books that it means if the mention before it has taken their number.
+  // The books that it means if their number ends the mention or the line before it.
   rivals: List<Size> = [],
   // It's too slight to be sure that it's scripture at all, as in "Number 5".
   is_doubtful: Bool = false,
@@ -170,6 +170,17 @@ pub fn Mention.rivals_of(self, canon: Canon, next: Mention, text: Str, end: Size
   numbered = read_heading(canon, @last_number(text, end) else return []) else return []
   if numbered.numbers.size >= next.text.size or not @has_stray_number(canon) { return [] }
   numbered.books.filter(book => not next.books.has(book))
+}
+
+// Returns the other books that it may mean, where a line has broken after their number, as in "1"
+// and then "John 3:1". `gap` is the text between it and the mention before.
+pub fn Mention.wrapped_rivals(self, canon: Canon, gap: Str) -> List<Size> {
+  number = read_wrapped_ordinal(gap) else return []
+  name = read_heading(canon, @text)?.name else return []
+  if name.number is not none { return [] }
+  canon.books_fitting(Name { ..name, number }).filter(
+    book => not @books.has(book) and may_exist(@run.steps, canon.books[book].chapter_lengths)
+  )
 }
 
 // The text from the mention's last number, if it ends with that or its letters.

@@ -2,7 +2,8 @@
 
 import unicode
 import ./lexing {
-  is_past_number, is_rest, skip_spaces, split_digits, split_word, starts_with_letter,
+  is_past_number, is_rest, skip_blanks, skip_spaces, skip_token, split_digits, split_word,
+  starts_with_letter,
 }
 
 pub data Name {
@@ -60,6 +61,24 @@ pub fn read_ordinal(text: Str) -> (Int, Str)? {
   // The suffix has to suit the number, since 1Th is a book.
   has_suffix = "{digits}{word.lower_ascii()}" is "1st" | "2nd" | "3rd" | "4th"
   (try digits.to_int(), if has_suffix { after_word } else { after_digits })
+}
+
+// Returns the book's number that ends the line before, if the text ends where a line starts.
+pub fn read_wrapped_ordinal(text: Str) -> Int? {
+  (above, indent) = text.cut_last('\n')
+  if not skip_blanks(try indent).is_empty() { return none }
+
+  // It goes by tokens, since the 1 of 21 or of 7/1 is no book's.
+  var rest = (above.cut_last('\n').1 else above).trim_suffix("\r")
+  while not rest.is_empty() {
+    if read_ordinal(rest) is some((number, after)) and skip_blanks(after.trim_prefix(".")) == "" {
+      return number
+    }
+
+    rest = skip_token(rest)
+  }
+
+  none
 }
 
 table ordinal_value(word: Str) -> Int? {

@@ -76,6 +76,12 @@ pub fn read_ranges(steps: [Step], lengths: [Int]) -> List<Range> fails Problem {
   ranges
 }
 
+// Whether the book has these verses, however many ways there are to read them.
+pub fn may_exist(steps: [Step], lengths: [Int]) -> Bool {
+  _ = read_ranges(steps, lengths) catch problem { return problem is :ambiguous_numbers }
+  true
+}
+
 // Whether the last step spoils steps that can be read without it, or goes back to an earlier verse.
 pub fn has_stray_end(steps: [Step], lengths: [Int]) -> Bool {
   before = read_ranges(steps[..steps.size - 1], lengths) catch _ { return false }

@@ -48,7 +48,7 @@ pub fn find(canon: Canon, text: Str) -> List<Reference> {
 
     start = text.size - bare.text.size
     end = text.size - bare.run.rest.size
-    mention = in_context(bare, text[(references.last()?.end else 0)..start], edit list)
+    mention = in_context(canon, bare, text[(references.last()?.end else 0)..start], edit list)
     prove text.is_boundary(start) by { prove text[start] == mention.text[0] }
     prove text.slice(start, text.size) == mention.text
     prove key_at(canon, text, start) == typed_key(canon, mention.text)
@@ -67,9 +67,10 @@ pub fn find(canon: Canon, text: Str) -> List<Reference> {
 }
 
 // Adds the doubts that come from earlier in the notice. `gap` is the text since the last reference.
-fn in_context(take mention: Mention, gap: Str, edit list: ListNumbers) -> Mention {
+fn in_context(canon: Canon, take mention: Mention, gap: Str, edit list: ListNumbers) -> Mention {
   from mention
 
+  mention.rivals.extend(mention.wrapped_rivals(canon, gap))
   list.pass_prose(gap)
   if list.pass_reference(mention.text, mention.text.size - mention.run.rest.size) {
     mention.has_suspect_number = true
