@@ -608,3 +608,24 @@ test "only a book's number, at the end of the line before, casts doubt on a name
 
 expect found("1\n1 John 3:16") == ["1 John 3:16 = 1 John 3:16"]
 expect found("1\nCor 13:1") == ["Cor 13:1 ! the book could be 1 Corinthians or 2 Corinthians"]
+
+test "a shorter form in the same style isn't moved to another chapter" {
+  notice = "Lk 2, 22-40 or 22, 39-40"
+  expect found(notice) == ["Lk 2, 22-40 = Luke 2:22-40", "22, 39-40 {numbers_flag}"]
+  expect reader.rewrite(notice).text == "Luke 2:22-40 or 22, 39-40"
+}
+
+expect reader.rewrite("Jn 1, 1-18 or 1, 1-5").text == "John 1:1-18 or John 1:1-5"
+expect reader.rewrite("Jn 20, 1-9 or 21, 1-14").text == "John 20:1-9 or John 21:1-14"
+expect reader.rewrite("Jude 17-25 or 20, 22").text == "Jude 1:17-25 or Jude 1:20, 22"
+
+test "each shorter form is compared with the longer one" {
+  expect found("Lk 2, 1-40 or 2, 1-7 or 22, 39-40 or 2, 22-32")[1..]
+    == ["2, 1-7 = Luke 2:1-7", "22, 39-40 {numbers_flag}", "2, 22-32 = Luke 2:22-32"]
+}
+
+test "a shorter form isn't moved when the longer one is flagged" {
+  long = each("Lk 2, 22-60", "Lk 2, 22ff", "Lk 2, 22-40 [41-52]")
+  expect found("{long} or 22, 39-40")[1] == "22, 39-40 {numbers_flag}"
+  expect found("{long} or 2, 22-32")[1] == "2, 22-32 = Luke 2:22-32"
+}
