@@ -11,8 +11,6 @@ Each of these gives no flag today. Flagging it would also flag some good referen
    `Ps 23 and 50 people` and `Jn 3:16 - 20 Church Street`.
 4. **A verse is taken for a time or a date.** `Luke 4:15 Eucharist` isn't reported, and
    `Jn 3, 16 May God bless you` gives all of chapter 3.
-5. **A shorter form may have left out its chapter.** Where commas follow both chapters and verses,
-   as in `Lk 2, 22-40 or 22, 39-40`, it's read as Luke 22.
 
 ## Rules that must always hold
 1. A passage that I'm given exists: its chapters and verses are in my tables.
@@ -101,7 +99,10 @@ Each of these gives no flag today. Flagging it would also flag some good referen
   The number after the second name is a chapter, so `Ps 1:3-Ps 2` runs to the end of Psalm 2.
 - After `or`, the book is only carried to numbers that give their own chapter and verse.
   They're flagged if they start with a comma or a dot that the longer form doesn't put after its
-  chapter, as in `Lk 2:22-40 or 22, 39-40`.
+  chapter, as in `Lk 2:22-40 or 22, 39-40`. They're also flagged if their first number has a comma or
+  a dot after it, and is one of the longer form's verses but none of its chapters. Neither applies in
+  a book of one chapter. The longer form is the one with the name. If its numbers can't be read, the
+  first is taken for its chapter, and everything between the others for its verses.
 - Words such as `and`, `to`, `verse`, `end` and the months are only known in English.
 
 **Citations**

@@ -6,6 +6,7 @@ import ./leftovers { stops_short }
 import ./lexing {
   first_char, is_past_number, is_rest, skip_spaces, split_digits, starts_with_digit,
 }
+import ./longer_form { LongerForm }
 import ./names { Name, read_name, read_wrapped_ordinal }
 import ./notation { has_stray_end, may_exist, read_ranges }
 import ./numbers { Run, read_run, skip_dash }
@@ -21,6 +22,8 @@ pub data Mention {
   text: Str,
   books: List<Size>,
   run: Run,
+  // For a shorter form, the reading that has its name.
+  longer: Frozen<LongerForm>? = none,
   // The books that it means if their number ends the mention or the line before it.
   rivals: List<Size> = [],
   // It's too slight to be sure that it's scripture at all, as in "Number 5".
@@ -135,17 +138,25 @@ pub fn read_alternative(canon: Canon, previous: Mention, after: Str) -> Mention?
   mark = (try run.steps.get(1)).joint
   if mark is not :colon | :dot | :comma { return none }
 
-  // In "Lk 2:22-40 or 22, 39-40", the comma isn't what this writer puts after a chapter.
+  // It may have left out its chapter. In "Lk 2:22-40 or 22, 39-40", the comma isn't what this
+  // writer puts after one, and in "Lk 2, 22-40 or 22, 39-40", the 22 is a verse of the longer form.
+  may_lack_chapter = mark is not :colon and canon.has_chapters(previous.books)
   is_other_mark = previous.is_unclear or (previous.run.verse_mark() else mark) != mark
+  longer = previous.longer
+    else Frozen.of(LongerForm(previous.run.steps, canon.books[previous.books[0]].chapter_lengths))
+  starts_with_verse =
+    run.steps[0].digits.to_int() is some(first) and longer.has_only_as_verse(first)
+
   may_end_in_time = run.may_end_in_time or prose.skip_quarter_hour(text)?.size == run.rest.size
   Mention {
     text,
     books: previous.books,
     rivals: previous.rivals,
     run,
+    longer,
     is_doubtful: previous.is_doubtful,
-    is_unclear: is_other_mark and mark is not :colon and canon.has_chapters(previous.books),
-    has_suspect_number: may_end_in_time,
+    is_unclear: may_lack_chapter and is_other_mark,
+    has_suspect_number: (may_lack_chapter and starts_with_verse) or may_end_in_time,
     is_cut_short: stops_short(run, has_chapter_word: false),
     is_titled: previous.is_titled,
   }
