@@ -25,3 +25,40 @@ func TestAChainOfOrdinaryWordsDoesNotStall(t *testing.T) {
 	notice := strings.Repeat("is 1-", 200_000)
 	equal(t, rewriteInTime(t, reader, notice) == notice, true)
 }
+
+// A quarter of a megabyte takes well under a second, and would take minutes if any of it were read
+// again at each name.
+const floodSize = 1 << 18
+
+func flood(piece string) string { return strings.Repeat(piece, floodSize/len(piece)) }
+
+// Each name is in a chain that may be given up at its start or at its end. "To" is also Tobit.
+func TestNoChainIsReadAgainAtEachName(t *testing.T) {
+	_, books := sampleReader(t)
+	reader, err := NewReader(append(books, Book{Name: "Tobit", ChapterLengths: []int{22, 14}}))
+	must(t, err)
+	defer reader.Close()
+
+	for _, name := range []string{"is ", "Is", "john ", "Mar ", "1 Jn ", "1 St John ", "to ", "To "} {
+		for _, numbers := range []string{"1-", "1:2-\n", "1 ", "1 to verse 2 or "} {
+			for _, end := range []string{"", name + "1@"} {
+				t.Run(name+numbers+"..."+end, func(t *testing.T) {
+					rewriteInTime(t, reader, flood(name+numbers)+end)
+				})
+			}
+		}
+	}
+}
+
+// What's kept from the start of each of these bears on every reference after it.
+func TestNothingEarlierIsReadAgainAtEachReference(t *testing.T) {
+	reader, _ := sampleReader(t)
+	for name, notice := range map[string]string{
+		"list":          flood("1. ") + flood("Mk 1:1, 2. "),
+		"wrapped names": flood("1 ") + flood("1\nJn 3:1 "),
+		"shorter forms": "Ps 1,1" + flood("; 1-150") + flood(" or 2,1"),
+		"joined lines":  "1. Mt 5:1-\n3 " + flood("Jn 1,1 ") + flood("Ps 2. "),
+	} {
+		t.Run(name, func(t *testing.T) { rewriteInTime(t, reader, notice) })
+	}
+}
