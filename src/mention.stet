@@ -102,11 +102,18 @@ pub fn read_titled_mention(canon: Canon, text: Str) -> Mention? {
 }
 
 fn complete(canon: Canon, take heading: Heading) -> Mention? {
+  // A word is turned away before its run is read, or "is 1-is 1-..." would be read at each "is".
+  is_listed = canon.lists(heading.key)
+  is_word = is_ordinary_word(
+    heading.name,
+    is_listed,
+    () => read_numbers(canon, heading.books, heading.numbers, max_steps: 2) is some(opening)
+      and opening.opens_with_colon(),
+  )
+  if is_word { return none }
+
   run = try read_whole_run(canon, heading.books, heading.numbers)
   if run.rest.starts_with("@") { return none }  // It's the start of an e-mail address.
-
-  is_listed = canon.lists(heading.key)
-  if is_ordinary_word(heading.name, is_listed, run) { return none }
 
   is_doubtful = not run.has_verse_mark() and (not is_listed or may_end_sentence(canon, heading))
   Mention {
@@ -250,7 +257,7 @@ fn skip_name_of(canon: Canon, books: [Size], text: Str) -> Str? {
   if heading.books == books { heading.numbers } else { none }
 }
 
-fn read_numbers(canon: Canon, books: [Size], text: Str) -> Run? {
+fn read_numbers(canon: Canon, books: [Size], text: Str, max_steps: Int? = none) -> Run? {
   from text
 
   // A title doesn't take the first number, or the name before it would go unreported.
@@ -259,6 +266,7 @@ fn read_numbers(canon: Canon, books: [Size], text: Str) -> Run? {
     next => read_heading(canon, next) is not none
       or (next.size < text.size and starts_titled_mention(canon, next)),
     next => skip_name_of(canon, books, next) is not none,
+    max_steps,
   )
 }
 
@@ -266,21 +274,20 @@ fn read_numbers(canon: Canon, books: [Size], text: Str) -> Run? {
 fn starts_titled_mention(canon: Canon, text: Str) -> Bool {
   titled_headings(canon, text).any(
     heading => read_run(heading.numbers, _ => false, _ => false) is some(run)
-      and not is_ordinary_word(heading.name, canon.lists(heading.key), run)
+      and not is_ordinary_word(heading.name, canon.lists(heading.key), () => run.opens_with_colon())
   )
 }
 
 // As in "the service is 10:30" or "Mar 5, 12 and 19". A longer name that's listed needs no capital
 // if a colon follows its chapter.
-fn is_ordinary_word(name: Name, is_listed: Bool, run: Run) -> Bool {
+fn is_ordinary_word(name: Name, is_listed: Bool, has_colon: fn() -> Bool) -> Bool {
   if name.number is not none { return false }
   word = name.words[0]
-  has_colon = run.steps.get(1) is some(step) and step.joint is :colon
   if first_char(word) is some(c) and unicode.is_lower(c) {
-    return not (is_listed and has_colon and word.char_count() > 3)
+    return not (is_listed and word.char_count() > 3 and has_colon())
   }
 
-  prose.is_month(word) and not is_listed and not has_colon
+  prose.is_month(word) and not is_listed and not has_colon()
 }
 
 // As in "Luke chapters 1, 3" or "Jude chapter 1", which without the word would be verses.

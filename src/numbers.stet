@@ -49,6 +49,8 @@ pub fn Run.verse_mark(self) -> Joint? {
 
 pub fn Run.has_verse_mark(self) -> Bool { @verse_mark() is not none }
 
+pub fn Run.opens_with_colon(self) -> Bool { first_mark(@steps) is some(:colon) }
+
 // Whether its last number ends a range that may be spelled out, as "to 12" and "-verse 12" are.
 pub fn Run.ends_worded_range(self) -> Bool {
   @steps.last_where(step => step != chapter_end) is some(last)
@@ -68,10 +70,12 @@ pub fn Run.start_with_chapter(edit self) {
 // Reads as many steps as belong to one reference, and returns none if there's no number.
 // `starts_reference` says whether some text starts with a book's name, as 2 Cor 5 does.
 // `repeats_book` says whether that's the book that these numbers are of.
+// With `max_steps`, it only reads how the reference opens.
 pub fn read_run(
   text: Str,
   starts_reference: fn(Str) -> Bool,
   repeats_book: fn(Str) -> Bool,
+  max_steps: Int? = none,
 ) -> Run? {
   claim if result is some(run) { run.rest.size < text.size }
 
@@ -85,7 +89,7 @@ pub fn read_run(
   (first, after_first) = read_step(Link { rest: text })
   var run = Run { steps: [first], has_choice: false, rest: after_first }
   var after_time: Int? = none
-  loop {
+  while run.steps.size != max_steps {
     decreases run.rest.size
 
     if skip_choice(run.steps, run.rest, starts_reference) is some(after_choice) {
