@@ -43,7 +43,7 @@ Each of these gives no flag today. Flagging it would also flag some good referen
 - Bare chapters are doubtful after an abbreviation that isn't listed, or after a `Name` and a dot.
 - An unlisted abbreviation that's also a month, such as `Mar`, needs a colon after its chapter.
 - A number that's joined to small letters from a to f, as in `2c`, is no name unless it's listed.
-- Web and e-mail addresses are passed over.
+- Web and e-mail addresses are passed over. More than 64 bytes before an `@` are no address.
 
 **Titles**
 - The number of `1 St John` is from 1 to 4, with or without a dot. So `December 27 St John 20:2` is

@@ -629,3 +629,9 @@ test "a shorter form isn't moved when the longer one is flagged" {
   expect found("{long} or 22, 39-40")[1] == "22, 39-40 {numbers_flag}"
   expect found("{long} or 2, 22-32")[1] == "2, 22-32 = Luke 2:22-32"
 }
+
+test "a reference that's too long to be an e-mail address is read, though an @ follows it" {
+  mailbox = "Mk1.1{"+2".repeat(28)}+12"
+  expect mailbox.size == 64 and found("{mailbox}@example.org") == []
+  expect found("{mailbox}a@example.org") == found("{mailbox}a")
+}

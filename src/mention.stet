@@ -79,6 +79,10 @@ data Heading {
   is_titled: Bool = false,
 }
 
+// The most bytes that an e-mail address has before its @, by RFC 5321. A longer run is kept, which
+// also saves reading it again from each name inside it.
+const max_mailbox_size = 64
+
 // Reads the mention that the text starts with.
 pub fn read_mention(canon: Canon, text: Str) -> Mention? {
   claim if result is some(mention) { mention.is_in(text) and mention.text == text }
@@ -113,7 +117,9 @@ fn complete(canon: Canon, take heading: Heading) -> Mention? {
   if is_word { return none }
 
   run = try read_whole_run(canon, heading.books, heading.numbers)
-  if run.rest.starts_with("@") { return none }  // It's the start of an e-mail address.
+  if run.rest.starts_with("@") and heading.text.size - run.rest.size <= max_mailbox_size {
+    return none
+  }
 
   is_doubtful = not run.has_verse_mark() and (not is_listed or may_end_sentence(canon, heading))
   Mention {
