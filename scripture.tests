@@ -78,6 +78,11 @@ test "a citation that would run into the text after it is left as typed" {
   expect rewritten.references[1].outcome == :flagged(:unsafe_to_rewrite)
 }
 
+test "a citation that would change a reference far away is left as typed" {
+  notice = "1. Mt 5:1-\n3 {"Jn 1,1 ".repeat(each(0, 4, 20, 200))}Ps 2. Amen"
+  expect reader.rewrite(notice).text == notice
+}
+
 test "a time, a date or a count after a reference isn't one of its verses" {
   joint = each(", ", "; ", " - ", " and ", ". ", ": ")
   prose = each(

@@ -22,7 +22,7 @@ pub fn rewrite(canon: Canon, text: Str) -> Rewritten {
   claim have_same_outcomes(find(canon, result.text), find(canon, text))
 
   found = find(canon, text)
-  var references = copy found, reach = 0
+  var references = copy found, reach = 0, is_all_held = false
   loop {
     invariant are_kept_or_held_back(references, found)
 
@@ -31,16 +31,24 @@ pub fn rewrite(canon: Canon, text: Str) -> Rewritten {
     reread = find(canon, draft)
     if reread == expected { return Rewritten { text: draft, references } }
 
-    if reach > 2 * found.size { panic("a notice that's left as typed doesn't read the same") }
-    for position in unmatched_starts(expected, reread) + unmatched_starts(reread, expected) {
+    if is_all_held { panic("a notice that's left as typed doesn't read the same") }
+
+    // Neighborhoods overlap, so each starts where the one before it ended.
+    var done = 0
+    for position in (
+      unmatched_starts(expected, reread) + unmatched_starts(reread, expected)
+    ).sorted() {
       nearest =
         min(expected.partition_point(reference => reference.end <= position), found.size - 1)
-      for index in max(0, nearest - reach)..min(found.size, nearest + reach + 1) {
-        hold_back(edit references[index], text)
-      }
+      end = min(found.size, nearest + reach + 1)
+      for index in max(done, nearest - reach)..end { hold_back(edit references[index], text) }
+      done = end
     }
 
-    reach = 2 * reach + 1
+    is_all_held = reach >= found.size
+
+    // Each draft costs a whole search. This way, a million references need at most eight.
+    reach = reach * reach + reach + 1
   }
 }
 

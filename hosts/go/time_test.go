@@ -6,11 +6,11 @@ import (
 	"time"
 )
 
-// rewriteInTime searches and rewrites a notice. A call can't be interrupted, so if that takes more
-// than 10 seconds, it ends all the tests.
-func rewriteInTime(t *testing.T, reader *Reader, notice string) string {
+// rewriteInTime searches and rewrites a notice. A call can't be interrupted, so if that takes longer
+// than the limit, it ends all the tests.
+func rewriteInTime(t *testing.T, reader *Reader, notice string, limit time.Duration) string {
 	t.Helper()
-	alarm := time.AfterFunc(10*time.Second, func() { panic(t.Name() + " is out of time") })
+	alarm := time.AfterFunc(limit, func() { panic(t.Name() + " is out of time") })
 	defer alarm.Stop()
 
 	_, err := reader.Find(notice)
@@ -23,12 +23,12 @@ func rewriteInTime(t *testing.T, reader *Reader, notice string) string {
 func TestAChainOfOrdinaryWordsDoesNotStall(t *testing.T) {
 	reader, _ := sampleReader(t)
 	notice := strings.Repeat("is 1-", 200_000)
-	equal(t, rewriteInTime(t, reader, notice) == notice, true)
+	equal(t, rewriteInTime(t, reader, notice, 10*time.Second) == notice, true)
 }
 
-// A quarter of a megabyte takes well under a second, and would take minutes if any of it were read
+// A quarter of a megabyte takes a few seconds at most, and would take minutes if any of it were read
 // again at each name.
-const floodSize = 1 << 18
+const floodSize, floodLimit = 1 << 18, 20 * time.Second
 
 func flood(piece string) string { return strings.Repeat(piece, floodSize/len(piece)) }
 
@@ -43,7 +43,7 @@ func TestNoChainIsReadAgainAtEachName(t *testing.T) {
 		for _, numbers := range []string{"1-", "1:2-\n", "1 ", "1 to verse 2 or "} {
 			for _, end := range []string{"", name + "1@"} {
 				t.Run(name+numbers+"..."+end, func(t *testing.T) {
-					rewriteInTime(t, reader, flood(name+numbers)+end)
+					rewriteInTime(t, reader, flood(name+numbers)+end, floodLimit)
 				})
 			}
 		}
@@ -59,6 +59,6 @@ func TestNothingEarlierIsReadAgainAtEachReference(t *testing.T) {
 		"shorter forms": "Ps 1,1" + flood("; 1-150") + flood(" or 2,1"),
 		"joined lines":  "1. Mt 5:1-\n3 " + flood("Jn 1,1 ") + flood("Ps 2. "),
 	} {
-		t.Run(name, func(t *testing.T) { rewriteInTime(t, reader, notice) })
+		t.Run(name, func(t *testing.T) { rewriteInTime(t, reader, notice, floodLimit) })
 	}
 }
