@@ -147,6 +147,7 @@ pub fn read_alternative(canon: Canon, previous: Mention, after: Str) -> Mention?
 
   at_word = skip_spaces(after.trim_prefix(",")).trim_prefix("(")
   text = skip_spaces(try at_word.strip_prefix("or"))
+  if read_heading(canon, text) is not none { return none }  // As in "or 1 Cor 13".
   run = try read_whole_run(canon, previous.books, text)
   mark = (try run.steps.get(1)).joint
   if mark is not :colon | :dot | :comma { return none }
