@@ -2,7 +2,7 @@
 // line break or an unusual wording leaves some, as in "1:29 through to the last verse".
 
 import unicode
-import ./lexing { is_letter, is_space, starts_with_digit }
+import ./lexing { is_space, skip_token, starts_with_digit }
 import ./numbers { Run }
 import ./wording { read_label, skip_words }
 
@@ -35,8 +35,8 @@ fn range_words(text: Str) -> List<Word> {
   var words = List<Word>(), rest = text, has_the = false
   for _ in 0..max_words {
     (gap, at_word) = unicode.split_prefix_where(rest, is_gap)
-    (word, after) =
-      unicode.split_prefix_where(at_word, c => is_letter(c) or c.is_digit() or c == ':')
+    after = skip_token(at_word)
+    word = at_word[..at_word.size - after.size]
     line_breaks = gap.count("\n")
     if line_breaks > 1 or (line_breaks == 1 and word == "To") { break }
 
@@ -62,7 +62,7 @@ fn range_words(text: Str) -> List<Word> {
 
 // As in 12, 3a or 2:12, but not 1Cor.
 fn is_number(word: Str) -> Bool {
-  starts_with_digit(word) and word.bytes.all(byte => byte is '0'..='9' | ':' | 'a'..='f')
+  starts_with_digit(word) and word.bytes.all(byte => byte is '0'..='9' | ':' | '.' | 'a'..='f')
 }
 
 fn is_gap(c: Char) -> Bool {

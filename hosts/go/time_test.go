@@ -40,7 +40,7 @@ func TestNoChainIsReadAgainAtEachName(t *testing.T) {
 	defer reader.Close()
 
 	for _, name := range []string{"is ", "Is", "john ", "Mar ", "1 Jn ", "1 St John ", "to ", "To "} {
-		for _, numbers := range []string{"1-", "1:2-\n", "1 ", "1 to verse 2 or "} {
+		for _, numbers := range []string{"1-", "1:", "1:2-\n", "1 ", "1 to verse 2 or "} {
 			for _, end := range []string{"", name + "1@"} {
 				t.Run(name+numbers+"..."+end, func(t *testing.T) {
 					rewriteInTime(t, reader, flood(name+numbers)+end, floodLimit)
