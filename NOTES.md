@@ -68,7 +68,8 @@ Each of these gives no flag today. Flagging it would also flag some good referen
   lower case, and aren't checked against the table. A lone `f` adds the next verse, and may be
   typed as in `3 f.`
 - A later half without its number, as in `3a and b` or `3a, c`, is flagged as unreadable.
-- `the end` and `the end of the chapter` are read as `end`.
+- `the end` and `the end of the chapter` are read as `end`. An em dash before them counts as a space,
+  so `Mt 24:14—the end will come` is flagged.
 - After a dash, `to`, `through` or `and`, a number may have a word for verse or chapter before it.
   It's then never a time, a date or a book's number. `Mk 1:40 to chapter 2` takes in all of chapter 2.
   It's flagged if it can't be what it's called (`Mt 5 to verse 7`), or if `of` follows it.

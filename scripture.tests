@@ -104,13 +104,15 @@ test "the word end isn't taken from the words after a reference" {
     ("Mt 5:3 - End", " of Mass"),
     ("Jn 3:16 to end", " the service"),
     ("Jn 3:16—end", " of term"),
+    ("Mt 24:14—the end", " will come"),
   )
   expect found("{typed}{prose}") == ["{typed} {numbers_flag}"]
   expect reader.rewrite("{typed}{prose}").text == "{typed}{prose}"
 }
 
 test "a range may still run to the end" {
-  expect found("Mk 1.29-end is read by Ann") == ["Mk 1.29-end = Mark 1:29-45"]
+  typed = "Mk 1.29-{each("end", "the end")}"
+  expect found("{typed} is read by Ann") == ["{typed} = Mark 1:29-45"]
   rest = each(".", "\nHymn", " (Ann)", " Ps 23", " and Ps 23", " or 1:1-8")
   expect found("Mk 1:29 to end{rest}")[0] == "Mk 1:29 to end = Mark 1:29-45"
 }

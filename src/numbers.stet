@@ -389,12 +389,12 @@ fn read_link(text: Str) -> Link? {
     none => {
       joint = try mark
       (label, rest) = if joint is :dash | :conjunction { split_label(next) } else { (none, next) }
-      Link {
-        joint,
-        is_spaced: at_mark.size < text.size or next.size < after_mark.size,
-        label,
-        rest,
-      }
+
+      // A long dash sets a phrase apart as a space would, as in "24:14—the end will come".
+      is_spaced = at_mark.size < text.size
+        or next.size < after_mark.size
+        or (at_mark.starts_with("—") and skip_the_end(next) is not none)
+      Link { joint, is_spaced, label, rest }
     }
   }
 }
