@@ -75,7 +75,7 @@ Each of these gives no flag today. Flagging it would also flag some good referen
   It's flagged if it can't be what it's called (`Mt 5 to verse 7`), or if `of` follows it.
 - A range in words is flagged as unreadable if a line break, a comma or an unusual wording stops it,
   as in `Mk 1:29, to the end` or `Mk 1:29 to the last verse`. The flag covers the part that was read.
-  A full stop, an empty line or a line that starts with `To` begins something new.
+  A full stop, an empty line or a heading such as `To the end of the earth` begins something new.
 - A list goes on to the next line only after a comma, a semicolon or a dash with no space before it.
   Rewriting it joins those lines.
 - `Mt 5:` is flagged as unreadable if the next line starts with a number that's no time, date or

@@ -503,6 +503,8 @@ test "a range in words that can't be followed to its end is flagged" {
   (typed, rest) = each(
     ("Mk 1:29", " to\nthe end"),
     ("Mk 1:29", "\r\nto verse 39"),
+    ("Mk 1:29", "\nTo the end"),
+    ("Mk 1:29", "\nTo the end of chapter 2"),
     ("Mark chapter 1, verse 40", ", to chapter 2, verse 12"),
     ("Mark chapter 1", " from verse 29 to 39"),
     ("Mk 1:29", " through to the end"),
@@ -532,7 +534,9 @@ test "words that spell out no range don't flag a reading" {
 
 expect found("Mt 5:3, {each("up to 50 people", "to end the service")}") == ["Mt 5:3 = Matthew 5:3"]
 expect found("Mt 5:3\n1Cor 1 vv. 1 to 3")[0] == "Mt 5:3 = Matthew 5:3"
-expect found("Mt 5:3 to 4 in the Chapter House") == ["Mt 5:3 to 4 = Matthew 5:3-4"]
+
+expect found("Mt 5:3 to 4{each(" in the Chapter House", "\nVerse of the week")}")
+  == ["Mt 5:3 to 4 = Matthew 5:3-4"]
 
 test "a half verse without its number is flagged" {
   expect found("Mt 5:3a and b") == ["Mt 5:3a and b {unreadable_flag}"]

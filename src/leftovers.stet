@@ -2,12 +2,12 @@
 // line break or an unusual wording leaves some, as in "1:29 through to the last verse".
 
 import unicode
-import ./lexing { is_space, skip_token, starts_with_digit }
+import ./lexing { is_space, skip_spaces, skip_token, split_word, starts_with_digit }
 import ./numbers { Run }
 import ./wording { read_label, skip_words }
 
 // The words that a range is spelled out with. A bare "end" stands in for a number.
-type Word = to | also | number | label | the_end
+type Word = to | also | of | number | label | the_end
 
 // That's enough for "and from the verse 3 on through to the very last verse".
 const max_words = 12
@@ -18,7 +18,7 @@ pub fn stops_short(run: Run, has_chapter_word: Bool) -> Bool {
   first = words.first() else return false
 
   // As in "to 12 of chapter 2", which has more to say of where it ends.
-  if first is :label and run.ends_worded_range() { return true }
+  if words is [:of, :label, ..] | [:label, :number, ..] and run.ends_worded_range() { return true }
 
   has_range = any at in 1..words.size {
     words[at - 1] is :to and words[at] is :number | :label | :the_end
@@ -38,7 +38,7 @@ fn range_words(text: Str) -> List<Word> {
     after = skip_token(at_word)
     word = at_word[..at_word.size - after.size]
     line_breaks = gap.count("\n")
-    if line_breaks > 1 or (line_breaks == 1 and word == "To") { break }
+    if line_breaks > 1 or (line_breaks == 1 and starts_heading(at_word)) { break }
 
     rest = after
     match word.lower_ascii() {
@@ -48,7 +48,8 @@ fn range_words(text: Str) -> List<Word> {
       "the" => has_the = true
       // As in "in the chapter house".
       "in" if skip_words(after, "the chapter") is not none => break
-      "from" | "up" | "on" | "of" | "in" | "next" | "last" | "very" => {}
+      "of" | "in" => words.push(:of)
+      "from" | "up" | "on" | "next" | "last" | "very" => {}
       other if read_label(other) is not none => {
         words.push(:label)
         rest = after.trim_prefix(".")
@@ -58,6 +59,14 @@ fn range_words(text: Str) -> List<Word> {
   }
 
   words
+}
+
+// As in "To the end of the earth", but not "To the end of chapter 2".
+fn starts_heading(line: Str) -> Bool {
+  if not line.starts_with("To") { return false }
+  rest = skip_words(line, "to the end of") else return false
+  noun = split_word(skip_spaces(skip_words(rest, "the") else rest)).0
+  read_label(noun.lower_ascii()) is none
 }
 
 // As in 12, 3a or 2:12, but not 1Cor.
