@@ -1,16 +1,7 @@
 # Notes
 
 ## Open questions about the spec
-Each of these gives no flag today. Flagging it would also flag some good references. Should it?
-1. **Whose is the number before John?** `Reading 1 John 3:16`, `Psalm 1 John 3:16` and
-   `January 1 John 1:1` are all read as 1 John. The Gospel is given
-   for `3 John 1:4` if the table has no 3 John.
-2. **A form that isn't known ends the passage early.** `Gen 1:1 to Gen 2:3` is two verses, as it
-   should be in "changed from Gen 1:1 to Gen 2:3".
-3. **A number of the next words joins the passage,** and a rewrite may change it. That's so in
-   `Ps 23 and 50 people` and `Jn 3:16 - 20 Church Street`.
-4. **A verse is taken for a time or a date.** `Luke 4:15 Eucharist` isn't reported, and
-   `Jn 3, 16 May God bless you` gives all of chapter 3.
+None. README.md lists what the text can't tell, under Limits.
 
 ## Rules that must always hold
 1. A passage that I'm given exists: its chapters and verses are in my tables.
@@ -24,6 +15,7 @@ Each of these gives no flag today. Flagging it would also flag some good referen
 7. A flagged reference stays exactly as I typed it.
 8. A range that I spell out with "to" and "verse", "chapter" or "the end" is given whole or flagged,
    and never cut short.
+9. No notice's time grows much faster than its length.
 
 ## Other rules
 **Names**
@@ -71,8 +63,8 @@ Each of these gives no flag today. Flagging it would also flag some good referen
 - `the end` and `the end of the chapter` are read as `end`. An em dash before them counts as a space,
   so `Mt 24:14—the end will come` is flagged.
 - After a dash, `to`, `through` or `and`, a number may have a word for verse or chapter before it.
-  It's then never a time, a date or a book's number. `Mk 1:40 to chapter 2` takes in all of chapter 2.
-  It's flagged if it can't be what it's called (`Mt 5 to verse 7`), or if `of` follows it.
+  It's then never a time, a date or a book's number. `Mk 1:40 to chapter 2` ends with all of
+  chapter 2. It's flagged if it can't be what it's called (`Mt 5 to verse 7`), or if `of` follows.
 - A range in words is flagged as unreadable if a line break, a comma or an unusual wording stops it,
   as in `Mk 1:29, to the end` or `Mk 1:29 to the last verse`. The flag covers the part that was read.
   A full stop, an empty line or a heading such as `To the end of the earth` begins something new.
@@ -94,6 +86,7 @@ Each of these gives no flag today. Flagging it would also flag some good referen
 - It's flagged too if its last number has a space before it and `.` or `)` after it, and the number
   one lower stands earlier on that line, outside any reference, with the same mark. A number that's
   flagged in this way counts as the list's, so the item after it is checked too.
+- Those two flags are given even if the numbers don't exist in the book.
 - A bracket of nothing but numbers and what may join them offers a choice, wherever it stands in a
   reference. So `John 1:(1-9), 10-18` and `Mt 5 (vv. 1-12)` are flagged.
 - `Gen 1:1-Gen 2:3` is one range, but with spaces around the dash it's two references.

@@ -10,6 +10,8 @@ rewrites them in one consistent style. Your site supplies the books' names and c
 | `I Cor 12:31–13:13; 15:1-11` | `1 Corinthians 12:31-13:13; 15:1-11` |
 | `Mark 1.29-end` | `Mark 1:29-45` |
 | `Luke chapter 2, verses 1 to 14` | `Luke 2:1-14` |
+| `Mk 1:29 to the end` | `Mark 1:29-45` |
+| `Mk 1:40 to chapter 2 verse 12` | `Mark 1:40-2:12` |
 | `Jude 17, 20f` | `Jude 1:17, 20-21` |
 | `Ps 42, 43` | `Psalm 42; 43` |
 | `Jn 1,1-18 or 1,1-5` | `John 1:1-18 or John 1:1-5` |
@@ -75,13 +77,18 @@ Citations use a book's `Name`. A typed name is looked up among the names and `Al
 then as the start of one. So to settle `Phil`, list it for one book.
 
 ## What's flagged
-A flagged reference is left as it was typed.
+A flagged reference is left as it was typed. Here ⏎ is a line break.
 
 | Reason | Example | Why |
 |-|-|-|
 | `AmbiguousBook` | `Phil 1:6`, `Cor 13:1` | It fits two books. |
+| | `1⏎John 3:1` | The line before may end in its book's number. |
 | `AmbiguousNumbers` | `Gen 1, 2`, `Is 40:1-5; 9-11` | The last numbers could be chapters or verses. |
 | | `Mk 1, 7-14 January`, `Mt 5:3 - End of Mass` | Its end could belong to the words after it. |
+| | `Lk 2:1-14, 10:30 Sung Mass` | It could end in a time. |
+| | `1. Is 42:1-4; 2. Mk 1:1` | It could end in a list's next number. |
+| | `Lk 2, 22-40 or 22, 39-40` | The shorter form could start with a verse. |
+| | `Mt 5 to verse 7` | A number can't be what it's called. |
 | `AmbiguousTitle` | `letter of John 3:1` | The title may mean another book. |
 | `Doubtful` | `Act 2` | It may not be scripture. |
 | `NoSuchChapter`, `NoSuchVerse` | `Mk 17:1`, `Mk 16:21` | It isn't in your table. |
@@ -89,6 +96,7 @@ A flagged reference is left as it was typed.
 | `OpenEnded` | `Mk 1:9ff` | It doesn't say where it ends. |
 | `ChoiceOfVerses` | `Ps 22(23)`, `Lk 2:1-14 [15-20]` | One citation can't hold both choices. |
 | `Unreadable` | `Mk 1:2:3` | The numbers make no sense. |
+| | `Mt 5:3a and b`, `Mt 5:⏎3-12`, `Mk 1:29 to⏎the end` | It's in pieces. |
 | `UnsafeToRewrite` | `Ps 23:1-6. 4` | Its citation would run into the text beside it. |
 
 A name gets `AmbiguousTitle` when it directly follows one of these on the same line, in any case of
@@ -104,9 +112,28 @@ numbers, and a shorter form after "or" is flagged too. A whole title that your t
 the alias `Revelation of John`, is read as its book. **Other titles are read by the name that they
 end with,** so `the first letter of the apostle John 3:1` gives the Gospel.
 
-Some prose can't be told from a reference. "Is 10:30 too early?" is read as Isaiah if your table
-lists `Is`, so look over a rewrite before you publish it. NOTES.md has the finer rules, and
-starts with the forms that are known to be misread without a flag.
+## Limits
+The text can't always tell, and these get no flag. So look over a rewrite before you publish it.
+
+| Typed | Read as | If you meant otherwise, type |
+|-|-|-|
+| `Reading 1 John 3:16` | The letter | `Reading 1: John 3:16` |
+| `Ps 23:1—2 John 4` | Two verses and the Gospel | `Ps 23:1; 2 John 4` |
+| `Is 42:1-4; 1⏎John 3:1` | Isaiah 1 too, and the Gospel | `Is 42:1-4⏎1 John 3:1` |
+| `3 John 1:4` | The Gospel, if your table lacks 3 John | The same, once 3 John is in your table |
+| `Luke 4:15 Eucharist` | A time, and no reference | `Luke 4:15. Eucharist` |
+| `Jn 3, 16 May` | All of John 3, and a date | `Jn 3:16. May` |
+| `Ps 23 and 50 people` | Two psalms | `Ps 23, with 50 people` |
+| `Jn 3:16 - 20 Church Street` | Verses 16 to 20 | `Jn 3:16 at 20 Church Street` |
+| `Gen 1:1 to Gen 2:3` | Two references | `Gen 1:1-2:3` |
+| `Ps 1:1-Ps 2` | To the end of Psalm 2 | `Ps 1:1-2` or `Ps 1:1; Ps 2` |
+| `Mk 1:29 to⏎39`, `Mk 1:29 until 39` | Only verse 29 | `Mk 1:29-39` |
+| `Is 10:30 too early?` | Isaiah, if your table lists `Is` | `Is 10:30 am too early?` |
+
+The flags for a time, a list's number, a wrapped name and a shorter form are guesses. They catch
+some good references, and miss some bad ones. **A reading is safest on a line of its own,** with a
+colon after each chapter and a plain dash in each range, as in `1 John 3:1-3, 7`. NOTES.md has the
+finer rules.
 
 ## What's proved, and what isn't
 **Proved,** of the functions that Go calls, for any table and any text
@@ -144,8 +171,11 @@ different verses.
 **Only tested**
 - That a good table is accepted, and that a good reference isn't flagged or held back.
 - Exactly where a reference starts and ends, and telling it from times, dates and a list's numbers.
+- Heeding "verse", "chapter" and "the end", and that a range in those words is given whole or
+  flagged, wherever its line breaks.
 - Noticing a bracket of optional verses, a shorter form that may lack its chapter, or a book's number
-  that the reference before it has taken.
+  that the reference before it has taken or that ends the line before.
+- That a notice's time grows in step with its length, even if it's made to be slow.
 - Generated notices are compared with the positions, verses and flags that they were built from.
   They have seven styles, whole chapters, missing verses, and names that are cut short or fit two
   books. Generated titles are compared with the books that they mean.

@@ -646,3 +646,21 @@ test "a reference that's too long to be an e-mail address is read, though an @ f
   expect mailbox.size == 64 and found("{mailbox}@example.org") == []
   expect found("{mailbox}a@example.org") == found("{mailbox}a")
 }
+
+test "what the text can't tell is read as README.md says" {
+  (notice, rewritten) = each(
+    ("Reading 1 Jn 3:16", "Reading 1 John 3:16"),
+    ("Ps 23:1—2 Jn 4", "Psalm 23:1-2 John 4"),
+    ("Is 42:1-4; 1\nJn 3:1", "Isaiah 42:1-4; 1:1-31\nJohn 3:1"),
+    ("3 Jn 1:4", "3 John 1:4"),
+    ("Lk 4:15 Eucharist", "Lk 4:15 Eucharist"),
+    ("Jn 3, 16 May", "John 3, 16 May"),
+    ("Ps 23 and 50 people", "Psalm 23; 50 people"),
+    ("Jn 3:16 - 20 Church Street", "John 3:16-20 Church Street"),
+    ("Gen 1:1 to Gen 2:3", "Genesis 1:1 to Genesis 2:3"),
+    ("Ps 1:1-Ps 2", "Psalm 1-2"),
+    ("Mk 1:29 to\n39", "Mark 1:29 to\n39"),
+  )
+  expect reader.rewrite(notice).text == rewritten
+  expect reader.find(notice).all(reference => reference.outcome is :passage(_))
+}
