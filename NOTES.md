@@ -1,14 +1,19 @@
 # Notes
 
 ## Open questions about the spec
-None. README.md lists what the text can't tell, under Limits.
+1. Which chapter is the last form of `Jn 1:1-18 or 2:1-11 or 1-5` in? It could shorten either
+   reading, so it's flagged as ambiguous numbers.
+2. Which flag does the `1-2` of `letter of John 3:1-3 or 1-2` get? Its longer form is no passage,
+   which makes it ambiguous numbers. But a title's flag is given in place of any other, so it has that.
+
+README.md lists what the text can't tell, under Limits.
 
 ## Rules that must always hold
 1. A passage that I'm given exists: its chapters and verses are in my tables.
 2. Verses stay in the order that I typed them, and a verse that I skipped stays skipped.
 3. An abbreviation that fits two books is flagged and left as I typed it. It's never guessed.
-4. A rewritten citation reads back as exactly the same verses and half verses, both by itself and
-   where it stands in my notice.
+4. A rewritten citation reads back as exactly the same verses, half verses, optional verses and psalm
+   numbers, both by itself and where it stands in my notice.
 5. Nothing in my notice changes except the references, and each position points at its reference.
 6. A reading under one of the titles that README.md lists is never given to me as a passage of the
    wrong book.
@@ -16,6 +21,9 @@ None. README.md lists what the text can't tell, under Limits.
 8. A range that I spell out with "to" and "verse", "chapter" or "the end" is given whole or flagged,
    and never cut short.
 9. No notice's time grows much faster than its length.
+10. A verse comes back as optional exactly when I bracketed it within its reference, and none is lost
+    or moved.
+11. A psalm with two numbers is given under my table's number or flagged, and never as its neighbor.
 
 ## Other rules
 **Names**
@@ -87,23 +95,54 @@ None. README.md lists what the text can't tell, under Limits.
   one lower stands earlier on that line, outside any reference, with the same mark. A number that's
   flagged in this way counts as the list's, so the item after it is checked too.
 - Those two flags are given even if the numbers don't exist in the book.
-- A bracket of nothing but numbers and what may join them offers a choice, wherever it stands in a
-  reference. So `John 1:(1-9), 10-18` and `Mt 5 (vv. 1-12)` are flagged.
 - `Gen 1:1-Gen 2:3` is one range, but with spaces around the dash it's two references.
   The number after the second name is a chapter, so `Ps 1:3-Ps 2` runs to the end of Psalm 2.
-- After `or`, the book is only carried to numbers that give their own chapter and verse.
-  They're flagged if they start with a comma or a dot that the longer form doesn't put after its
-  chapter, as in `Lk 2:22-40 or 22, 39-40`. They're also flagged if their first number has a comma or
-  a dot after it, and is one of the longer form's verses but none of its chapters. Neither applies in
-  a book of one chapter. The longer form is the one with the name. If its numbers can't be read, the
-  first is taken for its chapter, and everything between the others for its verses.
 - Words such as `and`, `to`, `verse`, `end` and the months are only known in English.
+
+**Optional verses**
+- A bracket only counts if it holds nothing but numbers and what may join them. The comma, semicolon
+  or `and` at its edge may stand inside it, and so may `vv.` after a range.
+- A bracket straight after the name, as in `Mt (26:36-75) 27:1-54`, has to start with a chapter and a
+  verse, or hold a range or a list in a book of one chapter. More of the reading has to follow it.
+- A number straight after a bracket is read as it would be after `and`, so `[15-20] 2 hymns` ends at
+  the bracket.
+- A bracket's neighbors are the ranges typed just before and after it, optional or not. A whole
+  chapter is one that's typed without verses.
+- A bracket changes chapter if any of it lies outside the chapter that it opens in. So the one in
+  `2:(1-4)` doesn't, and the one in `2:(40-3:4)` does.
+- A quarter hour in a bracket may end in 00 too. A bracket is also flagged if its citation would hold
+  only quarter hours, as that of `Lk 2,1 (7,30-8,30)` would, since that couldn't be read back.
+- A bracket that's never closed is mismatched, if its numbers end their line.
+- One bracketed number after a semicolon is a choice if it could number a list's item, as in
+  `Gen 1:1-5; (2) Psalm 23`.
+- A choice is reported before a missing verse, so `Jn 3:16 (1065)` is a choice.
+
+**Psalms with two numbers**
+- A table's numbering is `hebrew` or `greek`, in any case of letters.
+- Any further chapter number counts as a second psalm, even the same one, as in `Ps 22(23):1; 23:4`.
+  So do numbers after the bracket with no mark before them, as in `Ps 22(23) 1-3`.
+- A shorter form is flagged after any pair of numbers in a book of 150 chapters or more, whether or
+  not the pair could be read.
+
+**Shorter forms**
+- After `or`, the book is carried to numbers that give their own chapter and verse, or that start
+  with a range and name no chapter. The longer form is the one with the name.
+- Those with a chapter are flagged if they start with a comma or a dot that the longer form doesn't
+  put after its chapter, as in `Lk 2:22-40 or 22, 39-40`. They're also flagged if their first number
+  has a comma or a dot after it, and is one of the longer form's verses but none of its chapters.
+  Neither applies in a book of one chapter. If the longer form's numbers can't be read, the first is
+  taken for its chapter, and everything between the others for its verses.
+- Those without one may start with `vv.` or `verses`, and their marks mean what the longer form's do.
+  They're flagged if a mark could bring in a chapter, as in `Mt 13:1-23 or 1-9; 18-23`.
+- The longer form has to have each half verse, so `1-9a` doesn't have all of `1-9`.
+- A lone range is a count if a word in lower case follows it, as in `or 2-3 hymns`. A few words that
+  nothing is counted in, such as `is`, `may`, `if` and `for`, don't make it one.
 
 **Citations**
 - A citation has the table's name for the book, a colon after the chapter, commas between verses
   and semicolons between chapters.
 - Ranges are never merged, even if they touch or repeat.
 - A passage of only whole chapters is cited without verses, so `Ps 23:1-6` becomes `Psalm 23`.
-  Beside other verses, or in a book of one chapter, its verses are written out.
+  Beside other verses, with optional ones, or in a book of one chapter, its verses are written out.
 - If leaving one reference as typed isn't enough to keep a notice's meaning, its neighbors are
   left and flagged too.
