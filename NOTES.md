@@ -100,8 +100,8 @@ README.md lists what the text can't tell, under Limits.
 - Words such as `and`, `to`, `verse`, `end` and the months are only known in English.
 
 **Optional verses**
-- A bracket only counts if it holds nothing but numbers and what may join them. The comma, semicolon
-  or `and` at its edge may stand inside it, and so may `vv.` after a range.
+- A bracket only counts if it holds nothing but numbers and what may join them. The comma or semicolon
+  at its edge may stand inside it, and so may `vv.` after a range.
 - A bracket straight after the name, as in `Mt (26:36-75) 27:1-54`, has to start with a chapter and a
   verse, or hold a range or a list in a book of one chapter. More of the reading has to follow it.
 - A number straight after a bracket is read as it would be after `and`, so `[15-20] 2 hymns` ends at

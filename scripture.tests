@@ -166,23 +166,23 @@ test "a choice of verses is flagged whole, so that none of it is dropped" {
   typed = each(
     "Ps 22(23):1-3",
     "Ps 22/23",
-    "Lk 2:1-14 [15-20]",
-    "Lk 2:1-7, (8-14), 20",
+    "Lk 2:1-14 [5-20]",
+    "Lk 2:1-7, (8-24), 20",
     "Ps 20-Ps 22(23)",
     "Ps 20(21)-Ps 23",
   )
   expect found("{typed}.") == ["{typed} ! a bracket or a slash offers a choice of verses"]
 }
 
-test "optional verses are flagged wherever their bracket stands, and however it's filled" {
-  typed = each(
-    "John 1:(1-9), 10-18",
-    "Lk 2.[1-7], 8-20",
-    "Mk 1.1-8 [9-end]",
-    "Lk 2:1-14[, 15—20]",
-    "Mt 5 (vv. 1-12)",
+test "optional verses are read wherever their bracket stands, and however it's filled" {
+  (typed, citation) = each(
+    ("John 1:(1-9), 10-18", "John 1:[1-9], 10-18"),
+    ("Lk 2.[1-7], 8-20", "Luke 2:[1-7], 8-20"),
+    ("Lk 2:1-7, (8-14), 20", "Luke 2:1-7, [8-14], 20"),
+    ("Mk 1.1-8 [9-end]", "Mark 1:1-8, [9-45]"),
+    ("Lk 2:1-14[, 15—20]", "Luke 2:1-14, [15-20]"),
   )
-  expect found("{typed}.") == ["{typed} ! a bracket or a slash offers a choice of verses"]
+  expect found("{typed}.") == ["{typed} = {citation}"]
 }
 
 test "a bracket of prose offers no choice" {

@@ -1,4 +1,4 @@
-// Writes ranges in the one uniform style, as in Matthew 5:1-3a, 7; 6:30-7:2.
+// Writes ranges in the one uniform style, as in Matthew 5:1-3a, [7-9]; 6:30-7:2.
 
 import ./canon { Book }
 import ./shorthand { Item, Point, carried_to, is_as_typed, resolve }
@@ -8,33 +8,54 @@ pub fn cite(book: Book, ranges: [Range]) -> Text {
   // Bare chapters aren't mixed with verses, where they might be taken for verses. Nor are they used
   // for a book of one chapter, where Jude 1 is a verse.
   lengths = book.chapter_lengths
-  if lengths.size > 1 and ranges.all(range => range.is_whole_chapters(lengths)) {
+  if lengths.size > 1
+      and ranges.all(range => range.is_whole_chapters(lengths) and not range.is_optional) {
     return "{book.name} {ranges.map(chapters_text).join("; ")}"
   }
 
   var citation = "{book.name} "
   for index, item in shorten(ranges) {
-    if index > 0 {
+    opener = if opens_bracket(ranges, index) { "[" } else { "" }
+    if index == 0 {
+      citation.add("{ranges[0].first.chapter}:{opener}{item.start.number}{item.start.parts}")
+    } else {
       citation.add(if item.start.chapter is none { ", " } else { "; " })
+      citation.add(opener)
+      citation.add(point_text(item.start))
     }
 
-    citation.add(point_text(item.start))
     if item.extent is :to(point) { citation.add("-{point_text(point)}") }
+    if closes_bracket(ranges, index) { citation.add("]") }
   }
 
   citation
 }
 
-// Leaves out each chapter that a reader will carry over from the verse before.
+// One bracket goes around each run of optional ranges.
+fn opens_bracket(ranges: [Range], at: Size) -> Bool {
+  ranges[at].is_optional and ranges.get(at - 1)?.is_optional != true
+}
+
+fn closes_bracket(ranges: [Range], at: Size) -> Bool {
+  ranges[at].is_optional and ranges.get(at + 1)?.is_optional != true
+}
+
+// Leaves out each chapter that a reader will carry over from the verse before, whether or not the
+// optional ones are read.
 pub fn shorten(ranges: [Range]) -> List<Item> {
   claim result.size == ranges.size
   claim every at in 0..ranges.size { is_short_for(result[at], ranges, at) }
 
-  var items = List<Item>(), carried: Int? = none
+  var items = List<Item>(), carried: Int? = none, has_bracket_moved = false
   for done, range in ranges {
     invariant items.size == done and carried == carried_to(done, none, ranges)
 
-    var item = Item { start: point_after(carried, range.first) }
+    is_named_again = has_bracket_moved and not range.is_optional
+    has_bracket_moved = range.is_optional
+      and (has_bracket_moved or not range.is_in_chapter(carried else range.first.chapter))
+
+    start = point_after(if is_named_again { none } else { carried }, range.first)
+    var item = Item { start, is_optional: range.is_optional }
     if range.last != range.first {
       item.extent = :to(point_after(range.first.chapter, range.last))
     }

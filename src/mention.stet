@@ -2,13 +2,14 @@
 
 import unicode
 import ./canon { Canon }
+import ./choices { check_brackets }
 import ./leftovers { stops_short }
 import ./lexing {
   first_char, is_past_number, is_rest, skip_spaces, split_digits, starts_with_digit,
 }
 import ./longer_form { LongerForm }
 import ./names { Name, read_name, read_wrapped_ordinal }
-import ./notation { has_stray_end, may_exist, read_ranges }
+import ./notation { has_stray_end, may_exist, read_listing }
 import ./numbers { Run, read_run, skip_dash }
 import ./problem { Problem }
 import ./prose
@@ -274,6 +275,7 @@ fn read_numbers(canon: Canon, books: [Size], text: Str, max_steps: Int? = none) 
       or (next.size < text.size and starts_titled_mention(canon, next)),
     next => skip_name_of(canon, books, next) is not none,
     max_steps,
+    canon.has_chapters(books),
   )
 }
 
@@ -333,10 +335,11 @@ pub fn Mention.selection(self, canon: Canon) -> Selection fails Problem {
   if @run.has_choice { fail :choice_of_verses }
   if @run.is_loose { fail :unreadable }
   if @has_suspect_number { fail :ambiguous_numbers }
-  ranges = read_ranges(@run.steps, canon.books[book].chapter_lengths)
+  listing = read_listing(@run.steps, canon.books[book].chapter_lengths)
   if @is_unclear or @run.may_hold_prose { fail :ambiguous_numbers }
+  check_brackets(listing)
   if @is_cut_short { fail :unreadable }
-  Selection { book, ranges }
+  Selection { book, ranges: listing.ranges }
 }
 
 fn read_heading(canon: Canon, text: Str) -> Heading? {

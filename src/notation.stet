@@ -30,7 +30,21 @@ data Context {
   is_comma_style: Bool = false,
 }
 
-data Segment { ranges: List<Range>, context: Context }
+// How one range was typed.
+pub data Entry {
+  // As in 5 or 5-7, with no verses.
+  is_whole_chapters: Bool,
+  // It starts with its chapter's number, as those and 5:1-3 do.
+  has_own_chapter: Bool,
+  // That number stands before any bracket, as in 5:(1-3).
+  has_required_chapter: Bool,
+  opens_bracket: Bool,
+}
+
+// A reference's ranges, and an entry for each.
+pub data Listing { ranges: List<Range>, entries: List<Entry> }
+
+data Segment { ranges: List<Range>, entries: List<Entry>, context: Context }
 
 spec fn Context.last_chapter(self) -> Int? { @last?.chapter }
 
@@ -53,14 +67,18 @@ spec fn Reading.may_follow(self, chapter: Int?, has_one_chapter: Bool) -> Bool {
 }
 
 pub fn read_ranges(steps: [Step], lengths: [Int]) -> List<Range> fails Problem {
+  read_listing(steps, lengths).ranges
+}
+
+pub fn read_listing(steps: [Step], lengths: [Int]) -> Listing fails Problem {
   claim if succeeds {
-    every range in result { has_range(lengths, range) }
+    every range in result.ranges { has_range(lengths, range) }
   }
 
-  claim if succeeds { spell_ranges(steps, result, none, lengths) }
+  claim if succeeds { spell_ranges(steps, result.ranges, none, lengths) }
   claim if fails problem { problem is not :ambiguous_title }
 
-  var ranges = List<Range>(), context = Context {}
+  var ranges = List<Range>(), entries = List<Entry>(), context = Context {}
   segments = split_before(steps, :semicolon)
   for at, segment_steps in segments {
     spec done = steps[..offset(segments, at)]
@@ -70,10 +88,11 @@ pub fn read_ranges(steps: [Step], lengths: [Int]) -> List<Range> fails Problem {
     segment = read_segment(segment_steps, context, lengths)
     proof segments_join(done, ranges, segment_steps, segment.ranges, lengths)
     ranges.extend(segment.ranges)
+    entries.extend(segment.entries)
     context = segment.context
   }
 
-  ranges
+  Listing { ranges, entries }
 }
 
 // Whether the book has these verses, however many ways there are to read them.
@@ -182,7 +201,9 @@ fn read_as(reading: Reading, steps: [Step], lengths: [Int]) -> Segment fails Pro
 
   var uniform = List<Step>()
   for index, step in steps {
-    uniform.push(Step { ..step, joint: reading.meaning(index, step) })
+    joint = reading.meaning(index, step)
+    is_separator = step.joint is :comma | :dot and separates_at_edge(uniform, step)
+    uniform.push(Step { ..step, joint: if is_separator { :comma } else { joint } })
   }
 
   var items = List<Item>()
@@ -202,15 +223,35 @@ fn read_as(reading: Reading, steps: [Step], lengths: [Int]) -> Segment fails Pro
     )
   }
 
+  var entries = List<Entry>(), has_verses = reading.chapter is not none
+  for at, item in items {
+    has_own_chapter = item.start.chapter is not none or not has_verses
+    has_verses = has_verses or item.names_a_chapter()
+    entries.push(Entry {
+      is_whole_chapters: not has_verses,
+      has_own_chapter,
+      has_required_chapter: has_own_chapter and groups[at][0].bracketing is :outside,
+      opens_bracket: groups[at].any(step => step.bracketing is :opening),
+    })
+  }
+
   last = ranges[ranges.size - 1].last
-  has_verses = reading.chapter is not none or items.any(item => item.names_a_chapter())
   context = Context {
     last,
     chapter: if has_verses { last.chapter } else { none },
     is_comma_style: reading.commas is not :no_commas,
   }
 
-  Segment { ranges, context }
+  Segment { ranges, entries, context }
+}
+
+// Whether the mark before a step separates two items in any style, since a bracket opens or closes
+// there. It may still divide a chapter from its verse in 1,(1-9), or in (1),9 where that's flagged.
+// `earlier` has the segment's steps so far, in the uniform style.
+fn separates_at_edge(earlier: [Step], step: Step) -> Bool {
+  [.., _, previous] = earlier else return false
+  step.is_at_edge(previous)
+    and (previous.bracketing is not :outside or previous.joint is not :comma)
 }
 
 // Returns the joint that would mean the same in the uniform style: a colon, a comma or a dash.
@@ -264,18 +305,30 @@ fn read_item(steps: [Step]) -> Item fails Problem {
   claim if succeeds and is_one_item(steps) { spell_item(steps, result) }
   claim if fails problem { problem is not :ambiguous_title }
 
+  if is_split_by_bracket(steps) { fail :choice_of_verses }
   if steps.any(step => step.letters == "ff") { fail :open_ended }
+  is_optional = steps[steps.size - 1].bracketing is not :outside
   match split_before(steps, :dash) {
     [start] if start[start.size - 1].letters == "f" => Item {
       start: read_point(start, ""),
       extent: :to_next,
+      is_optional,
     }
-    [start] => Item { start: read_point(start, start[start.size - 1].letters) }
+    [start] => Item { start: read_point(start, start[start.size - 1].letters), is_optional }
     [start, end] => Item {
       start: read_point(start, start[start.size - 1].letters),
       extent: read_extent(end),
+      is_optional,
     }
     else => fail :unreadable
+  }
+}
+
+// Only an item's first chapter may be left outside its bracket, as in 1:(1-9).
+fn is_split_by_bracket(steps: [Step]) -> Bool {
+  any at in 1..steps.size {
+    steps[at].is_at_edge(steps[at - 1])
+      and not (at == 1 and steps[0].bracketing is :outside and steps[1].joint is :colon)
   }
 }
 

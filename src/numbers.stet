@@ -1,6 +1,8 @@
 // Reads the numbers and punctuation that follow a book's name. It decides where a reference ends,
 // but not what its numbers mean.
 
+part brackets
+
 import unicode
 import ./lexing {
   first_char, skip_blanks, skip_spaces, split_digits, split_word, starts_with_digit,
@@ -11,6 +13,9 @@ import ./wording { Label, read_label, skip_the_end, split_label }
 // What joins a number to the one before it.
 pub type Joint = start | colon | dot | comma | semicolon | conjunction | dash
 
+// Whether a step is in a bracket. The first one in each is told apart, since two may touch.
+pub type Bracketing = outside | opening | inside
+
 pub data Step {
   joint: Joint,
   // Whether the joint has a space in it, as in "5, 1".
@@ -20,6 +25,12 @@ pub data Step {
   digits: Str,
   // In lower case.
   letters: Text,
+  bracketing: Bracketing = :outside,
+}
+
+// Whether a bracket opens or closes between this step and the one before it.
+pub fn Step.is_at_edge(self, previous: Step) -> Bool {
+  @bracketing is :opening or (@bracketing is :outside and previous.bracketing is not :outside)
 }
 
 // What follows a number that's called a chapter, to take in all of it.
@@ -30,7 +41,8 @@ data Link { joint: Joint = :start, is_spaced: Bool = false, label: Label? = none
 
 pub data Run {
   steps: List<Step>,
-  // The run takes in a bracket or a slash, as in Psalm 22(23) or 22/23. Those offer a choice.
+  // The run takes in a slash, or a bracket that can't be optional verses. Its steps leave those
+  // out.
   has_choice: Bool,
   // One of its steps may belong to the words after it, as in "5:3 - End of Mass".
   may_hold_prose: Bool = false,
@@ -71,11 +83,13 @@ pub fn Run.start_with_chapter(edit self) {
 // `starts_reference` says whether some text starts with a book's name, as 2 Cor 5 does.
 // `repeats_book` says whether that's the book that these numbers are of.
 // With `max_steps`, it only reads how the reference opens.
+// `has_chapters` says whether a first number by itself is a chapter.
 pub fn read_run(
   text: Str,
   starts_reference: fn(Str) -> Bool,
   repeats_book: fn(Str) -> Bool,
   max_steps: Int? = none,
+  has_chapters: Bool = true,
 ) -> Run? {
   claim if result is some(run) { run.rest.size < text.size }
 
@@ -89,18 +103,41 @@ pub fn read_run(
   (first, after_first) = read_step(Link { rest: text })
   var run = Run { steps: [first], has_choice: false, rest: after_first }
   var after_time: Int? = none
-  while run.steps.size != max_steps {
+
+  // Straight after a bracket, this is the joint for a number with no mark before it.
+  var edge: Joint? = none
+  while run.steps.size < (max_steps else Int.max_value()) {
     decreases run.rest.size
 
-    if skip_choice(run.steps, run.rest, starts_reference) is some(after_choice) {
+    if skip_slash(run.rest, starts_reference) is some(after_slash) {
       run.has_choice = true
-      run.rest = after_choice
+      run.rest = after_slash
+      edge = none
       continue
     }
 
     previous = run.steps[run.steps.size - 1]
+    if read_next_bracket(run.steps, run.rest) is some((outer, bracket)) {
+      follows_chapter = has_chapters and run.steps.size == 1 and outer is none
+      if not follows_chapter
+          and bracket.joined_steps(previous, outer, edge else :conjunction) is some(steps) {
+        run.steps.extend(steps)
+      } else {
+        run.has_choice = true
+      }
+
+      run.rest = bracket.rest
+      edge = bracket.last_joint else :conjunction
+      continue
+    }
+
     wrapped = read_wrapped_colon(previous, run.rest, starts_reference)
-    link = wrapped else read_link(run.rest) else break
+    link = wrapped
+      else (match edge {
+        some(joint) => read_link_after_bracket(previous, joint, run.rest)
+        none => read_link(run.rest)
+      })
+      else break
     next = link.rest
     (step, after) = read_step(link)
     is_loose = wrapped is not none or is_lone_half(previous, step, next)
@@ -131,6 +168,7 @@ pub fn read_run(
     run.is_loose = run.is_loose or is_loose
     run.steps.push(step)
     run.rest = after
+    edge = none
   }
 
   run.may_end_in_time = after_time == run.rest.size
@@ -150,49 +188,22 @@ fn Run.mark_chapters(edit self) {
 
     may_have_verse = @steps.get(at + 1)?.joint is some(:colon | :dot | :comma)
     follows_end = step.joint is :dash and step.is_called_chapter() and not may_have_verse
-    if follows_end { marked.push(chapter_end) }
+    if follows_end {
+      marked.push(Step { ..chapter_end, bracketing: step.bracketing })
+    }
   }
 
   @steps = marked
 }
 
-fn skip_choice(steps: [Step], text: Str, starts_reference: fn(Str) -> Bool) -> Str? {
+// Skips the other number of Psalm 22/23.
+fn skip_slash(text: Str, starts_reference: fn(Str) -> Bool) -> Str? {
   from text
   claim if result is some(rest) { rest.size < text.size }
 
-  if text.strip_prefix("/") is some(next)
-      and starts_with_digit(next)
-      and not starts_reference(next) {
-    return read_step(Link { rest: next }).1
-  }
-
-  link = read_link(text) else return skip_bracket(skip_spaces(text))
-  if ends_sentence(steps, link) { none } else { skip_bracket(link.rest) }
-}
-
-// Skips a bracket that holds only steps, such as the other number of Psalm 22(23), or the optional
-// verses of Luke 2:1-14 [15-20]. The marks that join it to its list may be inside it.
-fn skip_bracket(text: Str) -> Str? {
-  claim if result is some(rest) { rest.size < text.size }
-
-  inside = try (text.strip_prefix("(") else text.strip_prefix("["))
-  var rest = read_link(inside)?.rest else skip_spaces(inside)
-  if not starts_with_digit(rest) { return none }
-  loop {
-    decreases rest.size
-
-    (step, after) = read_step(Link { rest })
-    is_step = match step.letters[..] {
-      "" => not step.digits.is_empty()
-      "f" | "ff" | "end" => true
-      else => is_parts(step.letters)
-    }
-
-    if not is_step { return none }
-    at_end = skip_spaces(split_mark(skip_spaces(after)).1)
-    if (at_end.strip_prefix(")") else at_end.strip_prefix("]")) is some(end) { return end }
-    rest = (try read_link(after)).rest
-  }
+  next = try text.strip_prefix("/")
+  if not starts_with_digit(next) or starts_reference(next) { return none }
+  read_step(Link { rest: next }).1
 }
 
 fn is_time_or_ordinal(text: Str, dial: prose.Dial) -> Bool {

@@ -10,6 +10,7 @@ import ./mention {
   Mention, Selection, read_alternative, read_mention, read_overlapping_title, read_titled_mention,
   typed_key, read_typed_run,
 }
+import ./numbers { has_bracket_of_times }
 import ./problem { Problem }
 import ./typed { spell_ranges }
 import ./verses { Range }
@@ -124,6 +125,7 @@ fn outcome(canon: Canon, mention: Mention) -> Outcome {
 
   selection = mention.selection(canon) catch problem { return :flagged(problem) }
   citation = cite(canon.books[selection.book], selection.ranges)
+  if has_bracket_of_times(citation) { return :flagged(:choice_of_verses) }
   if read_citation(canon, citation) != selection { panic("a citation doesn't read back") }
   :passage(Passage { book: selection.book, ranges: selection.ranges, citation })
 }

@@ -103,7 +103,12 @@ pub const books: List<Book> = [
 
 // Spells out both ends of each range, so that a test needn't trust the code that writes citations.
 pub fn spelled_out(ranges: [Range]) -> Text {
-  ranges.map(range => "{spelled(range.first)}-{spelled(range.last)}").join(" ")
+  spelled_ranges = ranges.map(range => {
+    ends = "{spelled(range.first)}-{spelled(range.last)}"
+    if range.is_optional { "[{ends}]" } else { ends }
+  })
+
+  spelled_ranges.join(" ")
 }
 
 fn spelled(verse: Verse) -> Text { "{verse.chapter}:{verse.number}{verse.parts}" }

@@ -18,7 +18,7 @@ pub type Extent =
   // 3f
   | to_next
 
-pub data Item { start: Point, extent: Extent = :alone }
+pub data Item { start: Point, extent: Extent = :alone, is_optional: Bool = false }
 
 // Returns a range for each item. `chapter` is the one that's carried into the list. While there's
 // none, a bare number is a whole chapter.
@@ -119,7 +119,7 @@ fn resolve_item(item: Item, carried: Int?, lengths: [Int]) -> Range fails Proble
     :to_next => Verse { chapter, number: first.number.checked_add(1) else fail :unreadable }
   }
 
-  Range { first, last }
+  Range { first, last, is_optional: item.is_optional }
 }
 
 // Resolves an item that starts with a whole chapter. A chapter has no lettered parts.
@@ -134,7 +134,8 @@ fn from_chapter(item: Item, lengths: [Int]) -> Range fails Problem {
     :to(_) | :to_parts(_) | :to_end(none) => fail :unreadable
   }
 
-  Range { first: Verse { chapter: item.start.number, number: 1 }, last }
+  first = Verse { chapter: item.start.number, number: 1 }
+  Range { first, last, is_optional: item.is_optional }
 }
 
 fn Point.verse_in(self, chapter: Int) -> Verse { Verse { chapter, number: @number, parts: @parts } }

@@ -10,7 +10,7 @@ pub data Verse {
 }
 
 // Everything from one verse to another, inclusive. A single verse is both its first and its last.
-pub data Range { first: Verse, last: Verse }
+pub data Range { first: Verse, last: Verse, is_optional: Bool = false }
 
 // A book's shape is the number of verses in each of its chapters, starting with chapter 1.
 pub spec fn has_verse(lengths: [Int], verse: Verse) -> Bool {
@@ -59,6 +59,10 @@ pub fn Verse.is_before(self, other: Verse) -> Bool {
   if @chapter != other.chapter { return @chapter < other.chapter }
   if @number != other.number { return @number < other.number }
   @parts.bytes.last() is some(own) and other.parts.bytes.first() is some(next) and own < next
+}
+
+pub fn Range.is_in_chapter(self, chapter: Int) -> Bool {
+  @first.chapter == chapter and @last.chapter == chapter
 }
 
 pub fn Range.is_whole_chapters(self, lengths: [Int]) -> Bool {

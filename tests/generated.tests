@@ -3,6 +3,7 @@
 import random
 import /scripture { Reader }
 import /src/canon { Book }
+import /src/problem { Problem }
 import /src/references { Passage, Reference }
 import /src/sample
 import ./readings { Draw, Place, Style, every_verse, typed_reading, verses_read }
@@ -60,22 +61,36 @@ test "a shorter form stays in its chapter, whether or not it repeats it" (
   })
 }
 
-test "a reading with any of its verses in a bracket is flagged" {
+test "a bracket is read in each style and place, unless it may offer another choice" {
   (style, (open, close)) = (each(Style.all), each(("(", ")"), ("[", "]")))
   (at, gap, dash) = ("2{style.divider}", style.separator, style.dash)
-  optional =
-    each("8", "8b{dash}14", "8{dash}end", "8f", "8{gap}10{dash}14", "8{dash}3{style.divider}1")
-  typed = each(
-    "{at}{open}{optional}{close}{gap}20",
-    "{at}1{gap}{open}{optional}{close}",
-    "{at}1 {open}{optional}{close}",
-    "{at}1{open}{gap}{optional}{close}",
-    "{at}1{gap}{open}{optional}{gap.trim_prefix(" and ")}{close}",
-    "2 {open}vv. {optional}{close}",
+
+  // Each has its ranges, and what becomes of it when it's last and when it's before verse 20.
+  (choice, unclear) = (some(Problem.choice_of_verses), some(Problem.ambiguous_numbers))
+  (optional, ranges, if_last, if_first) = each<(Text, Text, Problem?, Problem?)>(
+    ("8", "[2:8-2:8]", choice, none),
+    ("8b{dash}14", "[2:8b-2:14]", none, none),
+    ("8{dash}end", "[2:8-2:52]", none, choice),
+    ("8f", "[2:8-2:9]", none, none),
+    ("8{gap}10{dash}14", "[2:8-2:8] [2:10-2:14]", none, none),
+    ("8{dash}3{style.divider}1", "[2:8-3:1]", none, unclear),
+  )
+  (typed, meant, problem) = each(
+    ("{at}{open}{optional}{close}{gap}20", "{ranges} 2:20-2:20", if_first),
+    ("{at}1{gap}{open}{optional}{close}", "2:1-2:1 {ranges}", if_last),
+    ("{at}1 {open}{optional}{close}", "2:1-2:1 {ranges}", if_last),
+    ("{at}1{open}{gap}{optional}{close}", "2:1-2:1 {ranges}", if_last),
+    ("{at}1{gap}{open}{optional}{gap.trim_prefix(" and ")}{close}", "2:1-2:1 {ranges}", if_last),
+    ("2 {open}vv. {optional}{close}", "", choice),
   )
   text = "Luke {typed}"
-  expect sample_reader.find("{text}. Amen.")
-    == [Reference { start: 0, end: text.size, outcome: :flagged(:choice_of_verses) }]
+  [Reference { start: 0, end, outcome }] =
+    sample_reader.find("{text}. Amen.") else panic("not one reference: {text}")
+  expect end == text.size
+  match outcome {
+    :passage(passage) => expect problem is none and sample.spelled_out(passage.ranges) == meant
+    :flagged(given) => expect problem == given
+  }
 }
 
 test "a list of chapters is given as just those chapters, or is flagged" (

@@ -38,10 +38,9 @@ test "a range runs to its chapter's last verse, however the end is worded" {
   expect_ranges("{range}; 1{style.divider}1", "{ranges} 1:1-1:1")
 }
 
-test "optional verses that run to the end are flagged" {
+test "optional verses that run to the end are read" {
   text = "Esdras 2:1 [3 to {each("end", "the end", "the end of the chapter")}]"
-  expect reader.find(text)
-    == [Reference { start: 0, end: text.size, outcome: :flagged(:choice_of_verses) }]
+  expect_ranges(text, "2:1-2:1 [2:3-2:5]")
 }
 
 test "a number that's called a verse is one of the chapter before it" {

@@ -220,7 +220,11 @@ func copyPassage(passage *C.scripture_Passage) *Passage {
 	items := view(&passage.ranges.data, passage.ranges.size)
 	ranges := make([]Range, len(items))
 	for i := range items {
-		ranges[i] = Range{First: copyVerse(&items[i].first), Last: copyVerse(&items[i].last)}
+		ranges[i] = Range{
+			First:    copyVerse(&items[i].first),
+			Last:     copyVerse(&items[i].last),
+			Optional: bool(items[i].is_optional),
+		}
 	}
 	return &Passage{Book: int(passage.book), Ranges: ranges, Citation: copyText(&passage.citation)}
 }

@@ -48,8 +48,19 @@ func TestAPassageCrossesIntoGo(t *testing.T) {
 	equal(t, books[passage.Book].Name, "Genesis")
 	equal(t, passage.Citation, "Genesis 1:26-2:4a, 1bc")
 	equal(t, passage.Ranges, []Range{
-		{Verse{1, 26, ""}, Verse{2, 4, "a"}},
-		{Verse{2, 1, "bc"}, Verse{2, 1, "bc"}},
+		{Verse{1, 26, ""}, Verse{2, 4, "a"}, false},
+		{Verse{2, 1, "bc"}, Verse{2, 1, "bc"}, false},
+	})
+}
+
+func TestOptionalVersesCrossIntoGo(t *testing.T) {
+	reader, _ := sampleReader(t)
+	rewritten, references, err := reader.Rewrite("Luke 2.1-14[15-20]")
+	must(t, err)
+	equal(t, rewritten, "Luke 2:1-14, [15-20]")
+	equal(t, references[0].Passage.Ranges, []Range{
+		{Verse{2, 1, ""}, Verse{2, 14, ""}, false},
+		{Verse{2, 15, ""}, Verse{2, 20, ""}, true},
 	})
 }
 

@@ -27,7 +27,11 @@ type Passage struct {
 }
 
 // A Range is everything from First to Last, inclusive. They're equal for a single verse.
-type Range struct{ First, Last Verse }
+type Range struct {
+	First, Last Verse
+	// Optional says that it was typed in a bracket, and may be left out.
+	Optional bool
+}
 
 // A Verse is a whole verse, or the parts of it that Parts names, as in 12a or 4bc.
 type Verse struct {

@@ -1,0 +1,130 @@
+// Reads the brackets among a reference's numbers, such as the other number of Psalm 22(23), or the
+// optional verses of Luke 2:1-14 [15-20].
+
+part of numbers
+
+// A bracket that holds only steps. The marks that join it to its list may be inside it.
+data Bracket {
+  // The first has the joint :start, unless a mark stands before it inside the bracket.
+  steps: List<Step>,
+  // The mark that may stand after the last.
+  last_joint: Joint?,
+  is_matched: Bool,
+  rest: Str,
+}
+
+// Reads the bracket that the text goes on with after these steps, and the link before it.
+fn read_next_bracket(steps: [Step], text: Str) -> (Link?, Bracket)? {
+  from text
+  claim if result is some((_, bracket)) { bracket.rest.size < text.size }
+
+  link = read_link(text)
+  if link is some(outer) and ends_sentence(steps, outer) { return none }
+  (link, try read_bracket(link?.rest else skip_spaces(text)))
+}
+
+fn read_bracket(text: Str) -> Bracket? {
+  claim if result is some(bracket) { bracket.rest.size < text.size }
+
+  inside = try (text.strip_prefix("(") else text.strip_prefix("["))
+  var link = read_link(inside) else Link { rest: skip_spaces(inside) }
+  if not starts_with_digit(link.rest) { return none }
+
+  var steps = List<Step>()
+  loop {
+    decreases link.rest.size
+
+    (step, after) = read_step(link)
+    is_step = match step.letters[..] {
+      "" => not step.digits.is_empty()
+      "f" | "ff" | "end" => true
+      else => is_parts(step.letters)
+    }
+
+    if not is_step { return none }
+    steps.push(Step { ..step, bracketing: if steps.is_empty() { :opening } else { :inside } })
+
+    (last_joint, after_mark) = split_mark(skip_spaces(after))
+    at_end = skip_spaces(after_mark)
+    if skip_closer(at_end) is some(rest) {
+      is_matched = text.starts_with("(") == at_end.starts_with(")")
+      return Bracket { steps, last_joint, is_matched, rest }
+    }
+
+    link = try read_link(after)
+  }
+}
+
+fn skip_closer(text: Str) -> Str? { text.strip_prefix(")") else text.strip_prefix("]") }
+
+// Returns a bracket's steps, joined to the step before it. `outer` is the link between them, and
+// `edge` is the joint if there's none. It returns none if they can't be a part of that list.
+fn Bracket.joined_steps(take self, previous: Step, outer: Link?, edge: Joint) -> List<Step>? {
+  from self
+
+  if not @is_matched or @last_joint is some(:colon | :dash) or has_only_times(@steps) {
+    return none
+  }
+
+  var steps = take @steps
+  edit first = steps[0]
+  if outer is some(link) {
+    if first.joint is not :start and not (first.joint is :colon and first.label is some(:verse)) {
+      return none
+    }
+
+    first.joint = joint_at_edge(previous, link.joint, link.label)
+    first.is_spaced = link.is_spaced
+    first.label = first.label else link.label
+  } else if first.joint is :start {
+    first.joint = edge
+    first.is_spaced = true
+  } else {
+    first.joint = joint_at_edge(previous, first.joint, first.label)
+    if first.joint is :colon { return none }
+  }
+
+  steps
+}
+
+// The "vv." of "2:1-14 (vv. 15-20)" starts an item, since the number before it is no chapter.
+fn joint_at_edge(previous: Step, joint: Joint, label: Label?) -> Joint {
+  starts_item = joint is :colon and label is some(:verse) and previous.joint is :colon | :dash
+  if starts_item { :conjunction } else { joint }
+}
+
+// Reads the link after a bracket. Its `edge` is the joint for a number that has no mark before it.
+fn read_link_after_bracket(previous: Step, edge: Joint, text: Str) -> Link? {
+  from text
+  claim if result is some(link) {
+    link.rest.size < text.size or (link.rest.size == text.size and starts_with_digit(link.rest))
+  }
+
+  if read_link(text) is some(link) {
+    return Link { ..link, joint: joint_at_edge(previous, link.joint, link.label) }
+  }
+
+  rest = skip_spaces(text)
+  if starts_with_digit(rest) { Link { joint: edge, is_spaced: true, rest } } else { none }
+}
+
+// Whether the steps could all be quarter hours, as in 7.30-8.30.
+fn has_only_times(steps: [Step]) -> Bool {
+  steps.chunks(2).all(
+    time => time is [hour, minutes]
+      and hour.digits.to_int() is some(0..=23)
+      and minutes.joint is :colon | :dot
+      and not minutes.is_spaced
+      and minutes.digits is "00" | "15" | "30" | "45"
+      and time.all(step => step.letters.is_empty() and step.label is none)
+  )
+}
+
+// Whether any of a citation's brackets would be flagged for holding only quarter hours.
+pub fn has_bracket_of_times(citation: Str) -> Bool {
+  any at in 0..citation.size {
+    citation[at] == '['
+      and read_bracket(citation[at..]) is some(bracket)
+      and has_only_times(bracket.steps)
+  }
+}

@@ -1,0 +1,138 @@
+// Reads a lectionary's choices, case by case.
+
+import /scripture { Reader }
+import /src/problem { Problem }
+import /src/references { Passage, Reference }
+import /src/sample
+
+const reader = Reader.new(sample.books) catch _ { panic("the sample table is refused") }
+
+fn passages(text: Str) -> List<Passage> {
+  reader.find(text).map(reference => {
+    :passage(passage) = reference.outcome else panic("{text} is flagged")
+    passage
+  })
+}
+
+// Every reference is a passage, and the rewritten notice has the same ones.
+fn expect_rewrite(typed: Str, rewritten: Str) {
+  expect reader.rewrite(typed).text == rewritten
+  expect passages(typed) == passages(rewritten)
+}
+
+// One flag covers all that's typed.
+fn expect_flag(typed: Str, problem: Problem) {
+  notice = "{typed}. Amen."
+  expect reader.find(notice)
+    == [Reference { start: 0, end: typed.size, outcome: :flagged(problem) }]
+  expect reader.rewrite(notice).text == notice
+}
+
+test "bracketed verses are optional, in one passage" {
+  [passage] = passages("Luke 2.1-14[15-20]") else panic("not one passage")
+  expect sample.spelled_out(passage.ranges) == "2:1-2:14 [2:15-2:20]"
+}
+
+test "each run of optional ranges is cited in one square bracket" {
+  (typed, citation) = each(
+    ("Luke 2.1-14[15-20]", "Luke 2:1-14, [15-20]"),
+    ("Jn 1:(1-9) 10-18", "John 1:[1-9], 10-18"),
+    ("Is 58:1-9a (9b-12)", "Isaiah 58:1-9a, [9b-12]"),
+    ("Lk 2:1-7 [8-14] [15-20]", "Luke 2:1-7, [8-14, 15-20]"),
+    ("Lk 15:1-10 (11-end)", "Luke 15:1-10, [11-32]"),
+    ("Lk 2:1 (2-3) 4 (5) 6", "Luke 2:1, [2-3], 4, [5], 6"),
+    ("Lk 2:1 (15-20, 8-14) 21", "Luke 2:1, [15-20, 8-14], 21"),
+    ("Ps 23:1-6 (24:1-10)", "Psalm 23:1-6; [24:1-10]"),
+    ("Gen 1:1-5; (2)", "Genesis 1:1-5; [2:1-25]"),
+    ("Jude 17 (20-25)", "Jude 1:17, [20-25]"),
+  )
+  expect_rewrite(typed, citation)
+}
+
+test "a chapter is cited inside its bracket, and again after one that changes it" {
+  (typed, citation) = each(
+    ("Gen 18:1-15 (21:1-7)", "Genesis 18:1-15; [21:1-7]"),
+    ("Mt 9:35-10:8, (9-23)", "Matthew 9:35-10:8, [9-23]"),
+    ("Acts 1:1-5; 2:(1-4), 5-11", "Acts 1:1-5; [2:1-4]; 2:5-11"),
+    ("Jn 1:(40-2:5) 2:6", "John 1:[40-2:5]; 2:6"),
+    ("Lk 2:1 (2:8-14) 15", "Luke 2:1, [8-14], 15"),
+    ("Lk 2:1 (8; 3:1-2) 3:4", "Luke 2:1, [8; 3:1-2]; 3:4"),
+    ("Mk 1:1 (40 to chapter 2)", "Mark 1:1, [40-2:28]"),
+  )
+  expect_rewrite(typed, citation)
+}
+
+test "a bracket's edge separates items, whatever mark stands by it" {
+  typed = each(
+    "2:1-7(8-14)15-20",
+    "2:1-7[, 8-14,] 15-20",
+    "2:1-7 (vv. 8-14) vv. 15-20",
+    "2:1-7, (vv. 8-14) and 15-20",
+    "2:1-7,\n( 8-14 ),\n15-20",
+    "2,1-7,(8-14),15-20",
+    "2, 1-7, (8-14), 15-20",
+    "2.1-7.(8-14).15-20",
+  )
+  expect_rewrite("Lk {typed}", "Luke 2:1-7, [8-14], 15-20")
+}
+
+test "bare verses after a bracket that changes chapter are flagged" {
+  typed = each("Gen 18:1-15 (21:1-7) 9-10", "Gen 18:1-15 (21:1-7) (9-10)", "Jn 1:(40-2:5), 1-3")
+  expect_flag(typed, :ambiguous_numbers)
+}
+
+test "a bracket that may not be optional verses is a choice" {
+  typed = each(
+    "Mt 5:(1-12)",
+    "Mt 5:(1-3) (4-12)",
+    "Mt 5 (vv. 1-12)",
+    "Mt 5 (vv. 1-12), 13-16",
+    "Mt 4:1; 5 (vv. 6-12)",
+    "Mt 5; (6:1-4)",
+    "Mt 13:1-23 (1-9)",
+    "Mt 13:(1-23) 18-30",
+    "Lk 2:1-7 [15-20] [8-14]",
+    "Is 58:1-9 (9b-12)",
+    "Ps 34:2-7 (9a)",
+    "Ps 34:2-7 (9a-b)",
+    "Ps 34:2-7 (35:9)",
+    "Lk 2:1-7 [8-14] [15]",
+    "Lk 2:1-14 (7.30-8.30)",
+    "Lk 2:1-14 (7:00 and 8:15)",
+    "Lk 2:1-14 [15-20)",
+    "Lk 2:1-14[-20]",
+    "Lk 2:1-[14, 16]",
+    "Lk 2:(1-7)-14",
+    "Lk 2:1 (8-) 14",
+    "Lk 2:1; (3):1-4",
+    "Lk 2,1; (3),5-9",
+    "Lk 2:1-3:(4-5)",
+  )
+  expect_flag(typed, :choice_of_verses)
+}
+
+test "a bracket is a choice if its citation would look like times" {
+  expect_flag(each("Lk 2,1 (7,30-8,30)", "Lk 2:1; 7:(30) 8:1"), :choice_of_verses)
+}
+
+test "any flag covers the verses in a bracket and after it" {
+  expect_flag("Lk 2:1-14 [15-60]", :no_such_verse(2, 60))
+  expect_flag("Lk 2:1-14 [20-15] 21", :backwards)
+  expect_flag("Lk 2:1-14 [15ff] 21", :open_ended)
+  expect_flag("Phil 2:(1-4) 5-11", :ambiguous_book(["Philippians", "Philemon"]))
+}
+
+test "a date, a time or another book's number after a bracket ends the reference" {
+  rest = each("25 December", "10:30 Mass", "9am", "3rd Sunday", "2 hymns", "1 Peter 2:4")
+  expect_rewrite("Lk 2:1-14 [15-20] {rest}", "Luke 2:1-14, [15-20] {rest}")
+}
+
+test "a reference may follow a bracket" {
+  expect_rewrite("Lk 2:1-14 [15-20] 1 Jn 3:1", "Luke 2:1-14, [15-20] 1 John 3:1")
+  expect passages("Lk 2:1-14 [15-20] 1 Jn 3:1").size == 2
+}
+
+test "a bracket of prose, or one around a whole reference, makes nothing optional" {
+  expect_rewrite("Jn 3:16 (p. 1065)", "John 3:16 (p. 1065)")
+  expect_rewrite("[Lk 2:1-14] (Lk 2:1 (3-4))", "[Luke 2:1-14] (Luke 2:1, [3-4])")
+}
