@@ -115,7 +115,8 @@ README.md lists what the text can't tell, under Limits.
 - A bracket that's never closed is mismatched, if its numbers end their line.
 - One bracketed number after a semicolon is a choice if it could number a list's item, as in
   `Gen 1:1-5; (2) Psalm 23`.
-- A choice is reported before a missing verse, so `Jn 3:16 (1065)` is a choice.
+- A bracket's fault is reported before a missing verse, so `Jn 3:16 (1065)` is a choice. Only its
+  order among its neighbors is checked afterward.
 
 **Psalms with two numbers**
 - A table's numbering is `hebrew` or `greek`, in any case of letters.

@@ -1,47 +1,90 @@
 // Tells a bracket of optional verses from one that may offer some other choice.
 
-import ./notation { Entry, Listing }
+import ./notation { Listing, read_listing }
+import ./numbers { Step }
 import ./problem { Problem }
 
 // Fails unless each bracket can only hold optional verses, and it's clear where the rest are.
 pub fn check_brackets(listing: Listing) fails Problem {
   claim if fails problem { problem is not :ambiguous_title }
 
-  Listing { ranges, entries } = listing
-  if ranges.all(range => range.is_optional) { fail :choice_of_verses }
+  check_places(listing)
 
-  var start = 0
-  for at, range in ranges {
-    if entries[at].opens_bracket { start = at }
-    goes_on =
-      ranges.get(at + 1) is some(next) and next.is_optional and not entries[at + 1].opens_bracket
-    if range.is_optional and not goes_on { check_bracket(listing, start, at + 1) }
+  // One that doesn't fall between its neighbors may be a shorter form.
+  ranges = listing.ranges
+  for (start, end) in brackets(listing) {
+    is_between = ranges[start..end].all(
+      range => (start == 0 or ranges[start - 1].last.is_before(range.first))
+        and (end == ranges.size or range.last.is_before(ranges[end].first))
+    )
+    if not is_between { fail :choice_of_verses }
   }
 }
 
-// Checks the bracket that holds the ranges from `start` up to `end`.
-fn check_bracket(listing: Listing, start: Size, end: Size) fails Problem {
-  inside = listing.ranges[start..end]
-  first = inside[0].first
-  var chapter = first.chapter
-  if start > 0 {
-    before = listing.ranges[start - 1].last
-    is_in_order = inside.all(range => before.is_before(range.first))
-    if listing.entries[start - 1].is_whole_chapters or not is_in_order { fail :choice_of_verses }
-    if not listing.entries[start].has_required_chapter { chapter = before.chapter }
+// These checks make sense whether or not the verses exist.
+fn check_places(listing: Listing) fails Problem {
+  claim if fails problem { problem is not :ambiguous_title }
+
+  Listing { ranges, entries } = listing
+  if ranges.all(range => range.is_optional) { fail :choice_of_verses }
+
+  for (start, end) in brackets(listing) {
+    if start > 0 and entries[start - 1].is_whole_chapters { fail :choice_of_verses }
+
+    first = ranges[start].first
+    chapter = if start == 0 or entries[start].has_required_chapter {
+      first.chapter
+    } else {
+      ranges[start - 1].last.chapter
+    }
+
+    inside = ranges[start..end]
+    if entries.get(end) is some(next) {
+      changes_chapter = not inside.all(range => range.is_in_chapter(chapter))
+      if changes_chapter and not next.has_own_chapter { fail :ambiguous_numbers }
+    } else if inside.all(range => range.is_in_verse(first)) {
+      fail :choice_of_verses  // It may be a psalm's response.
+    }
+  }
+}
+
+// Returns where each bracket starts and ends among the ranges.
+fn brackets(listing: Listing) -> List<(Size, Size)> {
+  var spans = List<(Size, Size)>()
+  for at, entry in listing.entries {
+    if entry.opens_bracket { spans.push((at, at)) }
+    if listing.ranges[at].is_optional { spans[spans.size - 1].1 = at + 1 }
   }
 
-  if listing.ranges.get(end) is some(next) {
-    changes_chapter = not inside.all(range => range.is_in_chapter(chapter))
-    if changes_chapter and not listing.entries[end].has_own_chapter { fail :ambiguous_numbers }
-    if not inside.all(range => range.last.is_before(next.first)) { fail :choice_of_verses }
-  } else {
-    // It may be a psalm's response.
-    is_one_verse = inside.all(
-      range => range.is_in_chapter(first.chapter)
-        and range.first.number == first.number
-        and range.last.number == first.number
-    )
-    if is_one_verse { fail :choice_of_verses }
+  spans
+}
+
+// Returns the flag for steps that can't be read. If a bracket may not hold verses of that chapter
+// at all, as in "Jn 3:16 (1065)", it would mislead to say that they're missing.
+pub fn blame_brackets(problem: Problem, steps: [Step], lengths: [Int]) -> Problem {
+  claim result is not :ambiguous_title or problem is :ambiguous_title
+
+  if steps.all(step => step.bracketing is :outside) { return problem }
+  if lengths.size > 1 and may_follow_chapter(steps) { return :choice_of_verses }
+  if problem is not :no_such_verse(_, _) { return problem }
+
+  endless = lengths.map(_ => Int.max_value())
+  check_places(read_listing(steps, endless) catch _ { return problem }) catch fault { return fault }
+  problem
+}
+
+// Whether a bracket opens after numbers that have no verses, as in "1:1; 5 (1-48)" or "22, (23)".
+fn may_follow_chapter(steps: [Step]) -> Bool {
+  var has_verses = false
+  for step in steps {
+    if step.joint is :start | :semicolon {
+      has_verses = false
+    } else if step.joint is :colon | :dot | :comma {
+      has_verses = true
+    } else if step.bracketing is :opening and not has_verses {
+      return true
+    }
   }
+
+  steps[1..].all(step => step.bracketing is not :outside)
 }

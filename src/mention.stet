@@ -2,7 +2,7 @@
 
 import unicode
 import ./canon { Canon }
-import ./choices { check_brackets }
+import ./choices { blame_brackets, check_brackets }
 import ./leftovers { stops_short }
 import ./lexing {
   first_char, is_past_number, is_rest, skip_spaces, split_digits, starts_with_digit,
@@ -335,7 +335,11 @@ pub fn Mention.selection(self, canon: Canon) -> Selection fails Problem {
   if @run.has_choice { fail :choice_of_verses }
   if @run.is_loose { fail :unreadable }
   if @has_suspect_number { fail :ambiguous_numbers }
-  listing = read_listing(@run.steps, canon.books[book].chapter_lengths)
+  lengths = canon.books[book].chapter_lengths
+  listing = read_listing(@run.steps, lengths) catch problem {
+    fail blame_brackets(problem, @run.steps, lengths)
+  }
+
   if @is_unclear or @run.may_hold_prose { fail :ambiguous_numbers }
   check_brackets(listing)
   if @is_cut_short { fail :unreadable }

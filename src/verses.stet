@@ -65,6 +65,11 @@ pub fn Range.is_in_chapter(self, chapter: Int) -> Bool {
   @first.chapter == chapter and @last.chapter == chapter
 }
 
+// Whether it's that verse, or parts of it.
+pub fn Range.is_in_verse(self, verse: Verse) -> Bool {
+  @is_in_chapter(verse.chapter) and @first.number == verse.number and @last.number == verse.number
+}
+
 pub fn Range.is_whole_chapters(self, lengths: [Int]) -> Bool {
   @first.number == 1
     and @first.parts.is_empty()

@@ -115,8 +115,26 @@ test "a bracket is a choice if its citation would look like times" {
   expect_flag(each("Lk 2,1 (7,30-8,30)", "Lk 2:1; 7:(30) 8:1"), :choice_of_verses)
 }
 
+test "a bracket's own fault is given before a number that doesn't exist" {
+  typed = each(
+    "Mt 5:(1-60)",
+    "Jn 3:16 (1065)",
+    "Mt 5 (1-48)",
+    "Mt 4:1; 5 (1-48)",
+    "Mt 5-6 (vv. 1-12)",
+    "Mt 5; (6:1-99)",
+    "Ps 22, (23)",
+  )
+  expect_flag(typed, :choice_of_verses)
+}
+
+test "bare verses after a bracket aren't looked for in the chapter that it changes to" {
+  expect_flag("Gen 18:1-15 (23:1-7) 30-33", :ambiguous_numbers)
+}
+
 test "any flag covers the verses in a bracket and after it" {
   expect_flag("Lk 2:1-14 [15-60]", :no_such_verse(2, 60))
+  expect_flag("Jn 1:(1-99) 10-18", :no_such_verse(1, 99))
   expect_flag("Lk 2:1-14 [20-15] 21", :backwards)
   expect_flag("Lk 2:1-14 [15ff] 21", :open_ended)
   expect_flag("Phil 2:(1-4) 5-11", :ambiguous_book(["Philippians", "Philemon"]))
