@@ -112,7 +112,7 @@ README.md lists what the text can't tell, under Limits.
   `2:(1-4)` doesn't, and the one in `2:(40-3:4)` does.
 - A quarter hour in a bracket may end in 00 too. A bracket is also flagged if its citation would hold
   only quarter hours, as that of `Lk 2,1 (7,30-8,30)` would, since that couldn't be read back.
-- A bracket that's never closed is mismatched, if its numbers end their line.
+- A bracket that's never closed is mismatched, unless a word comes straight after its numbers.
 - One bracketed number after a semicolon is a choice if it could number a list's item, as in
   `Gen 1:1-5; (2) Psalm 23`.
 - A bracket's fault is reported before a missing verse, so `Jn 3:16 (1065)` is a choice. Only its

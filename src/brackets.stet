@@ -9,9 +9,14 @@ data Bracket {
   steps: List<Step>,
   // The mark that may stand after the last.
   last_joint: Joint?,
-  is_matched: Bool,
+  // It's closed by a bracket of its own kind, and has no other inside it.
+  is_matched: Bool = false,
+  // How many are still open, if it's nested or never closed.
+  unclosed: Int,
   rest: Str,
 }
+
+const bracket_marks = ascii_set("()[]")
 
 // Reads the bracket that the text goes on with after these steps, and the link before it.
 fn read_next_bracket(steps: [Step], text: Str) -> (Link?, Bracket)? {
@@ -20,17 +25,29 @@ fn read_next_bracket(steps: [Step], text: Str) -> (Link?, Bracket)? {
 
   link = read_link(text)
   if link is some(outer) and ends_sentence(steps, outer) { return none }
-  (link, try read_bracket(link?.rest else skip_spaces(text)))
+  bracket = try read_bracket(link?.rest else skip_spaces(text))
+
+  // It starts with a number, unless it splits a range that ends in letters, as in "1:29[-end]".
+  first = bracket.steps[0]
+  (joint, is_spaced) = (link?.joint else first.joint, link?.is_spaced else first.is_spaced)
+  ends_range =
+    joint is :dash and not is_spaced and continues(steps[steps.size - 1], Step { ..first, joint })
+  if first.digits.is_empty() and not ends_range { none } else { (link, bracket) }
 }
 
 fn read_bracket(text: Str) -> Bracket? {
   claim if result is some(bracket) { bracket.rest.size < text.size }
 
-  inside = try (text.strip_prefix("(") else text.strip_prefix("["))
-  var link = read_link(inside) else Link { rest: skip_spaces(inside) }
-  if not starts_with_digit(link.rest) { return none }
+  var inside = try skip_opener(text), depth = 1
+  while skip_opener(skip_spaces(inside)) is some(deeper) {
+    decreases inside.size
 
-  var steps = List<Step>()
+    inside = deeper
+    depth += 1
+  }
+
+  var link = read_link(inside) else Link { rest: skip_spaces(inside) }
+  var steps = List<Step>(), rest = inside
   loop {
     decreases link.rest.size
 
@@ -41,21 +58,35 @@ fn read_bracket(text: Str) -> Bracket? {
       else => is_parts(step.letters)
     }
 
-    if not is_step { return none }
+    if not is_step { break }
     steps.push(Step { ..step, bracketing: if steps.is_empty() { :opening } else { :inside } })
+    rest = after
 
-    (last_joint, after_mark) = split_mark(skip_spaces(after))
-    at_end = skip_spaces(after_mark)
-    if skip_closer(at_end) is some(rest) {
-      is_matched = text.starts_with("(") == at_end.starts_with(")")
-      return Bracket { steps, last_joint, is_matched, rest }
+    if read_closer(rest) is some((last_joint, closer, after_closer)) {
+      is_matched = depth == 1 and (text[0] == '(') == (closer == ')')
+      return Bracket { steps, last_joint, is_matched, unclosed: depth - 1, rest: after_closer }
     }
 
-    link = try read_link(after)
+    link = read_link(rest) else break
   }
+
+  // It's prose if words follow its numbers, or if it's closed after something else.
+  if steps.is_empty() or starts_with_letter(skip_spaces(rest)) { return none }
+  if rest.find_in(bracket_marks) is some(at) and rest[at] is ')' | ']' { return none }
+  Bracket { steps, last_joint: none, unclosed: depth, rest }
 }
 
-fn skip_closer(text: Str) -> Str? { text.strip_prefix(")") else text.strip_prefix("]") }
+fn skip_opener(text: Str) -> Str? { text.strip_prefix("(") else text.strip_prefix("[") }
+
+// Reads a closing bracket, and the mark that may stand before it.
+fn read_closer(text: Str) -> (Joint?, u8, Str)? {
+  claim if result is some((_, _, rest)) { rest.size < text.size }
+
+  (mark, after_mark) = split_mark(skip_spaces(text))
+  at_closer = skip_spaces(after_mark)
+  rest = try (at_closer.strip_prefix(")") else at_closer.strip_prefix("]"))
+  (mark, at_closer[0], rest)
+}
 
 // Returns a bracket's steps, joined to the step before it. `outer` is the link between them, and
 // `edge` is the joint if there's none. It returns none if they can't be a part of that list.

@@ -6,6 +6,7 @@ part brackets
 import unicode
 import ./lexing {
   first_char, skip_blanks, skip_spaces, split_digits, split_word, starts_with_digit,
+  starts_with_letter,
 }
 import ./prose
 import ./wording { Label, read_label, skip_the_end, split_label }
@@ -106,6 +107,7 @@ pub fn read_run(
 
   // Straight after a bracket, this is the joint for a number with no mark before it.
   var edge: Joint? = none
+  var unclosed = 0
   while run.steps.size < (max_steps else Int.max_value()) {
     decreases run.rest.size
 
@@ -113,6 +115,13 @@ pub fn read_run(
       run.has_choice = true
       run.rest = after_slash
       edge = none
+      continue
+    }
+
+    if unclosed > 0 and read_closer(run.rest) is some((last_joint, _, after_closer)) {
+      unclosed -= 1
+      run.rest = after_closer
+      edge = last_joint else :conjunction
       continue
     }
 
@@ -126,6 +135,7 @@ pub fn read_run(
         run.has_choice = true
       }
 
+      unclosed += bracket.unclosed
       run.rest = bracket.rest
       edge = bracket.last_joint else :conjunction
       continue
@@ -169,6 +179,14 @@ pub fn read_run(
     run.steps.push(step)
     run.rest = after
     edge = none
+  }
+
+  // As in "(1) Gen 1:1-5; (2) Psalm 23", where the 2 is no optional chapter.
+  last = run.steps[run.steps.size - 1]
+  if last.bracketing is :opening
+      and last.joint is :semicolon
+      and may_number_item(last, text[text.size - run.rest.size - 1..], starts_reference) {
+    run.has_choice = true
   }
 
   run.may_end_in_time = after_time == run.rest.size

@@ -111,6 +111,33 @@ test "a bracket that may not be optional verses is a choice" {
   expect_flag(typed, :choice_of_verses)
 }
 
+test "a nested or unmatched bracket is a choice, up to the end of its reference" {
+  typed = each(
+    "Lk 2:1-7 [8-14 (15-20)]",
+    "Lk 2:1-7 [8-14, (15-20), 21] 22",
+    "Lk 2:1-7 [(8-14) 15-20]",
+    "Lk 2:((1-7)) 8-14",
+    "Lk 2:1-7 (8 (9 (10))), 11",
+    "Lk 2:1-14 [15-20",
+    "Lk 2:(1-7, 8-14",
+    "Mk 1:29[-end]",
+    "Mk 1:29-(end)",
+    "Mt 5:3a(-c)",
+  )
+  expect_flag(typed, :choice_of_verses)
+}
+
+test "a bracket that only starts with numbers is prose" {
+  rest = each("(15-20 if time allows)", "(15-20; Ann reads)", "(10 people came", "(25\nDecember)")
+  expect_rewrite("Lk 2:1-14 {rest}", "Luke 2:1-14 {rest}")
+}
+
+test "a list's number in a bracket isn't an optional chapter" {
+  notice = "(1) Gen 1:1-5;{each(" ", "\n")}(2) {each("Psalm 23", "1 John 3", "the peace")}"
+  expect reader.find(notice)[0]
+    == Reference { start: 4, end: 18, outcome: :flagged(:choice_of_verses) }
+}
+
 test "a bracket is a choice if its citation would look like times" {
   expect_flag(each("Lk 2,1 (7,30-8,30)", "Lk 2:1; 7:(30) 8:1"), :choice_of_verses)
 }
@@ -152,5 +179,6 @@ test "a reference may follow a bracket" {
 
 test "a bracket of prose, or one around a whole reference, makes nothing optional" {
   expect_rewrite("Jn 3:16 (p. 1065)", "John 3:16 (p. 1065)")
+  expect_rewrite("Jn 3:16—(a) love", "John 3:16—(a) love")
   expect_rewrite("[Lk 2:1-14] (Lk 2:1 (3-4))", "[Luke 2:1-14] (Luke 2:1, [3-4])")
 }
