@@ -35,6 +35,19 @@ fn read_next_bracket(steps: [Step], text: Str) -> (Link?, Bracket)? {
   if first.digits.is_empty() and not ends_range { none } else { (link, bracket) }
 }
 
+// Whether a text starts with a bracket of steps and then a number, as "(26:36-75) 27:1-54" does.
+pub fn starts_with_optional_verses(text: Str) -> Bool { read_first_bracket(text) is not none }
+
+fn read_first_bracket(text: Str) -> Bracket? {
+  claim if result is some(bracket) { bracket.rest.size < text.size }
+
+  bracket = try read_bracket(text)
+  [first, _, ..] = bracket.steps else return none
+  next = read_link(bracket.rest)?.rest else skip_spaces(bracket.rest)
+  is_followed = bracket.unclosed == 0 and starts_with_digit(skip_opener(next) else next)
+  if first.joint is :start and not first.digits.is_empty() and is_followed { bracket } else { none }
+}
+
 fn read_bracket(text: Str) -> Bracket? {
   claim if result is some(bracket) { bracket.rest.size < text.size }
 
@@ -88,14 +101,16 @@ fn read_closer(text: Str) -> (Joint?, u8, Str)? {
   (mark, at_closer[0], rest)
 }
 
+fn Bracket.may_be_optional(self) -> Bool {
+  @is_matched and @last_joint is not some(:colon | :dash) and not has_only_times(@steps)
+}
+
 // Returns a bracket's steps, joined to the step before it. `outer` is the link between them, and
 // `edge` is the joint if there's none. It returns none if they can't be a part of that list.
 fn Bracket.joined_steps(take self, previous: Step, outer: Link?, edge: Joint) -> List<Step>? {
   from self
 
-  if not @is_matched or @last_joint is some(:colon | :dash) or has_only_times(@steps) {
-    return none
-  }
+  if not @may_be_optional() { return none }
 
   var steps = take @steps
   edit first = steps[0]

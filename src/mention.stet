@@ -10,7 +10,7 @@ import ./lexing {
 import ./longer_form { LongerForm }
 import ./names { Name, read_name, read_wrapped_ordinal }
 import ./notation { has_stray_end, may_exist, read_listing }
-import ./numbers { Run, read_run, skip_dash }
+import ./numbers { Run, read_run, skip_dash, starts_with_optional_verses }
 import ./problem { Problem }
 import ./prose
 import ./titles { read_title }
@@ -353,7 +353,7 @@ fn read_heading(canon: Canon, text: Str) -> Heading? {
   // There's room for one more word, which may be "chapter".
   var name = try read_name(text, canon.max_words + 1)
   numbers = skip_spaces(name.rest.trim_prefix("."))
-  if not starts_with_digit(numbers) { return none }
+  if not starts_with_digit(numbers) and not starts_with_optional_verses(numbers) { return none }
   if is_lettered_verse(name, text) and not canon.lists(name.key()) { return none }
 
   // The whole name is tried first, since 1 Ch is a book.

@@ -94,20 +94,11 @@ pub fn read_run(
 ) -> Run? {
   claim if result is some(run) { run.rest.size < text.size }
 
-  // Straight after a name, the 22:15 of "Luke 22:15 Eucharist" is more likely a verse than a time.
-  if not starts_with_digit(text)
-      or starts_reference(text)
-      or is_time_or_ordinal(text, :twelve_hour) {
-    return none
-  }
-
-  (first, after_first) = read_step(Link { rest: text })
-  var run = Run { steps: [first], has_choice: false, rest: after_first }
+  // Straight after a bracket, `edge` is the joint for a number with no mark before it.
+  (opening, first_edge) = try start_run(text, starts_reference, has_chapters)
+  after_opening = opening.rest.size
+  var run = opening, edge = first_edge, unclosed = 0
   var after_time: Int? = none
-
-  // Straight after a bracket, this is the joint for a number with no mark before it.
-  var edge: Joint? = none
-  var unclosed = 0
   while run.steps.size < (max_steps else Int.max_value()) {
     decreases run.rest.size
 
@@ -181,6 +172,9 @@ pub fn read_run(
     edge = none
   }
 
+  // A bracket after a name is only a reading's if more follows, unlike that of "John (9.30) 11am".
+  if max_steps is none and first_edge is not none and run.rest.size == after_opening { return none }
+
   // As in "(1) Gen 1:1-5; (2) Psalm 23", where the 2 is no optional chapter.
   last = run.steps[run.steps.size - 1]
   if last.bracketing is :opening
@@ -192,6 +186,27 @@ pub fn read_run(
   run.may_end_in_time = after_time == run.rest.size
   if run.steps.any(step => step.is_called_chapter()) { run.mark_chapters() }
   run
+}
+
+// Reads a run's first number, or else its first bracket and the joint at that one's edge.
+fn start_run(text: Str, starts_reference: fn(Str) -> Bool, has_chapters: Bool) -> (Run, Joint?)? {
+  from text
+  claim if result is some((run, _)) { run.rest.size < text.size }
+
+  if not starts_with_digit(text) {
+    bracket = try read_first_bracket(text)
+    if has_chapters and first_mark(bracket.steps) is not some(:colon | :dot | :comma) {
+      return none
+    }
+
+    (has_choice, edge) = (not bracket.may_be_optional(), bracket.last_joint else :conjunction)
+    return (Run { steps: bracket.steps, has_choice, rest: bracket.rest }, edge)
+  }
+
+  // Straight after a name, the 22:15 of "Luke 22:15 Eucharist" is more likely a verse than a time.
+  if starts_reference(text) or is_time_or_ordinal(text, :twelve_hour) { return none }
+  (first, rest) = read_step(Link { rest: text })
+  (Run { steps: [first], has_choice: false, rest }, none)
 }
 
 fn Step.is_called_chapter(self) -> Bool { @label is some(:chapter | :chapters) }

@@ -76,6 +76,28 @@ test "a bracket's edge separates items, whatever mark stands by it" {
   expect_rewrite("Lk {typed}", "Luke 2:1-7, [8-14], 15-20")
 }
 
+test "a bracket may stand before the first chapter's number" {
+  (typed, citation) = each(
+    ("Mt (26:36-75) 27:1-54 (55-66)", "Matthew 26:[36-75]; 27:1-54, [55-66]"),
+    ("Mk [14.32-72]; 15.1-39", "Mark 14:[32-72]; 15:1-39"),
+    ("Lk (2,1-7) (8-14) 15-20", "Luke 2:[1-7, 8-14], 15-20"),
+    ("Jude (17-19) 20-25", "Jude 1:[17-19], 20-25"),
+    ("Ps 23:1; 1 Jn (2:28-29) 3:1", "Psalm 23:1; 1 John 2:[28-29]; 3:1"),
+  )
+  expect_rewrite(typed, citation)
+}
+
+test "a first bracket is checked as any other is" {
+  typed = each("Mt (26:36-75] 27:1", "Mt (27:1-54) 27:11-26", "Mt (26:36-75) (27:1-54)")
+  expect_flag(typed, :choice_of_verses)
+  expect_flag("Mt (26:36-27:2) 11-26", :ambiguous_numbers)
+}
+
+test "a bracket after a name is no reference by itself" {
+  text = each("Luke (2:1-14) tells", "Mark (12), 3 others", "Mark (7-9) 10", "John (9.30) 11am")
+  expect reader.find(text) == []
+}
+
 test "bare verses after a bracket that changes chapter are flagged" {
   typed = each("Gen 18:1-15 (21:1-7) 9-10", "Gen 18:1-15 (21:1-7) (9-10)", "Jn 1:(40-2:5), 1-3")
   expect_flag(typed, :ambiguous_numbers)
