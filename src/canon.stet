@@ -1,6 +1,7 @@
 // The site's table of books, and which of them a typed name fits.
 
 import ./names { Name, read_name }
+import ./psalms { Numbering, psalm_count }
 import ./verses { Range, has_range }
 
 pub data Book {
@@ -10,10 +11,21 @@ pub data Book {
   aliases: List<Text>,
   // The number of verses in each chapter, starting with chapter 1.
   chapter_lengths: List<Int>,
+  // For the book of psalms, "hebrew" or "greek". It's empty if the table doesn't say.
+  numbering: Text = "",
 }
 
+pub fn Book.psalm_numbering(self) -> Numbering? { Numbering.from_name(@numbering.lower_ascii()) }
+
+pub fn Book.may_be_psalms(self) -> Bool { @chapter_lengths.size >= psalm_count }
+
 // Each case holds the name or the alias at fault.
-pub type TableError = unreadable_name(Text) | shared_name(Text) | no_verses(Text)
+pub type TableError =
+  | unreadable_name(Text)
+  | shared_name(Text)
+  | no_verses(Text)
+  | unknown_numbering(Text)
+  | too_few_psalms(Text)
 
 TableError is Shown {
   fn text(self) -> Text {
@@ -21,6 +33,8 @@ TableError is Shown {
       :unreadable_name(name) => "\"{name}\" can't be read as a book's name"
       :shared_name(name) => "\"{name}\" is one book's name, and is listed for another too"
       :no_verses(name) => "\"{name}\" has no chapters, or a chapter with no verses"
+      :unknown_numbering(name) => "\"{name}\" has a numbering that's neither hebrew nor greek"
+      :too_few_psalms(name) => "\"{name}\" has a numbering, but fewer than {psalm_count} chapters"
     }
   }
 }
@@ -97,6 +111,11 @@ pub fn Canon.new(books: [Book]) -> Canon fails TableError {
   for index, book in books {
     if book.chapter_lengths.is_empty() or book.chapter_lengths.any(length => length < 1) {
       fail :no_verses(book.name)
+    }
+
+    if not book.numbering.is_empty() {
+      if book.psalm_numbering() is none { fail :unknown_numbering(book.name) }
+      if not book.may_be_psalms() { fail :too_few_psalms(book.name) }
     }
 
     names = [book.name] + book.aliases

@@ -45,3 +45,15 @@ test "a table that can't be used is refused" {
 }
 
 expect Canon.new([book("Ruth", [], [1])]) succeeds
+
+test "only a book of 150 chapters or more may have a numbering, which is Hebrew or Greek" {
+  (count, numbering) = (each(1, 149, 150, 151), each("", "hebrew", "Greek", "latin", " greek"))
+  books = [Book { ..book("Psalm", [], List.filled(count, 9)), numbering }]
+  if numbering is "latin" | " greek" {
+    expect Canon.new(books) fails :unknown_numbering("Psalm")
+  } else if numbering != "" and count < 150 {
+    expect Canon.new(books) fails :too_few_psalms("Psalm")
+  } else {
+    expect Canon.new(books) succeeds
+  }
+}

@@ -164,6 +164,7 @@ func lendBooks(pinner *runtime.Pinner, books []Book) C.scripture_BookSlice {
 		lent[i].name = lendText(pinner, book.Name)
 		lent[i].aliases.data, lent[i].aliases.size = pin(pinner, aliases)
 		lent[i].chapter_lengths.data, lent[i].chapter_lengths.size = pin(pinner, lengths)
+		lent[i].numbering = lendText(pinner, string(book.Numbering))
 	}
 	data, size := pin(pinner, lent)
 	return C.scripture_BookSlice{data: data, size: size}

@@ -5,6 +5,7 @@ import (
 	"errors"
 	"os"
 	"reflect"
+	"slices"
 	"strings"
 	"sync"
 	"testing"
@@ -20,6 +21,14 @@ func sampleReader(t *testing.T) (*Reader, []Book) {
 	must(t, err)
 	t.Cleanup(reader.Close)
 	return reader, books
+}
+
+// numbered returns the sample table, with this numbering for one book.
+func numbered(t *testing.T, name string, numbering Numbering) []Book {
+	t.Helper()
+	_, books := sampleReader(t)
+	books[slices.IndexFunc(books, func(book Book) bool { return book.Name == name })].Numbering = numbering
+	return books
 }
 
 func must(t *testing.T, err error) {
@@ -121,6 +130,14 @@ func TestABadTableIsRefused(t *testing.T) {
 	}
 	_, err := NewReader([]Book{{Name: "Ruth"}})
 	equal(t, strings.Contains(err.Error(), `"Ruth" has no chapters`), true)
+}
+
+func TestABadNumberingIsRefused(t *testing.T) {
+	for name, numbering := range map[string]Numbering{"Matthew": Hebrew, "Psalm": "latin"} {
+		_, err := NewReader(numbered(t, name, numbering))
+		equal(t, errors.Is(err, ErrBadTable), true)
+		equal(t, strings.Contains(err.Error(), `"`+name+`" has a numbering`), true)
+	}
 }
 
 func TestGoroutinesShareAReaderUntilItCloses(t *testing.T) {

@@ -8,7 +8,19 @@ type Book struct {
 	Aliases []string `json:"aliases"`
 	// ChapterLengths has the number of verses in each chapter, starting with chapter 1.
 	ChapterLengths []int `json:"chapterLengths"`
+	// Numbering is only for the book of psalms. Without it, a psalm with two numbers is flagged.
+	Numbering Numbering `json:"numbering,omitempty"`
 }
+
+// A Numbering is a way to number the psalms.
+type Numbering string
+
+const (
+	// Hebrew makes "The Lord is my shepherd" Psalm 23.
+	Hebrew Numbering = "hebrew"
+	// Greek makes it Psalm 22.
+	Greek Numbering = "greek"
+)
 
 // A Reference is text[Start:End]. It has either a Passage or a Flag.
 type Reference struct {
