@@ -164,7 +164,7 @@ test "a verse isn't dropped for what follows it" {
 
 test "a choice of verses is flagged whole, so that none of it is dropped" {
   typed = each(
-    "Ps 22(23):1-3",
+    "Ps 9(10):1-3",
     "Ps 22/23",
     "Lk 2:1-14 [5-20]",
     "Lk 2:1-7, (8-24), 20",

@@ -13,6 +13,7 @@ data Bracket {
   is_matched: Bool = false,
   // How many are still open, if it's nested or never closed.
   unclosed: Int,
+  is_round: Bool,
   rest: Str,
 }
 
@@ -60,6 +61,7 @@ fn read_bracket(text: Str) -> Bracket? {
   }
 
   var link = read_link(inside) else Link { rest: skip_spaces(inside) }
+  is_round = text.starts_with("(")
   var steps = List<Step>(), rest = inside
   loop {
     decreases link.rest.size
@@ -76,8 +78,15 @@ fn read_bracket(text: Str) -> Bracket? {
     rest = after
 
     if read_closer(rest) is some((last_joint, closer, after_closer)) {
-      is_matched = depth == 1 and (text[0] == '(') == (closer == ')')
-      return Bracket { steps, last_joint, is_matched, unclosed: depth - 1, rest: after_closer }
+      is_matched = depth == 1 and is_round == (closer == ')')
+      return Bracket {
+        steps,
+        last_joint,
+        is_matched,
+        unclosed: depth - 1,
+        is_round,
+        rest: after_closer,
+      }
     }
 
     link = read_link(rest) else break
@@ -86,7 +95,7 @@ fn read_bracket(text: Str) -> Bracket? {
   // It's prose if words follow its numbers, or if it's closed after something else.
   if steps.is_empty() or starts_with_letter(skip_spaces(rest)) { return none }
   if rest.find_in(bracket_marks) is some(at) and rest[at] is ')' | ']' { return none }
-  Bracket { steps, last_joint: none, unclosed: depth, rest }
+  Bracket { steps, last_joint: none, unclosed: depth, is_round, rest }
 }
 
 fn skip_opener(text: Str) -> Str? { text.strip_prefix("(") else text.strip_prefix("[") }
@@ -103,6 +112,52 @@ fn read_closer(text: Str) -> (Joint?, u8, Str)? {
 
 fn Bracket.may_be_optional(self) -> Bool {
   @is_matched and @last_joint is not some(:colon | :dash) and not has_only_times(@steps)
+}
+
+// Takes a bracket for optional verses, for a psalm's other number or for some other choice.
+fn Run.add_bracket(
+  edit self,
+  outer: Link?,
+  take bracket: Bracket,
+  edge: Joint,
+  has_chapters: Bool,
+) {
+  previous = @steps[@steps.size - 1]
+  if has_chapters and outer is none {
+    if bracket.steps[0].joint is :start and may_end_in_chapter(@steps, bracket.rest) {
+      @has_two_numbers = true
+    }
+
+    // After a whole chapter, it can only be the other number.
+    if @steps.size == 1 {
+      if @pair is none and previous.letters.is_empty() and bracket.lone_number() is some(other) {
+        @pair = (previous.digits, other)
+      } else {
+        @has_choice = true
+      }
+
+      return
+    }
+  }
+
+  match bracket.joined_steps(previous, outer, edge) {
+    some(steps) => @steps.extend(steps)
+    none => @has_choice = true
+  }
+}
+
+// Whether the last step may be a chapter. `rest` follows the bracket or the slash that's after it.
+fn may_end_in_chapter(steps: [Step], rest: Str) -> Bool {
+  joint = steps[steps.size - 1].joint
+  joint is :start | :semicolon
+    or (steps.size == 2 and joint is :dash | :conjunction)
+    or rest.starts_with(":")
+}
+
+// The number in a round bracket that has nothing else.
+fn Bracket.lone_number(take self) -> Str? {
+  [Step { joint: :start, digits, letters: "", .. }] = @steps else return none
+  if @is_round and @is_matched and @last_joint is none { digits } else { none }
 }
 
 // Returns a bracket's steps, joined to the step before it. `outer` is the link between them, and

@@ -3,6 +3,7 @@
 import ./notation { Listing, read_listing }
 import ./numbers { Step }
 import ./problem { Problem }
+import ./psalms { Psalm }
 
 // Fails unless each bracket can only hold optional verses, and it's clear where the rest are.
 pub fn check_brackets(listing: Listing) fails Problem {
@@ -87,4 +88,13 @@ fn may_follow_chapter(steps: [Step]) -> Bool {
   }
 
   steps[1..].all(step => step.bracketing is not :outside)
+}
+
+// Whether a psalm's steps, which have this problem, seem to go on to another psalm.
+pub fn may_have_second_psalm(psalm: Psalm, steps: [Step], problem: Problem) -> Bool {
+  steps.get(1)?.joint is some(:semicolon | :conjunction | :dash) or match problem {
+    :no_such_chapter(_) => true
+    :no_such_verse(chapter, _) => chapter != psalm.number
+    else => false
+  }
 }

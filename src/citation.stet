@@ -4,20 +4,24 @@ import ./canon { Book }
 import ./shorthand { Item, Point, carried_to, is_as_typed, resolve }
 import ./verses { Range, Verse }
 
-pub fn cite(book: Book, ranges: [Range]) -> Text {
+// `other_number` is that of a psalm with two, which all the ranges are in.
+pub fn cite(book: Book, ranges: [Range], other_number: Int? = none) -> Text {
+  other = if other_number is some(number) { "({number})" } else { "" }
+
   // Bare chapters aren't mixed with verses, where they might be taken for verses. Nor are they used
-  // for a book of one chapter, where Jude 1 is a verse.
+  // for a book of one chapter, where Jude 1 is a verse, or to repeat a psalm with two numbers.
   lengths = book.chapter_lengths
   if lengths.size > 1
-      and ranges.all(range => range.is_whole_chapters(lengths) and not range.is_optional) {
-    return "{book.name} {ranges.map(chapters_text).join("; ")}"
+      and ranges.all(range => range.is_whole_chapters(lengths) and not range.is_optional)
+      and (other_number is none or ranges.size == 1) {
+    return "{book.name} {ranges.map(chapters_text).join("; ")}{other}"
   }
 
   var citation = "{book.name} "
   for index, item in shorten(ranges) {
     opener = if opens_bracket(ranges, index) { "[" } else { "" }
     if index == 0 {
-      citation.add("{ranges[0].first.chapter}:{opener}{item.start.number}{item.start.parts}")
+      citation.add("{ranges[0].first.chapter}{other}:{opener}{item.start.number}{item.start.parts}")
     } else {
       citation.add(if item.start.chapter is none { ", " } else { "; " })
       citation.add(opener)

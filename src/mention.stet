@@ -2,7 +2,7 @@
 
 import unicode
 import ./canon { Canon }
-import ./choices { blame_brackets, check_brackets }
+import ./choices { blame_brackets, check_brackets, may_have_second_psalm }
 import ./leftovers { stops_short }
 import ./lexing {
   first_char, is_past_number, is_rest, skip_spaces, split_digits, starts_with_digit,
@@ -13,6 +13,7 @@ import ./notation { has_stray_end, may_exist, read_listing }
 import ./numbers { Run, read_run, skip_dash, starts_with_optional_verses }
 import ./problem { Problem }
 import ./prose
+import ./psalms { Psalm }
 import ./titles { read_title }
 import ./typed { spell_ranges }
 import ./verses { Range }
@@ -38,6 +39,8 @@ pub data Mention {
   is_cut_short: Bool = false,
   // Its name ends a title that may mean another book.
   is_titled: Bool = false,
+  // It's a shorter form of a psalm with two numbers, so it could be in either numbering.
+  follows_two_numbers: Bool = false,
 }
 
 // The mention is some of the text's bytes, and not none.
@@ -66,7 +69,7 @@ pub spec fn Mention.has_own_books(self, canon: Canon) -> Bool {
 }
 
 // What a mention means: a book, by its place in the table, and its verses in reading order.
-pub data Selection { book: Size, ranges: List<Range> }
+pub data Selection { book: Size, ranges: List<Range>, other_number: Int? = none }
 
 // A name that fits some books, the text from its start, and the text from the number after it.
 data Heading {
@@ -174,7 +177,14 @@ pub fn read_alternative(canon: Canon, previous: Mention, after: Str) -> Mention?
     has_suspect_number: (may_lack_chapter and starts_with_verse) or may_end_in_time,
     is_cut_short: stops_short(run, has_chapter_word: false),
     is_titled: previous.is_titled,
+    follows_two_numbers: previous.has_psalm_with_two_numbers(canon),
   }
+}
+
+// Whether it has one or follows one, even if that's flagged.
+fn Mention.has_psalm_with_two_numbers(self, canon: Canon) -> Bool {
+  @follows_two_numbers
+    or (@run.has_two_numbers and @books.any(book => canon.books[book].may_be_psalms()))
 }
 
 // Reads a title whose number the mention before it has taken. That keeps its only number, as in
@@ -240,6 +250,12 @@ fn read_whole_run(canon: Canon, books: [Size], text: Str) -> Run? {
   claim if result is some(run) { run.rest.size < text.size }
 
   var run = try read_numbers(canon, books, text)
+  if run.pair is some((_, second))
+      and read_psalm(canon, books, run) is some(psalm)
+      and second.to_int() == psalm.number {
+    run.steps[0].digits = second
+  }
+
   var has_verses = run.has_verse_mark()
   loop {
     numbers = skip_name_of(canon, books, skip_dash(run.rest) else return run) else return run
@@ -249,12 +265,20 @@ fn read_whole_run(canon: Canon, books: [Size], text: Str) -> Run? {
     has_verses = has_verses or end.has_verse_mark()
     end.steps[0].joint = :dash
     run.steps.extend(end.steps)
-    run.has_choice = run.has_choice or end.has_choice
+    run.has_choice = run.has_choice or end.has_choice or end.pair is not none
+    run.has_two_numbers = run.has_two_numbers or end.has_two_numbers
     run.may_hold_prose = run.may_hold_prose or end.may_hold_prose
     run.is_loose = run.is_loose or end.is_loose
     run.may_end_in_time = end.may_end_in_time
     run.rest = end.rest
   }
+}
+
+// Returns the psalm whose two numbers a run starts with, if the table says which is its own.
+fn read_psalm(canon: Canon, books: [Size], run: Run) -> Psalm? {
+  [book] = books else return none
+  (first, second) = try run.pair
+  (try canon.books[book].psalm_numbering()).psalm(try first.to_int(), try second.to_int())
 }
 
 // Skips a name that fits just these books, up to the number after it.
@@ -332,18 +356,27 @@ pub fn Mention.selection(self, canon: Canon) -> Selection fails Problem {
 
   book = @books[0]
   if @is_doubtful { fail :doubtful }
-  if @run.has_choice { fail :choice_of_verses }
+  psalm = read_psalm(canon, @books, @run)
+  if @run.has_choice or @follows_two_numbers or (@run.pair is not none and psalm is none) {
+    fail :choice_of_verses
+  }
+
   if @run.is_loose { fail :unreadable }
   if @has_suspect_number { fail :ambiguous_numbers }
   lengths = canon.books[book].chapter_lengths
   listing = read_listing(@run.steps, lengths) catch problem {
+    if psalm is some(own) and may_have_second_psalm(own, @run.steps, problem) {
+      fail :choice_of_verses
+    }
+
     fail blame_brackets(problem, @run.steps, lengths)
   }
 
   if @is_unclear or @run.may_hold_prose { fail :ambiguous_numbers }
+  if psalm is some(own) and not listing.keeps_to(own.number) { fail :choice_of_verses }
   check_brackets(listing)
   if @is_cut_short { fail :unreadable }
-  Selection { book, ranges: listing.ranges }
+  Selection { book, ranges: listing.ranges, other_number: psalm?.other_number }
 }
 
 fn read_heading(canon: Canon, text: Str) -> Heading? {

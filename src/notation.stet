@@ -38,11 +38,20 @@ pub data Entry {
   has_own_chapter: Bool,
   // That number stands before any bracket, as in 5:(1-3).
   has_required_chapter: Bool,
+  // It has a chapter's number after its dash, as 1-5:3 does.
+  has_last_chapter: Bool,
   opens_bracket: Bool,
 }
 
 // A reference's ranges, and an entry for each.
 pub data Listing { ranges: List<Range>, entries: List<Entry> }
+
+// Whether it all lies in this chapter, and names none after its first number.
+pub fn Listing.keeps_to(self, chapter: Int) -> Bool {
+  @ranges.all(range => range.is_in_chapter(chapter))
+    and not @entries.any(entry => entry.has_last_chapter)
+    and not @entries[1..].any(entry => entry.has_own_chapter)
+}
 
 data Segment { ranges: List<Range>, entries: List<Entry>, context: Context }
 
@@ -231,6 +240,7 @@ fn read_as(reading: Reading, steps: [Step], lengths: [Int]) -> Segment fails Pro
       is_whole_chapters: not has_verses,
       has_own_chapter,
       has_required_chapter: has_own_chapter and groups[at][0].bracketing is :outside,
+      has_last_chapter: item.extent is :to(Point { chapter: some(_), .. }) | :to_end(some(_)),
       opens_bracket: groups[at].any(step => step.bracketing is :opening),
     })
   }

@@ -45,6 +45,11 @@ pub data Run {
   // The run takes in a slash, or a bracket that can't be optional verses. Its steps leave those
   // out.
   has_choice: Bool,
+  // Its first number, and the one in a round bracket after it, as they're typed in Psalm 22(23).
+  // Only one of them is a step.
+  pair: (Str, Str)? = none,
+  // A bracket or a slash may give one of its chapters a second number, in any form.
+  has_two_numbers: Bool = false,
   // One of its steps may belong to the words after it, as in "5:3 - End of Mass".
   may_hold_prose: Bool = false,
   // One of its steps is joined on too loosely to be trusted, as in "3a and b", or verses that start
@@ -104,6 +109,7 @@ pub fn read_run(
 
     if skip_slash(run.rest, starts_reference) is some(after_slash) {
       run.has_choice = true
+      if has_chapters and may_end_in_chapter(run.steps, after_slash) { run.has_two_numbers = true }
       run.rest = after_slash
       edge = none
       continue
@@ -116,22 +122,15 @@ pub fn read_run(
       continue
     }
 
-    previous = run.steps[run.steps.size - 1]
     if read_next_bracket(run.steps, run.rest) is some((outer, bracket)) {
-      follows_chapter = has_chapters and run.steps.size == 1 and outer is none
-      if not follows_chapter
-          and bracket.joined_steps(previous, outer, edge else :conjunction) is some(steps) {
-        run.steps.extend(steps)
-      } else {
-        run.has_choice = true
-      }
-
+      run.add_bracket(outer, bracket, edge else :conjunction, has_chapters)
       unclosed += bracket.unclosed
       run.rest = bracket.rest
       edge = bracket.last_joint else :conjunction
       continue
     }
 
+    previous = run.steps[run.steps.size - 1]
     wrapped = read_wrapped_colon(previous, run.rest, starts_reference)
     link = wrapped
       else (match edge {

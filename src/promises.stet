@@ -40,6 +40,7 @@ spec fn Passage.reads_back(self, canon: Canon) -> Bool {
   read_citation(canon, @citation) is some(reread)
     and reread.book == @book
     and reread.ranges == @ranges
+    and reread.other_number == @other_number
 }
 
 // Every reference has a name, and none is a passage if that fits another book too.

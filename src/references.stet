@@ -20,6 +20,8 @@ pub data Passage {
   book: Size,
   // In the order that they're to be read.
   ranges: List<Range>,
+  // For a psalm that was typed with two numbers, the one that isn't the table's.
+  other_number: Int?,
   citation: Text,
 }
 
@@ -124,8 +126,9 @@ fn outcome(canon: Canon, mention: Mention) -> Outcome {
   }
 
   selection = mention.selection(canon) catch problem { return :flagged(problem) }
-  citation = cite(canon.books[selection.book], selection.ranges)
+  Selection { book, ranges, other_number } = selection
+  citation = cite(canon.books[book], ranges, other_number)
   if has_bracket_of_times(citation) { return :flagged(:choice_of_verses) }
   if read_citation(canon, citation) != selection { panic("a citation doesn't read back") }
-  :passage(Passage { book: selection.book, ranges: selection.ranges, citation })
+  :passage(Passage { book, ranges, other_number, citation })
 }

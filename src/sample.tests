@@ -31,6 +31,7 @@ pub const books: List<Book> = [
       8, 28, 22, 35, 45, 48, 43, 13, 31, 7, 10, 10, 9, 8, 18, 19, 2, 29, 176, 7, 8, 9, 4, 8, 5, 6,
       5, 6, 8, 8, 3, 18, 3, 3, 21, 26, 9, 8, 24, 13, 10, 7, 12, 15, 21, 10, 20, 14, 9, 6,
     ],
+    numbering: "hebrew",
   },
   Book {
     name: "Song of Songs",

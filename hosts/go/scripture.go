@@ -227,7 +227,11 @@ func copyPassage(passage *C.scripture_Passage) *Passage {
 			Optional: bool(items[i].is_optional),
 		}
 	}
-	return &Passage{Book: int(passage.book), Ranges: ranges, Citation: copyText(&passage.citation)}
+	copied := &Passage{Book: int(passage.book), Ranges: ranges, Citation: copyText(&passage.citation)}
+	if passage.other_number.is_some {
+		copied.OtherNumber = int(passage.other_number.value)
+	}
+	return copied
 }
 
 func copyVerse(verse *C.scripture_Verse) Verse {

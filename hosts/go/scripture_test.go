@@ -73,6 +73,22 @@ func TestOptionalVersesCrossIntoGo(t *testing.T) {
 	})
 }
 
+func TestAPsalmsNumbersCrossIntoGo(t *testing.T) {
+	for numbering, want := range map[Numbering]*Passage{
+		Hebrew: {2, []Range{{Verse{23, 1, ""}, Verse{23, 3, ""}, false}}, 22, "Psalm 23(22):1-3"},
+		Greek:  {2, []Range{{Verse{22, 1, ""}, Verse{22, 3, ""}, false}}, 23, "Psalm 22(23):1-3"},
+		"":     nil,
+	} {
+		reader, err := NewReader(numbered(t, "Psalm", numbering))
+		must(t, err)
+		defer reader.Close()
+		references, err := reader.Find("Ps 23(22):1-3; Ps 23")
+		must(t, err)
+		equal(t, references[0].Passage, want)
+		equal(t, references[1].Passage.OtherNumber, 0)
+	}
+}
+
 func TestEachFlagCrossesIntoGo(t *testing.T) {
 	reader, _ := sampleReader(t)
 	for text, want := range map[string]Flag{
@@ -83,7 +99,7 @@ func TestEachFlagCrossesIntoGo(t *testing.T) {
 		"Mk 16:21":  {NoSuchVerse, "chapter 16 has no verse 21", nil},
 		"Mk 1:9-3":  {Backwards, "a range ends before it starts", nil},
 		"Mk 1:9ff":  {OpenEnded, `"ff" doesn't say where the passage ends`, nil},
-		"Ps 22(23)": {ChoiceOfVerses, "a bracket or a slash offers a choice of verses", nil},
+		"Ps 22(24)": {ChoiceOfVerses, "a bracket or a slash offers a choice of verses", nil},
 		"Mk 1:2-3x": {Unreadable, "the numbers can't be read as chapters and verses", nil},
 	} {
 		references, err := reader.Find(text)

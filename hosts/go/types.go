@@ -34,8 +34,11 @@ type Passage struct {
 	// Book is an index into the table.
 	Book int
 	// Ranges are in the order that they're to be read.
-	Ranges   []Range
-	Citation string
+	Ranges []Range
+	// OtherNumber is the number that isn't the table's, for a psalm that was typed with two. It's 0
+	// for any other passage.
+	OtherNumber int
+	Citation    string
 }
 
 // A Range is everything from First to Last, inclusive. They're equal for a single verse.

@@ -36,6 +36,10 @@ line 9: "Jn 1:29-54": chapter 1 has no verse 54
 `)
 }
 
+func TestTheTableSaysHowItsPsalmsAreNumbered(t *testing.T) {
+	expectRun(t, []string{table}, "Ps 79 (80), 2-3", 0, "Psalm 80(79):2-3", "")
+}
+
 func TestNothingIsPrintedIfItCannotRun(t *testing.T) {
 	expectRun(t, nil, "", 2, "", "usage: notice BOOKS.json < notice.txt\n")
 	expectRun(t, []string{table}, "\xff", 2, "", "notice: scripture: the text isn't UTF-8\n")
