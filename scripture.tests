@@ -252,7 +252,8 @@ test "the book is carried into a shorter form, which is a passage of its own" {
     == ["Jn 1,1-18 = John 1:1-18", "1,1-5.9-14 = John 1:1-5, 9-14"]
   expect reader.rewrite("Lk 2:22-40 (or 2:22-32)").text == "Luke 2:22-40 (or Luke 2:22-32)"
   expect found("Phil 2:6-11 or 2:6-8")[1] == "2:6-8 ! the book could be Philippians or Philemon"
-  expect found("Ps 23 or {each("2 hymns", "10:30 am", "a hymn", "2-3")}") == ["Ps 23 = Psalm 23"]
+  expect found("Ps 23 or {each("2 hymns", "10:30 am", "a hymn")}") == ["Ps 23 = Psalm 23"]
+  expect found("Ps 23 or 2-3") == ["Ps 23 = Psalm 23", "2-3 {numbers_flag}"]
   expect found("Ps 23 or 1 Cor 13") == ["Ps 23 = Psalm 23", "1 Cor 13 = 1 Corinthians 13"]
 }
 

@@ -20,12 +20,12 @@ data Bracket {
 const bracket_marks = ascii_set("()[]")
 
 // Reads the bracket that the text goes on with after these steps, and the link before it.
-fn read_next_bracket(steps: [Step], text: Str) -> (Link?, Bracket)? {
+fn read_next_bracket(steps: [Step], mark: Mark?, text: Str) -> (Link?, Bracket)? {
   from text
   claim if result is some((_, bracket)) { bracket.rest.size < text.size }
 
   link = read_link(text)
-  if link is some(outer) and ends_sentence(steps, outer) { return none }
+  if link is some(outer) and ends_sentence(mark, outer) { return none }
   bracket = try read_bracket(link?.rest else skip_spaces(text))
 
   // It starts with a number, unless it splits a range that ends in letters, as in "1:29[-end]".

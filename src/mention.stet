@@ -9,15 +9,15 @@ import ./lexing {
 }
 import ./longer_form { LongerForm }
 import ./names { Name, read_name, read_wrapped_ordinal }
-import ./notation { has_stray_end, may_exist, read_listing }
-import ./numbers { Run, read_run, skip_dash, starts_with_optional_verses }
+import ./notation { Lead, Listing, has_stray_end, may_exist, read_listing }
+import ./numbers { Mark, Run, read_run, skip_dash, starts_with_optional_verses }
 import ./problem { Problem }
 import ./prose
 import ./psalms { Psalm }
 import ./titles { read_title }
 import ./typed { spell_ranges }
 import ./verses { Range }
-import ./wording { Label, read_label }
+import ./wording { Label, read_label, skip_verse_label }
 
 pub data Mention {
   // The text from its start.
@@ -26,6 +26,10 @@ pub data Mention {
   run: Run,
   // For a shorter form, the reading that has its name.
   longer: Frozen<LongerForm>? = none,
+  // For a shorter form, the chapter that bare verses are in, if that's clear.
+  chapter: Int? = none,
+  // For a shorter form that lacks its chapter, the mark that the longer form puts after it.
+  carried_mark: Mark? = none,
   // The books that it means if their number ends the mention or the line before it.
   rivals: List<Size> = [],
   // It's too slight to be sure that it's scripture at all, as in "Number 5".
@@ -50,14 +54,18 @@ pub spec fn Mention.is_in(self, text: [u8]) -> Bool {
 
 // Its numbers are the ones that its text has.
 pub spec fn Mention.has_own_numbers(self, canon: Canon) -> Bool {
-  read_typed_run(canon, @books, @text) is some(run) and run == @run
+  read_typed_run(canon, @books, @text, @carried_mark) is some(run) and run == @run
 }
 
-// Reads the numbers that a text starts with, after its name if it has one. This is for claims.
-pub fn read_typed_run(canon: Canon, books: [Size], text: Str) -> Run? {
+// Reads the numbers that a text starts with, after its name if it has one. With a mark, they're
+// verses that have no name. This is for claims.
+pub fn read_typed_run(canon: Canon, books: [Size], text: Str, carried_mark: Mark?) -> Run? {
   from text, canon
 
-  read_whole_run(canon, books, read_heading(canon, text)?.numbers else text)
+  numbers = read_heading(canon, text)?.numbers
+  if carried_mark is none { return read_whole_run(canon, books, numbers else text) }
+  if numbers is not none { return none }
+  read_whole_run(canon, books, skip_verse_label(text), carried_mark)
 }
 
 // The key of the name that a text starts with, if that fits a book and has a number after it.
@@ -139,7 +147,8 @@ fn complete(canon: Canon, take heading: Heading) -> Mention? {
 }
 
 // Reads the shorter form that may follow, as in "Jn 1:1-18 or 1:1-5". It's a mention of its own,
-// since the two aren't read one after the other. It has to give its own chapter and verse.
+// since the two aren't read one after the other. It has to give its own chapter and verse, or
+// start with a range of verses.
 pub fn read_alternative(canon: Canon, previous: Mention, after: Str) -> Mention? {
   from after, canon
   claim if result is some(mention) { mention.is_in(after) and mention.has_own_numbers(canon) }
@@ -152,6 +161,41 @@ pub fn read_alternative(canon: Canon, previous: Mention, after: Str) -> Mention?
   at_word = skip_spaces(after.trim_prefix(",")).trim_prefix("(")
   text = skip_spaces(try at_word.strip_prefix("or"))
   if read_heading(canon, text) is not none { return none }  // As in "or 1 Cor 13".
+
+  (longer, chapter) = match previous.longer {
+    some(known) => (known, previous.chapter)
+    none => {
+      form = previous.as_longer_form(canon)
+      (Frozen.of(form), form.chapter)
+    }
+  }
+
+  var mention = read_with_chapter(canon, previous, longer, text)
+    else try read_without_chapter(canon, previous.books, longer, text)
+
+  // Bare verses after "1:1-18 or 2:1-11" could be of either chapter.
+  keeps_chapter = mention.carried_mark is not none
+    or mention.run.steps[0].digits.to_int() == chapter
+    or not canon.has_chapters(previous.books)
+  mention.chapter = if keeps_chapter { chapter } else { none }
+  mention.longer = longer
+  mention.rivals = previous.rivals
+  mention.is_doubtful = previous.is_doubtful
+  mention.is_cut_short = stops_short(mention.run, has_chapter_word: false)
+  mention.is_titled = previous.is_titled
+  mention.follows_two_numbers = previous.has_psalm_with_two_numbers(canon)
+  mention
+}
+
+fn Mention.as_longer_form(self, canon: Canon) -> LongerForm {
+  ranges = @selection(canon).ranges catch _ { [] }
+  LongerForm(@run, canon.books[@books[0]].chapter_lengths, ranges)
+}
+
+// Reads a shorter form such as "1:1-5".
+fn read_with_chapter(canon: Canon, previous: Mention, longer: LongerForm, text: Str) -> Mention? {
+  from text, canon
+
   run = try read_whole_run(canon, previous.books, text)
   mark = (try run.steps.get(1)).joint
   if mark is not :colon | :dot | :comma { return none }
@@ -159,9 +203,8 @@ pub fn read_alternative(canon: Canon, previous: Mention, after: Str) -> Mention?
   // It may have left out its chapter. In "Lk 2:22-40 or 22, 39-40", the comma isn't what this
   // writer puts after one, and in "Lk 2, 22-40 or 22, 39-40", the 22 is a verse of the longer form.
   may_lack_chapter = mark is not :colon and canon.has_chapters(previous.books)
-  is_other_mark = previous.is_unclear or (previous.run.verse_mark() else mark) != mark
-  longer = previous.longer
-    else Frozen.of(LongerForm(previous.run.steps, canon.books[previous.books[0]].chapter_lengths))
+  previous_mark = previous.carried_mark?.joint else previous.run.verse_mark()
+  is_other_mark = previous.is_unclear or (previous_mark else mark) != mark
   starts_with_verse =
     run.steps[0].digits.to_int() is some(first) and longer.has_only_as_verse(first)
 
@@ -169,16 +212,20 @@ pub fn read_alternative(canon: Canon, previous: Mention, after: Str) -> Mention?
   Mention {
     text,
     books: previous.books,
-    rivals: previous.rivals,
     run,
-    longer,
-    is_doubtful: previous.is_doubtful,
     is_unclear: may_lack_chapter and is_other_mark,
     has_suspect_number: (may_lack_chapter and starts_with_verse) or may_end_in_time,
-    is_cut_short: stops_short(run, has_chapter_word: false),
-    is_titled: previous.is_titled,
-    follows_two_numbers: previous.has_psalm_with_two_numbers(canon),
   }
+}
+
+// Reads a shorter form such as "1-9, 18-23".
+fn read_without_chapter(canon: Canon, books: [Size], longer: LongerForm, text: Str) -> Mention? {
+  from text, canon
+
+  numbers = skip_verse_label(text)
+  run = try read_whole_run(canon, books, numbers, longer.mark)
+  if not run.is_bare_range() or run.is_prose_range(numbers) { return none }
+  Mention { text, books, run, carried_mark: longer.mark, has_suspect_number: run.may_end_in_time }
 }
 
 // Whether it has one or follows one, even if that's flagged.
@@ -245,18 +292,18 @@ fn Mention.has_stray_number(self, canon: Canon) -> Bool {
 
 // A range may name its book again, as in Gen 1:1-Gen 2:3. Read as two references, it would lose
 // the verses between them. A dash with spaces around it is more often a list's.
-fn read_whole_run(canon: Canon, books: [Size], text: Str) -> Run? {
+fn read_whole_run(canon: Canon, books: [Size], text: Str, carried_mark: Mark? = none) -> Run? {
   from text, canon
   claim if result is some(run) { run.rest.size < text.size }
 
-  var run = try read_numbers(canon, books, text)
+  var run = try read_numbers(canon, books, text, carried_mark: carried_mark)
   if run.pair is some((_, second))
       and read_psalm(canon, books, run) is some(psalm)
       and second.to_int() == psalm.number {
     run.steps[0].digits = second
   }
 
-  var has_verses = run.has_verse_mark()
+  var has_verses = carried_mark is not none or run.has_verse_mark()
   loop {
     numbers = skip_name_of(canon, books, skip_dash(run.rest) else return run) else return run
     var end = read_numbers(canon, books, numbers) else return run
@@ -289,7 +336,13 @@ fn skip_name_of(canon: Canon, books: [Size], text: Str) -> Str? {
   if heading.books == books { heading.numbers } else { none }
 }
 
-fn read_numbers(canon: Canon, books: [Size], text: Str, max_steps: Int? = none) -> Run? {
+fn read_numbers(
+  canon: Canon,
+  books: [Size],
+  text: Str,
+  max_steps: Int? = none,
+  carried_mark: Mark? = none,
+) -> Run? {
   from text
 
   // A title doesn't take the first number, or the name before it would go unreported.
@@ -299,7 +352,8 @@ fn read_numbers(canon: Canon, books: [Size], text: Str, max_steps: Int? = none) 
       or (next.size < text.size and starts_titled_mention(canon, next)),
     next => skip_name_of(canon, books, next) is not none,
     max_steps,
-    canon.has_chapters(books),
+    carried_mark is none and canon.has_chapters(books),
+    carried_mark,
   )
 }
 
@@ -346,10 +400,17 @@ pub fn Mention.selection(self, canon: Canon) -> Selection fails Problem {
   claim if fails problem { (problem is :ambiguous_title) == @is_titled }
   claim if succeeds { canon.has_verses(result.book, result.ranges) }
   claim if succeeds {
-    spell_ranges(@run.steps, result.ranges, none, canon.books[result.book].chapter_lengths)
+    spell_ranges(
+      @run.steps,
+      result.ranges,
+      @lead()?.chapter,
+      canon.books[result.book].chapter_lengths,
+    )
   }
 
   if @is_titled { fail :ambiguous_title }
+  if @follows_two_numbers { fail :choice_of_verses }
+  if @carried_mark is not none and @chapter is none { fail :ambiguous_numbers }
   if @books.size != 1 or not @rivals.is_empty() {
     fail Problem.ambiguous_book((@rivals + @books).map(book => canon.books[book].name))
   }
@@ -357,19 +418,14 @@ pub fn Mention.selection(self, canon: Canon) -> Selection fails Problem {
   book = @books[0]
   if @is_doubtful { fail :doubtful }
   psalm = read_psalm(canon, @books, @run)
-  if @run.has_choice or @follows_two_numbers or (@run.pair is not none and psalm is none) {
-    fail :choice_of_verses
-  }
+  if @run.has_choice or (@run.pair is not none and psalm is none) { fail :choice_of_verses }
 
   if @run.is_loose { fail :unreadable }
   if @has_suspect_number { fail :ambiguous_numbers }
   lengths = canon.books[book].chapter_lengths
-  listing = read_listing(@run.steps, lengths) catch problem {
-    if psalm is some(own) and may_have_second_psalm(own, @run.steps, problem) {
-      fail :choice_of_verses
-    }
-
-    fail blame_brackets(problem, @run.steps, lengths)
+  listing = match @lead() {
+    some(lead) => @list_bare_verses(lead, lengths)
+    none => @list_verses(psalm, lengths)
   }
 
   if @is_unclear or @run.may_hold_prose { fail :ambiguous_numbers }
@@ -377,6 +433,33 @@ pub fn Mention.selection(self, canon: Canon) -> Selection fails Problem {
   check_brackets(listing)
   if @is_cut_short { fail :unreadable }
   Selection { book, ranges: listing.ranges, other_number: psalm?.other_number }
+}
+
+fn Mention.lead(self) -> Lead? {
+  Lead { chapter: try @chapter, mark: (try @carried_mark).joint }
+}
+
+fn Mention.list_verses(self, psalm: Psalm?, lengths: [Int]) -> Listing fails Problem {
+  read_listing(@run.steps, lengths) catch problem {
+    if psalm is some(own) and may_have_second_psalm(own, @run.steps, problem) {
+      fail :choice_of_verses
+    }
+
+    fail blame_brackets(problem, @run.steps, lengths)
+  }
+}
+
+// Numbers that the longer form doesn't have may not be its verses at all.
+fn Mention.list_bare_verses(self, lead: Lead, lengths: [Int]) -> Listing fails Problem {
+  listing = read_listing(@run.steps, lengths, lead) catch problem {
+    fail if problem is :choice_of_verses { problem } else { :ambiguous_numbers }
+  }
+
+  is_shorter = @longer is some(longer)
+    and listing.keeps_to(lead.chapter)
+    and listing.ranges.all(range => longer.has(range))
+  if not is_shorter { fail :ambiguous_numbers }
+  listing
 }
 
 fn read_heading(canon: Canon, text: Str) -> Heading? {

@@ -28,7 +28,12 @@ data Context {
   // This is none if they ended with a whole chapter.
   chapter: Int? = none,
   is_comma_style: Bool = false,
+  // The mark that would follow that chapter, if the segment starts a shorter form that lacks it.
+  mark: Joint? = none,
 }
+
+// The chapter that a shorter form leaves out, and the mark that the longer form puts after it.
+pub data Lead { chapter: Int, mark: Joint }
 
 // How one range was typed.
 pub data Entry {
@@ -79,15 +84,19 @@ pub fn read_ranges(steps: [Step], lengths: [Int]) -> List<Range> fails Problem {
   read_listing(steps, lengths).ranges
 }
 
-pub fn read_listing(steps: [Step], lengths: [Int]) -> Listing fails Problem {
+pub fn read_listing(steps: [Step], lengths: [Int], lead: Lead? = none) -> Listing fails Problem {
   claim if succeeds {
     every range in result.ranges { has_range(lengths, range) }
   }
 
-  claim if succeeds { spell_ranges(steps, result.ranges, none, lengths) }
+  claim if succeeds { spell_ranges(steps, result.ranges, lead?.chapter, lengths) }
   claim if fails problem { problem is not :ambiguous_title }
 
   var ranges = List<Range>(), entries = List<Entry>(), context = Context {}
+  if lead is some(Lead { chapter, mark }) {
+    context = Context { last: Verse { chapter, number: 0 }, chapter, mark }
+  }
+
   segments = split_before(steps, :semicolon)
   for at, segment_steps in segments {
     spec done = steps[..offset(segments, at)]
@@ -144,6 +153,18 @@ fn readings(steps: [Step], context: Context, has_one_chapter: Bool) -> (Reading,
   // These two read each comma as a separator.
   plain = Reading { chapter: if has_one_chapter { 1 } else { none } }
   carried = Reading { chapter: context.chapter else plain.chapter }
+
+  if context.mark is some(lead_mark) and not has_one_chapter {
+    dotted = Reading { ..carried, do_dots_divide: true }
+    return match lead_mark {
+      :dot => (dotted, [carried])
+      :comma => (
+        Reading { ..carried, commas: :all_commas },
+        [Reading { ..carried, commas: :first_and_unspaced }, carried],
+      )
+      else => (carried, [dotted])
+    }
+  }
 
   at = steps[1..].find_where(step => step.joint is not :dash) else return (plain, [carried])
   mark = steps[at + 1]

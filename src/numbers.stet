@@ -37,6 +37,9 @@ pub fn Step.is_at_edge(self, previous: Step) -> Bool {
 // What follows a number that's called a chapter, to take in all of it.
 const chapter_end = Step { joint: :colon, is_spaced: false, digits: "", letters: "end" }
 
+// The joint after a reference's first number, which shows its style.
+pub data Mark { joint: Joint, is_spaced: Bool }
+
 // All that stands between one step's number and the next, and the text from the next.
 data Link { joint: Joint = :start, is_spaced: Bool = false, label: Label? = none, rest: Str }
 
@@ -67,6 +70,11 @@ pub fn Run.verse_mark(self) -> Joint? {
 
 pub fn Run.has_verse_mark(self) -> Bool { @verse_mark() is not none }
 
+pub fn Run.mark(self) -> Mark? {
+  step = try @steps.get(1)
+  Mark { joint: step.joint, is_spaced: step.is_spaced }
+}
+
 pub fn Run.opens_with_colon(self) -> Bool { first_mark(@steps) is some(:colon) }
 
 // Whether its last number ends a range that may be spelled out, as "to 12" and "-verse 12" are.
@@ -74,6 +82,20 @@ pub fn Run.ends_worded_range(self) -> Bool {
   @steps.last_where(step => step != chapter_end) is some(last)
     and last.joint is :dash
     and (last.is_spaced or last.label is not none)
+}
+
+// Whether it starts with a range, and has no number that has to be a chapter.
+pub fn Run.is_bare_range(self) -> Bool {
+  first_mark(@steps) is some(:dash)
+    and not @steps.any(step => step.joint is :colon or step.is_called_chapter())
+}
+
+// Whether its first range is of times, days or things. `text` starts with its first number.
+pub fn Run.is_prose_range(self, text: Str) -> Bool {
+  end = skip_link(split_digits(text).1) else return false
+  is_time_or_ordinal(end, :twenty_four_hour)
+    or prose.may_start_date(end)
+    or (@steps.size == 2 and prose.starts_with_counted_word(@rest))
 }
 
 // Makes the first number a chapter whatever stands before it, so that 2,3 is 2:3, and 2 is 2:end.
@@ -90,12 +112,14 @@ pub fn Run.start_with_chapter(edit self) {
 // `repeats_book` says whether that's the book that these numbers are of.
 // With `max_steps`, it only reads how the reference opens.
 // `has_chapters` says whether a first number by itself is a chapter.
+// `carried_mark` is for verses that lack their chapter, and is the one that would follow it.
 pub fn read_run(
   text: Str,
   starts_reference: fn(Str) -> Bool,
   repeats_book: fn(Str) -> Bool,
   max_steps: Int? = none,
   has_chapters: Bool = true,
+  carried_mark: Mark? = none,
 ) -> Run? {
   claim if result is some(run) { run.rest.size < text.size }
 
@@ -122,7 +146,8 @@ pub fn read_run(
       continue
     }
 
-    if read_next_bracket(run.steps, run.rest) is some((outer, bracket)) {
+    mark = carried_mark else run.mark()
+    if read_next_bracket(run.steps, mark, run.rest) is some((outer, bracket)) {
       run.add_bracket(outer, bracket, edge else :conjunction, has_chapters)
       unclosed += bracket.unclosed
       run.rest = bracket.rest
@@ -141,12 +166,12 @@ pub fn read_run(
     next = link.rest
     (step, after) = read_step(link)
     is_loose = wrapped is not none or is_lone_half(previous, step, next)
-    if not (is_loose or continues(previous, step)) or ends_sentence(run.steps, link) { break }
+    if not (is_loose or continues(previous, step)) or ends_sentence(mark, link) { break }
 
     // In 1 John 1:1-1 John 2:3, the number after the dash is the book's.
     if step.joint is :dash and step.label is none and repeats_book(next) { break }
 
-    is_apart = may_stand_apart(run.steps, step)
+    is_apart = may_stand_apart(mark, step)
     if is_apart
         and (starts_reference(next)
           or is_prose(run.steps, step, next)
@@ -321,23 +346,22 @@ fn starts_unknown_book(step: Step, text: Str, starts_reference: fn(Str) -> Bool)
 
 // Whether a step's number might belong to what follows the reference. The 1 of 5:1, 5,1 or
 // "verse 1" can't.
-fn may_stand_apart(steps: [Step], step: Step) -> Bool {
+fn may_stand_apart(mark: Mark?, step: Step) -> Bool {
   step.label is none and match step.joint {
     :start => false
     :colon | :dot | :dash => step.is_spaced
-    :comma => step.is_spaced or first_mark(steps) is some(:colon | :dot)
+    :comma => step.is_spaced or mark?.joint is some(:colon | :dot)
     :semicolon | :conjunction => true
   }
 }
 
 // Only a style that spaces its dots, as 5, 1. 3 and 5. 1 do, carries on after a full stop.
-fn ends_sentence(steps: [Step], link: Link) -> Bool {
+fn ends_sentence(style: Mark?, link: Link) -> Bool {
   if link.joint is not :dot or not link.is_spaced { return false }
-  mark = steps.get(1) else return false
+  mark = style else return false
   mark.joint is :colon or (mark.joint is :dot and not mark.is_spaced)
 }
 
-// The joint after a reference's first number, which shows its style.
 fn first_mark(steps: [Step]) -> Joint? { steps.get(1)?.joint }
 
 fn continues(previous: Step, step: Step) -> Bool {

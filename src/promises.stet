@@ -28,7 +28,7 @@ pub spec fn Reference.is_faithful(self, canon: Canon, text: Str) -> Bool {
 
 // Its ranges are the numbers of the reference that the text starts with, which has this size.
 spec fn Passage.is_typed(self, canon: Canon, text: Str, size: Int) -> Bool {
-  run = read_typed_run(canon, [@book], text) else return false
+  run = read_typed_run(canon, [@book], text, none) else return false
   run.rest.size == text.size - size
     and not run.has_choice
     and @book < canon.books.size

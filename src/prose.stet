@@ -94,3 +94,12 @@ pub fn starts_with_count(text: Str) -> Bool {
     and split_word(at_word).0 is not "and" | "to" | "through" | "or" | "f" | "ff" | "v" | "vv"
       | "verse" | "verses"
 }
+
+// Whether the text after a range says what it counts, as in "2-3 hymns" but not "1-9 is read".
+pub fn starts_with_counted_word(text: Str) -> Bool {
+  at_word = skip_spaces(text)
+  first_char(at_word) is some(c)
+    and unicode.is_lower(c)
+    and split_word(at_word).0 is not "and" | "or" | "to" | "through" | "is" | "are" | "may" | "can"
+      | "will" | "if" | "when" | "for" | "instead" | "only"
+}

@@ -22,6 +22,14 @@ pub fn split_label(text: Str) -> (Label?, Str) {
   if label is not none and starts_with_digit(number) { (label, number) } else { (none, text) }
 }
 
+// Skips a word for verses, if the text starts with one and it has a number after it.
+pub fn skip_verse_label(text: Str) -> Str {
+  claim result.size <= text.size
+
+  (label, number) = split_label(text)
+  if label is some(:verse) { number } else { text }
+}
+
 // Skips "the end" or "the end of the chapter".
 pub fn skip_the_end(text: Str) -> Str? {
   claim if result is some(rest) { rest.size <= text.size }
