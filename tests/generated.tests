@@ -167,12 +167,12 @@ const names: List<Text> = [
   "Mt ", "Ps ", "Jude ", "Jn", "John ", "Jhn ", "Cor ", "Phil ", "AM ", "Am ", "Gen. ", "1 Jn ",
 ]
 
-const numbers: List<Text> = ["1", "2", "3", "6", "12", "23", "23:1-6", "1:1", "1,2"]
+const numbers: List<Text> = ["1", "2", "3", "6", "12", "23", "23:1-6", "1:1", "1,2", "22"]
 
 const scraps: List<Text> = numbers + [
   "I ", "a", "b", "f", "end", "am", ":", ": ", ",", ", ", ".", ". ", ";", "; ", "-",
   " – ", " and ", " or ", " ", "\n", "(", ")", "/", "é", " May ", " hymns", "v", "@",
-  " St", " letter of", " Revelation to",
+  " St", " letter of", " Revelation to", "[", "]", "(23)", " (7-9)", "[2:3-4]", " or 1-3", "7:30",
 ]
 
 fn expect_safe_rewrite(reader: Reader, notice: Str) {
