@@ -40,7 +40,9 @@ func TestNoChainIsReadAgainAtEachName(t *testing.T) {
 	defer reader.Close()
 
 	for _, name := range []string{"is ", "Is", "john ", "Mar ", "1 Jn ", "1 St John ", "to ", "To "} {
-		for _, numbers := range []string{"1-", "1:", "1:2-\n", "1 ", "1 to verse 2 or "} {
+		for _, numbers := range []string{
+			"1-", "1:", "1:2-\n", "1 ", "1 to verse 2 or ", "1 (1 ", "(1:1) ", "(1:1) (1 ", "1:1 or 1-",
+		} {
 			for _, end := range []string{"", name + "1@"} {
 				t.Run(name+numbers+"..."+end, func(t *testing.T) {
 					rewriteInTime(t, reader, flood(name+numbers)+end, floodLimit)
@@ -58,6 +60,8 @@ func TestNothingEarlierIsReadAgainAtEachReference(t *testing.T) {
 		"wrapped names": flood("1 ") + flood("1\nJn 3:1 "),
 		"shorter forms": "Ps 1,1" + flood("; 1-150") + flood(" or 2,1"),
 		"joined lines":  "1. Mt 5:1-\n3 " + flood("Jn 1,1 ") + flood("Ps 2. "),
+		"bare verses":   "Ps 119:1" + flood(", 3a, 5-170") + flood(" or 5-9"),
+		"open brackets": flood("Mk 1:1 (2; Ann ") + flood("Mk 1:1 (2, ") + flood("(") + flood(")"),
 	} {
 		t.Run(name, func(t *testing.T) { rewriteInTime(t, reader, notice, floodLimit) })
 	}

@@ -53,6 +53,9 @@ func TestLargeNotices(t *testing.T) {
 		{"Mt 5,1", ".2", "Matthew 5:1", ", 2"},
 		{"Mt 5,1", "; 6,2; 5,1", "Matthew 5:1", "; 6:2; 5:1"},
 		{"1 Jn 5,1", "; 1,1-1 Jn 2,3", "1 John 5:1", "; 1:1-2:3"},
+		{"Mt 5,1", " (2-3) 4.1", "Matthew 5:1", ", [2-3], 4, 1"},
+		{"", "Ps 22(23),1-3\n", "", "Psalm 23(22):1-3\n"},
+		{"Mt 5,1-9", " or 2-3", "Matthew 5:1-9", " or Matthew 5:2-3"},
 		{"", "Song of ", "", "Song of "},
 		{"", "1 letter of St ", "", "1 letter of St "},
 		{"", "a", "", "a"},
