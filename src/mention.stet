@@ -161,6 +161,9 @@ pub fn read_alternative(canon: Canon, previous: Mention, after: Str) -> Mention?
   at_word = skip_spaces(after.trim_prefix(",")).trim_prefix("(")
   text = skip_spaces(try at_word.strip_prefix("or"))
   if read_heading(canon, text) is not none { return none }  // As in "or 1 Cor 13".
+  if not starts_with_digit(skip_verse_label(text)) and not starts_with_optional_verses(text) {
+    return none
+  }
 
   (longer, chapter) = match previous.longer {
     some(known) => (known, previous.chapter)
