@@ -54,7 +54,9 @@ pub spec fn Mention.is_in(self, text: [u8]) -> Bool {
 
 // Its numbers are the ones that its text has.
 pub spec fn Mention.has_own_numbers(self, canon: Canon) -> Bool {
-  read_typed_run(canon, @books, @text, @carried_mark) is some(run) and run == @run
+  read_typed_run(canon, @books, @text, @carried_mark) is some(run)
+    and run == @run
+    and (@carried_mark is none or @run.is_bare_range())
 }
 
 // Reads the numbers that a text starts with, after its name if it has one. With a mark, they're
@@ -78,6 +80,17 @@ pub spec fn Mention.has_own_books(self, canon: Canon) -> Bool {
 
 // What a mention means: a book, by its place in the table, and its verses in reading order.
 pub data Selection { book: Size, ranges: List<Range>, other_number: Int? = none }
+
+// It has another number just if two were typed. Then it lies in the higher of them if the table is
+// Hebrew, or in the lower if it's Greek, and the other number is the one that's left.
+pub spec fn Selection.has_typed_psalm(self, canon: Canon, run: Run) -> Bool {
+  (first, second) = run.pair else return @other_number is none
+  (some(a), some(b)) = (parsed_int(first), parsed_int(second)) else return false
+  numbering = canon.books.get(@book)?.psalm_numbering() else return false
+  (own, other) = if numbering is :hebrew { (max(a, b), min(a, b)) } else { (min(a, b), max(a, b)) }
+  @other_number == other
+    and every range in @ranges { range.first.chapter == own and range.last.chapter == own }
+}
 
 // A name that fits some books, the text from its start, and the text from the number after it.
 data Heading {
@@ -409,6 +422,15 @@ pub fn Mention.selection(self, canon: Canon) -> Selection fails Problem {
       @lead()?.chapter,
       canon.books[result.book].chapter_lengths,
     )
+  }
+
+  claim if succeeds { result.has_typed_psalm(canon, @run) }
+
+  // Bare verses are only given in the chapter that's carried to them.
+  claim if succeeds and @carried_mark is not none {
+    @chapter is some(chapter)
+      and not result.ranges.is_empty()
+      and every range in result.ranges { range.is_in_chapter(chapter) }
   }
 
   if @is_titled { fail :ambiguous_title }

@@ -3,7 +3,7 @@
 
 part proofs/notation
 
-import ./numbers { Joint, Step, is_parts }
+import ./numbers { Bracketing, Joint, Step, is_parts }
 import ./problem { Problem }
 import ./shorthand { Extent, Item, Point, are_as_typed, carried_to, resolve }
 import ./typed {
@@ -62,8 +62,8 @@ data Segment { ranges: List<Range>, entries: List<Entry>, context: Context }
 
 spec fn Context.last_chapter(self) -> Int? { @last?.chapter }
 
-spec fn Context.follows(self, ranges: [Range]) -> Bool {
-  @last_chapter() == carried_to(ranges.size, none, ranges)
+spec fn Context.follows(self, ranges: [Range], carried: Int?) -> Bool {
+  @last_chapter() == carried_to(ranges.size, carried, ranges)
     and (@chapter is none or @chapter == @last_chapter())
 }
 
@@ -71,7 +71,7 @@ spec fn Context.follows(self, ranges: [Range]) -> Bool {
 spec fn Segment.is_typed(self, steps: [Step], chapter: Int?, lengths: [Int]) -> Bool {
   not @ranges.is_empty()
     and spell_ranges(steps, @ranges, chapter, lengths)
-    and @context.follows(@ranges)
+    and @context.follows(@ranges, none)
     and every range in @ranges { has_range(lengths, range) }
 }
 
@@ -101,10 +101,11 @@ pub fn read_listing(steps: [Step], lengths: [Int], lead: Lead? = none) -> Listin
   for at, segment_steps in segments {
     spec done = steps[..offset(segments, at)]
 
-    invariant spell_ranges(done, ranges, none, lengths) and context.follows(ranges)
+    invariant spell_ranges(done, ranges, lead?.chapter, lengths)
+      and context.follows(ranges, lead?.chapter)
 
     segment = read_segment(segment_steps, context, lengths)
-    proof segments_join(done, ranges, segment_steps, segment.ranges, lengths)
+    proof segments_join(done, ranges, segment_steps, segment.ranges, lead?.chapter, lengths)
     ranges.extend(segment.ranges)
     entries.extend(segment.entries)
     context = segment.context
@@ -357,10 +358,9 @@ fn read_item(steps: [Step]) -> Item fails Problem {
 
 // Only an item's first chapter may be left outside its bracket, as in 1:(1-9).
 fn is_split_by_bracket(steps: [Step]) -> Bool {
-  any at in 1..steps.size {
-    steps[at].is_at_edge(steps[at - 1])
-      and not (at == 1 and steps[0].bracketing is :outside and steps[1].joint is :colon)
-  }
+  at = if steps.get(1)?.joint is some(:colon) and steps[0].bracketing is :outside { 1 } else { 0 }
+  expected: Bracketing = if steps[at].bracketing is :outside { :outside } else { :inside }
+  steps[at + 1..].any(step => step.bracketing != expected)
 }
 
 fn read_extent(steps: [Step]) -> Extent fails Problem {

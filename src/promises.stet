@@ -28,11 +28,28 @@ pub spec fn Reference.is_faithful(self, canon: Canon, text: Str) -> Bool {
 
 // Its ranges are the numbers of the reference that the text starts with, which has this size.
 spec fn Passage.is_typed(self, canon: Canon, text: Str, size: Int) -> Bool {
-  run = read_typed_run(canon, [@book], text, none) else return false
+  any carried_mark: Mark? { @is_typed_after(carried_mark, canon, text, size) }
+}
+
+// With a mark, it's a shorter form that has no name and lacks its chapter, and it lies in just one.
+spec fn Passage.is_typed_after(
+  self,
+  carried_mark: Mark?,
+  canon: Canon,
+  text: Str,
+  size: Int,
+) -> Bool {
+  run = read_typed_run(canon, [@book], text, carried_mark) else return false
+  chapter = if carried_mark is none { none } else { @ranges.first()?.first.chapter }
+  selection = Selection { book: @book, ranges: @ranges, other_number: @other_number }
   run.rest.size == text.size - size
     and not run.has_choice
     and @book < canon.books.size
-    and spell_ranges(run.steps, @ranges, none, canon.books[@book].chapter_lengths)
+    and spell_ranges(run.steps, @ranges, chapter, canon.books[@book].chapter_lengths)
+    and selection.has_typed_psalm(canon, run)
+    and if chapter is some(only) {
+      run.is_bare_range() and every range in @ranges { range.is_in_chapter(only) }
+    }
 }
 
 // This holds because it's checked on every call.

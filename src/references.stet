@@ -10,7 +10,7 @@ import ./mention {
   Mention, Selection, read_alternative, read_mention, read_overlapping_title, read_titled_mention,
   typed_key, read_typed_run,
 }
-import ./numbers { has_bracket_of_times }
+import ./numbers { Mark, has_bracket_of_times }
 import ./problem { Problem }
 import ./typed { spell_ranges }
 import ./verses { Range }

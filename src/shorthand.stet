@@ -64,6 +64,7 @@ pub spec fn carried_to(at: Int, chapter: Int?, ranges: [Range]) -> Int? {
 }
 
 pub spec fn is_as_typed(item: Item, carried: Int?, range: Range, lengths: [Int]) -> Bool {
+  if range.is_optional != item.is_optional { return false }
   if (item.start.chapter else carried) is none { return is_from_chapter(item, range, lengths) }
   (first, last) = (range.first, range.last)
   is_at(item.start, carried, first) and match item.extent {

@@ -59,10 +59,11 @@ spec fn is_whole(range: Range, lengths: [Int]) -> Bool {
 }
 
 // The steps are this item's numbers and letters, and no others. Only a dash or an f makes it reach
-// past its start.
+// past its start. It's optional just if they're in a bracket, which may leave out its first
+// chapter.
 pub spec fn spell_item(steps: [Step], item: Item) -> Bool {
   dash = if item.start.chapter is none { 1 } else { 2 }
-  if steps.size < dash { return false }
+  if steps.size < dash or not are_bracketed(steps[dash - 1..], item.is_optional) { return false }
   (start, end) = (steps[..dash], steps[dash..])
   has_dash = spell_point(start, item.start) and end.size > 0 and end[0].joint is :dash
   match item.extent {
@@ -72,6 +73,10 @@ pub spec fn spell_item(steps: [Step], item: Item) -> Bool {
     :to_end(chapter) => has_dash and spell_word(end, chapter, "end")
     :to_next => item.start.parts == "" and spell_number(steps, item.start, "f")
   }
+}
+
+spec fn are_bracketed(steps: [Step], is_optional: Bool) -> Bool {
+  every step in steps { (step.bracketing is not :outside) == is_optional }
 }
 
 pub spec fn spell_point(steps: [Step], point: Point) -> Bool {

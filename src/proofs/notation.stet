@@ -5,12 +5,15 @@ part of notation
 // Only the joints differ, and only a comma or a dot may stand for either a colon or a comma.
 spec fn are_uniform_for(uniform: [Step], steps: [Step]) -> Bool {
   uniform.size <= steps.size and every at, step in uniform {
-    step.digits == steps[at].digits and step.letters == steps[at].letters and match step.joint {
-      :dash => steps[at].joint is :dash
-      :colon => steps[at].joint is :colon | :dot | :comma
-      :comma => steps[at].joint is not :colon | :dash
-      else => false
-    }
+    step.digits == steps[at].digits
+      and step.letters == steps[at].letters
+      and step.bracketing == steps[at].bracketing
+      and match step.joint {
+        :dash => steps[at].joint is :dash
+        :colon => steps[at].joint is :colon | :dot | :comma
+        :comma => steps[at].joint is not :colon | :dash
+        else => false
+      }
   }
 }
 

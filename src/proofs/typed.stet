@@ -8,26 +8,27 @@ pub proof fn segments_join(
   head_ranges: [Range],
   tail: [Step],
   tail_ranges: [Range],
+  carried: Int?,
   lengths: [Int],
 ) {
-  spec chapter = carried_to(head_ranges.size, none, head_ranges)
+  spec chapter = carried_to(head_ranges.size, carried, head_ranges)
 
-  require spell_ranges(head, head_ranges, none, lengths)
+  require spell_ranges(head, head_ranges, carried, lengths)
   require spell_ranges(tail, tail_ranges, chapter, lengths)
   require head_ranges.is_empty() or tail.is_empty() or tail[0].joint is :semicolon
   decreases tail_ranges.size
 
-  claim spell_ranges(head + tail, head_ranges + tail_ranges, none, lengths)
+  claim spell_ranges(head + tail, head_ranges + tail_ranges, carried, lengths)
 
   if tail_ranges.last() is some(last) {
     earlier = tail_ranges[..tail_ranges.size - 1]
     prove every start in 0..tail.size {
       if spell_ranges(tail[..start], earlier, chapter, lengths)
           and spell_next_range(tail[start..], last, earlier, chapter, lengths) {
-        spell_ranges(head + tail, head_ranges + tail_ranges, none, lengths)
+        spell_ranges(head + tail, head_ranges + tail_ranges, carried, lengths)
       }
     } by {
-      segments_join(head, head_ranges, tail[..start], earlier, lengths)
+      segments_join(head, head_ranges, tail[..start], earlier, carried, lengths)
     }
   }
 }
