@@ -41,6 +41,8 @@ pub fn find(canon: Canon, text: Str) -> List<Reference> {
   var references = List<Reference>(), list = ListNumbers(), next = next_mention(canon, text, 0)
   while next is some(bare) {
     decreases text.size - end_before(references, references.size)
+
+    // Each promise holds of the references so far, and the next mention can't break it.
     invariant are_in_place(references, text)
     invariant has_no_guessed_book(references, canon, text) and heed_titles(references, canon, text)
     invariant every reference in references { reference.is_faithful(canon, text) }
@@ -52,14 +54,9 @@ pub fn find(canon: Canon, text: Str) -> List<Reference> {
     start = text.size - bare.text.size
     end = text.size - bare.run.rest.size
     mention = in_context(canon, bare, text[(references.last()?.end else 0)..start], edit list)
-    prove text.is_boundary(start) by { prove text[start] == mention.text[0] }
     prove text.slice(start, text.size) == mention.text
     prove key_at(canon, text, start) == typed_key(canon, mention.text)
-    spec earlier = references
     references.push(Reference { start, end, outcome: outcome(canon, mention) })
-    prove references[..earlier.size] == earlier
-    prove every at in 0..earlier.size { references[..at + 1] == earlier[..at + 1] }
-    prove last_key(references, canon, text) is some(key) and canon.fits_only(key, mention.books)
     next = read_alternative(canon, mention, text[end..])
       else read_overlapping_title(canon, mention, text, end)
       else next_mention(canon, text, end)
