@@ -15,6 +15,10 @@ rewrites them in one consistent style. Your site supplies the books' names and c
 | `Jude 17, 20f` | `Jude 1:17, 20-21` |
 | `Ps 42, 43` | `Psalm 42; 43` |
 | `Jn 1,1-18 or 1,1-5` | `John 1:1-18 or John 1:1-5` |
+| `Mt 13:1-23 or 1-9, 18-23` | `Matthew 13:1-23 or Matthew 13:1-9, 18-23` |
+| `Jn 1:(1-9) 10-18` | `John 1:[1-9], 10-18` |
+| `Gen 18:1-15 (21:1-7)` | `Genesis 18:1-15; [21:1-7]` |
+| `Ps 79 (80), 2-3. 15-16` | `Psalm 80(79):2-3, 15-16`, if your table is Hebrew |
 
 A comma after a chapter divides it from the verse, so `Psalms 4, 8` is Psalm 4:8. Two psalms need a
 semicolon or "and", as in `Psalms 4; 8` or `Psalms 4 and 8`.
@@ -76,6 +80,29 @@ The text is plain UTF-8, and not HTML. Goroutines may share a Reader.
 Citations use a book's `Name`. A typed name is looked up among the names and `Aliases` first, and
 then as the start of one. So to settle `Phil`, list it for one book.
 
+## A lectionary's choices
+**Optional verses** are whole items of a reference in a round or square bracket. They stay in their
+passage, in the order typed, and each of their ranges has `Optional` set. A bracket is flagged as a
+choice if:
+- no verse is required, or it follows a whole chapter: `Mt 5:(1-12)`, `Mt 5 (vv. 1-12)`
+- it doesn't fall between its neighbors, as it may be a shorter form: `Mt 13:1-23 (1-9)`
+- it's last and holds one verse or half verse, as it may be a response: `Ps 34:2-7 (9a)`
+- it holds only quarter hours: `Lk 2:1-14 (7.30-8.30)`
+- it's nested, mismatched or splits a range: `Lk 2:1-14 [15-20)`, `Lk 2:1-14[-20]`
+
+**A psalm with two numbers** is read if your table's book of psalms has `Numbering: scripture.Hebrew`
+or `scripture.Greek`. In the small caller's JSON, that's `"numbering": "hebrew"` or `"greek"`, and
+the sample table is Hebrew. Any other numbering is refused, and so is one for a book of fewer than
+150 chapters. In `Ps 79(80)` or `Ps 80 (79)`, the lower number is the Greek. The ranges are in your
+table's psalm, with their verses as typed, and the passage's `OtherNumber` has the other number. It's
+0 for any other passage. The two have to differ by one, with the lower from 10 to 112 or from 116 to
+145. Any other pair, a slash, a square bracket or a second psalm is flagged as a choice, and so is a
+shorter form after a psalm with two numbers.
+
+**A shorter form** after "or" is a passage of its own. It may leave out its chapter if it starts with
+a range. The longer form then has to be a passage that's typed with verses, lies in one chapter and
+has all of the shorter form's, optional or not.
+
 ## What's flagged
 A flagged reference is left as it was typed. Here ⏎ is a line break.
 
@@ -88,13 +115,15 @@ A flagged reference is left as it was typed. Here ⏎ is a line break.
 | | `Lk 2:1-14, 10:30 Sung Mass` | It could end in a time. |
 | | `1. Is 42:1-4; 2. Mk 1:1` | It could end in a list's next number. |
 | | `Lk 2, 22-40 or 22, 39-40` | The shorter form could start with a verse. |
+| | `Mt 13:1-23 or 24-30`, `Ps 119 or 1-8` | The numbers after "or" may not be its verses. |
+| | `Gen 18:1-15 (21:1-7) 9-10` | The last verses could be in either chapter. |
 | | `Mt 5 to verse 7` | A number can't be what it's called. |
 | `AmbiguousTitle` | `letter of John 3:1` | The title may mean another book. |
 | `Doubtful` | `Act 2` | It may not be scripture. |
 | `NoSuchChapter`, `NoSuchVerse` | `Mk 17:1`, `Mk 16:21` | It isn't in your table. |
 | `Backwards` | `Mk 1:9-3` | A range ends before it starts. |
 | `OpenEnded` | `Mk 1:9ff` | It doesn't say where it ends. |
-| `ChoiceOfVerses` | `Ps 22(23)`, `Lk 2:1-14 [15-20]` | One citation can't hold both choices. |
+| `ChoiceOfVerses` | `Ps 9(10)`, `Mt 13:1-23 (1-9)` | It's no choice that can be read, as listed above. |
 | `Unreadable` | `Mk 1:2:3` | The numbers make no sense. |
 | | `Mt 5:3a and b`, `Mt 5:⏎3-12`, `Mk 1:29 to⏎the end` | It's in pieces. |
 | `UnsafeToRewrite` | `Ps 23:1-6. 4` | Its citation would run into the text beside it. |
@@ -129,9 +158,20 @@ The text can't always tell, and these get no flag. So look over a rewrite before
 | `Ps 1:1-Ps 2` | To the end of Psalm 2 | `Ps 1:1-2` or `Ps 1:1; Ps 2` |
 | `Mk 1:29 to⏎39`, `Mk 1:29 until 39` | Only verse 29 | `Mk 1:29-39` |
 | `Is 10:30 too early?` | Isaiah, if your table lists `Is` | `Is 10:30 am too early?` |
+| `Jn 3:1-5 (7-9)` | Optional verses, and not hours or pages | `Jn 3:1-5 (7-9 pm)` |
+| `Lk 2:1-14 [15-20] 50 people` | Verse 50 too | `Lk 2:1-14 [15-20], with 50 people` |
+| `Lk 2:1-14 (15-20 if time)` | Only 1-14 | `Lk 2:1-14 (15-20) if time` |
+| `Lk 2:1-7 (8-14)⏎15-20` | Only up to verse 14 | `Lk 2:1-7 (8-14),⏎15-20` |
+| `Ps 22:1-3 (23:1-3)` | Psalm 22, and optional verses of 23 | `Ps 22(23):1-3` |
+| `Ps 42 (43)` | One psalm with two numbers | `Ps 42:1-11 (43:1-5)` |
+| `Ps 50(51):3-4` | Your table's verses 3-4, though Bibles differ | Your table's verse numbers |
+| `Ps 22 (Heb. 23)` | Your table's Psalm 22 | `Ps 22(23)` |
+| `Jn 3:1-21 or 7-9` | Verses, and not hours or chapters | `or 7-9 pm`, `or Jn 7-9` |
+| `Mt 13:1-23 or 1-9 tomorrow` | A count, and no shorter form | `or 13:1-9 tomorrow` |
+| `Jn 3:1-21 or 16` | No shorter form, as it's no range | `or 3:16` |
 
-The flags for a time, a list's number, a wrapped name and a shorter form are guesses. They catch
-some good references, and miss some bad ones. **A reading is safest on a line of its own,** with a
+The flags for a time, a list's number, a wrapped name, a bracket and a shorter form are guesses. They
+catch some good references, and miss some bad ones. **A reading is safest on a line of its own,** with a
 colon after each chapter and a plain dash in each range, as in `1 John 3:1-3, 7`. NOTES.md has the
 finer rules.
 
@@ -146,6 +186,13 @@ finer rules.
   more than one verse. Reading those numbers and marks from the text is only tested. So is choosing
   where two meanings are possible: whether a comma or a dot divides a chapter from its verse, and
   whether a bare number is a chapter at the start, after a semicolon or after a whole chapter.
+  A shorter form that lacks its chapter lies in just one. That it's the longer form's, and that the
+  longer form has its verses, is only tested.
+- A range is optional just if its verses were read inside a bracket. Reading the brackets from the
+  text is only tested.
+- A passage has another number just if two were read for it. It then lies wholly in the higher if
+  your table is Hebrew, or in the lower if it's Greek, and its other number is the one that's left.
+  Reading the pair from the text, and which pairs are accepted, is only tested.
 - No passage has a name that fits another book of your table, and nor does a shorter form after
   "or". A name fits the books that list it, or if none does, those with a name or alias that its two
   or more characters start. Reading the name, whatever its case, dots and number, is only tested,
@@ -164,8 +211,8 @@ It's also proved that leaving out repeated chapters, as a citation does, never r
 different verses.
 
 **Checked on every call**
-- Each citation is parsed again, and has to give the same book, verses and half verses. If it
-  didn't, the call would return an error.
+- Each citation is parsed again, and has to give the same book, verses, half verses, optional verses
+  and psalm numbers. If it didn't, the call would return an error.
 - Each rewritten notice is read again, and has to give the same passages and flags as the original.
 
 **Only tested**
@@ -173,8 +220,10 @@ different verses.
 - Exactly where a reference starts and ends, and telling it from times, dates and a list's numbers.
 - Heeding "verse", "chapter" and "the end", and that a range in those words is given whole or
   flagged, wherever its line breaks.
-- Noticing a bracket of optional verses, a shorter form that may lack its chapter, or a book's number
-  that the reference before it has taken or that ends the line before.
+- Noticing a shorter form that may lack its chapter, or a book's number that the reference before it
+  has taken or that ends the line before.
+- Which brackets are flagged. Generated readings with brackets, and shorter forms with half verses,
+  are compared with a plain model. Every pair of neighboring psalms is tried in both numberings.
 - That a notice's time grows in step with its length, even if it's made to be slow.
 - Generated notices are compared with the positions, verses and flags that they were built from.
   They have seven styles, whole chapters, missing verses, and names that are cut short or fit two

@@ -661,6 +661,17 @@ test "what the text can't tell is read as README.md says" {
     ("Gen 1:1 to Gen 2:3", "Genesis 1:1 to Genesis 2:3"),
     ("Ps 1:1-Ps 2", "Psalm 1-2"),
     ("Mk 1:29 to\n39", "Mark 1:29 to\n39"),
+    ("Jn 3:1-5 (7-9)", "John 3:1-5, [7-9]"),
+    ("Lk 2:1-14 [15-20] 50 people", "Luke 2:1-14, [15-20], 50 people"),
+    ("Lk 2:1-14 (15-20 if time)", "Luke 2:1-14 (15-20 if time)"),
+    ("Lk 2:1-7 (8-14)\n15-20", "Luke 2:1-7, [8-14]\n15-20"),
+    ("Ps 22:1-3 (23:1-3)", "Psalm 22:1-3; [23:1-3]"),
+    ("Ps 42 (43)", "Psalm 43(42)"),
+    ("Ps 50(51):3-4", "Psalm 51(50):3-4"),
+    ("Ps 22 (Heb. 23)", "Psalm 22 (Heb. 23)"),
+    ("Jn 3:1-21 or 7-9", "John 3:1-21 or John 3:7-9"),
+    ("Mt 13:1-23 or 1-9 tomorrow", "Matthew 13:1-23 or 1-9 tomorrow"),
+    ("Jn 3:1-21 or 16", "John 3:1-21 or 16"),
   )
   expect reader.rewrite(notice).text == rewritten
   expect reader.find(notice).all(reference => reference.outcome is :passage(_))

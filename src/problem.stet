@@ -14,7 +14,7 @@ pub type Problem =
   | ambiguous_numbers
   // As in 5:3ff.
   | open_ended
-  // As in Psalm 22(23), or Luke 2:1-14 [15-20].
+  // As in Psalm 22/23, or Matthew 13:1-23 (1-9).
   | choice_of_verses
   // Only a rewrite gives this.
   | unsafe_to_rewrite
