@@ -296,7 +296,9 @@ fn Mention.last_number(self, text: Str, end: Size) -> Str? {
 fn Mention.has_stray_number(self, canon: Canon) -> Bool {
   [.., before, last] = @run.steps else return false
   if last.joint is :colon { return false }
-  if last.joint is :dash
+
+  // Neither a range nor verses without their chapter can go back to start another chapter.
+  if (last.joint is :dash or @carried_mark is not none)
       and last.digits.to_int() is some(number)
       and before.digits.to_int() is some(previous)
       and number <= previous {
