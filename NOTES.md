@@ -105,7 +105,8 @@ README.md lists what the text can't tell, under Limits.
 - A bracket straight after the name, as in `Mt (26:36-75) 27:1-54`, has to start with a chapter and a
   verse, or hold a range or a list in a book of one chapter. More of the reading has to follow it.
 - A number straight after a bracket is read as it would be after `and`, so `[15-20] 2 hymns` ends at
-  the bracket.
+  the bracket. One that's no higher than the bracket's last is also left for a book that starts the
+  next line, or that isn't in the table, as in `[15-20] 1 Peter 2`.
 - A bracket's neighbors are the ranges typed just before and after it, optional or not. A whole
   chapter is one that's typed without verses.
 - A bracket changes chapter if any of it lies outside the chapter that it opens in. So the one in

@@ -175,7 +175,8 @@ pub fn read_run(
     if is_apart
         and (starts_reference(next)
           or is_prose(run.steps, step, next)
-          or starts_unknown_book(step, next, starts_reference)) {
+          or starts_unknown_book(step, next, starts_reference)
+          or (edge is not none and may_number_book(previous, step, next, starts_reference))) {
       break
     }
 

@@ -191,8 +191,16 @@ test "any flag covers the verses in a bracket and after it" {
 }
 
 test "a date, a time or another book's number after a bracket ends the reference" {
-  rest = each("25 December", "10:30 Mass", "9am", "3rd Sunday", "2 hymns", "1 Peter 2:4")
+  rest =
+    each("25 December", "10:30 Mass", "9am", "3rd Sunday", "2 hymns", "1 Peter 2:4", "1 Peter 2")
   expect_rewrite("Lk 2:1-14 [15-20] {rest}", "Luke 2:1-14, [15-20] {rest}")
+}
+
+test "a bracket doesn't take the number of a letter that's wrapped after it" {
+  reading = each("Luke 2:1-14, [15-20]", "Psalm 23(22)")
+  [first, second] = reader.find("{reading}{each(" ", "; ")}1\nJohn 3:1") else panic("not two")
+  expect first.end == reading.size and first.outcome is :passage(_)
+  expect second.outcome == :flagged(:ambiguous_book(["1 John", "John"]))
 }
 
 test "a reference may follow a bracket" {
