@@ -186,8 +186,8 @@ finer rules.
   more than one verse. Reading those numbers and marks from the text is only tested. So is choosing
   where two meanings are possible: whether a comma or a dot divides a chapter from its verse, and
   whether a bare number is a chapter at the start, after a semicolon or after a whole chapter.
-  A shorter form that lacks its chapter lies in just one. That it's the longer form's, and that the
-  longer form has its verses, is only tested.
+  For a shorter form that lacks its chapter, it's only tested that it's given the longer form's, and
+  that the longer form has its verses.
 - A range is optional just if its verses were read inside a bracket. Reading the brackets from the
   text is only tested.
 - A passage has another number just if two were read for it. It then lies wholly in the higher if
