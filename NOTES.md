@@ -1,10 +1,12 @@
 # Notes
 
 ## Open questions about the spec
-1. Which chapter is the last form of `Jn 1:1-18 or 2:1-11 or 1-5` in? It could shorten either
-   reading, so it's flagged as ambiguous numbers.
-2. Which flag does the `1-2` of `letter of John 3:1-3 or 1-2` get? Its longer form is no passage,
-   which makes it ambiguous numbers. But a title's flag is given in place of any other, so it has that.
+1. Should ranges join across a half verse? By their numbers `Is 9:1-3a, 4-6` and `Is 9:1-3, 4b-6` would,
+   but `1-6` takes in a half that was skipped, which rule 2 forbids. So they stay apart. So do
+   `1-3b, 4` and `3b, 4`, since no table says whether there's a 3c. `1-3, 4a-6` skips nothing, and joins.
+2. Should `Lk 2:1-14 [15-20]` join? One range can't be partly optional, so by rule 10 they stay apart.
+3. Should the bracket of `Lk 2:1 (7:30-40, 41-8:30)` join? `[7:30-8:30]` would be taken for times and
+   wouldn't read back, so by rule 4 its ranges stay apart.
 
 README.md lists what the text can't tell, under Limits.
 
@@ -24,6 +26,7 @@ README.md lists what the text can't tell, under Limits.
 10. A verse comes back as optional exactly when I bracketed it within its reference, and none is lost
     or moved.
 11. A psalm with two numbers is given under my table's number or flagged, and never as its neighbor.
+12. The ranges that my site is given are the ones that the citation shows.
 
 ## Other rules
 **Names**
@@ -140,10 +143,20 @@ README.md lists what the text can't tell, under Limits.
 - A lone range is a count if a word in lower case follows it, as in `or 2-3 hymns`. A few words that
   nothing is counted in, such as `is`, `may`, `if` and `for`, don't make it one.
 
+**Joining**
+- A range joins the one typed just before it in its passage, if it starts at the next verse number of
+  the chapter where that one ends. Any number may join in a row. The open questions have the exceptions.
+- Ranges that share a verse number stay apart, even `1-3a, 3b-4`. So do a chapter's end and the next
+  one's start, two references, and a longer and a shorter form.
+- The earlier range has to end with a whole verse. The later one may start with letters if the first
+  is `a` and none that it skips would be filled in. So `1-2, 3ac` is `1-3ac`, but `1-2, 3ac-4` stays.
+- Optional ranges join each other even from two brackets, so `[8-14] [15-20]` is `[8-20]`.
+- A reference is checked as it was typed, so joining neither clears a flag nor adds one. Only whether
+  it's safe to rewrite goes by the joined citation, since that's what would be written.
+
 **Citations**
 - A citation has the table's name for the book, a colon after the chapter, commas between verses
   and semicolons between chapters.
-- Ranges are never merged, even if they touch or repeat.
 - A passage of only whole chapters is cited without verses, so `Ps 23:1-6` becomes `Psalm 23`.
   Beside other verses, with optional ones, or in a book of one chapter, its verses are written out.
 - If leaving one reference as typed isn't enough to keep a notice's meaning, its neighbors are
