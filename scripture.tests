@@ -157,7 +157,7 @@ test "a time after a name isn't a reference" {
 test "a verse isn't dropped for what follows it" {
   expect found("Ps 23:1, 4 January 10") == ["Ps 23:1, 4 = Psalm 23:1, 4"]
   expect found("Jn 3:1, 13 am Sonntag") == ["Jn 3:1, 13 = John 3:1, 13"]
-  expect found("Ps 23:1, 2 John reads") == ["Ps 23:1, 2 = Psalm 23:1, 2"]
+  expect found("Ps 23:1, 2 John reads") == ["Ps 23:1, 2 = Psalm 23:1-2"]
   expect found("Jn 3,16 am Sonntag") == ["Jn 3,16 = John 3:16"]
   expect found("Ps 23:1, 4 Am 5:14") == ["Ps 23:1, 4 = Psalm 23:1, 4", "Am 5:14 = Amos 5:14"]
 }
@@ -438,7 +438,7 @@ test "a verse, a date or a hymn's number doesn't start a title" {
 
 test "a verse isn't dropped for a church's name" {
   expect found("Ps 23:1, 2 {each("St John 10:30 Mass", "st john 3 times", "St John's")}")
-    == ["Ps 23:1, 2 = Psalm 23:1, 2"]
+    == ["Ps 23:1, 2 = Psalm 23:1-2"]
 }
 
 test "a title is still seen where the table lists a name with its saint" {
@@ -600,7 +600,7 @@ test "a last verse is kept if no list on its line has reached it" {
     == ["Is 42:1-4, 6 = Isaiah 42:1-4, 6", "Mk 1:1 = Mark 1:1"]
 }
 
-expect found("5. Is 42:1-4,\n5, 6. Amen") == ["Is 42:1-4,\n5, 6 = Isaiah 42:1-4, 5, 6"]
+expect found("5. Is 42:1-4,\n5, 6. Amen") == ["Is 42:1-4,\n5, 6 = Isaiah 42:1-6"]
 expect found("1. Is 42:1-2. Amen") == ["Is 42:1-2 = Isaiah 42:1-2"]
 
 test "a letter isn't given as the Gospel when its line breaks after its number" {

@@ -4,6 +4,7 @@ part promises
 
 import ./canon { Canon }
 import ./citation { cite }
+import ./joining { join }
 import ./lexing { is_blank_at, is_rest, skip_token }
 import ./lists { ListNumbers }
 import ./mention {
@@ -18,7 +19,7 @@ import ./verses { Range }
 pub data Passage {
   // The book's place in the table, from 0.
   book: Size,
-  // In the order that they're to be read.
+  // In the order that they're to be read, and joined as the citation shows them.
   ranges: List<Range>,
   // For a psalm that was typed with two numbers, the one that isn't the table's.
   other_number: Int?,
@@ -106,7 +107,7 @@ fn next_mention(canon: Canon, text: Str, start: Size) -> Mention? {
   none
 }
 
-// Reads a text that's one reference and nothing else.
+// Reads a text that's one reference and nothing else. Its ranges are as it shows them, unjoined.
 pub fn read_citation(canon: Canon, citation: Str) -> Selection? {
   mention = try read_mention(canon, citation)
   if not mention.run.rest.is_empty() { return none }
@@ -122,7 +123,8 @@ fn outcome(canon: Canon, mention: Mention) -> Outcome {
     passage.is_typed(canon, mention.text, mention.text.size - mention.run.rest.size)
   }
 
-  selection = mention.selection(canon) catch problem { return :flagged(problem) }
+  typed = mention.selection(canon) catch problem { return :flagged(problem) }
+  selection = Selection { ..typed, ranges: join(typed.ranges) }
   Selection { book, ranges, other_number } = selection
   citation = cite(canon.books[book], ranges, other_number)
   if has_bracket_of_times(citation) { return :flagged(:choice_of_verses) }

@@ -6,7 +6,7 @@ import /src/canon { Book }
 import /src/problem { Problem }
 import /src/references { Reference }
 import /src/verses { Range, Verse }
-import ./readings { Style }
+import ./readings { Style, joined }
 
 // No verse could be a quarter hour, which lectionary.tests goes through.
 const reader = Reader.new([
@@ -130,7 +130,7 @@ test "a verse is optional just if it's bracketed, unless the rules flag its read
     match last_meaning(text) {
       :ranges(ranges) => {
         expect problems.is_empty()
-        expect ranges == groups.flat_map(group => group.ranges)
+        expect ranges == joined(groups.flat_map(group => group.ranges))
       }
       :flagged(problem) => expect (text, problems.has(problem)) == (text, true)
     }

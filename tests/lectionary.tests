@@ -8,7 +8,7 @@ import /src/sample
 
 const reader = Reader.new(sample.books) catch _ { panic("the sample table is refused") }
 
-fn passages(text: Str) -> List<Passage> {
+pub fn passages(text: Str) -> List<Passage> {
   reader.find(text).map(reference => {
     :passage(passage) = reference.outcome else panic("{text} is flagged")
     passage
@@ -16,13 +16,13 @@ fn passages(text: Str) -> List<Passage> {
 }
 
 // Every reference is a passage, and the rewritten notice has the same ones.
-fn expect_rewrite(typed: Str, rewritten: Str) {
+pub fn expect_rewrite(typed: Str, rewritten: Str) {
   expect reader.rewrite(typed).text == rewritten
   expect passages(typed) == passages(rewritten)
 }
 
 // One flag covers all that's typed.
-fn expect_flag(typed: Str, problem: Problem) {
+pub fn expect_flag(typed: Str, problem: Problem) {
   notice = "{typed}. Amen."
   expect reader.find(notice)
     == [Reference { start: 0, end: typed.size, outcome: :flagged(problem) }]
@@ -39,7 +39,8 @@ test "each run of optional ranges is cited in one square bracket" {
     ("Luke 2.1-14[15-20]", "Luke 2:1-14, [15-20]"),
     ("Jn 1:(1-9) 10-18", "John 1:[1-9], 10-18"),
     ("Is 58:1-9a (9b-12)", "Isaiah 58:1-9a, [9b-12]"),
-    ("Lk 2:1-7 [8-14] [15-20]", "Luke 2:1-7, [8-14, 15-20]"),
+    ("Lk 2:1-7 [8-14] [15-20]", "Luke 2:1-7, [8-20]"),
+    ("Lk 2:1-7 [8-13] [15-20]", "Luke 2:1-7, [8-13, 15-20]"),
     ("Lk 15:1-10 (11-end)", "Luke 15:1-10, [11-32]"),
     ("Lk 2:1 (2-3) 4 (5) 6", "Luke 2:1, [2-3], 4, [5], 6"),
     ("Lk 2:1 (15-20, 8-14) 21", "Luke 2:1, [15-20, 8-14], 21"),
@@ -81,7 +82,7 @@ test "a bracket may stand before the first chapter's number" {
   (typed, citation) = each(
     ("Mt (26:36-75) 27:1-54 (55-66)", "Matthew 26:[36-75]; 27:1-54, [55-66]"),
     ("Mk [14.32-72]; 15.1-39", "Mark 14:[32-72]; 15:1-39"),
-    ("Lk (2,1-7) (8-14) 15-20", "Luke 2:[1-7, 8-14], 15-20"),
+    ("Lk (2,1-7) (8-14) 15-20", "Luke 2:[1-14], 15-20"),
     ("Jude (17-19) 20-25", "Jude 1:[17-19], 20-25"),
     ("Ps 23:1; 1 Jn (2:28-29) 3:1", "Psalm 23:1; 1 John 2:[28-29]; 3:1"),
   )

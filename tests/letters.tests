@@ -28,10 +28,8 @@ test "every half verse is kept, and so is the list after it" {
   }
 
   start = "2 Corinthians 3{style.divider}1"
-  expect_ranges(
-    "{start}{style.separator}{half}{style.separator}7",
-    "3:1-3:1 3:{half}-3:{half} 3:7-3:7",
-  )
+  listed = if half.starts_with("2a") { "3:1-3:{half}" } else { "3:1-3:1 3:{half}-3:{half}" }
+  expect_ranges("{start}{style.separator}{half}{style.separator}7", "{listed} 3:7-3:7")
   if number > 1 {
     expect_ranges("{start}{style.dash}{half}{style.separator}7", "3:1-3:{half} 3:7-3:7")
   }

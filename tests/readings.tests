@@ -2,6 +2,7 @@
 
 import /src/references { Passage }
 import /src/sample
+import /src/verses { Range }
 
 pub table Style | divider: Str | separator: Str | dash: Str {
   american      | ":"          | ", "           | "-"
@@ -57,10 +58,31 @@ pub fn typed_reading(book: Int, draws: [Draw], style: Style) -> (Text, List<Plac
     if last.0 != first.0 { text.add("{last.0}{style.divider}") }
     if end > start { text.add("{last.1}{last.2}") }
     chapter = last.0
+
+    // All of verse 2 is read in "1, 2a-3", which joins as 1-3.
+    if first.2 == "a" and end > start and to_read.last() == (first.0, first.1 - 1, "") {
+      places[0].2 = ""
+    }
+
     to_read.append(places)
   }
 
   (text, to_read)
+}
+
+// A plain model of joining, for ranges of whole verses.
+pub fn joined(ranges: [Range]) -> List<Range> {
+  var left = copy ranges
+  for at in reverse 1..ranges.size {
+    (before, next) = (left[at - 1], left[at])
+    if (next.first.chapter, next.first.number) == (before.last.chapter, before.last.number + 1)
+        and next.is_optional == before.is_optional {
+      left[at - 1] = Range { ..before, last: next.last }
+      _ = left.remove(at)
+    }
+  }
+
+  left
 }
 
 pub fn verses_read(passage: Passage) -> List<Place> {

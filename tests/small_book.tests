@@ -3,7 +3,8 @@
 import /scripture { Reader }
 import /src/canon { Book }
 import /src/references { Reference }
-import /src/sample
+import /src/verses { Range, Verse }
+import ./readings { joined }
 
 const lengths: List<Int> = [4, 5, 2, 5]
 
@@ -25,6 +26,8 @@ fn chapters(first: Int, last: Int) -> Span { ((first, 1), end_of(last)) }
 
 fn only(place: Place) -> Span { (place, place) }
 
+fn verse(place: Place) -> Verse { Verse { chapter: place.0, number: place.1 } }
+
 // Expects the one meaning that the book has, and a flag if it has none or several.
 fn expect_only_meaning(numbers: Str, meanings: [List<Span>]) {
   existing = meanings.filter(
@@ -37,8 +40,8 @@ fn expect_only_meaning(numbers: Str, meanings: [List<Span>]) {
     [] => expect outcome is :flagged(:no_such_chapter(_) | :no_such_verse(_, _) | :backwards)
     [spans] => {
       :passage(passage) = outcome else panic("{text} is flagged")
-      expect sample.spelled_out(passage.ranges)
-        == spans.map(((first, last)) => "{first.0}:{first.1}-{last.0}:{last.1}").join(" ")
+      expect passage.ranges
+        == joined(spans.map(((first, last)) => Range { first: verse(first), last: verse(last) }))
     }
     else => expect outcome == :flagged(:ambiguous_numbers)
   }

@@ -59,7 +59,8 @@ test "a number that's called a chapter is taken whole, unless it has a verse" {
   expect_ranges(range, ranges)
   expect_ranges("{range} and 4", "{ranges} {whole(4)}")
   expect_ranges("{range} verse 2", "1:{first}-{chapter}:2")
-  expect_ranges("{range}:2 and 3", "1:{first}-{chapter}:2 {chapter}:3-{chapter}:3")
+  expect_ranges("{range}:2 and 3", "1:{first}-{chapter}:3")
+  expect_ranges("{range}:1 and 3", "1:{first}-{chapter}:1 {chapter}:3-{chapter}:3")
 
   list = "Esdras {start} and {word}{chapter}"
   expect_ranges(list, "1:{first}-1:{last} {whole(chapter)}")

@@ -73,6 +73,29 @@ func TestOptionalVersesCrossIntoGo(t *testing.T) {
 	})
 }
 
+func TestJoinedRangesCrossIntoGo(t *testing.T) {
+	reader, _ := sampleReader(t)
+	text := "Ps 51:3-4, 5-6, 12-13, 14 and 17"
+	want := []Reference{{Start: 0, End: len(text), Passage: &Passage{
+		Book: 2,
+		Ranges: []Range{
+			{Verse{51, 3, ""}, Verse{51, 6, ""}, false},
+			{Verse{51, 12, ""}, Verse{51, 14, ""}, false},
+			{Verse{51, 17, ""}, Verse{51, 17, ""}, false},
+		},
+		Citation: "Psalm 51:3-6, 12-14, 17",
+	}}}
+
+	found, err := reader.Find(text)
+	must(t, err)
+	equal(t, found, want)
+
+	rewritten, references, err := reader.Rewrite(text)
+	must(t, err)
+	equal(t, rewritten, want[0].Passage.Citation)
+	equal(t, references, want)
+}
+
 func TestAPsalmsNumbersCrossIntoGo(t *testing.T) {
 	for numbering, want := range map[Numbering]*Passage{
 		Hebrew: {2, []Range{{Verse{23, 1, ""}, Verse{23, 3, ""}, false}}, 22, "Psalm 23(22):1-3"},

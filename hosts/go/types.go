@@ -33,7 +33,7 @@ type Reference struct {
 type Passage struct {
 	// Book is an index into the table.
 	Book int
-	// Ranges are in the order that they're to be read.
+	// Ranges are in the order that they're to be read, and joined as the Citation shows them.
 	Ranges []Range
 	// OtherNumber is the number that isn't the table's, for a psalm that was typed with two. It's 0
 	// for any other passage.

@@ -50,7 +50,8 @@ func TestNothingIsPrintedIfItCannotRun(t *testing.T) {
 func TestLargeNotices(t *testing.T) {
 	for _, c := range []struct{ start, typed, wantStart, want string }{
 		{"", "Gospel: Mt 5,1-3a.7\n", "", "Gospel: Matthew 5:1-3a, 7\n"},
-		{"Mt 5,1", ".2", "Matthew 5:1", ", 2"},
+		{"Mt 5,1.2", ".2", "Matthew 5:1-2", ", 2"},
+		{"Mt 5,9", ".1.2 (3.4) 5.6", "Matthew 5:9", ", 1-2, [3-4], 5-6"},
 		{"Mt 5,1", "; 6,2; 5,1", "Matthew 5:1", "; 6:2; 5:1"},
 		{"1 Jn 5,1", "; 1,1-1 Jn 2,3", "1 John 5:1", "; 1:1-2:3"},
 		{"Mt 5,1", " (2-3) 4.1", "Matthew 5:1", ", [2-3], 4, 1"},
