@@ -1,8 +1,28 @@
 // Joins ranges that follow straight on, so that 3-4, 5-6 becomes 3-6.
 
+import ./canon { Book }
+import ./citation { cite }
+import ./numbers { has_bracket_of_times }
 import ./verses { Range }
 
-pub fn join(typed: [Range]) -> List<Range> {
+// Joins a passage's ranges, except in a bracket that wouldn't read back. That's one such as
+// [7:30-40, 41-8:30], which would then be taken for times.
+pub fn join(book: Book, typed: [Range]) -> List<Range> {
+  var ranges = List<Range>()
+  for run in typed.chunks_by(range => range.is_optional) {
+    joined = join_all(run)
+    ranges.extend(if looks_like_times(book, ranges, joined) { run } else { joined })
+  }
+
+  ranges
+}
+
+// The range before a bracket decides whether that's cited with its chapter.
+fn looks_like_times(book: Book, earlier: [Range], run: [Range]) -> Bool {
+  run[0].is_optional and has_bracket_of_times(cite(book, earlier.last_items(1) + run))
+}
+
+fn join_all(typed: [Range]) -> List<Range> {
   var ranges = List<Range>()
   for at, range in typed {
     if at > 0 and can_join(typed[at - 1], range) {

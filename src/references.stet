@@ -124,7 +124,7 @@ fn outcome(canon: Canon, mention: Mention) -> Outcome {
   }
 
   typed = mention.selection(canon) catch problem { return :flagged(problem) }
-  selection = Selection { ..typed, ranges: join(typed.ranges) }
+  selection = Selection { ..typed, ranges: join(canon.books[typed.book], typed.ranges) }
   Selection { book, ranges, other_number } = selection
   citation = cite(canon.books[book], ranges, other_number)
   if has_bracket_of_times(citation) { return :flagged(:choice_of_verses) }

@@ -99,5 +99,20 @@ test "joining clears no flag" {
   expect_flag("Phil 2:1-4, 5-11", :ambiguous_book(["Philippians", "Philemon"]))
   expect_flag("Is 40:1-5; 6-11", :ambiguous_numbers)
   expect_flag("Lk 2:1-7 [8-14] [15]", :choice_of_verses)
+  expect_flag("Lk 2:1 (7:30) (7:31-40)", :choice_of_verses)
   expect_flag("Lk 2,1.2 (7,30-8,30)", :choice_of_verses)
+}
+
+test "a bracket isn't joined if it would then look like times, though the rest of its passage is" {
+  expect_rewrite("Lk 2:1 (7:30-40, 41-8:30)", "Luke 2:1; [7:30-40, 41-8:30]")
+  expect_rewrite(
+    "Lk 2:1, 2 (7:30-31) (7:32-8:30; 9:15) 10:1, 2 (3, 4)",
+    "Luke 2:1-2; [7:30-31, 32-8:30; 9:15]; 10:1-2, [3-4]",
+  )
+}
+
+test "a bracket is joined if it then only comes close to looking like times" {
+  expect_rewrite("Lk 2:1 (7:30-40, 41-8:30, 31)", "Luke 2:1; [7:30-8:31]")
+  expect_rewrite("Lk 7:1 (30-40, 41-8:30)", "Luke 7:1, [30-8:30]")
+  expect_rewrite("Lk (7:30-40, 41-8:30) 9:1", "Luke 7:[30-8:30]; 9:1")
 }
