@@ -45,11 +45,20 @@ spec fn Passage.is_typed_after(
   run.rest.size == text.size - size
     and not run.has_choice
     and @book < canon.books.size
-    and spell_ranges(run.steps, @ranges, chapter, canon.books[@book].chapter_lengths)
+    and spell_joined(run.steps, @ranges, chapter, canon.books[@book].chapter_lengths)
     and selection.has_typed_psalm(canon, run)
     and if chapter is some(only) {
       run.is_bare_range() and every range in @ranges { range.is_in_chapter(only) }
     }
+}
+
+// The ranges are those that the steps spell, with some joined, which adds no verse and loses none.
+spec fn spell_joined(steps: [Step], ranges: [Range], chapter: Int?, lengths: [Int]) -> Bool {
+  are_required_joined(ranges) and any typed: List<Range> {
+    spell_ranges(steps, typed, chapter, lengths)
+      and are_joined_from(ranges, typed)
+      and have_same_verses(ranges, typed)
+  }
 }
 
 // This holds because it's checked on every call.

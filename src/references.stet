@@ -4,14 +4,14 @@ part promises
 
 import ./canon { Canon }
 import ./citation { cite }
-import ./joining { join }
+import ./joining { are_joined_from, are_required_joined, have_same_verses, join }
 import ./lexing { is_blank_at, is_rest, skip_token }
 import ./lists { ListNumbers }
 import ./mention {
   Mention, Selection, read_alternative, read_mention, read_overlapping_title, read_titled_mention,
   typed_key, read_typed_run,
 }
-import ./numbers { Mark, has_bracket_of_times }
+import ./numbers { Mark, Step, has_bracket_of_times }
 import ./problem { Problem }
 import ./typed { spell_ranges }
 import ./verses { Range }
@@ -129,5 +129,11 @@ fn outcome(canon: Canon, mention: Mention) -> Outcome {
   citation = cite(canon.books[book], ranges, other_number)
   if has_bracket_of_times(citation) { return :flagged(:choice_of_verses) }
   if read_citation(canon, citation) != selection { panic("a citation doesn't read back") }
-  :passage(Passage { book, ranges, other_number, citation })
+  passage = Passage { book, ranges, other_number, citation }
+  prove if mention.has_own_numbers(canon) {
+    size = mention.text.size - mention.run.rest.size
+    passage.is_typed_after(mention.carried_mark, canon, mention.text, size)
+  }
+
+  :passage(passage)
 }

@@ -17,11 +17,13 @@ pub spec fn has_verse(lengths: [Int], verse: Verse) -> Bool {
   1 <= verse.chapter <= lengths.size and 1 <= verse.number <= lengths[verse.chapter - 1]
 }
 
-// Both ends are in the book, and unless they're the same, the first is read before the last.
 pub spec fn has_range(lengths: [Int], range: Range) -> Bool {
-  has_verse(lengths, range.first)
-    and has_verse(lengths, range.last)
-    and (range.first == range.last or precedes(range.first, range.last))
+  has_verse(lengths, range.first) and has_verse(lengths, range.last) and runs_forwards(range)
+}
+
+// Unless its ends are the same, the first is read before the last.
+pub spec fn runs_forwards(range: Range) -> Bool {
+  range.first == range.last or precedes(range.first, range.last)
 }
 
 // Inside one verse, one half has to end before the other starts. So 16a precedes 16b, but neither
