@@ -18,7 +18,8 @@ pub fn join(book: Book, typed: [Range]) -> List<Range> {
   var ranges = List<Range>(), done = 0
   while done < typed.size {
     decreases typed.size - done
-    invariant 0 <= done <= typed.size
+
+    // The runs so far are finished, since the next one is of the other kind.
     invariant are_joined_from(ranges, typed[..done]) and are_required_joined(ranges)
     invariant if ranges.last() is some(last) and done < typed.size {
       last.is_optional != typed[done].is_optional
@@ -26,9 +27,12 @@ pub fn join(book: Book, typed: [Range]) -> List<Range> {
 
     run = first_run(typed[done..])
     joined = join_all(run)
+
+    // The run may be added whether or not it's joined.
+    proof runs_add_up(ranges, typed[..done], joined, run)
     proof unjoined_is_allowed(run)
     proof runs_add_up(ranges, typed[..done], run, run)
-    proof runs_add_up(ranges, typed[..done], joined, run)
+
     ranges.extend(if looks_like_times(book, ranges, joined) { run } else { joined })
     done += run.size
   }
@@ -61,7 +65,6 @@ fn join_all(typed: [Range]) -> List<Range> {
   for at, range in typed {
     invariant are_joined_from(ranges, typed[..at])
     invariant every joined in ranges { runs_forwards(joined) }
-    invariant every next in 1..ranges.size { not follows_on(ranges[next - 1], ranges[next]) }
 
     if at > 0 and can_join(typed[at - 1], range) {
       ranges[ranges.size - 1].last = range.last

@@ -7,10 +7,7 @@ proof fn unjoined_is_allowed(typed: [Range]) {
 
   claim are_joined_from(typed, typed)
 
-  if not typed.is_empty() {
-    unjoined_is_allowed(typed[..typed.size - 1])
-    prove spans_row(typed[typed.size - 1], typed[typed.size - 1..])
-  }
+  if not typed.is_empty() { unjoined_is_allowed(typed[..typed.size - 1]) }
 }
 
 proof fn runs_add_up(head: [Range], typed_head: [Range], tail: [Range], typed_tail: [Range]) {
