@@ -7,6 +7,7 @@ rewrites them in one consistent style. Your site supplies the books' names and c
 |-|-|
 | `Is 42,1-4.6-7` | `Isaiah 42:1-4, 6-7` |
 | `Ps. 29:1-2, 3ac-4, 3b and 9b-10` | `Psalm 29:1-2, 3ac-4, 3b, 9b-10` |
+| `Ps 51:3-4, 5-6, 12-13, 14` | `Psalm 51:3-6, 12-14` |
 | `I Cor 12:31–13:13; 15:1-11` | `1 Corinthians 12:31-13:13; 15:1-11` |
 | `Mark 1.29-end` | `Mark 1:29-45` |
 | `Luke chapter 2, verses 1 to 14` | `Luke 2:1-14` |
@@ -79,6 +80,21 @@ The text is plain UTF-8, and not HTML. Goroutines may share a Reader.
 
 Citations use a book's `Name`. A typed name is looked up among the names and `Aliases` first, and
 then as the start of one. So to settle `Phil`, list it for one book.
+
+## Joined ranges
+A range is joined to the one typed just before it if it starts at the next verse of the same chapter,
+so `Jn 3:16, 17` is `John 3:16-17` and `Ps 23:1-3, 4, 5, 6` is `Psalm 23`. `Find` and `Rewrite` both
+give the ranges that the citation shows, at the position of all that was typed. A reference is checked
+before it's joined. These stay apart:
+
+| Example | Why |
+|-|-|
+| `Ps 96:1-2, 2-3`, `Ps 23:1-3a, 3b-4` | They share a verse number. |
+| `Mk 1:40-45; 2:1-12` | The second starts another chapter. |
+| `Mk 1:1-8; Mk 1:9-11`, `Mt 13:1-9 or 13:10-23` | They're two passages. |
+| `Is 9:1-3a, 4-6`, `Is 9:1-3b, 4-6`, `Is 9:1-3, 4b-6` | Part of a verse may be skipped between them. |
+| `Lk 2:1-14 [15-20]` | Only one is optional. |
+| `Lk 2:1 (7:30-40, 41-8:30)` | Joined, the bracket would be taken for times. |
 
 ## A lectionary's choices
 **Optional verses** are whole items of a reference in a round or square bracket. They stay in their
@@ -182,12 +198,16 @@ finer rules.
 - References are in order and inside the text. None is empty, overlaps another or splits a
   character.
 - A passage's ranges are the numbers and half verses that were read at its position, in the same
-  order. Nothing is sorted, merged or dropped, and only a dash, an `f` or a whole chapter takes in
-  more than one verse. Reading those numbers and marks from the text is only tested. So is choosing
+  order, apart from joining. Nothing is sorted or dropped, and only a dash, an `f`, a whole chapter
+  or a join takes in more than one verse.
+  Reading those numbers and marks from the text is only tested. So is choosing
   where two meanings are possible: whether a comma or a dot divides a chapter from its verse, and
   whether a bare number is a chapter at the start, after a semicolon or after a whole chapter.
   For a shorter form that lacks its chapter, it's only tested that it's given the longer form's, and
   that the longer form has its verses.
+- Joining adds no verse or half verse, loses none, and doesn't change which are optional. Only ranges
+  that follow straight on are joined, and no two required ones are left that could be. That optional
+  ones are joined wherever they can be is only tested.
 - A range is optional just if its verses were read inside a bracket. Reading the brackets from the
   text is only tested.
 - A passage has another number just if two were read for it. It then lies wholly in the higher if
@@ -211,12 +231,13 @@ It's also proved that leaving out repeated chapters, as a citation does, never r
 different verses.
 
 **Checked on every call**
-- Each citation is parsed again, and has to give the same book, verses, half verses, optional verses
-  and psalm numbers. If it didn't, the call would return an error.
+- Each citation is parsed again, and has to give the same book, ranges, half verses, optional verses
+  and psalm numbers, with no joining. If it didn't, the call would return an error.
 - Each rewritten notice is read again, and has to give the same passages and flags as the original.
 
 **Only tested**
 - That a good table is accepted, and that a good reference isn't flagged or held back.
+- That joining doesn't change which references `Find` flags.
 - Exactly where a reference starts and ends, and telling it from times, dates and a list's numbers.
 - Heeding "verse", "chapter" and "the end", and that a range in those words is given whole or
   flagged, wherever its line breaks.
