@@ -7,6 +7,8 @@
 2. Should `Lk 2:1-14 [15-20]` join? One range can't be partly optional, so by rule 10 they stay apart.
 3. Should the bracket of `Lk 2:1 (7:30-40, 41-8:30)` join? `[7:30-8:30]` would be taken for times and
    wouldn't read back, so by rule 4 its ranges stay apart.
+4. May joining change whether a passage is unsafe to rewrite? That flag is about what would be written,
+   so it goes by the joined citation. `Ps 23:1-3, 4-6. 4` has it, and `Jn 3,16.17 May` doesn't.
 
 README.md lists what the text can't tell, under Limits.
 
@@ -151,8 +153,7 @@ README.md lists what the text can't tell, under Limits.
 - The earlier range has to end with a whole verse. The later one may start with letters if the first
   is `a` and none that it skips would be filled in. So `1-2, 3ac` is `1-3ac`, but `1-2, 3ac-4` stays.
 - Optional ranges join each other even from two brackets, so `[8-14] [15-20]` is `[8-20]`.
-- A reference is checked as it was typed, so joining neither clears a flag nor adds one. Only whether
-  it's safe to rewrite goes by the joined citation, since that's what would be written.
+- A reference is checked as it was typed, so joining neither clears nor adds a flag of `Find`'s.
 
 **Citations**
 - A citation has the table's name for the book, a colon after the chapter, commas between verses

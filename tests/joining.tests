@@ -116,3 +116,12 @@ test "a bracket is joined if it then only comes close to looking like times" {
   expect_rewrite("Lk 7:1 (30-40, 41-8:30)", "Luke 7:1, [30-8:30]")
   expect_rewrite("Lk (7:30-40, 41-8:30) 9:1", "Luke 7:[30-8:30]; 9:1")
 }
+
+test "it's the joined citation that has to be safe where it stands" {
+  held = reader.rewrite("Ps 23:1-3, 4-6. 4")
+  expect held.text == "Ps 23:1-3, 4-6. 4"
+  expect held.references == [Reference { start: 0, end: 14, outcome: :flagged(:unsafe_to_rewrite) }]
+
+  // Unjoined, this one would end in a date.
+  expect_rewrite("Jn 3,16.17 May", "John 3:16-17 May")
+}
