@@ -200,35 +200,31 @@ finer rules.
 - A passage's ranges are the numbers and half verses that were read at its position, in the same
   order, apart from joining. Nothing is sorted or dropped, and only a dash, an `f`, a whole chapter
   or a join takes in more than one verse.
-  Reading those numbers and marks from the text is only tested. So is choosing
-  where two meanings are possible: whether a comma or a dot divides a chapter from its verse, and
-  whether a bare number is a chapter at the start, after a semicolon or after a whole chapter.
-  For a shorter form that lacks its chapter, it's only tested that it's given the longer form's, and
-  that the longer form has its verses.
 - Joining adds no verse or half verse, loses none, and doesn't change which are optional. Only ranges
-  that follow straight on are joined, and no two required ones are left that could be. That optional
-  ones are joined wherever they can be is only tested.
-- A range is optional just if its verses were read inside a bracket. Reading the brackets from the
-  text is only tested.
-- A passage has another number just if two were read for it. It then lies wholly in the higher if
-  your table is Hebrew, or in the lower if it's Greek, and its other number is the one that's left.
-  Reading the pair from the text, and which pairs are accepted, is only tested.
-- No passage has a name that fits another book of your table, and nor does a shorter form after
-  "or". A name fits the books that list it, or if none does, those with a name or alias that its two
-  or more characters start. Reading the name, whatever its case, dots and number, is only tested,
-  and so is a second name inside a range.
-- If a title is recognized at the start of a word, the next name is flagged, and so is each shorter
-  form after it. No reference that's recognized at the start of a word is passed over, except on the
-  way to a title's name or a shorter form. A word here is outside any reference, and starts the text
-  or follows a plain space, a tab or a line break. Recognizing a title or a reference is only
-  tested, and so is a title that starts anywhere else, such as after a bracket.
+  that follow straight on are joined, and required ones are joined wherever they can be.
+- A range is optional exactly when its verses were read inside a bracket.
+- A passage has an `OtherNumber` exactly when two psalm numbers were read for it. It then lies wholly
+  in the higher if your table is Hebrew, or in the lower if it's Greek. `OtherNumber` is the one left.
+- A name that fits two books never gives a passage, even in a shorter form after "or". One that fits
+  a single book never gives a passage of another. A name fits the books that list it. If none does,
+  and it has two or more characters, it fits those with a name or an alias that starts with it.
+- Once a title is recognized, the next name is flagged, and so is each shorter form after it.
+- No reference that's recognized by its name is passed over, except on the way to a title's name or
+  to a shorter form.
 - A rewrite is the notice with a citation at each passage's position, and every other byte as it
   was, including the flagged references. It returns the references that `Find` does, except that a
   passage may be flagged as `UnsafeToRewrite`.
 - `Find` always ends. That it ends without an error is only tested, and so is that `Rewrite` ends.
 
+The two rules on what's recognized are proved for a title or a name that stands outside any other
+reference, and starts the text or follows a plain space, a tab or a line break. Elsewhere, such as
+after a bracket, they're only tested.
+
 It's also proved that leaving out repeated chapters, as a citation does, never reads back as
 different verses.
+
+**It isn't proved that a passage is the one that you meant.** The proofs start from what was read, and
+the reading is only tested. REVIEWS.md lists notices that are misread with no flag.
 
 **Checked on every call**
 - Each citation is parsed again, and has to give the same book, ranges, half verses, optional verses
@@ -236,15 +232,24 @@ different verses.
 - Each rewritten notice is read again, and has to give the same passages and flags as the original.
 
 **Only tested**
+- Reading names, titles, numbers, marks, brackets and a psalm's two numbers from the text. That
+  includes a second name inside a range, as in `Gen 1:1-Gen 2:3`.
+- Whether a comma or a dot divides a chapter from its verse, and whether a bare number is a chapter at
+  the start, after a semicolon or after a whole chapter.
+- That a name that fits no book gives no passage, and that one is flagged if its number is missing or
+  in doubt, as in `Cor 13:1` or `1. John 3:1`.
+- Noticing a shorter form at all. For one that lacks its chapter, that it's given the longer form's,
+  and that the longer form has its verses.
 - That a good table is accepted, and that a good reference isn't flagged or held back.
-- That joining doesn't change which references `Find` flags.
+- That optional ranges are joined wherever they can be, and that joining doesn't change which
+  references `Find` flags.
 - Exactly where a reference starts and ends, and telling it from times, dates and a list's numbers.
 - Heeding "verse", "chapter" and "the end", and that a range in those words is given whole or
   flagged, wherever its line breaks.
-- Noticing a shorter form that may lack its chapter, or a book's number that the reference before it
-  has taken or that ends the line before.
-- Which brackets are flagged. Generated readings with brackets, and shorter forms with half verses,
-  are compared with a plain model. Every pair of neighboring psalms is tried in both numberings.
+- Noticing a book's number that the reference before it has taken, or that ends the line before.
+- Which brackets and pairs of psalm numbers are flagged. Generated readings with brackets, and shorter
+  forms with half verses, are compared with a plain model. Every pair of neighboring psalms is tried
+  in both numberings.
 - That a notice's time grows in step with its length, even if it's made to be slow.
 - Generated notices are compared with the positions, verses and flags that they were built from.
   They have seven styles, whole chapters, missing verses, and names that are cut short or fit two
