@@ -1,15 +1,6 @@
 # Notes
 
 ## Open questions about the spec
-1. Should ranges join across a half verse? By their numbers `Is 9:1-3a, 4-6` and `Is 9:1-3, 4b-6` would,
-   but `1-6` takes in a half that was skipped, which rule 2 forbids. So they stay apart. So do
-   `1-3b, 4` and `3b, 4`, since no table says whether there's a 3c. `1-3, 4a-6` skips nothing, and joins.
-2. Should `Lk 2:1-14 [15-20]` join? One range can't be partly optional, so by rule 10 they stay apart.
-3. Should the bracket of `Lk 2:1 (7:30-40, 41-8:30)` join? `[7:30-8:30]` would be taken for times and
-   wouldn't read back, so by rule 4 its ranges stay apart.
-4. May joining change whether a passage is unsafe to rewrite? That flag is about what would be written,
-   so it goes by the joined citation. `Ps 23:1-3, 4-6. 4` has it, and `Jn 3,16.17 May` doesn't.
-
 README.md lists what the text can't tell, under Limits.
 
 ## Rules that must always hold
@@ -147,13 +138,17 @@ README.md lists what the text can't tell, under Limits.
 
 **Joining**
 - A range joins the one typed just before it in its passage, if it starts at the next verse number of
-  the chapter where that one ends. Any number may join in a row. The open questions have the exceptions.
+  the chapter where that one ends. Any number may join in a row.
+- Ranges don't join across a half verse that may be skipped, between required and optional verses, or
+  in a bracket that would then look like times. No table says whether there's a 3c, so `3b, 4` stays.
 - Ranges that share a verse number stay apart, even `1-3a, 3b-4`. So do a chapter's end and the next
   one's start, two references, and a longer and a shorter form.
 - The earlier range has to end with a whole verse. The later one may start with letters if the first
   is `a` and none that it skips would be filled in. So `1-2, 3ac` is `1-3ac`, but `1-2, 3ac-4` stays.
 - Optional ranges join each other even from two brackets, so `[8-14] [15-20]` is `[8-20]`.
 - A reference is checked as it was typed, so joining neither clears nor adds a flag of `Find`'s.
+- "Unsafe to rewrite" goes by the joined citation. `Ps 23:1-3, 4-6. 4` has that flag, and
+  `Jn 3,16.17 May` doesn't.
 
 **Citations**
 - A citation has the table's name for the book, a colon after the chapter, commas between verses
