@@ -676,3 +676,33 @@ test "what the text can't tell is read as README.md says" {
   expect reader.rewrite(notice).text == rewritten
   expect reader.find(notice).all(reference => reference.outcome is :passage(_))
 }
+
+// The notice's only reference is `typed`, which has this flag, and a rewrite changes nothing.
+fn expect_left(typed: Str, rest: Str, flag: Str) {
+  expect found("{typed}{rest}") == ["{typed} {flag}"]
+  expect reader.rewrite("{typed}{rest}").text == "{typed}{rest}"
+}
+
+test "a reference that may end in the next book's number is flagged" {
+  (typed, rest) = each(
+    ("Is 6:1, 2", " Cor\n5:17"),
+    ("Is 6:1, 2Cor", "\n5:17"),
+    ("Mark 4 and 1", " Corinthians this term."),
+    ("Is 42:1-4; 1", " St John\n3:1"),
+    ("Mk 4;1", " St John"),
+    ("Is 42:1-4; 1", " Peter\n2:4"),
+    ("1 John 1:1-1", " John\n2:3"),
+  )
+  expect_left(typed, rest, numbers_flag)
+}
+
+expect reader.rewrite("Is 49:3, 5-6; 1 Cor\n1:1-3; Jn 1:29-34").text
+  == "Is 49:3, 5-6; 1 Cor\n1:1-3; John 1:29-34"
+
+test "a number that can't be the next book's stays its reference's" {
+  expect found("Is 6:1, 2 Cor 5:17") == ["Is 6:1 = Isaiah 6:1", "2 Cor 5:17 = 2 Corinthians 5:17"]
+  expect found("Ps 23:1-2 John Smith reads") == ["Ps 23:1-2 = Psalm 23:1-2"]
+  expect found("Psalm 2 John Smith reads") == ["Psalm 2 = Psalm 2"]
+  expect found("Ps 23:1, 4 Anne\n10:30 Mass") == ["Ps 23:1, 4 = Psalm 23:1, 4"]
+  expect found("Ps 1; 2 Anne{each(" reads", "\n10:30 Mass")}") == ["Ps 1; 2 = Psalm 1; 2"]
+}
