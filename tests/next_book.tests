@@ -1,0 +1,31 @@
+// Puts a numbered book after a reading, and takes away or wraps the book's chapter.
+
+import /scripture { Reader }
+import /src/sample
+import ./readings { Style }
+
+const reader = Reader.new(sample.books) catch _ { panic("the sample table is refused") }
+
+test "what follows a name never moves its number into a reading with no flag" {
+  style = each(Style.all)
+  (at, to) = (style.divider, style.dash)
+  reading = each("Mk 4", "Is 6{at}1", "Lk 2{at}1 [3{to}7]", "Jn 1{at}1{to}18 or 1{at}3{to}5")
+  joint = each(", ", ",", "; ", ";\n", " and ", " & ", " - ", "-", ".")
+  for name in ["1 Cor", "2 Corinthians", "2 cor.", "1. John", "2\u{a0}JN", "1 St John"] {
+    start = "{reading}{joint}{name}"
+    expected = reader.find("{start} 1:9").last_where(each => each.start < reading.size)
+      else panic("no reading: {start}")
+
+    for rest in ["", "\n1:9", " \r\n\t1:9", " this term", ", chapter 1", " (Anne)"] {
+      notice = "{start}{rest}"
+      reference = reader.find(notice).first_where(each => each.start == expected.start)
+        else panic("no reading: {notice}")
+      if reference.end == expected.end {
+        expect (notice, reference) == (notice, expected)
+      } else {
+        expect (notice, reference.outcome) == (notice, :flagged(:ambiguous_numbers))
+        expect reader.rewrite(notice).text.ends_with(notice[reference.start..])
+      }
+    }
+  }
+}
