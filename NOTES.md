@@ -1,6 +1,9 @@
 # Notes
 
 ## Open questions about the spec
+1. Is a name that the table lacks "the next book"? It can't be told from a reader's, as in
+   `Ps 1; 2 Anne reads`, so it only counts in the form `; 1 Peter⏎2:4`.
+
 README.md lists what the text can't tell, under Limits.
 
 ## Rules that must always hold
@@ -12,7 +15,7 @@ README.md lists what the text can't tell, under Limits.
 5. Nothing in my notice changes except the references, and each position points at its reference.
 6. A reading under one of the titles that README.md lists is never given to me as a passage of the
    wrong book.
-7. A flagged reference stays exactly as I typed it.
+7. A flagged reference stays exactly as I typed it, and so do the words beside it.
 8. A range that I spell out with "to" and "verse", "chapter" or "the end" is given whole or flagged,
    and never cut short.
 9. No notice's time grows much faster than its length.
@@ -90,7 +93,10 @@ README.md lists what the text can't tell, under Limits.
 - It's flagged too if its last number has a space before it and `.` or `)` after it, and the number
   one lower stands earlier on that line, outside any reference, with the same mark. A number that's
   flagged in this way counts as the list's, so the item after it is checked too.
-- Those two flags are given even if the numbers don't exist in the book.
+- Those two flags are given even if the numbers don't exist in the book, and so is the one for the next
+  book's number.
+- That number may be a title's (`; 1 St John`), unless an apostrophe or a time makes the name a church's.
+  It may be the same book's (`1 John 1:1-1 John⏎2:3`). A number straight after a name is never in doubt.
 - `Gen 1:1-Gen 2:3` is one range, but with spaces around the dash it's two references.
   The number after the second name is a chapter, so `Ps 1:3-Ps 2` runs to the end of Psalm 2.
 - Words such as `and`, `to`, `verse`, `end` and the months are only known in English.

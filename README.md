@@ -157,6 +157,16 @@ numbers, and a shorter form after "or" is flagged too. A whole title that your t
 the alias `Revelation of John`, is read as its book. **Other titles are read by the name that they
 end with,** so `the first letter of the apostle John 3:1` gives the Gospel.
 
+## Where a reference meets other words
+These rules are guesses, so each flags some good references and misses some bad ones.
+
+**The next book's number.** A reference gets `AmbiguousNumbers` if it would end in a number that would
+be the next book's had a chapter followed that name, as in `Is 6:1, 2 Cor⏎5:17` or
+`Mark 4 and 1 Corinthians this term`. So does `Ps 23:1, 2 John reads`. A reference's only number stays
+its own, as in `Psalm 2 John Smith reads`, and so does one that's not set apart, as in
+`Ps 23:1-2 John Smith reads`. A name that your table lacks only counts after a semicolon, and if its
+chapter starts the next line. So without Peter, `Mk 4; 1 Peter this term` gives Mark 1 too.
+
 ## Limits
 The text can't always tell, and these get no flag. So look over a rewrite before you publish it.
 

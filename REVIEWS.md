@@ -1,4 +1,5 @@
 # Reviews
+A finding is removed once it's fixed, and the others keep their numbers.
 
 ## 2027-01-07, of 64984ad
 The examples use `Rewrite` from Go, with the sample table. ⏎ is a line break.
@@ -15,15 +16,6 @@ The examples use `Rewrite` from Go, with the sample table. ⏎ is a line break.
 
 ### Bugs, worst first
 None of these gets a flag.
-
-**1. The next book's number is taken into the reading before it, if its chapter doesn't follow directly.**
-- Input: `Is 49:3, 5-6; 1 Cor⏎1:1-3; Jn 1:29-34`, a Sunday's readings as e-mail may wrap them.
-- Right: Isaiah 49:3, 5-6, or a flag, with `1 Cor` left as typed. The table lists `1 Cor`, and nothing
-  but the references may change (NOTES.md, rule 5). README.md's limit is only for a break after the 1.
-- Got: `Isaiah 49:3, 5-6; 1:1-31 Cor⏎1:1-3; John 1:29-34`. Isaiah gains a chapter, and the letter's
-  name is spoiled.
-- Likewise, `Is 6:1, 2 Cor⏎5:17` becomes `Isaiah 6:1-2 Cor⏎5:17`. It needs no line break:
-  `We are studying Mark 4 and 1 Corinthians this term.` gives Mark 4 and Mark 1, and loses its "and".
 
 **2. A verse after a range turns the range's last verse into a chapter.**
 - Input: `John 1 vv. 1-5, v. 14`, `Jn 1:1-5, v. 14` or `John chapter 1, verses 1 to 5, verse 14`.

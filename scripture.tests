@@ -157,7 +157,7 @@ test "a time after a name isn't a reference" {
 test "a verse isn't dropped for what follows it" {
   expect found("Ps 23:1, 4 January 10") == ["Ps 23:1, 4 = Psalm 23:1, 4"]
   expect found("Jn 3:1, 13 am Sonntag") == ["Jn 3:1, 13 = John 3:1, 13"]
-  expect found("Ps 23:1, 2 John reads") == ["Ps 23:1, 2 = Psalm 23:1-2"]
+  expect found("Ps 23:1, 2 John reads") == ["Ps 23:1, 2 {numbers_flag}"]
   expect found("Jn 3,16 am Sonntag") == ["Jn 3,16 = John 3:16"]
   expect found("Ps 23:1, 4 Am 5:14") == ["Ps 23:1, 4 = Psalm 23:1, 4", "Am 5:14 = Amos 5:14"]
 }
@@ -705,4 +705,9 @@ test "a number that can't be the next book's stays its reference's" {
   expect found("Psalm 2 John Smith reads") == ["Psalm 2 = Psalm 2"]
   expect found("Ps 23:1, 4 Anne\n10:30 Mass") == ["Ps 23:1, 4 = Psalm 23:1, 4"]
   expect found("Ps 1; 2 Anne{each(" reads", "\n10:30 Mass")}") == ["Ps 1; 2 = Psalm 1; 2"]
+}
+
+test "a citation reads back though its last half verse is spelled as a book's name" {
+  terse = Reader.new([Book { name: "2 Corinthians", aliases: ["2C"], chapter_lengths: [24, 17] }])
+  expect terse.rewrite("2 Cor 1,1.2c").text == "2 Corinthians 1:1, 2c"
 }

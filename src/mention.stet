@@ -153,7 +153,7 @@ fn complete(canon: Canon, take heading: Heading) -> Mention? {
     run,
     is_doubtful,
     is_unclear: may_take_chapters_for_verses(canon, heading, run),
-    has_suspect_number: run.may_end_in_time,
+    has_suspect_number: run.has_suspect_end,
     is_cut_short: stops_short(run, heading.chapter_word is not none),
     is_titled: heading.is_titled,
   }
@@ -224,7 +224,7 @@ fn read_with_chapter(canon: Canon, previous: Mention, longer: LongerForm, text: 
   starts_with_verse =
     run.steps[0].digits.to_int() is some(first) and longer.has_only_as_verse(first)
 
-  may_end_in_time = run.may_end_in_time or prose.skip_quarter_hour(text)?.size == run.rest.size
+  may_end_in_time = run.has_suspect_end or prose.skip_quarter_hour(text)?.size == run.rest.size
   Mention {
     text,
     books: previous.books,
@@ -241,7 +241,7 @@ fn read_without_chapter(canon: Canon, books: [Size], longer: LongerForm, text: S
   numbers = skip_verse_label(text)
   run = try read_whole_run(canon, books, numbers, longer.mark)
   if not run.is_bare_range() or run.is_prose_range(numbers) { return none }
-  Mention { text, books, run, carried_mark: longer.mark, has_suspect_number: run.may_end_in_time }
+  Mention { text, books, run, carried_mark: longer.mark, has_suspect_number: run.has_suspect_end }
 }
 
 // Whether it has one or follows one, even if that's flagged.
@@ -334,7 +334,7 @@ fn read_whole_run(canon: Canon, books: [Size], text: Str, carried_mark: Mark? = 
     run.has_two_numbers = run.has_two_numbers or end.has_two_numbers
     run.may_hold_prose = run.may_hold_prose or end.may_hold_prose
     run.is_loose = run.is_loose or end.is_loose
-    run.may_end_in_time = end.may_end_in_time
+    run.has_suspect_end = end.has_suspect_end
     run.rest = end.rest
   }
 }

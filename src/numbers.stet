@@ -9,6 +9,7 @@ import ./lexing {
   starts_with_letter,
 }
 import ./prose
+import ./titles { skip_saint }
 import ./wording { Label, read_label, skip_the_end, split_label }
 
 // What joins a number to the one before it.
@@ -58,8 +59,9 @@ pub data Run {
   // One of its steps is joined on too loosely to be trusted, as in "3a and b", or verses that start
   // the line after their chapter's colon.
   is_loose: Bool = false,
-  // Its last two steps could be a time, as in "2:1-14, 10:30 Sung Mass".
-  may_end_in_time: Bool = false,
+  // Its last two steps could be a time, as in "2:1-14, 10:30 Sung Mass", or its last could be the
+  // next book's number, as in "4 and 1 Corinthians".
+  has_suspect_end: Bool = false,
   rest: Str,
 }
 
@@ -127,7 +129,7 @@ pub fn read_run(
   (opening, first_edge) = try start_run(text, starts_reference, has_chapters)
   after_opening = opening.rest.size
   var run = opening, edge = first_edge, unclosed = 0
-  var after_time: Int? = none
+  var after_time: Int? = none, at_last = text
   while run.steps.size < (max_steps else Int.max_value()) {
     decreases run.rest.size
 
@@ -168,8 +170,7 @@ pub fn read_run(
     is_loose = wrapped is not none or is_lone_half(previous, step, next)
     if not (is_loose or continues(previous, step)) or ends_sentence(mark, link) { break }
 
-    // In 1 John 1:1-1 John 2:3, the number after the dash is the book's.
-    if step.joint is :dash and step.label is none and repeats_book(next) { break }
+    if may_repeat_name(step) and repeats_book(next) { break }
 
     is_apart = may_stand_apart(mark, step)
     if is_apart
@@ -193,6 +194,7 @@ pub fn read_run(
 
     run.is_loose = run.is_loose or is_loose
     run.steps.push(step)
+    at_last = next
     run.rest = after
     edge = none
   }
@@ -208,7 +210,12 @@ pub fn read_run(
     run.has_choice = true
   }
 
-  run.may_end_in_time = after_time == run.rest.size
+  may_end_in_book_number = last.bracketing is :outside
+    and with_chapter(at_last) is some(named)
+    and ((may_repeat_name(last) and repeats_book(named))
+      or (may_stand_apart(carried_mark else run.mark(), last)
+        and (starts_reference(named) or starts_wrapped_book(last, at_last, starts_reference))))
+  run.has_suspect_end = after_time == run.rest.size or may_end_in_book_number
   if run.steps.any(step => step.is_called_chapter()) { run.mark_chapters() }
   run
 }
@@ -268,9 +275,13 @@ fn is_time_or_ordinal(text: Str, dial: prose.Dial) -> Bool {
   prose.starts_with_time(text, dial) or prose.starts_with_ordinal(text)
 }
 
+fn is_time_or_date(text: Str) -> Bool {
+  is_time_or_ordinal(text, :twenty_four_hour) or prose.starts_with_date(text)
+}
+
 // Whether a step's number, which `text` starts with, is a time, a date or a count.
 fn is_prose(steps: [Step], step: Step, text: Str) -> Bool {
-  if is_time_or_ordinal(text, :twenty_four_hour) or prose.starts_with_date(text) { return true }
+  if is_time_or_date(text) { return true }
   if not prose.starts_with_count(text) { return false }
   match step.joint {
     :dot => true
@@ -344,6 +355,35 @@ fn starts_unknown_book(step: Step, text: Str, starts_reference: fn(Str) -> Bool)
     and (has_verse or step.joint is :semicolon)
     and not starts_reference(at_word)
 }
+
+// As in "; 1 Peter", where the table has no Peter, and its chapter starts the next line.
+fn starts_wrapped_book(step: Step, text: Str, starts_reference: fn(Str) -> Bool) -> Bool {
+  (name, rest) = split_word(skip_spaces(split_digits(text).1))
+  line = skip_blanks(skip_line_break(skip_blanks(rest.trim_prefix("."))) else return false)
+  starts_with_digit(line)
+    and not (starts_reference(line) or is_time_or_date(line))
+    and starts_unknown_book(step, "{step.digits} {name} 1", starts_reference)
+}
+
+// Returns the number that the text starts with, and the word after it, as if a chapter followed.
+fn with_chapter(text: Str) -> Text? {
+  after_number = split_digits(text).1
+  at_word = skip_spaces(after_number.trim_prefix("."))
+  after_saint = skip_saint(at_word)
+  (name, rest) = split_word(after_saint else at_word)
+
+  // As in "St John's" or "St John 10:30 Mass".
+  is_church = after_saint is not none
+    and (first_char(rest) is some('\'' | '’') or starts_with_digit(skip_spaces(rest)))
+
+  // A citation that ends in 2c has to read back, even if the table lists that as a name.
+  may_end_citation = rest.is_empty() and is_parts(after_number)
+  if name.is_empty() or is_church or may_end_citation { return none }
+  "{text[..text.size - rest.size]}1"
+}
+
+// In 1 John 1:1-1 John 2:3, the number after the dash is the book's.
+fn may_repeat_name(step: Step) -> Bool { step.joint is :dash and step.label is none }
 
 // Whether a step's number might belong to what follows the reference. The 1 of 5:1, 5,1 or
 // "verse 1" can't.
@@ -484,8 +524,7 @@ fn read_wrapped_colon(previous: Step, text: Str, starts_reference: fn(Str) -> Bo
   may_be_verse = previous.joint is not :start | :semicolon
   is_apart = starts_reference(line)
     or starts_unknown_book(step, line, starts_reference)
-    or is_time_or_ordinal(line, :twenty_four_hour)
-    or prose.starts_with_date(line)
+    or is_time_or_date(line)
     or (may_be_verse
       and (prose.starts_with_count(line) or may_number_item(step, after, starts_reference)))
   if is_apart { none } else { link }

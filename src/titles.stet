@@ -49,7 +49,7 @@ pub fn read_title(text: Str) -> Title? {
   title
 }
 
-fn skip_saint(text: Str) -> Str? {
+pub fn skip_saint(text: Str) -> Str? {
   claim if result is some(rest) { is_rest(rest, text) }
 
   (word, rest) = split_word(text)
