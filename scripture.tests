@@ -711,3 +711,22 @@ test "a citation reads back though its last half verse is spelled as a book's na
   terse = Reader.new([Book { name: "2 Corinthians", aliases: ["2C"], chapter_lengths: [24, 17] }])
   expect terse.rewrite("2 Cor 1,1.2c").text == "2 Corinthians 1:1, 2c"
 }
+
+test "a word after a half verse's dash is flagged, and isn't taken for half verses" {
+  (typed, rest) = each(
+    ("Jn 13:34a—A", " new commandment"),
+    ("Jn 14:1a—Do", " not let your hearts be troubled"),
+    ("Ps 46:10a-Be", " still"),
+    ("Jn 13:99a—A", " new commandment"),
+  )
+  expect_left(typed, rest, unreadable_flag)
+}
+
+expect found("Jn 13:31-35 or 34a—A new commandment")[1] == "34a—A {unreadable_flag}"
+
+test "a range may still end in a later half, or run backwards" {
+  expect reader.rewrite("Jn 14:1a–c is read").text == "John 14:1a-1c is read"
+  expect reader.rewrite("Jn 14:1a—Let not").text == "John 14:1a—Let not"
+  typed = each("Jn 3:16b-a", "Jn 3:16b—Be", "Jn 3:9-3, 16a—A")
+  expect_left(typed, "", "! a range ends before it starts")
+}
