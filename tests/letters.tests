@@ -61,3 +61,31 @@ test "a word after a half verse isn't taken for another half" {
   rest = "{each(" and ", ", ", " to ", " - ")}{words}"
   expect reader.rewrite("1 Esd 3:5a{rest}").text == "1 Esdras 3:5a{rest}"
 }
+
+// Every word of up to three of these letters.
+fn short_words() -> List<Text> {
+  letters = ["", "a", "b", "c", "d", "e", "o"]
+  var words = Set<Text>()
+  for first in letters[1..] {
+    for second in letters {
+      for third in letters { words.add("{first}{second}{third}") }
+    }
+  }
+
+  words.keys()
+}
+
+test "letters after a half verse's dash are its later halves, or are left as typed" {
+  (half, later) = each(("a", "bcde"), ("b", "cde"), ("ab", "cde"), ("ac", "de"))
+  (dash, has_capital) = (each("-", "—", "--"), each(false, true))
+  for letters in short_words() {
+    word = if has_capital { letters[..1].upper_ascii() + letters[1..] } else { letters }
+    rest = "{half}{dash}{word} new song"
+    rewritten = reader.rewrite("1 Esd 3:5{rest}").text
+    if later.contains(letters) {
+      expect rewritten == "1 Esdras 3:5{half}-5{letters} new song"
+    } else {
+      expect rewritten.last_bytes(rest.size) == rest
+    }
+  }
+}
