@@ -167,6 +167,11 @@ its own, as in `Psalm 2 John Smith reads`, and so does one that's not set apart,
 `Ps 23:1-2 John Smith reads`. A name that your table lacks only counts after a semicolon, and if its
 chapter starts the next line. So without Peter, `Mk 4; 1 Peter this term` gives Mark 1 too.
 
+**A word after a half verse's dash.** Letters straight after that dash end the range only if they come
+later than the half and have no gap, as in `Jn 14:1a-c` or `1a-bc`. Any others that could be half
+verses get `Unreadable`, as in `Jn 13:34a—A new commandment`, `Jn 14:1a—Do not let` or `1a-ce`, unless
+the reference runs backwards. A word that passes this test is still taken, as in `Ps 130:1a—De profundis`.
+
 ## Limits
 The text can't always tell, and these get no flag. So look over a rewrite before you publish it.
 

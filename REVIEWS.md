@@ -87,15 +87,7 @@ examples use `Rewrite` from Go, with the sample table unless they say otherwise.
   rewrites of 1 MB floods, memory leveled off at about 640 MB, so I saw no leak.
 
 ### Bugs, worst first
-None of these gets a flag. The first four change text that's no reference, against NOTES.md's rule 5.
-
-**1. A word after a half verse and a dash is deleted, or turned into half verses.**
-- Input: `Jn 13:34a—A new commandment` and `Jn 14:1a—Do not let your hearts be troubled`.
-- Right: John 13:34a and John 14:1a, with the words as typed, or a flag. `Jn 14:1—Do not let` and
-  `Jn 14:1a — Do not let` are read rightly.
-- Got: `John 13:34a new commandment`, which has lost `—A`, and
-  `John 14:1a-1do not let your hearts be troubled`, whose range ends at half verse "do".
-- Likewise, `Ps 46:10a—Be still` becomes `Psalm 46:10a-10be still`.
+None of these gets a flag. Those up to 4 change text that's no reference, against NOTES.md's rule 5.
 
 **2. The AM of a time is rewritten as Amos.**
 - Input: `Mass is at 9 AM. 5 servers are needed.` and `Meet at 10 AM 7 January.`

@@ -3,6 +3,7 @@
 import unicode
 import ./canon { Canon }
 import ./choices { blame_brackets, check_brackets, may_have_second_psalm }
+import ./doubts { check_doubts }
 import ./leftovers { stops_short }
 import ./lexing {
   first_char, is_past_number, is_rest, skip_spaces, split_digits, starts_with_digit,
@@ -448,8 +449,9 @@ pub fn Mention.selection(self, canon: Canon) -> Selection fails Problem {
   if @run.has_choice or (@run.pair is not none and psalm is none) { fail :choice_of_verses }
 
   if @run.is_loose { fail :unreadable }
-  if @has_suspect_number { fail :ambiguous_numbers }
   lengths = canon.books[book].chapter_lengths
+  check_doubts(@run, lengths, @lead())
+  if @has_suspect_number { fail :ambiguous_numbers }
   listing = match @lead() {
     some(lead) => @list_bare_verses(lead, lengths)
     none => @list_verses(psalm, lengths)
