@@ -730,3 +730,21 @@ test "a range may still end in a later half, or run backwards" {
   typed = each("Jn 3:16b-a", "Jn 3:16b—Be", "Jn 3:9-3, 16a—A")
   expect_left(typed, "", "! a range ends before it starts")
 }
+
+test "the AM of a time isn't Amos" {
+  expect found(each("Meet at 10 AM 7 January.", "Mass is at 9:30 AM. 5 servers are needed.")) == []
+}
+
+test "Amos is still read after a number that's no hour, or in small letters" {
+  start = each("July 11 Am", "10 AM Am", "PS 85:9-10 AM", "10 AMOS", "10\nAM", "R1 AM", "AM")
+  expect found("{start} 7:12-15").last()?.ends_with(" 7:12-15 = Amos 7:12-15") == true
+}
+
+test "To is only a book if the table lists it" {
+  var tobit = Book { name: "Tobit", aliases: ["Tb", "Tob"], chapter_lengths: List.filled(14, 18) }
+  notice = "OPEN 9:00 {each("TO", "To", "To.", "To chapter")} 11:15"
+  expect Reader.new(sample.books + [tobit]).find(notice) == []
+
+  tobit.aliases.push("To")
+  expect Reader.new(sample.books + [tobit]).rewrite(notice).text == "OPEN 9:00 Tobit 11:15"
+}
