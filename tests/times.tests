@@ -1,0 +1,29 @@
+// Types notices of times, with a table whose books start as the words of a time do.
+
+import /scripture { Reader }
+import /src/canon { Book }
+
+const reader = Reader.new([
+  Book { name: "Amos", aliases: ["Am"], chapter_lengths: List.filled(30, 60) },
+  Book { name: "Tobit", aliases: ["Tob"], chapter_lengths: List.filled(30, 60) },
+]) catch _ {
+  panic("the table is refused")
+}
+
+test "a notice of only times has no reference" {
+  (hour, minutes) = (each(1..=12), each("", ":00", ".30", ":59"))
+  before = each("", "Mass at ", "(", "Time:", "8-", "8:15–", "8/", "Sunday 7\n")
+  for unit in [" AM", "\u{202f}AM", "  AM.", " am", " A.M.", " PM", ""] {
+    for rest in ["7 January", "5 servers", "11:15", "TO 11:15", "To 12", "to 11:15"] {
+      notice = "{before}{hour}{minutes}{unit} {rest}"
+      expect (notice, reader.find(notice).size) == (notice, 0)
+    }
+  }
+}
+
+test "AM is Amos unless it follows an hour that's outside any reference" {
+  (number, minutes, name) = (each(0..=24), each("", ":10", ".05"), each("", "Tob 1:1-"))
+  notice = "{name}{number.zero_pad(each(1, 2))}{minutes} AM 7:12"
+  has_amos = reader.find(notice).any(reference => notice[reference.start..] == "AM 7:12")
+  expect has_amos == (name != "" or number is not 1..=12)
+}
