@@ -3,6 +3,7 @@
 ## Open questions about the spec
 1. Is a name that the table lacks "the next book"? It can't be told from a reader's, as in
    `Ps 1; 2 Anne reads`, so it only counts in the form `; 1 Peter⏎2:4`.
+2. Should `10:30AM 7 January` be a time too? The rule for `AM` asks for a space, so it gives Amos 7.
 
 README.md lists what the text can't tell, under Limits.
 
@@ -42,6 +43,7 @@ README.md lists what the text can't tell, under Limits.
 - Bare chapters are doubtful after an abbreviation that isn't listed, or after a `Name` and a dot.
 - An unlisted abbreviation that's also a month, such as `Mar`, needs a colon after its chapter.
 - A number that's joined to small letters from a to f, as in `2c`, is no name unless it's listed.
+- A number that's joined to a letter before it is no hour, so `R1 AM 7:12` gives Amos.
 - Web and e-mail addresses are passed over. More than 64 bytes before an `@` are no address.
 
 **Titles**

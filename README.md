@@ -172,6 +172,12 @@ later than the half and have no gap, as in `Jn 14:1a-c` or `1a-bc`. Any others t
 verses get `Unreadable`, as in `Jn 13:34a—A new commandment`, `Jn 14:1a—Do not let` or `1a-ce`, unless
 the reference runs backwards. A word that passes this test is still taken, as in `Ps 130:1a—De profundis`.
 
+**Mass times.** `AM` in capitals is no book after an hour from 1 to 12 and a space, with or without
+minutes, unless that number belongs to a reference, as in `PS 85:9-10 AM 7:12-15`. `To`, in any case of
+letters, is no book unless your table lists it. Neither is reported. So `JULY 11 AM 7:12-15` and
+`JN 3:16 AM 7:12-15` have no reference, and need `Am` or `AMOS`. With no space, as in `10:30AM 7 January`,
+or after a tab or a line break, `AM` is still Amos.
+
 ## Limits
 The text can't always tell, and these get no flag. So look over a rewrite before you publish it.
 
@@ -225,7 +231,7 @@ finer rules.
   and it has two or more characters, it fits those with a name or an alias that starts with it.
 - Once a title is recognized, the next name is flagged, and so is each shorter form after it.
 - No reference that's recognized by its name is passed over, except on the way to a title's name or
-  to a shorter form.
+  to a shorter form, or if that name is taken for the `AM` of a time.
 - A rewrite is the notice with a citation at each passage's position, and every other byte as it
   was, including the flagged references. It returns the references that `Find` does, except that a
   passage may be flagged as `UnsafeToRewrite`.
@@ -253,6 +259,7 @@ the reading is only tested. REVIEWS.md lists notices that are misread with no fl
   the start, after a semicolon or after a whole chapter.
 - That a name that fits no book gives no passage, and that one is flagged if its number is missing or
   in doubt, as in `Cor 13:1` or `1. John 3:1`.
+- Telling the `AM` and the `To` of a time from a book.
 - Noticing a shorter form at all. For one that lacks its chapter, that it's given the longer form's,
   and that the longer form has its verses.
 - That a good table is accepted, and that a good reference isn't flagged or held back.

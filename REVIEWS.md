@@ -87,16 +87,7 @@ examples use `Rewrite` from Go, with the sample table unless they say otherwise.
   rewrites of 1 MB floods, memory leveled off at about 640 MB, so I saw no leak.
 
 ### Bugs, worst first
-None of these gets a flag. Those up to 4 change text that's no reference, against NOTES.md's rule 5.
-
-**2. The AM of a time is rewritten as Amos.**
-- Input: `Mass is at 9 AM. 5 servers are needed.` and `Meet at 10 AM 7 January.`
-- Right: the text as typed. `9 AM` is a time and `7 January` a date, and README.md says that references
-  are told from both.
-- Got: `Mass is at 9 Amos 5 servers are needed.` and `Meet at 10 Amos 7 January.`, each with a chapter
-  of Amos as a passage.
-- Likewise, if the table has Tobit, `OPEN 9:00 TO 11:15` becomes `OPEN 9:00 Tobit 11:15`, though `To`
-  isn't listed.
+None of these gets a flag. Bugs 3 and 4 change text that's no reference, against NOTES.md's rule 5.
 
 **3. An e-mail or a web address is broken.**
 - Input: `Write to Matthew25.team@example.org`, or `Matthew25-team@example.org`.

@@ -510,7 +510,11 @@ fn read_heading(canon: Canon, text: Str) -> Heading? {
   }
 
   if books.is_empty() { return none }
-  Heading { name, key: name.key(), books, text, numbers, chapter_word }
+
+  // As in "9:00 TO 11:15", which would otherwise be the start of Tobit.
+  key = name.key()
+  if key == "to" and not canon.lists(key) { return none }
+  Heading { name, key, books, text, numbers, chapter_word }
 }
 
 // As in 2c, which would otherwise be the start of 2 Corinthians. `text` starts with the name.

@@ -103,15 +103,17 @@ pub spec fn heed_titles(references: [Reference], canon: Canon, text: Str) -> Boo
 
 spec fn Reference.is_titled(self) -> Bool { @outcome == :flagged(:ambiguous_title) }
 
-// No word between these positions starts a reference, or a title that ends in one.
+// No word between these positions starts a reference, or a title that ends in one. The AM of a time
+// that lies between them starts neither.
 pub spec fn is_plain(canon: Canon, text: Str, start: Int, end: Int) -> Bool {
   every at in start..end {
-    if at == 0 or is_blank_at(text, at - 1) { not starts_mention(canon, text, at) }
+    if at == 0 or is_blank_at(text, at - 1) { not starts_mention(canon, text, start, at) }
   }
 }
 
-spec fn starts_mention(canon: Canon, text: Str, at: Int) -> Bool {
+spec fn starts_mention(canon: Canon, text: Str, start: Int, at: Int) -> Bool {
   rest = text.slice(at, text.size) else return false
+  if text.slice(start, at) is some(before) and is_am_of_time(before, rest) { return false }
   read_mention(canon, rest) is not none or read_titled_mention(canon, rest) is not none
 }
 

@@ -2,8 +2,8 @@
 
 import unicode
 import ./lexing {
-  first_char, skip_blanks, skip_spaces, split_digits, split_word, starts_with_digit,
-  starts_with_letter,
+  first_char, is_letter, is_space, skip_blanks, skip_spaces, split_digits, split_word,
+  starts_with_digit, starts_with_letter,
 }
 
 // Only a time with minutes can be past 12.
@@ -28,6 +28,24 @@ pub fn starts_with_time(text: Str, dial: Dial) -> Bool {
   // Am isn't here, since it's Amos.
   split_word(unit).0 is "am" | "pm" | "AM" | "PM" | "noon"
     or ["a.m", "p.m", "A.M", "P.M", "o'clock", "o’clock"].any(start => unit.starts_with(start))
+}
+
+// Whether the text starts with the AM of a time, whose hour and any minutes end the text before it.
+pub fn is_am_of_time(before: Str, text: Str) -> Bool {
+  text.starts_with("AM") and split_word(text).0 == "AM" and ends_with_hour_and_space(before)
+}
+
+fn ends_with_hour_and_space(text: Str) -> Bool {
+  (to_space, space) = unicode.split_suffix_where(text, is_space)
+  token = unicode.split_suffix_where(to_space, c => c.is_digit() or c is ':' | '.').1
+  clock = unicode.split_prefix_where(token, c => not c.is_digit()).1
+
+  // The 1 of R1 is no hour.
+  letters = unicode.split_suffix_where(to_space.trim_suffix(clock), is_letter).1
+  not space.is_empty()
+    and letters.is_empty()
+    and split_digits(clock).0.to_int() != 0
+    and skip_clock(clock, :twelve_hour) is some("")
 }
 
 pub fn skip_clock(text: Str, dial: Dial) -> Str? {

@@ -13,6 +13,7 @@ import ./mention {
 }
 import ./numbers { Mark, Step, has_bracket_of_times }
 import ./problem { Problem }
+import ./prose { is_am_of_time }
 import ./typed { spell_ranges }
 import ./verses { Range }
 
@@ -97,7 +98,8 @@ fn next_mention(canon: Canon, text: Str, start: Size) -> Mention? {
     invariant is_rest(rest, text) and start <= at and is_plain(canon, text, start, at)
 
     // A name comes first, since the table may list a whole title.
-    if (read_mention(canon, rest) else read_titled_mention(canon, rest)) is some(mention) {
+    if not is_am_of_time(text[start..text.size - rest.size], rest)
+        and (read_mention(canon, rest) else read_titled_mention(canon, rest)) is some(mention) {
       return mention
     }
 

@@ -35,7 +35,7 @@ func flood(piece string) string { return strings.Repeat(piece, floodSize/len(pie
 // Each name is in a chain that may be given up at its start or at its end. "To" is also Tobit.
 func TestNoChainIsReadAgainAtEachName(t *testing.T) {
 	_, books := sampleReader(t)
-	reader, err := NewReader(append(books, Book{Name: "Tobit", ChapterLengths: []int{22, 14}}))
+	reader, err := NewReader(append(books, Book{Name: "Tobit", Aliases: []string{"To"}, ChapterLengths: []int{22, 14}}))
 	must(t, err)
 	defer reader.Close()
 
