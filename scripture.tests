@@ -748,3 +748,39 @@ test "To is only a book if the table lists it" {
   tobit.aliases.push("To")
   expect Reader.new(sample.books + [tobit]).rewrite(notice).text == "OPEN 9:00 Tobit 11:15"
 }
+
+test "a verse that a later word for verse would make a chapter is flagged" {
+  typed = each(
+    "Jn 1:1-5, v. 14",
+    "Jn 1:1-5 v. 14",
+    "Jn 1:1, 5, v. 14",
+    "Gen 1:1-5; v. 27",
+    "John chapter 1, verses 1 to 5, verse 14",
+    "Lk 2:1-14, verse 11",
+    "Jn 1:1-30, v. 34",
+    "Lk 2:1-7 (8-14, v. 20)",
+    "Jude 1, v. 3",
+  )
+  expect_left(typed, each("", " is our text"), numbers_flag)
+}
+
+expect found("Jn 1:1-18 or 1:1-5, v. 14")[1] == "1:1-5, v. 14 {numbers_flag}"
+
+test "a word for verse may still follow a later chapter" {
+  (typed, citation) = each(
+    ("Gen 1 v 1 - 2 v 3", "Genesis 1:1-2:3"),
+    ("Jn 1:1-5 and v. 14", "John 1:1-5, 14"),
+    ("Mark 1, v. 40 - 2, v. 12", "Mark 1:40-2:12"),
+    ("Mark chapter 1, verse 40 to chapter 2, verse 12", "Mark 1:40-2:12"),
+    ("Mark chapter 1, verse 1 to chapter 2, verse 12", "Mark 1:1-2:12"),
+    ("Mark 1, v. 40-45; 2, v. 1-12", "Mark 1:40-45; 2:1-12"),
+    ("Gen 1:1-Gen 2, v. 3", "Genesis 1:1-2:3"),
+    ("Jude 1 v 3", "Jude 1:3"),
+    ("Jude chapter 1, verse 3", "Jude 1:3"),
+  )
+  expect found(typed) == ["{typed} = {citation}"]
+}
+
+test "a word for verse that can make no chapter is unreadable" {
+  expect_left(each("Jn 1:5, v. 14", "Jn 1:1-5, vv. 14-18"), "", unreadable_flag)
+}
