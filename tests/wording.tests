@@ -112,3 +112,27 @@ test "a range in words is given whole or flagged, wherever its line breaks" {
   [Reference { outcome, .. }] = reader.find(text) else panic("not one reference: {text}")
   if outcome is :passage(_) { expect_ranges(text, spelled.ranges) }
 }
+
+test "calling the next number a verse never turns a reading's last verse into a chapter" {
+  (style, last) = (each(Style.all), each(2..=5))
+  (at, to, also) = (style.divider, style.dash, style.separator)
+  start = each("2{at}1{to}", "2{at}1{also}", "2{at}5{also}", "1{at}4; 2{at}1{to}", "1{to}2:1{also}")
+  reading = "Esdras {start}{last}"
+  [Reference { outcome: :passage(passage), .. }] = reader.find(reading) else panic("{reading}")
+  expect sample.spelled_out(passage.ranges).ends_with("-2:{last}")
+
+  for mark in [" ", ", ", ",", "; ", ",\n"] {
+    for word in verse_words {
+      text = "{reading}{mark}{word}3"
+
+      // A reading whose first chapter has the word may put it after its later chapters too.
+      if mark == " " and reading.contains("vv.") { continue }
+      [reference] = reader.find(text) else panic("not one reference: {text}")
+      if reference.end == reading.size {
+        expect reference.outcome == :passage(passage)
+      } else {
+        expect (text, reference.outcome) == (text, :flagged(:ambiguous_numbers))
+      }
+    }
+  }
+}
