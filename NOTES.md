@@ -4,6 +4,8 @@
 1. Is a name that the table lacks "the next book"? It can't be told from a reader's, as in
    `Ps 1; 2 Anne reads`, so it only counts in the form `; 1 Peter⏎2:4`.
 2. Should `10:30AM 7 January` be a time too? The rule for `AM` asks for a space, so it gives Amos 7.
+3. Should `Jude 1, v. 3` be flagged? `Jude 1` is a good verse, so it is. `Jude 1 v 3` and
+   `Jude chapter 1, verse 3` are read.
 
 README.md lists what the text can't tell, under Limits.
 
@@ -74,6 +76,8 @@ README.md lists what the text can't tell, under Limits.
 - After a dash, `to`, `through` or `and`, a number may have a word for verse or chapter before it.
   It's then never a time, a date or a book's number. `Mk 1:40 to chapter 2` ends with all of
   chapter 2. It's flagged if it can't be what it's called (`Mt 5 to verse 7`), or if `of` follows.
+- A number that would be flagged were the reference to stop there is no good verse, so
+  `Mk 1:1-5; 7, v. 3` ends with 7:3. `Jn 1:5, v. 14` and `Jn 1:1-5, vv. 14-18` are unreadable.
 - A range in words is flagged as unreadable if a line break, a comma or an unusual wording stops it,
   as in `Mk 1:29, to the end` or `Mk 1:29 to the last verse`. The flag covers the part that was read.
   A full stop, an empty line or a heading such as `To the end of the earth` begins something new.

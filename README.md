@@ -178,6 +178,12 @@ letters, is no book unless your table lists it. Neither is reported. So `JULY 11
 `JN 3:16 AM 7:12-15` have no reference, and need `Am` or `AMOS`. With no space, as in `10:30AM 7 January`,
 or after a tab or a line break, `AM` is still Amos.
 
+**A word for verse after a verse.** If a number would be a good verse were the reference to stop there,
+and a word for verse after it would make it a chapter, the reference gets `AmbiguousNumbers`, as
+`Jn 1:1-5, v. 14` does. The exception is the style of `Gen 1 v 1 - 2 v 3`, where the first chapter has
+such a word too, and no comma or semicolon stands just before the later word. So `Jn 1 vv. 1-5 v. 14`
+runs to 5:14, and `Gen 1, v. 1 - 2, v. 3` is flagged.
+
 ## Limits
 The text can't always tell, and these get no flag. So look over a rewrite before you publish it.
 

@@ -17,14 +17,6 @@ The examples use `Rewrite` from Go, with the sample table. ⏎ is a line break.
 ### Bugs, worst first
 None of these gets a flag.
 
-**2. A verse after a range turns the range's last verse into a chapter.**
-- Input: `John 1 vv. 1-5, v. 14`, `Jn 1:1-5, v. 14` or `John chapter 1, verses 1 to 5, verse 14`.
-- Right: `John 1:1-5, 14`, or a flag. The 5 is a verse, and skipped verses stay skipped (SPEC.md).
-  `Jn 1:1-5 and v. 14` is read rightly.
-- Got: `John 1:1-5:14`, which is 180 verses in place of 6.
-- Likewise, `Gen 1:1-5; v. 27` becomes `Genesis 1:1-5:27`, and `Lk 2:1-14, verse 11 is our text`
-  becomes `Luke 2:1-14:11 is our text`.
-
 **3. A psalm is given as its neighbor if the line breaks between its two numbers.**
 - Input: `Ps 79⏎(80):2-3`, which is `Ps 79 (80):2-3` wrapped at a space.
 - Right: Psalm 80(79):2-3, or a flag (NOTES.md, rule 11).

@@ -760,6 +760,7 @@ test "a verse that a later word for verse would make a chapter is flagged" {
     "Jn 1:1-30, v. 34",
     "Lk 2:1-7 (8-14, v. 20)",
     "Jude 1, v. 3",
+    "II John 1; 1 vv. 13b to 13a",
   )
   expect_left(typed, each("", " is our text"), numbers_flag)
 }

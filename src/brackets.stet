@@ -170,12 +170,11 @@ fn Bracket.joined_steps(take self, previous: Step, outer: Link?, edge: Joint) ->
   var steps = take @steps
   edit first = steps[0]
   if outer is some(link) {
-    if first.joint is not :start and not (first.joint is :colon and first.label is some(:verse)) {
-      return none
-    }
+    if first.joint is not :start and not first.is_divided_by_word() { return none }
 
     first.joint = joint_at_edge(previous, link.joint, link.label)
     first.is_spaced = link.is_spaced
+    first.is_set_off = link.is_set_off
     first.label = first.label else link.label
   } else if first.joint is :start {
     first.joint = edge

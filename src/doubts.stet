@@ -4,18 +4,47 @@ import ./notation { Lead, read_listing }
 import ./numbers { Run, Step, is_parts }
 import ./problem { Problem }
 
-pub fn check_doubts(run: Run, lengths: [Int], lead: Lead?) fails Problem {
+// `has_chapter_word` says whether the word "chapter" stands before the run.
+pub fn check_doubts(run: Run, lengths: [Int], lead: Lead?, has_chapter_word: Bool) fails Problem {
   claim if fails problem { problem is not :ambiguous_title }
 
   steps = run.steps
   if may_take_word_for_half(steps) and fault(steps, lengths, lead) is not some(:backwards) {
     fail :unreadable
   }
+
+  // Nothing is made a chapter in "1:5, v. 14", which is unreadable.
+  if may_take_verse_for_chapter(steps, lengths, has_chapter_word)
+      and fault(steps, lengths, lead) is not some(:unreadable) {
+    fail :ambiguous_numbers
+  }
 }
 
 fn fault(steps: [Step], lengths: [Int], lead: Lead?) -> Problem? {
   _ = read_listing(steps, lengths, lead) catch problem { return problem }
   none
+}
+
+// Whether the steps can be read, and their last number is a verse.
+fn ends_in_verse(steps: [Step], lengths: [Int]) -> Bool {
+  entries = read_listing(steps, lengths).entries catch _ { return false }
+  not entries[entries.size - 1].is_whole_chapters
+}
+
+// As in "1:1-5, v. 14", but not "1 v 1 - 2 v 3".
+fn may_take_verse_for_chapter(steps: [Step], lengths: [Int], has_chapter_word: Bool) -> Bool {
+  // Each number is only read from the last chapter before it, or a long list would take too long.
+  var start = 0
+  for at, step in steps {
+    if at == 0 or step.joint is not :colon { continue }
+    is_in_doubt = step.is_divided_by_word()
+      and (step.is_set_off or not steps[1].is_divided_by_word())
+      and not (at == 1 and has_chapter_word)
+    if is_in_doubt and ends_in_verse(steps[start..at], lengths) { return true }
+    start = at - 1
+  }
+
+  false
 }
 
 // As in "34a—A new commandment" or "1a—Do not let".

@@ -33,6 +33,8 @@ pub data Mention {
   carried_mark: Mark? = none,
   // The books that it means if their number ends the mention or the line before it.
   rivals: List<Size> = [],
+  // The word "chapter" stands between its name and its numbers.
+  has_chapter_word: Bool = false,
   // It's too slight to be sure that it's scripture at all, as in "Number 5".
   is_doubtful: Bool = false,
   // The words before its numbers suggest another way to read them.
@@ -148,14 +150,16 @@ fn complete(canon: Canon, take heading: Heading) -> Mention? {
   }
 
   is_doubtful = not run.has_verse_mark() and (not is_listed or may_end_sentence(canon, heading))
+  has_chapter_word = heading.chapter_word is not none
   Mention {
     text: heading.text,
     books: heading.books,
     run,
+    has_chapter_word,
     is_doubtful,
     is_unclear: may_take_chapters_for_verses(canon, heading, run),
     has_suspect_number: run.has_suspect_end,
-    is_cut_short: stops_short(run, heading.chapter_word is not none),
+    is_cut_short: stops_short(run, has_chapter_word),
     is_titled: heading.is_titled,
   }
 }
@@ -450,7 +454,7 @@ pub fn Mention.selection(self, canon: Canon) -> Selection fails Problem {
 
   if @run.is_loose { fail :unreadable }
   lengths = canon.books[book].chapter_lengths
-  check_doubts(@run, lengths, @lead())
+  check_doubts(@run, lengths, @lead(), @has_chapter_word)
   if @has_suspect_number { fail :ambiguous_numbers }
   listing = match @lead() {
     some(lead) => @list_bare_verses(lead, lengths)

@@ -23,6 +23,8 @@ pub data Step {
   // Whether the joint has a space in it, as in "5, 1".
   is_spaced: Bool,
   label: Label? = none,
+  // Its joint is a word for verse with a comma or a semicolon before it, as in "5, v. 1".
+  is_set_off: Bool = false,
   // This is empty for a step that's only letters, as in 3a-c or 29-end.
   digits: Str,
   // In lower case.
@@ -35,6 +37,9 @@ pub fn Step.is_at_edge(self, previous: Step) -> Bool {
   @bracketing is :opening or (@bracketing is :outside and previous.bracketing is not :outside)
 }
 
+// Whether a word for verse stands in place of its colon, as in "5 v. 1".
+pub fn Step.is_divided_by_word(self) -> Bool { @joint is :colon and @label is some(:verse) }
+
 // What follows a number that's called a chapter, to take in all of it.
 const chapter_end = Step { joint: :colon, is_spaced: false, digits: "", letters: "end" }
 
@@ -42,7 +47,13 @@ const chapter_end = Step { joint: :colon, is_spaced: false, digits: "", letters:
 pub data Mark { joint: Joint, is_spaced: Bool }
 
 // All that stands between one step's number and the next, and the text from the next.
-data Link { joint: Joint = :start, is_spaced: Bool = false, label: Label? = none, rest: Str }
+data Link {
+  joint: Joint = :start,
+  is_spaced: Bool = false,
+  label: Label? = none,
+  is_set_off: Bool = false,
+  rest: Str,
+}
 
 pub data Run {
   steps: List<Step>,
@@ -104,6 +115,7 @@ pub fn Run.is_prose_range(self, text: Str) -> Bool {
 pub fn Run.start_with_chapter(edit self) {
   if first_mark(@steps) is some(:colon | :dot | :comma) {
     @steps[1].joint = :colon
+    if @steps[1].is_divided_by_word() { @steps[0].label = :chapter }
   } else {
     @steps.insert(1, chapter_end)
   }
@@ -444,14 +456,14 @@ fn read_step(link: Link) -> (Step, Str) {
   claim result.1.size <= link.rest.size
   claim if starts_with_digit(link.rest) { result.1.size < link.rest.size }
 
-  Link { joint, is_spaced, label, rest: text } = link
+  Link { joint, is_spaced, label, is_set_off, rest: text } = link
   (digits, after_digits) = split_digits(text)
   if digits.is_empty() and skip_the_end(text) is some(rest) {
     return (Step { joint, is_spaced, digits, letters: "end" }, rest)
   }
 
   (letters, rest) = split_suffix(after_digits)
-  (Step { joint, is_spaced, label, digits, letters: letters.lower_ascii() }, rest)
+  (Step { joint, is_spaced, label, is_set_off, digits, letters: letters.lower_ascii() }, rest)
 }
 
 // Splits off the letters that belong to a number.
@@ -488,6 +500,7 @@ fn read_link(text: Str) -> Link? {
     some(:colon) => Link {
       joint: :colon,
       label: :verse,
+      is_set_off: mark is some(:comma | :semicolon),
       rest: skip_spaces(after_word.trim_prefix(".")),
     }
     some(joint) => {

@@ -169,7 +169,12 @@ fn typed(book: Int, reading: Reading) -> (Text, Meaning) {
   if reading.fault is some((fault, pick)) {
     (bad, problem) = typed_fault(meant, fault, pick, style)
     numbers = if pick % 2 == 0 { "{good}; {bad}" } else { "{bad}; {good}" }
-    meaning = :flagged(problem)
+
+    // The 1 of "Jude 5; 1 vv. 3" would be a good verse.
+    may_be_verse = books[meant].chapter_lengths.size == 1
+      and reading.numbers is :bare(_, _)
+      and numbers.contains("; 1 vv.")
+    meaning = :flagged(if may_be_verse { :ambiguous_numbers } else { problem })
   }
 
   is_listed = books.any(each => spellings(each).has(plain_name))
