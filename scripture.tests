@@ -785,3 +785,22 @@ test "a word for verse may still follow a later chapter" {
 test "a word for verse that can make no chapter is unreadable" {
   expect_left(each("Jn 1:5, v. 14", "Jn 1:1-5, vv. 14-18"), "", unreadable_flag)
 }
+
+test "a list that would lose a later verse after a dot is flagged" {
+  (typed, rest) = each(
+    ("Lk 13, 8. 10-15", ". 19 is read by Anne"),
+    ("Ps 50 (51), 3-4. 5-6a. 12-13", ". 14 et 17"),
+    ("Lk 13, 8 (10-15)", ". 19 is read by Anne"),
+  )
+  expect_left(typed, rest, numbers_flag)
+}
+
+expect found("Lk 13, 1-20 or 8-10. 19 is read")[1] == "8-10 {numbers_flag}"
+
+test "a count, a time or a date after a dot still ends a list" {
+  rest = each("2 hymns follow", "50 people came", "19 January", "19.30 Mass", "19th")
+  expect found("Lk 13, 8. 10-15. {rest}") == ["Lk 13, 8. 10-15 = Luke 13:8, 10-15"]
+}
+
+expect found("Lk 13, 1. {each("10 am", "12 noon", "9 o'clock", "2 cor 5")}")[0]
+  == "Lk 13, 1 = Luke 13:1"
