@@ -1,0 +1,27 @@
+// Ends a list in each way that could hide its last verses, and expects them to be kept or flagged.
+
+import /scripture { Reader }
+import /src/canon { Book }
+import ./readings { Style }
+
+const reader = Reader.new([
+  Book { name: "Esdras", aliases: [], chapter_lengths: [20, 9] },
+]) catch _ {
+  panic("the table is refused")
+}
+
+test "a word after a list never takes away a later verse, with no flag" {
+  (style, number) = (each(Style.all), each(1..=11))
+  (at, to, also) = (style.divider, style.dash, style.separator)
+  start = each("2{at}5", "2{at}1{also}3{to}5a", "1{at}19{to}2{at}5", "1{at}19; 2{at}4f")
+  list = "Esdras {start}{also}{number}"
+  for words in ["is read", "et 17", "u. 9", "may be left out", "évangile"] {
+    [reference] = reader.find("{list} {words}") else panic("not one reference: {list}")
+    if 5 < number <= 9 {
+      is_kept = reader.find(list) == [reference] and reference.outcome is :passage(_)
+      expect is_kept or reference.outcome == :flagged(:ambiguous_numbers)
+    } else if style is :italian {
+      expect [reference] == reader.find("Esdras {start}")
+    }
+  }
+}
