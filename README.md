@@ -184,6 +184,12 @@ and a word for verse after it would make it a chapter, the reference gets `Ambig
 such a word too, and no comma or semicolon stands just before the later word. So `Jn 1 vv. 1-5 v. 14`
 runs to 5:14, and `Gen 1, v. 1 - 2, v. 3` is flagged.
 
+**A verse after a dot.** A number between a spaced dot and a word in lower case is taken for a count. If
+it's a later verse of the chapter that the reference ends in, the reference gets `AmbiguousNumbers`, as
+in `Lk 13, 8. 10-15. 19 is read by Anne`. So it does before `20 people came`, but not `2 hymns follow` or
+`50 people came`. A time or a date still ends it with no flag, and so does any spaced dot in the style
+of `Lk 13:8. 19`.
+
 ## Limits
 The text can't always tell, and these get no flag. So look over a rewrite before you publish it.
 

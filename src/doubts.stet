@@ -1,6 +1,6 @@
 // Doubts a reference whose numbers could be read, but may have taken in a word or left out a verse.
 
-import ./notation { Lead, read_listing }
+import ./notation { Lead, Listing, read_listing }
 import ./numbers { Run, Step, is_parts }
 import ./problem { Problem }
 
@@ -60,4 +60,11 @@ fn may_take_word_for_half(steps: [Step]) -> Bool {
 
 fn has_gap(parts: Str) -> Bool {
   any at in 1..parts.size { parts[at] != parts[at - 1] + 1 }
+}
+
+// As in "13, 8. 10-15. 19 is read", where the 19 was taken for a count.
+pub fn may_lose_later_verse(run: Run, listing: Listing, lengths: [Int]) -> Bool {
+  number = run.count_after_dot else return false
+  last = listing.ranges[listing.ranges.size - 1].last
+  last.number < number <= lengths[last.chapter - 1]
 }

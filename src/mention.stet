@@ -3,7 +3,7 @@
 import unicode
 import ./canon { Canon }
 import ./choices { blame_brackets, check_brackets, may_have_second_psalm }
-import ./doubts { check_doubts }
+import ./doubts { check_doubts, may_lose_later_verse }
 import ./leftovers { stops_short }
 import ./lexing {
   first_char, is_past_number, is_rest, skip_spaces, split_digits, starts_with_digit,
@@ -340,6 +340,7 @@ fn read_whole_run(canon: Canon, books: [Size], text: Str, carried_mark: Mark? = 
     run.may_hold_prose = run.may_hold_prose or end.may_hold_prose
     run.is_loose = run.is_loose or end.is_loose
     run.has_suspect_end = end.has_suspect_end
+    run.count_after_dot = end.count_after_dot
     run.rest = end.rest
   }
 }
@@ -462,6 +463,7 @@ pub fn Mention.selection(self, canon: Canon) -> Selection fails Problem {
   }
 
   if @is_unclear or @run.may_hold_prose { fail :ambiguous_numbers }
+  if may_lose_later_verse(@run, listing, lengths) { fail :ambiguous_numbers }
   if psalm is some(own) and not listing.keeps_to(own.number) { fail :choice_of_verses }
   check_brackets(listing)
   if @is_cut_short { fail :unreadable }

@@ -73,6 +73,8 @@ pub data Run {
   // Its last two steps could be a time, as in "2:1-14, 10:30 Sung Mass", or its last could be the
   // next book's number, as in "4 and 1 Corinthians".
   has_suspect_end: Bool = false,
+  // The number that it stops before just because a word follows that, as in "10-15. 19 is read".
+  count_after_dot: Int? = none,
   rest: Str,
 }
 
@@ -187,9 +189,14 @@ pub fn read_run(
     is_apart = may_stand_apart(mark, step)
     if is_apart
         and (starts_reference(next)
-          or is_prose(run.steps, step, next)
+          or is_time_or_date(next)
           or starts_unknown_book(step, next, starts_reference)
           or (edge is not none and may_number_book(previous, step, next, starts_reference))) {
+      break
+    }
+
+    if is_apart and is_count(run.steps, step, next) {
+      if step.joint is :dot { run.count_after_dot = step.digits.to_int() }
       break
     }
 
@@ -291,9 +298,8 @@ fn is_time_or_date(text: Str) -> Bool {
   is_time_or_ordinal(text, :twenty_four_hour) or prose.starts_with_date(text)
 }
 
-// Whether a step's number, which `text` starts with, is a time, a date or a count.
-fn is_prose(steps: [Step], step: Step, text: Str) -> Bool {
-  if is_time_or_date(text) { return true }
+// Whether a step's number, which `text` starts with, is a count.
+fn is_count(steps: [Step], step: Step, text: Str) -> Bool {
   if not prose.starts_with_count(text) { return false }
   match step.joint {
     :dot => true

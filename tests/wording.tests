@@ -128,8 +128,9 @@ test "calling the next number a verse never turns a reading's last verse into a 
       // A reading whose first chapter has the word may put it after its later chapters too.
       if mark == " " and reading.contains("vv.") { continue }
       [reference] = reader.find(text) else panic("not one reference: {text}")
-      if reference.end == reading.size {
-        expect reference.outcome == :passage(passage)
+      if text == "Esdras 2,5. {last} vs 3" {
+        // A number that's no later verse is a count here, since "vs" may be "versus".
+        expect [reference] == reader.find("Esdras 2,5")
       } else {
         expect (text, reference.outcome) == (text, :flagged(:ambiguous_numbers))
       }
