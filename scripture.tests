@@ -804,3 +804,22 @@ test "a count, a time or a date after a dot still ends a list" {
 
 expect found("Lk 13, 1. {each("10 am", "12 noon", "9 o'clock", "2 cor 5")}")[0]
   == "Lk 13, 1 = Luke 13:1"
+
+test "a list that stops at a space before half-verse letters is flagged" {
+  (typed, rest) = each(
+    ("Ps 23:1-3", " a, 3 b-4"),
+    ("Ps 23:3", " b-4"),
+    ("Ps 51:3-4, 5-6", " ab, 12-13"),
+    ("Ps 23:1, 2", " c-4"),
+  )
+  expect_left(typed, rest, unreadable_flag)
+}
+
+expect found("Ps 23:1-6 or 1-3 a, 4")[1] == "1-3 {unreadable_flag}"
+
+test "other letters after a space don't flag a reading" {
+  expect found("Ps 23:1-3 {each("a psalm of David", "a, then", "Ben, 10 am")}")
+    == ["Ps 23:1-3 = Psalm 23:1-3"]
+  expect found("Mk 1:1, 3 f., 9") == ["Mk 1:1, 3 f., 9 = Mark 1:1, 3-4, 9"]
+  expect found("Ps 23 A, 10 am") == ["Ps 23 = Psalm 23"]
+}
