@@ -25,3 +25,16 @@ test "a word after a list never takes away a later verse, with no flag" {
     }
   }
 }
+
+test "a space before half-verse letters never cuts a list short, with no flag" {
+  (style, space) = (each(Style.all), each(" ", "\u{a0}", "  "))
+  (at, to, also) = (style.divider, style.dash, style.separator)
+  start = "Esdras {each("1{at}3", "1{at}1{to}3", "1{at}1{also}2{to}3", "1{at}19{to}2{at}3")}"
+  for letters in ["a", "b", "e", "ab", "ac", "bce", "cdef", "A", "BC"] {
+    for rest in [", 5", ",5", ",\r\n  5", "-5", " – 5", "-\n5", ", 5 b-6"] {
+      text = "{start}{space}{letters}{rest}"
+      [reference] = reader.find(text) else panic("not one reference: {text}")
+      expect (text, reference.outcome) == (text, :flagged(:unreadable))
+    }
+  }
+}
