@@ -70,6 +70,8 @@ README.md lists what the text can't tell, under Limits.
 - Half verses are letters in alphabetical order, starting from a to e. They're kept as typed, in
   lower case, and aren't checked against the table. A lone `f` adds the next verse, and may be
   typed as in `3 f.`
+- After a space, letters only count as half verses if they stop at e or have no gap. So `3 ac, 5` and
+  `3 cdef, 5` are flagged, and `3 Ben, 10 am` isn't.
 - A later half without its number, as in `3a and b` or `3a, c`, is flagged as unreadable.
 - `the end` and `the end of the chapter` are read as `end`. An em dash before them counts as a space,
   so `Mt 24:14—the end will come` is flagged.

@@ -190,6 +190,11 @@ in `Lk 13, 8. 10-15. 19 is read by Anne`. So it does before `20 people came`, bu
 `50 people came`. A time or a date still ends it with no flag, and so does any spaced dot in the style
 of `Lk 13:8. 19`.
 
+**A space before half-verse letters.** A reference gets `Unreadable` if a space parts its last verse from
+such letters, and a comma or a dash and then a number follow them, as in `Ps 23:1-3 a, 3 b-4`. With
+anything else after the letters, it ends at that whole verse with no flag. That's right for
+`Ps 23:1-3 a psalm of David`, and wrong for `Ps 23:1-3 a and 5` or `Ps 23, 1-3 a. 5`.
+
 ## Limits
 The text can't always tell, and these get no flag. So look over a rewrite before you publish it.
 

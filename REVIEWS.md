@@ -51,7 +51,7 @@ README.md's limits.
   `; or 9:1` and `[or 9:1]` are missed too. Joining makes more whole chapters, so
   `Ps 23:1-3, 4-6 or 4` now becomes `Psalm 23 or 4`.
 - **A list may end early.** `Ps 27:1. 4. 13-14` gives only verse 1, as NOTES.md says. The later verses
-  are also lost in `Ps 51:3-4, 5-6 ab, 12-13`, `Acts 2:14(a), 36-41`, `Mk 1:1-8 and⏎12-13`,
+  are also lost in `Acts 2:14(a), 36-41`, `Mk 1:1-8 and⏎12-13`,
   `Lk 2:1-14⏎[15-20]` and `Genesis chapter 2 verses 7-9; chapter 3 verses 1-7`.
 - **A few verses may become whole chapters.** `Mark chapter 1, beginning at verse 29` gives all of
   Mark 1, `Jn 3. 16 is the text` all of John 3, and the slip `Jn 3;16` chapters 3 and 16.

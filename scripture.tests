@@ -815,7 +815,8 @@ test "a list that stops at a space before half-verse letters is flagged" {
   expect_left(typed, rest, unreadable_flag)
 }
 
-expect found("Ps 23:1-6 or 1-3 a, 4")[1] == "1-3 {unreadable_flag}"
+expect found("Ps 23:1-6 or 1-2, 3 a, 4")[1] == "1-2, 3 {unreadable_flag}"
+expect found("Ps 23:1-6 or 1-3 a, 4") == ["Ps 23:1-6 = Psalm 23"]
 
 test "other letters after a space don't flag a reading" {
   expect found("Ps 23:1-3 {each("a psalm of David", "a, then", "Ben, 10 am")}")

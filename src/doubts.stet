@@ -1,7 +1,8 @@
 // Doubts a reference whose numbers could be read, but may have taken in a word or left out a verse.
 
+import ./lexing { skip_spaces, split_word }
 import ./notation { Lead, Listing, read_listing }
-import ./numbers { Run, Step, is_parts }
+import ./numbers { Run, Step, is_parts, starts_with_further_number }
 import ./problem { Problem }
 
 // `has_chapter_word` says whether the word "chapter" stands before the run.
@@ -18,6 +19,8 @@ pub fn check_doubts(run: Run, lengths: [Int], lead: Lead?, has_chapter_word: Boo
       and fault(steps, lengths, lead) is not some(:unreadable) {
     fail :ambiguous_numbers
   }
+
+  if stops_before_half(run) and ends_in_verse(steps, lengths, lead) { fail :unreadable }
 }
 
 fn fault(steps: [Step], lengths: [Int], lead: Lead?) -> Problem? {
@@ -26,8 +29,8 @@ fn fault(steps: [Step], lengths: [Int], lead: Lead?) -> Problem? {
 }
 
 // Whether the steps can be read, and their last number is a verse.
-fn ends_in_verse(steps: [Step], lengths: [Int]) -> Bool {
-  entries = read_listing(steps, lengths).entries catch _ { return false }
+fn ends_in_verse(steps: [Step], lengths: [Int], lead: Lead? = none) -> Bool {
+  entries = read_listing(steps, lengths, lead).entries catch _ { return false }
   not entries[entries.size - 1].is_whole_chapters
 }
 
@@ -56,6 +59,16 @@ fn may_take_word_for_half(steps: [Step]) -> Bool {
       and is_parts(step.letters)
       and (step.letters[0] <= half[half.size - 1] or has_gap(step.letters))
   }
+}
+
+// As in "1-3 a, 5" or "3 b-4", but not the reader's name of "1-3 Ben, 10 am".
+fn stops_before_half(run: Run) -> Bool {
+  (word, rest) = split_word(skip_spaces(run.rest))
+  letters = word.lower_ascii()
+  run.steps[run.steps.size - 1].bracketing is :outside
+    and is_parts(letters)
+    and (letters[letters.size - 1] <= 'e' or not has_gap(letters))
+    and starts_with_further_number(rest)
 }
 
 fn has_gap(parts: Str) -> Bool {

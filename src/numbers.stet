@@ -555,6 +555,13 @@ pub fn skip_dash(text: Str) -> Str? {
   if mark is some(:dash) { skip_line_break(skip_spaces(rest)) else rest } else { none }
 }
 
+// Whether the text starts with a comma or a dash and then a number, which may be on the next line.
+pub fn starts_with_further_number(text: Str) -> Bool {
+  (mark, after_mark) = split_mark(skip_spaces(text))
+  next = skip_spaces(after_mark)
+  mark is some(:comma | :dash) and starts_with_digit(skip_line_break(next) else next)
+}
+
 // Skips the next line's indent too.
 fn skip_line_break(text: Str) -> Str? {
   skip_spaces(try (text.strip_prefix("\r\n") else text.strip_prefix("\n")))
