@@ -824,3 +824,20 @@ test "other letters after a space don't flag a reading" {
   expect found("Mk 1:1, 3 f., 9") == ["Mk 1:1, 3 f., 9 = Mark 1:1, 3-4, 9"]
   expect found("Ps 23 A, 10 am") == ["Ps 23 = Psalm 23"]
 }
+
+test "a psalm whose other number starts the next line is flagged" {
+  (typed, rest) =
+    each(("Ps 79", "(80):2-3"), ("Ps 80", "(79), 2-3. 15-16"), ("Ps 79", "[80]"), ("Ps 9", "(10)"))
+  expect_left(typed, "{each("\n", "\r\n", "\n  ", " \r\n\t")}{rest}", unreadable_flag)
+}
+
+test "any other bracket on the next line doesn't flag a reading" {
+  expect found("Psalm 23\n(2) Mk 1:1-8") == ["Psalm 23 = Psalm 23", "Mk 1:1-8 = Mark 1:1-8"]
+  (typed, rest) = each(
+    ("Psalm 23:1", "\n(2) Hymn"),
+    ("Mark 1", "\n(2) Hymn"),
+    ("Psalm 79", "\n\n(80)"),
+    ("Psalm 79", "\n(80 copies)"),
+  )
+  expect found("{typed}{rest}") == ["{typed} = {typed}"]
+}
