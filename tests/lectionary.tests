@@ -268,6 +268,25 @@ test "every pair of numbers is the psalm that the table means, or is flagged" {
   }
 }
 
+test "a psalm with two numbers is the table's or is flagged, wherever its line breaks" {
+  (greek, is_greek_first) = (each(1..150), each(true, false))
+  (first, second) = if is_greek_first { (greek, greek + 1) } else { (greek + 1, greek) }
+  for start in ["Ps ", "Ps 3:1; ", "Ps 1, 2 and "] {
+    for mark in [":", ",", "."] {
+      pieces: List<Text> = ["{start}{first}", " ", "(", "{second}", ")", mark, "1", "-", "2"]
+      for at in 1..pieces.size {
+        for line_break in ["\n", " \r\n\t "] {
+          text = pieces[..at].join("") + line_break + pieces[at..].join("")
+          [reference] = reader.find(text) else panic("not one reference: {text}")
+          :passage(passage) = reference.outcome else continue
+          expect (text, passage.other_number) == (text, some(greek))
+          expect passage.ranges.all(range => range.is_in_chapter(greek + 1))
+        }
+      }
+    }
+  }
+}
+
 test "any other pair, or a second psalm, is a choice" {
   typed = each(
     "Ps 115(116):12-13",
