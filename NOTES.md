@@ -6,6 +6,8 @@
 2. Should `10:30AM 7 January` be a time too? The rule for `AM` asks for a space, so it gives Amos 7.
 3. Should `Jude 1, v. 3` be flagged? `Jude 1` is a good verse, so it is. `Jude 1 v 3` and
    `Jude chapter 1, verse 3` are read.
+4. Is the 79 of `Ps 23; 79⏎(80)` "a psalm's only number"? It's flagged, since rule 11 would break
+   otherwise.
 
 README.md lists what the text can't tell, under Limits.
 
@@ -25,6 +27,7 @@ README.md lists what the text can't tell, under Limits.
 10. A verse comes back as optional exactly when I bracketed it within its reference, and none is lost
     or moved.
 11. A psalm with two numbers is given under my table's number or flagged, and never as its neighbor.
+    In the form `79 (80)`, that holds wherever its line breaks after the first.
 12. The ranges that my site is given are the ones that the citation shows.
 
 ## Other rules
@@ -134,7 +137,7 @@ README.md lists what the text can't tell, under Limits.
 - Any further chapter number counts as a second psalm, even the same one, as in `Ps 22(23):1; 23:4`.
   So do numbers after the bracket with no mark before them, as in `Ps 22(23) 1-3`.
 - A shorter form is flagged after any pair of numbers in a book of 150 chapters or more, whether or
-  not the pair could be read.
+  not the pair could be read. A wrapped pair is flagged in any such book too, with or without a numbering.
 
 **Shorter forms**
 - After `or`, the book is carried to numbers that give their own chapter and verse, or that start

@@ -184,6 +184,12 @@ and a word for verse after it would make it a chapter, the reference gets `Ambig
 such a word too, and no comma or semicolon stands just before the later word. So `Jn 1 vv. 1-5 v. 14`
 runs to 5:14, and `Gen 1, v. 1 - 2, v. 3` is flagged.
 
+**A psalm's other number on the next line.** A psalm gets `Unreadable` if its only number ends a line,
+and the next starts with a neighbor's number alone in a bracket, as in `Ps 79⏎(80):2-3`. So it does if
+the line breaks inside that bracket, and so does `Psalm 1⏎(2) Mk 1:1-8`. Other numbers don't count, so
+`Psalm 23⏎(2) Mk 1:1-8` is two passages, and `Ps 114⏎(116)` is your table's Psalm 114. A break just after
+the bracket, as in `Ps 79 (80)⏎:2-3`, gives the right psalm, but all of it.
+
 **A verse after a dot.** A number between a spaced dot and a word in lower case is taken for a count. If
 it's a later verse of the chapter that the reference ends in, the reference gets `AmbiguousNumbers`, as
 in `Lk 13, 8. 10-15. 19 is read by Anne`. So it does before `20 people came`, but not `2 hymns follow` or

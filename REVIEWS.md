@@ -17,11 +17,6 @@ The examples use `Rewrite` from Go, with the sample table. ⏎ is a line break.
 ### Bugs, worst first
 None of these gets a flag.
 
-**3. A psalm is given as its neighbor if the line breaks between its two numbers.**
-- Input: `Ps 79⏎(80):2-3`, which is `Ps 79 (80):2-3` wrapped at a space.
-- Right: Psalm 80(79):2-3, or a flag (NOTES.md, rule 11).
-- Got: all of Psalm 79, and the text `Psalm 79⏎(80):2-3`.
-
 **4. A later chapter loses its verse if its colon has a space after it and a word follows.**
 - Input: `Is 7:10-14; 8: 10 is read by Anne`.
 - Right: Isaiah 7:10-14; 8:10, or a flag, since "a colon always divides" (NOTES.md). It's read rightly

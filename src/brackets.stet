@@ -98,6 +98,14 @@ fn read_bracket(text: Str) -> Bracket? {
   Bracket { steps, last_joint: none, unclosed: depth, is_round, rest }
 }
 
+// Reads a number that's alone in a bracket, if a line breaks before that or inside it.
+pub fn read_wrapped_bracket(text: Str) -> (Int, Str)? {
+  inside = try skip_opener(skip_to_next_line(text) else skip_spaces(text))
+  (digits, after) = split_digits(skip_to_next_line(inside) else skip_spaces(inside))
+  (none, _, rest) = try read_closer(skip_to_next_line(after) else after) else return none
+  if text[..text.size - rest.size].has('\n') { (try digits.to_int(), rest) } else { none }
+}
+
 fn skip_opener(text: Str) -> Str? { text.strip_prefix("(") else text.strip_prefix("[") }
 
 // Reads a closing bracket, and the mark that may stand before it.
@@ -220,7 +228,7 @@ fn may_number_book(
   if number > last { return false }
   if starts_unknown_book(Step { ..step, joint: :semicolon }, text, starts_reference) { return true }
 
-  line = skip_blanks(skip_line_break(skip_blanks(split_digits(text).1)) else return false)
+  line = skip_to_next_line(split_digits(text).1) else return false
   starts_reference("{number} {line.cut('\n').0}")
 }
 

@@ -2,7 +2,7 @@
 
 import ./lexing { skip_spaces, split_word }
 import ./notation { Lead, Listing, read_listing }
-import ./numbers { Run, Step, is_parts, starts_with_further_number }
+import ./numbers { Run, Step, is_parts, read_wrapped_bracket, starts_with_further_number }
 import ./problem { Problem }
 
 // `has_chapter_word` says whether the word "chapter" stands before the run.
@@ -80,4 +80,17 @@ pub fn may_lose_later_verse(run: Run, listing: Listing, lengths: [Int]) -> Bool 
   number = run.count_after_dot else return false
   last = listing.ranges[listing.ranges.size - 1].last
   last.number < number <= lengths[last.chapter - 1]
+}
+
+// Whether a line break has parted the last of these psalms from its other number, as in "79 (80)".
+pub fn may_lose_other_number(run: Run, listing: Listing) -> Bool {
+  (other, rest) = read_wrapped_bracket(run.rest) else return false
+  last = run.steps[run.steps.size - 1]
+  may_be_psalm = listing.entries[listing.entries.size - 1].is_whole_chapters
+    or (rest.starts_with(":") and last.joint is not :colon)
+  may_be_psalm
+    and run.pair is none
+    and last is Step { letters: "", bracketing: :outside, .. }
+    and last.digits.to_int() is some(number)
+    and (number - other).abs() == 1
 }

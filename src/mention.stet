@@ -3,7 +3,7 @@
 import unicode
 import ./canon { Canon }
 import ./choices { blame_brackets, check_brackets, may_have_second_psalm }
-import ./doubts { check_doubts, may_lose_later_verse }
+import ./doubts { check_doubts, may_lose_later_verse, may_lose_other_number }
 import ./leftovers { stops_short }
 import ./lexing {
   first_char, is_past_number, is_rest, skip_spaces, split_digits, starts_with_digit,
@@ -467,6 +467,7 @@ pub fn Mention.selection(self, canon: Canon) -> Selection fails Problem {
   if psalm is some(own) and not listing.keeps_to(own.number) { fail :choice_of_verses }
   check_brackets(listing)
   if @is_cut_short { fail :unreadable }
+  if canon.books[book].may_be_psalms() and may_lose_other_number(@run, listing) { fail :unreadable }
   Selection { book, ranges: listing.ranges, other_number: psalm?.other_number }
 }
 

@@ -377,7 +377,7 @@ fn starts_unknown_book(step: Step, text: Str, starts_reference: fn(Str) -> Bool)
 // As in "; 1 Peter", where the table has no Peter, and its chapter starts the next line.
 fn starts_wrapped_book(step: Step, text: Str, starts_reference: fn(Str) -> Bool) -> Bool {
   (name, rest) = split_word(skip_spaces(split_digits(text).1))
-  line = skip_blanks(skip_line_break(skip_blanks(rest.trim_prefix("."))) else return false)
+  line = skip_to_next_line(rest.trim_prefix(".")) else return false
   starts_with_digit(line)
     and not (starts_reference(line) or is_time_or_date(line))
     and starts_unknown_book(step, "{step.digits} {name} 1", starts_reference)
@@ -533,7 +533,7 @@ fn read_wrapped_colon(previous: Step, text: Str, starts_reference: fn(Str) -> Bo
 
   if previous.joint is :colon or not previous.letters.is_empty() { return none }
   after_colon = try skip_spaces(text).strip_prefix(":")
-  (label, line) = split_label(skip_blanks(try skip_line_break(skip_blanks(after_colon))))
+  (label, line) = split_label(try skip_to_next_line(after_colon))
   if not starts_with_digit(line) or label is some(:chapter | :chapters) { return none }
 
   link = Link { joint: :colon, label, rest: line }
@@ -566,6 +566,9 @@ pub fn starts_with_further_number(text: Str) -> Bool {
 fn skip_line_break(text: Str) -> Str? {
   skip_spaces(try (text.strip_prefix("\r\n") else text.strip_prefix("\n")))
 }
+
+// Skips the spaces and tabs on both sides of the break too.
+fn skip_to_next_line(text: Str) -> Str? { skip_blanks(try skip_line_break(skip_blanks(text))) }
 
 fn split_mark(text: Str) -> (Joint?, Str) {
   if text.strip_prefix("--") is some(rest) { return (:dash, rest) }

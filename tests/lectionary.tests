@@ -271,7 +271,7 @@ test "every pair of numbers is the psalm that the table means, or is flagged" {
 test "a psalm with two numbers is the table's or is flagged, wherever its line breaks" {
   (greek, is_greek_first) = (each(1..150), each(true, false))
   (first, second) = if is_greek_first { (greek, greek + 1) } else { (greek + 1, greek) }
-  for start in ["Ps ", "Ps 3:1; ", "Ps 1, 2 and "] {
+  for start in ["Ps ", "Ps 3:1; ", "Ps 1 and 2 and "] {
     for mark in [":", ",", "."] {
       pieces: List<Text> = ["{start}{first}", " ", "(", "{second}", ")", mark, "1", "-", "2"]
       for at in 1..pieces.size {
