@@ -364,11 +364,13 @@ fn may_start_phrase(step: Step, after: Str, starts_reference: fn(Str) -> Bool) -
 // takes a chapter and a verse to tell that from ", 4 Hymn 450".
 fn starts_unknown_book(step: Step, text: Str, starts_reference: fn(Str) -> Bool) -> Bool {
   at_word = skip_spaces(split_digits(text).1)
-  (chapter, rest) = split_digits(skip_spaces(split_word(at_word).1.trim_prefix(".")))
+  (word, after_word) = split_word(at_word)
+  (chapter, rest) = split_digits(skip_spaces(after_word.trim_prefix(".")))
   has_verse = rest.get(0) is some(':' | '.' | ',') and starts_with_digit(rest[1..])
   step.digits is "1" | "2" | "3" | "4"
     and first_char(at_word) is some(c)
     and unicode.is_upper(c)
+    and not word.equals_no_case_ascii("to")
     and not chapter.is_empty()
     and (has_verse or step.joint is :semicolon)
     and not starts_reference(at_word)

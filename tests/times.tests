@@ -27,3 +27,7 @@ test "AM is Amos unless it follows an hour that's outside any reference" {
   has_amos = reader.find(notice).any(reference => notice[reference.start..] == "AM 7:12")
   expect has_amos == (name != "" or number is not 1..=12)
 }
+
+test "the To of a range isn't taken for a book that the table lacks" {
+  expect reader.rewrite("AMOS 1; 3 {each("TO", "To")} 5").text == "Amos 1; 3-5"
+}
