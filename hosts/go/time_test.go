@@ -61,6 +61,8 @@ func TestNothingEarlierIsReadAgainAtEachReference(t *testing.T) {
 		"shorter forms": "Ps 1,1" + flood("; 1-150") + flood(" or 2,1"),
 		"joined lines":  "1. Mt 5:1-\n3 " + flood("Jn 1,1 ") + flood("Ps 2. "),
 		"bare verses":   "Ps 119:1" + flood(", 3a, 5-170") + flood(" or 5-9"),
+		"verse words":   "Mk 1:1" + flood(", 40-2, v. 12, 1:40"),
+		"mass times":    flood("1.") + flood(" 10 AM 7"),
 		"open brackets": flood("Mk 1:1 (2; Ann ") + flood("Mk 1:1 (2, ") + flood("(") + flood(")"),
 	} {
 		t.Run(name, func(t *testing.T) { rewriteInTime(t, reader, notice, floodLimit) })
