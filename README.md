@@ -79,7 +79,7 @@ you gave, and either a `Passage` (a book, its ranges in reading order, and a cit
 The text is plain UTF-8, and not HTML. Goroutines may share a Reader.
 
 Citations use a book's `Name`. A typed name is looked up among the names and `Aliases` first, and
-then as the start of one. So to settle `Phil`, list it for one book.
+then as the start of one, unless it's `To`. So to settle `Phil`, list it for one book.
 
 ## Joined ranges
 A range is joined to the one typed just before it if it starts at the next verse of the same chapter,
@@ -134,6 +134,9 @@ A flagged reference is left as it was typed. Here ⏎ is a line break.
 | | `Mt 13:1-23 or 24-30`, `Ps 119 or 1-8` | The numbers after "or" may not be its verses. |
 | | `Gen 18:1-15 (21:1-7) 9-10` | The last verses could be in either chapter. |
 | | `Mt 5 to verse 7` | A number can't be what it's called. |
+| | `Is 6:1, 2 Cor⏎5:17` | It could end in the next book's number. |
+| | `Jn 1:1-5, v. 14` | The 5 could be a verse or a chapter. |
+| | `Lk 13, 8. 19 is read` | The 19 could be a verse or a count. |
 | `AmbiguousTitle` | `letter of John 3:1` | The title may mean another book. |
 | `Doubtful` | `Act 2` | It may not be scripture. |
 | `NoSuchChapter`, `NoSuchVerse` | `Mk 17:1`, `Mk 16:21` | It isn't in your table. |
@@ -142,6 +145,8 @@ A flagged reference is left as it was typed. Here ⏎ is a line break.
 | `ChoiceOfVerses` | `Ps 9(10)`, `Mt 13:1-23 (1-9)` | It's no choice that can be read, as listed above. |
 | `Unreadable` | `Mk 1:2:3` | The numbers make no sense. |
 | | `Mt 5:3a and b`, `Mt 5:⏎3-12`, `Mk 1:29 to⏎the end` | It's in pieces. |
+| | `Ps 79⏎(80):2-3`, `Ps 23:3 b-4` | A line break or a space has cut it short. |
+| | `Jn 14:1a—Do not let` | It could end in a word. |
 | `UnsafeToRewrite` | `Ps 23:1-6. 4` | Its citation would run into the text beside it. |
 
 A name gets `AmbiguousTitle` when it directly follows one of these on the same line, in any case of
@@ -202,7 +207,7 @@ anything else after the letters, it ends at that whole verse with no flag. That'
 `Ps 23:1-3 a psalm of David`, and wrong for `Ps 23:1-3 a and 5` or `Ps 23, 1-3 a. 5`.
 
 ## Limits
-The text can't always tell, and these get no flag. So look over a rewrite before you publish it.
+The text can't always tell, and these get no flag either. So look over a rewrite before you publish it.
 
 | Typed | Read as | If you meant otherwise, type |
 |-|-|-|
@@ -229,6 +234,9 @@ The text can't always tell, and these get no flag. So look over a rewrite before
 | `Jn 3:1-21 or 7-9` | Verses, and not hours or chapters | `or 7-9 pm`, `or Jn 7-9` |
 | `Mt 13:1-23 or 1-9 tomorrow` | A count, and no shorter form | `or 13:1-9 tomorrow` |
 | `Jn 3:1-21 or 16` | No shorter form, as it's no range | `or 3:16` |
+| `Mt 5,1-12,14` | From 5:1 to 12:14 | `Mt 5,1-12.14` |
+| `Lk 2:1-14 (15-20) 10:30` | Luke 10:30 too | `Lk 2:1-14 (15-20) at 10:30` |
+| `Ps 51,12-13.14 u. 17` | Only up to verse 14 | `Ps 51,12-13.14.17` |
 
 The flags for a time, a list's number, a wrapped name, a bracket and a shorter form are guesses. They
 catch some good references, and miss some bad ones. **A reading is safest on a line of its own,** with a
@@ -292,6 +300,8 @@ the reading is only tested. REVIEWS.md lists notices that are misread with no fl
 - Heeding "verse", "chapter" and "the end", and that a range in those words is given whole or
   flagged, wherever its line breaks.
 - Noticing a book's number that the reference before it has taken, or that ends the line before.
+- The other rules under "Where a reference meets other words". Every pair of neighboring psalms is
+  tried with a line break at each place after its first number.
 - Which brackets and pairs of psalm numbers are flagged. Generated readings with brackets, and shorter
   forms with half verses, are compared with a plain model. Every pair of neighboring psalms is tried
   in both numberings.

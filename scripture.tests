@@ -672,6 +672,20 @@ test "what the text can't tell is read as README.md says" {
     ("Jn 3:1-21 or 7-9", "John 3:1-21 or John 3:7-9"),
     ("Mt 13:1-23 or 1-9 tomorrow", "Matthew 13:1-23 or 1-9 tomorrow"),
     ("Jn 3:1-21 or 16", "John 3:1-21 or 16"),
+    ("Mt 5,1-12,14", "Matthew 5:1-12:14"),
+    ("Lk 2:1-14 (15-20) 10:30", "Luke 2:1-14, [15-20]; 10:30"),
+    ("Ps 51,12-13.14 u. 17", "Psalm 51:12-14 u. 17"),
+    ("Mk 4; 1 Peter this term", "Mark 4; 1 Peter this term"),
+    ("Ps 130:1a—De profundis", "Psalm 130:1a-1de profundis"),
+    ("JULY 11 AM 7:12-15", "JULY 11 AM 7:12-15"),
+    ("JN 3:16 AM 7:12-15", "JN 3:16 AM 7:12-15"),
+    ("10:30AM 7 January", "10:30Amos 7 January"),
+    ("Jn 1 vv. 1-5 v. 14", "John 1:1-5:14"),
+    ("Ps 114\n(116)", "Psalm 114\n(116)"),
+    ("Ps 79 (80)\n:2-3", "Psalm 80(79)\n:2-3"),
+    ("Lk 13:8. 19", "Luke 13:8. 19"),
+    ("Ps 23:1-3 a and 5", "Psalm 23:1-3 a and 5"),
+    ("Ps 23, 1-3 a. 5", "Psalm 23:1-3 a. 5"),
   )
   expect reader.rewrite(notice).text == rewritten
   expect reader.find(notice).all(reference => reference.outcome is :passage(_))
