@@ -2,9 +2,13 @@ import ./src/sample
 
 const reader = Reader.new(sample.books) catch _ { panic("the sample table is refused") }
 
+const with_thessalonians = Reader.new(sample.books + sample.thessalonians) catch _ {
+  panic("the table is refused")
+}
+
 // Shows each reference as it was typed, with its citation or its flag.
-fn found(text: Str) -> List<Text> {
-  reader.find(text).map(reference => {
+fn Reader.found(self, text: Str) -> List<Text> {
+  @find(text).map(reference => {
     typed = text[reference.start..reference.end]
     match reference.outcome {
       :passage(passage) => "{typed} = {passage.citation}"
@@ -12,6 +16,8 @@ fn found(text: Str) -> List<Text> {
     }
   })
 }
+
+fn found(text: Str) -> List<Text> { reader.found(text) }
 
 const numbers_flag = "! the numbers can be read in more than one way"
 
@@ -854,4 +860,31 @@ test "any other bracket on the next line doesn't flag a reading" {
     ("Psalm 79", "\n(80 copies)"),
   )
   expect found("{typed}{rest}") == ["{typed} = {typed}"]
+}
+
+test "a reading runs to the end, though a book's name starts with The" {
+  typed = each(
+    "Mk 1:29 to the end",
+    "Mk 1:29 TO THE END",
+    "Mark 1.29 - the end",
+    "Mark chapter 1, verse 29 to the end of the chapter",
+  )
+  expect with_thessalonians.rewrite(typed).text == "Mark 1:29-45"
+}
+
+expect with_thessalonians.rewrite("Mk 1:21-45 or 29 to the end").text
+  == "Mark 1:21-45 or Mark 1:29-45"
+
+expect with_thessalonians.rewrite("Mk 1:29 to the end; 1 Thess 5:16-24").text
+  == "Mark 1:29-45; 1 Thessalonians 5:16-24"
+
+test "a missing verse, a phrase after the end and the next book's number are still flagged" {
+  (typed, rest, flag) = each(
+    ("Mk 1:99 to the end", "", "! chapter 1 has no verse 99"),
+    ("Mk 1:29 to the end", " of Mass", numbers_flag),
+    ("Mt 24:14—the end", " will come", numbers_flag),
+    ("Is 61:1-2; 1", " Thess\n5:16-24", numbers_flag),
+  )
+  expect with_thessalonians.found("{typed}{rest}") == ["{typed} {flag}"]
+  expect with_thessalonians.rewrite("{typed}{rest}").text == "{typed}{rest}"
 }

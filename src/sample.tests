@@ -102,6 +102,12 @@ pub const books: List<Book> = [
   Book { name: "Jude", aliases: [], chapter_lengths: [25] },
 ]
 
+// The sample lacks these two, whose names start with an ordinary word.
+pub const thessalonians: List<Book> = [
+  Book { name: "1 Thessalonians", aliases: ["1 Thess"], chapter_lengths: [10, 20, 13, 18, 28] },
+  Book { name: "2 Thessalonians", aliases: ["2 Thess"], chapter_lengths: [12, 17, 18] },
+]
+
 // Spells out both ends of each range, so that a test needn't trust the code that writes citations.
 pub fn spelled_out(ranges: [Range]) -> Text {
   spelled_ranges = ranges.map(range => {
