@@ -1,0 +1,66 @@
+// Reads notices with every book of the Bible, where more words start a name than in the sample.
+
+import /scripture { Reader }
+import /src/canon { Book }
+import /src/sample
+import ./readings { Style }
+
+const other_names: List<Text> = [
+  "Exodus", "Leviticus", "Numbers", "Deuteronomy", "Joshua", "Ruth", "1 Samuel", "2 Samuel",
+  "1 Kings", "2 Kings", "1 Chronicles", "2 Chronicles", "Ezra", "Nehemiah", "Tobit", "Judith",
+  "Esther", "1 Maccabees", "2 Maccabees", "Job", "Proverbs", "Ecclesiastes", "Wisdom", "Sirach",
+  "Jeremiah", "Lamentations", "Baruch", "Ezekiel", "Daniel", "Hosea", "Joel", "Obadiah", "Micah",
+  "Nahum", "Habakkuk", "Zephaniah", "Haggai", "Zechariah", "Malachi", "Romans", "Galatians",
+  "Ephesians", "Colossians", "1 Timothy", "2 Timothy", "Titus", "Hebrews", "James", "1 Peter",
+  "2 Peter", "3 John", "Revelation",
+]
+
+// Only its name matters, so its chapters are made up.
+fn book(name: Str) -> Book {
+  Book { name, aliases: [], chapter_lengths: List.filled(12, 30) }
+}
+
+const books: List<Book> = sample.books + sample.thessalonians + other_names.map(name => book(name))
+const reader = Reader.new(books) catch _ { panic("the table is refused") }
+
+expect books.size == 73
+
+test "each example in README.md's first table gives its citation, with the sample or every book" {
+  (typed, citation) = each(
+    ("Is 42,1-4.6-7", "Isaiah 42:1-4, 6-7"),
+    ("Ps. 29:1-2, 3ac-4, 3b and 9b-10", "Psalm 29:1-2, 3ac-4, 3b, 9b-10"),
+    ("Ps 51:3-4, 5-6, 12-13, 14", "Psalm 51:3-6, 12-14"),
+    ("I Cor 12:31–13:13; 15:1-11", "1 Corinthians 12:31-13:13; 15:1-11"),
+    ("Mark 1.29-end", "Mark 1:29-45"),
+    ("Luke chapter 2, verses 1 to 14", "Luke 2:1-14"),
+    ("Mk 1:29 to the end", "Mark 1:29-45"),
+    ("Mk 1:40 to chapter 2 verse 12", "Mark 1:40-2:12"),
+    ("Jude 17, 20f", "Jude 1:17, 20-21"),
+    ("Ps 42, 43", "Psalm 42; 43"),
+    ("Jn 1,1-18 or 1,1-5", "John 1:1-18 or John 1:1-5"),
+    ("Mt 13:1-23 or 1-9, 18-23", "Matthew 13:1-23 or Matthew 13:1-9, 18-23"),
+    ("Jn 1:(1-9) 10-18", "John 1:[1-9], 10-18"),
+    ("Gen 18:1-15 (21:1-7)", "Genesis 18:1-15; [21:1-7]"),
+    ("Ps 79 (80), 2-3. 15-16", "Psalm 80(79):2-3, 15-16"),
+  )
+  expect Reader.new(sample.books).rewrite(typed).text == citation
+  expect reader.rewrite(typed).text == citation
+}
+
+test "a range runs to the end, whatever the table lists" {
+  larger = Reader.new(books + [book(each("Enoch", "The", "1 The", "End", "Endor", "The End"))])
+  style = each(Style.all)
+  for to in [style.dash, " - ", " through "] {
+    for end in ["end", "End", "END", "the end", "The End", "THE END", "the end of the chapter"] {
+      for rest in ["", ".", "\nHymn 450", "; 1 Thessalonians 5:16-24", " John 3:16"] {
+        notice = "Mk 1{style.divider}29{to}{end}{rest}"
+        expect (notice, larger.rewrite(notice).text) == (notice, "Mark 1:29-45{rest}")
+      }
+    }
+  }
+}
+
+test "letters that may be a half verse or the next book's name are still flagged" {
+  notice = "Ps 23:1a,{each("Ex", "Est", "Amos")}\n3:1"
+  expect reader.find(notice).map(reference => reference.outcome) == [:flagged(:ambiguous_numbers)]
+}
