@@ -170,7 +170,8 @@ be the next book's had a chapter followed that name, as in `Is 6:1, 2 Cor⏎5:17
 `Mark 4 and 1 Corinthians this term`. So does `Ps 23:1, 2 John reads`. A reference's only number stays
 its own, as in `Psalm 2 John Smith reads`, and so does one that's not set apart, as in
 `Ps 23:1-2 John Smith reads`. A name that your table lacks only counts after a semicolon, and if its
-chapter starts the next line. So without Peter, `Mk 4; 1 Peter this term` gives Mark 1 too.
+chapter starts the next line. So without Peter, `Mk 4; 1 Peter this term` gives Mark 1 too. A reference
+that ends in "end" or "the end" doesn't end in a number, so this rule never flags it.
 
 **A word after a half verse's dash.** Letters straight after that dash end the range only if they come
 later than the half and have no gap, as in `Jn 14:1a-c` or `1a-bc`. Any others that could be half

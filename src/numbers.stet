@@ -230,6 +230,7 @@ pub fn read_run(
   }
 
   may_end_in_book_number = last.bracketing is :outside
+    and last.letters != "end"
     and with_chapter(at_last) is some(named)
     and ((may_repeat_name(last) and repeats_book(named))
       or (may_stand_apart(carried_mark else run.mark(), last)
