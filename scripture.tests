@@ -888,3 +888,41 @@ test "a missing verse, a phrase after the end and the next book's number are sti
   expect with_thessalonians.found("{typed}{rest}") == ["{typed} {flag}"]
   expect with_thessalonians.rewrite("{typed}{rest}").text == "{typed}{rest}"
 }
+
+test "The is no book, with or without a number" {
+  notice = each(
+    "The 12 days of Christmas",
+    "THE 10:30 CHOIR",
+    "1. The 5:15 bus",
+    "May 2 The 3 choirs sing.",
+    "1 The 5:16-24",
+  )
+  expect with_thessalonians.found(notice) == []
+}
+
+test "The doesn't flag the reference before it" {
+  (notice, rewritten) = each(
+    ("Ps 23:1, 2 The Lord is my shepherd", "Psalm 23:1-2 The Lord is my shepherd"),
+    ("Read Genesis 1 and 2. The group meets at 7.", "Read Genesis 1; 2. The group meets at 7."),
+  )
+  expect with_thessalonians.rewrite(notice).text == rewritten
+}
+
+test "other abbreviations of Thessalonians are still names" {
+  expect with_thessalonians.rewrite("1 {each("Th", "Thes")} 5:16-24").text
+    == "1 Thessalonians 5:16-24"
+  expect with_thessalonians.found("Thess 5:16-24")
+    == ["Thess 5:16-24 ! the book could be 1 Thessalonians or 2 Thessalonians"]
+}
+
+test "The is only a book under the very name that the table lists" {
+  var letters = sample.thessalonians
+  letters[0].aliases.push("1 The")
+  letters[1].aliases.push("2 The")
+  listing = Reader.new(sample.books + letters)
+  expect listing.rewrite("1 The 5:16-24").text == "1 Thessalonians 5:16-24"
+  expect listing.rewrite("Is 61:1-2; 2 The 3:1").text == "Isaiah 61:1-2; 2 Thessalonians 3:1"
+  expect listing.found("Is 61:1-2; 2 The\n3:1") == ["Is 61:1-2; 2 {numbers_flag}"]
+  expect listing.rewrite("Mk 1:29 to the end").text == "Mark 1:29-45"
+  expect listing.found("The 12 days of Christmas") == []
+}
