@@ -64,3 +64,34 @@ test "letters that may be a half verse or the next book's name are still flagged
   notice = "Ps 23:1a,{each("Ex", "Est", "Amos")}\n3:1"
   expect reader.find(notice).map(reference => reference.outcome) == [:flagged(:ambiguous_numbers)]
 }
+
+const after_the: List<Text> = ["", " Lord is", " 3 choirs", " 2:15 bus", " 1.3", ". 2", "\n2:15"]
+
+test "a notice whose only name is an unlisted The has no reference" {
+  number = each("", "1", "1 ", "2 ", "3 ", "1. ", "II ", "2nd ", "First ", "1\n", "1 St ")
+  (before, word) = (each("", "May ", "(", "Revelation of "), each("The", "THE", "the", "tHe"))
+  for rest in after_the + [" chapter 2"] {
+    notice = "{before}{number}{word}{rest}"
+    expect (notice, reader.find(notice).size) == (notice, 0)
+  }
+}
+
+test "an unlisted The changes nothing in the reading before it" {
+  style = each(Style.all)
+  (at, to) = (style.divider, style.dash)
+  start = each("Mk 4", "Is 6{at}1", "Lk 2{at}1 [3{to}7]", "Jn 1{at}1{to}18 or 1{at}3{to}5")
+  reading = "{start}{each(", ", ",", "; ", " and ", " - ", ".")}{each(1..=3)}"
+  expected = reader.find(reading)
+  for word in [" The", " THE", ". The"] {
+    for rest in after_the {
+      notice = "{reading}{word}{rest}"
+      expect (notice, reader.find(notice)) == (notice, expected)
+    }
+  }
+}
+
+test "listing The by itself doesn't make it a book with a number" {
+  listing = Reader.new(books + [Book { ..book("Thecla"), aliases: ["The"] }])
+  before = each("", "1 ", "2. ", "1\n")
+  expect listing.rewrite("{before}The 2:15").text == "{before}Thecla 2:15"
+}
