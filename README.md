@@ -79,7 +79,7 @@ you gave, and either a `Passage` (a book, its ranges in reading order, and a cit
 The text is plain UTF-8, and not HTML. Goroutines may share a Reader.
 
 Citations use a book's `Name`. A typed name is looked up among the names and `Aliases` first, and
-then as the start of one, unless it's `To`. So to settle `Phil`, list it for one book.
+then as the start of one, unless it's `To` or `The`. So to settle `Phil`, list it for one book.
 
 ## Joined ranges
 A range is joined to the one typed just before it if it starts at the next verse of the same chapter,
@@ -177,6 +177,11 @@ that ends in "end" or "the end" doesn't end in a number, so this rule never flag
 later than the half and have no gap, as in `Jn 14:1a-c` or `1a-bc`. Any others that could be half
 verses get `Unreadable`, as in `Jn 13:34a—A new commandment`, `Jn 14:1a—Do not let` or `1a-ce`, unless
 the reference runs backwards. A word that passes this test is still taken, as in `Ps 130:1a—De profundis`.
+
+**The word "The".** In any case of letters, and with or without a book's number, `The` is no book unless
+your table lists that very name. It isn't reported, and leaves the reference before it alone, as in
+`Ps 23:1, 2 The Lord is my shepherd`. So `1 The 5:16` has no reference, and `Is 61:1-2; 1 The 5:16` gives
+Isaiah 1 too. Type `1 Th` or `1 Thes`, or list `1 The` and `2 The`, which leaves `The` by itself a word.
 
 **Mass times.** `AM` in capitals is no book after an hour from 1 to 12 and a space, with or without
 minutes, unless that number belongs to a reference, as in `PS 85:9-10 AM 7:12-15`. `To`, in any case of
@@ -291,7 +296,8 @@ the reading is only tested. REVIEWS.md lists notices that are misread with no fl
   the start, after a semicolon or after a whole chapter.
 - That a name that fits no book gives no passage, and that one is flagged if its number is missing or
   in doubt, as in `Cor 13:1` or `1. John 3:1`.
-- Telling the `AM` and the `To` of a time from a book.
+- Telling `The`, and the `AM` and the `To` of a time, from a book.
+- That each example in the first table gives its citation, with the sample and with all 73 books.
 - Noticing a shorter form at all. For one that lacks its chapter, that it's given the longer form's,
   and that the longer form has its verses.
 - That a good table is accepted, and that a good reference isn't flagged or held back.

@@ -926,3 +926,5 @@ test "The is only a book under the very name that the table lists" {
   expect listing.rewrite("Mk 1:29 to the end").text == "Mark 1:29-45"
   expect listing.found("The 12 days of Christmas") == []
 }
+
+expect with_thessalonians.found("Is 61:1-2; 1 The 5:16") == ["Is 61:1-2; 1 = Isaiah 61:1-2; 1:1-31"]

@@ -281,8 +281,9 @@ pub fn Mention.rivals_of(self, canon: Canon, next: Mention, text: Str, end: Size
 pub fn Mention.wrapped_rivals(self, canon: Canon, gap: Str) -> List<Size> {
   number = read_wrapped_ordinal(gap) else return []
   name = read_heading(canon, @text)?.name else return []
-  if name.number is not none { return [] }
-  canon.books_fitting(Name { ..name, number }).filter(
+  numbered = Name { ..name, number }
+  if name.number is not none or is_unlisted_word(canon, numbered.key()) { return [] }
+  canon.books_fitting(numbered).filter(
     book => not @books.has(book) and may_exist(@run.steps, canon.books[book].chapter_lengths)
   )
 }
@@ -518,10 +519,14 @@ fn read_heading(canon: Canon, text: Str) -> Heading? {
 
   if books.is_empty() { return none }
 
-  // As in "9:00 TO 11:15", which would otherwise be the start of Tobit.
   key = name.key()
-  if key == "to" and not canon.lists(key) { return none }
+  if is_unlisted_word(canon, key) { return none }
   Heading { name, key, books, text, numbers, chapter_word }
+}
+
+// As in "9:00 TO 11:15" or "1. The 5:15 bus", which would otherwise start Tobit or 1 Thessalonians.
+fn is_unlisted_word(canon: Canon, key: Str) -> Bool {
+  (key == "to" or skip_spaces(split_digits(key).1) == "the") and not canon.lists(key)
 }
 
 // As in 2c, which would otherwise be the start of 2 Corinthians. `text` starts with the name.

@@ -371,7 +371,7 @@ fn starts_unknown_book(step: Step, text: Str, starts_reference: fn(Str) -> Bool)
   step.digits is "1" | "2" | "3" | "4"
     and first_char(at_word) is some(c)
     and unicode.is_upper(c)
-    and not word.equals_no_case_ascii("to")
+    and word.lower_ascii() is not "to" | "the"
     and not chapter.is_empty()
     and (has_verse or step.joint is :semicolon)
     and not starts_reference(at_word)
