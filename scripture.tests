@@ -928,3 +928,26 @@ test "The is only a book under the very name that the table lists" {
 }
 
 expect with_thessalonians.found("Is 61:1-2; 1 The 5:16") == ["Is 61:1-2; 1 = Isaiah 61:1-2; 1:1-31"]
+
+test "the AM of a time isn't Amos, though no space stands before it" {
+  notice = each(
+    "Meet at 10:30AM 7 January",
+    "Mass is at 9.30AM. 5 servers are needed.",
+    "Masses: 8:00AM 9:15 and 11",
+  )
+  expect with_thessalonians.found(notice) == []
+}
+
+test "a reading beside such a time is still read" {
+  (notice, rewritten) = each(
+    ("Lk 2:1-14, 10:30AM 7 January", "Luke 2:1-14, 10:30AM 7 January"),
+    ("10:30AM Am 7:12-15", "10:30AM Amos 7:12-15"),
+    ("PS 85:9-10 AM 7:12-15", "Psalm 85:9-10 Amos 7:12-15"),
+  )
+  expect with_thessalonians.rewrite(notice).text == rewritten
+  expect with_thessalonians.find(notice).all(reference => reference.outcome is :passage(_))
+}
+
+test "such a time stays as typed beside a flagged reference" {
+  expect_left("Mk 17:1", ", 10:30AM 7 January", "! the book has no chapter 17")
+}
