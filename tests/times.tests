@@ -13,7 +13,7 @@ const reader = Reader.new([
 test "a notice of only times has no reference" {
   (hour, minutes) = (each(1..=12), each("", ":00", ".30", ":59"))
   before = each("", "Mass at ", "(", "Time:", "8-", "8:15–", "8/", "Sunday 7\n")
-  for unit in [" AM", "\u{202f}AM", "  AM.", " am", " A.M.", " PM", ""] {
+  for unit in ["AM", "AM.", " AM", "\u{202f}AM", "  AM.", " am", " A.M.", " PM", ""] {
     for rest in ["7 January", "5 servers", "11:15", "TO 11:15", "To 12", "to 11:15"] {
       notice = "{before}{hour}{minutes}{unit} {rest}"
       expect (notice, reader.find(notice).size) == (notice, 0)
@@ -26,6 +26,12 @@ test "AM is Amos unless it follows an hour that's outside any reference" {
   notice = "{name}{number.zero_pad(each(1, 2))}{minutes} AM 7:12"
   has_amos = reader.find(notice).any(reference => notice[reference.start..] == "AM 7:12")
   expect has_amos == (name != "" or number is not 1..=12)
+}
+
+test "a space before AM makes no difference to whether it's Amos after hours and minutes" {
+  clock = "{each(0..=24).zero_pad(each(1, 2))}{each(":10", ".05", ":5", ":100")}"
+  expect reader.find("{clock}AM 7:12").map(reference => reference.outcome)
+    == reader.find("{clock} AM 7:12").map(reference => reference.outcome)
 }
 
 test "the To of a range isn't taken for a book that the table lacks" {
