@@ -3,10 +3,9 @@
 ## Open questions about the spec
 1. Is a name that the table lacks "the next book"? It can't be told from a reader's, as in
    `Ps 1; 2 Anne reads`, so it only counts in the form `; 1 Peter⏎2:4`.
-2. Should `10:30AM 7 January` be a time too? The rule for `AM` asks for a space, so it gives Amos 7.
-3. Should `Jude 1, v. 3` be flagged? `Jude 1` is a good verse, so it is. `Jude 1 v 3` and
+2. Should `Jude 1, v. 3` be flagged? `Jude 1` is a good verse, so it is. `Jude 1 v 3` and
    `Jude chapter 1, verse 3` are read.
-4. Is the 79 of `Ps 23; 79⏎(80)` "a psalm's only number"? It's flagged, since rule 11 would break
+3. Is the 79 of `Ps 23; 79⏎(80)` "a psalm's only number"? It's flagged, since rule 11 would break
    otherwise.
 
 README.md lists what the text can't tell, under Limits.

@@ -183,11 +183,11 @@ your table lists that very name. It isn't reported, and leaves the reference bef
 `Ps 23:1, 2 The Lord is my shepherd`. So `1 The 5:16` has no reference, and `Is 61:1-2; 1 The 5:16` gives
 Isaiah 1 too. Type `1 Th` or `1 Thes`, or list `1 The` and `2 The`, which leaves `The` by itself a word.
 
-**Mass times.** `AM` in capitals is no book after an hour from 1 to 12 and a space, with or without
-minutes, unless that number belongs to a reference, as in `PS 85:9-10 AM 7:12-15`. `To`, in any case of
+**Mass times.** `AM` in capitals is no book after an hour from 1 to 12, with or without minutes or a
+space, unless that number belongs to a reference, as in `PS 85:9-10 AM 7:12-15`. `To`, in any case of
 letters, is no book unless your table lists it. Neither is reported. So `JULY 11 AM 7:12-15` and
-`JN 3:16 AM 7:12-15` have no reference, and need `Am` or `AMOS`. With no space, as in `10:30AM 7 January`,
-or after a tab or a line break, `AM` is still Amos.
+`JN 3:16 AM 7:12-15` have no reference, and need `Am` or `AMOS`. After a tab or a line break, `AM` is
+still Amos.
 
 **A word for verse after a verse.** If a number would be a good verse were the reference to stop there,
 and a word for verse after it would make it a chapter, the reference gets `AmbiguousNumbers`, as

@@ -685,7 +685,7 @@ test "what the text can't tell is read as README.md says" {
     ("Ps 130:1a—De profundis", "Psalm 130:1a-1de profundis"),
     ("JULY 11 AM 7:12-15", "JULY 11 AM 7:12-15"),
     ("JN 3:16 AM 7:12-15", "JN 3:16 AM 7:12-15"),
-    ("10:30AM 7 January", "10:30Amos 7 January"),
+    ("JN 3:16AM 7:12-15", "JN 3:16AM 7:12-15"),
     ("Jn 1 vv. 1-5 v. 14", "John 1:1-5:14"),
     ("Ps 114\n(116)", "Psalm 114\n(116)"),
     ("Ps 79 (80)\n:2-3", "Psalm 80(79)\n:2-3"),

@@ -32,18 +32,17 @@ pub fn starts_with_time(text: Str, dial: Dial) -> Bool {
 
 // Whether the text starts with the AM of a time, whose hour and any minutes end the text before it.
 pub fn is_am_of_time(before: Str, text: Str) -> Bool {
-  text.starts_with("AM") and split_word(text).0 == "AM" and ends_with_hour_and_space(before)
+  text.starts_with("AM") and split_word(text).0 == "AM" and ends_with_hour(before)
 }
 
-fn ends_with_hour_and_space(text: Str) -> Bool {
-  (to_space, space) = unicode.split_suffix_where(text, is_space)
-  token = unicode.split_suffix_where(to_space, c => c.is_digit() or c is ':' | '.').1
+fn ends_with_hour(text: Str) -> Bool {
+  trimmed = unicode.split_suffix_where(text, is_space).0
+  token = unicode.split_suffix_where(trimmed, c => c.is_digit() or c is ':' | '.').1
   clock = unicode.split_prefix_where(token, c => not c.is_digit()).1
 
   // The 1 of R1 is no hour.
-  letters = unicode.split_suffix_where(to_space.trim_suffix(clock), is_letter).1
-  not space.is_empty()
-    and letters.is_empty()
+  letters = unicode.split_suffix_where(trimmed.trim_suffix(clock), is_letter).1
+  letters.is_empty()
     and split_digits(clock).0.to_int() != 0
     and skip_clock(clock, :twelve_hour) is some("")
 }

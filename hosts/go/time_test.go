@@ -63,6 +63,7 @@ func TestNothingEarlierIsReadAgainAtEachReference(t *testing.T) {
 		"bare verses":   "Ps 119:1" + flood(", 3a, 5-170") + flood(" or 5-9"),
 		"verse words":   "Mk 1:1" + flood(", 40-2, v. 12, 1:40"),
 		"mass times":    flood("1.") + flood(" 10 AM 7"),
+		"cramped times": flood("1.") + flood("10:30AM 7.") + flood("1.1AM"),
 		"open brackets": flood("Mk 1:1 (2; Ann ") + flood("Mk 1:1 (2, ") + flood("(") + flood(")"),
 	} {
 		t.Run(name, func(t *testing.T) { rewriteInTime(t, reader, notice, floodLimit) })
