@@ -1,12 +1,8 @@
 # Notes
 
 ## Open questions about the spec
-1. Is a name that the table lacks "the next book"? It can't be told from a reader's, as in
-   `Ps 1; 2 Anne reads`, so it only counts in the form `; 1 Peter⏎2:4`.
-2. Should `Jude 1, v. 3` be flagged? `Jude 1` is a good verse, so it is. `Jude 1 v 3` and
-   `Jude chapter 1, verse 3` are read.
-3. Is the 79 of `Ps 23; 79⏎(80)` "a psalm's only number"? It's flagged, since rule 11 would break
-   otherwise.
+1. Should `Is 61:1-2; 1 The 5:16` be flagged? An unlisted `The` is no book and flags nothing, so the 1
+   is Isaiah's first chapter. It can't be told from the 2 of `Genesis 1; 2 The 5:15 bus`.
 
 README.md lists what the text can't tell, under Limits.
 
@@ -28,6 +24,8 @@ README.md lists what the text can't tell, under Limits.
 11. A psalm with two numbers is given under my table's number or flagged, and never as its neighbor.
     In the form `79 (80)`, that holds wherever its line breaks after the first.
 12. The ranges that my site is given are the ones that the citation shows.
+13. Each example in README.md's first table gives its citation when my table has every book of the
+    Bible, just as it does with the sample.
 
 ## Other rules
 **Names**
@@ -69,6 +67,8 @@ README.md lists what the text can't tell, under Limits.
 - A second way to read some numbers counts only if it exists and moves forwards through the book.
 - In a book of one chapter, bare numbers are verses, but `Jude 1,3` is 1:3.
 - `Luke chapters 1, 3` and `Jude chapter 1` are flagged, since the word disagrees with those rules.
+- `Jude 1, v. 3` is flagged, since `Jude 1` is a good verse. `Jude 1 v 3` and `Jude chapter 1, verse 3`
+  are read.
 - Half verses are letters in alphabetical order, starting from a to e. They're kept as typed, in
   lower case, and aren't checked against the table. A lone `f` adds the next verse, and may be
   typed as in `3 f.`
@@ -137,6 +137,7 @@ README.md lists what the text can't tell, under Limits.
   So do numbers after the bracket with no mark before them, as in `Ps 22(23) 1-3`.
 - A shorter form is flagged after any pair of numbers in a book of 150 chapters or more, whether or
   not the pair could be read. A wrapped pair is flagged in any such book too, with or without a numbering.
+- A wrapped pair is flagged even after another psalm, as in `Ps 23; 79⏎(80)`, where ⏎ is a line break.
 
 **Shorter forms**
 - After `or`, the book is carried to numbers that give their own chapter and verse, or that start
