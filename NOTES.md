@@ -46,6 +46,7 @@ README.md lists what the text can't tell, under Limits.
 - An unlisted abbreviation that's also a month, such as `Mar`, needs a colon after its chapter.
 - A number that's joined to small letters from a to f, as in `2c`, is no name unless it's listed.
 - A number that's joined to a letter before it is no hour, so `R1 AM 7:12` gives Amos.
+- An `AM` that's joined to a reference's own number is a part of it, so `PS 85:9-10AM` is unreadable.
 - Web and e-mail addresses are passed over. More than 64 bytes before an `@` are no address.
 
 **Titles**

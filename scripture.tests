@@ -951,3 +951,7 @@ test "a reading beside such a time is still read" {
 test "such a time stays as typed beside a flagged reference" {
   expect_left("Mk 17:1", ", 10:30AM 7 January", "! the book has no chapter 17")
 }
+
+test "an AM that's joined to a reference's own number is unreadable" {
+  expect_left("PS 85:9-10AM", " 7:12-15", unreadable_flag)
+}
