@@ -1,11 +1,5 @@
 # Notes
 
-## Open questions about the spec
-1. Should `Is 61:1-2; 1 The 5:16` be flagged? An unlisted `The` is no book and flags nothing, so the 1
-   is Isaiah's first chapter. It can't be told from the 2 of `Genesis 1; 2 The 5:15 bus`.
-
-README.md lists what the text can't tell, under Limits.
-
 ## Rules that must always hold
 1. A passage that I'm given exists: its chapters and verses are in my tables.
 2. Verses stay in the order that I typed them, and a verse that I skipped stays skipped.

@@ -220,6 +220,7 @@ The text can't always tell, and these get no flag either. So look over a rewrite
 | `Reading 1 John 3:16` | The letter | `Reading 1: John 3:16` |
 | `Ps 23:1—2 John 4` | Two verses and the Gospel | `Ps 23:1; 2 John 4` |
 | `Is 42:1-4; 1⏎John 3:1` | Isaiah 1 too, and the Gospel | `Is 42:1-4⏎1 John 3:1` |
+| `Is 61:1-2; 1 The 5:16` | Isaiah 1 too, unless your table lists `1 The` | `Is 61:1-2; 1 Thes 5:16` |
 | `3 John 1:4` | The Gospel, if your table lacks 3 John | The same, once 3 John is in your table |
 | `Luke 4:15 Eucharist` | A time, and no reference | `Luke 4:15. Eucharist` |
 | `Jn 3, 16 May` | All of John 3, and a date | `Jn 3:16. May` |
