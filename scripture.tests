@@ -1,25 +1,7 @@
 import ./src/sample
-
-const reader = Reader.new(sample.books) catch _ { panic("the sample table is refused") }
-
-const with_thessalonians = Reader.new(sample.books + sample.thessalonians) catch _ {
-  panic("the table is refused")
+import ./tests/helpers {
+  expect_flag, found, numbers_flag, sample_reader, unreadable_flag, with_thessalonians,
 }
-
-// Shows each reference as it was typed, with its citation or its flag.
-fn Reader.found(self, text: Str) -> List<Text> {
-  @find(text).map(reference => {
-    typed = text[reference.start..reference.end]
-    match reference.outcome {
-      :passage(passage) => "{typed} = {passage.citation}"
-      :flagged(problem) => "{typed} ! {problem}"
-    }
-  })
-}
-
-fn found(text: Str) -> List<Text> { reader.found(text) }
-
-const numbers_flag = "! the numbers can be read in more than one way"
 
 test "a week's readings are found in their order" {
   notice = "Readings: Is 42,1-4.6-7; Ps. 29:1-2, 3ac-4; 1Cor 1.3-9, 2 Cor 5:20–6:2 (Mt 3, 13-17)."
@@ -34,7 +16,7 @@ test "a week's readings are found in their order" {
 
 test "a passage has its book, its verses and its position in bytes" {
   [Reference { start: 11, end: 24, outcome: :passage(passage) }] =
-    reader.find("Évangile: Mk 1:9-11a, 4.") else panic("not one passage")
+    sample_reader.find("Évangile: Mk 1:9-11a, 4.") else panic("not one passage")
   expect sample.books[passage.book].name == "Mark"
   expect sample.spelled_out(passage.ranges) == "1:9-1:11a 1:4-1:4"
 }
@@ -71,22 +53,24 @@ test "an abbreviation isn't settled by which book has the verse" {
 }
 
 test "a notice is rewritten, apart from its flagged references" {
-  rewritten = reader.rewrite("Évangile — Mt 5,1-3a.7; Phil 2,5–11\r\nPs. 23 (sung), Mk 16,21.")
+  rewritten =
+    sample_reader.rewrite("Évangile — Mt 5,1-3a.7; Phil 2,5–11\r\nPs. 23 (sung), Mk 16,21.")
   expect rewritten.text == "Évangile — Matthew 5:1-3a, 7; Phil 2,5–11\r\nPsalm 23 (sung), Mk 16,21."
   expect rewritten.references.map(reference => reference.start) == [14, 27, 42, 57]
 }
 
-expect reader.rewrite("").text == "" and reader.rewrite("Coffee at 11.").text == "Coffee at 11."
+expect sample_reader.rewrite("").text == ""
+  and sample_reader.rewrite("Coffee at 11.").text == "Coffee at 11."
 
 test "a citation that would run into the text after it is left as typed" {
-  rewritten = reader.rewrite("Mk 1,1 / Ps 23:1-6. 4 / Lk 2,1")
+  rewritten = sample_reader.rewrite("Mk 1,1 / Ps 23:1-6. 4 / Lk 2,1")
   expect rewritten.text == "Mark 1:1 / Ps 23:1-6. 4 / Luke 2:1"
   expect rewritten.references[1].outcome == :flagged(:unsafe_to_rewrite)
 }
 
 test "a citation that would change a reference far away is left as typed" {
   notice = "1. Mt 5:1-\n3 {"Jn 1,1 ".repeat(each(0, 4, 20, 200))}Ps 2. Amen"
-  expect reader.rewrite(notice).text == notice
+  expect sample_reader.rewrite(notice).text == notice
 }
 
 test "a time, a date or a count after a reference isn't one of its verses" {
@@ -100,8 +84,9 @@ test "a time, a date or a count after a reference isn't one of its verses" {
     "7 Jan 10am",
     "3rd Sunday",
   )
-  expect reader.rewrite("Mt 5,1-3.20{joint}{prose}").text == "Matthew 5:1-3, 20{joint}{prose}"
-  expect reader.rewrite("Mt 5:20{joint}{prose}").text == "Matthew 5:20{joint}{prose}"
+  expect sample_reader.rewrite("Mt 5,1-3.20{joint}{prose}").text
+    == "Matthew 5:1-3, 20{joint}{prose}"
+  expect sample_reader.rewrite("Mt 5:20{joint}{prose}").text == "Matthew 5:20{joint}{prose}"
   expect found("Mt 5:20{joint}{prose}") == ["Mt 5:20 = Matthew 5:20"]
 }
 
@@ -113,7 +98,7 @@ test "the word end isn't taken from the words after a reference" {
     ("Mt 24:14—the end", " will come"),
   )
   expect found("{typed}{prose}") == ["{typed} {numbers_flag}"]
-  expect reader.rewrite("{typed}{prose}").text == "{typed}{prose}"
+  expect sample_reader.rewrite("{typed}{prose}").text == "{typed}{prose}"
 }
 
 test "a range may still run to the end" {
@@ -126,7 +111,7 @@ test "a range may still run to the end" {
 test "the number of a list's next item isn't added to a reading" {
   (typed, item) = each(("Is 42:1-4;\n2", ". Psalm 23"), ("Is 42:1-4,\r\n  2", ") Psalm 23"))
   expect found("{typed}{item}") == ["{typed} {numbers_flag}", "Psalm 23 = Psalm 23"]
-  expect reader.rewrite("1. {typed}{item}").text == "1. {typed}{item}"
+  expect sample_reader.rewrite("1. {typed}{item}").text == "1. {typed}{item}"
 }
 
 test "a list of verses may still wrap" {
@@ -200,7 +185,7 @@ expect found("Mt 5:1. (2) Hymn") == ["Mt 5:1 = Matthew 5:1"]
 
 expect found("Ps 23 (a)") == ["Ps 23 = Psalm 23"]
 
-expect reader.rewrite("Ps 23 (R. 1)/Mk 1,1/1 Cor 2 (2 Cor 3)").text
+expect sample_reader.rewrite("Ps 23 (R. 1)/Mk 1,1/1 Cor 2 (2 Cor 3)").text
   == "Psalm 23 (R. 1)/Mark 1:1/1 Corinthians 2 (2 Corinthians 3)"
 
 test "ordinary words, dates and addresses aren't references" {
@@ -256,7 +241,7 @@ test "a table may be in another language, and cite by abbreviations" {
 test "the book is carried into a shorter form, which is a passage of its own" {
   expect found("Jn 1,1-18 or 1,1-5.9-14")
     == ["Jn 1,1-18 = John 1:1-18", "1,1-5.9-14 = John 1:1-5, 9-14"]
-  expect reader.rewrite("Lk 2:22-40 (or 2:22-32)").text == "Luke 2:22-40 (or Luke 2:22-32)"
+  expect sample_reader.rewrite("Lk 2:22-40 (or 2:22-32)").text == "Luke 2:22-40 (or Luke 2:22-32)"
   expect found("Phil 2:6-11 or 2:6-8")[1] == "2:6-8 ! the book could be Philippians or Philemon"
   expect found("Ps 23 or {each("2 hymns", "10:30 am", "a hymn")}") == ["Ps 23 = Psalm 23"]
   expect found("Ps 23 or 2-3") == ["Ps 23 = Psalm 23", "2-3 {numbers_flag}"]
@@ -266,7 +251,7 @@ test "the book is carried into a shorter form, which is a passage of its own" {
 test "a shorter form's first verse isn't taken for a chapter" {
   (long, short) = each(("Lk 2:22-40", "22, 39-40"), ("Lk 2,22-40", "22.39-40"))
   expect found("{long} or {short}") == ["{long} = Luke 2:22-40", "{short} {numbers_flag}"]
-  expect reader.rewrite("{long} or {short}").text == "Luke 2:22-40 or {short}"
+  expect sample_reader.rewrite("{long} or {short}").text == "Luke 2:22-40 or {short}"
 }
 
 test "a book that isn't in the table keeps its number" {
@@ -369,8 +354,8 @@ test "the number after a repeated name is a chapter, however the range starts" {
 }
 
 test "two psalms need a semicolon or an and" {
-  expect reader.rewrite("Psalms 4, 8").text == "Psalm 4:8"
-  expect reader.rewrite("Psalms 4{each("; ", " and ")}8").text == "Psalm 4; 8"
+  expect sample_reader.rewrite("Psalms 4, 8").text == "Psalm 4:8"
+  expect sample_reader.rewrite("Psalms 4{each("; ", " and ")}8").text == "Psalm 4; 8"
 }
 
 expect found("a revelation to mark 50 years") == []
@@ -385,19 +370,20 @@ test "a name under a title that may mean another book is flagged, and left as ty
     ("Apocalypse of St ", "John 7,2-4.9-14"),
   )
   expect found("{title}{typed}") == ["{typed} {title_flag}"]
-  expect reader.rewrite("{title}{typed}").text == "{title}{typed}"
+  expect sample_reader.rewrite("{title}{typed}").text == "{title}{typed}"
 }
 
 test "a title doesn't reach the next reference" {
   notice = "First Epistle of St. Jn 4,7-10; Gospel: Jn 15,9-17"
   expect found(notice) == ["Jn 4,7-10 {title_flag}", "Jn 15,9-17 = John 15:9-17"]
-  expect reader.rewrite(notice).text == "First Epistle of St. Jn 4,7-10; Gospel: John 15:9-17"
+  expect sample_reader.rewrite(notice).text
+    == "First Epistle of St. Jn 4,7-10; Gospel: John 15:9-17"
 }
 
 test "a title's flag is carried into a shorter form" {
   notice = "I St John 3.1-3 or 3.1-2"
   expect found(notice) == ["John 3.1-3 {title_flag}", "3.1-2 {title_flag}"]
-  expect reader.rewrite(notice).text == notice
+  expect sample_reader.rewrite(notice).text == notice
 }
 
 test "a whole title that the table lists is read as its book" {
@@ -422,7 +408,7 @@ test "any other title is read by the name that it ends with" {
     ("A reading from the letter of\n", "John 3,16", "John 3:16"),
   )
   expect found("{title}{typed}") == ["{typed} = {citation}"]
-  expect reader.rewrite("{title}{typed}").text == "{title}{citation}"
+  expect sample_reader.rewrite("{title}{typed}").text == "{title}{citation}"
 }
 
 test "a title's number isn't a chapter or a verse of the reference before it" {
@@ -459,7 +445,7 @@ test "a title is still seen where the table lists a name with its saint" {
 test "a range may run to the end in words" {
   typed = "Mk 1:29 to the end{each("", " of the chapter")}"
   expect found(typed) == ["{typed} = Mark 1:29-45"]
-  expect reader.rewrite(typed).text == "Mark 1:29-45"
+  expect sample_reader.rewrite(typed).text == "Mark 1:29-45"
 }
 
 test "the end of anything but the chapter is flagged" {
@@ -482,7 +468,7 @@ test "a later number may be called a verse or a chapter" {
     ("Jude 3-v7", "Jude 1:3-7"),
   )
   expect found(typed) == ["{typed} = {citation}"]
-  expect reader.rewrite(typed).text == citation
+  expect sample_reader.rewrite(typed).text == citation
 }
 
 test "a number that can't be what it's called is flagged" {
@@ -504,8 +490,6 @@ test "a verse or a chapter of something else is flagged" {
 expect found("Mt 5:3 and {each("verses of a hymn", "chapter meeting", "v.")}")
   == ["Mt 5:3 = Matthew 5:3"]
 
-const unreadable_flag = "! the numbers can't be read as chapters and verses"
-
 test "a range in words that can't be followed to its end is flagged" {
   (typed, rest) = each(
     ("Mk 1:29", " to\nthe end"),
@@ -521,7 +505,7 @@ test "a range in words that can't be followed to its end is flagged" {
     ("Mk 1:4 to 12", " of chapter 2"),
   )
   expect found("{typed}{rest}") == ["{typed} {unreadable_flag}"]
-  expect reader.rewrite("{typed}{rest}").text == "{typed}{rest}"
+  expect sample_reader.rewrite("{typed}{rest}").text == "{typed}{rest}"
 }
 
 expect found("Mk 1:1-8 or 1:4 to\nthe end")[1] == "1:4 {unreadable_flag}"
@@ -567,7 +551,7 @@ test "a colon may still introduce a next line that has no verses" {
 test "a service's time isn't added to a reading, whatever the service is called" {
   typed = each("Lk 2:1-14, 10:30", "Lk 2:14 – 10.30", "Jn 3:16, 6:30", "Mk 1:1,\n18:30")
   expect found("{typed} Sung Mass") == ["{typed} {numbers_flag}"]
-  expect reader.rewrite("{typed} Sung Mass").text == "{typed} Sung Mass"
+  expect sample_reader.rewrite("{typed} Sung Mass").text == "{typed} Sung Mass"
 }
 
 expect found("Lk 2:1-14 or 10:30 Sung Mass") == ["Lk 2:1-14 = Luke 2:1-14", "10:30 {numbers_flag}"]
@@ -588,7 +572,7 @@ test "a chapter and a verse that don't stand as a time would are still read" {
 }
 
 test "a citation that would look like a time is left as typed" {
-  rewritten = reader.rewrite("Lk 2,1;10,30 is read")
+  rewritten = sample_reader.rewrite("Lk 2,1;10,30 is read")
   expect rewritten.text == "Lk 2,1;10,30 is read"
   expect rewritten.references[0].outcome == :flagged(:unsafe_to_rewrite)
 }
@@ -597,7 +581,7 @@ test "the number of a list's next item isn't added to a reading on the same line
   (mark, joint) = each((".", ";"), (")", ","))
   notice = "1{mark} Is 42:1-4{joint} 2{mark} Mk 1:1"
   expect found(notice) == ["Is 42:1-4{joint} 2 {numbers_flag}", "Mk 1:1 = Mark 1:1"]
-  expect reader.rewrite(notice).text == "1{mark} Is 42:1-4{joint} 2{mark} Mark 1:1"
+  expect sample_reader.rewrite(notice).text == "1{mark} Is 42:1-4{joint} 2{mark} Mark 1:1"
 }
 
 test "a last verse is kept if no list on its line has reached it" {
@@ -613,7 +597,7 @@ test "a letter isn't given as the Gospel when its line breaks after its number" 
   notice = "Second reading: 1\nJohn 3:1-3 or 3:1"
   flag = "! the book could be 1 John or John"
   expect found(notice) == ["John 3:1-3 {flag}", "3:1 {flag}"]
-  expect reader.rewrite(notice).text == notice
+  expect sample_reader.rewrite(notice).text == notice
 }
 
 expect found("Easter 2\nJohn 20:19-31") == ["John 20:19-31 = John 20:19-31"]
@@ -630,12 +614,12 @@ expect found("1\nCor 13:1") == ["Cor 13:1 ! the book could be 1 Corinthians or 2
 test "a shorter form in the same style isn't moved to another chapter" {
   notice = "Lk 2, 22-40 or 22, 39-40"
   expect found(notice) == ["Lk 2, 22-40 = Luke 2:22-40", "22, 39-40 {numbers_flag}"]
-  expect reader.rewrite(notice).text == "Luke 2:22-40 or 22, 39-40"
+  expect sample_reader.rewrite(notice).text == "Luke 2:22-40 or 22, 39-40"
 }
 
-expect reader.rewrite("Jn 1, 1-18 or 1, 1-5").text == "John 1:1-18 or John 1:1-5"
-expect reader.rewrite("Jn 20, 1-9 or 21, 1-14").text == "John 20:1-9 or John 21:1-14"
-expect reader.rewrite("Jude 17-25 or 20, 22").text == "Jude 1:17-25 or Jude 1:20, 22"
+expect sample_reader.rewrite("Jn 1, 1-18 or 1, 1-5").text == "John 1:1-18 or John 1:1-5"
+expect sample_reader.rewrite("Jn 20, 1-9 or 21, 1-14").text == "John 20:1-9 or John 21:1-14"
+expect sample_reader.rewrite("Jude 17-25 or 20, 22").text == "Jude 1:17-25 or Jude 1:20, 22"
 
 test "each shorter form is compared with the longer one" {
   expect found("Lk 2, 1-40 or 2, 1-7 or 22, 39-40 or 2, 22-32")[1..]
@@ -693,14 +677,8 @@ test "what the text can't tell is read as README.md says" {
     ("Ps 23:1-3 a and 5", "Psalm 23:1-3 a and 5"),
     ("Ps 23, 1-3 a. 5", "Psalm 23:1-3 a. 5"),
   )
-  expect reader.rewrite(notice).text == rewritten
-  expect reader.find(notice).all(reference => reference.outcome is :passage(_))
-}
-
-// The notice's only reference is `typed`, which has this flag, and a rewrite changes nothing.
-fn expect_left(typed: Str, rest: Str, flag: Str) {
-  expect found("{typed}{rest}") == ["{typed} {flag}"]
-  expect reader.rewrite("{typed}{rest}").text == "{typed}{rest}"
+  expect sample_reader.rewrite(notice).text == rewritten
+  expect sample_reader.find(notice).all(reference => reference.outcome is :passage(_))
 }
 
 test "a reference that may end in the next book's number is flagged" {
@@ -713,10 +691,10 @@ test "a reference that may end in the next book's number is flagged" {
     ("Is 42:1-4; 1", " Peter\n2:4"),
     ("1 John 1:1-1", " John\n2:3"),
   )
-  expect_left(typed, rest, numbers_flag)
+  expect_flag(typed, :ambiguous_numbers, rest)
 }
 
-expect reader.rewrite("Is 49:3, 5-6; 1 Cor\n1:1-3; Jn 1:29-34").text
+expect sample_reader.rewrite("Is 49:3, 5-6; 1 Cor\n1:1-3; Jn 1:29-34").text
   == "Is 49:3, 5-6; 1 Cor\n1:1-3; John 1:29-34"
 
 test "a number that can't be the next book's stays its reference's" {
@@ -739,16 +717,16 @@ test "a word after a half verse's dash is flagged, and isn't taken for half vers
     ("Ps 46:10a-Be", " still"),
     ("Jn 13:99a—A", " new commandment"),
   )
-  expect_left(typed, rest, unreadable_flag)
+  expect_flag(typed, :unreadable, rest)
 }
 
 expect found("Jn 13:31-35 or 34a—A new commandment")[1] == "34a—A {unreadable_flag}"
 
 test "a range may still end in a later half, or run backwards" {
-  expect reader.rewrite("Jn 14:1a–c is read").text == "John 14:1a-1c is read"
-  expect reader.rewrite("Jn 14:1a—Let not").text == "John 14:1a—Let not"
+  expect sample_reader.rewrite("Jn 14:1a–c is read").text == "John 14:1a-1c is read"
+  expect sample_reader.rewrite("Jn 14:1a—Let not").text == "John 14:1a—Let not"
   typed = each("Jn 3:16b-a", "Jn 3:16b—Be", "Jn 3:9-3, 16a—A")
-  expect_left(typed, "", "! a range ends before it starts")
+  expect_flag(typed, :backwards, "")
 }
 
 test "the AM of a time isn't Amos" {
@@ -782,7 +760,7 @@ test "a verse that a later word for verse would make a chapter is flagged" {
     "Jude 1, v. 3",
     "II John 1; 1 vv. 13b to 13a",
   )
-  expect_left(typed, each("", " is our text"), numbers_flag)
+  expect_flag(typed, :ambiguous_numbers, each("", " is our text"))
 }
 
 expect found("Jn 1:1-18 or 1:1-5, v. 14")[1] == "1:1-5, v. 14 {numbers_flag}"
@@ -803,7 +781,7 @@ test "a word for verse may still follow a later chapter" {
 }
 
 test "a word for verse that can make no chapter is unreadable" {
-  expect_left(each("Jn 1:5, v. 14", "Jn 1:1-5, vv. 14-18"), "", unreadable_flag)
+  expect_flag(each("Jn 1:5, v. 14", "Jn 1:1-5, vv. 14-18"), :unreadable, "")
 }
 
 test "a list that would lose a later verse after a dot is flagged" {
@@ -812,7 +790,7 @@ test "a list that would lose a later verse after a dot is flagged" {
     ("Ps 50 (51), 3-4. 5-6a. 12-13", ". 14 et 17"),
     ("Lk 13, 8 (10-15)", ". 19 is read by Anne"),
   )
-  expect_left(typed, rest, numbers_flag)
+  expect_flag(typed, :ambiguous_numbers, rest)
 }
 
 expect found("Lk 13, 1-20 or 8-10. 19 is read")[1] == "8-10 {numbers_flag}"
@@ -832,7 +810,7 @@ test "a list that stops at a space before half-verse letters is flagged" {
     ("Ps 51:3-4, 5-6", " ab, 12-13"),
     ("Ps 23:1, 2", " c-4"),
   )
-  expect_left(typed, rest, unreadable_flag)
+  expect_flag(typed, :unreadable, rest)
 }
 
 expect found("Ps 23:1-6 or 1-2, 3 a, 4")[1] == "1-2, 3 {unreadable_flag}"
@@ -848,7 +826,7 @@ test "other letters after a space don't flag a reading" {
 test "a psalm whose other number starts the next line is flagged" {
   (typed, rest) =
     each(("Ps 79", "(80):2-3"), ("Ps 80", "(79), 2-3. 15-16"), ("Ps 79", "[80]"), ("Ps 9", "(10)"))
-  expect_left(typed, "{each("\n", "\r\n", "\n  ", " \r\n\t")}{rest}", unreadable_flag)
+  expect_flag(typed, :unreadable, "{each("\n", "\r\n", "\n  ", " \r\n\t")}{rest}")
 }
 
 test "any other bracket on the next line doesn't flag a reading" {
@@ -885,7 +863,7 @@ test "a missing verse, a phrase after the end and the next book's number are sti
     ("Mt 24:14—the end", " will come", numbers_flag),
     ("Is 61:1-2; 1", " Thess\n5:16-24", numbers_flag),
   )
-  expect with_thessalonians.found("{typed}{rest}") == ["{typed} {flag}"]
+  expect found("{typed}{rest}", with_thessalonians) == ["{typed} {flag}"]
   expect with_thessalonians.rewrite("{typed}{rest}").text == "{typed}{rest}"
 }
 
@@ -897,7 +875,7 @@ test "The is no book, with or without a number" {
     "May 2 The 3 choirs sing.",
     "1 The 5:16-24",
   )
-  expect with_thessalonians.found(notice) == []
+  expect found(notice, with_thessalonians) == []
 }
 
 test "The doesn't flag the reference before it" {
@@ -911,7 +889,7 @@ test "The doesn't flag the reference before it" {
 test "other abbreviations of Thessalonians are still names" {
   expect with_thessalonians.rewrite("1 {each("Th", "Thes")} 5:16-24").text
     == "1 Thessalonians 5:16-24"
-  expect with_thessalonians.found("Thess 5:16-24")
+  expect found("Thess 5:16-24", with_thessalonians)
     == ["Thess 5:16-24 ! the book could be 1 Thessalonians or 2 Thessalonians"]
 }
 
@@ -922,12 +900,13 @@ test "The is only a book under the very name that the table lists" {
   listing = Reader.new(sample.books + letters)
   expect listing.rewrite("1 The 5:16-24").text == "1 Thessalonians 5:16-24"
   expect listing.rewrite("Is 61:1-2; 2 The 3:1").text == "Isaiah 61:1-2; 2 Thessalonians 3:1"
-  expect listing.found("Is 61:1-2; 2 The\n3:1") == ["Is 61:1-2; 2 {numbers_flag}"]
+  expect found("Is 61:1-2; 2 The\n3:1", listing) == ["Is 61:1-2; 2 {numbers_flag}"]
   expect listing.rewrite("Mk 1:29 to the end").text == "Mark 1:29-45"
-  expect listing.found("The 12 days of Christmas") == []
+  expect found("The 12 days of Christmas", listing) == []
 }
 
-expect with_thessalonians.found("Is 61:1-2; 1 The 5:16") == ["Is 61:1-2; 1 = Isaiah 61:1-2; 1:1-31"]
+expect found("Is 61:1-2; 1 The 5:16", with_thessalonians)
+  == ["Is 61:1-2; 1 = Isaiah 61:1-2; 1:1-31"]
 
 test "the AM of a time isn't Amos, though no space stands before it" {
   notice = each(
@@ -935,7 +914,7 @@ test "the AM of a time isn't Amos, though no space stands before it" {
     "Mass is at 9.30AM. 5 servers are needed.",
     "Masses: 8:00AM 9:15 and 11",
   )
-  expect with_thessalonians.found(notice) == []
+  expect found(notice, with_thessalonians) == []
 }
 
 test "a reading beside such a time is still read" {
@@ -949,9 +928,9 @@ test "a reading beside such a time is still read" {
 }
 
 test "such a time stays as typed beside a flagged reference" {
-  expect_left("Mk 17:1", ", 10:30AM 7 January", "! the book has no chapter 17")
+  expect_flag("Mk 17:1", :no_such_chapter(17), ", 10:30AM 7 January")
 }
 
 test "an AM that's joined to a reference's own number is unreadable" {
-  expect_left("PS 85:9-10AM", " 7:12-15", unreadable_flag)
+  expect_flag("PS 85:9-10AM", :unreadable, " 7:12-15")
 }

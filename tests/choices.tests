@@ -1,19 +1,16 @@
 // Types generated choices in each style, and compares what's found with a plain model of the rules.
 
 import random
-import /scripture { Reader }
 import /src/canon { Book }
 import /src/problem { Problem }
 import /src/references { Reference }
 import /src/verses { Range, Verse }
+import ./helpers { reader_of }
 import ./readings { Style, joined }
 
 // No verse could be a quarter hour, which lectionary.tests goes through.
-const reader = Reader.new([
-  Book { name: "Esdras", aliases: [], chapter_lengths: List.filled(9, 12) },
-]) catch _ {
-  panic("the table is refused")
-}
+const reader =
+  reader_of([Book { name: "Esdras", aliases: [], chapter_lengths: List.filled(9, 12) }])
 
 type Meaning = ranges(List<Range>) | flagged(Problem)
 

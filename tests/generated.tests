@@ -6,9 +6,8 @@ import /src/canon { Book }
 import /src/problem { Problem }
 import /src/references { Passage, Reference }
 import /src/sample
+import ./helpers { sample_reader }
 import ./readings { Draw, Place, Style, every_verse, typed_reading, verses_read }
-
-const sample_reader = Reader.new(sample.books) catch _ { panic("the sample table is refused") }
 
 fn only_passage(reader: Reader, text: Str) -> Passage {
   [Reference { outcome: :passage(passage), .. }] =

@@ -1,12 +1,8 @@
 // Joins ranges that follow straight on, case by case.
 
-import /scripture { Reader }
-import /src/problem { Problem }
 import /src/references { Reference }
 import /src/sample
-import ./lectionary { expect_flag, expect_rewrite, passages }
-
-const reader = Reader.new(sample.books) catch _ { panic("the sample table is refused") }
+import ./helpers { expect_flag, expect_rewrite, passages, sample_reader }
 
 test "finding and rewriting give the joined ranges, at the position of all that was typed" {
   (typed, citation, ranges) = each(
@@ -24,11 +20,11 @@ test "finding and rewriting give the joined ranges, at the position of all that 
     ("Jude 17f, 19-end", "Jude 1:17-25", "1:17-1:25"),
   )
   notice = "Read {typed}. Amen."
-  found = reader.find(notice)
+  found = sample_reader.find(notice)
   [Reference { start, end, outcome: :passage(passage) }] = found else panic("not one passage")
   expect notice[start..end] == typed
   expect sample.spelled_out(passage.ranges) == ranges
-  expect reader.rewrite(notice).references == found
+  expect sample_reader.rewrite(notice).references == found
   expect_rewrite(notice, "Read {citation}. Amen.")
 }
 
@@ -118,7 +114,7 @@ test "a bracket is joined if it then only comes close to looking like times" {
 }
 
 test "it's the joined citation that has to be safe where it stands" {
-  held = reader.rewrite("Ps 23:1-3, 4-6. 4")
+  held = sample_reader.rewrite("Ps 23:1-3, 4-6. 4")
   expect held.text == "Ps 23:1-3, 4-6. 4"
   expect held.references == [Reference { start: 0, end: 14, outcome: :flagged(:unsafe_to_rewrite) }]
 

@@ -1,14 +1,10 @@
 // Ends a list in each way that could hide its last verses, and expects them to be kept or flagged.
 
-import /scripture { Reader }
 import /src/canon { Book }
+import ./helpers { reader_of }
 import ./readings { Style }
 
-const reader = Reader.new([
-  Book { name: "Esdras", aliases: [], chapter_lengths: [20, 9] },
-]) catch _ {
-  panic("the table is refused")
-}
+const reader = reader_of([Book { name: "Esdras", aliases: [], chapter_lengths: [20, 9] }])
 
 test "a word after a list never takes away a later verse, with no flag" {
   (style, number) = (each(Style.all), each(1..=11))

@@ -2,32 +2,9 @@
 
 import /scripture { Reader }
 import /src/canon { Book }
-import /src/problem { Problem }
-import /src/references { Passage, Reference }
+import /src/references { Reference }
 import /src/sample
-
-const reader = Reader.new(sample.books) catch _ { panic("the sample table is refused") }
-
-pub fn passages(text: Str) -> List<Passage> {
-  reader.find(text).map(reference => {
-    :passage(passage) = reference.outcome else panic("{text} is flagged")
-    passage
-  })
-}
-
-// Every reference is a passage, and the rewritten notice has the same ones.
-pub fn expect_rewrite(typed: Str, rewritten: Str) {
-  expect reader.rewrite(typed).text == rewritten
-  expect passages(typed) == passages(rewritten)
-}
-
-// One flag covers all that's typed.
-pub fn expect_flag(typed: Str, problem: Problem) {
-  notice = "{typed}. Amen."
-  expect reader.find(notice)
-    == [Reference { start: 0, end: typed.size, outcome: :flagged(problem) }]
-  expect reader.rewrite(notice).text == notice
-}
+import ./helpers { expect_flag, expect_rewrite, passages, sample_reader }
 
 test "bracketed verses are optional, in one passage" {
   [passage] = passages("Luke 2.1-14[15-20]") else panic("not one passage")
@@ -97,7 +74,7 @@ test "a first bracket is checked as any other is" {
 
 test "a bracket after a name is no reference by itself" {
   text = each("Luke (2:1-14) tells", "Mark (12), 3 others", "Mark (7-9) 10", "John (9.30) 11am")
-  expect reader.find(text) == []
+  expect sample_reader.find(text) == []
 }
 
 test "bare verses after a bracket that changes chapter are flagged" {
@@ -158,7 +135,7 @@ test "a bracket that only starts with numbers is prose" {
 
 test "a list's number in a bracket isn't an optional chapter" {
   notice = "(1) Gen 1:1-5;{each(" ", "\n")}(2) {each("Psalm 23", "1 John 3", "the peace")}"
-  expect reader.find(notice)[0]
+  expect sample_reader.find(notice)[0]
     == Reference { start: 4, end: 18, outcome: :flagged(:choice_of_verses) }
 }
 
@@ -199,7 +176,8 @@ test "a date, a time or another book's number after a bracket ends the reference
 
 test "a bracket doesn't take the number of a letter that's wrapped after it" {
   reading = each("Luke 2:1-14, [15-20]", "Psalm 23(22)")
-  [first, second] = reader.find("{reading}{each(" ", "; ")}1\nJohn 3:1") else panic("not two")
+  [first, second] =
+    sample_reader.find("{reading}{each(" ", "; ")}1\nJohn 3:1") else panic("not two")
   expect first.end == reading.size and first.outcome is :passage(_)
   expect second.outcome == :flagged(:ambiguous_book(["1 John", "John"]))
 }
@@ -277,7 +255,7 @@ test "a psalm with two numbers is the table's or is flagged, wherever its line b
       for at in 1..pieces.size {
         for line_break in ["\n", " \r\n\t "] {
           text = pieces[..at].join("") + line_break + pieces[at..].join("")
-          [reference] = reader.find(text) else panic("not one reference: {text}")
+          [reference] = sample_reader.find(text) else panic("not one reference: {text}")
           :passage(passage) = reference.outcome else continue
           expect (text, passage.other_number) == (text, some(greek))
           expect passage.ranges.all(range => range.is_in_chapter(greek + 1))
@@ -337,12 +315,12 @@ test "a shorter form after any psalm with two numbers is a choice" {
 }
 
 test "a psalm with two numbers is still given before its shorter form" {
-  expect reader.rewrite("Ps 79(80):2-19 or 79:2-3").text == "Psalm 80(79):2-19 or 79:2-3"
+  expect sample_reader.rewrite("Ps 79(80):2-19 or 79:2-3").text == "Psalm 80(79):2-19 or 79:2-3"
 }
 
 test "a shorter form after any other bracket is still read" {
-  expect reader.rewrite("Ps 34:2-7 (9) or 34:2").text == "Ps 34:2-7 (9) or Psalm 34:2"
-  expect reader.rewrite("Mt 5(6):1 or 5:2").text == "Mt 5(6):1 or Matthew 5:2"
+  expect sample_reader.rewrite("Ps 34:2-7 (9) or 34:2").text == "Ps 34:2-7 (9) or Psalm 34:2"
+  expect sample_reader.rewrite("Mt 5(6):1 or 5:2").text == "Mt 5(6):1 or Matthew 5:2"
 }
 
 test "a shorter form without its chapter is a passage in the longer form's" {
@@ -397,17 +375,17 @@ test "verses that may not be a part of the longer form are flagged" {
     ("Jn 1:1-18 or 2:1-11", "1-5"),
   )
   notice = "{long} or {short}"
-  expect reader.find(notice).last()
+  expect sample_reader.find(notice).last()
     == Reference { start: long.size + 4, end: notice.size, outcome: :flagged(:ambiguous_numbers) }
-  expect reader.rewrite(notice).text.ends_with(" or {short}")
+  expect sample_reader.rewrite(notice).text.ends_with(" or {short}")
 }
 
 test "a letter of John isn't given as the Gospel when a shorter form takes its number" {
   notice = "Mt 13,1-23 or 5-9{each(",", ".", "—")}1 John 3:1"
-  expect reader.find(notice)[2].outcome == :flagged(:ambiguous_book(["1 John", "John"]))
+  expect sample_reader.find(notice)[2].outcome == :flagged(:ambiguous_book(["1 John", "John"]))
 }
 
-expect reader.find("letter of John 3:1-3 or 1-2")[1].outcome == :flagged(:ambiguous_title)
+expect sample_reader.find("letter of John 3:1-3 or 1-2")[1].outcome == :flagged(:ambiguous_title)
 
 test "a time, a date, a count or a list with a chapter is no shorter form" {
   rest = each(

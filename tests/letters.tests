@@ -1,9 +1,8 @@
 // Tries the letters that may follow a verse's number, in the middle of a list of each style.
 
-import /scripture { Reader }
 import /src/canon { Book }
 import /src/references { Reference }
-import /src/sample
+import ./helpers { expect_ranges, reader_of }
 import ./readings { Style }
 
 // With its number, the start of each of these could be a half verse.
@@ -11,14 +10,7 @@ const books: List<Book> = ["1 Abdias", "2 Baruch", "2 Corinthians", "1 Deeds", "
   name => Book { name, aliases: [], chapter_lengths: [9, 9, 9] }
 )
 
-const reader = Reader.new(books) catch _ { panic("the table is refused") }
-
-fn expect_ranges(text: Str, ranges: Str) {
-  [Reference { start: 0, end, outcome: :passage(passage) }] =
-    reader.find(text) else panic("not one passage: {text}")
-  expect end == text.size
-  expect sample.spelled_out(passage.ranges) == ranges
-}
+const reader = reader_of(books)
 
 test "every half verse is kept, and so is the list after it" {
   (style, number, bits) = (each(Style.all), each(1..4), each(1..32))
@@ -29,9 +21,9 @@ test "every half verse is kept, and so is the list after it" {
 
   start = "2 Corinthians 3{style.divider}1"
   listed = if half.starts_with("2a") { "3:1-3:{half}" } else { "3:1-3:1 3:{half}-3:{half}" }
-  expect_ranges("{start}{style.separator}{half}{style.separator}7", "{listed} 3:7-3:7")
+  expect_ranges(reader, "{start}{style.separator}{half}{style.separator}7", "{listed} 3:7-3:7")
   if number > 1 {
-    expect_ranges("{start}{style.dash}{half}{style.separator}7", "3:1-3:{half} 3:7-3:7")
+    expect_ranges(reader, "{start}{style.dash}{half}{style.separator}7", "3:1-3:{half} 3:7-3:7")
   }
 }
 
@@ -42,7 +34,7 @@ test "an f adds the next verse and an ff is flagged, however they're spaced and 
 
   // One dot serves for both the f and the list.
   after = if rest.starts_with(".") { rest } else { "{dot}{rest}" }
-  expect_ranges("{before}f{after}", "3:5-3:5 3:2-3:3 {last}")
+  expect_ranges(reader, "{before}f{after}", "3:5-3:5 3:2-3:3 {last}")
   open = "{before}ff{after}"
   expect reader.find(open)
     == [Reference { start: 0, end: open.size, outcome: :flagged(:open_ended) }]

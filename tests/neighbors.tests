@@ -1,20 +1,18 @@
 // Puts other numbers beside a reading, and expects a flag just where one could be taken for the
 // reading's own.
 
-import /scripture { Reader }
 import /src/canon { Book }
 import /src/problem { Problem }
 import /src/references { Reference }
+import ./helpers { reader_of }
 
 // Every time of day is a verse of the first book.
-const reader = Reader.new([
+const reader = reader_of([
   Book { name: "Esdras", aliases: [], chapter_lengths: List.filled(30, 60) },
   Book { name: "Clement", aliases: [], chapter_lengths: List.filled(9, 4) },
   Book { name: "1 Clement", aliases: [], chapter_lengths: [3, 4] },
   Book { name: "2 Clement", aliases: [], chapter_lengths: [4] },
-]) catch _ {
-  panic("the table is refused")
-}
+])
 
 fn flag(reference: Reference) -> Problem? {
   if reference.outcome is :flagged(problem) { problem } else { none }

@@ -1,10 +1,7 @@
 // Puts a numbered book after a reading, and takes away or wraps the book's chapter.
 
-import /scripture { Reader }
-import /src/sample
+import ./helpers { sample_reader }
 import ./readings { Style }
-
-const reader = Reader.new(sample.books) catch _ { panic("the sample table is refused") }
 
 test "what follows a name never moves its number into a reading with no flag" {
   style = each(Style.all)
@@ -13,18 +10,18 @@ test "what follows a name never moves its number into a reading with no flag" {
   joint = each(", ", ",", "; ", ";\n", " and ", " & ", " - ", "-", ".")
   for name in ["1 Cor", "2 Corinthians", "2 cor.", "1. John", "2\u{a0}JN", "1 St John"] {
     start = "{reading}{joint}{name}"
-    expected = reader.find("{start} 1:9").last_where(each => each.start < reading.size)
+    expected = sample_reader.find("{start} 1:9").last_where(each => each.start < reading.size)
       else panic("no reading: {start}")
 
     for rest in ["", "\n1:9", " \r\n\t1:9", " this term", ", chapter 1", " (Anne)"] {
       notice = "{start}{rest}"
-      reference = reader.find(notice).first_where(each => each.start == expected.start)
+      reference = sample_reader.find(notice).first_where(each => each.start == expected.start)
         else panic("no reading: {notice}")
       if reference.end == expected.end {
         expect (notice, reference) == (notice, expected)
       } else {
         expect (notice, reference.outcome) == (notice, :flagged(:ambiguous_numbers))
-        expect reader.rewrite(notice).text.ends_with(notice[reference.start..])
+        expect sample_reader.rewrite(notice).text.ends_with(notice[reference.start..])
       }
     }
   }

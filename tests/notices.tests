@@ -2,11 +2,11 @@
 // position, passage and flag.
 
 import random
-import /scripture { Reader }
 import /src/canon { Book }
 import /src/problem { Problem }
 import /src/references { Reference }
 import /src/sample
+import ./helpers { reader_of }
 import ./readings { Draw, Place, Style, every_verse, typed_reading, verses_read }
 
 // This site lists Jn for Jonah as well as for John.
@@ -16,7 +16,7 @@ const books: List<Book> = sample.books.map(book => if book.name == "Jonah" {
   book
 })
 
-const reader = Reader.new(books) catch _ { panic("the table is refused") }
+const reader = reader_of(books)
 
 table Numeral | one: Str | two: Str {
   spaced      | "1 "     | "2 "

@@ -1,18 +1,14 @@
 // Tries every small number in the forms that can mean two things, against a list of their meanings.
 
-import /scripture { Reader }
 import /src/canon { Book }
 import /src/references { Reference }
 import /src/verses { Range, Verse }
+import ./helpers { reader_of }
 import ./readings { joined }
 
 const lengths: List<Int> = [4, 5, 2, 5]
 
-const reader = Reader.new([
-  Book { name: "1 Esdras", aliases: [], chapter_lengths: lengths },
-]) catch _ {
-  panic("the table is refused")
-}
+const reader = reader_of([Book { name: "1 Esdras", aliases: [], chapter_lengths: lengths }])
 
 // A chapter and a verse.
 type Place = (Int, Int)

@@ -1,14 +1,12 @@
 // Types notices of times, with a table whose books start as the words of a time do.
 
-import /scripture { Reader }
 import /src/canon { Book }
+import ./helpers { reader_of }
 
-const reader = Reader.new([
+const reader = reader_of([
   Book { name: "Amos", aliases: ["Am"], chapter_lengths: List.filled(30, 60) },
   Book { name: "Tobit", aliases: ["Tob"], chapter_lengths: List.filled(30, 60) },
-]) catch _ {
-  panic("the table is refused")
-}
+])
 
 test "a notice of only times has no reference" {
   (hour, minutes) = (each(1..=12), each("", ":00", ".30", ":59"))

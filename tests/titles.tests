@@ -4,6 +4,7 @@
 import /scripture { Reader }
 import /src/canon { Book }
 import /src/sample
+import ./helpers { sample_reader }
 import ./readings { Style }
 
 // Some sites list more books than the sample does, and some list a saint's name with its "St".
@@ -88,8 +89,6 @@ test "a reading is never given as a book that its title doesn't mean" (draw: Dra
     }
   }
 }
-
-const sample_reader = Reader.new(sample.books) catch _ { panic("the sample table is refused") }
 
 test "a letter isn't given as the Gospel, however tightly it follows a later verse" (
   pick: u8,

@@ -3,6 +3,7 @@
 import /scripture { Reader }
 import /src/canon { Book }
 import /src/sample
+import ./helpers { reader_of }
 import ./readings { Style }
 
 const other_names: List<Text> = [
@@ -21,7 +22,7 @@ fn book(name: Str) -> Book {
 }
 
 const books: List<Book> = sample.books + sample.thessalonians + other_names.map(name => book(name))
-const reader = Reader.new(books) catch _ { panic("the table is refused") }
+const reader = reader_of(books)
 
 expect books.size == 73
 

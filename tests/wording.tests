@@ -1,9 +1,9 @@
 // Spells out readings of a small book in words, and expects the verses that the words mean.
 
-import /scripture { Reader }
 import /src/canon { Book }
 import /src/references { Reference }
 import /src/sample
+import ./helpers { expect_ranges, reader_of }
 import ./readings { Style }
 
 const lengths: List<Int> = [4, 5, 3, 5]
@@ -12,20 +12,7 @@ const verse_words: List<Text> = ["verse ", "Verses ", "v. ", "vv.", "vs ", "v"]
 const chapter_words: List<Text> = ["chapter ", "CHAPTER ", "Ch. ", "chap "]
 const range_words: List<Text> = [" to ", " through ", "-", " – "]
 
-const reader = Reader.new([
-  Book { name: "Esdras", aliases: [], chapter_lengths: lengths },
-]) catch _ {
-  panic("the table is refused")
-}
-
-// The text is one passage, and is rewritten as a citation of the same one.
-fn expect_ranges(text: Str, ranges: Str) {
-  [Reference { start: 0, end, outcome: :passage(passage) }] =
-    reader.find(text) else panic("not one passage: {text}")
-  expect end == text.size
-  expect sample.spelled_out(passage.ranges) == ranges
-  expect reader.rewrite(text).text == passage.citation
-}
+const reader = reader_of([Book { name: "Esdras", aliases: [], chapter_lengths: lengths }])
 
 fn whole(chapter: Int) -> Text { "{chapter}:1-{chapter}:{lengths[chapter - 1]}" }
 
@@ -34,21 +21,25 @@ test "a range runs to its chapter's last verse, however the end is worded" {
   end = each("end", "the end", "The End", "the\u{a0}end", "the end of the chapter")
   range = "Esdras {chapter}{style.divider}2{each(style.dash, " through ")}{end}"
   ranges = "{chapter}:2-{chapter}:{lengths[chapter - 1]}"
-  expect_ranges(range, ranges)
-  expect_ranges("{range}; 1{style.divider}1", "{ranges} 1:1-1:1")
+  expect_ranges(reader, range, ranges)
+  expect_ranges(reader, "{range}; 1{style.divider}1", "{ranges} 1:1-1:1")
 }
 
 test "optional verses that run to the end are read" {
   text = "Esdras 2:1 [3 to {each("end", "the end", "the end of the chapter")}]"
-  expect_ranges(text, "2:1-2:1 [2:3-2:5]")
+  expect_ranges(reader, text, "2:1-2:1 [2:3-2:5]")
 }
 
 test "a number that's called a verse is one of the chapter before it" {
   (at, to, word) = (each("2:", "2.", "2,", "2 verse "), each(range_words), each(verse_words))
   (first, last) = each((1, 2), (1, 3), (3, 4), (4, 5))
-  expect_ranges("Esdras {at}{first}{to}{word}{last}", "2:{first}-2:{last}")
-  expect_ranges("Esdras {at}{last} and {word}{first}", "2:{last}-2:{last} 2:{first}-2:{first}")
-  expect_ranges("Esdras {at}1, and {word}{first}{to}{last}", "2:1-2:1 2:{first}-2:{last}")
+  expect_ranges(reader, "Esdras {at}{first}{to}{word}{last}", "2:{first}-2:{last}")
+  expect_ranges(
+    reader,
+    "Esdras {at}{last} and {word}{first}",
+    "2:{last}-2:{last} 2:{first}-2:{first}",
+  )
+  expect_ranges(reader, "Esdras {at}1, and {word}{first}{to}{last}", "2:1-2:1 2:{first}-2:{last}")
 }
 
 test "a number that's called a chapter is taken whole, unless it has a verse" {
@@ -56,22 +47,22 @@ test "a number that's called a chapter is taken whole, unless it has a verse" {
   (start, first, last) = each(("1", 1, 4), ("chapter 1", 1, 4), ("1:1", 1, 1), ("1,3", 3, 3))
   range = "Esdras {start}{to}{word}{chapter}"
   ranges = "1:{first}-{chapter}:{lengths[chapter - 1]}"
-  expect_ranges(range, ranges)
-  expect_ranges("{range} and 4", "{ranges} {whole(4)}")
-  expect_ranges("{range} verse 2", "1:{first}-{chapter}:2")
-  expect_ranges("{range}:2 and 3", "1:{first}-{chapter}:3")
-  expect_ranges("{range}:1 and 3", "1:{first}-{chapter}:1 {chapter}:3-{chapter}:3")
+  expect_ranges(reader, range, ranges)
+  expect_ranges(reader, "{range} and 4", "{ranges} {whole(4)}")
+  expect_ranges(reader, "{range} verse 2", "1:{first}-{chapter}:2")
+  expect_ranges(reader, "{range}:2 and 3", "1:{first}-{chapter}:3")
+  expect_ranges(reader, "{range}:1 and 3", "1:{first}-{chapter}:1 {chapter}:3-{chapter}:3")
 
   list = "Esdras {start} and {word}{chapter}"
-  expect_ranges(list, "1:{first}-1:{last} {whole(chapter)}")
-  expect_ranges("{list}, verse 2", "1:{first}-1:{last} {chapter}:2-{chapter}:2")
+  expect_ranges(reader, list, "1:{first}-1:{last} {whole(chapter)}")
+  expect_ranges(reader, "{list}, verse 2", "1:{first}-1:{last} {chapter}:2-{chapter}:2")
 }
 
 test "a word settles what the punctuation leaves open" {
-  expect_ranges("Esdras 1, 2 and verse 4", "1:2-1:2 1:4-1:4")
-  expect_ranges("Esdras 1, 1 to verse 2, 4", "1:1-1:2 1:4-1:4")
-  expect_ranges("Esdras 1, 1 to chapter 2, 4", "1:1-2:4")
-  expect_ranges("Esdras 1:1; 3 to verse 4", "1:1-1:1 1:3-1:4")
+  expect_ranges(reader, "Esdras 1, 2 and verse 4", "1:2-1:2 1:4-1:4")
+  expect_ranges(reader, "Esdras 1, 1 to verse 2, 4", "1:1-1:2 1:4-1:4")
+  expect_ranges(reader, "Esdras 1, 1 to chapter 2, 4", "1:1-2:4")
+  expect_ranges(reader, "Esdras 1:1; 3 to verse 4", "1:1-1:1 1:3-1:4")
 }
 
 test "a number that's called a verse or a chapter is never taken for anything else" {
@@ -110,7 +101,7 @@ test "a range in words is given whole or flagged, wherever its line breaks" {
   text = "Esdras {words[..at].join(" ")}{gap}{words[at..].join(" ")}"
 
   [Reference { outcome, .. }] = reader.find(text) else panic("not one reference: {text}")
-  if outcome is :passage(_) { expect_ranges(text, spelled.ranges) }
+  if outcome is :passage(_) { expect_ranges(reader, text, spelled.ranges) }
 }
 
 test "calling the next number a verse never turns a reading's last verse into a chapter" {
