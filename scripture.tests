@@ -676,6 +676,11 @@ test "what the text can't tell is read as README.md says" {
     ("Lk 13:8. 19", "Luke 13:8. 19"),
     ("Ps 23:1-3 a and 5", "Psalm 23:1-3 a and 5"),
     ("Ps 23, 1-3 a. 5", "Psalm 23:1-3 a. 5"),
+    ("Gen 1 vs 26 - 2 vs 3", "Genesis 1:26 - 2 vs 3"),
+    ("Luke chapter 2, verses\n1-14", "Luke 2, verses\n1-14"),
+    ("Matthew25.team@example.org", "Matthew 25.team@example.org"),
+    ("2027-01-01 Jn 1:1-5", "2027-01-1 John 1:1-5"),
+    ("Meet at 10:30Am 7 January", "Meet at 10:30Amos 7 January"),
   )
   expect sample_reader.rewrite(notice).text == rewritten
   expect sample_reader.find(notice).all(reference => reference.outcome is :passage(_))

@@ -1,6 +1,6 @@
 // Puts a numbered book after a reading, and takes away or wraps the book's chapter.
 
-import ./helpers { sample_reader }
+import ./helpers { expect_flag, found, sample_reader }
 import ./readings { Style }
 
 test "what follows a name never moves its number into a reading with no flag" {
@@ -25,4 +25,12 @@ test "what follows a name never moves its number into a reading with no flag" {
       }
     }
   }
+}
+
+test "after a comma, a book that the table lacks needs a chapter and a verse on its line" {
+  expect found("Is 42:1-4, 1 Peter{each(" 2", "\n2:4")}") == ["Is 42:1-4, 1 = Isaiah 42:1-4, 1"]
+}
+
+test "a book that the table lacks has no number above 4" {
+  expect_flag("Is 42:1-4; 5", :ambiguous_numbers, " Peter 2")
 }

@@ -1,7 +1,7 @@
 // Types notices of times, with a table whose books start as the words of a time do.
 
 import /src/canon { Book }
-import ./helpers { reader_of }
+import ./helpers { expect_flag, expect_rewrite, reader_of }
 
 const reader = reader_of([
   Book { name: "Amos", aliases: ["Am"], chapter_lengths: List.filled(30, 60) },
@@ -34,4 +34,10 @@ test "a space before AM makes no difference to whether it's Amos after hours and
 
 test "the To of a range isn't taken for a book that the table lacks" {
   expect reader.rewrite("AMOS 1; 3 {each("TO", "To")} 5").text == "Amos 1; 3-5"
+}
+
+test "only a quarter hour is a service's time, and one on the hour is no verse anyway" {
+  expect_rewrite("Lk 2:1-14, 10:00 Mass", "Luke 2:1-14, 10:00 Mass")
+  expect_flag("Lk 2:1-14, 10:00", :no_such_verse(10, 0), " Sung Mass")
+  expect_rewrite("Lk 2:1-14, 10:20 Mass", "Luke 2:1-14; 10:20 Mass")
 }
