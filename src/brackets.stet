@@ -216,22 +216,6 @@ fn read_link_after_bracket(previous: Step, edge: Joint, text: Str) -> Link? {
   if starts_with_digit(rest) { Link { joint: edge, is_spaced: true, rest } } else { none }
 }
 
-// Whether the step after a bracket, which `text` starts with, is too low to be the next verse and
-// may be a book's number. That book may be on the next line, or missing from the table.
-fn may_number_book(
-  previous: Step,
-  step: Step,
-  text: Str,
-  starts_reference: fn(Str) -> Bool,
-) -> Bool {
-  (some(number), some(last)) = (step.digits.to_int(), previous.digits.to_int()) else return false
-  if number > last { return false }
-  if starts_unknown_book(Step { ..step, joint: :semicolon }, text, starts_reference) { return true }
-
-  line = skip_to_next_line(split_digits(text).1) else return false
-  starts_reference("{number} {line.cut('\n').0}")
-}
-
 // Whether the steps could all be quarter hours, as in 7.30-8.30.
 fn has_only_times(steps: [Step]) -> Bool {
   steps.chunks(2).all(

@@ -11,7 +11,7 @@ import ./lexing {
 import ./longer_form { LongerForm }
 import ./names { Name, read_name, read_wrapped_ordinal }
 import ./notation { Lead, Listing, has_stray_end, may_exist, read_listing }
-import ./numbers { Mark, Run, read_run, skip_dash, starts_with_optional_verses }
+import ./numbers { Mark, Names, NoNames, Run, read_run, skip_dash, starts_with_optional_verses }
 import ./problem { Problem }
 import ./prose
 import ./psalms { Psalm }
@@ -361,31 +361,36 @@ fn skip_name_of(canon: Canon, books: [Size], text: Str) -> Str? {
   if heading.books == books { heading.numbers } else { none }
 }
 
-fn read_numbers(
+pub fn read_numbers(
   canon: Canon,
   books: [Size],
   text: Str,
   max_steps: Int? = none,
   carried_mark: Mark? = none,
 ) -> Run? {
-  from text
+  from text, canon
 
-  // A title doesn't take the first number, or the name before it would go unreported.
-  read_run(
-    text,
-    next => read_heading(canon, next) is not none
-      or (next.size < text.size and starts_titled_mention(canon, next)),
-    next => skip_name_of(canon, books, next) is not none,
-    max_steps,
-    carried_mark is none and canon.has_chapters(books),
-    carried_mark,
-  )
+  // A name may take the first number. A title doesn't, or the name before it would go unreported.
+  if read_heading(canon, text) is not none { return none }
+  has_chapters = carried_mark is none and canon.has_chapters(books)
+  read_run(text, TableNames { canon, books }, max_steps, has_chapters, carried_mark)
+}
+
+// The table's names, as they look from a run of these books.
+data TableNames { canon: read Canon, books: List<Size> }
+
+TableNames is Names {
+  fn starts_reference(self, text: Str) -> Bool {
+    read_heading(@canon, text) is not none or starts_titled_mention(@canon, text)
+  }
+
+  fn repeats_book(self, text: Str) -> Bool { skip_name_of(@canon, @books, text) is not none }
 }
 
 // This doesn't ask what follows the mention, or a list of them would be read over and over.
 fn starts_titled_mention(canon: Canon, text: Str) -> Bool {
   titled_headings(canon, text).any(
-    heading => read_run(heading.numbers, _ => false, _ => false) is some(run)
+    heading => read_run(heading.numbers, NoNames {}) is some(run)
       and not is_ordinary_word(heading.name, canon.lists(heading.key), () => run.opens_with_colon())
   )
 }

@@ -1,9 +1,9 @@
-import ./numbers { read_run }
+import ./numbers { NoNames, read_run }
 import ./sample { spelled_out }
 
 fn read(name: Str, text: Str) -> Text {
   book = sample.books.first_where(book => book.name == name) else panic("no such sample book")
-  run = read_run(text, _ => false, _ => false) else panic("no number")
+  run = read_run(text, NoNames {}) else panic("no number")
   expect run.rest == ""
   spelled_out(read_ranges(run.steps, book.chapter_lengths))
 }

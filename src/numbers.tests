@@ -1,3 +1,9 @@
+import ./canon { Canon }
+import ./mention { read_numbers }
+import ./sample
+
+const sample_canon = Canon.new(sample.books) catch _ { panic("the sample table is refused") }
+
 table symbol(joint: Joint) -> Str {
   :start       => ""
   :colon       => ":"
@@ -10,7 +16,7 @@ table symbol(joint: Joint) -> Str {
 
 // Shows the steps, with _ for a spaced joint, and then | and the text that's left.
 fn shown(text: Str) -> Text {
-  run = read_run(text, next => next.starts_with("2 Cor"), _ => false) else return "none"
+  run = read_numbers(sample_canon, sample_canon.books_named("matthew"), text) else return "none"
   steps = run.steps.map(step => {
     space = if step.is_spaced { "_" } else { "" }
     "{symbol(step.joint)}{space}{step.digits}{step.letters}"
