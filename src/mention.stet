@@ -9,13 +9,13 @@ import ./lexing {
   first_char, is_past_number, is_rest, skip_spaces, split_digits, starts_with_digit,
 }
 import ./longer_form { LongerForm }
-import ./names { Name, read_name, read_wrapped_ordinal }
+import ./names { Name, read_name, read_name_after, read_wrapped_ordinal }
 import ./notation { Lead, Listing, has_stray_end, may_exist, read_listing }
 import ./numbers { Mark, Names, NoNames, Run, read_run, skip_dash, starts_with_optional_verses }
 import ./problem { Problem }
 import ./prose
 import ./psalms { Psalm }
-import ./titles { read_title }
+import ./titles { Title, read_title, read_title_after }
 import ./typed { spell_ranges }
 import ./verses { Range }
 import ./wording { Label, read_label, skip_verse_label }
@@ -104,7 +104,6 @@ data Heading {
   numbers: Str,
   // The word that may stand between a name and its numbers.
   chapter_word: Label?,
-  is_titled: Bool = false,
 }
 
 // The most bytes that an e-mail address has before its @, by RFC 5321. A longer run is kept, which
@@ -126,8 +125,11 @@ pub fn read_titled_mention(canon: Canon, text: Str) -> Mention? {
   claim if result is some(mention) { mention.is_in(text) and is_past_number(mention.text, text) }
   claim if result is some(mention) { mention.is_titled and mention.has_own_books(canon) }
 
-  for heading in take titled_headings(canon, text) {
-    if complete(canon, heading) is some(mention) { return mention }
+  title = try read_title(text)
+  for at_name in title.names {
+    heading = read_heading(canon, at_name) else continue
+    if not may_mean_other_book(canon, title, heading) { continue }
+    if complete(canon, heading) is some(mention) { return Mention { ..mention, is_titled: true } }
   }
 
   none
@@ -160,7 +162,6 @@ fn complete(canon: Canon, take heading: Heading) -> Mention? {
     is_unclear: may_take_chapters_for_verses(canon, heading, run),
     has_suspect_number: run.has_suspect_end,
     is_cut_short: stops_short(run, has_chapter_word),
-    is_titled: heading.is_titled,
   }
 }
 
@@ -381,17 +382,44 @@ data TableNames { canon: read Canon, books: List<Size> }
 
 TableNames is Names {
   fn starts_reference(self, text: Str) -> Bool {
-    read_heading(@canon, text) is not none or starts_titled_mention(@canon, text)
+    read_heading(@canon, text) is not none
+      or (read_title(text) is some(title) and ends_in_mention(@canon, title))
   }
 
   fn repeats_book(self, text: Str) -> Bool { skip_name_of(@canon, @books, text) is not none }
+
+  fn starts_reference_after(self, number: Int, line: Str) -> Bool {
+    read_heading_after(@canon, number, line) is not none
+      or (read_title_after(number, line) is some(title) and ends_in_mention(@canon, title))
+  }
+
+  fn is_name(self, text: Str) -> Bool {
+    read_lone_name(@canon, text) is not none
+      or (read_title(text) is some(title) and ends_in_name(@canon, title))
+  }
+
+  fn is_own_name(self, text: Str) -> Bool {
+    read_lone_name(@canon, text) is some(heading) and heading.books == @books
+  }
 }
 
-// This doesn't ask what follows the mention, or a list of them would be read over and over.
-fn starts_titled_mention(canon: Canon, text: Str) -> Bool {
-  titled_headings(canon, text).any(
-    heading => read_run(heading.numbers, NoNames {}) is some(run)
+// Whether a title that may mean another book ends in a name and its numbers. This doesn't ask what
+// follows them, or a list of titles would be read over and over.
+fn ends_in_mention(canon: Canon, title: Title) -> Bool {
+  title.names.any(
+    at_name => read_heading(canon, at_name) is some(heading)
+      and may_mean_other_book(canon, title, heading)
+      and read_run(heading.numbers, NoNames {}) is some(run)
       and not is_ordinary_word(heading.name, canon.lists(heading.key), () => run.opens_with_colon())
+  )
+}
+
+// The same, for a title whose text ends with its name.
+fn ends_in_name(canon: Canon, title: Title) -> Bool {
+  title.names.any(
+    at_name => read_lone_name(canon, at_name) is some(heading)
+      and may_mean_other_book(canon, title, heading)
+      and not is_ordinary_word(heading.name, canon.lists(heading.key), () => false)
   )
 }
 
@@ -508,10 +536,33 @@ fn read_heading(canon: Canon, text: Str) -> Heading? {
   claim if result is some(heading) { heading.text == text and heading.numbers.size <= text.size }
   claim if result is some(heading) { canon.fits_only(heading.key, heading.books) }
 
-  // There's room for one more word, which may be "chapter".
-  var name = try read_name(text, canon.max_words + 1)
-  numbers = skip_spaces(name.rest.trim_prefix("."))
-  if not starts_with_digit(numbers) and not starts_with_optional_verses(numbers) { return none }
+  name = try read_name(text, most_words(canon))
+  numbers = try skip_to_numbers(name.rest)
+  look_up(canon, name, text, numbers)
+}
+
+// Reads a heading whose book's number stands somewhere else.
+fn read_heading_after(canon: Canon, number: Int, text: Str) -> Heading? {
+  name = try read_name_after(number, text, most_words(canon))
+  numbers = try skip_to_numbers(name.rest)
+  look_up(canon, name, text, numbers)
+}
+
+// Reads a text that's just a name, as the heading that it would be if numbers followed.
+fn read_lone_name(canon: Canon, text: Str) -> Heading? {
+  name = try read_name(text, most_words(canon))
+  if name.rest.is_empty() { look_up(canon, name, text, numbers: "") } else { none }
+}
+
+// There's room for one more word than the table's names have, which may be "chapter".
+fn most_words(canon: Canon) -> Int { canon.max_words + 1 }
+
+fn skip_to_numbers(after_name: Str) -> Str? {
+  numbers = skip_spaces(after_name.trim_prefix("."))
+  if starts_with_digit(numbers) or starts_with_optional_verses(numbers) { numbers } else { none }
+}
+
+fn look_up(canon: Canon, take name: Name, text: Str, numbers: Str) -> Heading? {
   if is_lettered_verse(name, text) and not canon.lists(name.key()) { return none }
 
   // The whole name is tried first, since 1 Ch is a book.
@@ -540,31 +591,9 @@ fn is_lettered_verse(name: Name, text: Str) -> Bool {
   not digits.is_empty() and letters.bytes.all(letter => letter is 'a'..='f')
 }
 
-// Returns each way to read the name after a title, where the title may mean another book.
-fn titled_headings(canon: Canon, text: Str) -> List<Heading> {
-  claim every heading in result {
-    heading.is_titled
-      and is_rest(heading.text, text)
-      and is_past_number(heading.text, text)
-      and heading.numbers.size <= heading.text.size
-  }
-
-  claim every heading in result {
-    read_heading(canon, heading.text) is some(plain)
-      and plain.key == heading.key
-      and plain.books == heading.books
-  }
-
-  var headings = List<Heading>()
-  title = read_title(text) else return headings
-  for at_name in title.names {
-    heading = read_heading(canon, at_name) else continue
-    could_be_numbered =
-      heading.name.number is none and heading.books.any(book => canon.has_numbered_namesake(book))
-    if could_be_numbered or not title.means_numbered_book {
-      headings.push(Heading { ..heading, is_titled: true })
-    }
-  }
-
-  headings
+// Whether a title may mean another book than the name that it ends with.
+fn may_mean_other_book(canon: Canon, title: Title, heading: Heading) -> Bool {
+  not title.means_numbered_book
+    or (heading.name.number is none
+      and heading.books.any(book => canon.has_numbered_namesake(book)))
 }

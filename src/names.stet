@@ -31,6 +31,15 @@ pub fn read_name(text: Str, max_words: Int) -> Name? {
     }
   }
 
+  read_words(name, max_words)
+}
+
+// Reads a name whose number stands somewhere else, such as on the line before.
+pub fn read_name_after(number: Int, text: Str, max_words: Int) -> Name? {
+  read_words(Name { number, is_number_dotted: false, words: [], rest: text }, max_words)
+}
+
+fn read_words(take name: Name, max_words: Int) -> Name? {
   var next = name.rest
   while starts_with_letter(next) {
     if name.words.size >= max_words { return none }

@@ -7,8 +7,17 @@ pub trait Names {
   // Whether the text starts with a book's name and its chapter, as "2 Cor 5" does.
   starts_reference(self, text: Str) -> Bool { false }
 
-  // Whether that's the book that this run is of.
+  // Whether it does so with the book that this run is of.
   repeats_book(self, text: Str) -> Bool { false }
+
+  // Whether a line would start a reference, if this number stood before it.
+  starts_reference_after(self, number: Int, line: Str) -> Bool { false }
+
+  // Whether the text is just a name, such as "2 Cor", that would start one if a chapter followed.
+  is_name(self, text: Str) -> Bool { false }
+
+  // Whether it's just a name of the book that this run is of.
+  is_own_name(self, text: Str) -> Bool { false }
 }
 
 // For reading numbers as if no word were a book's name.
@@ -167,7 +176,7 @@ fn RunReader.read_wrapped_colon(self, text: Str) -> Link? {
   // After "5:1-12", the colon more likely introduces a list.
   may_be_verse = previous.joint is not :start | :semicolon
   is_apart = @names.starts_reference(line)
-    or @starts_unknown_book(step, line)
+    or @starts_unknown_book(line, needs_verse: true)
     or is_time_or_date(line)
     or (may_be_verse and (prose.starts_with_count(line) or @may_number_item(step, after)))
   if is_apart { none } else { link }

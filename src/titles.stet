@@ -24,9 +24,8 @@ pub fn read_title(text: Str) -> Title? {
   // This is asked at every token of a notice, so most are turned away by their first byte.
   if not first_bytes.has(try text.get(0)) { return none }
 
-  if read_ordinal(text) is some((1..=4, after_number)) {
-    at_saint = skip_spaces(after_number.trim_prefix("."))
-    return Title { means_numbered_book: true, names: [at_saint, try skip_saint(at_saint)] }
+  if read_ordinal(text) is some((number, after_number)) {
+    return read_title_after(number, skip_spaces(after_number.trim_prefix(".")))
   }
 
   (noun, after_noun) = split_word(text)
@@ -47,6 +46,12 @@ pub fn read_title(text: Str) -> Title? {
   var title = Title { means_numbered_book, names: [rest] }
   if skip_saint(rest) is some(name) { title.names.push(name) }
   title
+}
+
+// Reads the rest of a title such as "1 St John", whose number has been read.
+pub fn read_title_after(number: Int, text: Str) -> Title? {
+  if number is not 1..=4 { return none }
+  Title { means_numbered_book: true, names: [text, try skip_saint(text)] }
 }
 
 pub fn skip_saint(text: Str) -> Str? {
