@@ -141,7 +141,7 @@ fn Run.add_bracket(
       if @pair is none and previous.letters.is_empty() and bracket.lone_number() is some(other) {
         @pair = (previous.digits, other)
       } else {
-        @has_choice = true
+        @raise(:unread_choice)
       }
 
       return
@@ -150,7 +150,7 @@ fn Run.add_bracket(
 
   match bracket.joined_steps(previous, outer, edge) {
     some(steps) => @steps.extend(steps)
-    none => @has_choice = true
+    none => @raise(:unread_choice)
   }
 }
 

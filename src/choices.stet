@@ -1,15 +1,14 @@
 // Tells a bracket of optional verses from one that may offer some other choice.
 
+import ./doubts { Doubt }
 import ./notation { Listing, read_listing }
 import ./numbers { Step }
 import ./problem { Problem }
 import ./psalms { Psalm }
 
-// Fails unless each bracket can only hold optional verses, and it's clear where the rest are.
-pub fn check_brackets(listing: Listing) fails Problem {
-  claim if fails problem { problem is not :ambiguous_title }
-
-  check_places(listing)
+// Returns none if each bracket can only hold optional verses, and it's clear where the rest are.
+pub fn doubt_brackets(listing: Listing) -> Doubt? {
+  if doubt_places(listing) is some(doubt) { return doubt }
 
   // One that doesn't fall between its neighbors may be a shorter form.
   ranges = listing.ranges
@@ -18,19 +17,19 @@ pub fn check_brackets(listing: Listing) fails Problem {
       range => (start == 0 or ranges[start - 1].last.is_before(range.first))
         and (end == ranges.size or range.last.is_before(ranges[end].first))
     )
-    if not is_between { fail :choice_of_verses }
+    if not is_between { return :bracket_out_of_place }
   }
+
+  none
 }
 
 // These checks make sense whether or not the verses exist.
-fn check_places(listing: Listing) fails Problem {
-  claim if fails problem { problem is not :ambiguous_title }
-
+fn doubt_places(listing: Listing) -> Doubt? {
   Listing { ranges, entries } = listing
-  if ranges.all(range => range.is_optional) { fail :choice_of_verses }
+  if ranges.all(range => range.is_optional) { return :bracket_out_of_place }
 
   for (start, end) in brackets(listing) {
-    if start > 0 and entries[start - 1].is_whole_chapters { fail :choice_of_verses }
+    if start > 0 and entries[start - 1].is_whole_chapters { return :bracket_out_of_place }
 
     first = ranges[start].first
     chapter = if start == 0 or entries[start].has_required_chapter {
@@ -42,11 +41,13 @@ fn check_places(listing: Listing) fails Problem {
     inside = ranges[start..end]
     if entries.get(end) is some(next) {
       changes_chapter = not inside.all(range => range.is_in_chapter(chapter))
-      if changes_chapter and not next.has_own_chapter { fail :ambiguous_numbers }
+      if changes_chapter and not next.has_own_chapter { return :verses_of_either_chapter }
     } else if inside.all(range => range.is_in_verse(first)) {
-      fail :choice_of_verses  // It may be a psalm's response.
+      return :bracket_out_of_place  // It may be a psalm's response.
     }
   }
+
+  none
 }
 
 // Returns where each bracket starts and ends among the ranges.
@@ -70,8 +71,8 @@ pub fn blame_brackets(problem: Problem, steps: [Step], lengths: [Int]) -> Proble
   if problem is not :no_such_verse(_, _) { return problem }
 
   endless = lengths.map(_ => Int.max_value())
-  check_places(read_listing(steps, endless) catch _ { return problem }) catch fault { return fault }
-  problem
+  listing = read_listing(steps, endless) catch _ { return problem }
+  doubt_places(listing)?.problem else problem
 }
 
 // Whether a bracket opens after numbers that have no verses, as in "1:1; 5 (1-48)" or "22, (23)".

@@ -1,96 +1,77 @@
-// Doubts a reference whose numbers could be read, but may have taken in a word or left out a verse.
+// Every reason to distrust a reference, the flag that each gives, and which flag wins.
+//
+// A reference gets one flag. It's checked in three stages, and the first stage with a doubt gives
+// the flag of its highest row below. Looking the verses up comes between the last two stages, and
+// that's when a missing verse, a backwards range or an "ff" is flagged.
 
-import ./lexing { skip_spaces, split_word }
-import ./notation { Lead, Listing, read_listing }
-import ./numbers { Run, Step, is_parts, read_wrapped_bracket, starts_with_further_number }
 import ./problem { Problem }
 
-// `has_chapter_word` says whether the word "chapter" stands before the run.
-pub fn check_doubts(run: Run, lengths: [Int], lead: Lead?, has_chapter_word: Bool) fails Problem {
-  claim if fails problem { problem is not :ambiguous_title }
+pub type Stage =
+  // Which book and chapter is it in? Until that's known, nothing can be said of its numbers.
+  | book
+  // Are its numbers all chapters and verses? If one may not be, "no such verse" would mislead.
+  | numbers
+  // Are the verses that were found just the ones that were meant? A missing verse is a sure fault,
+  // so it comes before these guesses.
+  | verses
 
-  steps = run.steps
-  if may_take_word_for_half(steps) and fault(steps, lengths, lead) is not some(:backwards) {
-    fail :unreadable
-  }
+// Moving a row past one with another flag changes what users see. Here ⏎ is a line break.
+pub table Doubt            | stage: Stage | problem: Problem {
+  // "letter of John 3:1". It's first, so that no other flag hides that the book may be wrong.
+  title                    | :book        | :ambiguous_title
+  // The shorter form of "Ps 79(80):2-19 or 79:2-3", which could be in either numbering.
+  after_two_numbers        | :book        | :choice_of_verses
+  // The shorter form of "Lk 22:14-23:56 or 1-49".
+  no_chapter_to_carry      | :book        | :ambiguous_numbers
+  // "Phil 1:6" or "1⏎John 3:1". The books' names are filled in when it's flagged.
+  several_books            | :book        | :ambiguous_book([])
+  // "Act 2", which may not be scripture.
+  weak_name                | :book        | :doubtful
 
-  // Nothing is made a chapter in "1:5, v. 14", which is unreadable.
-  if may_take_verse_for_chapter(steps, lengths, has_chapter_word)
-      and fault(steps, lengths, lead) is not some(:unreadable) {
-    fail :ambiguous_numbers
-  }
+  // "Ps 22/23" or "Lk 2:1-14 [15-20)". The run's steps leave that slash or bracket out.
+  unread_choice            | :numbers     | :choice_of_verses
+  // "Ps 9(10)", or any pair if the table has no numbering.
+  unknown_pair             | :numbers     | :choice_of_verses
+  // "Mt 5:3a and b".
+  half_without_number      | :numbers     | :unreadable
+  // "Mt 5:⏎3-12".
+  wrapped_verses           | :numbers     | :unreadable
+  // "Jn 14:1a—Do not let".
+  word_read_as_half        | :numbers     | :unreadable
+  // "Jn 1:1-5, v. 14".
+  verse_read_as_chapter    | :numbers     | :ambiguous_numbers
+  // "Ps 23:3 b-4".
+  half_after_space         | :numbers     | :unreadable
+  // "Lk 2:1-14, 10:30 Sung Mass".
+  ends_in_time             | :numbers     | :ambiguous_numbers
+  // "Mark 4 and 1 Corinthians".
+  ends_in_book_number      | :numbers     | :ambiguous_numbers
+  // "1. Is 42:1-4; 2. Mk 1:1".
+  ends_in_list_number      | :numbers     | :ambiguous_numbers
+  // The shorter form of "Lk 2, 22-40 or 22, 39-40".
+  starts_with_verse        | :numbers     | :ambiguous_numbers
 
-  if stops_before_half(run) and ends_in_verse(steps, lengths, lead) { fail :unreadable }
+  // "Luke chapters 1, 3".
+  chapters_read_as_verses  | :verses      | :ambiguous_numbers
+  // The shorter form of "Lk 2:1-14 or 22, 39-40", whose comma isn't this writer's mark.
+  other_style              | :verses      | :ambiguous_numbers
+  // "Mt 5:3 - End of Mass" or "Mk 1, 7-14 January".
+  step_starts_prose        | :verses      | :ambiguous_numbers
+  // "Lk 13, 8. 19 is read".
+  verse_read_as_count      | :verses      | :ambiguous_numbers
+  // "Ps 22(23):1; 23:4".
+  second_psalm             | :verses      | :choice_of_verses
+  // "Mt 13:1-23 (1-9)", whose bracket may be a shorter form.
+  bracket_out_of_place     | :verses      | :choice_of_verses
+  // "Gen 18:1-15 (21:1-7) 9-10".
+  verses_of_either_chapter | :verses      | :ambiguous_numbers
+  // "Mk 1:29 to⏎the end".
+  range_cut_short          | :verses      | :unreadable
+  // "Ps 79⏎(80):2-3".
+  wrapped_psalm_number     | :verses      | :unreadable
 }
 
-fn fault(steps: [Step], lengths: [Int], lead: Lead?) -> Problem? {
-  _ = read_listing(steps, lengths, lead) catch problem { return problem }
-  none
-}
-
-// Whether the steps can be read, and their last number is a verse.
-fn ends_in_verse(steps: [Step], lengths: [Int], lead: Lead? = none) -> Bool {
-  entries = read_listing(steps, lengths, lead).entries catch _ { return false }
-  not entries[entries.size - 1].is_whole_chapters
-}
-
-// As in "1:1-5, v. 14", but not "1 v 1 - 2 v 3".
-fn may_take_verse_for_chapter(steps: [Step], lengths: [Int], has_chapter_word: Bool) -> Bool {
-  // Each number is only read from the last chapter before it, or a long list would take too long.
-  var start = 0
-  for at, step in steps {
-    if at == 0 or step.joint is not :colon { continue }
-    is_in_doubt = step.is_divided_by_word()
-      and (step.is_set_off or not steps[1].is_divided_by_word())
-      and not (at == 1 and has_chapter_word)
-    if is_in_doubt and ends_in_verse(steps[start..at], lengths) { return true }
-    start = at - 1
-  }
-
-  false
-}
-
-// As in "34a—A new commandment" or "1a—Do not let".
-fn may_take_word_for_half(steps: [Step]) -> Bool {
-  any at in 1..steps.size {
-    (half, step) = (steps[at - 1].letters[..], steps[at])
-    step is Step { joint: :dash, is_spaced: false, digits: "", .. }
-      and is_parts(half)
-      and is_parts(step.letters)
-      and (step.letters[0] <= half[half.size - 1] or has_gap(step.letters))
-  }
-}
-
-// As in "1-3 a, 5" or "3 b-4", but not the reader's name of "1-3 Ben, 10 am".
-fn stops_before_half(run: Run) -> Bool {
-  (word, rest) = split_word(skip_spaces(run.rest))
-  letters = word.lower_ascii()
-  run.steps[run.steps.size - 1].bracketing is :outside
-    and is_parts(letters)
-    and (letters[letters.size - 1] <= 'e' or not has_gap(letters))
-    and starts_with_further_number(rest)
-}
-
-fn has_gap(parts: Str) -> Bool {
-  any at in 1..parts.size { parts[at] != parts[at - 1] + 1 }
-}
-
-// As in "13, 8. 10-15. 19 is read", where the 19 was taken for a count.
-pub fn may_lose_later_verse(run: Run, listing: Listing, lengths: [Int]) -> Bool {
-  number = run.count_after_dot else return false
-  last = listing.ranges[listing.ranges.size - 1].last
-  last.number < number <= lengths[last.chapter - 1]
-}
-
-// Whether a line break has parted the last of these psalms from its other number, as in "79 (80)".
-pub fn may_lose_other_number(run: Run, listing: Listing) -> Bool {
-  (other, rest) = read_wrapped_bracket(run.rest) else return false
-  last = run.steps[run.steps.size - 1]
-  may_be_psalm = listing.entries[listing.entries.size - 1].is_whole_chapters
-    or (rest.starts_with(":") and last.joint is not :colon)
-  may_be_psalm
-    and run.pair is none
-    and last is Step { letters: "", bracketing: :outside, .. }
-    and last.digits.to_int() is some(number)
-    and (number - other).abs() == 1
+// Returns the doubt that gives the flag at this stage, if there's any.
+pub fn first_doubt(doubts: [Doubt], stage: Stage) -> Doubt? {
+  doubts.filter(doubt => doubt.stage == stage).min_by(doubt => Int(doubt))
 }

@@ -8,7 +8,7 @@ fn RunReader.stop_at_prose(edit self, step: Step, text: Str) -> Bool {
   if not may_stand_apart(@mark(), step) { return false }
   if is_time_or_date(text) { return true }
   if not is_count(@run.steps, step, text) { return false }
-  if step.joint is :dot { @run.count_after_dot = step.digits.to_int() }
+  if step.joint is :dot { @run.count_left_out = step.digits.to_int() }
   true
 }
 
@@ -20,7 +20,7 @@ fn RunReader.doubt_step(edit self, step: Step, text: Str, after: Str) {
   if (is_apart and may_start_times_or_days(text))
       or (starts_line and @may_number_item(step, after))
       or @may_start_phrase(step, after) {
-    @run.may_hold_prose = true
+    @run.raise(:step_starts_prose)
   }
 
   // A range that wraps after its dash has no space in it.
@@ -35,10 +35,11 @@ fn RunReader.doubt_ending(edit self, text: Str) {
   if last.bracketing is :opening
       and last.joint is :semicolon
       and @may_number_item(last, text[text.size - @run.rest.size - 1..]) {
-    @run.has_choice = true
+    @run.raise(:unread_choice)
   }
 
-  @run.has_suspect_end = @after_time == @run.rest.size or @may_end_in_book_number()
+  if @after_time == @run.rest.size { @run.raise(:ends_in_time) }
+  if @may_end_in_book_number() { @run.raise(:ends_in_book_number) }
 }
 
 // Whether a step's number might belong to what follows the reference. The 1 of 5:1, 5,1 or

@@ -1,9 +1,10 @@
 // Reads one mention of scripture: a name that fits some book, and the numbers after it.
 
 import unicode
-import ./canon { Canon }
-import ./choices { blame_brackets, check_brackets, may_have_second_psalm }
-import ./doubts { check_doubts, may_lose_later_verse, may_lose_other_number }
+import ./canon { Book, Canon }
+import ./choices { blame_brackets, doubt_brackets, may_have_second_psalm }
+import ./doubts { Doubt, Stage, first_doubt }
+import ./misreadings { doubt_steps, may_lose_later_verse, may_lose_other_number }
 import ./leftovers { stops_short }
 import ./lexing {
   first_char, is_past_number, is_rest, skip_spaces, split_digits, starts_with_digit,
@@ -11,7 +12,9 @@ import ./lexing {
 import ./longer_form { LongerForm }
 import ./names { Name, read_name, read_name_after, read_wrapped_ordinal }
 import ./notation { Lead, Listing, has_stray_end, may_exist, read_listing }
-import ./numbers { Mark, Names, NoNames, Run, read_run, skip_dash, starts_with_optional_verses }
+import ./numbers {
+  Joint, Mark, Names, NoNames, Run, read_run, skip_dash, starts_with_optional_verses,
+}
 import ./problem { Problem }
 import ./prose
 import ./psalms { Psalm }
@@ -35,20 +38,12 @@ pub data Mention {
   rivals: List<Size> = [],
   // The word "chapter" stands between its name and its numbers.
   has_chapter_word: Bool = false,
-  // It's too slight to be sure that it's scripture at all, as in "Number 5".
-  is_doubtful: Bool = false,
-  // The words before its numbers suggest another way to read them.
-  is_unclear: Bool = false,
-  // One of its numbers may not be the chapter or the verse that it seems, whether or not that
-  // exists.
-  has_suspect_number: Bool = false,
-  // The words after it go on with its range.
-  is_cut_short: Bool = false,
-  // Its name ends a title that may mean another book.
-  is_titled: Bool = false,
-  // It's a shorter form of a psalm with two numbers, so it could be in either numbering.
-  follows_two_numbers: Bool = false,
+  // Those that come from its name and the text around it. Its run has more.
+  doubts: List<Doubt> = [],
 }
+
+// Whether its name ends a title that may mean another book.
+pub fn Mention.is_titled(self) -> Bool { @doubts.has(:title) }
 
 // The mention is some of the text's bytes, and not none.
 pub spec fn Mention.is_in(self, text: [u8]) -> Bool {
@@ -123,13 +118,15 @@ pub fn read_mention(canon: Canon, text: Str) -> Mention? {
 // Reads the mention that ends the title that the text starts with, if that may mean another book.
 pub fn read_titled_mention(canon: Canon, text: Str) -> Mention? {
   claim if result is some(mention) { mention.is_in(text) and is_past_number(mention.text, text) }
-  claim if result is some(mention) { mention.is_titled and mention.has_own_books(canon) }
+  claim if result is some(mention) { mention.is_titled() and mention.has_own_books(canon) }
 
   title = try read_title(text)
   for at_name in title.names {
     heading = read_heading(canon, at_name) else continue
     if not may_mean_other_book(canon, title, heading) { continue }
-    if complete(canon, heading) is some(mention) { return Mention { ..mention, is_titled: true } }
+    var mention = complete(canon, heading) else continue
+    mention.doubts.push(:title)
+    return mention
   }
 
   none
@@ -151,18 +148,15 @@ fn complete(canon: Canon, take heading: Heading) -> Mention? {
     return none
   }
 
-  is_doubtful = not run.has_verse_mark() and (not is_listed or may_end_sentence(canon, heading))
   has_chapter_word = heading.chapter_word is not none
-  Mention {
-    text: heading.text,
-    books: heading.books,
-    run,
-    has_chapter_word,
-    is_doubtful,
-    is_unclear: may_take_chapters_for_verses(canon, heading, run),
-    has_suspect_number: run.has_suspect_end,
-    is_cut_short: stops_short(run, has_chapter_word),
+  var doubts = List<Doubt>()
+  if not run.has_verse_mark() and (not is_listed or may_end_sentence(canon, heading)) {
+    doubts.push(:weak_name)
   }
+
+  if may_take_chapters_for_verses(canon, heading, run) { doubts.push(:chapters_read_as_verses) }
+  if stops_short(run, has_chapter_word) { doubts.push(:range_cut_short) }
+  Mention { text: heading.text, books: heading.books, run, has_chapter_word, doubts }
 }
 
 // Reads the shorter form that may follow, as in "Jn 1:1-18 or 1:1-5". It's a mention of its own,
@@ -174,7 +168,7 @@ pub fn read_alternative(canon: Canon, previous: Mention, after: Str) -> Mention?
   claim if result is some(mention) {
     typed_key(canon, mention.text) is none
       and mention.books == previous.books
-      and mention.is_titled == previous.is_titled
+      and mention.is_titled() == previous.is_titled()
   }
 
   at_word = skip_spaces(after.trim_prefix(",")).trim_prefix("(")
@@ -202,10 +196,10 @@ pub fn read_alternative(canon: Canon, previous: Mention, after: Str) -> Mention?
   mention.chapter = if keeps_chapter { chapter } else { none }
   mention.longer = longer
   mention.rivals = previous.rivals
-  mention.is_doubtful = previous.is_doubtful
-  mention.is_cut_short = stops_short(mention.run, has_chapter_word: false)
-  mention.is_titled = previous.is_titled
-  mention.follows_two_numbers = previous.has_psalm_with_two_numbers(canon)
+  if previous.is_titled() { mention.doubts.push(:title) }
+  if previous.doubts.has(:weak_name) { mention.doubts.push(:weak_name) }
+  if previous.has_psalm_with_two_numbers(canon) { mention.doubts.push(:after_two_numbers) }
+  if stops_short(mention.run, has_chapter_word: false) { mention.doubts.push(:range_cut_short) }
   mention
 }
 
@@ -222,22 +216,24 @@ fn read_with_chapter(canon: Canon, previous: Mention, longer: LongerForm, text: 
   mark = (try run.steps.get(1)).joint
   if mark is not :colon | :dot | :comma { return none }
 
-  // It may have left out its chapter. In "Lk 2:22-40 or 22, 39-40", the comma isn't what this
-  // writer puts after one, and in "Lk 2, 22-40 or 22, 39-40", the 22 is a verse of the longer form.
-  may_lack_chapter = mark is not :colon and canon.has_chapters(previous.books)
-  previous_mark = previous.carried_mark?.joint else previous.run.verse_mark()
-  is_other_mark = previous.is_unclear or (previous_mark else mark) != mark
-  starts_with_verse =
-    run.steps[0].digits.to_int() is some(first) and longer.has_only_as_verse(first)
+  var doubts = List<Doubt>()
+  if prose.skip_quarter_hour(text)?.size == run.rest.size { doubts.push(:ends_in_time) }
 
-  may_end_in_time = run.has_suspect_end or prose.skip_quarter_hour(text)?.size == run.rest.size
-  Mention {
-    text,
-    books: previous.books,
-    run,
-    is_unclear: may_lack_chapter and is_other_mark,
-    has_suspect_number: (may_lack_chapter and starts_with_verse) or may_end_in_time,
+  // It may have left out its chapter.
+  if mark is not :colon and canon.has_chapters(previous.books) {
+    if not previous.may_divide_by(mark) { doubts.push(:other_style) }
+    if run.steps[0].digits.to_int() is some(first) and longer.has_only_as_verse(first) {
+      doubts.push(:starts_with_verse)
+    }
   }
+
+  Mention { text, books: previous.books, run, doubts }
+}
+
+// Whether its writer may put this mark after a chapter. No mark is trusted if its own is in doubt.
+fn Mention.may_divide_by(self, mark: Joint) -> Bool {
+  own = @carried_mark?.joint else @run.verse_mark() else mark
+  own == mark and not @doubts.any(doubt => doubt is :chapters_read_as_verses | :other_style)
 }
 
 // Reads a shorter form such as "1-9, 18-23".
@@ -247,12 +243,12 @@ fn read_without_chapter(canon: Canon, books: [Size], longer: LongerForm, text: S
   numbers = skip_verse_label(text)
   run = try read_whole_run(canon, books, numbers, longer.mark)
   if not run.is_bare_range() or run.is_prose_range(numbers) { return none }
-  Mention { text, books, run, carried_mark: longer.mark, has_suspect_number: run.has_suspect_end }
+  Mention { text, books, run, carried_mark: longer.mark }
 }
 
 // Whether it has one or follows one, even if that's flagged.
 fn Mention.has_psalm_with_two_numbers(self, canon: Canon) -> Bool {
-  @follows_two_numbers
+  @doubts.has(:after_two_numbers)
     or (@run.has_two_numbers and @books.any(book => canon.books[book].may_be_psalms()))
 }
 
@@ -262,7 +258,7 @@ fn Mention.has_psalm_with_two_numbers(self, canon: Canon) -> Bool {
 pub fn read_overlapping_title(canon: Canon, previous: Mention, text: Str, end: Size) -> Mention? {
   from text, canon
   claim if result is some(mention) { mention.is_in(text) and mention.text.size <= text.size - end }
-  claim if result is some(mention) { mention.is_titled and mention.has_own_books(canon) }
+  claim if result is some(mention) { mention.is_titled() and mention.has_own_books(canon) }
 
   mention = try read_titled_mention(canon, try previous.last_number(text, end))
   may_start_title = previous.run.steps.size == 1 or previous.has_stray_number(canon)
@@ -335,15 +331,7 @@ fn read_whole_run(canon: Canon, books: [Size], text: Str, carried_mark: Mark? = 
     if has_verses and canon.has_chapters(books) { end.start_with_chapter() }
 
     has_verses = has_verses or end.has_verse_mark()
-    end.steps[0].joint = :dash
-    run.steps.extend(end.steps)
-    run.has_choice = run.has_choice or end.has_choice or end.pair is not none
-    run.has_two_numbers = run.has_two_numbers or end.has_two_numbers
-    run.may_hold_prose = run.may_hold_prose or end.may_hold_prose
-    run.is_loose = run.is_loose or end.is_loose
-    run.has_suspect_end = end.has_suspect_end
-    run.count_after_dot = end.count_after_dot
-    run.rest = end.rest
+    run.reach_to(end)
   }
 }
 
@@ -452,10 +440,10 @@ fn may_end_sentence(canon: Canon, heading: Heading) -> Bool {
 
 pub fn Mention.selection(self, canon: Canon) -> Selection fails Problem {
   claim if succeeds {
-    @books == [result.book] and not @is_titled and not @run.has_choice
+    @books == [result.book] and not @is_titled() and not @run.doubts.has(:unread_choice)
   }
 
-  claim if fails problem { (problem is :ambiguous_title) == @is_titled }
+  claim if fails problem { (problem is :ambiguous_title) == @is_titled() }
   claim if succeeds { canon.has_verses(result.book, result.ranges) }
   claim if succeeds {
     spell_ranges(
@@ -475,34 +463,48 @@ pub fn Mention.selection(self, canon: Canon) -> Selection fails Problem {
       and every range in result.ranges { range.is_in_chapter(chapter) }
   }
 
-  if @is_titled { fail :ambiguous_title }
-  if @follows_two_numbers { fail :choice_of_verses }
-  if @carried_mark is not none and @chapter is none { fail :ambiguous_numbers }
-  if @books.size != 1 or not @rivals.is_empty() {
-    fail Problem.ambiguous_book((@rivals + @books).map(book => canon.books[book].name))
-  }
-
+  @check(canon, @doubts + @doubt_book(), :book)
   book = @books[0]
-  if @is_doubtful { fail :doubtful }
-  psalm = read_psalm(canon, @books, @run)
-  if @run.has_choice or (@run.pair is not none and psalm is none) { fail :choice_of_verses }
-
-  if @run.is_loose { fail :unreadable }
   lengths = canon.books[book].chapter_lengths
-  check_doubts(@run, lengths, @lead(), @has_chapter_word)
-  if @has_suspect_number { fail :ambiguous_numbers }
+  psalm = read_psalm(canon, @books, @run)
+
+  var doubts = @doubts + @run.doubts + doubt_steps(@run, lengths, @lead(), @has_chapter_word)
+  if @run.pair is not none and psalm is none { doubts.push(:unknown_pair) }
+  @check(canon, doubts, :numbers)
+
   listing = match @lead() {
     some(lead) => @list_bare_verses(lead, lengths)
     none => @list_verses(psalm, lengths)
   }
 
-  if @is_unclear or @run.may_hold_prose { fail :ambiguous_numbers }
-  if may_lose_later_verse(@run, listing, lengths) { fail :ambiguous_numbers }
-  if psalm is some(own) and not listing.keeps_to(own.number) { fail :choice_of_verses }
-  check_brackets(listing)
-  if @is_cut_short { fail :unreadable }
-  if canon.books[book].may_be_psalms() and may_lose_other_number(@run, listing) { fail :unreadable }
+  @check(canon, doubts + @doubt_verses(canon.books[book], psalm, listing), :verses)
   Selection { book, ranges: listing.ranges, other_number: psalm?.other_number }
+}
+
+// Fails with the flag of the first doubt of this stage.
+fn Mention.check(self, canon: Canon, doubts: [Doubt], stage: Stage) fails Problem {
+  doubt = first_doubt(doubts, stage) else return
+  if doubt is not :several_books { fail doubt.problem }
+  fail Problem.ambiguous_book((@rivals + @books).map(book => canon.books[book].name))
+}
+
+fn Mention.doubt_book(self) -> List<Doubt> {
+  var doubts = List<Doubt>()
+  if @carried_mark is not none and @chapter is none { doubts.push(:no_chapter_to_carry) }
+  if @books.size != 1 or not @rivals.is_empty() { doubts.push(:several_books) }
+  doubts
+}
+
+fn Mention.doubt_verses(self, book: Book, psalm: Psalm?, listing: Listing) -> List<Doubt> {
+  var doubts = List<Doubt>()
+  if may_lose_later_verse(@run, listing, book.chapter_lengths) { doubts.push(:verse_read_as_count) }
+  if psalm is some(own) and not listing.keeps_to(own.number) { doubts.push(:second_psalm) }
+  if doubt_brackets(listing) is some(doubt) { doubts.push(doubt) }
+  if book.may_be_psalms() and may_lose_other_number(@run, listing) {
+    doubts.push(:wrapped_psalm_number)
+  }
+
+  doubts
 }
 
 fn Mention.lead(self) -> Lead? {

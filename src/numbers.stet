@@ -4,6 +4,7 @@
 part brackets, endings, links, next_book, run_reader
 
 import unicode
+import ./doubts { Doubt }
 import ./lexing {
   first_char, skip_blanks, skip_spaces, split_digits, split_word, starts_with_digit,
   starts_with_letter,
@@ -53,24 +54,16 @@ pub data Mark { joint: Joint, is_spaced: Bool }
 
 pub data Run {
   steps: List<Step>,
-  // The run takes in a slash, or a bracket that can't be optional verses. Its steps leave those
-  // out.
-  has_choice: Bool,
   // Its first number, and the one in a round bracket after it, as they're typed in Psalm 22(23).
   // Only one of them is a step.
   pair: (Str, Str)? = none,
   // A bracket or a slash may give one of its chapters a second number, in any form.
   has_two_numbers: Bool = false,
-  // One of its steps may belong to the words after it, as in "5:3 - End of Mass".
-  may_hold_prose: Bool = false,
-  // One of its steps is joined on too loosely to be trusted, as in "3a and b", or verses that start
-  // the line after their chapter's colon.
-  is_loose: Bool = false,
-  // Its last two steps could be a time, as in "2:1-14, 10:30 Sung Mass", or its last could be the
-  // next book's number, as in "4 and 1 Corinthians".
-  has_suspect_end: Bool = false,
-  // The number that it stops before just because a word follows that, as in "10-15. 19 is read".
-  count_after_dot: Int? = none,
+  // The number after a dot that it stops before, taking it for a count, as in "10-15. 19 is read".
+  // It takes the book to tell whether that could be a verse.
+  count_left_out: Int? = none,
+  // Those that were raised as it was read.
+  doubts: List<Doubt> = [],
   rest: Str,
 }
 
@@ -110,6 +103,22 @@ pub fn Run.is_prose_range(self, text: Str) -> Bool {
     or prose.may_start_date(end)
     or (@steps.size == 2 and prose.starts_with_counted_word(@rest))
 }
+
+// Goes on to the end of a range that names its book again, as in Gen 1:1-Gen 2:3.
+pub fn Run.reach_to(edit self, take end: Run) {
+  end.steps[0].joint = :dash
+  @steps.extend(end.steps)
+  @has_two_numbers = @has_two_numbers or end.has_two_numbers
+  @count_left_out = end.count_left_out
+  @rest = end.rest
+
+  // Its own last numbers no longer end it.
+  @doubts.retain(doubt => doubt is not :ends_in_time | :ends_in_book_number)
+  for doubt in end.doubts { @raise(doubt) }
+  if end.pair is not none { @raise(:unread_choice) }
+}
+
+fn Run.raise(edit self, doubt: Doubt) { @doubts.push_unique(doubt) }
 
 // Makes the first number a chapter whatever stands before it, so that 2,3 is 2:3, and 2 is 2:end.
 pub fn Run.start_with_chapter(edit self) {

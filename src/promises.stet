@@ -43,7 +43,7 @@ spec fn Passage.is_typed_after(
   chapter = if carried_mark is none { none } else { @ranges.first()?.first.chapter }
   selection = Selection { book: @book, ranges: @ranges, other_number: @other_number }
   run.rest.size == text.size - size
-    and not run.has_choice
+    and not run.doubts.has(:unread_choice)
     and @book < canon.books.size
     and spell_joined(run.steps, @ranges, chapter, canon.books[@book].chapter_lengths)
     and selection.has_typed_psalm(canon, run)
@@ -131,5 +131,5 @@ spec fn may_follow(mention: Mention, references: [Reference], canon: Canon, text
   mention.is_in(text)
     and done <= start
     and canon.fits_only(key, mention.books)
-    and (mention.is_titled or (has_no_title and mention.has_own_numbers(canon)))
+    and (mention.is_titled() or (has_no_title and mention.has_own_numbers(canon)))
 }

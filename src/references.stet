@@ -75,7 +75,7 @@ fn in_context(canon: Canon, take mention: Mention, gap: Str, edit list: ListNumb
   mention.rivals.extend(mention.wrapped_rivals(canon, gap))
   list.pass_prose(gap)
   if list.pass_reference(mention.text, mention.text.size - mention.run.rest.size) {
-    mention.has_suspect_number = true
+    mention.doubts.push(:ends_in_list_number)
   }
 
   mention
@@ -87,7 +87,7 @@ fn next_mention(canon: Canon, text: Str, start: Size) -> Mention? {
     mention.is_in(text) and start <= text.size - mention.text.size and mention.has_own_books(canon)
   }
 
-  claim if result is some(mention) and not mention.is_titled {
+  claim if result is some(mention) and not mention.is_titled() {
     mention.has_own_numbers(canon) and is_plain(canon, text, start, text.size - mention.text.size)
   }
 
@@ -118,7 +118,7 @@ pub fn read_citation(canon: Canon, citation: Str) -> Selection? {
 
 fn outcome(canon: Canon, mention: Mention) -> Outcome {
   claim if result is :passage(passage) { mention.books == [passage.book] }
-  claim mention.is_titled == (result == :flagged(:ambiguous_title))
+  claim mention.is_titled() == (result == :flagged(:ambiguous_title))
   claim if result is :passage(passage) { canon.has_verses(passage.book, passage.ranges) }
   claim if result is :passage(passage) { passage.reads_back(canon) }
   claim if result is :passage(passage) and mention.has_own_numbers(canon) {

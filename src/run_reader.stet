@@ -85,14 +85,15 @@ fn start_run(text: Str, has_chapters: Bool) -> (Run, Joint?)? {
       return none
     }
 
-    (has_choice, edge) = (not bracket.may_be_optional(), bracket.last_joint else :conjunction)
-    return (Run { steps: bracket.steps, has_choice, rest: bracket.rest }, edge)
+    doubts: List<Doubt> = if bracket.may_be_optional() { [] } else { [:unread_choice] }
+    edge = bracket.last_joint else :conjunction
+    return (Run { steps: bracket.steps, doubts, rest: bracket.rest }, edge)
   }
 
   // Straight after a name, the 22:15 of "Luke 22:15 Eucharist" is more likely a verse than a time.
   if is_time_or_ordinal(text, :twelve_hour) { return none }
   (first, rest) = read_step(Link { rest: text })
-  (Run { steps: [first], has_choice: false, rest }, none)
+  (Run { steps: [first], rest }, none)
 }
 
 // The mark that shows the run's style.
@@ -106,7 +107,7 @@ fn RunReader.take_slash(edit self) -> Bool {
   if not starts_with_digit(next) or @names.starts_reference(next) { return false }
 
   rest = read_step(Link { rest: next }).1
-  @run.has_choice = true
+  @run.raise(:unread_choice)
   if @has_chapters and may_end_in_chapter(@run.steps, rest) { @run.has_two_numbers = true }
   @run.rest = rest
   @edge = none
@@ -138,13 +139,14 @@ fn RunReader.take_step(edit self) -> Bool {
   wrapped = @read_wrapped_colon(text)
   link = wrapped else @read_next_link(text) else return false
   (step, after) = read_step(link)
-  is_loose = wrapped is not none or is_lone_half(@run.last_step(), step, link.rest)
-  if not (is_loose or continues(@run.last_step(), step)) { return false }
+  is_half = is_lone_half(@run.last_step(), step, link.rest)
+  if wrapped is none and not is_half and not continues(@run.last_step(), step) { return false }
   if ends_sentence(@mark(), link) or @starts_next_book(step, link.rest) { return false }
   if @stop_at_prose(step, link.rest) { return false }
 
   @doubt_step(step, link.rest, after)
-  if is_loose { @run.is_loose = true }
+  if wrapped is not none { @run.raise(:wrapped_verses) }
+  if is_half { @run.raise(:half_without_number) }
   @run.steps.push(step)
   @run.rest = after
   @at_last = link.rest
