@@ -64,7 +64,7 @@ fn brackets(listing: Listing) -> List<(Size, Size)> {
 // Returns the flag for steps that can't be read. If a bracket may not hold verses of that chapter
 // at all, as in "Jn 3:16 (1065)", it would mislead to say that they're missing.
 pub fn blame_brackets(problem: Problem, steps: [Step], lengths: [Int]) -> Problem {
-  claim result is not :ambiguous_title or problem is :ambiguous_title
+  claim if problem.is_of_numbers() { result.is_of_numbers() }
 
   if steps.all(step => step.bracketing is :outside) { return problem }
   if lengths.size > 1 and may_follow_chapter(steps) { return :choice_of_verses }

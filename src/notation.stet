@@ -90,7 +90,7 @@ pub fn read_listing(steps: [Step], lengths: [Int], lead: Lead? = none) -> Listin
   }
 
   claim if succeeds { spell_ranges(steps, result.ranges, lead?.chapter, lengths) }
-  claim if fails problem { problem is not :ambiguous_title }
+  claim if fails problem { problem.is_of_numbers() }
 
   var ranges = List<Range>(), entries = List<Entry>(), context = Context {}
   if lead is some(Lead { chapter, mark }) {
@@ -132,7 +132,7 @@ pub fn has_stray_end(steps: [Step], lengths: [Int]) -> Bool {
 fn read_segment(steps: [Step], context: Context, lengths: [Int]) -> Segment fails Problem {
   proved require context.chapter is none or context.chapter == context.last_chapter()
   claim if succeeds { result.is_typed(steps, context.last_chapter(), lengths) }
-  claim if fails problem { problem is not :ambiguous_title }
+  claim if fails problem { problem.is_of_numbers() }
 
   (usual, others) = readings(steps, context, lengths.size == 1)
   var found = List<Segment>()
@@ -223,7 +223,7 @@ fn moves_forwards(previous: Verse?, ranges: [Range]) -> Bool {
 }
 
 fn read_as(reading: Reading, steps: [Step], lengths: [Int]) -> Segment fails Problem {
-  claim if fails problem { problem is not :ambiguous_title }
+  claim if fails problem { problem.is_of_numbers() }
   claim every chapter: Int? {
     if succeeds and reading.may_follow(chapter, lengths.size == 1) {
       result.is_typed(steps, chapter, lengths)
@@ -335,7 +335,7 @@ spec fn is_one_point(steps: [Step]) -> Bool {
 
 fn read_item(steps: [Step]) -> Item fails Problem {
   claim if succeeds and is_one_item(steps) { spell_item(steps, result) }
-  claim if fails problem { problem is not :ambiguous_title }
+  claim if fails problem { problem.is_of_numbers() }
 
   if is_split_by_bracket(steps) { fail :choice_of_verses }
   if steps.any(step => step.letters == "ff") { fail :open_ended }

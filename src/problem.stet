@@ -21,6 +21,15 @@ pub type Problem =
   // As in "the first letter of John 3:1", where John isn't the Gospel.
   | ambiguous_title
 
+// Whether it's about a reference's numbers, and not its name or its place in the notice.
+//
+// The functions that read numbers claim that they fail in no other way. That's how it's proved that
+// only a title gets :ambiguous_title. `heed_titles` needs this, since it has just the flag to tell
+// it which references have a title, and so which shorter forms have to be flagged too.
+pub spec fn Problem.is_of_numbers(self) -> Bool {
+  self is not :ambiguous_title | :ambiguous_book(_) | :doubtful | :unsafe_to_rewrite
+}
+
 Problem is Shown {
   fn text(self) -> Text {
     match self {

@@ -29,7 +29,7 @@ pub fn resolve(items: [Item], chapter: Int?, lengths: [Int]) -> List<Range> fail
   }
 
   claim if succeeds { are_as_typed(items, chapter, result, lengths) }
-  claim if fails problem { problem is not :ambiguous_title }
+  claim if fails problem { problem.is_of_numbers() }
 
   var ranges = List<Range>(), carried = chapter
   for done, item in items {
