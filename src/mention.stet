@@ -1,27 +1,26 @@
 // Reads one mention of scripture: a name that fits some book, and the numbers after it.
 
-import unicode
 import ./canon { Book, Canon }
 import ./choices { blame_brackets, doubt_brackets, may_have_second_psalm }
 import ./doubts { Doubt, Stage, first_doubt }
-import ./misreadings { doubt_steps, may_lose_later_verse, may_lose_other_number }
+import ./headings { Heading, may_mean_other_book, read_heading, read_heading_after, read_lone_name }
 import ./leftovers { stops_short }
-import ./lexing {
-  first_char, is_past_number, is_rest, skip_spaces, split_digits, starts_with_digit,
-}
+import ./lexing { is_past_number, is_rest, skip_spaces, split_digits, starts_with_digit }
 import ./longer_form { LongerForm }
-import ./names { Name, read_name, read_name_after, read_wrapped_ordinal }
+import ./misreadings { doubt_steps, may_lose_later_verse, may_lose_other_number }
+import ./names { Name, read_wrapped_ordinal }
 import ./notation { Lead, Listing, has_stray_end, may_exist, read_listing }
 import ./numbers {
   Joint, Mark, Names, NoNames, Run, read_run, skip_dash, starts_with_optional_verses,
 }
+import ./ordinary_words { is_ordinary_word, is_unlisted_word }
 import ./problem { Problem }
 import ./prose
 import ./psalms { Psalm }
 import ./titles { Title, read_title, read_title_after }
 import ./typed { spell_ranges }
 import ./verses { Range }
-import ./wording { Label, read_label, skip_verse_label }
+import ./wording { skip_verse_label }
 
 pub data Mention {
   // The text from its start.
@@ -88,17 +87,6 @@ pub spec fn Selection.has_typed_psalm(self, canon: Canon, run: Run) -> Bool {
   (own, other) = if numbering is :hebrew { (max(a, b), min(a, b)) } else { (min(a, b), max(a, b)) }
   @other_number == other
     and every range in @ranges { range.first.chapter == own and range.last.chapter == own }
-}
-
-// A name that fits some books, the text from its start, and the text from the number after it.
-data Heading {
-  name: Name,
-  key: Text,
-  books: List<Size>,
-  text: Str,
-  numbers: Str,
-  // The word that may stand between a name and its numbers.
-  chapter_word: Label?,
 }
 
 // The most bytes that an e-mail address has before its @, by RFC 5321. A longer run is kept, which
@@ -411,18 +399,6 @@ fn ends_in_name(canon: Canon, title: Title) -> Bool {
   )
 }
 
-// As in "the service is 10:30" or "Mar 5, 12 and 19". A longer name that's listed needs no capital
-// if a colon follows its chapter.
-fn is_ordinary_word(name: Name, is_listed: Bool, has_colon: fn() -> Bool) -> Bool {
-  if name.number is not none { return false }
-  word = name.words[0]
-  if first_char(word) is some(c) and unicode.is_lower(c) {
-    return not (is_listed and word.char_count() > 3 and has_colon())
-  }
-
-  prose.is_month(word) and not is_listed and not has_colon()
-}
-
 // As in "Luke chapters 1, 3" or "Jude chapter 1", which without the word would be verses.
 fn may_take_chapters_for_verses(canon: Canon, heading: Heading, run: Run) -> Bool {
   word = heading.chapter_word else return false
@@ -532,70 +508,4 @@ fn Mention.list_bare_verses(self, lead: Lead, lengths: [Int]) -> Listing fails P
     and listing.ranges.all(range => longer.has(range))
   if not is_shorter { fail :ambiguous_numbers }
   listing
-}
-
-fn read_heading(canon: Canon, text: Str) -> Heading? {
-  claim if result is some(heading) { heading.text == text and heading.numbers.size <= text.size }
-  claim if result is some(heading) { canon.fits_only(heading.key, heading.books) }
-
-  name = try read_name(text, most_words(canon))
-  numbers = try skip_to_numbers(name.rest)
-  look_up(canon, name, text, numbers)
-}
-
-// Reads a heading whose book's number stands somewhere else.
-fn read_heading_after(canon: Canon, number: Int, text: Str) -> Heading? {
-  name = try read_name_after(number, text, most_words(canon))
-  numbers = try skip_to_numbers(name.rest)
-  look_up(canon, name, text, numbers)
-}
-
-// Reads a text that's just a name, as the heading that it would be if numbers followed.
-fn read_lone_name(canon: Canon, text: Str) -> Heading? {
-  name = try read_name(text, most_words(canon))
-  if name.rest.is_empty() { look_up(canon, name, text, numbers: "") } else { none }
-}
-
-// There's room for one more word than the table's names have, which may be "chapter".
-fn most_words(canon: Canon) -> Int { canon.max_words + 1 }
-
-fn skip_to_numbers(after_name: Str) -> Str? {
-  numbers = skip_spaces(after_name.trim_prefix("."))
-  if starts_with_digit(numbers) or starts_with_optional_verses(numbers) { numbers } else { none }
-}
-
-fn look_up(canon: Canon, take name: Name, text: Str, numbers: Str) -> Heading? {
-  if is_lettered_verse(name, text) and not canon.lists(name.key()) { return none }
-
-  // The whole name is tried first, since 1 Ch is a book.
-  var books = canon.books_fitting(name), chapter_word: Label? = none
-  if books.is_empty() and name.words.pop() is some(last) and not name.words.is_empty() {
-    chapter_word = read_label(last.lower_ascii())
-    if chapter_word is none | some(:verse) { return none }
-    books = canon.books_fitting(name)
-  }
-
-  if books.is_empty() { return none }
-
-  key = name.key()
-  if is_unlisted_word(canon, key) { return none }
-  Heading { name, key, books, text, numbers, chapter_word }
-}
-
-// As in "9:00 TO 11:15" or "1. The 5:15 bus", which would otherwise start Tobit or 1 Thessalonians.
-fn is_unlisted_word(canon: Canon, key: Str) -> Bool {
-  (key == "to" or skip_spaces(split_digits(key).1) == "the") and not canon.lists(key)
-}
-
-// As in 2c, which would otherwise be the start of 2 Corinthians. `text` starts with the name.
-fn is_lettered_verse(name: Name, text: Str) -> Bool {
-  (digits, letters) = split_digits(text[..text.size - name.rest.size])
-  not digits.is_empty() and letters.bytes.all(letter => letter is 'a'..='f')
-}
-
-// Whether a title may mean another book than the name that it ends with.
-fn may_mean_other_book(canon: Canon, title: Title, heading: Heading) -> Bool {
-  not title.means_numbered_book
-    or (heading.name.number is none
-      and heading.books.any(book => canon.has_numbered_namesake(book)))
 }

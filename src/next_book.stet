@@ -71,9 +71,7 @@ fn read_likely_name(text: Str) -> LikelyName? {
   if number is not "1" | "2" | "3" | "4" { return none }
   at_word = skip_spaces(after_number)
   (word, rest) = split_word(at_word)
-  if not unicode.is_upper(try first_char(word)) or word.lower_ascii() is "to" | "the" {
-    return none
-  }
+  if not unicode.is_upper(try first_char(word)) or is_common_word(word) { return none }
 
   LikelyName { word, text: at_word, rest: rest.trim_prefix(".") }
 }

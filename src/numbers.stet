@@ -9,6 +9,7 @@ import ./lexing {
   first_char, skip_blanks, skip_spaces, split_digits, split_word, starts_with_digit,
   starts_with_letter,
 }
+import ./ordinary_words { is_common_word }
 import ./prose
 import ./titles { skip_saint }
 import ./wording { Label, read_label, skip_the_end, split_label }

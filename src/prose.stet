@@ -3,7 +3,7 @@
 import unicode
 import ./lexing {
   first_char, is_letter, is_space, skip_blanks, skip_spaces, split_digits, split_word,
-  starts_with_digit, starts_with_letter,
+  starts_with_letter,
 }
 
 // Only a time with minutes can be past 12.
@@ -30,12 +30,8 @@ pub fn starts_with_time(text: Str, dial: Dial) -> Bool {
     or ["a.m", "p.m", "A.M", "P.M", "o'clock", "o’clock"].any(start => unit.starts_with(start))
 }
 
-// Whether the text starts with the AM of a time, whose hour and any minutes end the text before it.
-pub fn is_am_of_time(before: Str, text: Str) -> Bool {
-  text.starts_with("AM") and split_word(text).0 == "AM" and ends_with_hour(before)
-}
-
-fn ends_with_hour(text: Str) -> Bool {
+// Whether the text ends with an hour from 1 to 12, and any minutes and spaces.
+pub fn ends_with_hour(text: Str) -> Bool {
   trimmed = unicode.split_suffix_where(text, is_space).0
   token = unicode.split_suffix_where(trimmed, c => c.is_digit() or c is ':' | '.').1
   clock = unicode.split_prefix_where(token, c => not c.is_digit()).1

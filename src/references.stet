@@ -12,8 +12,8 @@ import ./mention {
   typed_key, read_typed_run,
 }
 import ./numbers { Mark, Step, has_bracket_of_times }
+import ./ordinary_words { is_am_of_time }
 import ./problem { Problem }
-import ./prose { is_am_of_time }
 import ./typed { spell_ranges }
 import ./verses { Range }
 
