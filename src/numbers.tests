@@ -1,5 +1,5 @@
+import ./book_runs { read_numbers }
 import ./canon { Canon }
-import ./mention { read_numbers }
 import ./sample
 
 const sample_canon = Canon.new(sample.books) catch _ { panic("the sample table is refused") }
