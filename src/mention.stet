@@ -1,5 +1,7 @@
 // Reads one mention of scripture: a name that fits some book, and the numbers after it.
 
+part rivals, shorter_form
+
 import ./book_runs { read_numbers, read_psalm, read_whole_run }
 import ./canon { Book, Canon }
 import ./choices { blame_brackets, doubt_brackets, may_have_second_psalm }
@@ -144,158 +146,6 @@ fn complete(canon: Canon, take heading: Heading) -> Mention? {
   if may_take_chapters_for_verses(canon, heading, run) { doubts.push(:chapters_read_as_verses) }
   if stops_short(run, has_chapter_word) { doubts.push(:range_cut_short) }
   Mention { text: heading.text, books: heading.books, run, has_chapter_word, doubts }
-}
-
-// Reads the shorter form that may follow, as in "Jn 1:1-18 or 1:1-5". It's a mention of its own,
-// since the two aren't read one after the other. It has to give its own chapter and verse, or
-// start with a range of verses.
-pub fn read_alternative(canon: Canon, previous: Mention, after: Str) -> Mention? {
-  from after, canon
-  claim if result is some(mention) { mention.is_in(after) and mention.has_own_numbers(canon) }
-  claim if result is some(mention) {
-    typed_key(canon, mention.text) is none
-      and mention.books == previous.books
-      and mention.is_titled() == previous.is_titled()
-  }
-
-  at_word = skip_spaces(after.trim_prefix(",")).trim_prefix("(")
-  text = skip_spaces(try at_word.strip_prefix("or"))
-  if read_heading(canon, text) is not none { return none }  // As in "or 1 Cor 13".
-  if not starts_with_digit(skip_verse_label(text)) and not starts_with_optional_verses(text) {
-    return none
-  }
-
-  (longer, chapter) = match previous.longer {
-    some(known) => (known, previous.chapter)
-    none => {
-      form = previous.as_longer_form(canon)
-      (Frozen.of(form), form.chapter)
-    }
-  }
-
-  var mention = read_with_chapter(canon, previous, longer, text)
-    else try read_without_chapter(canon, previous.books, longer, text)
-
-  // Bare verses after "1:1-18 or 2:1-11" could be of either chapter.
-  keeps_chapter = mention.carried_mark is not none
-    or mention.run.steps[0].digits.to_int() == chapter
-    or not canon.has_chapters(previous.books)
-  mention.chapter = if keeps_chapter { chapter } else { none }
-  mention.longer = longer
-  mention.rivals = previous.rivals
-  if previous.is_titled() { mention.doubts.push(:title) }
-  if previous.doubts.has(:weak_name) { mention.doubts.push(:weak_name) }
-  if previous.has_psalm_with_two_numbers(canon) { mention.doubts.push(:after_two_numbers) }
-  if stops_short(mention.run, has_chapter_word: false) { mention.doubts.push(:range_cut_short) }
-  mention
-}
-
-fn Mention.as_longer_form(self, canon: Canon) -> LongerForm {
-  ranges = @selection(canon).ranges catch _ { [] }
-  LongerForm(@run, canon.books[@books[0]].chapter_lengths, ranges)
-}
-
-// Reads a shorter form such as "1:1-5".
-fn read_with_chapter(canon: Canon, previous: Mention, longer: LongerForm, text: Str) -> Mention? {
-  from text, canon
-
-  run = try read_whole_run(canon, previous.books, text)
-  mark = (try run.steps.get(1)).joint
-  if mark is not :colon | :dot | :comma { return none }
-
-  var doubts = List<Doubt>()
-  if prose.skip_quarter_hour(text)?.size == run.rest.size { doubts.push(:ends_in_time) }
-
-  // It may have left out its chapter.
-  if mark is not :colon and canon.has_chapters(previous.books) {
-    if not previous.may_divide_by(mark) { doubts.push(:other_style) }
-    if run.steps[0].digits.to_int() is some(first) and longer.has_only_as_verse(first) {
-      doubts.push(:starts_with_verse)
-    }
-  }
-
-  Mention { text, books: previous.books, run, doubts }
-}
-
-// Whether its writer may put this mark after a chapter. No mark is trusted if its own is in doubt.
-fn Mention.may_divide_by(self, mark: Joint) -> Bool {
-  own = @carried_mark?.joint else @run.verse_mark() else mark
-  own == mark and not @doubts.any(doubt => doubt is :chapters_read_as_verses | :other_style)
-}
-
-// Reads a shorter form such as "1-9, 18-23".
-fn read_without_chapter(canon: Canon, books: [Size], longer: LongerForm, text: Str) -> Mention? {
-  from text, canon
-
-  numbers = skip_verse_label(text)
-  run = try read_whole_run(canon, books, numbers, longer.mark)
-  if not run.is_bare_range() or run.is_prose_range(numbers) { return none }
-  Mention { text, books, run, carried_mark: longer.mark }
-}
-
-// Whether it has one or follows one, even if that's flagged.
-fn Mention.has_psalm_with_two_numbers(self, canon: Canon) -> Bool {
-  @doubts.has(:after_two_numbers)
-    or (@run.has_two_numbers and @books.any(book => canon.books[book].may_be_psalms()))
-}
-
-// Reads a title whose number the mention before it has taken. That keeps its only number, as in
-// "Psalm 1 St John 3:1", and one that's out of place, as in "Ps 23—1 St John 3:1". `end` is
-// where it ends in the text.
-pub fn read_overlapping_title(canon: Canon, previous: Mention, text: Str, end: Size) -> Mention? {
-  from text, canon
-  claim if result is some(mention) { mention.is_in(text) and mention.text.size <= text.size - end }
-  claim if result is some(mention) { mention.is_titled() and mention.has_own_books(canon) }
-
-  mention = try read_titled_mention(canon, try previous.last_number(text, end))
-  may_start_title = previous.run.steps.size == 1 or previous.has_stray_number(canon)
-  if may_start_title and mention.text.size <= text.size - end { mention } else { none }
-}
-
-// Returns the other books that the next mention may mean, where this one has taken a number that it
-// has no use for, as in "Ps 23—1 John 3:1". `end` is where this one ends in the text.
-pub fn Mention.rivals_of(self, canon: Canon, next: Mention, text: Str, end: Size) -> List<Size> {
-  numbered = read_heading(canon, @last_number(text, end) else return []) else return []
-  if numbered.numbers.size >= next.text.size or not @has_stray_number(canon) { return [] }
-  numbered.books.filter(book => not next.books.has(book))
-}
-
-// Returns the other books that it may mean, where a line has broken after their number, as in "1"
-// and then "John 3:1". `gap` is the text between it and the mention before.
-pub fn Mention.wrapped_rivals(self, canon: Canon, gap: Str) -> List<Size> {
-  number = read_wrapped_ordinal(gap) else return []
-  name = read_heading(canon, @text)?.name else return []
-  numbered = Name { ..name, number }
-  if name.number is not none or is_unlisted_word(canon, numbered.key()) { return [] }
-  canon.books_fitting(numbered).filter(
-    book => not @books.has(book) and may_exist(@run.steps, canon.books[book].chapter_lengths)
-  )
-}
-
-// The text from the mention's last number, if it ends with that or its letters.
-fn Mention.last_number(self, text: Str, end: Size) -> Str? {
-  from text
-  claim if result is some(rest) { is_rest(rest, text) }
-
-  last = @run.steps[@run.steps.size - 1]
-  rest = try text.slice(end - last.digits.size - last.letters.size, text.size)
-  if starts_with_digit(rest) and split_digits(rest).0 == last.digits { rest } else { none }
-}
-
-// Whether its last number is out of place. One after a colon is always a verse.
-fn Mention.has_stray_number(self, canon: Canon) -> Bool {
-  [.., before, last] = @run.steps else return false
-  if last.joint is :colon { return false }
-
-  // Neither a range nor verses without their chapter can go back to start another chapter.
-  if (last.joint is :dash or @carried_mark is not none)
-      and last.digits.to_int() is some(number)
-      and before.digits.to_int() is some(previous)
-      and number <= previous {
-    return true
-  }
-
-  @books.any(book => has_stray_end(@run.steps, canon.books[book].chapter_lengths))
 }
 
 // As in "Luke chapters 1, 3" or "Jude chapter 1", which without the word would be verses.
