@@ -223,7 +223,7 @@ fn has_only_times(steps: [Step]) -> Bool {
       and hour.digits.to_int() is some(0..=23)
       and minutes.joint is :colon | :dot
       and not minutes.is_spaced
-      and minutes.digits is "00" | "15" | "30" | "45"
+      and prose.read_quarter(minutes.digits) is not none
       and time.all(step => step.letters.is_empty() and step.label is none)
   )
 }

@@ -102,7 +102,7 @@ pub fn Run.is_prose_range(self, text: Str) -> Bool {
   end = skip_link(split_digits(text).1) else return false
   is_time_or_ordinal(end, :twenty_four_hour)
     or prose.may_start_date(end)
-    or (@steps.size == 2 and prose.starts_with_counted_word(@rest))
+    or (@steps.size == 2 and prose.starts_with_counted(@rest, :range))
 }
 
 // Goes on to the end of a range that names its book again, as in Gen 1:1-Gen 2:3.

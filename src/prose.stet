@@ -5,11 +5,27 @@ import ./lexing {
   first_char, is_letter, is_space, skip_blanks, skip_spaces, split_digits, split_word,
   starts_with_letter,
 }
+import ./wording { read_label }
 
 // Only a time with minutes can be past 12.
 pub table Dial     | last_hour: Int {
   twelve_hour      | 12
   twenty_four_hour | 23
+}
+
+// Services start at the quarter hours.
+pub type Quarter = on_the_hour | past_the_hour
+
+pub table read_quarter(minutes: Str) -> Quarter? {
+  "00"                 => :on_the_hour
+  "15" or "30" or "45" => :past_the_hour
+  else                 => none
+}
+
+// The quarter hour that a time or a range of times ends in.
+fn last_quarter(clock: Str) -> Quarter? {
+  minutes = clock.last_bytes(3)
+  read_quarter(try (minutes.strip_prefix(":") else minutes.strip_prefix(".")))
 }
 
 // As in 10am, 9.30 a.m., 7-8:30 pm or 10:30 Mass. A bare 10:30 can't be told from a verse.
@@ -21,8 +37,7 @@ pub fn starts_with_time(text: Str, dial: Dial) -> Bool {
 
   unit = skip_spaces(rest)
   if split_word(unit).0.lower_ascii() is "mass" | "service" | "eucharist" {
-    return text[..text.size - rest.size].last_bytes(3) is ":00" | ".00" | ":15" | ".15" | ":30"
-      | ".30" | ":45" | ".45"
+    return last_quarter(text[..text.size - rest.size]) is not none
   }
 
   // Am isn't here, since it's Amos.
@@ -52,11 +67,11 @@ pub fn skip_clock(text: Str, dial: Dial) -> Str? {
   if hour <= 12 { rest } else { none }
 }
 
-// Skips what could be a service's time, which is a quarter hour with a word after it.
+// Skips what could be a service's time, which is a quarter hour with a word after it. One that's on
+// the hour needs no doubt, since it's flagged anyway for its verse 0.
 pub fn skip_quarter_hour(text: Str) -> Str? {
   rest = try skip_clock(text, :twenty_four_hour)
-  is_quarter =
-    text[..text.size - rest.size].last_bytes(3) is ":15" | ".15" | ":30" | ".30" | ":45" | ".45"
+  is_quarter = last_quarter(text[..text.size - rest.size]) is some(:past_the_hour)
   if is_quarter and starts_with_letter(skip_blanks(rest)) { rest } else { none }
 }
 
@@ -97,22 +112,34 @@ pub fn is_month(word: Str) -> Bool {
     and months.any(month => month.starts_with(word) or month.upper_ascii().starts_with(word))
 }
 
+// What stands before a word that may be counted.
+pub type Amount = number | range
+
 // As in 2 hymns.
 pub fn starts_with_count(text: Str) -> Bool {
   after_number = split_digits(text).1
-  at_word = skip_spaces(after_number)
-  at_word.size < after_number.size
-    and first_char(at_word) is some(c)
-    and unicode.is_lower(c)
-    and split_word(at_word).0 is not "and" | "to" | "through" | "or" | "f" | "ff" | "v" | "vv"
-      | "verse" | "verses"
+  first_char(after_number) is some(c) and is_space(c) and starts_with_counted(after_number, :number)
 }
 
-// Whether the text after a range says what it counts, as in "2-3 hymns" but not "1-9 is read".
-pub fn starts_with_counted_word(text: Str) -> Bool {
+// Whether the text after an amount says what it counts, as in "2-3 hymns" but not "1-9 is read".
+pub fn starts_with_counted(text: Str, amount: Amount) -> Bool {
   at_word = skip_spaces(text)
   first_char(at_word) is some(c)
     and unicode.is_lower(c)
-    and split_word(at_word).0 is not "and" | "or" | "to" | "through" | "is" | "are" | "may" | "can"
-      | "will" | "if" | "when" | "for" | "instead" | "only"
+    and may_be_counted(split_word(at_word).0, amount)
+}
+
+fn may_be_counted(word: Str, amount: Amount) -> Bool {
+  match word {
+    "and" | "or" | "to" | "through" => false
+    // It may be "versus", so it's the one word for verse that always makes a count.
+    "vs" => true
+    // A reference goes on with these after a number, but "2-3 verses" is a count.
+    "f" | "ff" => amount is :range
+    _ if read_label(word) is some(:verse) => amount is :range
+    // These say something of a shorter form, as in "or 1-9 if it's late".
+    "is" | "are" | "may" | "can" | "will" | "if" | "when" | "for" | "instead" | "only" =>
+      amount is :number
+    else => true
+  }
 }
