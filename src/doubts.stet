@@ -1,6 +1,6 @@
 // Every reason to distrust a reference, the flag that each gives, and which flag wins.
 //
-// A reference gets one flag. It's checked in three stages, and the first stage with a doubt gives
+// A reference gets one flag. It's checked in four stages, and the first stage with a doubt gives
 // the flag of its highest row below. Looking the verses up comes between the last two stages, and
 // that's when a missing verse, a backwards range or an "ff" is flagged.
 
@@ -9,6 +9,8 @@ import ./problem { Problem }
 pub type Stage =
   // Which book and chapter is it in? Until that's known, nothing can be said of its numbers.
   | book
+  // Could all that was typed be read? If not, its steps aren't worth a closer look.
+  | reading
   // Are its numbers all chapters and verses? If one may not be, "no such verse" would mislead.
   | numbers
   // Are the verses that were found just the ones that were meant? A missing verse is a sure fault,
@@ -29,13 +31,14 @@ pub table Doubt            | stage: Stage | problem: Problem {
   weak_name                | :book        | :doubtful
 
   // "Ps 22/23" or "Lk 2:1-14 [15-20)". The run's steps leave that slash or bracket out.
-  unread_choice            | :numbers     | :choice_of_verses
+  unread_choice            | :reading     | :choice_of_verses
   // "Ps 9(10)", or any pair if the table has no numbering.
-  unknown_pair             | :numbers     | :choice_of_verses
+  unknown_pair             | :reading     | :choice_of_verses
   // "Mt 5:3a and b".
-  half_without_number      | :numbers     | :unreadable
+  half_without_number      | :reading     | :unreadable
   // "Mt 5:⏎3-12".
-  wrapped_verses           | :numbers     | :unreadable
+  wrapped_verses           | :reading     | :unreadable
+
   // "Jn 14:1a—Do not let".
   word_read_as_half        | :numbers     | :unreadable
   // "Jn 1:1-5, v. 14".

@@ -41,13 +41,19 @@ pub fn Mention.selection(self, canon: Canon) -> Selection fails Problem {
       and every range in result.ranges { range.is_in_chapter(chapter) }
   }
 
-  @check(canon, @doubts + @doubt_book(), :book)
+  var doubts = copy @doubts
+  if @carried_mark is not none and @chapter is none { doubts.push(:no_chapter_to_carry) }
+  if @books.size != 1 or not @rivals.is_empty() { doubts.push(:several_books) }
+  @check(canon, doubts, :book)
+
+  psalm = read_psalm(canon, @books, @run)
+  doubts.extend(@run.doubts)
+  if @run.pair is not none and psalm is none { doubts.push(:unknown_pair) }
+  @check(canon, doubts, :reading)
+
   book = @books[0]
   lengths = canon.books[book].chapter_lengths
-  psalm = read_psalm(canon, @books, @run)
-
-  var doubts = @doubts + @run.doubts + doubt_steps(@run, lengths, @lead(), @has_chapter_word)
-  if @run.pair is not none and psalm is none { doubts.push(:unknown_pair) }
+  doubts.extend(doubt_steps(@run, lengths, @lead(), @has_chapter_word))
   @check(canon, doubts, :numbers)
 
   listing = match @lead() {
@@ -55,7 +61,8 @@ pub fn Mention.selection(self, canon: Canon) -> Selection fails Problem {
     none => @list_verses(psalm, lengths)
   }
 
-  @check(canon, doubts + @doubt_verses(canon.books[book], psalm, listing), :verses)
+  doubts.extend(@doubt_verses(canon.books[book], psalm, listing))
+  @check(canon, doubts, :verses)
   Selection { book, ranges: listing.ranges, other_number: psalm?.other_number }
 }
 
@@ -64,13 +71,6 @@ fn Mention.check(self, canon: Canon, doubts: [Doubt], stage: Stage) fails Proble
   doubt = first_doubt(doubts, stage) else return
   if doubt is not :several_books { fail doubt.problem }
   fail Problem.ambiguous_book((@rivals + @books).map(book => canon.books[book].name))
-}
-
-fn Mention.doubt_book(self) -> List<Doubt> {
-  var doubts = List<Doubt>()
-  if @carried_mark is not none and @chapter is none { doubts.push(:no_chapter_to_carry) }
-  if @books.size != 1 or not @rivals.is_empty() { doubts.push(:several_books) }
-  doubts
 }
 
 fn Mention.doubt_verses(self, book: Book, psalm: Psalm?, listing: Listing) -> List<Doubt> {
