@@ -159,8 +159,9 @@ fn listed_name(text: Str) -> Name fails TableError {
 pub fn Canon.books_fitting(self, name: Name) -> List<Size> {
   claim @fits_only(name.key(), result)
 
-  var books = @books_named(name.key())
-  if name.number is none and books.is_empty() { return @books_lacking_number(name.key()) }
+  key = name.key()
+  var books = @books_named(key)
+  if name.number is none and books.is_empty() { return @books_lacking_number(key) }
   for book in @rival_books(name, books.is_empty()) { books.push_unique(book) }
   books
 }
@@ -203,7 +204,7 @@ fn Canon.rival_books(self, name: Name, is_unknown: Bool) -> List<Size> {
   if numbered.is_empty() { [] } else { numbered + unnumbered }
 }
 
-pub fn Canon.lists(self, key: Str) -> Bool { not @books_listed_as(key).is_empty() }
+pub fn Canon.lists(self, key: Str) -> Bool { @spellings.any(spelling => spelling.key == key) }
 
 // Whether any of these books has more than one chapter.
 pub fn Canon.has_chapters(self, books: [Size]) -> Bool {

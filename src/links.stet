@@ -78,6 +78,9 @@ fn split_suffix(text: Str) -> (Str, Str) {
     return (word, if has_own_dot { after_word.trim_prefix(".") } else { after_word })
   }
 
+  if not starts_with_letter(text) { return ("", text) }
+
+  // The v of 3v16 is a link.
   if read_link(text) is some(link) and link.joint is :colon and starts_with_digit(link.rest) {
     return ("", text)
   }
