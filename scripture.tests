@@ -1,7 +1,6 @@
 import ./src/sample
-import ./tests/helpers {
-  expect_flag, found, numbers_flag, sample_reader, unreadable_flag, with_thessalonians,
-}
+import ./tests/helpers { expect_flag, found, numbers_flag, unreadable_flag }
+import ./tests/tables { sample_reader, with_thessalonians }
 
 test "a week's readings are found in their order" {
   notice = "Readings: Is 42,1-4.6-7; Ps. 29:1-2, 3ac-4; 1Cor 1.3-9, 2 Cor 5:20–6:2 (Mt 3, 13-17)."

@@ -1,32 +1,10 @@
 // Types generated choices in each style, and compares what's found with a plain model of the rules.
 
 import random
-import /src/canon { Book }
 import /src/problem { Problem }
-import /src/references { Reference }
 import /src/verses { Range, Verse }
-import ./helpers { reader_of }
+import ./helpers { last_meaning }
 import ./readings { Style, joined }
-
-// No verse could be a quarter hour, which lectionary.tests goes through.
-const reader =
-  reader_of([Book { name: "Esdras", aliases: [], chapter_lengths: List.filled(9, 12) }])
-
-type Meaning = ranges(List<Range>) | flagged(Problem)
-
-// The meaning of the notice's last reference, which ends with it. A rewrite has to keep that.
-fn last_meaning(notice: Str) -> Meaning {
-  references = reader.find(notice)
-  expect reader.find(reader.rewrite(notice).text).map(each => each.outcome)
-    == references.map(each => each.outcome)
-
-  Reference { end, outcome, .. } = references.last() else panic("no reference: {notice}")
-  expect end == notice.size
-  match outcome {
-    :passage(passage) => :ranges(passage.ranges)
-    :flagged(problem) => :flagged(problem)
-  }
-}
 
 fn place(verse: Verse) -> Int { (verse.chapter - 1) * 12 + verse.number - 1 }
 

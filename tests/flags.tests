@@ -2,7 +2,8 @@
 
 import /src/doubts { Doubt }
 import /src/problem { Problem }
-import ./helpers { expect_flag, sample_reader }
+import ./helpers { expect_flag }
+import ./tables { sample_reader }
 
 test "doubt about the name comes first" {
   expect_flag(each("Act 99", "Act 2 (3)"), :doubtful, "")

@@ -6,8 +6,8 @@ import /src/canon { Book }
 import /src/problem { Problem }
 import /src/references { Passage, Reference }
 import /src/sample
-import ./helpers { sample_reader }
 import ./readings { Draw, Place, Style, every_verse, typed_reading, verses_read }
+import ./tables { sample_reader }
 
 fn only_passage(reader: Reader, text: Str) -> Passage {
   [Reference { outcome: :passage(passage), .. }] =

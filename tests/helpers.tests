@@ -1,18 +1,11 @@
-// The readers and the checks that the other tests share. A check uses the sample table, unless it's
-// given another reader.
+// The checks that the other tests share. They use the sample table, unless they say otherwise.
 
 import /scripture { Reader }
-import /src/canon { Book }
 import /src/problem { Problem }
 import /src/references { Passage, Reference }
 import /src/sample
-
-pub fn reader_of(books: [Book]) -> Reader {
-  Reader.new(books) catch _ { panic("the table is refused") }
-}
-
-pub const sample_reader = reader_of(sample.books)
-pub const with_thessalonians = reader_of(sample.books + sample.thessalonians)
+import /src/verses { Range }
+import ./tables { sample_reader, short_chapters }
 
 // Shows each reference as it was typed, with its citation or its flag.
 pub fn found(text: Str, reader: Reader = sample_reader) -> List<Text> {
@@ -58,4 +51,25 @@ pub fn expect_ranges(reader: Reader, text: Str, ranges: Str) {
   expect end == text.size
   expect sample.spelled_out(passage.ranges) == ranges
   expect reader.rewrite(text).text == passage.citation
+}
+
+pub fn flag_of(reference: Reference) -> Problem? {
+  if reference.outcome is :flagged(problem) { problem } else { none }
+}
+
+pub type Meaning = ranges(List<Range>) | flagged(Problem)
+
+// What the notice's last reference means in `short_chapters`. It ends the notice, and a rewrite has
+// to keep its meaning.
+pub fn last_meaning(notice: Str) -> Meaning {
+  references = short_chapters.find(notice)
+  expect short_chapters.find(short_chapters.rewrite(notice).text).map(each => each.outcome)
+    == references.map(each => each.outcome)
+
+  Reference { end, outcome, .. } = references.last() else panic("no reference: {notice}")
+  expect end == notice.size
+  match outcome {
+    :passage(passage) => :ranges(passage.ranges)
+    :flagged(problem) => :flagged(problem)
+  }
 }

@@ -2,7 +2,8 @@
 
 import /src/references { Reference }
 import /src/sample
-import ./helpers { expect_flag, expect_rewrite, passages, sample_reader }
+import ./helpers { expect_flag, expect_rewrite, passages }
+import ./tables { sample_reader }
 
 test "finding and rewriting give the joined ranges, at the position of all that was typed" {
   (typed, citation, ranges) = each(

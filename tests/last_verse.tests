@@ -1,10 +1,10 @@
 // Ends a list in each way that could hide its last verses, and expects them to be kept or flagged.
 
 import /src/canon { Book }
-import ./helpers { reader_of }
 import ./readings { Style }
+import ./tables { reader_of }
 
-const reader = reader_of([Book { name: "Esdras", aliases: [], chapter_lengths: [20, 9] }])
+const two_chapters = reader_of([Book { name: "Esdras", aliases: [], chapter_lengths: [20, 9] }])
 
 test "a word after a list never takes away a later verse, with no flag" {
   (style, number) = (each(Style.all), each(1..=11))
@@ -12,12 +12,12 @@ test "a word after a list never takes away a later verse, with no flag" {
   start = each("2{at}5", "2{at}1{also}3{to}5a", "1{at}19{to}2{at}5", "1{at}19; 2{at}4f")
   list = "Esdras {start}{also}{number}"
   for words in ["is read", "et 17", "u. 9", "may be left out", "évangile"] {
-    [reference] = reader.find("{list} {words}") else panic("not one reference: {list}")
+    [reference] = two_chapters.find("{list} {words}") else panic("not one reference: {list}")
     if 5 < number <= 9 {
-      is_kept = reader.find(list) == [reference] and reference.outcome is :passage(_)
+      is_kept = two_chapters.find(list) == [reference] and reference.outcome is :passage(_)
       expect is_kept or reference.outcome == :flagged(:ambiguous_numbers)
     } else if style is :italian {
-      expect [reference] == reader.find("Esdras {start}")
+      expect [reference] == two_chapters.find("Esdras {start}")
     }
   }
 }
@@ -29,7 +29,7 @@ test "a space before half-verse letters never cuts a list short, with no flag" {
   for letters in ["a", "b", "e", "ab", "ac", "bce", "cdef", "A", "BC"] {
     for rest in [", 5", ",5", ",\r\n  5", "-5", " – 5", "-\n5", ", 5 b-6"] {
       text = "{start}{space}{letters}{rest}"
-      [reference] = reader.find(text) else panic("not one reference: {text}")
+      [reference] = two_chapters.find(text) else panic("not one reference: {text}")
       expect (text, reference.outcome) == (text, :flagged(:unreadable))
     }
   }

@@ -4,7 +4,8 @@ import /scripture { Reader }
 import /src/canon { Book }
 import /src/references { Reference }
 import /src/sample
-import ./helpers { expect_flag, expect_rewrite, passages, sample_reader }
+import ./helpers { expect_flag, expect_rewrite, passages }
+import ./tables { sample_reader }
 
 test "bracketed verses are optional, in one passage" {
   [passage] = passages("Luke 2.1-14[15-20]") else panic("not one passage")

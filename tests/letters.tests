@@ -2,15 +2,16 @@
 
 import /src/canon { Book }
 import /src/references { Reference }
-import ./helpers { expect_ranges, reader_of }
+import ./helpers { expect_ranges }
 import ./readings { Style }
+import ./tables { reader_of }
 
 // With its number, the start of each of these could be a half verse.
 const books: List<Book> = ["1 Abdias", "2 Baruch", "2 Corinthians", "1 Deeds", "1 Esdras"].map(
   name => Book { name, aliases: [], chapter_lengths: [9, 9, 9] }
 )
 
-const reader = reader_of(books)
+const lettered_names = reader_of(books)
 
 test "every half verse is kept, and so is the list after it" {
   (style, number, bits) = (each(Style.all), each(1..4), each(1..32))
@@ -21,9 +22,17 @@ test "every half verse is kept, and so is the list after it" {
 
   start = "2 Corinthians 3{style.divider}1"
   listed = if half.starts_with("2a") { "3:1-3:{half}" } else { "3:1-3:1 3:{half}-3:{half}" }
-  expect_ranges(reader, "{start}{style.separator}{half}{style.separator}7", "{listed} 3:7-3:7")
+  expect_ranges(
+    lettered_names,
+    "{start}{style.separator}{half}{style.separator}7",
+    "{listed} 3:7-3:7",
+  )
   if number > 1 {
-    expect_ranges(reader, "{start}{style.dash}{half}{style.separator}7", "3:1-3:{half} 3:7-3:7")
+    expect_ranges(
+      lettered_names,
+      "{start}{style.dash}{half}{style.separator}7",
+      "3:1-3:{half} 3:7-3:7",
+    )
   }
 }
 
@@ -34,9 +43,9 @@ test "an f adds the next verse and an ff is flagged, however they're spaced and 
 
   // One dot serves for both the f and the list.
   after = if rest.starts_with(".") { rest } else { "{dot}{rest}" }
-  expect_ranges(reader, "{before}f{after}", "3:5-3:5 3:2-3:3 {last}")
+  expect_ranges(lettered_names, "{before}f{after}", "3:5-3:5 3:2-3:3 {last}")
   open = "{before}ff{after}"
-  expect reader.find(open)
+  expect lettered_names.find(open)
     == [Reference { start: 0, end: open.size, outcome: :flagged(:open_ended) }]
 }
 
@@ -44,14 +53,14 @@ test "a later half without its number is never dropped" {
   (first, later) = each(("a", "b"), ("a", "cd"), ("ab", "c"), ("c", "e"))
   joint = each(" and ", ", and ", " & ", ", ", " to ", " - ")
   typed = "1 Esdras 3{each(Style.all).divider}5{first}{joint}{later}"
-  expect reader.find("{typed}{each("", ".", " is read")}")
+  expect lettered_names.find("{typed}{each("", ".", " is read")}")
     == [Reference { start: 0, end: typed.size, outcome: :flagged(:unreadable) }]
 }
 
 test "a word after a half verse isn't taken for another half" {
   words = each("a hymn", "be glad", "below", "do come", "Ben", "d\u{e9}but", "chips")
   rest = "{each(" and ", ", ", " to ", " - ")}{words}"
-  expect reader.rewrite("1 Esd 3:5a{rest}").text == "1 Esdras 3:5a{rest}"
+  expect lettered_names.rewrite("1 Esd 3:5a{rest}").text == "1 Esdras 3:5a{rest}"
 }
 
 // Every word of up to three of these letters.
@@ -73,7 +82,7 @@ test "letters after a half verse's dash are its later halves, or are left as typ
   for letters in short_words() {
     word = if has_capital { letters[..1].upper_ascii() + letters[1..] } else { letters }
     rest = "{half}{dash}{word} new song"
-    rewritten = reader.rewrite("1 Esd 3:5{rest}").text
+    rewritten = lettered_names.rewrite("1 Esd 3:5{rest}").text
     if later.contains(letters) {
       expect rewritten == "1 Esdras 3:5{half}-5{letters} new song"
     } else {

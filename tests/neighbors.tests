@@ -1,22 +1,9 @@
 // Puts other numbers beside a reading, and expects a flag just where one could be taken for the
 // reading's own.
 
-import /src/canon { Book }
 import /src/problem { Problem }
-import /src/references { Reference }
-import ./helpers { reader_of }
-
-// Every time of day is a verse of the first book.
-const reader = reader_of([
-  Book { name: "Esdras", aliases: [], chapter_lengths: List.filled(30, 60) },
-  Book { name: "Clement", aliases: [], chapter_lengths: List.filled(9, 4) },
-  Book { name: "1 Clement", aliases: [], chapter_lengths: [3, 4] },
-  Book { name: "2 Clement", aliases: [], chapter_lengths: [4] },
-])
-
-fn flag(reference: Reference) -> Problem? {
-  if reference.outcome is :flagged(problem) { problem } else { none }
-}
+import ./helpers { flag_of }
+import ./tables { long_chapters }
 
 test "a reading is flagged just if it would end in a quarter hour before a word" {
   (hour, minutes) = (each(2, 9, 12, 13, 23, 24), each(14, 15, 16, 30, 45, 59))
@@ -30,10 +17,10 @@ test "a reading is flagged just if it would end in a quarter hour before a word"
   )
   reading = "Esdras 1{mark}1{joint}{hour}{mark}{minutes}"
 
-  last = reader.find("{reading}{rest}").last() else panic("no reference")
+  last = long_chapters.find("{reading}{rest}").last() else panic("no reference")
   expect last.end == reading.size
   could_be_time = hour < 24 and minutes % 15 == 0 and has_word
-  expect flag(last) == if could_be_time { some(Problem.ambiguous_numbers) } else { none }
+  expect flag_of(last) == if could_be_time { some(Problem.ambiguous_numbers) } else { none }
 }
 
 test "no number of a list is added to a reading, or changed by a rewrite" {
@@ -48,11 +35,11 @@ test "no number of a list is added to a reading, or changed by a rewrite" {
     }
 
     starts.push(notice.size)
-    citations.push(reader.rewrite("Esdras {numbers}").text)
+    citations.push(long_chapters.rewrite("Esdras {numbers}").text)
     notice.add("Esdras {numbers}")
   }
 
-  references = reader.find(notice)
+  references = long_chapters.find(notice)
   expect references.map(reference => reference.start) == starts
   for at, reference in references {
     match reference.outcome {
@@ -61,7 +48,7 @@ test "no number of a list is added to a reading, or changed by a rewrite" {
     }
   }
 
-  rewritten = reader.rewrite(notice).text
+  rewritten = long_chapters.rewrite(notice).text
   for number in first..first + items.size { expect rewritten.contains("{number}{mark} ") }
 }
 
@@ -77,11 +64,11 @@ test "a name that's wrapped after its number is flagged just if that book has th
   (before, line_break) = (each("", "Reading: ", "(", "Clement 9:1\n"), each("\n", " \r\n\t"))
   typed = "{each("Clement", "CLEM.")} {each("1:3", "1:4", "2:1-4", "2:1-5", "3:1", "1:1; 2:4")}"
 
-  last = reader.find("{before}{number}{line_break}{typed}").last() else panic("no reference")
-  if reader.find("{letter[..2]}{typed}")[0].outcome is :passage(_) {
-    expect flag(last) == Problem.ambiguous_book([letter, "Clement"])
+  last = long_chapters.find("{before}{number}{line_break}{typed}").last() else panic("no reference")
+  if long_chapters.find("{letter[..2]}{typed}")[0].outcome is :passage(_) {
+    expect flag_of(last) == Problem.ambiguous_book([letter, "Clement"])
   } else {
-    expect last.outcome == reader.find(typed)[0].outcome
+    expect last.outcome == long_chapters.find(typed)[0].outcome
   }
 }
 
@@ -97,13 +84,14 @@ table Longer      | typed: Str       | chapters: List<Int> | verses: List<Int> {
 test "a shorter form is flagged just if it starts with a verse of the longer that's no chapter" {
   (longer, first) = (each(Longer.all), each(1, 2, 3, 4, 5, 6, 7, 8, 9, 10, 60))
   (mark, shorter) = each((",", ",20-21"), (",", ", 20-21"), (".", ".20-21"), (",", ":20-21"))
-  [_, reference] = reader.find("Esdras {longer.typed.replace(",", mark)} or {first}{shorter}")
-    else panic("not two references")
+  [_, reference] = long_chapters.find(
+    "Esdras {longer.typed.replace(",", mark)} or {first}{shorter}"
+  ) else panic("not two references")
 
   is_verse = longer.verses.has(first) and not longer.chapters.has(first)
   if is_verse and not shorter.starts_with(":") {
-    expect flag(reference) == :ambiguous_numbers
+    expect flag_of(reference) == :ambiguous_numbers
   } else {
-    expect reference.outcome == reader.find("Esdras {first}{shorter}")[0].outcome
+    expect reference.outcome == long_chapters.find("Esdras {first}{shorter}")[0].outcome
   }
 }

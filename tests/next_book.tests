@@ -1,7 +1,8 @@
 // Puts a numbered book after a reading, and takes away or wraps the book's chapter.
 
-import ./helpers { expect_flag, found, sample_reader }
+import ./helpers { expect_flag, found }
 import ./readings { Style }
+import ./tables { sample_reader }
 
 test "what follows a name never moves its number into a reading with no flag" {
   style = each(Style.all)

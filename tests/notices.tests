@@ -6,8 +6,8 @@ import /src/canon { Book }
 import /src/problem { Problem }
 import /src/references { Reference }
 import /src/sample
-import ./helpers { reader_of }
 import ./readings { Draw, Place, Style, every_verse, typed_reading, verses_read }
+import ./tables { reader_of }
 
 // This site lists Jn for Jonah as well as for John.
 const books: List<Book> = sample.books.map(book => if book.name == "Jonah" {

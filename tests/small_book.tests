@@ -3,8 +3,8 @@
 import /src/canon { Book }
 import /src/references { Reference }
 import /src/verses { Range, Verse }
-import ./helpers { reader_of }
 import ./readings { joined }
+import ./tables { reader_of }
 
 const lengths: List<Int> = [4, 5, 2, 5]
 

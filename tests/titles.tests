@@ -4,11 +4,11 @@
 import /scripture { Reader }
 import /src/canon { Book }
 import /src/sample
-import ./helpers { sample_reader }
 import ./readings { Style }
+import ./tables { sample_reader }
 
 // Some sites list more books than the sample does, and some list a saint's name with its "St".
-const tables: List<List<Book>> = [
+const site_tables: List<List<Book>> = [
   sample.books,
   sample.books + [book("Revelation"), book("Lamentations"), book("Jeremiah", ["Jer"])],
   [book("John", ["St John", "Jn"]), book("1 Jn"), book("Jude"), book("Luke")],
@@ -64,7 +64,7 @@ fn typed_reading(heading: Heading, draw: Draw) -> Text {
 
 test "a reading is never given as a book that its title doesn't mean" (draw: Draw) {
   heading = each(Heading.all)
-  books = tables[Int(draw.books) % tables.size]
+  books = site_tables[Int(draw.books) % site_tables.size]
   reader = Reader.new(books)
   before = pick(befores, draw.before)
   reading = typed_reading(heading, draw)

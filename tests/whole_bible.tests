@@ -3,28 +3,8 @@
 import /scripture { Reader }
 import /src/canon { Book }
 import /src/sample
-import ./helpers { reader_of }
 import ./readings { Style }
-
-const other_names: List<Text> = [
-  "Exodus", "Leviticus", "Numbers", "Deuteronomy", "Joshua", "Ruth", "1 Samuel", "2 Samuel",
-  "1 Kings", "2 Kings", "1 Chronicles", "2 Chronicles", "Ezra", "Nehemiah", "Tobit", "Judith",
-  "Esther", "1 Maccabees", "2 Maccabees", "Job", "Proverbs", "Ecclesiastes", "Wisdom", "Sirach",
-  "Jeremiah", "Lamentations", "Baruch", "Ezekiel", "Daniel", "Hosea", "Joel", "Obadiah", "Micah",
-  "Nahum", "Habakkuk", "Zephaniah", "Haggai", "Zechariah", "Malachi", "Romans", "Galatians",
-  "Ephesians", "Colossians", "1 Timothy", "2 Timothy", "Titus", "Hebrews", "James", "1 Peter",
-  "2 Peter", "3 John", "Revelation",
-]
-
-// Only its name matters, so its chapters are made up.
-fn book(name: Str) -> Book {
-  Book { name, aliases: [], chapter_lengths: List.filled(12, 30) }
-}
-
-const books: List<Book> = sample.books + sample.thessalonians + other_names.map(name => book(name))
-const reader = reader_of(books)
-
-expect books.size == 73
+import ./tables { all_books, made_up_book, whole_bible }
 
 test "each example in README.md's first table gives its citation, with the sample or every book" {
   (typed, citation) = each(
@@ -45,11 +25,12 @@ test "each example in README.md's first table gives its citation, with the sampl
     ("Ps 79 (80), 2-3. 15-16", "Psalm 80(79):2-3, 15-16"),
   )
   expect Reader.new(sample.books).rewrite(typed).text == citation
-  expect reader.rewrite(typed).text == citation
+  expect whole_bible.rewrite(typed).text == citation
 }
 
 test "a range runs to the end, whatever the table lists" {
-  larger = Reader.new(books + [book(each("Enoch", "The", "1 The", "End", "Endor", "The End"))])
+  larger =
+    Reader.new(all_books + [made_up_book(each("Enoch", "The", "1 The", "End", "Endor", "The End"))])
   style = each(Style.all)
   for to in [style.dash, " - ", " through "] {
     for end in ["end", "End", "END", "the end", "The End", "THE END", "the end of the chapter"] {
@@ -63,7 +44,8 @@ test "a range runs to the end, whatever the table lists" {
 
 test "letters that may be a half verse or the next book's name are still flagged" {
   notice = "Ps 23:1a,{each("Ex", "Est", "Amos")}\n3:1"
-  expect reader.find(notice).map(reference => reference.outcome) == [:flagged(:ambiguous_numbers)]
+  expect whole_bible.find(notice).map(reference => reference.outcome)
+    == [:flagged(:ambiguous_numbers)]
 }
 
 const after_the: List<Text> = ["", " Lord is", " 3 choirs", " 2:15 bus", " 1.3", ". 2", "\n2:15"]
@@ -73,7 +55,7 @@ test "a notice whose only name is an unlisted The has no reference" {
   (before, word) = (each("", "May ", "(", "Revelation of "), each("The", "THE", "the", "tHe"))
   for rest in after_the + [" chapter 2"] {
     notice = "{before}{number}{word}{rest}"
-    expect (notice, reader.find(notice).size) == (notice, 0)
+    expect (notice, whole_bible.find(notice).size) == (notice, 0)
   }
 }
 
@@ -82,17 +64,17 @@ test "an unlisted The changes nothing in the reading before it" {
   (at, to) = (style.divider, style.dash)
   start = each("Mk 4", "Is 6{at}1", "Lk 2{at}1 [3{to}7]", "Jn 1{at}1{to}18 or 1{at}3{to}5")
   reading = "{start}{each(", ", ",", "; ", " and ", " - ", ".")}{each(1..=3)}"
-  expected = reader.find(reading)
+  expected = whole_bible.find(reading)
   for word in [" The", " THE", ". The"] {
     for rest in after_the {
       notice = "{reading}{word}{rest}"
-      expect (notice, reader.find(notice)) == (notice, expected)
+      expect (notice, whole_bible.find(notice)) == (notice, expected)
     }
   }
 }
 
 test "listing The by itself doesn't make it a book with a number" {
-  listing = Reader.new(books + [Book { ..book("Thecla"), aliases: ["The"] }])
+  listing = Reader.new(all_books + [Book { ..made_up_book("Thecla"), aliases: ["The"] }])
   before = each("", "1 ", "2. ", "1\n")
   expect listing.rewrite("{before}The 2:15").text == "{before}Thecla 2:15"
 }

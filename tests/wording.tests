@@ -3,8 +3,9 @@
 import /src/canon { Book }
 import /src/references { Reference }
 import /src/sample
-import ./helpers { expect_ranges, reader_of }
+import ./helpers { expect_ranges }
 import ./readings { Style }
+import ./tables { reader_of }
 
 const lengths: List<Int> = [4, 5, 3, 5]
 
@@ -12,7 +13,7 @@ const verse_words: List<Text> = ["verse ", "Verses ", "v. ", "vv.", "vs ", "v"]
 const chapter_words: List<Text> = ["chapter ", "CHAPTER ", "Ch. ", "chap "]
 const range_words: List<Text> = [" to ", " through ", "-", " – "]
 
-const reader = reader_of([Book { name: "Esdras", aliases: [], chapter_lengths: lengths }])
+const four_chapters = reader_of([Book { name: "Esdras", aliases: [], chapter_lengths: lengths }])
 
 fn whole(chapter: Int) -> Text { "{chapter}:1-{chapter}:{lengths[chapter - 1]}" }
 
@@ -21,25 +22,29 @@ test "a range runs to its chapter's last verse, however the end is worded" {
   end = each("end", "the end", "The End", "the\u{a0}end", "the end of the chapter")
   range = "Esdras {chapter}{style.divider}2{each(style.dash, " through ")}{end}"
   ranges = "{chapter}:2-{chapter}:{lengths[chapter - 1]}"
-  expect_ranges(reader, range, ranges)
-  expect_ranges(reader, "{range}; 1{style.divider}1", "{ranges} 1:1-1:1")
+  expect_ranges(four_chapters, range, ranges)
+  expect_ranges(four_chapters, "{range}; 1{style.divider}1", "{ranges} 1:1-1:1")
 }
 
 test "optional verses that run to the end are read" {
   text = "Esdras 2:1 [3 to {each("end", "the end", "the end of the chapter")}]"
-  expect_ranges(reader, text, "2:1-2:1 [2:3-2:5]")
+  expect_ranges(four_chapters, text, "2:1-2:1 [2:3-2:5]")
 }
 
 test "a number that's called a verse is one of the chapter before it" {
   (at, to, word) = (each("2:", "2.", "2,", "2 verse "), each(range_words), each(verse_words))
   (first, last) = each((1, 2), (1, 3), (3, 4), (4, 5))
-  expect_ranges(reader, "Esdras {at}{first}{to}{word}{last}", "2:{first}-2:{last}")
+  expect_ranges(four_chapters, "Esdras {at}{first}{to}{word}{last}", "2:{first}-2:{last}")
   expect_ranges(
-    reader,
+    four_chapters,
     "Esdras {at}{last} and {word}{first}",
     "2:{last}-2:{last} 2:{first}-2:{first}",
   )
-  expect_ranges(reader, "Esdras {at}1, and {word}{first}{to}{last}", "2:1-2:1 2:{first}-2:{last}")
+  expect_ranges(
+    four_chapters,
+    "Esdras {at}1, and {word}{first}{to}{last}",
+    "2:1-2:1 2:{first}-2:{last}",
+  )
 }
 
 test "a number that's called a chapter is taken whole, unless it has a verse" {
@@ -47,28 +52,28 @@ test "a number that's called a chapter is taken whole, unless it has a verse" {
   (start, first, last) = each(("1", 1, 4), ("chapter 1", 1, 4), ("1:1", 1, 1), ("1,3", 3, 3))
   range = "Esdras {start}{to}{word}{chapter}"
   ranges = "1:{first}-{chapter}:{lengths[chapter - 1]}"
-  expect_ranges(reader, range, ranges)
-  expect_ranges(reader, "{range} and 4", "{ranges} {whole(4)}")
-  expect_ranges(reader, "{range} verse 2", "1:{first}-{chapter}:2")
-  expect_ranges(reader, "{range}:2 and 3", "1:{first}-{chapter}:3")
-  expect_ranges(reader, "{range}:1 and 3", "1:{first}-{chapter}:1 {chapter}:3-{chapter}:3")
+  expect_ranges(four_chapters, range, ranges)
+  expect_ranges(four_chapters, "{range} and 4", "{ranges} {whole(4)}")
+  expect_ranges(four_chapters, "{range} verse 2", "1:{first}-{chapter}:2")
+  expect_ranges(four_chapters, "{range}:2 and 3", "1:{first}-{chapter}:3")
+  expect_ranges(four_chapters, "{range}:1 and 3", "1:{first}-{chapter}:1 {chapter}:3-{chapter}:3")
 
   list = "Esdras {start} and {word}{chapter}"
-  expect_ranges(reader, list, "1:{first}-1:{last} {whole(chapter)}")
-  expect_ranges(reader, "{list}, verse 2", "1:{first}-1:{last} {chapter}:2-{chapter}:2")
+  expect_ranges(four_chapters, list, "1:{first}-1:{last} {whole(chapter)}")
+  expect_ranges(four_chapters, "{list}, verse 2", "1:{first}-1:{last} {chapter}:2-{chapter}:2")
 }
 
 test "a word settles what the punctuation leaves open" {
-  expect_ranges(reader, "Esdras 1, 2 and verse 4", "1:2-1:2 1:4-1:4")
-  expect_ranges(reader, "Esdras 1, 1 to verse 2, 4", "1:1-1:2 1:4-1:4")
-  expect_ranges(reader, "Esdras 1, 1 to chapter 2, 4", "1:1-2:4")
-  expect_ranges(reader, "Esdras 1:1; 3 to verse 4", "1:1-1:1 1:3-1:4")
+  expect_ranges(four_chapters, "Esdras 1, 2 and verse 4", "1:2-1:2 1:4-1:4")
+  expect_ranges(four_chapters, "Esdras 1, 1 to verse 2, 4", "1:1-1:2 1:4-1:4")
+  expect_ranges(four_chapters, "Esdras 1, 1 to chapter 2, 4", "1:1-2:4")
+  expect_ranges(four_chapters, "Esdras 1:1; 3 to verse 4", "1:1-1:1 1:3-1:4")
 }
 
 test "a number that's called a verse or a chapter is never taken for anything else" {
   (typed, citation) = each(("1:1 to verse 2", "1:1-2"), ("1:3 to chapter 2", "1:3-2:5"))
   words = each("is read", "May God bless you", "am Sonntag", "Hymn 4:1", "and 3 pm")
-  rewritten = reader.rewrite("Esdras {typed} {words}")
+  rewritten = four_chapters.rewrite("Esdras {typed} {words}")
   expect rewritten.text == "Esdras {citation} {words}"
 }
 
@@ -100,8 +105,8 @@ test "a range in words is given whole or flagged, wherever its line breaks" {
   (at, gap) = (each(name_size..words.size), each(" ", "\n", " \r\n  "))
   text = "Esdras {words[..at].join(" ")}{gap}{words[at..].join(" ")}"
 
-  [Reference { outcome, .. }] = reader.find(text) else panic("not one reference: {text}")
-  if outcome is :passage(_) { expect_ranges(reader, text, spelled.ranges) }
+  [Reference { outcome, .. }] = four_chapters.find(text) else panic("not one reference: {text}")
+  if outcome is :passage(_) { expect_ranges(four_chapters, text, spelled.ranges) }
 }
 
 test "calling the next number a verse never turns a reading's last verse into a chapter" {
@@ -109,7 +114,8 @@ test "calling the next number a verse never turns a reading's last verse into a 
   (at, to, also) = (style.divider, style.dash, style.separator)
   start = each("2{at}1{to}", "2{at}1{also}", "2{at}5{also}", "1{at}4; 2{at}1{to}", "1{to}2:1{also}")
   reading = "Esdras {start}{last}"
-  [Reference { outcome: :passage(passage), .. }] = reader.find(reading) else panic("{reading}")
+  [Reference { outcome: :passage(passage), .. }] =
+    four_chapters.find(reading) else panic("{reading}")
   expect sample.spelled_out(passage.ranges).ends_with("-2:{last}")
 
   for mark in [" ", ", ", ",", "; ", ",\n"] {
@@ -118,10 +124,10 @@ test "calling the next number a verse never turns a reading's last verse into a 
 
       // A reading whose first chapter has the word may put it after its later chapters too.
       if mark == " " and reading.contains("vv.") { continue }
-      [reference] = reader.find(text) else panic("not one reference: {text}")
+      [reference] = four_chapters.find(text) else panic("not one reference: {text}")
       if text == "Esdras 2,5. {last} vs 3" {
         // A number that's no later verse is a count here, since "vs" may be "versus".
-        expect [reference] == reader.find("Esdras 2,5")
+        expect [reference] == four_chapters.find("Esdras 2,5")
       } else {
         expect (text, reference.outcome) == (text, :flagged(:ambiguous_numbers))
       }
