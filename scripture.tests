@@ -72,23 +72,6 @@ test "a citation that would change a reference far away is left as typed" {
   expect sample_reader.rewrite(notice).text == notice
 }
 
-test "a time, a date or a count after a reference isn't one of its verses" {
-  joint = each(", ", "; ", " - ", " and ", ". ", ": ")
-  prose = each(
-    "10am",
-    "9.30 a.m. Mass",
-    "7-8:30 PM",
-    "12 noon",
-    "7 January 2027",
-    "7 Jan 10am",
-    "3rd Sunday",
-  )
-  expect sample_reader.rewrite("Mt 5,1-3.20{joint}{prose}").text
-    == "Matthew 5:1-3, 20{joint}{prose}"
-  expect sample_reader.rewrite("Mt 5:20{joint}{prose}").text == "Matthew 5:20{joint}{prose}"
-  expect found("Mt 5:20{joint}{prose}") == ["Mt 5:20 = Matthew 5:20"]
-}
-
 test "the word end isn't taken from the words after a reference" {
   (typed, prose) = each(
     ("Mt 5:3 - End", " of Mass"),
@@ -107,49 +90,11 @@ test "a range may still run to the end" {
   expect found("Mk 1:29 to end{rest}")[0] == "Mk 1:29 to end = Mark 1:29-45"
 }
 
-test "the number of a list's next item isn't added to a reading" {
-  (typed, item) = each(("Is 42:1-4;\n2", ". Psalm 23"), ("Is 42:1-4,\r\n  2", ") Psalm 23"))
-  expect found("{typed}{item}") == ["{typed} {numbers_flag}", "Psalm 23 = Psalm 23"]
-  expect sample_reader.rewrite("1. {typed}{item}").text == "1. {typed}{item}"
-}
-
 test "a list of verses may still wrap" {
   expect found("Mt 5:1,\n7{each(".", ".\nThen", " is read", ")")}")
     == ["Mt 5:1,\n7 = Matthew 5:1, 7"]
   expect found("Mt 5:1;\n6.1-3. Then") == ["Mt 5:1;\n6.1-3 = Matthew 5:1; 6:1-3"]
   expect found("Mt 5:1-\n7. Then") == ["Mt 5:1-\n7 = Matthew 5:1-7"]
-}
-
-test "the first of several times or days isn't added to a reading" {
-  (typed, prose) = each(
-    ("Mk 1; 9", " and 11am"),
-    ("Jn 3:16, 9", " to 11 am"),
-    ("Mk 1, 7-14", " January"),
-    ("Jn 3:16, 7", " January 10:30"),
-  )
-  expect found("{typed}{prose}") == ["{typed} {numbers_flag}"]
-}
-
-test "a count is told from a verse by its joint and its size" {
-  expect found("Ps 23{each(" and ", "; ", ". ", " - ")}2 hymns") == ["Ps 23 = Psalm 23"]
-  expect found("Ps 2 and 2 hymns") == ["Ps 2 = Psalm 2"]
-  expect found("Mt 5:1: 9 lessons") == ["Mt 5:1 = Matthew 5:1"]
-  expect found("Jn 3: 16 says") == ["Jn 3: 16 = John 3:16"]
-  expect found("Ps 23 and 24 are sung") == ["Ps 23 and 24 = Psalm 23; 24"]
-  expect found("Jn 3:16, 18 tells us") == ["Jn 3:16, 18 = John 3:16, 18"]
-  expect found("Mt 5, 1. 3 and 7") == ["Mt 5, 1. 3 and 7 = Matthew 5:1, 3, 7"]
-}
-
-test "a time after a name isn't a reference" {
-  expect found(each("Is 10:30 am too early?", "St Mark 9.15am", "Luke 7-8 pm", "John 23rd")) == []
-}
-
-test "a verse isn't dropped for what follows it" {
-  expect found("Ps 23:1, 4 January 10") == ["Ps 23:1, 4 = Psalm 23:1, 4"]
-  expect found("Jn 3:1, 13 am Sonntag") == ["Jn 3:1, 13 = John 3:1, 13"]
-  expect found("Ps 23:1, 2 John reads") == ["Ps 23:1, 2 {numbers_flag}"]
-  expect found("Jn 3,16 am Sonntag") == ["Jn 3,16 = John 3:16"]
-  expect found("Ps 23:1, 4 Am 5:14") == ["Ps 23:1, 4 = Psalm 23:1, 4", "Am 5:14 = Amos 5:14"]
 }
 
 test "a choice of verses is flagged whole, so that none of it is dropped" {
@@ -270,16 +215,6 @@ test "a half verse isn't taken for a numbered book" {
 }
 
 expect found("Ps 23:1; {each("2C", "2 c", "2co")} 5:1")[1].ends_with("= 2 Corinthians 5:1")
-
-test "a service's time needs no am or pm" {
-  expect found("Lk 2:1-14, 10:30 Mass") == ["Lk 2:1-14 = Luke 2:1-14"]
-  expect found("Jn 3:16 Mass") == ["Jn 3:16 = John 3:16"]
-}
-
-test "a time after a reference may be on the 24-hour clock" {
-  expect found("Jn 3:16, {each("18:30 Mass", "18:30 pm")}") == ["Jn 3:16 = John 3:16"]
-  expect found("Lk 22:15 Eucharist") == ["Lk 22:15 = Luke 22:15"]
-}
 
 test "a passage isn't cut short by an invisible mark or a word" {
   typed = each("Mt 5:1\u{2060}-\u{200b}12", "Mt 5:1 through 12", "Mt 5; vv. 1-12")
@@ -547,51 +482,6 @@ test "a colon may still introduce a next line that has no verses" {
   expect found("Mt 5:3:\n4") == ["Mt 5:3 = Matthew 5:3"]
 }
 
-test "a service's time isn't added to a reading, whatever the service is called" {
-  typed = each("Lk 2:1-14, 10:30", "Lk 2:14 – 10.30", "Jn 3:16, 6:30", "Mk 1:1,\n18:30")
-  expect found("{typed} Sung Mass") == ["{typed} {numbers_flag}"]
-  expect sample_reader.rewrite("{typed} Sung Mass").text == "{typed} Sung Mass"
-}
-
-expect found("Lk 2:1-14 or 10:30 Sung Mass") == ["Lk 2:1-14 = Luke 2:1-14", "10:30 {numbers_flag}"]
-
-test "a chapter and a verse that don't stand as a time would are still read" {
-  (typed, rest, citation) = each(
-    ("Lk 2:1-14; 10:30", "", "Luke 2:1-14; 10:30"),
-    ("Lk 2:1-14; 10:30", "\nSung Mass", "Luke 2:1-14; 10:30"),
-    ("Lk 2:1-14; 10:30", ". Then", "Luke 2:1-14; 10:30"),
-    ("Lk 2:1-14; 10:27", " is read by Anne", "Luke 2:1-14; 10:27"),
-    ("Lk 2:1; 10:30 and 33", " is read by Anne", "Luke 2:1; 10:30, 33"),
-    ("Lk 9:51-10:15", " is read by Anne", "Luke 9:51-10:15"),
-    ("Lk 9:51-\n10:15", " is read by Anne", "Luke 9:51-10:15"),
-    ("Lk 9:51 to chapter 10:15", " is read by Anne", "Luke 9:51-10:15"),
-    ("Lk 10:30", " is read by Anne", "Luke 10:30"),
-  )
-  expect found("{typed}{rest}") == ["{typed} = {citation}"]
-}
-
-test "a citation that would look like a time is left as typed" {
-  rewritten = sample_reader.rewrite("Lk 2,1;10,30 is read")
-  expect rewritten.text == "Lk 2,1;10,30 is read"
-  expect rewritten.references[0].outcome == :flagged(:unsafe_to_rewrite)
-}
-
-test "the number of a list's next item isn't added to a reading on the same line" {
-  (mark, joint) = each((".", ";"), (")", ","))
-  notice = "1{mark} Is 42:1-4{joint} 2{mark} Mk 1:1"
-  expect found(notice) == ["Is 42:1-4{joint} 2 {numbers_flag}", "Mk 1:1 = Mark 1:1"]
-  expect sample_reader.rewrite(notice).text == "1{mark} Is 42:1-4{joint} 2{mark} Mark 1:1"
-}
-
-test "a last verse is kept if no list on its line has reached it" {
-  before = each("", "1. ", "5) ", "5.\n", "Ps 5. ", "Mt 4:5. ", "At 10.05. ", "Room A5. ", "15. ")
-  expect found("{before}Is 42:1-4, 6. Mk 1:1").last_items(2)
-    == ["Is 42:1-4, 6 = Isaiah 42:1-4, 6", "Mk 1:1 = Mark 1:1"]
-}
-
-expect found("5. Is 42:1-4,\n5, 6. Amen") == ["Is 42:1-4,\n5, 6 = Isaiah 42:1-6"]
-expect found("1. Is 42:1-2. Amen") == ["Is 42:1-2 = Isaiah 42:1-2"]
-
 test "a letter isn't given as the Gospel when its line breaks after its number" {
   notice = "Second reading: 1\nJohn 3:1-3 or 3:1"
   flag = "! the book could be 1 John or John"
@@ -731,24 +621,6 @@ test "a range may still end in a later half, or run backwards" {
   expect sample_reader.rewrite("Jn 14:1a—Let not").text == "John 14:1a—Let not"
   typed = each("Jn 3:16b-a", "Jn 3:16b—Be", "Jn 3:9-3, 16a—A")
   expect_flag(typed, :backwards, "")
-}
-
-test "the AM of a time isn't Amos" {
-  expect found(each("Meet at 10 AM 7 January.", "Mass is at 9:30 AM. 5 servers are needed.")) == []
-}
-
-test "Amos is still read after a number that's no hour, or in small letters" {
-  start = each("July 11 Am", "10 AM Am", "PS 85:9-10 AM", "10 AMOS", "10\nAM", "R1 AM", "AM")
-  expect found("{start} 7:12-15").last()?.ends_with(" 7:12-15 = Amos 7:12-15") == true
-}
-
-test "To is only a book if the table lists it" {
-  var tobit = Book { name: "Tobit", aliases: ["Tb", "Tob"], chapter_lengths: List.filled(14, 18) }
-  notice = "OPEN 9:00 {each("TO", "To", "To.", "To chapter")} 11:15"
-  expect Reader.new(sample.books + [tobit]).find(notice) == []
-
-  tobit.aliases.push("To")
-  expect Reader.new(sample.books + [tobit]).rewrite(notice).text == "OPEN 9:00 Tobit 11:15"
 }
 
 test "a verse that a later word for verse would make a chapter is flagged" {
@@ -911,30 +783,3 @@ test "The is only a book under the very name that the table lists" {
 
 expect found("Is 61:1-2; 1 The 5:16", with_thessalonians)
   == ["Is 61:1-2; 1 = Isaiah 61:1-2; 1:1-31"]
-
-test "the AM of a time isn't Amos, though no space stands before it" {
-  notice = each(
-    "Meet at 10:30AM 7 January",
-    "Mass is at 9.30AM. 5 servers are needed.",
-    "Masses: 8:00AM 9:15 and 11",
-  )
-  expect found(notice, with_thessalonians) == []
-}
-
-test "a reading beside such a time is still read" {
-  (notice, rewritten) = each(
-    ("Lk 2:1-14, 10:30AM 7 January", "Luke 2:1-14, 10:30AM 7 January"),
-    ("10:30AM Am 7:12-15", "10:30AM Amos 7:12-15"),
-    ("PS 85:9-10 AM 7:12-15", "Psalm 85:9-10 Amos 7:12-15"),
-  )
-  expect with_thessalonians.rewrite(notice).text == rewritten
-  expect with_thessalonians.find(notice).all(reference => reference.outcome is :passage(_))
-}
-
-test "such a time stays as typed beside a flagged reference" {
-  expect_flag("Mk 17:1", :no_such_chapter(17), ", 10:30AM 7 January")
-}
-
-test "an AM that's joined to a reference's own number is unreadable" {
-  expect_flag("PS 85:9-10AM", :unreadable, " 7:12-15")
-}

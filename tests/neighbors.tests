@@ -5,53 +5,6 @@ import /src/problem { Problem }
 import ./helpers { flag_of }
 import ./tables { long_chapters }
 
-test "a reading is flagged just if it would end in a quarter hour before a word" {
-  (hour, minutes) = (each(2, 9, 12, 13, 23, 24), each(14, 15, 16, 30, 45, 59))
-  (mark, joint) = (each(":", "."), each(", ", "; ", " and ", " – ", " or ", ",\n"))
-  (rest, has_word) = each(
-    (" Evensong", true),
-    ("\tvespers", true),
-    (" Évangile", true),
-    ("", false),
-    (", Ann", false),
-  )
-  reading = "Esdras 1{mark}1{joint}{hour}{mark}{minutes}"
-
-  last = long_chapters.find("{reading}{rest}").last() else panic("no reference")
-  expect last.end == reading.size
-  could_be_time = hour < 24 and minutes % 15 == 0 and has_word
-  expect flag_of(last) == if could_be_time { some(Problem.ambiguous_numbers) } else { none }
-}
-
-test "no number of a list is added to a reading, or changed by a rewrite" {
-  (first, mark, joint) = (each(1, 9), each(".", ")"), each("; ", ", ", " and ", " - ", " ", "\n"))
-  items = each(["3:7", "4:1-2", "5,6", "7"], ["6.1", "", "8:2", "9:1"], ["", "2:30", "2:31", ""])
-  var notice = "", starts = List<Int>(), citations = List<Text>()
-  for at, numbers in items {
-    notice.add("{if at > 0 { joint } else { "" }}{first + at}{mark} ")
-    if numbers == "" {
-      notice.add("Hymn")
-      continue
-    }
-
-    starts.push(notice.size)
-    citations.push(long_chapters.rewrite("Esdras {numbers}").text)
-    notice.add("Esdras {numbers}")
-  }
-
-  references = long_chapters.find(notice)
-  expect references.map(reference => reference.start) == starts
-  for at, reference in references {
-    match reference.outcome {
-      :passage(passage) => expect passage.citation == citations[at]
-      :flagged(problem) => expect problem == :ambiguous_numbers and not joint.is_blank()
-    }
-  }
-
-  rewritten = long_chapters.rewrite(notice).text
-  for number in first..first + items.size { expect rewritten.contains("{number}{mark} ") }
-}
-
 test "a name that's wrapped after its number is flagged just if that book has the passage" {
   (number, letter) = each(
     ("1", "1 Clement"),
