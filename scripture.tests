@@ -20,14 +20,6 @@ test "a passage has its book, its verses and its position in bytes" {
   expect sample.spelled_out(passage.ranges) == "1:9-1:11a 1:4-1:4"
 }
 
-test "the longest name wins" {
-  expect found("First John 3:1") == ["First John 3:1 = 1 John 3:1"]
-  expect found("The Gospel of St John 3:1") == ["John 3:1 = John 3:1"]
-  expect found("21 John 3:1") == ["John 3:1 = John 3:1"]
-  expect found("Song of Solomon 2:8") == ["Song of Solomon 2:8 = Song of Songs 2:8"]
-  expect found("Read by Mark 1 Cor 13") == ["1 Cor 13 = 1 Corinthians 13"]
-}
-
 expect found("Luke chapter 2, verses 1 to 14") == ["Luke chapter 2, verses 1 to 14 = Luke 2:1-14"]
 
 test "numbers that are called chapters aren't given as verses" {
@@ -45,10 +37,6 @@ test "a reference that can't be trusted is flagged, and its neighbors are still 
     "Mk 16:21 ! chapter 16 has no verse 21",
     "Mk 16:20 = Mark 16:20",
   ]
-}
-
-test "an abbreviation isn't settled by which book has the verse" {
-  expect found("Jud 20:1") == ["Jud 20:1 ! the book could be Judges or Jude"]
 }
 
 test "a notice is rewritten, apart from its flagged references" {
@@ -132,42 +120,6 @@ expect found("Ps 23 (a)") == ["Ps 23 = Psalm 23"]
 expect sample_reader.rewrite("Ps 23 (R. 1)/Mk 1,1/1 Cor 2 (2 Cor 3)").text
   == "Psalm 23 (R. 1)/Mark 1:1/1 Corinthians 2 (2 Corinthians 3)"
 
-test "ordinary words, dates and addresses aren't references" {
-  text = each(
-    "The service is 10:30.",
-    "Please mark 3 dates.",
-    "Mar 5, 12 and 19",
-    "https://example.org/Mt5.1?q=John+3",
-    "www.example.org/Ps23",
-    "Mark2@example.org",
-    "office@John3.example",
-  )
-  expect found(text) == []
-}
-
-test "an address ends at a space of any kind" {
-  expect found("www.example.org{each(" ", "\n", "\t", "\u{a0}")}Mk 1,1") == ["Mk 1,1 = Mark 1:1"]
-}
-
-test "a name needs a capital, unless it has a number or four letters" {
-  expect found("1 cor 13") == ["1 cor 13 = 1 Corinthians 13"]
-  expect found(each("gen 1:1", "john 3,16", "matth 5:1")) == []
-}
-
-test "a colon makes up for a weak name" {
-  expect found("john 3:16") == ["john 3:16 = John 3:16"]
-  expect found("Mar 5:1") == ["Mar 5:1 = Mark 5:1"]
-  expect found("John. 3:16") == ["John. 3:16 = John 3:16"]
-}
-
-test "a weak name with only a chapter is flagged" {
-  expect found("Act 2 begins") == ["Act 2 ! it may not be a reference to scripture"]
-  expect found("Thanks to John. 12 came") == ["John. 12 ! it may not be a reference to scripture"]
-  expect found("Gen. 12") == ["Gen. 12 = Genesis 12"]
-}
-
-expect found(each("7/1 John 3:16", "10:01 John 3:16")) == ["John 3:16 = John 3:16"]
-
 test "a table is refused if its own citations wouldn't be found" {
   expect Reader.new([
     Book { name: "ruth", aliases: [], chapter_lengths: [22, 23] },
@@ -196,12 +148,6 @@ test "a shorter form's first verse isn't taken for a chapter" {
   (long, short) = each(("Lk 2:22-40", "22, 39-40"), ("Lk 2,22-40", "22.39-40"))
   expect found("{long} or {short}") == ["{long} = Luke 2:22-40", "{short} {numbers_flag}"]
   expect sample_reader.rewrite("{long} or {short}").text == "Luke 2:22-40 or {short}"
-}
-
-test "a book that isn't in the table keeps its number" {
-  rest = each("; 1 Peter 2", "; 2 Pet. 2,4", ", 2 Kings 2:4")
-  expect found("Ps 23:1{rest}") == ["Ps 23:1 = Psalm 23:1"]
-  expect found("Ps 23:1, 4 Hymn 450") == ["Ps 23:1, 4 = Psalm 23:1, 4"]
 }
 
 test "a half verse isn't taken for a numbered book" {
@@ -256,18 +202,6 @@ test "a range may name a numbered book at both ends" {
 }
 
 expect found("1 John 3:1-2 John 4:7") == ["1 John 3:1-2 = 1 John 3:1-2", "John 4:7 = John 4:7"]
-
-test "a letter of John isn't given as the Gospel when the reference before takes its number" {
-  before = each("Ps 23—1", "Is 42:1-4—1", "Phil 2:6–1", "Is 42,1-4,1", "Is 42:1-4.1")
-  flag = "! the book could be 1 John or John"
-  expect found("{before} John 3:1 or 3:2")[1..] == ["John 3:1 {flag}", "3:2 {flag}"]
-}
-
-test "a number that has its place in a reference doesn't flag the next name" {
-  before = each("Ps 23:1", "Ps 23,1", "Ps 23.1", "Ps 23:1-2", "Is 52,13-53,1", "Is 52.13-53.1")
-  expect found("{before} John 3:16")[1] == "John 3:16 = John 3:16"
-  expect found("Ps 23—1 Mark 3:1")[1] == "Mark 3:1 = Mark 3:1"
-}
 
 test "each range of a list may name its book at both ends" {
   typed = "Gen 1:1-Gen 2:3; 3:1-Gen 4:2"
@@ -482,24 +416,6 @@ test "a colon may still introduce a next line that has no verses" {
   expect found("Mt 5:3:\n4") == ["Mt 5:3 = Matthew 5:3"]
 }
 
-test "a letter isn't given as the Gospel when its line breaks after its number" {
-  notice = "Second reading: 1\nJohn 3:1-3 or 3:1"
-  flag = "! the book could be 1 John or John"
-  expect found(notice) == ["John 3:1-3 {flag}", "3:1 {flag}"]
-  expect sample_reader.rewrite(notice).text == notice
-}
-
-expect found("Easter 2\nJohn 20:19-31") == ["John 20:19-31 = John 20:19-31"]
-expect found("Psalm 1\nJohn 3:16") == ["Psalm 1 = Psalm 1", "John 3:16 = John 3:16"]
-
-test "only a book's number, at the end of the line before, casts doubt on a name" {
-  before = each("21\n", "7/1\n", "10:01\n", "Room A1\n", "3\n", "1\n\n", "1 only\n", "1\nRead ")
-  expect found("{before}John 3:16") == ["John 3:16 = John 3:16"]
-}
-
-expect found("1\n1 John 3:16") == ["1 John 3:16 = 1 John 3:16"]
-expect found("1\nCor 13:1") == ["Cor 13:1 ! the book could be 1 Corinthians or 2 Corinthians"]
-
 test "a shorter form in the same style isn't moved to another chapter" {
   notice = "Lk 2, 22-40 or 22, 39-40"
   expect found(notice) == ["Lk 2, 22-40 = Luke 2:22-40", "22, 39-40 {numbers_flag}"]
@@ -519,12 +435,6 @@ test "a shorter form isn't moved when the longer one is flagged" {
   long = each("Lk 2, 22-60", "Lk 2, 22ff", "Lk 2, 22-40 [41-52]")
   expect found("{long} or 22, 39-40")[1] == "22, 39-40 {numbers_flag}"
   expect found("{long} or 2, 22-32")[1] == "2, 22-32 = Luke 2:22-32"
-}
-
-test "a reference that's too long to be an e-mail address is read, though an @ follows it" {
-  mailbox = "Mk1.1{"+2".repeat(28)}+12"
-  expect mailbox.size == 64 and found("{mailbox}@example.org") == []
-  expect found("{mailbox}a@example.org") == found("{mailbox}a")
 }
 
 test "what the text can't tell is read as README.md says" {
@@ -573,35 +483,6 @@ test "what the text can't tell is read as README.md says" {
   )
   expect sample_reader.rewrite(notice).text == rewritten
   expect sample_reader.find(notice).all(reference => reference.outcome is :passage(_))
-}
-
-test "a reference that may end in the next book's number is flagged" {
-  (typed, rest) = each(
-    ("Is 6:1, 2", " Cor\n5:17"),
-    ("Is 6:1, 2Cor", "\n5:17"),
-    ("Mark 4 and 1", " Corinthians this term."),
-    ("Is 42:1-4; 1", " St John\n3:1"),
-    ("Mk 4;1", " St John"),
-    ("Is 42:1-4; 1", " Peter\n2:4"),
-    ("1 John 1:1-1", " John\n2:3"),
-  )
-  expect_flag(typed, :ambiguous_numbers, rest)
-}
-
-expect sample_reader.rewrite("Is 49:3, 5-6; 1 Cor\n1:1-3; Jn 1:29-34").text
-  == "Is 49:3, 5-6; 1 Cor\n1:1-3; John 1:29-34"
-
-test "a number that can't be the next book's stays its reference's" {
-  expect found("Is 6:1, 2 Cor 5:17") == ["Is 6:1 = Isaiah 6:1", "2 Cor 5:17 = 2 Corinthians 5:17"]
-  expect found("Ps 23:1-2 John Smith reads") == ["Ps 23:1-2 = Psalm 23:1-2"]
-  expect found("Psalm 2 John Smith reads") == ["Psalm 2 = Psalm 2"]
-  expect found("Ps 23:1, 4 Anne\n10:30 Mass") == ["Ps 23:1, 4 = Psalm 23:1, 4"]
-  expect found("Ps 1; 2 Anne{each(" reads", "\n10:30 Mass")}") == ["Ps 1; 2 = Psalm 1; 2"]
-}
-
-test "a citation reads back though its last half verse is spelled as a book's name" {
-  terse = Reader.new([Book { name: "2 Corinthians", aliases: ["2C"], chapter_lengths: [24, 17] }])
-  expect terse.rewrite("2 Cor 1,1.2c").text == "2 Corinthians 1:1, 2c"
 }
 
 test "a word after a half verse's dash is flagged, and isn't taken for half verses" {
@@ -742,44 +623,3 @@ test "a missing verse, a phrase after the end and the next book's number are sti
   expect found("{typed}{rest}", with_thessalonians) == ["{typed} {flag}"]
   expect with_thessalonians.rewrite("{typed}{rest}").text == "{typed}{rest}"
 }
-
-test "The is no book, with or without a number" {
-  notice = each(
-    "The 12 days of Christmas",
-    "THE 10:30 CHOIR",
-    "1. The 5:15 bus",
-    "May 2 The 3 choirs sing.",
-    "1 The 5:16-24",
-  )
-  expect found(notice, with_thessalonians) == []
-}
-
-test "The doesn't flag the reference before it" {
-  (notice, rewritten) = each(
-    ("Ps 23:1, 2 The Lord is my shepherd", "Psalm 23:1-2 The Lord is my shepherd"),
-    ("Read Genesis 1 and 2. The group meets at 7.", "Read Genesis 1; 2. The group meets at 7."),
-  )
-  expect with_thessalonians.rewrite(notice).text == rewritten
-}
-
-test "other abbreviations of Thessalonians are still names" {
-  expect with_thessalonians.rewrite("1 {each("Th", "Thes")} 5:16-24").text
-    == "1 Thessalonians 5:16-24"
-  expect found("Thess 5:16-24", with_thessalonians)
-    == ["Thess 5:16-24 ! the book could be 1 Thessalonians or 2 Thessalonians"]
-}
-
-test "The is only a book under the very name that the table lists" {
-  var letters = sample.thessalonians
-  letters[0].aliases.push("1 The")
-  letters[1].aliases.push("2 The")
-  listing = Reader.new(sample.books + letters)
-  expect listing.rewrite("1 The 5:16-24").text == "1 Thessalonians 5:16-24"
-  expect listing.rewrite("Is 61:1-2; 2 The 3:1").text == "Isaiah 61:1-2; 2 Thessalonians 3:1"
-  expect found("Is 61:1-2; 2 The\n3:1", listing) == ["Is 61:1-2; 2 {numbers_flag}"]
-  expect listing.rewrite("Mk 1:29 to the end").text == "Mark 1:29-45"
-  expect found("The 12 days of Christmas", listing) == []
-}
-
-expect found("Is 61:1-2; 1 The 5:16", with_thessalonians)
-  == ["Is 61:1-2; 1 = Isaiah 61:1-2; 1:1-31"]

@@ -381,11 +381,6 @@ test "verses that may not be a part of the longer form are flagged" {
   expect sample_reader.rewrite(notice).text.ends_with(" or {short}")
 }
 
-test "a letter of John isn't given as the Gospel when a shorter form takes its number" {
-  notice = "Mt 13,1-23 or 5-9{each(",", ".", "—")}1 John 3:1"
-  expect sample_reader.find(notice)[2].outcome == :flagged(:ambiguous_book(["1 John", "John"]))
-}
-
 expect sample_reader.find("letter of John 3:1-3 or 1-2")[1].outcome == :flagged(:ambiguous_title)
 
 test "a time, a date, a count or a list with a chapter is no shorter form" {

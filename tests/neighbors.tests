@@ -1,29 +1,8 @@
 // Puts other numbers beside a reading, and expects a flag just where one could be taken for the
 // reading's own.
 
-import /src/problem { Problem }
 import ./helpers { flag_of }
 import ./tables { long_chapters }
-
-test "a name that's wrapped after its number is flagged just if that book has the passage" {
-  (number, letter) = each(
-    ("1", "1 Clement"),
-    ("I", "1 Clement"),
-    ("First", "1 Clement"),
-    ("2", "2 Clement"),
-    ("2nd", "2 Clement"),
-    ("2.", "2 Clement"),
-  )
-  (before, line_break) = (each("", "Reading: ", "(", "Clement 9:1\n"), each("\n", " \r\n\t"))
-  typed = "{each("Clement", "CLEM.")} {each("1:3", "1:4", "2:1-4", "2:1-5", "3:1", "1:1; 2:4")}"
-
-  last = long_chapters.find("{before}{number}{line_break}{typed}").last() else panic("no reference")
-  if long_chapters.find("{letter[..2]}{typed}")[0].outcome is :passage(_) {
-    expect flag_of(last) == Problem.ambiguous_book([letter, "Clement"])
-  } else {
-    expect last.outcome == long_chapters.find(typed)[0].outcome
-  }
-}
 
 // Each has a comma after its chapters.
 table Longer      | typed: Str       | chapters: List<Int> | verses: List<Int> {

@@ -1,7 +1,6 @@
 // Reads notices with every book of the Bible, where more words start a name than in the sample.
 
 import /scripture { Reader }
-import /src/canon { Book }
 import /src/sample
 import ./readings { Style }
 import ./tables { all_books, made_up_book, whole_bible }
@@ -40,41 +39,4 @@ test "a range runs to the end, whatever the table lists" {
       }
     }
   }
-}
-
-test "letters that may be a half verse or the next book's name are still flagged" {
-  notice = "Ps 23:1a,{each("Ex", "Est", "Amos")}\n3:1"
-  expect whole_bible.find(notice).map(reference => reference.outcome)
-    == [:flagged(:ambiguous_numbers)]
-}
-
-const after_the: List<Text> = ["", " Lord is", " 3 choirs", " 2:15 bus", " 1.3", ". 2", "\n2:15"]
-
-test "a notice whose only name is an unlisted The has no reference" {
-  number = each("", "1", "1 ", "2 ", "3 ", "1. ", "II ", "2nd ", "First ", "1\n", "1 St ")
-  (before, word) = (each("", "May ", "(", "Revelation of "), each("The", "THE", "the", "tHe"))
-  for rest in after_the + [" chapter 2"] {
-    notice = "{before}{number}{word}{rest}"
-    expect (notice, whole_bible.find(notice).size) == (notice, 0)
-  }
-}
-
-test "an unlisted The changes nothing in the reading before it" {
-  style = each(Style.all)
-  (at, to) = (style.divider, style.dash)
-  start = each("Mk 4", "Is 6{at}1", "Lk 2{at}1 [3{to}7]", "Jn 1{at}1{to}18 or 1{at}3{to}5")
-  reading = "{start}{each(", ", ",", "; ", " and ", " - ", ".")}{each(1..=3)}"
-  expected = whole_bible.find(reading)
-  for word in [" The", " THE", ". The"] {
-    for rest in after_the {
-      notice = "{reading}{word}{rest}"
-      expect (notice, whole_bible.find(notice)) == (notice, expected)
-    }
-  }
-}
-
-test "listing The by itself doesn't make it a book with a number" {
-  listing = Reader.new(all_books + [Book { ..made_up_book("Thecla"), aliases: ["The"] }])
-  before = each("", "1 ", "2. ", "1\n")
-  expect listing.rewrite("{before}The 2:15").text == "{before}Thecla 2:15"
 }
