@@ -150,34 +150,10 @@ test "a shorter form's first verse isn't taken for a chapter" {
   expect sample_reader.rewrite("{long} or {short}").text == "Luke 2:22-40 or {short}"
 }
 
-test "a half verse isn't taken for a numbered book" {
-  (typed, citation) = each(
-    ("Ps 104, 1a. 2c. 3. 5", "Psalm 104:1a, 2c, 3, 5"),
-    ("Ps 23, 1c. 3", "Psalm 23:1c, 3"),
-    ("2 Cor 5,1-2c.7", "2 Corinthians 5:1-2c, 7"),
-  )
-  expect found(typed) == ["{typed} = {citation}"]
-  expect found("Ps 104:1, 2c. 10am Mass") == ["Ps 104:1, 2c = Psalm 104:1, 2c"]
-}
-
-expect found("Ps 23:1; {each("2C", "2 c", "2co")} 5:1")[1].ends_with("= 2 Corinthians 5:1")
-
 test "a passage isn't cut short by an invisible mark or a word" {
   typed = each("Mt 5:1\u{2060}-\u{200b}12", "Mt 5:1 through 12", "Mt 5; vv. 1-12")
   expect found(typed) == ["{typed} = Matthew 5:1-12"]
 }
-
-test "an f is read with its space and its dot" {
-  (typed, citation) = each(
-    ("Mt 5,3f.; 6,1", "Matthew 5:3-4; 6:1"),
-    ("Mt 5:3f., 7", "Matthew 5:3-4, 7"),
-    ("Mt 5,3 f", "Matthew 5:3-4"),
-  )
-  expect found("{typed}.") == ["{typed} = {citation}"]
-  expect found("Mt 5:3 FF.") == ["Mt 5:3 FF ! \"ff\" doesn't say where the passage ends"]
-}
-
-expect found("Mt 5:3 {each("F. Smith", "for all", "f\u{e9}te")}") == ["Mt 5:3 = Matthew 5:3"]
 
 test "a range may name its book at both ends" {
   expect found("Gen 1:1–Gn 2:3") == ["Gen 1:1–Gn 2:3 = Genesis 1:1-2:3"]
@@ -224,90 +200,6 @@ test "the number after a repeated name is a chapter, however the range starts" {
 test "two psalms need a semicolon or an and" {
   expect sample_reader.rewrite("Psalms 4, 8").text == "Psalm 4:8"
   expect sample_reader.rewrite("Psalms 4{each("; ", " and ")}8").text == "Psalm 4; 8"
-}
-
-expect found("a revelation to mark 50 years") == []
-
-const title_flag = "! the title may mean another book"
-
-test "a name under a title that may mean another book is flagged, and left as typed" {
-  (title, typed) = each(
-    ("A reading from the first letter of Saint ", "John 3:1-3"),
-    ("A READING FROM THE FIRST LETTER OF SAINT ", "JOHN 3:1-3"),
-    ("The Revelation to ", "John 7:9-17"),
-    ("Apocalypse of St ", "John 7,2-4.9-14"),
-  )
-  expect found("{title}{typed}") == ["{typed} {title_flag}"]
-  expect sample_reader.rewrite("{title}{typed}").text == "{title}{typed}"
-}
-
-test "a title doesn't reach the next reference" {
-  notice = "First Epistle of St. Jn 4,7-10; Gospel: Jn 15,9-17"
-  expect found(notice) == ["Jn 4,7-10 {title_flag}", "Jn 15,9-17 = John 15:9-17"]
-  expect sample_reader.rewrite(notice).text
-    == "First Epistle of St. Jn 4,7-10; Gospel: John 15:9-17"
-}
-
-test "a title's flag is carried into a shorter form" {
-  notice = "I St John 3.1-3 or 3.1-2"
-  expect found(notice) == ["John 3.1-3 {title_flag}", "3.1-2 {title_flag}"]
-  expect sample_reader.rewrite(notice).text == notice
-}
-
-test "a whole title that the table lists is read as its book" {
-  revelation = Book {
-    name: "Revelation",
-    aliases: ["Revelation of John"],
-    chapter_lengths: List.filled(7, 20),
-  }
-
-  rewritten = Reader.new(sample.books + [revelation]).rewrite("Revelation of John 7,9-17")
-  expect rewritten.text == "Revelation 7:9-17"
-  expect rewritten.references is [Reference { outcome: :passage(_), .. }]
-}
-
-test "any other title is read by the name that it ends with" {
-  (title, typed, citation) = each(
-    ("A reading from the holy Gospel according to St ", "John 3,1-3", "John 3:1-3"),
-    ("The first letter of the apostle ", "John 3,1", "John 3:1"),
-    ("First reading: ", "John 3,1-3", "John 3:1-3"),
-    ("A reading from the letter of St ", "Jude 17, 20-25", "Jude 1:17, 20-25"),
-    ("Reading 1 St ", "Luke 2,1", "Luke 2:1"),
-    ("A reading from the letter of\n", "John 3,16", "John 3:16"),
-  )
-  expect found("{title}{typed}") == ["{typed} = {citation}"]
-  expect sample_reader.rewrite("{title}{typed}").text == "{title}{citation}"
-}
-
-test "a title's number isn't a chapter or a verse of the reference before it" {
-  expect found("Is 42:1-4{each("; ", ", ", " and ", " - ", "/")}1 St John 3:1-3")
-    == ["Is 42:1-4 = Isaiah 42:1-4", "John 3:1-3 {title_flag}"]
-}
-
-test "a number that the reference before can't do without may still be a title's" {
-  expect found("Psalm 1 St John 3:1") == ["Psalm 1 = Psalm 1", "John 3:1 {title_flag}"]
-  expect found("Ps 1—1 St John 3:1")[1] == "John 3:1 {title_flag}"
-  expect found("Ps 23—1 St John 3:1")
-    == ["Ps 23—1 ! a range ends before it starts", "John 3:1 {title_flag}"]
-}
-
-test "a verse, a date or a hymn's number doesn't start a title" {
-  before = each("Ps 23:1", "Ps 23,1", "Is 40:1-3", "Ps 23:1, 6", "7/1", "December 27", "Hymn 451")
-  expect found("{before} St John 3,16").last() == "John 3,16 = John 3:16"
-}
-
-test "a verse isn't dropped for a church's name" {
-  expect found("Ps 23:1, 2 {each("St John 10:30 Mass", "st john 3 times", "St John's")}")
-    == ["Ps 23:1, 2 = Psalm 23:1-2"]
-}
-
-test "a title is still seen where the table lists a name with its saint" {
-  saintly = Reader.new([
-    Book { name: "John", aliases: ["St John"], chapter_lengths: [51] },
-    Book { name: "1 John", aliases: [], chapter_lengths: [10] },
-  ])
-  (text, start) = each(("letter of St John 1:1", 10), ("letter of st John 1:1", 13))
-  expect saintly.find(text) == [Reference { start, end: 21, outcome: :flagged(:ambiguous_title) }]
 }
 
 test "a range may run to the end in words" {
@@ -397,11 +289,6 @@ expect found("Mt 5:3\n1Cor 1 vv. 1 to 3")[0] == "Mt 5:3 = Matthew 5:3"
 expect found("Mt 5:3 to 4{each(" in the Chapter House", "\nVerse of the week")}")
   == ["Mt 5:3 to 4 = Matthew 5:3-4"]
 
-test "a half verse without its number is flagged" {
-  expect found("Mt 5:3a and b") == ["Mt 5:3a and b {unreadable_flag}"]
-  expect found("Mt 5:3a and a hymn") == ["Mt 5:3a = Matthew 5:3a"]
-}
-
 test "a chapter whose verses start the next line is flagged" {
   expect found("Mt 5:\n3-12") == ["Mt 5:\n3-12 {unreadable_flag}"]
   expect found("Mt 5:\nThe Beatitudes") == ["Mt 5 = Matthew 5"]
@@ -485,25 +372,6 @@ test "what the text can't tell is read as README.md says" {
   expect sample_reader.find(notice).all(reference => reference.outcome is :passage(_))
 }
 
-test "a word after a half verse's dash is flagged, and isn't taken for half verses" {
-  (typed, rest) = each(
-    ("Jn 13:34a—A", " new commandment"),
-    ("Jn 14:1a—Do", " not let your hearts be troubled"),
-    ("Ps 46:10a-Be", " still"),
-    ("Jn 13:99a—A", " new commandment"),
-  )
-  expect_flag(typed, :unreadable, rest)
-}
-
-expect found("Jn 13:31-35 or 34a—A new commandment")[1] == "34a—A {unreadable_flag}"
-
-test "a range may still end in a later half, or run backwards" {
-  expect sample_reader.rewrite("Jn 14:1a–c is read").text == "John 14:1a-1c is read"
-  expect sample_reader.rewrite("Jn 14:1a—Let not").text == "John 14:1a—Let not"
-  typed = each("Jn 3:16b-a", "Jn 3:16b—Be", "Jn 3:9-3, 16a—A")
-  expect_flag(typed, :backwards, "")
-}
-
 test "a verse that a later word for verse would make a chapter is flagged" {
   typed = each(
     "Jn 1:1-5, v. 14",
@@ -559,26 +427,6 @@ test "a count, a time or a date after a dot still ends a list" {
 
 expect found("Lk 13, 1. {each("10 am", "12 noon", "9 o'clock", "2 cor 5")}")[0]
   == "Lk 13, 1 = Luke 13:1"
-
-test "a list that stops at a space before half-verse letters is flagged" {
-  (typed, rest) = each(
-    ("Ps 23:1-3", " a, 3 b-4"),
-    ("Ps 23:3", " b-4"),
-    ("Ps 51:3-4, 5-6", " ab, 12-13"),
-    ("Ps 23:1, 2", " c-4"),
-  )
-  expect_flag(typed, :unreadable, rest)
-}
-
-expect found("Ps 23:1-6 or 1-2, 3 a, 4")[1] == "1-2, 3 {unreadable_flag}"
-expect found("Ps 23:1-6 or 1-3 a, 4") == ["Ps 23:1-6 = Psalm 23"]
-
-test "other letters after a space don't flag a reading" {
-  expect found("Ps 23:1-3 {each("a psalm of David", "a, then", "Ben, 10 am")}")
-    == ["Ps 23:1-3 = Psalm 23:1-3"]
-  expect found("Mk 1:1, 3 f., 9") == ["Mk 1:1, 3 f., 9 = Mark 1:1, 3-4, 9"]
-  expect found("Ps 23 A, 10 am") == ["Ps 23 = Psalm 23"]
-}
 
 test "a psalm whose other number starts the next line is flagged" {
   (typed, rest) =

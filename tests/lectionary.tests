@@ -381,8 +381,6 @@ test "verses that may not be a part of the longer form are flagged" {
   expect sample_reader.rewrite(notice).text.ends_with(" or {short}")
 }
 
-expect sample_reader.find("letter of John 3:1-3 or 1-2")[1].outcome == :flagged(:ambiguous_title)
-
 test "a time, a date, a count or a list with a chapter is no shorter form" {
   rest = each(
     "7-9 pm",

@@ -1,11 +1,99 @@
-// Heads readings as a lectionary would, knowing which book each title means, and checks that none
-// is given as a passage of another.
+// Heads readings as a lectionary would, and checks that none is given as a passage of the wrong
+// book.
 
 import /scripture { Reader }
 import /src/canon { Book }
+import /src/references { Reference }
 import /src/sample
+import ./helpers { found }
 import ./readings { Style }
 import ./tables { sample_reader }
+
+const title_flag = "! the title may mean another book"
+
+test "a name under a title that may mean another book is flagged, and left as typed" {
+  (title, typed) = each(
+    ("A reading from the first letter of Saint ", "John 3:1-3"),
+    ("A READING FROM THE FIRST LETTER OF SAINT ", "JOHN 3:1-3"),
+    ("The Revelation to ", "John 7:9-17"),
+    ("Apocalypse of St ", "John 7,2-4.9-14"),
+  )
+  expect found("{title}{typed}") == ["{typed} {title_flag}"]
+  expect sample_reader.rewrite("{title}{typed}").text == "{title}{typed}"
+}
+
+test "a title doesn't reach the next reference" {
+  notice = "First Epistle of St. Jn 4,7-10; Gospel: Jn 15,9-17"
+  expect found(notice) == ["Jn 4,7-10 {title_flag}", "Jn 15,9-17 = John 15:9-17"]
+  expect sample_reader.rewrite(notice).text
+    == "First Epistle of St. Jn 4,7-10; Gospel: John 15:9-17"
+}
+
+test "a title's flag is carried into a shorter form" {
+  notice = "I St John 3.1-3 or 3.1-2"
+  expect found(notice) == ["John 3.1-3 {title_flag}", "3.1-2 {title_flag}"]
+  expect sample_reader.rewrite(notice).text == notice
+}
+
+test "a whole title that the table lists is read as its book" {
+  revelation = Book {
+    name: "Revelation",
+    aliases: ["Revelation of John"],
+    chapter_lengths: List.filled(7, 20),
+  }
+
+  rewritten = Reader.new(sample.books + [revelation]).rewrite("Revelation of John 7,9-17")
+  expect rewritten.text == "Revelation 7:9-17"
+  expect rewritten.references is [Reference { outcome: :passage(_), .. }]
+}
+
+test "any other title is read by the name that it ends with" {
+  (title, typed, citation) = each(
+    ("A reading from the holy Gospel according to St ", "John 3,1-3", "John 3:1-3"),
+    ("The first letter of the apostle ", "John 3,1", "John 3:1"),
+    ("First reading: ", "John 3,1-3", "John 3:1-3"),
+    ("A reading from the letter of St ", "Jude 17, 20-25", "Jude 1:17, 20-25"),
+    ("Reading 1 St ", "Luke 2,1", "Luke 2:1"),
+    ("A reading from the letter of\n", "John 3,16", "John 3:16"),
+  )
+  expect found("{title}{typed}") == ["{typed} = {citation}"]
+  expect sample_reader.rewrite("{title}{typed}").text == "{title}{citation}"
+}
+
+test "a title's number isn't a chapter or a verse of the reference before it" {
+  expect found("Is 42:1-4{each("; ", ", ", " and ", " - ", "/")}1 St John 3:1-3")
+    == ["Is 42:1-4 = Isaiah 42:1-4", "John 3:1-3 {title_flag}"]
+}
+
+test "a number that the reference before can't do without may still be a title's" {
+  expect found("Psalm 1 St John 3:1") == ["Psalm 1 = Psalm 1", "John 3:1 {title_flag}"]
+  expect found("Ps 1—1 St John 3:1")[1] == "John 3:1 {title_flag}"
+  expect found("Ps 23—1 St John 3:1")
+    == ["Ps 23—1 ! a range ends before it starts", "John 3:1 {title_flag}"]
+}
+
+test "a verse, a date or a hymn's number doesn't start a title" {
+  before = each("Ps 23:1", "Ps 23,1", "Is 40:1-3", "Ps 23:1, 6", "7/1", "December 27", "Hymn 451")
+  expect found("{before} St John 3,16").last() == "John 3,16 = John 3:16"
+}
+
+test "a verse isn't dropped for a church's name" {
+  expect found("Ps 23:1, 2 {each("St John 10:30 Mass", "st john 3 times", "St John's")}")
+    == ["Ps 23:1, 2 = Psalm 23:1-2"]
+}
+
+test "a title is still seen where the table lists a name with its saint" {
+  saintly = Reader.new([
+    Book { name: "John", aliases: ["St John"], chapter_lengths: [51] },
+    Book { name: "1 John", aliases: [], chapter_lengths: [10] },
+  ])
+  (text, start) = each(("letter of St John 1:1", 10), ("letter of st John 1:1", 13))
+  expect saintly.find(text) == [Reference { start, end: 21, outcome: :flagged(:ambiguous_title) }]
+}
+
+expect found("a revelation to mark 50 years") == []
+
+expect sample_reader.find("letter of John 3:1-3 or 1-2")[1].outcome == :flagged(:ambiguous_title)
 
 // Some sites list more books than the sample does, and some list a saint's name with its "St".
 const site_tables: List<List<Book>> = [

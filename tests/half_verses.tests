@@ -1,10 +1,79 @@
-// Tries the letters that may follow a verse's number, in the middle of a list of each style.
+// Tries the letters that may follow a verse's number: half verses, f and ff.
 
 import /src/canon { Book }
 import /src/references { Reference }
-import ./helpers { expect_ranges }
+import ./helpers { expect_flag, expect_ranges, found, unreadable_flag }
 import ./readings { Style }
-import ./tables { reader_of }
+import ./tables { reader_of, sample_reader }
+
+test "a half verse isn't taken for a numbered book" {
+  (typed, citation) = each(
+    ("Ps 104, 1a. 2c. 3. 5", "Psalm 104:1a, 2c, 3, 5"),
+    ("Ps 23, 1c. 3", "Psalm 23:1c, 3"),
+    ("2 Cor 5,1-2c.7", "2 Corinthians 5:1-2c, 7"),
+  )
+  expect found(typed) == ["{typed} = {citation}"]
+  expect found("Ps 104:1, 2c. 10am Mass") == ["Ps 104:1, 2c = Psalm 104:1, 2c"]
+}
+
+expect found("Ps 23:1; {each("2C", "2 c", "2co")} 5:1")[1].ends_with("= 2 Corinthians 5:1")
+
+test "an f is read with its space and its dot" {
+  (typed, citation) = each(
+    ("Mt 5,3f.; 6,1", "Matthew 5:3-4; 6:1"),
+    ("Mt 5:3f., 7", "Matthew 5:3-4, 7"),
+    ("Mt 5,3 f", "Matthew 5:3-4"),
+  )
+  expect found("{typed}.") == ["{typed} = {citation}"]
+  expect found("Mt 5:3 FF.") == ["Mt 5:3 FF ! \"ff\" doesn't say where the passage ends"]
+}
+
+expect found("Mt 5:3 {each("F. Smith", "for all", "f\u{e9}te")}") == ["Mt 5:3 = Matthew 5:3"]
+
+test "a half verse without its number is flagged" {
+  expect found("Mt 5:3a and b") == ["Mt 5:3a and b {unreadable_flag}"]
+  expect found("Mt 5:3a and a hymn") == ["Mt 5:3a = Matthew 5:3a"]
+}
+
+test "a word after a half verse's dash is flagged, and isn't taken for half verses" {
+  (typed, rest) = each(
+    ("Jn 13:34a—A", " new commandment"),
+    ("Jn 14:1a—Do", " not let your hearts be troubled"),
+    ("Ps 46:10a-Be", " still"),
+    ("Jn 13:99a—A", " new commandment"),
+  )
+  expect_flag(typed, :unreadable, rest)
+}
+
+expect found("Jn 13:31-35 or 34a—A new commandment")[1] == "34a—A {unreadable_flag}"
+
+test "a range may still end in a later half, or run backwards" {
+  expect sample_reader.rewrite("Jn 14:1a–c is read").text == "John 14:1a-1c is read"
+  expect sample_reader.rewrite("Jn 14:1a—Let not").text == "John 14:1a—Let not"
+  typed = each("Jn 3:16b-a", "Jn 3:16b—Be", "Jn 3:9-3, 16a—A")
+  expect_flag(typed, :backwards, "")
+}
+
+test "a list that stops at a space before half-verse letters is flagged" {
+  (typed, rest) = each(
+    ("Ps 23:1-3", " a, 3 b-4"),
+    ("Ps 23:3", " b-4"),
+    ("Ps 51:3-4, 5-6", " ab, 12-13"),
+    ("Ps 23:1, 2", " c-4"),
+  )
+  expect_flag(typed, :unreadable, rest)
+}
+
+expect found("Ps 23:1-6 or 1-2, 3 a, 4")[1] == "1-2, 3 {unreadable_flag}"
+
+expect found("Ps 23:1-6 or 1-3 a, 4") == ["Ps 23:1-6 = Psalm 23"]
+
+test "other letters after a space don't flag a reading" {
+  expect found("Ps 23:1-3 {each("a psalm of David", "a, then", "Ben, 10 am")}")
+    == ["Ps 23:1-3 = Psalm 23:1-3"]
+  expect found("Mk 1:1, 3 f., 9") == ["Mk 1:1, 3 f., 9 = Mark 1:1, 3-4, 9"]
+  expect found("Ps 23 A, 10 am") == ["Ps 23 = Psalm 23"]
+}
 
 // With its number, the start of each of these could be a half verse.
 const books: List<Book> = ["1 Abdias", "2 Baruch", "2 Corinthians", "1 Deeds", "1 Esdras"].map(
