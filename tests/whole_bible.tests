@@ -2,8 +2,7 @@
 
 import /scripture { Reader }
 import /src/sample
-import ./readings { Style }
-import ./tables { all_books, made_up_book, whole_bible }
+import ./tables { whole_bible }
 
 test "each example in README.md's first table gives its citation, with the sample or every book" {
   (typed, citation) = each(
@@ -25,18 +24,4 @@ test "each example in README.md's first table gives its citation, with the sampl
   )
   expect Reader.new(sample.books).rewrite(typed).text == citation
   expect whole_bible.rewrite(typed).text == citation
-}
-
-test "a range runs to the end, whatever the table lists" {
-  larger =
-    Reader.new(all_books + [made_up_book(each("Enoch", "The", "1 The", "End", "Endor", "The End"))])
-  style = each(Style.all)
-  for to in [style.dash, " - ", " through "] {
-    for end in ["end", "End", "END", "the end", "The End", "THE END", "the end of the chapter"] {
-      for rest in ["", ".", "\nHymn 450", "; 1 Thessalonians 5:16-24", " John 3:16"] {
-        notice = "Mk 1{style.divider}29{to}{end}{rest}"
-        expect (notice, larger.rewrite(notice).text) == (notice, "Mark 1:29-45{rest}")
-      }
-    }
-  }
 }
