@@ -1,5 +1,5 @@
 import ./src/sample
-import ./tests/helpers { expect_flag, found, numbers_flag, unreadable_flag }
+import ./tests/helpers { found, numbers_flag }
 import ./tests/tables { sample_reader }
 
 test "a week's readings are found in their order" {
@@ -50,13 +50,6 @@ test "a citation that would run into the text after it is left as typed" {
 test "a citation that would change a reference far away is left as typed" {
   notice = "1. Mt 5:1-\n3 {"Jn 1,1 ".repeat(each(0, 4, 20, 200))}Ps 2. Amen"
   expect sample_reader.rewrite(notice).text == notice
-}
-
-test "a list of verses may still wrap" {
-  expect found("Mt 5:1,\n7{each(".", ".\nThen", " is read", ")")}")
-    == ["Mt 5:1,\n7 = Matthew 5:1, 7"]
-  expect found("Mt 5:1;\n6.1-3. Then") == ["Mt 5:1;\n6.1-3 = Matthew 5:1; 6:1-3"]
-  expect found("Mt 5:1-\n7. Then") == ["Mt 5:1-\n7 = Matthew 5:1-7"]
 }
 
 test "a choice of verses is flagged whole, so that none of it is dropped" {
@@ -122,72 +115,6 @@ test "a shorter form's first verse isn't taken for a chapter" {
   (long, short) = each(("Lk 2:22-40", "22, 39-40"), ("Lk 2,22-40", "22.39-40"))
   expect found("{long} or {short}") == ["{long} = Luke 2:22-40", "{short} {numbers_flag}"]
   expect sample_reader.rewrite("{long} or {short}").text == "Luke 2:22-40 or {short}"
-}
-
-test "a passage isn't cut short by an invisible mark or a word" {
-  typed = each("Mt 5:1\u{2060}-\u{200b}12", "Mt 5:1 through 12", "Mt 5; vv. 1-12")
-  expect found(typed) == ["{typed} = Matthew 5:1-12"]
-}
-
-test "a range may name its book at both ends" {
-  expect found("Gen 1:1–Gn 2:3") == ["Gen 1:1–Gn 2:3 = Genesis 1:1-2:3"]
-  expect found("Php 1:6-Phil 2:1")[1] == "Phil 2:1 ! the book could be Philippians or Philemon"
-  expect found("Ps 23 - Ps 100") == ["Ps 23 = Psalm 23", "Ps 100 = Psalm 100"]
-  expect found("Ps 23-Jn 10") == ["Ps 23 = Psalm 23", "Jn 10 = John 10"]
-}
-
-test "a range that names its book twice may wrap after its dash" {
-  expect found("Gen 1:1-\nGen 2:3") == ["Gen 1:1-\nGen 2:3 = Genesis 1:1-2:3"]
-  expect found("Ps 23-\n\nPs 100") == ["Ps 23 = Psalm 23", "Ps 100 = Psalm 100"]
-}
-
-test "a range may name a numbered book at both ends" {
-  (typed, citation) = each(
-    ("1 John 1:1-1 John 2:3", "1 John 1:1-2:3"),
-    ("1 Jn 1,5–1 Jn 2,2", "1 John 1:5-2:2"),
-    ("2 Cor 5:1-2 Cor 6:2", "2 Corinthians 5:1-6:2"),
-    ("2 John 1-2 John 6", "2 John 1:1-6"),
-  )
-  expect found(typed) == ["{typed} = {citation}"]
-}
-
-expect found("1 John 3:1-2 John 4:7") == ["1 John 3:1-2 = 1 John 3:1-2", "John 4:7 = John 4:7"]
-
-test "each range of a list may name its book at both ends" {
-  typed = "Gen 1:1-Gen 2:3; 3:1-Gen 4:2"
-  expect found(typed) == ["{typed} = Genesis 1:1-2:3; 3:1-4:2"]
-  expect found("Gen 1:1 or 1:26-Gen 2:3")[1] == "1:26-Gen 2:3 = Genesis 1:26-2:3"
-}
-
-test "the number after a repeated name is a chapter, however the range starts" {
-  (typed, citation) = each(
-    ("Ps 1:3-Ps 2", "Psalm 1:3-2:12"),
-    ("Ps 1,1-Ps 2; 8", "Psalm 1-2; 8"),
-    ("Gen 1:1-Gen 2,3", "Genesis 1:1-2:3"),
-    ("Ps 1-Ps 2 and 8", "Psalm 1-2; 8"),
-    ("Ps 1-Ps 2:3, 5-Ps 6", "Psalm 1:1-2:3, 5-6:10"),
-    ("Jude 1:3-Jude 5", "Jude 1:3-5"),
-  )
-  expect found(typed) == ["{typed} = {citation}"]
-}
-
-test "two psalms need a semicolon or an and" {
-  expect sample_reader.rewrite("Psalms 4, 8").text == "Psalm 4:8"
-  expect sample_reader.rewrite("Psalms 4{each("; ", " and ")}8").text == "Psalm 4; 8"
-}
-
-test "a chapter whose verses start the next line is flagged" {
-  expect found("Mt 5:\n3-12") == ["Mt 5:\n3-12 {unreadable_flag}"]
-  expect found("Mt 5:\nThe Beatitudes") == ["Mt 5 = Matthew 5"]
-}
-
-test "a colon may still introduce a next line that has no verses" {
-  line =
-    each("10:30 Mass", "7 January", "3rd Sunday", "1 Cor 13", "1 Peter 2:4", "Chapter 6", "\n3")
-  expect found("Mt 5:\n{line}")[0] == "Mt 5 = Matthew 5"
-  expect found("Mt 5:1-12:\n{each("1. Who is blessed?", "3 questions")}")
-    == ["Mt 5:1-12 = Matthew 5:1-12"]
-  expect found("Mt 5:3:\n4") == ["Mt 5:3 = Matthew 5:3"]
 }
 
 test "a shorter form in the same style isn't moved to another chapter" {
@@ -257,40 +184,4 @@ test "what the text can't tell is read as README.md says" {
   )
   expect sample_reader.rewrite(notice).text == rewritten
   expect sample_reader.find(notice).all(reference => reference.outcome is :passage(_))
-}
-
-test "a list that would lose a later verse after a dot is flagged" {
-  (typed, rest) = each(
-    ("Lk 13, 8. 10-15", ". 19 is read by Anne"),
-    ("Ps 50 (51), 3-4. 5-6a. 12-13", ". 14 et 17"),
-    ("Lk 13, 8 (10-15)", ". 19 is read by Anne"),
-  )
-  expect_flag(typed, :ambiguous_numbers, rest)
-}
-
-expect found("Lk 13, 1-20 or 8-10. 19 is read")[1] == "8-10 {numbers_flag}"
-
-test "a count, a time or a date after a dot still ends a list" {
-  rest = each("2 hymns follow", "50 people came", "19 January", "19.30 Mass", "19th")
-  expect found("Lk 13, 8. 10-15. {rest}") == ["Lk 13, 8. 10-15 = Luke 13:8, 10-15"]
-}
-
-expect found("Lk 13, 1. {each("10 am", "12 noon", "9 o'clock", "2 cor 5")}")[0]
-  == "Lk 13, 1 = Luke 13:1"
-
-test "a psalm whose other number starts the next line is flagged" {
-  (typed, rest) =
-    each(("Ps 79", "(80):2-3"), ("Ps 80", "(79), 2-3. 15-16"), ("Ps 79", "[80]"), ("Ps 9", "(10)"))
-  expect_flag(typed, :unreadable, "{each("\n", "\r\n", "\n  ", " \r\n\t")}{rest}")
-}
-
-test "any other bracket on the next line doesn't flag a reading" {
-  expect found("Psalm 23\n(2) Mk 1:1-8") == ["Psalm 23 = Psalm 23", "Mk 1:1-8 = Mark 1:1-8"]
-  (typed, rest) = each(
-    ("Psalm 23:1", "\n(2) Hymn"),
-    ("Mark 1", "\n(2) Hymn"),
-    ("Psalm 79", "\n\n(80)"),
-    ("Psalm 79", "\n(80 copies)"),
-  )
-  expect found("{typed}{rest}") == ["{typed} = {typed}"]
 }

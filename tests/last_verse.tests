@@ -1,8 +1,28 @@
 // Ends a list in each way that could hide its last verses, and expects them to be kept or flagged.
 
 import /src/canon { Book }
+import ./helpers { expect_flag, found, numbers_flag }
 import ./readings { Style }
 import ./tables { reader_of }
+
+test "a list that would lose a later verse after a dot is flagged" {
+  (typed, rest) = each(
+    ("Lk 13, 8. 10-15", ". 19 is read by Anne"),
+    ("Ps 50 (51), 3-4. 5-6a. 12-13", ". 14 et 17"),
+    ("Lk 13, 8 (10-15)", ". 19 is read by Anne"),
+  )
+  expect_flag(typed, :ambiguous_numbers, rest)
+}
+
+expect found("Lk 13, 1-20 or 8-10. 19 is read")[1] == "8-10 {numbers_flag}"
+
+test "a count, a time or a date after a dot still ends a list" {
+  rest = each("2 hymns follow", "50 people came", "19 January", "19.30 Mass", "19th")
+  expect found("Lk 13, 8. 10-15. {rest}") == ["Lk 13, 8. 10-15 = Luke 13:8, 10-15"]
+}
+
+expect found("Lk 13, 1. {each("10 am", "12 noon", "9 o'clock", "2 cor 5")}")[0]
+  == "Lk 13, 1 = Luke 13:1"
 
 const two_chapters = reader_of([Book { name: "Esdras", aliases: [], chapter_lengths: [20, 9] }])
 
