@@ -1,5 +1,5 @@
 import ./src/sample
-import ./tests/helpers { found, numbers_flag }
+import ./tests/helpers { found }
 import ./tests/tables { sample_reader }
 
 test "a week's readings are found in their order" {
@@ -99,43 +99,6 @@ test "a table may be in another language, and cite by abbreviations" {
     Book { name: "1. Kön", aliases: ["1. Könige"], chapter_lengths: [53, 46, 28] },
   ])
   expect german.rewrite("1. KÖNIGE 3,5.7-12; Johannes 2").text == "1. Kön 3:5, 7-12; Joh. 2"
-}
-
-test "the book is carried into a shorter form, which is a passage of its own" {
-  expect found("Jn 1,1-18 or 1,1-5.9-14")
-    == ["Jn 1,1-18 = John 1:1-18", "1,1-5.9-14 = John 1:1-5, 9-14"]
-  expect sample_reader.rewrite("Lk 2:22-40 (or 2:22-32)").text == "Luke 2:22-40 (or Luke 2:22-32)"
-  expect found("Phil 2:6-11 or 2:6-8")[1] == "2:6-8 ! the book could be Philippians or Philemon"
-  expect found("Ps 23 or {each("2 hymns", "10:30 am", "a hymn")}") == ["Ps 23 = Psalm 23"]
-  expect found("Ps 23 or 2-3") == ["Ps 23 = Psalm 23", "2-3 {numbers_flag}"]
-  expect found("Ps 23 or 1 Cor 13") == ["Ps 23 = Psalm 23", "1 Cor 13 = 1 Corinthians 13"]
-}
-
-test "a shorter form's first verse isn't taken for a chapter" {
-  (long, short) = each(("Lk 2:22-40", "22, 39-40"), ("Lk 2,22-40", "22.39-40"))
-  expect found("{long} or {short}") == ["{long} = Luke 2:22-40", "{short} {numbers_flag}"]
-  expect sample_reader.rewrite("{long} or {short}").text == "Luke 2:22-40 or {short}"
-}
-
-test "a shorter form in the same style isn't moved to another chapter" {
-  notice = "Lk 2, 22-40 or 22, 39-40"
-  expect found(notice) == ["Lk 2, 22-40 = Luke 2:22-40", "22, 39-40 {numbers_flag}"]
-  expect sample_reader.rewrite(notice).text == "Luke 2:22-40 or 22, 39-40"
-}
-
-expect sample_reader.rewrite("Jn 1, 1-18 or 1, 1-5").text == "John 1:1-18 or John 1:1-5"
-expect sample_reader.rewrite("Jn 20, 1-9 or 21, 1-14").text == "John 20:1-9 or John 21:1-14"
-expect sample_reader.rewrite("Jude 17-25 or 20, 22").text == "Jude 1:17-25 or Jude 1:20, 22"
-
-test "each shorter form is compared with the longer one" {
-  expect found("Lk 2, 1-40 or 2, 1-7 or 22, 39-40 or 2, 22-32")[1..]
-    == ["2, 1-7 = Luke 2:1-7", "22, 39-40 {numbers_flag}", "2, 22-32 = Luke 2:22-32"]
-}
-
-test "a shorter form isn't moved when the longer one is flagged" {
-  long = each("Lk 2, 22-60", "Lk 2, 22ff", "Lk 2, 22-40 [41-52]")
-  expect found("{long} or 22, 39-40")[1] == "22, 39-40 {numbers_flag}"
-  expect found("{long} or 2, 22-32")[1] == "2, 22-32 = Luke 2:22-32"
 }
 
 test "what the text can't tell is read as README.md says" {

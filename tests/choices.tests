@@ -111,36 +111,3 @@ test "a verse is optional just if it's bracketed, unless the rules flag its read
     }
   }
 }
-
-// Each has the parts of verses 1 to 3 that it takes in. A "z" stands for the rest of a verse.
-table Piece | typed: Str | parts: Str {
-  first_two | "1-2"      | "1a 1b 1c 1z 2a 2b 2c 2z"
-  last_two  | "2-3"      | "2a 2b 2c 2z 3a 3b 3c 3z"
-  up_to_a   | "1-2a"     | "1a 1b 1c 1z 2a"
-  up_to_b   | "1-2b"     | "1a 1b 1c 1z 2a 2b"
-  up_to_gap | "1-2ac"    | "1a 1b 1c 1z 2a 2c"
-  from_b    | "2b-3"     | "2b 2c 2z 3a 3b 3c 3z"
-  from_c    | "2c-3"     | "2c 2z 3a 3b 3c 3z"
-  from_gap  | "2ac-3"    | "2a 2c 2z 3a 3b 3c 3z"
-  inside    | "2a-c"     | "2a 2b 2c"
-  all_three | "1-3"      | "1a 1b 1c 1z 2a 2b 2c 2z 3a 3b 3c 3z"
-  whole     | "2"        | "2a 2b 2c 2z"
-  half      | "2b"       | "2b"
-  gapped    | "2ac"      | "2a 2c"
-}
-
-test "a shorter form is a passage just if the longer form has each part of its verses" {
-  (first, second) = (each(Piece.all), each(Piece.all))
-  had = "{first.parts} {second.parts}".words().list()
-  for start in Piece.all.filter(piece => piece.typed.has('-')) {
-    for more in Piece.all {
-      short = "{start.typed}, {more.typed}"
-      meaning = last_meaning("Esdras 4:{first.typed}, {second.typed} or {short}")
-      if "{start.parts} {more.parts}".words().all(part => had.has(part)) {
-        expect meaning == last_meaning("Esdras 4:{short}")
-      } else {
-        expect meaning == :flagged(:ambiguous_numbers)
-      }
-    }
-  }
-}

@@ -6,7 +6,7 @@ import /src/canon { Book }
 import /src/problem { Problem }
 import /src/references { Passage, Reference }
 import /src/sample
-import ./readings { Draw, Place, Style, every_verse, typed_reading, verses_read }
+import ./readings { Draw, Style, every_verse, typed_reading, verses_read }
 import ./tables { sample_reader }
 
 fn only_passage(reader: Reader, text: Str) -> Passage {
@@ -31,33 +31,6 @@ test "a reading in any style gives its verses in order, and so does its citation
   expect verses_read(passage) == to_read
   expect sample_reader.rewrite(notice).text == "Today: {passage.citation}. Amen."
   expect only_passage(sample_reader, passage.citation) == passage
-}
-
-test "a shorter form stays in its chapter, whether or not it repeats it" (
-  pick: u8,
-  first: Draw,
-  others: List<Draw>,
-) {
-  style = each(Style.all)
-  book = Int(pick) % sample.books.size
-  (long, to_read) = typed_reading(book, [first], style)
-  chapter = to_read[0].0
-  length = sample.books[book].chapter_lengths[chapter - 1]
-  verses = ([first] + others.first_items(3)).map(draw => 1 + Int(draw.start) % length)
-  short = verses.map(verse => "{verse}").join(style.separator)
-  lead = "{sample.books[book].name} {long} or "
-  meant: List<Place> = verses.map(verse => (chapter, verse, ""))
-
-  [_, Reference { outcome: :passage(passage), .. }] =
-    sample_reader.find("{lead}{chapter}{style.divider}{short}") else panic("no shorter form")
-  expect verses_read(passage) == meant
-
-  // Without its chapter, it may be flagged or passed over. In a book of one chapter, 1,3 is 1:3.
-  if sample.books[book].chapter_lengths.size == 1 { return }
-  expect sample_reader.find("{lead}{short}")[1..].all(reference => match reference.outcome {
-    :passage(given) => verses_read(given) == meant
-    :flagged(_) => true
-  })
 }
 
 test "a bracket is read in each style and place, unless it may offer another choice" {

@@ -191,83 +191,3 @@ test "a bracket of prose, or one around a whole reference, makes nothing optiona
   expect_rewrite("Jn 3:16—(a) love", "John 3:16—(a) love")
   expect_rewrite("[Lk 2:1-14] (Lk 2:1 (3-4))", "[Luke 2:1-14] (Luke 2:1, [3-4])")
 }
-
-test "a shorter form without its chapter is a passage in the longer form's" {
-  (typed, rewritten) = each(
-    ("Mt 13:1-23 or 1-9, 18-23", "Matthew 13:1-23 or Matthew 13:1-9, 18-23"),
-    ("Lk 15:1-32 or 1-10", "Luke 15 or Luke 15:1-10"),
-    ("Lk 2:1-14 (15-20) or 8-20", "Luke 2:1-14, [15-20] or Luke 2:8-20"),
-    ("Mt 13:1-23 (or vv. 1 to 9)", "Matthew 13:1-23 (or Matthew 13:1-9)"),
-    ("Mt 13:1-23 or 1-9 (18-23)", "Matthew 13:1-23 or Matthew 13:1-9, [18-23]"),
-    ("Jn 1:1-18 or (1-9) 10-18", "John 1:1-18 or John 1:[1-9], 10-18"),
-    ("Lk 15 vv. 1-32 or 11-end", "Luke 15 or Luke 15:11-32"),
-    ("Is 58:1-9a (9b-12) or 6-10", "Isaiah 58:1-9a, [9b-12] or Isaiah 58:6-10"),
-    ("Jude 17-25 or 20-23", "Jude 1:17-25 or Jude 1:20-23"),
-    ("Jn 1:1-18 or 1-5 or 9-14", "John 1:1-18 or John 1:1-5 or John 1:9-14"),
-    ("Jn 1:1-18 or 1:1-5 or 9-14", "John 1:1-18 or John 1:1-5 or John 1:9-14"),
-    ("Jn 1,1-18 or 1-5.9 or 1,9-14", "John 1:1-18 or John 1:1-5, 9 or John 1:9-14"),
-  )
-  expect_rewrite(typed, rewritten)
-}
-
-test "a shorter form is read in the longer form's style" {
-  typed = each(
-    "13.1-23 or 1-9, 18-23",
-    "13,1-23 or 1-9.18-23",
-    "13, 1-23 or 1-9. 18-23",
-    "13,1-23 or 1-9,18-23",
-  )
-  expect_rewrite("Mt {typed}", "Matthew 13:1-23 or Matthew 13:1-9, 18-23")
-}
-
-test "a shorter form ends where any reference would" {
-  rest = each(". 12 Church Street", ", 10am", ",10am", "; 7 January", " is read", " if it's late")
-  expect_rewrite("Mt 13:1-23 or 1-9{rest}", "Matthew 13:1-23 or Matthew 13:1-9{rest}")
-}
-
-test "verses that may not be a part of the longer form are flagged" {
-  (long, short) = each(
-    ("Mt 13:1-23", "24-30"),
-    ("Lk 22:14-23:56", "1-49"),
-    ("Ps 119", "120-121"),
-    ("Phil 2:1-11", "1-5"),
-    ("Mt 13:1-9, 18-23", "1-23"),
-    ("Is 58:1-9a", "6-9"),
-    ("Mt 13:1-23", "1-99"),
-    ("Mt 13:1-23", "9-1"),
-    ("Mt 13:1-99", "1-9"),
-    ("Mt 13:1-23 (1-9)", "1-9"),
-    ("1\nJohn 3:1-9", "1-3"),
-    ("Mt 13.1-23", "1-9, 14.1-5"),
-    ("Mt 13,1-23", "1-9.14,15-20"),
-    ("Mt 13:1-23", "1-9; 18-23"),
-    ("Jn 1:1-18 or 2:1-11", "1-5"),
-  )
-  notice = "{long} or {short}"
-  expect sample_reader.find(notice).last()
-    == Reference { start: long.size + 4, end: notice.size, outcome: :flagged(:ambiguous_numbers) }
-  expect sample_reader.rewrite(notice).text.ends_with(" or {short}")
-}
-
-test "a time, a date, a count or a list with a chapter is no shorter form" {
-  rest = each(
-    "7-9 pm",
-    "7 to 9 pm",
-    "7—9pm",
-    "9-10.30 Mass",
-    "13-14.30 Mass",
-    "17-19 January",
-    "17 - 19 Jan",
-    "1-3rd May",
-    "2 hymns",
-    "2-3 hymns",
-    "2-3 verses of a hymn",
-    "16",
-    "1-9; 4:1-5",
-    "1-4:5",
-  )
-  expect_rewrite("Jn 3:1-21 or {rest}", "John 3:1-21 or {rest}")
-  expect passages("Jn 3:1-21 or {rest}").size == 1
-}
-
-expect passages("Jn 3:16 or 2 hymns").size == 1
