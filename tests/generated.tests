@@ -3,7 +3,6 @@
 import random
 import /scripture { Reader }
 import /src/canon { Book }
-import /src/problem { Problem }
 import /src/references { Passage, Reference }
 import /src/sample
 import ./readings { Draw, Style, every_verse, typed_reading, verses_read }
@@ -31,38 +30,6 @@ test "a reading in any style gives its verses in order, and so does its citation
   expect verses_read(passage) == to_read
   expect sample_reader.rewrite(notice).text == "Today: {passage.citation}. Amen."
   expect only_passage(sample_reader, passage.citation) == passage
-}
-
-test "a bracket is read in each style and place, unless it may offer another choice" {
-  (style, (open, close)) = (each(Style.all), each(("(", ")"), ("[", "]")))
-  (at, gap, dash) = ("2{style.divider}", style.separator, style.dash)
-
-  // Each has its ranges, and what becomes of it when it's last and when it's before verse 20.
-  (choice, unclear) = (some(Problem.choice_of_verses), some(Problem.ambiguous_numbers))
-  (optional, ranges, if_last, if_first) = each<(Text, Text, Problem?, Problem?)>(
-    ("8", "[2:8-2:8]", choice, none),
-    ("8b{dash}14", "[2:8b-2:14]", none, none),
-    ("8{dash}end", "[2:8-2:52]", none, choice),
-    ("8f", "[2:8-2:9]", none, none),
-    ("8{gap}10{dash}14", "[2:8-2:8] [2:10-2:14]", none, none),
-    ("8{dash}3{style.divider}1", "[2:8-3:1]", none, unclear),
-  )
-  (typed, meant, problem) = each(
-    ("{at}{open}{optional}{close}{gap}20", "{ranges} 2:20-2:20", if_first),
-    ("{at}1{gap}{open}{optional}{close}", "2:1-2:1 {ranges}", if_last),
-    ("{at}1 {open}{optional}{close}", "2:1-2:1 {ranges}", if_last),
-    ("{at}1{open}{gap}{optional}{close}", "2:1-2:1 {ranges}", if_last),
-    ("{at}1{gap}{open}{optional}{gap.trim_prefix(" and ")}{close}", "2:1-2:1 {ranges}", if_last),
-    ("2 {open}vv. {optional}{close}", "", choice),
-  )
-  text = "Luke {typed}"
-  [Reference { start: 0, end, outcome }] =
-    sample_reader.find("{text}. Amen.") else panic("not one reference: {text}")
-  expect end == text.size
-  match outcome {
-    :passage(passage) => expect problem is none and sample.spelled_out(passage.ranges) == meant
-    :flagged(given) => expect problem == given
-  }
 }
 
 test "a list of chapters is given as just those chapters, or is flagged" (

@@ -1,4 +1,5 @@
-// Types generated choices in each style, and compares what's found with a plain model of the rules.
+// Types generated brackets in each style, and compares what's found with a plain model of the
+// rules.
 
 import random
 import /src/problem { Problem }

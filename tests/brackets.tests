@@ -1,8 +1,10 @@
-// Reads a lectionary's choices, case by case.
+// Reads optional verses in brackets, case by case. bracket_model.tests generates more.
 
+import /src/problem { Problem }
 import /src/references { Reference }
 import /src/sample
-import ./helpers { expect_flag, expect_rewrite, passages }
+import ./helpers { expect_flag, expect_rewrite, found, passages }
+import ./readings { Style }
 import ./tables { sample_reader }
 
 test "bracketed verses are optional, in one passage" {
@@ -190,4 +192,71 @@ test "a bracket of prose, or one around a whole reference, makes nothing optiona
   expect_rewrite("Jn 3:16 (p. 1065)", "John 3:16 (p. 1065)")
   expect_rewrite("Jn 3:16—(a) love", "John 3:16—(a) love")
   expect_rewrite("[Lk 2:1-14] (Lk 2:1 (3-4))", "[Luke 2:1-14] (Luke 2:1, [3-4])")
+}
+
+test "a choice of verses is flagged whole, so that none of it is dropped" {
+  typed = each(
+    "Ps 9(10):1-3",
+    "Ps 22/23",
+    "Lk 2:1-14 [5-20]",
+    "Lk 2:1-7, (8-24), 20",
+    "Ps 20-Ps 22(23)",
+    "Ps 20(21)-Ps 23",
+  )
+  expect found("{typed}.") == ["{typed} ! a bracket or a slash offers a choice of verses"]
+}
+
+test "optional verses are read wherever their bracket stands, and however it's filled" {
+  (typed, citation) = each(
+    ("John 1:(1-9), 10-18", "John 1:[1-9], 10-18"),
+    ("Lk 2.[1-7], 8-20", "Luke 2:[1-7], 8-20"),
+    ("Lk 2:1-7, (8-14), 20", "Luke 2:1-7, [8-14], 20"),
+    ("Mk 1.1-8 [9-end]", "Mark 1:1-8, [9-45]"),
+    ("Lk 2:1-14[, 15—20]", "Luke 2:1-14, [15-20]"),
+  )
+  expect found("{typed}.") == ["{typed} = {citation}"]
+}
+
+test "a bracket of prose offers no choice" {
+  prose = each("10am", "7 January", "2nd reading", "see 4", "1 Cor", "page 12", "2 verses")
+  expect found("Mt 5:1{each(" ", ". ")}({prose})") == ["Mt 5:1 = Matthew 5:1"]
+}
+
+expect found("Mt 5:1. (2) Hymn") == ["Mt 5:1 = Matthew 5:1"]
+
+expect found("Ps 23 (a)") == ["Ps 23 = Psalm 23"]
+
+expect sample_reader.rewrite("Ps 23 (R. 1)/Mk 1,1/1 Cor 2 (2 Cor 3)").text
+  == "Psalm 23 (R. 1)/Mark 1:1/1 Corinthians 2 (2 Corinthians 3)"
+
+test "a bracket is read in each style and place, unless it may offer another choice" {
+  (style, (open, close)) = (each(Style.all), each(("(", ")"), ("[", "]")))
+  (at, gap, dash) = ("2{style.divider}", style.separator, style.dash)
+
+  // Each has its ranges, and what becomes of it when it's last and when it's before verse 20.
+  (choice, unclear) = (some(Problem.choice_of_verses), some(Problem.ambiguous_numbers))
+  (optional, ranges, if_last, if_first) = each<(Text, Text, Problem?, Problem?)>(
+    ("8", "[2:8-2:8]", choice, none),
+    ("8b{dash}14", "[2:8b-2:14]", none, none),
+    ("8{dash}end", "[2:8-2:52]", none, choice),
+    ("8f", "[2:8-2:9]", none, none),
+    ("8{gap}10{dash}14", "[2:8-2:8] [2:10-2:14]", none, none),
+    ("8{dash}3{style.divider}1", "[2:8-3:1]", none, unclear),
+  )
+  (typed, meant, problem) = each(
+    ("{at}{open}{optional}{close}{gap}20", "{ranges} 2:20-2:20", if_first),
+    ("{at}1{gap}{open}{optional}{close}", "2:1-2:1 {ranges}", if_last),
+    ("{at}1 {open}{optional}{close}", "2:1-2:1 {ranges}", if_last),
+    ("{at}1{open}{gap}{optional}{close}", "2:1-2:1 {ranges}", if_last),
+    ("{at}1{gap}{open}{optional}{gap.trim_prefix(" and ")}{close}", "2:1-2:1 {ranges}", if_last),
+    ("2 {open}vv. {optional}{close}", "", choice),
+  )
+  text = "Luke {typed}"
+  [Reference { start: 0, end, outcome }] =
+    sample_reader.find("{text}. Amen.") else panic("not one reference: {text}")
+  expect end == text.size
+  match outcome {
+    :passage(passage) => expect problem is none and sample.spelled_out(passage.ranges) == meant
+    :flagged(given) => expect problem == given
+  }
 }
