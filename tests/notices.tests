@@ -230,7 +230,7 @@ test "each reading of a notice is found where it stands, and is read or flagged"
 
     notice.add("{text}{try rng.choice(gaps)}")
 
-    // A date's numbers may be taken for a list's or a book's, which neighbors.tests goes through.
+    // A date's numbers may be taken for a list's or a book's, which have tests of their own.
     if meaning is :not_a_reference { notice.add("\n\n") }
   }
 

@@ -2,6 +2,7 @@
 
 import /scripture { Reader }
 import /src/sample
+import ./helpers { found, numbers_flag, passages }
 import ./tables { sample_reader, whole_bible }
 
 test "each example in README.md's first table gives its citation, with the sample or every book" {
@@ -72,4 +73,71 @@ test "what the text can't tell is read as README.md says" {
   )
   expect sample_reader.rewrite(notice).text == rewritten
   expect sample_reader.find(notice).all(reference => reference.outcome is :passage(_))
+}
+
+test "the other limits give the passages that README.md says, with no flag" {
+  (notice, citations) = each(
+    ("Mk 1:14-20; 12 Noon Mass", "Mark 1:14-20; 12:1-44"),
+    ("Closing Song 4", "Song of Songs 4"),
+    ("St Luke 9.30 – 10.30 am", "Luke 9:30"),
+    ("Is 10:30 too early?", "Isaiah 10:30"),
+    ("Mk 1:1-8, 9 Church Street", "Mark 1:1-9"),
+    ("Lk 2:1-14, 10:20 Mass", "Luke 2:1-14; 10:20"),
+    ("Ask John 020 7946 0000", "John 20"),
+    ("example.org/Ps23.pdf", "Psalm 23"),
+    ("Advent 1 John 1:6-8", "1 John 1:6-8"),
+    ("the first letter of the apostle John 3:1", "John 3:1"),
+    ("Revelation of\nJohn 3:1", "John 3:1"),
+    ("1 St\nJohn 3:1", "John 3:1"),
+    ("Ps 22 (or 23):1-3", "Psalm 22"),
+    ("Ps 22 / 23:1-3", "Psalm 22"),
+    ("Acts 4:23-31 Psalm 1 John 3:1-8", "Acts 4:23-31 | 1 John 3:1-8"),
+    ("Hymn 450/1 John 3:1-3", "John 3:1-3"),
+    ("Heb 12:1-2 John 1:1-5", "2 John 1:1-5"),
+    ("Ps 27:1. 4. 13-14", "Psalm 27:1"),
+    ("Mk 1:1-8 and\n12-13", "Mark 1:1-8"),
+    ("Lk 2:1-14\n[15-20]", "Luke 2:1-14"),
+    ("Mk 1:29 until 39", "Mark 1:29"),
+    ("Mk 1:29 up to and including verse 39", "Mark 1:29"),
+    ("Mk 1:29 down to verse 39", "Mark 1:29"),
+    ("Mk 1:29 right to the end", "Mark 1:29"),
+    ("Luke chapter 2, reading from verse 1 to verse 14", "Luke 2"),
+    ("Genesis chapter 2 verses 7-9; chapter 3 verses 1-7", "Genesis 2:7-9"),
+    ("Mark 1 vs 40-45; 2 vs 1-12", "Mark 1:40-45"),
+    ("Acts 2:14(a), 36-41", "Acts 2:14"),
+    ("Lk 1:26 - 38 May it be done to me", "Luke 1:26"),
+    ("Lk 2:22 – 40 June Smith", "Luke 2:22"),
+    ("Psalms 95 and 23 are sung", "Psalm 95"),
+    ("Gen 1:1-2: 3 is read by Anne", "Genesis 1:1-2"),
+    ("John 3 1-17", "John 3"),
+    ("Ps 23 vss. 1-4", "Psalm 23"),
+    ("Mark chapter 1, beginning at verse 29", "Mark 1"),
+    ("Jn 3. 16 is the text", "John 3"),
+    ("Ps 119: 76 May your unfailing love be my comfort", "Psalm 119"),
+    ("Jn 3;16", "John 3; 16"),
+    ("Is 7:10-14; 8: 10 is read by Anne", "Isaiah 7:10-14; 8:1-22"),
+    ("Is 42:1-4, 1 Peter 2", "Isaiah 42:1-4, 1"),
+    ("Lk 15:1-32 OR 1-10", "Luke 15"),
+    ("Lk 15:1-32 or\n1-10", "Luke 15"),
+    ("Is 8:1-4; or 9:1", "Isaiah 8:1-4"),
+    ("Is 8:1-4 [or 9:1]", "Isaiah 8:1-4"),
+    ("Ps 23:1-3, 4-6 or 4", "Psalm 23"),
+    ("Jude verses 17-23", ""),
+    ("Is 52:13-\n\t53:12", "Isaiah 52:13"),
+    ("2027/01/02 John 1:1-5", "2 John 1:1-5"),
+    ("WWW.example.org/Ps23.pdf", "Psalm 23"),
+    ("Matthew25-team@example.org", "Matthew 25"),
+    ("Mk 1:14-20; 10 O'Clock", "Mark 1:14-20; 10:1-52"),
+    ("Mk 1:14-20; 10\nam", "Mark 1:14-20; 10:1-52"),
+    ("Mk 1:14-20; 7-Feb", "Mark 1:14-20; 7:1-37"),
+    ("Mk 1:14-20; 10-minute talk", "Mark 1:14-20; 10:1-52"),
+    ("Mk 1:14-20; 2-3 hymns", "Mark 1:14-20; 2:1-3:35"),
+  )
+  expect passages(notice).map(passage => passage.citation).join(" | ") == citations
+}
+
+test "with a whole Bible, Rev, He and Tim can be taken for names" {
+  expect whole_bible.rewrite("Rev 10:30 bus").text == "Revelation 10:30 bus"
+  expect whole_bible.rewrite("He 5:15").text == "Hebrews 5:15"
+  expect found("Ps 23:1, 2 Tim reads", whole_bible) == ["Ps 23:1, 2 {numbers_flag}"]
 }

@@ -36,6 +36,12 @@ line 9: "Jn 1:29-54": chapter 1 has no verse 54
 `)
 }
 
+func TestTheReadmesNotice(t *testing.T) {
+	expectRun(t, []string{table}, "Read Is 42,1-4.6-7 and Phil 1:6.\n", 1,
+		"Read Isaiah 42:1-4, 6-7 and Phil 1:6.\n",
+		"line 1: \"Phil 1:6\": the book could be Philippians or Philemon\n")
+}
+
 func TestTheTableSaysHowItsPsalmsAreNumbered(t *testing.T) {
 	expectRun(t, []string{table}, "Ps 79 (80), 2-3", 0, "Psalm 80(79):2-3", "")
 }
