@@ -289,7 +289,7 @@ before it's joined. These stay apart:
 | `Ps 96:1-2, 2-3`, `Ps 23:1-3a, 3b-4` | They share a verse number. |
 | `Mk 1:40-45; 2:1-12` | The second starts another chapter. |
 | `Mk 1:1-8; Mk 1:9-11`, `Mt 13:1-9 or 13:10-23` | They're two passages. |
-| `Is 9:1-3a, 4-6`, `Is 9:1-3b, 4-6`, `Is 9:1-3, 4b-6` | Part of a verse may be skipped between them. |
+| `Is 9:1-3a, 4-6`, `Is 9:1-3b, 4-6`, `Is 9:1-3, 4b-6` | Part of a verse may be skipped between them. No table says whether there's a 3c. |
 | `Lk 2:1-14 [15-20]` | Only one is optional. |
 | `Lk 2:1 (7:30-40, 41-8:30)` | Joined, the bracket would be taken for times. |
 
@@ -312,9 +312,9 @@ table's psalm, with their verses as typed, and the passage's `OtherNumber` has t
 145. Any other pair, a slash, a square bracket or a second psalm is flagged as a choice, and so is a
 shorter form after a psalm with two numbers.
 
-**A shorter form** after "or" is a passage of its own. It may leave out its chapter if it starts with
-a range. The longer form then has to be a passage that's typed with verses, lies in one chapter and
-has all of the shorter form's, optional or not.
+**A shorter form** after "or" is a passage of its own, in the same book. It has to give its own chapter
+and verse, or start with a range and name no chapter. For the second kind, the longer form has to be a
+passage that's typed with verses, lies in one chapter and has all of the shorter form's, optional or not.
 
 ### What's flagged
 A flagged reference is left as it was typed. Here ⏎ is a line break.
