@@ -30,6 +30,8 @@ fn RunReader.doubt_step(edit self, step: Step, text: Str, after: Str) {
 
 // Notes what else the run's last numbers could be, once it has stopped. `text` starts with the run.
 fn RunReader.doubt_ending(edit self, text: Str) {
+  claim @run.rest == old @run.rest
+
   // As in "(1) Gen 1:1-5; (2) Psalm 23", where the 2 is no optional chapter.
   last = @run.last_step()
   if last.bracketing is :opening

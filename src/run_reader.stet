@@ -99,10 +99,11 @@ fn start_run(text: Str, has_chapters: Bool) -> (Run, Joint?)? {
 // The mark that shows the run's style.
 fn RunReader.mark(self) -> Mark? { @carried_mark else @run.mark() }
 
-// Each `take_` method reads one thing and returns true, or returns false if that isn't next.
-
-// Takes the other number of Psalm 22/23.
+// Takes the other number of Psalm 22/23. Like each `take_` method, it returns whether it has moved
+// on.
 fn RunReader.take_slash(edit self) -> Bool {
+  claim if result { @run.rest.size < old @run.rest.size } else { @run.rest == old @run.rest }
+
   next = @run.rest.strip_prefix("/") else return false
   if not starts_with_digit(next) or @names.starts_reference(next) { return false }
 
@@ -116,6 +117,8 @@ fn RunReader.take_slash(edit self) -> Bool {
 
 // Takes the end of a bracket that had another inside it.
 fn RunReader.take_closer(edit self) -> Bool {
+  claim if result { @run.rest.size < old @run.rest.size } else { @run.rest == old @run.rest }
+
   if @unclosed <= 0 { return false }
   (last_joint, _, rest) = read_closer(@run.rest) else return false
   @unclosed -= 1
@@ -125,6 +128,8 @@ fn RunReader.take_closer(edit self) -> Bool {
 }
 
 fn RunReader.take_bracket(edit self) -> Bool {
+  claim if result { @run.rest.size < old @run.rest.size } else { @run.rest == old @run.rest }
+
   (outer, bracket) = read_next_bracket(@run.steps, @mark(), @run.rest) else return false
   @run.add_bracket(outer, bracket, @edge else :conjunction, @has_chapters)
   @unclosed += bracket.unclosed
@@ -135,6 +140,8 @@ fn RunReader.take_bracket(edit self) -> Bool {
 
 // Takes the next step, unless it belongs to what follows the reference.
 fn RunReader.take_step(edit self) -> Bool {
+  claim if result { @run.rest.size < old @run.rest.size } else { @run.rest == old @run.rest }
+
   text = @run.rest
   wrapped = @read_wrapped_colon(text)
   link = wrapped else @read_next_link(text) else return false
