@@ -28,6 +28,11 @@ Where a rule has known exceptions, it names the table of README.md's limits that
 ## Other rules
 Here ⏎ is a line break.
 
+**Flags**
+- A reference gets one flag. Doubt about its book comes first, and then doubt that its numbers are all
+  chapters and verses. A missing verse is next, and the other doubts are last. src/doubts.stet has the
+  whole order.
+
 **Names**
 - A name has to be on the same line as its chapter. One that isn't in the table isn't reported.
 - A name needs a capital, unless it has a number, or is listed, has four letters or more and is
@@ -142,11 +147,11 @@ Here ⏎ is a line break.
 
 **Shorter forms**
 - Where several follow each other, the longer form of each is the one with the name.
-- Those that give their own chapter are flagged if they start with a comma or a dot that the longer form doesn't
-  put after its chapter, as in `Lk 2:22-40 or 22, 39-40`. They're also flagged if their first number
-  has a comma or a dot after it, and is one of the longer form's verses but none of its chapters.
-  Neither applies in a book of one chapter. If the longer form's numbers can't be read, the first is
-  taken for its chapter, and everything between the others for its verses.
+- Those that give their own chapter are flagged if they start with a comma or a dot that the longer
+  form doesn't put after its chapter, as in `Lk 2:22-40 or 22, 39-40`. They're also flagged if their
+  first number has a comma or a dot after it, and is one of the longer form's verses but none of its
+  chapters. Neither applies in a book of one chapter. If the longer form's numbers can't be read, the
+  first is taken for its chapter, and everything between the others for its verses.
 - Those without one may start with `vv.` or `verses`, and their marks mean what the longer form's do.
   They're flagged if a mark could bring in a chapter, as in `Mt 13:1-23 or 1-9; 18-23`.
 - The longer form has to have each half verse, so `1-9a` doesn't have all of `1-9`.

@@ -256,7 +256,7 @@ Each table starts with what a parish is likeliest to meet. Here ⏎ is a line br
 | `Mt 5,1-12,14` | From 5:1 to 12:14 | `Mt 5,1-12.14` |
 | `Jn 1 vv. 1-5 v. 14` | From 1:1 to 5:14 | `Jn 1:1-5, 14` |
 | `Ps 1:1-Ps 2` | To the end of Psalm 2 | `Ps 1:1-2` or `Ps 1:1; Ps 2` |
-| `Mk 4; 1 Peter this term`, `Is 42:1-4, 1 Peter 2` | Mark 1 or verse 1 too, if your table lacks Peter | Peter on a line of its own |
+| `Mk 4; 1 Peter this term`, `Is 42:1-4, 1 Peter 2` | Mark 1 or verse 1 too, if your table lacks Peter | A line break in place of the mark before the 1 |
 | `Is 61:1-2; 1 The 5:16` | Isaiah 1 too, unless your table lists `1 The` | `1 Th` or `1 Thes` |
 | `Ps 79 (80)⏎:2-3` | The right psalm, but all of it | The reading on one line |
 
